@@ -1,0 +1,165 @@
+// Sets of whole numbers, kept as runs so that a wide range costs no more than a single value.
+
+// The numbers from start up to, but not including, end.
+pub data Span { start: Int, end: Int } where start < end
+
+pub fn Span.has(self, n: Int) -> Bool { @start <= n < @end }
+
+// The spans are in order and don't touch, so two sets are equal if their members are.
+pub type IntSet { pub readonly spans: List<Span> }
+  claim are_apart(@spans)
+
+spec fn are_apart(spans: [Span]) -> Bool {
+  every j in 0..spans.size {
+    every i in 0..j { spans[i].end < spans[j].start }
+  }
+}
+
+pub fn IntSet.empty() -> IntSet {
+  claim every n: Int { not result.has(n) }
+
+  IntSet { spans: [] }
+}
+
+// The numbers from start up to, but not including, end. There may be none.
+pub fn IntSet.range(start: Int, end: Int) -> IntSet {
+  claim every n: Int { result.has(n) == (start <= n < end) }
+
+  IntSet { spans: if start < end { [Span { start, end }] } else { [] } }
+}
+
+pub fn IntSet.only(member: Int) -> IntSet {
+  claim every n: Int { result.has(n) == (n == member) }
+
+  IntSet.range(member, member + 1)
+}
+
+// The spans may overlap, and be in any order.
+pub fn IntSet.of_spans(spans: [Span]) -> IntSet {
+  var set = IntSet.empty()
+  for span in spans.sorted_by(span => span.start) { set.add_last(span) }
+  set
+}
+
+pub fn IntSet.of(members: [Int]) -> IntSet {
+  IntSet.of_spans(members.map(n => Span { start: n, end: n + 1 }))
+}
+
+// Adds a span that starts no earlier than any that the set has.
+pub fn IntSet.add_last(edit self, span: Span) {
+  require @spans.size == 0 or @spans[@spans.size - 1].start <= span.start
+  claim every n: Int { @has(n) == ((old self).has(n) or span.has(n)) }
+  claim @spans.size > 0 and @spans[@spans.size - 1].start <= span.start
+
+  if @spans.last() is some(last) and span.start <= last.end {
+    @spans[@spans.size - 1] = Span { start: last.start, end: max(last.end, span.end) }
+  } else {
+    @spans.push(span)
+  }
+}
+
+pub fn IntSet.has(self, n: Int) -> Bool { @spans.any(span => span.has(n)) }
+
+pub fn IntSet.is_empty(self) -> Bool {
+  claim if result {
+    every n: Int { not @has(n) }
+  }
+
+  @spans.is_empty()
+}
+
+pub fn IntSet.lowest(self) -> Int {
+  require @spans.size > 0
+  claim @has(result)
+
+  @spans[0].start
+}
+
+pub fn IntSet.members(self) -> List<Int> {
+  var members = List<Int>()
+  for span in @spans {
+    for n in span.start..span.end { members.push(n) }
+  }
+
+  members
+}
+
+pub fn IntSet.overlaps(self, other: IntSet) -> Bool {
+  claim if not result {
+    every n: Int { not (@has(n) and other.has(n)) }
+  }
+
+  var i = 0, j = 0
+  while i < @spans.size and j < other.spans.size {
+    if @spans[i].end <= other.spans[j].start {
+      i += 1
+    } else if other.spans[j].end <= @spans[i].start {
+      j += 1
+    } else {
+      return true
+    }
+  }
+
+  false
+}
+
+pub fn IntSet.includes(self, other: IntSet) -> Bool {
+  claim if result {
+    every n: Int {
+      if other.has(n) { @has(n) }
+    }
+  }
+
+  var i = 0
+  for span in other.spans {
+    while i < @spans.size and @spans[i].end < span.end { i += 1 }
+    if i == @spans.size or span.start < @spans[i].start { return false }
+  }
+
+  true
+}
+
+pub fn IntSet.intersection(self, other: IntSet) -> IntSet {
+  claim every n: Int { result.has(n) == (@has(n) and other.has(n)) }
+
+  var spans = List<Span>(), i = 0, j = 0
+  while i < @spans.size and j < other.spans.size {
+    invariant are_apart(spans)
+    invariant if i < @spans.size and j < other.spans.size {
+      every span in spans { span.end < max(@spans[i].start, other.spans[j].start) }
+    }
+
+    start = max(@spans[i].start, other.spans[j].start)
+    end = min(@spans[i].end, other.spans[j].end)
+    if start < end { spans.push(Span { start, end }) }
+    if @spans[i].end == end { i += 1 } else { j += 1 }
+  }
+
+  IntSet { spans }
+}
+
+pub fn IntSet.difference(self, other: IntSet) -> IntSet {
+  claim every n: Int { result.has(n) == (@has(n) and not other.has(n)) }
+
+  @intersection(other.complement())
+}
+
+pub fn IntSet.union(self, other: IntSet) -> IntSet {
+  claim every n: Int { result.has(n) == (@has(n) or other.has(n)) }
+
+  @complement().difference(other).complement()
+}
+
+// No span can hold the largest Int, so it's in neither a set nor its complement.
+fn IntSet.complement(self) -> IntSet {
+  claim every n: Int { result.has(n) == (n < Int.max_value() and not @has(n)) }
+
+  var spans = List<Span>(), start = Int.min_value()
+  for span in @spans {
+    if start < span.start { spans.push(Span { start, end: span.start }) }
+    start = span.end
+  }
+
+  if start < Int.max_value() { spans.push(Span { start, end: Int.max_value() }) }
+  IntSet { spans }
+}
