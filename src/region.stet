@@ -1,0 +1,174 @@
+// A region is the inputs that meet a list of conditions. It has a set of values, called a side, for
+// each field, and a point has one value for each field.
+
+import ./int_set { IntSet }
+
+pub data Region { sides: List<IntSet> }
+
+pub fn Region.has(self, point: [Int]) -> Bool {
+  point.size == @sides.size and every at in 0..@sides.size { @sides[at].has(point[at]) }
+}
+
+pub fn Region.is_empty(self) -> Bool {
+  claim if result {
+    every point: List<Int> { not @has(point) }
+  }
+
+  @sides.any(side => side.is_empty())
+}
+
+pub fn Region.lowest(self) -> List<Int> {
+  claim @has(result)
+
+  @sides.map(side => side.lowest())
+}
+
+pub fn Region.overlaps(self, other: Region) -> Bool {
+  require @sides.size == other.sides.size
+  claim if not result {
+    every point: List<Int> { not (@has(point) and other.has(point)) }
+  }
+
+  for at, side in @sides {
+    if not side.overlaps(other.sides[at]) { return false }
+  }
+
+  true
+}
+
+pub fn Region.intersection(self, other: Region) -> Region {
+  require @sides.size == other.sides.size
+  claim every point: List<Int> { result.has(point) == (@has(point) and other.has(point)) }
+
+  Region { sides: List.filled_by(@sides.size, at => @sides[at].intersection(other.sides[at])) }
+}
+
+// Returns a copy that has only the points whose value at a position is one of these.
+pub fn Region.narrowed(self, at: Size, values: IntSet) -> Region {
+  require at < @sides.size
+  claim every point: List<Int> { result.has(point) == (@has(point) and values.has(point[at])) }
+
+  var sides = copy @sides
+  sides[at] = sides[at].intersection(values)
+  Region { sides }
+}
+
+// Returns a copy without the points whose value at a position is one of these.
+pub fn Region.without(self, at: Size, values: IntSet) -> Region {
+  require at < @sides.size
+  claim every point: List<Int> {
+    result.has(point) == (@has(point) and not values.has(point[at]))
+  }
+
+  var sides = copy @sides
+  sides[at] = sides[at].difference(values)
+  Region { sides }
+}
+
+// The sides on which one region sticks out of another. `several` holds the first of them.
+pub type Overhang = nowhere | only(at: Size) | several(first: Size, count: Size)
+
+pub fn Region.overhang(self, cover: Region) -> Overhang {
+  require @sides.size == cover.sides.size
+  claim if result is :nowhere {
+    every point: List<Int> {
+      if @has(point) { cover.has(point) }
+    }
+  }
+
+  claim if result is :only(at) {
+    at < @sides.size and every point: List<Int> {
+      if @has(point) { cover.has(point) == cover.sides[at].has(point[at]) }
+    }
+  }
+
+  var overhang: Overhang = :nowhere
+  for at, side in @sides {
+    invariant if overhang is :only(first) { first < at }
+    invariant every done in 0..at {
+      if overhang is not :several(_, _) and overhang != :only(done) {
+        every n: Int {
+          if @sides[done].has(n) { cover.sides[done].has(n) }
+        }
+      }
+    }
+
+    if cover.sides[at].includes(side) { continue }
+    overhang = match overhang {
+      :nowhere => :only(at)
+      :only(first) => :several(first, 2)
+      :several(first, count) => :several(first, count + 1)
+    }
+  }
+
+  overhang
+}
+
+// Returns a point of the region that none of the covers has, if there is one.
+//
+// This is as hard as satisfiability, so it works as a simple SAT solver does. It trims off each
+// cover that leaves a single region behind, and only splits the region when no such cover is left.
+pub fn Region.find_uncovered(self, covers: [read Region]) -> List<Int>? {
+  claim if result is some(point) { @has(point) and not is_covered(point, covers) }
+
+  claim if result is none {
+    every point: List<Int> {
+      if @has(point) { is_covered(point, covers) }
+    }
+  }
+
+  if @is_empty() { return none }
+  var rest = copy self, near = covers.filter(cover => cover.overlaps(self))
+  while not near.is_empty() {
+    invariant have_same_gaps(self, covers, rest, near)
+
+    var is_trimmed = false, split: Split? = none
+    for index, cover in near {
+      invariant have_same_gaps(self, covers, rest, near)
+
+      if not cover.overlaps(rest) { continue }
+      match rest.overhang(cover) {
+        :nowhere => return none
+        :only(at) => {
+          rest = rest.without(at, cover.sides[at])
+          is_trimmed = true
+        }
+        :several(at, count) => if not (split is some(best) and best.count <= count) {
+          split = Split { index, at, count }
+        }
+      }
+    }
+
+    if not is_trimmed and split is some(Split { index, at, .. }) {
+      inside = near[index].sides[at]
+
+      // allow(may-not-terminate): each call is on a smaller region, which one more cover misses.
+      if rest.without(at, inside).find_uncovered(near) is some(point) { return point }
+      rest = rest.narrowed(at, inside)
+    }
+
+    near = near.filter(cover => cover.overlaps(rest))
+  }
+
+  rest.lowest()
+}
+
+pub spec fn is_covered(point: [Int], covers: [read Region]) -> Bool {
+  any cover in covers { cover.has(point) }
+}
+
+spec fn have_same_gaps(a: Region, over_a: [read Region], b: Region, over_b: [read Region]) -> Bool {
+  every point: List<Int> {
+    (a.has(point) and not is_covered(point, over_a))
+      == (b.has(point) and not is_covered(point, over_b))
+  }
+}
+
+// Which cover to split a region along, on which side, and how many sides stick out of that cover.
+type Split { index: Size, at: Size, count: Size }
+
+pub fn borrow_all(regions: [Region]) -> List<read Region> {
+  var borrowed = List<read Region>()
+  for region in regions { borrowed.push(region) }
+  borrowed
+}

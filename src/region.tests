@@ -1,0 +1,32 @@
+// Three fields with three values each, so that every point can be tried.
+type Sketch = [[Bool; 3]; 3]
+
+fn region_of(sketch: Sketch) -> Region {
+  Region { sides: sketch.map(side => IntSet.of([0, 1, 2].filter(n => side[n]))) }
+}
+
+fn all_points() -> List<List<Int>> { List.filled_by(27, n => [n / 9, n / 3 % 3, n % 3]) }
+
+test "an uncovered point is found whenever there is one" (sketch: Sketch, others: List<Sketch>) {
+  region = region_of(sketch)
+  covers = others.map(region_of)
+  uncovered = all_points().filter(p => region.has(p) and not covers.any(cover => cover.has(p)))
+  if region.find_uncovered(borrow_all(covers)) is some(point) {
+    expect uncovered.has(point)
+  } else {
+    expect uncovered.is_empty()
+  }
+}
+
+test "four quarters cover a square, and no three do" {
+  low = IntSet.range(0, 5)
+  high = IntSet.range(5, 10)
+  square = Region { sides: [low.union(high), low.union(high)] }
+  var quarters =
+    [(low, low), (high, high), (low, high), (high, low)].map(((x, y)) => Region { sides: [x, y] })
+  expect square.find_uncovered(borrow_all(quarters)) is none
+  missing = quarters.remove(each(0..4))
+  expect square.find_uncovered(borrow_all(quarters)) == missing.lowest()
+}
+
+expect Region { sides: [] }.find_uncovered([]) == List<Int>()
