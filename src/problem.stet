@@ -1,0 +1,33 @@
+import ./number { Number, number_text }
+
+// A mistake in what the caller passed.
+pub type Problem =
+  | repeated_field(field: Text)
+  | repeated_category(field: Text, category: Text)
+  | no_values(field: Text)
+  | bad_step(field: Text)
+  | unknown_field(field: Text)
+  | unknown_category(field: Text, category: Text)
+  | not_numeric(field: Text)
+  | not_categorical(field: Text)
+  | out_of_range(field: Text, number: Number)
+  | between_steps(field: Text, number: Number)
+  | missing_field(field: Text)
+
+pub Problem is Shown {
+  fn text(self) -> Text {
+    match self {
+      :repeated_field(field) => "{field} is given twice"
+      :repeated_category(field, category) => "{field} has the category {category} twice"
+      :no_values(field) => "{field} has no possible values"
+      :bad_step(field) => "the step of {field} has to be more than 0"
+      :unknown_field(field) => "{field} isn't a field that can be used here"
+      :unknown_category(field, category) => "{field} has no category {category}"
+      :not_numeric(field) => "{field} holds categories, not numbers"
+      :not_categorical(field) => "{field} holds numbers, not categories"
+      :out_of_range(field, number) => "{number_text(number)} is outside the range of {field}"
+      :between_steps(field, number) => "{number_text(number)} isn't a multiple of {field}'s step"
+      :missing_field(field) => "a value is needed for {field}"
+    }
+  }
+}
