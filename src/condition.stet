@@ -1,0 +1,108 @@
+import ./int_set { IntSet }
+import ./number { Number, number_text }
+import ./problem { Problem }
+import ./region { Region }
+import ./vocabulary { Vocabulary }
+
+pub type Condition =
+  | one_of(field: Text, categories: List<Text>)
+  | none_of(field: Text, categories: List<Text>)
+  | equals(field: Text, number: Number)
+  | below(field: Text, limit: Number)
+  | at_most(field: Text, limit: Number)
+  | at_least(field: Text, limit: Number)
+  | above(field: Text, limit: Number)
+  | between(field: Text, low: Number, high: Number)  // This includes both ends.
+
+pub fn Condition.field(self) -> Str {
+  match self {
+    :one_of(field, _) | :none_of(field, _) => field
+    :equals(field, _) | :between(field, _, _) => field
+    :below(field, _) | :at_most(field, _) | :at_least(field, _) | :above(field, _) => field
+  }
+}
+
+pub Condition is Shown {
+  fn text(self) -> Text {
+    match self {
+      :one_of(field, [category]) => "{field} = {category}"
+      :one_of(field, categories) => "{field} in ({categories.join(", ")})"
+      :none_of(field, categories) => "{field} not in ({categories.join(", ")})"
+      :equals(field, number) => "{field} = {number_text(number)}"
+      :below(field, limit) => "{field} < {number_text(limit)}"
+      :at_most(field, limit) => "{field} <= {number_text(limit)}"
+      :at_least(field, limit) => "{field} >= {number_text(limit)}"
+      :above(field, limit) => "{field} > {number_text(limit)}"
+      :between(field, low, high) => "{number_text(low)} <= {field} <= {number_text(high)}"
+    }
+  }
+}
+
+pub fn conditions_text(conditions: [Condition]) -> Text {
+  if conditions.is_empty() { "always" } else { conditions.map(each => "{each}").join(" and ") }
+}
+
+// Returns the inputs that meet all of the conditions.
+pub fn region_of(conditions: [Condition], vocabulary: Vocabulary) -> Region fails Problem {
+  var sides = copy vocabulary.space.sides
+  for condition in conditions {
+    at = vocabulary.position(condition.field())
+    sides[at] = sides[at].intersection(condition.codes(vocabulary, at))
+  }
+
+  Region { sides }
+}
+
+fn Condition.codes(self, vocabulary: Vocabulary, at: Size) -> IntSet fails Problem {
+  match self {
+    :one_of(_, categories) => category_codes(categories, vocabulary, at)
+    :none_of(_, categories) => {
+      vocabulary.space.sides[at].difference(category_codes(categories, vocabulary, at))
+    }
+    else => {
+      step = vocabulary.step(at)
+      (low, high) = @thresholds()
+      IntSet.range(
+        low?.boundary(step) else Int.min_value(),
+        high?.boundary(step) else Int.max_value(),
+      )
+    }
+  }
+}
+
+fn category_codes(categories: [Text], vocabulary: Vocabulary, at: Size) -> IntSet fails Problem {
+  _ = vocabulary.categories(at)
+  IntSet.of(categories.map(category => vocabulary.category_code(at, category)))
+}
+
+// A line that a condition draws among the numbers, just before or just after one of them.
+type Threshold = before(Number) | after(Number)
+
+// Returns the thresholds that a number has to be above and below.
+fn Condition.thresholds(self) -> (Threshold?, Threshold?) {
+  match self {
+    :one_of(_, _) | :none_of(_, _) => (none, none)
+    :equals(_, number) => (:before(number), :after(number))
+    :below(_, limit) => (none, :before(limit))
+    :at_most(_, limit) => (none, :after(limit))
+    :at_least(_, limit) => (:before(limit), none)
+    :above(_, limit) => (:after(limit), none)
+    :between(_, low, high) => (:before(low), :after(high))
+  }
+}
+
+// Returns the lowest code that's above the threshold.
+fn Threshold.boundary(self, step: Number) -> Int {
+  require step > 0
+  claim every code: Int {
+    (code >= result) == match self {
+      :before(number) => code * step.units >= number.units
+      :after(number) => code * step.units > number.units
+    }
+  }
+
+  match self {
+    :before(number) => number.units.ceil_div(step.units)
+    :after(number) => number.units.floor_div(step.units) + 1
+  }
+}
