@@ -1,0 +1,65 @@
+// Changes of unit, worked out exactly and rounded once.
+
+import ./int_set { Span }
+
+// Takes an old code to (code * slope + offset) / divisor.
+pub data Scale { slope: i128, offset: i128, divisor: i128, rounding: Round } where divisor >= 1
+
+pub const identity = Scale { slope: 1, offset: 0, divisor: 1, rounding: :floor }
+
+pub fn Scale.apply(self, code: Int) -> i128 {
+  rounded(code * @slope + @offset, @divisor, @rounding)
+}
+
+fn rounded(dividend: i128, divisor: i128, rounding: Round) -> i128 {
+  require divisor >= 1
+
+  dividend.div_round(divisor, rounding) else never
+}
+
+// Whether every code in the span is converted without rounding.
+pub fn Scale.is_exact(self, codes: Span) -> Bool {
+  (codes.start * @slope + @offset) % @divisor == 0
+    and (codes.end == codes.start + 1 or @slope % @divisor == 0)
+}
+
+// Whether the first code's new value comes before the second's, in the direction that the scale
+// runs.
+fn Scale.comes_before(self, a: Int, b: Int) -> Bool {
+  if @slope >= 0 { @apply(a) < @apply(b) } else { @apply(a) > @apply(b) }
+}
+
+// Returns the codes, among those in a span, that get the same new value as this one.
+pub fn Scale.lookalikes(self, code: Int, among: Span) -> Span {
+  require among.has(code)
+
+  Span {
+    start: first_where(among.start, code, other => not @comes_before(other, code)),
+    end: first_where(code + 1, among.end, other => @comes_before(code, other)),
+  }
+}
+
+// Returns the first number from start that passes the test, or end if none before that does. Once a
+// number passes, all the later ones have to.
+fn first_where(start: Int, end: Int, passes: fn(Int) -> Bool) -> Int {
+  require start <= end
+
+  var low = start, high = end
+  while low < high {
+    middle = Int(low + (i128(high) - low) / 2)
+    if passes(middle) { high = middle } else { low = middle + 1 }
+  }
+
+  low
+}
+
+// Rescaling never takes a value past another, so it can't take one across a threshold. The most
+// that it can do is to round a value onto the threshold's own new value.
+pub proof fn keeps_order(scale: Scale, a: Int, b: Int) {
+  require a <= b
+  claim if scale.slope >= 0 {
+    scale.apply(a) <= scale.apply(b)
+  } else {
+    scale.apply(a) >= scale.apply(b)
+  }
+}
