@@ -13,6 +13,14 @@ pub type Problem =
   | out_of_range(field: Text, number: Number)
   | between_steps(field: Text, number: Number)
   | missing_field(field: Text)
+  | changed_twice(field: Text)
+  | divides_by_zero(field: Text)
+  | needs_rounding(field: Text)
+  | too_large(field: Text)
+  | bands_out_of_order(field: Text)
+  | impossible_case(conditions: Text)
+  | not_covered(values: Text)
+  | contradicts_input(field: Text)
 
 pub Problem is Shown {
   fn text(self) -> Text {
@@ -28,6 +36,14 @@ pub Problem is Shown {
       :out_of_range(field, number) => "{number_text(number)} is outside the range of {field}"
       :between_steps(field, number) => "{number_text(number)} isn't a multiple of {field}'s step"
       :missing_field(field) => "a value is needed for {field}"
+      :changed_twice(field) => "{field} is in more than one change"
+      :divides_by_zero(field) => "the formula for {field} divides by 0"
+      :needs_rounding(field) => "the formula for {field} isn't exact, so it has to say how to round"
+      :too_large(field) => "the formula for {field} gives numbers outside -9 trillion to 9 trillion"
+      :bands_out_of_order(field) => "each band of {field} has to start above the one before it"
+      :impossible_case(conditions) => "no new value meets {conditions}"
+      :not_covered(values) => "no band or case covers {values}"
+      :contradicts_input(field) => "the old input can't become the value that's given for {field}"
     }
   }
 }

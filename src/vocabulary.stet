@@ -36,6 +36,8 @@ pub Fact is Shown {
   }
 }
 
+pub fn facts_text(facts: [Fact]) -> Text { facts.map(fact => "{fact}").join(", ") }
+
 // A list of fields that has been checked, and indexed by name.
 pub type Vocabulary {
   pub readonly fields: List<Field>,
