@@ -84,6 +84,8 @@ pub fn IntSet.members(self) -> List<Int> {
   members
 }
 
+pub fn IntSet.edges(self) -> List<Int> { @spans.flat_map(span => [span.start, span.end]) }
+
 pub fn IntSet.overlaps(self, other: IntSet) -> Bool {
   claim if not result {
     every n: Int { not (@has(n) and other.has(n)) }

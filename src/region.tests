@@ -1,11 +1,4 @@
-// Three fields with three values each, so that every point can be tried.
-type Sketch = [[Bool; 3]; 3]
-
-fn region_of(sketch: Sketch) -> Region {
-  Region { sides: sketch.map(side => IntSet.of([0, 1, 2].filter(n => side[n]))) }
-}
-
-fn all_points() -> List<List<Int>> { List.filled_by(27, n => [n / 9, n / 3 % 3, n % 3]) }
+import ./sketches { Sketch, all_points, region_of }
 
 test "an uncovered point is found whenever there is one" (sketch: Sketch, others: List<Sketch>) {
   region = region_of(sketch)
