@@ -106,3 +106,28 @@ fn Threshold.boundary(self, step: Number) -> Int {
     :after(number) => number.units.floor_div(step.units) + 1
   }
 }
+
+// How one field's thresholds are written, each given by its boundary. Among whole kilograms
+// `at most 5` and `below 6` have the same boundary, but they part ways when the unit gets finer.
+pub data Wording { before: Set<Int> = Set(), after: Set<Int> = Set() }
+
+// Records a condition's thresholds. One that lies between two steps belongs to neither of them, so
+// it's recorded both ways.
+pub fn Wording.add(edit self, condition: Condition, step: Number) {
+  (low, high) = condition.thresholds()
+  for bound in [low, high] {
+    threshold = bound else continue
+    boundary = threshold.boundary(step)
+    is_on_step = match threshold {
+      :before(number) | :after(number) => number % step == 0
+    }
+
+    if threshold is :before(_) or not is_on_step { @before.add(boundary) }
+    if threshold is :after(_) or not is_on_step { @after.add(boundary) }
+  }
+}
+
+// Records a threshold that's written with one code, and lies on the side of it that faces another.
+pub fn Wording.add_next_to(edit self, code: Int, toward: Int) {
+  if toward > code { @after.add(code + 1) } else { @before.add(code) }
+}

@@ -65,6 +65,11 @@ pub fn Region.without(self, at: Size, values: IntSet) -> Region {
   Region { sides }
 }
 
+// Keeps only the sides at these positions.
+pub fn Region.project(self, positions: [Size]) -> Region {
+  Region { sides: positions.map(at => @sides[at]) }
+}
+
 // The sides on which one region sticks out of another. `several` holds the first of them.
 pub type Overhang = nowhere | only(at: Size) | several(first: Size, count: Size)
 

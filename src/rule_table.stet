@@ -1,4 +1,4 @@
-import ./condition { Condition, conditions_text, region_of }
+import ./condition { Condition, Wording, conditions_text, region_of }
 import ./problem { Problem }
 import ./region { Region }
 import ./vocabulary { Fact, Field, Vocabulary }
@@ -42,6 +42,18 @@ internal fn Table.first_match(self, point: [Int]) -> Size {
 
 internal fn Table.outcome(self, rule: Size) -> Str {
   if rule == @rules.size { @otherwise } else { @rules[rule].outcome }
+}
+
+internal fn Table.wording(self, at: Size) -> Wording {
+  var wording = Wording {}
+  Field { name, kind: :numbers(_, _, step) } = @vocabulary.fields[at] else return wording
+  for rule in @rules {
+    for condition in rule.when {
+      if condition.field() == name { wording.add(condition, step) }
+    }
+  }
+
+  wording
 }
 
 pub Table is Shown {
