@@ -109,6 +109,25 @@ pub fn Region.overhang(self, cover: Region) -> Overhang {
   overhang
 }
 
+// Returns the points of both regions as one region, if the other includes this one or they differ
+// on a single side.
+pub fn Region.joined(self, other: Region) -> Region? {
+  claim if result is some(both) {
+    every point: List<Int> { both.has(point) == (@has(point) or other.has(point)) }
+  }
+
+  match @overhang(other) {
+    :nowhere => other
+    :several(_, _) => none
+    :only(at) => {
+      if any each, side in @sides { each != at and side != other.sides[each] } { return none }
+      var sides = copy @sides
+      sides[at] = sides[at].union(other.sides[at])
+      Region { sides }
+    }
+  }
+}
+
 // Returns a point of the region that none of the covers has, if there is one.
 //
 // This is as hard as satisfiability, so it works as a simple SAT solver does. It trims off each
