@@ -3,7 +3,9 @@
 
 pub module
 
+import ./src/change
 import ./src/condition
+import ./src/migration
 import ./src/number
 import ./src/problem
 import ./src/rule_table
@@ -21,6 +23,16 @@ pub type Fact = vocabulary.Fact
 pub type Condition = condition.Condition
 pub type Rule = rule_table.Rule
 pub type Table = rule_table.Table
+
+// How old fields become new ones.
+pub type Change = change.Change
+pub type Formula = change.Formula
+pub type Case = change.Case
+
+// The rewritten table.
+pub type Migration = migration.Migration
+pub type Row = migration.Row
+pub type Verdict = migration.Verdict
 
 // Failures.
 pub type Problem = problem.Problem

@@ -47,7 +47,7 @@ pub data Link { old_positions: List<Size>, new: Vocabulary, mapping: Mapping }
 pub type Mapping = scaled(Scale) | routed(List<Route>)
 pub data Route { from: Region, to: Region }
 
-pub fn Change.link(self, source: Vocabulary) -> Link fails Problem {
+internal fn Change.link(self, source: Vocabulary) -> Link fails Problem {
   match self {
     :rename(field, to) => renamed(source, source.position(field), to)
     :regroup(field, to, moves) => regrouped(source, field, to, moves)

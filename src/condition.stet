@@ -1,8 +1,8 @@
-import ./int_set { IntSet }
+import ./int_set { IntSet, Span }
 import ./number { Number, number_text }
 import ./problem { Problem }
 import ./region { Region }
-import ./vocabulary { Vocabulary }
+import ./vocabulary { Field, Vocabulary }
 
 pub type Condition =
   | one_of(field: Text, categories: List<Text>)
@@ -130,4 +130,69 @@ pub fn Wording.add(edit self, condition: Condition, step: Number) {
 // Records a threshold that's written with one code, and lies on the side of it that faces another.
 pub fn Wording.add_next_to(edit self, code: Int, toward: Int) {
   if toward > code { @after.add(code + 1) } else { @before.add(code) }
+}
+
+// Returns conditions that just the points of a region meet. Each numeric side has to be one range.
+pub fn conditions_of(
+  region: Region,
+  vocabulary: Vocabulary,
+  wordings: [Wording],
+) -> List<Condition> {
+  var conditions = List<Condition>()
+  for at, side in region.sides {
+    all = vocabulary.space.sides[at]
+    if side == all { continue }
+    Field { name, kind } = vocabulary.fields[at]
+    match kind {
+      :categories(categories) => conditions.push(category_condition(name, categories, side))
+      :numbers(_, _, step) => {
+        ([span], [range]) = (side.spans[..], all.spans[..]) else panic("the side is one range")
+        conditions.append(range_conditions(name, step, span, range, wordings[at]))
+      }
+    }
+  }
+
+  conditions
+}
+
+// Names the categories that are in, unless those that are out make a much shorter list.
+fn category_condition(field: Str, categories: [Text], codes: IntSet) -> Condition {
+  included = codes.members()
+  if included.size <= 3 * (categories.size - included.size) {
+    :one_of(field, included.map(code => categories[code]))
+  } else {
+    excluded = IntSet.range(0, categories.size).difference(codes).members()
+    :none_of(field, excluded.map(code => categories[code]))
+  }
+}
+
+fn range_conditions(
+  field: Str,
+  step: Number,
+  span: Span,
+  all: Span,
+  wording: Wording,
+) -> List<Condition> {
+  Span { start, end } = span
+  var limits = List<Condition>()
+  if start > all.start {
+    is_strict = wording.after.has(start) and not wording.before.has(start)
+    limits.push(
+      if is_strict { :above(field, step * (start - 1)) } else { :at_least(field, step * start) }
+    )
+  }
+
+  if end < all.end {
+    is_strict = wording.before.has(end) and not wording.after.has(end)
+    limits.push(
+      if is_strict { :below(field, step * end) } else { :at_most(field, step * (end - 1)) }
+    )
+  }
+
+  match limits {
+    [:at_least(_, low), :at_most(_, high)] if low < high => [:between(field, low, high)]
+    [:at_least(_, number), :at_most(_, _)] => [:equals(field, number)]
+    [:at_least(_, number)] | [:at_most(_, number)] if end == start + 1 => [:equals(field, number)]
+    else => limits
+  }
 }

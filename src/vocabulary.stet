@@ -94,6 +94,10 @@ pub fn Vocabulary.position(self, field: Str) -> Size fails Problem {
   @positions.get(field) else fail :unknown_field(field)
 }
 
+pub fn Vocabulary.numeric_sides(self) -> List<Bool> {
+  @fields.map(field => field.kind is :numbers(_, _, _))
+}
+
 pub fn Vocabulary.step(self, at: Size) -> Number fails Problem {
   :numbers(_, _, step) = @fields[at].kind else fail :not_numeric(@fields[at].name)
   step

@@ -1,0 +1,96 @@
+import carryover { Case, Change, Field, Formula, Migration, Rule, Table }
+
+const age = Field.numbers("age", 0, 120)
+const kg = Field.numbers("kg", 0, 30)
+const plan = Field.categories("plan", ["free", "silver", "gold"])
+const to_grams = Change.rescale("kg", "g", Formula { times: 1000 })
+
+fn rewritten(fields: [Field], rules: [Rule], changes: [Change]) -> List<Text> {
+  Migration(Table(fields, rules, "other"), changes).rows.map(row => "{row}")
+}
+
+test "a rename leaves the rules as they were written" {
+  rules = [
+    Rule([:below("age", 18), :one_of("plan", ["free", "gold"])], "a"),
+    Rule([:above("age", 64)], "b"),
+    Rule([:between("age", 20, 30)], "c"),
+    Rule([:equals("age", 40)], "d"),
+  ]
+
+  expect rewritten([age, plan], rules, [:rename("age", "years")]) == [
+    "years < 18 and plan in (free, gold) -> a",
+    "years > 64 -> b",
+    "20 <= years <= 30 -> c",
+    "years = 40 -> d",
+    "otherwise -> other",
+  ]
+}
+
+test "a finer unit keeps each threshold and its strictness" {
+  rules = [
+    Rule([:below("kg", 2)], "a"),
+    Rule([:at_most("kg", 5)], "b"),
+    Rule([:above("kg", 20)], "c"),
+  ]
+  expect rewritten([kg], rules, [to_grams])
+    == ["g < 2000 -> a", "g <= 5000 -> b", "g > 20000 -> c", "otherwise -> other"]
+}
+
+test "a scale that runs backward turns each threshold around" {
+  room = Change.rescale("kg", "room", Formula { times: -1000, plus: 30_000 })
+  expect rewritten([kg], [Rule([:below("kg", 2)], "a"), Rule([:at_most("kg", 5)], "b")], [room])
+    == ["room > 28000 -> a", "room >= 25000 -> b", "otherwise -> other"]
+}
+
+test "a coarser unit leaves open just the value that's rounded from both sides" {
+  decades = Change.rescale("age", "decade", Formula { over: 10, rounding: :floor })
+  expect rewritten(
+    [age],
+    [Rule([:below("age", 18)], "a"), Rule([:at_least("age", 60)], "b")],
+    [decades],
+  )
+    == [
+      "decade = 0 -> a",
+      "decade = 1 -> ambiguous: a or other",
+      "decade >= 6 -> b",
+      "otherwise -> other",
+    ]
+}
+
+test "a lost distinction that changes no outcome isn't ambiguous" {
+  rules = [Rule([:one_of("plan", ["silver"])], "paid"), Rule([:one_of("plan", ["gold"])], "paid")]
+  expect rewritten([plan], rules, [:regroup("plan", "plan", [("silver", "gold")])])
+    == ["plan = gold -> paid", "otherwise -> other"]
+}
+
+test "a split category passes its rules to each part" {
+  split = Change.regroup("plan", "plan", [("free", "trial"), ("free", "lapsed")])
+  expect rewritten([plan], [Rule([:one_of("plan", ["free"])], "ads")], [split])
+    == ["plan in (trial, lapsed) -> ads", "otherwise -> other"]
+}
+
+test "a field splits into two" {
+  code = Field.categories("code", ["S-red", "S-blue", "L-red", "L-blue"])
+  parts = [Field.categories("size", ["S", "L"]), Field.categories("color", ["red", "blue"])]
+  split = Change.recode(["code"], parts, ["S-red", "S-blue", "L-red", "L-blue"].map(name => {
+    Case([:one_of("code", [name])], [:one_of("size", [name[..1]]), :one_of("color", [name[2..]])])
+  }))
+
+  expect rewritten([code], [Rule([:none_of("code", ["L-blue"])], "stocked")], [split])
+    == ["size = S -> stocked", "size = L and color = red -> stocked", "otherwise -> other"]
+}
+
+test "a rule that never matches first gets no row" {
+  rules = [
+    Rule([:below("age", 30)], "a"),
+    Rule([:below("age", 18)], "b"),
+    Rule([:above("age", 200)], "c"),
+  ]
+  expect Migration(Table([age], rules, "other"), []).rows.map(row => row.origin) == [0, none]
+}
+
+test "a table may have no rules, or be left with no fields" {
+  expect rewritten([age], [], [:drop("age")]) == ["otherwise -> other"]
+  expect rewritten([age], [Rule([:below("age", 18)], "a")], [:drop("age")])
+    == ["always -> ambiguous: a or other"]
+}
