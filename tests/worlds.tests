@@ -1,0 +1,124 @@
+// Makes up small tables and changes of every kind.
+
+import carryover { Case, Change, Condition, Field, Formula, Number, Rule }
+import random { Rng }
+import ./model { World }
+
+pub const outcomes: List<Text> = ["p", "q", "r", "fallback"]
+
+pub fn pick<T: Copy + Owned>(edit rng: Rng, choices: [T]) -> T { choices[rng.below(choices.size)] }
+
+fn quarters(count: Int) -> Number { Number(0.25) * count }
+
+pub fn random_world(edit rng: Rng) -> World {
+  fields = List.filled_by(1 + rng.below(3), at => random_field(edit rng, "old{at}"))
+  rules = List.filled_by(
+    rng.below(7),
+    _ => Rule(random_conditions(edit rng, fields), pick(edit rng, outcomes)),
+  )
+  var changes = List<Change>(), rest = copy fields
+  rng.shuffle(edit rest)
+  while not rest.is_empty() {
+    to = "new{changes.size}"
+    if rng.below(4) == 0 {
+      changes.push(random_recode(edit rng, rest.split_off(rng.below(rest.size)), to))
+    } else {
+      changes.push(random_change(edit rng, rest.remove(0), to))
+    }
+  }
+
+  if rng.below(8) == 0 { changes.push(:add(Field.categories("added", ["a", "b"]))) }
+  World { fields, rules, changes }
+}
+
+fn random_field(edit rng: Rng, name: Str) -> Field {
+  if rng.below(2) == 0 {
+    return Field.categories(name, ["a", "b", "c", "d", "e"][..1 + rng.below(5)])
+  }
+
+  step = quarters(pick(edit rng, [2, 4]))
+  min = step * (rng.below(5) - 3)
+  Field.numbers(name, min, min + step * rng.below(7), step)
+}
+
+pub fn random_conditions(edit rng: Rng, fields: [Field]) -> List<Condition> {
+  if fields.is_empty() { return [] }
+  List.filled_by(
+    pick(edit rng, [0, 1, 1, 1, 1, 2, 2, 2, 3]),
+    _ => random_condition(edit rng, pick(edit rng, fields)),
+  )
+}
+
+fn random_condition(edit rng: Rng, field: Field) -> Condition {
+  name = field.name[..]
+  match field.kind {
+    :categories(categories) => {
+      chosen = categories.filter(_ => rng.below(2) == 0)
+      if rng.below(2) == 0 { :one_of(name, chosen) } else { :none_of(name, chosen) }
+    }
+    :numbers(min, max, step) => {
+      off_step = quarters(pick(edit rng, [0, 0, 0, 0, 0, 0, -1, 1]))
+      limit = min + step * rng.below((max - min).units / step.units + 1) + off_step
+      match rng.below(6) {
+        0 => :equals(name, limit)
+        1 => :below(name, limit)
+        2 => :at_most(name, limit)
+        3 => :at_least(name, limit)
+        4 => :above(name, limit)
+        else => :between(name, limit, limit + step * rng.below(4))
+      }
+    }
+  }
+}
+
+fn random_change(edit rng: Rng, field: Field, to: Str) -> Change {
+  name = field.name[..]
+  choice = rng.below(8)
+  if choice == 0 { return :drop(name) }
+  if choice == 1 { return :rename(name, to) }
+  match field.kind {
+    :categories(categories) => :regroup(name, to, List.filled_by(rng.below(5), _ => {
+      (pick(edit rng, categories), Text(pick(edit rng, ["a", "b", "x"])))
+    }))
+    :numbers(min, _, _) if choice < 4 => {
+      var lowest = min
+      :band(name, to, List.filled_by(1 + rng.below(4), at => {
+        if at > 0 { lowest += quarters(1 + rng.below(9)) }
+        (Text(pick(edit rng, ["v", "w", "x", "y"])), lowest)
+      }))
+    }
+    :numbers(_, _, _) => :rescale(name, to, Formula {
+      times: quarters(rng.below(17) - 6),
+      plus: quarters(rng.below(9) - 4),
+      over: Number(pick(edit rng, [1, 1, 2, 3, -1])),
+      step: quarters(pick(edit rng, [2, 4, 4])),
+      rounding: pick(edit rng, Round.all),
+    })
+  }
+}
+
+fn random_recode(edit rng: Rng, fields: [Field], name: Str) -> Change {
+  to = List.filled_by(1 + rng.below(2), at => {
+    if rng.below(3) == 0 {
+      Field.numbers("{name}_{at}", 0, 2)
+    } else {
+      Field.categories("{name}_{at}", ["a", "b"])
+    }
+  })
+
+  count = 1 + rng.below(5)
+  cases = List.filled_by(count, at => {
+    when: List<Condition> = if at + 1 < count { random_conditions(edit rng, fields) } else { [] }
+    Case(when, to.filter_map(field => random_target(edit rng, field)))
+  })
+
+  :recode(fields.map(field => field.name), to, cases)
+}
+
+fn random_target(edit rng: Rng, field: Field) -> Condition? {
+  if rng.below(6) == 0 { return none }
+  match field.kind {
+    :categories(categories) => :one_of(field.name, [pick(edit rng, categories)])
+    :numbers(_, _, _) => :equals(field.name, Number(rng.below(3)))
+  }
+}
