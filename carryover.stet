@@ -3,6 +3,7 @@
 
 pub module
 
+import ./src/ambiguity
 import ./src/change
 import ./src/condition
 import ./src/migration
@@ -11,10 +12,9 @@ import ./src/problem
 import ./src/rule_table
 import ./src/vocabulary
 
-pub type Millionths = number.Millionths
-
 // Fields and inputs.
 pub type Number = number.Number
+pub type Millionths = number.Millionths
 pub type Field = vocabulary.Field
 pub type Kind = vocabulary.Kind
 pub type Fact = vocabulary.Fact
@@ -33,6 +33,9 @@ pub type Case = change.Case
 pub type Migration = migration.Migration
 pub type Row = migration.Row
 pub type Verdict = migration.Verdict
+pub type Ambiguity = ambiguity.Ambiguity
+pub type Cause = ambiguity.Cause
+pub type Witness = ambiguity.Witness
 
 // Failures.
 pub type Problem = problem.Problem

@@ -11,16 +11,15 @@ import ./scale { Scale }
 
 // Points and regions here are over the link's own fields.
 pub data Axis {
-  samples: List<List<Int>>,  // An old point from each class.
-  cells: List<Cell>,         // Each new point is in exactly one.
-  wordings: List<Wording>,   // How to word the limits on each new field.
+  classes: List<Region>,    // Some old points from each class, which stand for the rest.
+  cells: List<Cell>,        // Each new point is in exactly one.
+  wordings: List<Wording>,  // How to word the limits on each new field.
 }
 
 // New values that may stand for old values of any of these classes.
 //
-// If the cell is converted, the samples of all its classes convert to its lowest point. If it
-// isn't, no old value converts to anything in it, and the classes are those that it might be taken
-// for.
+// If the cell is converted, every old value of those classes converts to something in it. If it
+// isn't, no old value does, and the classes are those that it might be taken for.
 pub data Cell { region: Region, classes: IntSet, is_converted: Bool }
 
 pub fn Axis.new(link: Link, table: Table) -> Axis {
@@ -37,34 +36,34 @@ pub fn Axis.new(link: Link, table: Table) -> Axis {
 }
 
 fn routed_axis(routes: [Route], old_space: Region, new_space: Region, tests: [Region]) -> Axis {
-  var seen = Set<IntSet>(), samples = List<List<Int>>()
+  var seen = Set<IntSet>(), old_classes = List<Region>()
   var classes_by_route = List.filled(routes.size, List<Int>())
   for class in classify(old_space, routes.map(route => route.from) + tests) {
     if seen.has(class.passes) { continue }
     seen.add(class.passes)
-    classes_by_route[class.passes.lowest()].push(samples.size)
-    samples.push(class.region.lowest())
+    classes_by_route[class.passes.lowest()].push(old_classes.size)
+    old_classes.push(class.region)
   }
 
   cells = classify(new_space, routes.map(route => route.to)).map(part => {
     classes = IntSet.of(part.passes.members().flat_map(route => classes_by_route[route]))
     if classes.is_empty() {
-      Cell { region: part.region, classes: IntSet.range(0, samples.size), is_converted: false }
+      Cell { region: part.region, classes: IntSet.range(0, old_classes.size), is_converted: false }
     } else {
       Cell { region: part.region, classes, is_converted: true }
     }
   })
 
-  Axis { samples, cells, wordings: List.filled(new_space.sides.size, Wording {}) }
+  Axis { classes: old_classes, cells, wordings: List.filled(new_space.sides.size, Wording {}) }
 }
 
 // Each class is a run of old codes, from one edge up to the next.
 fn scaled_axis(scale: Scale, rule_edges: [Int], old_wording: Wording) -> Axis {
   edges = isolate_blurred_edges(scale, rule_edges)
-  var samples = List<List<Int>>(), cells = List<Cell>(), wording = Wording {}
+  var old_classes = List<Region>(), cells = List<Cell>(), wording = Wording {}
   for class in 0..edges.size - 1 {
     (start, last) = (edges[class], edges[class + 1] - 1)
-    samples.push([if scale.slope >= 0 { start } else { last }])
+    old_classes.push(Region { sides: [IntSet.range(start, last + 1)] })
     (from, to) = (Int(scale.apply(start)), Int(scale.apply(last)))
     if class > 0 {
       previous = Int(scale.apply(start - 1))
@@ -86,7 +85,7 @@ fn scaled_axis(scale: Scale, rule_edges: [Int], old_wording: Wording) -> Axis {
     cells.push(Cell { region, classes: IntSet.only(class), is_converted: true })
   }
 
-  Axis { samples, cells, wordings: [wording] }
+  Axis { classes: old_classes, cells, wordings: [wording] }
 }
 
 // Where rounding gives one new value to codes on both sides of an edge, this adds edges around all

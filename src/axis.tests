@@ -3,13 +3,13 @@ import ./condition { Condition }
 import ./rule_table { Rule }
 import ./vocabulary { Field }
 
-// Shows each cell as its new codes, and the samples of the old classes that it may stand for.
+// Shows each cell as its new codes, and the lowest code of each old class that it may stand for.
 fn cells_of(conditions: [Condition], change: Change) -> List<Text> {
   table = Table([Field.numbers("x", 0, 29)], conditions.map(each => Rule([each], "yes")), "no")
   axis = Axis(change.link(table.vocabulary), table)
   axis.cells.map(cell => {
-    samples = cell.classes.members().map(class => axis.samples[class][0])
-    "{cell.region.sides[0].edges()} {if cell.is_converted { "from" } else { "like" }} {samples}"
+    starts = cell.classes.members().map(class => axis.classes[class].lowest()[0])
+    "{cell.region.sides[0].edges()} {if cell.is_converted { "from" } else { "like" }} {starts}"
   })
 }
 
@@ -40,5 +40,5 @@ test "values between two old ones go by how the threshold was written" {
 
 test "a scale may run backward" {
   negated = Change.rescale("x", "y", Formula { times: -1 })
-  expect cells_of([:below("x", 18)], negated) == ["[-17, 1] from [17]", "[-29, -17] from [29]"]
+  expect cells_of([:below("x", 18)], negated) == ["[-17, 1] from [0]", "[-29, -17] from [18]"]
 }

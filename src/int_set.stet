@@ -75,6 +75,12 @@ pub fn IntSet.lowest(self) -> Int {
   @spans[0].start
 }
 
+pub fn IntSet.highest(self) -> Int {
+  require @spans.size > 0
+
+  @spans[@spans.size - 1].end - 1
+}
+
 pub fn IntSet.members(self) -> List<Int> {
   var members = List<Int>()
   for span in @spans {

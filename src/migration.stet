@@ -1,3 +1,4 @@
+import ./ambiguity { Ambiguity, Witness }
 import ./change { Change }
 import ./condition { Condition, Wording, conditions_of, conditions_text }
 import ./conversion { Conversion }
@@ -7,6 +8,7 @@ import ./rows { Rows }
 import ./rule_table { Table }
 import ./view { View }
 import ./vocabulary { Fact, Field }
+import ./witness { Illustrator }
 
 // An ambiguous verdict lists the outcomes that compete.
 pub type Verdict = decided(outcome: Text) | ambiguous(outcomes: List<Text>)
@@ -18,6 +20,7 @@ pub data Row { when: List<Condition>, verdict: Verdict, origin: Size? }
 // A table that has been rewritten for new fields. The first row that matches gives the verdict.
 pub type Migration {
   pub readonly rows: List<Row>,
+  pub readonly ambiguities: List<Ambiguity>,  // One for each ambiguous row.
   conversion: Conversion,
   coded_rows: Rows,  // The same rows, as regions.
 }
@@ -27,16 +30,43 @@ pub fn Migration.new(table: Table, changes: [Change]) -> Migration fails Problem
   view = View(table, conversion)
   coded_rows = rewrite(view.rules, view.whole, conversion.target.numeric_sides())
   wordings = view.axes.flat_map(axis => axis.wordings)
-  rows = coded_rows.list.map(row => {
+  illustrator = Illustrator(view, conversion)
+  var rows = List<Row>(), ambiguities = List<Ambiguity>()
+  for at, row in coded_rows.list {
+    origin = table.rule_position(row.origin)
     outcomes = row.outcomes.members().map(outcome => view.outcomes[outcome])
-    Row {
-      when: conditions_of(row.region, conversion.target, wordings),
-      verdict: if outcomes is [outcome] { :decided(outcome) } else { :ambiguous(outcomes) },
-      origin: if row.origin < table.rules.size { row.origin } else { none },
+    if outcomes is [outcome] {
+      when = conditions_of(row.region, conversion.target, wordings)
+      rows.push(Row { when, verdict: :decided(outcome), origin })
+      continue
     }
-  })
 
-  Migration { rows, conversion, coded_rows }
+    reach = coded_rows.reach(at)
+    when = conditions_of(reach.region, conversion.target, wordings)
+    rows.push(Row { when, verdict: :ambiguous(outcomes), origin })
+    found = illustrator.illustrate(coded_rows, reach)
+    ambiguities.push(Ambiguity {
+      row: at,
+      when,
+      unless: reach.unless,
+      outcomes,
+      example: conversion.target.decode(found.new),
+      cause: if found.is_converted { :lost_distinction } else { :no_precedent },
+      first: witness(table, found.first),
+      second: witness(table, found.second),
+    })
+  }
+
+  Migration { rows, ambiguities, conversion, coded_rows }
+}
+
+fn witness(table: Table, point: [Int]) -> Witness {
+  rule = table.first_match(point)
+  Witness {
+    input: table.vocabulary.decode(point),
+    outcome: table.outcome(rule),
+    rule: table.rule_position(rule),
+  }
 }
 
 // The new fields.
@@ -63,5 +93,13 @@ pub Row is Shown {
     }
 
     "{if @origin is none { "otherwise" } else { conditions_text(@when) }} -> {verdict}"
+  }
+}
+
+// The rewritten table, and then its ambiguities.
+pub Migration is Shown {
+  fn text(self) -> Text {
+    listing = List.filled_by(@rows.size, at => "{at + 1}. {@rows[at]}").join("\n")
+    ([listing] + @ambiguities.map(ambiguity => "{ambiguity}")).join("\n\n")
   }
 }

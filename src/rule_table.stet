@@ -44,6 +44,11 @@ internal fn Table.outcome(self, rule: Size) -> Str {
   if rule == @rules.size { @otherwise } else { @rules[rule].outcome }
 }
 
+// Turns a position among the regions into one among the rules, or none for `otherwise`.
+internal fn Table.rule_position(self, region: Size) -> Size? {
+  if region < @rules.size { region } else { none }
+}
+
 internal fn Table.wording(self, at: Size) -> Wording {
   var wording = Wording {}
   Field { name, kind: :numbers(_, _, step) } = @vocabulary.fields[at] else return wording

@@ -20,7 +20,7 @@ pub fn View.new(table: Table, conversion: Conversion) -> View {
   axes = links.map(link => Axis(link, table))
   whole = Piece {
     new: conversion.target.space,
-    old: Region { sides: axes.map(axis => IntSet.range(0, axis.samples.size)) },
+    old: Region { sides: axes.map(axis => IntSet.range(0, axis.classes.size)) },
   }
 
   var outcomes = Map<Text, Int>(), rules = List<RuleImage>()
@@ -40,10 +40,46 @@ pub fn View.new(table: Table, conversion: Conversion) -> View {
   View { axes, rules, outcomes: outcomes.keys(), whole }
 }
 
+// Returns two of these old inputs that get different outcomes, and differ on no axis needlessly.
+pub fn View.disagreeing_pair(self, inputs: Region) -> (List<Int>, List<Int>) {
+  var earlier = List<read Region>(), first: List<Int>? = none
+  for rule in @rules {
+    if not rule.matches.overlaps(inputs) { continue }
+    if inputs.intersection(rule.matches).find_uncovered(earlier) is some(point) {
+      if first is some(known) and @outcome_of(known) != rule.outcome {
+        return (known, @bring_closer(point, known))
+      }
+
+      if first is none { first = point }
+    }
+
+    earlier.push(rule.matches)
+  }
+
+  panic("a row's outcomes all compete for each of its inputs")
+}
+
+// Gives a point the other's classes, wherever that leaves their outcomes different.
+fn View.bring_closer(self, take point: List<Int>, other: [Int]) -> List<Int> {
+  var closer = point
+  for at, class in other {
+    if closer[at] == class { continue }
+    own = replace(edit closer[at], class)
+    if @outcome_of(closer) == @outcome_of(other) { closer[at] = own }
+  }
+
+  closer
+}
+
+fn View.outcome_of(self, point: [Int]) -> Int {
+  @rules.first_where(rule => rule.matches.has(point))?.outcome
+    else panic("the last rule matches all")
+}
+
 fn classes_in(axis: Axis, region: Region) -> IntSet {
   var classes = IntSet.empty()
-  for class, sample in axis.samples {
-    if region.has(sample) { classes.add_last(Span { start: class, end: class + 1 }) }
+  for class, members in axis.classes {
+    if region.overlaps(members) { classes.add_last(Span { start: class, end: class + 1 }) }
   }
 
   classes
@@ -52,7 +88,7 @@ fn classes_in(axis: Axis, region: Region) -> IntSet {
 // Returns the new values on one axis that may stand for these classes. The cells that stand for
 // nothing else go together, and the others are kept apart by what they stand for.
 fn pieces_of(axis: Axis, link: Link, classes: IntSet) -> List<Piece> {
-  if classes == IntSet.range(0, axis.samples.size) {
+  if classes == IntSet.range(0, axis.classes.size) {
     return [Piece { new: link.new.space, old: Region { sides: [classes] } }]
   }
 

@@ -1,6 +1,6 @@
 // Compares the package with the model, on every input of many small worlds.
 
-import carryover { Migration, Table, Verdict }
+import carryover { Ambiguity, Fact, Migration, Table, Verdict }
 import random
 import ./model { World, all_inputs, fallback, key_of, meets }
 import ./worlds { random_world }
@@ -40,4 +40,47 @@ test "the rows as they're written give every verdict, and each row is needed" (s
   }
 
   expect used.size == migration.rows.size
+}
+
+fn is_affected(input: [Fact], ambiguity: Ambiguity, migration: Migration) -> Bool {
+  meets(input, ambiguity.when)
+    and not ambiguity.unless.any(row => meets(input, migration.rows[row].when))
+}
+
+test "each ambiguous input is in exactly one report, and no other input is in any" (seed: u64) {
+  var rng = random.new(seed)
+  migration = migrate(random_world(edit rng))
+  for input in all_inputs(migration.fields()) {
+    reports = migration.ambiguities.filter(ambiguity => is_affected(input, ambiguity, migration))
+    match migration.decide(input) {
+      :decided(_) => expect reports.is_empty()
+      :ambiguous(outcomes) => expect reports.map(report => report.outcomes) == [outcomes]
+    }
+  }
+}
+
+test "a report's two old inputs get different outcomes, and become its example" (seed: u64) {
+  var rng = random.new(seed)
+  world = random_world(edit rng)
+  migration = migrate(world)
+  behind = world.outcomes_by_key()
+  inputs = all_inputs(migration.fields())
+  for report in migration.ambiguities {
+    expect is_affected(report.example, report, migration)
+    expect report.first.outcome != report.second.outcome
+    for witness in [report.first, report.second] {
+      expect witness.outcome == world.outcome(witness.input)
+        and report.outcomes.has(witness.outcome)
+      expect witness.rule == world.rules.find_where(rule => meets(witness.input, rule.when))
+      if report.cause is :lost_distinction {
+        expect world.images(witness.input).map(key_of).has(key_of(report.example))
+      }
+    }
+
+    if report.cause is :no_precedent {
+      expect not inputs.any(
+        input => is_affected(input, report, migration) and behind.has(key_of(input))
+      )
+    }
+  }
 }

@@ -1,0 +1,99 @@
+// Finds a new input that reaches an ambiguous row, and two old inputs that show why it's ambiguous.
+
+import ./axis { Cell }
+import ./conversion { Conversion }
+import ./int_set { IntSet }
+import ./region { Region, borrow_all }
+import ./rows { Reach, Rows }
+import ./view { View }
+
+// The old points get different outcomes. If `is_converted`, they both convert to the new one.
+pub data Illustration { new: List<Int>, is_converted: Bool, first: List<Int>, second: List<Int> }
+
+pub type Illustrator {
+  view: read View,
+  conversion: read Conversion,
+  unconverted: List<Region>,  // The cells that nothing converts to, as regions of whole inputs.
+}
+
+pub fn Illustrator.new(view: View, conversion: Conversion) -> Illustrator {
+  var unconverted = List<Region>(), start = 0
+  for at, link in conversion.links {
+    all = view.whole.new.sides[..]
+    end = start + link.new.fields.size
+    for cell in view.axes[at].cells {
+      if cell.is_converted { continue }
+      unconverted.push(Region { sides: all[..start] + cell.region.sides + all[end..] })
+    }
+
+    start = end
+  }
+
+  Illustrator { view, conversion, unconverted }
+}
+
+pub fn Illustrator.illustrate(self, rows: Rows, reach: Reach) -> Illustration {
+  // An input that an old one converts to makes the better example, if the row has any.
+  var covers = List<read Region>()
+  for earlier in reach.unless { covers.push(rows.list[earlier].region) }
+  found = reach.region.find_uncovered(covers + borrow_all(@unconverted))
+    else reach.region.find_uncovered(covers)
+    else panic("a row is only added if some input reaches it")
+
+  cells = @cells_at(found)
+  (first, second) =
+    @old_points(@view.disagreeing_pair(Region { sides: cells.map(cell => cell.classes) }))
+
+  // A finer unit skips most of a cell's values, so there the example takes the first point's own.
+  var new = found, start = 0
+  for at, link in @conversion.links {
+    if link.mapping is :scaled(_) and cells[at].is_converted {
+      new[start] = link.image(first).lowest()[0]
+    }
+
+    start += link.new.fields.size
+  }
+
+  Illustration { new, is_converted: cells.all(cell => cell.is_converted), first, second }
+}
+
+// Returns the cell that a new point is in on each axis.
+fn Illustrator.cells_at(self, point: [Int]) -> List<Cell> {
+  var cells = List<Cell>(), start = 0
+  for at, link in @conversion.links {
+    own = point[start..start + link.new.fields.size]
+    cells.push(
+      @view.axes[at].cells.first_where(cell => cell.region.has(own))
+        else panic("the cells cover their axis")
+    )
+    start += own.size
+  }
+
+  cells
+}
+
+// Turns two lists of classes into old points that are close together, such as ages of 17 and 18.
+fn Illustrator.old_points(self, classes: (List<Int>, List<Int>)) -> (List<Int>, List<Int>) {
+  var first = List.filled(@conversion.source.fields.size, 0), second = copy first
+  for at, link in @conversion.links {
+    members = @view.axes[at].classes[..]
+    for own, position in link.old_positions {
+      (a, b) = closest(members[classes.0[at]].sides[own], members[classes.1[at]].sides[own])
+      first[position] = a
+      second[position] = b
+    }
+  }
+
+  (first, second)
+}
+
+fn closest(a: IntSet, b: IntSet) -> (Int, Int) {
+  if a.overlaps(b) {
+    common = a.intersection(b).lowest()
+    (common, common)
+  } else if a.lowest() < b.lowest() {
+    (a.highest(), b.lowest())
+  } else {
+    (a.lowest(), b.highest())
+  }
+}

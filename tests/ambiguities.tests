@@ -1,0 +1,72 @@
+import carryover { Case, Change, Field, Formula, Migration, Rule, Table }
+
+const age = Field.numbers("age", 0, 120)
+const plan = Field.categories("plan", ["free", "silver", "gold"])
+const bands = Change.band("age", "group", [("child", 0), ("teen", 13), ("adult", 20)])
+
+fn report(fields: [Field], rules: [Rule], changes: [Change]) -> Text {
+  Migration(Table(fields, rules, "full"), changes).ambiguities.map(each => "{each}").join("\n")
+}
+
+test "a band that holds a threshold is reported, without the inputs that earlier rules take" {
+  rules = [Rule([:one_of("plan", ["gold"])], "free"), Rule([:below("age", 18)], "half")]
+  expect report([age, plan], rules, [bands]) == """
+    row 3: group = teen and plan in (free, silver)
+      could be half or full
+      these old inputs both become group = teen, plan = free:
+        age = 17, plan = free -> half (rule 2)
+        age = 18, plan = free -> full (otherwise)
+    """
+}
+
+test "an earlier row that can't be trimmed off is listed as an exception" {
+  rules = [
+    Rule([:one_of("plan", ["gold"]), :above("visits", 9)], "free"),
+    Rule([:below("age", 18)], "half"),
+  ]
+
+  fields = [age, plan, Field.numbers("visits", 0, 99)]
+  expect report(fields, rules, [bands]).lines()[0] == "row 3: group = teen, unless row 1 matches"
+}
+
+test "every outcome that competes is listed" {
+  rules = [Rule([:below("age", 14)], "free"), Rule([:below("age", 18)], "half")]
+  [only] = Migration(Table([age], rules, "full"), [bands]).ambiguities else panic("there's one")
+  expect only.outcomes == ["free", "half", "full"]
+}
+
+test "the two old inputs differ no more than they have to" {
+  rules = [Rule([:below("age", 18), :one_of("plan", ["gold"])], "half")]
+  expect report([age, plan], rules, [:drop("age"), :drop("plan")]).lines()[3..] == [
+    "    age = 0, plan = gold -> half (rule 1)",
+    "    age = 0, plan = silver -> full (otherwise)",
+  ]
+}
+
+test "a finer unit opens a gap between ranges that met" {
+  rules = [Rule([:between("kg", 0, 5)], "small"), Rule([:between("kg", 6, 10)], "large")]
+  to_grams = Change.rescale("kg", "g", Formula { times: 1000 })
+  expect report([Field.numbers("kg", 0, 30)], rules, [to_grams]) == """
+    row 2: g > 5000 and g < 6000
+      could be small or large
+      no old input becomes g = 5001, which could be taken for either of these:
+        kg = 5 -> small (rule 1)
+        kg = 6 -> large (rule 2)
+    """
+}
+
+test "a new category that nothing becomes isn't left to `otherwise`" {
+  tier = Field.categories("tier", ["basic", "paid", "staff"])
+  change = Change.recode(
+    ["plan"],
+    [tier],
+    [
+      Case([:one_of("plan", ["free"])], [:one_of("tier", ["basic"])]),
+      Case([], [:one_of("tier", ["paid"])]),
+    ],
+  )
+
+  migration = Migration(Table([plan], [Rule([:one_of("plan", ["free"])], "ads")], "full"), [change])
+  expect migration.decide([:category("tier", "staff")]) == :ambiguous(["ads", "full"])
+  expect migration.ambiguities.map(each => each.cause) == [:no_precedent]
+}
