@@ -8,6 +8,7 @@ import ./src/change
 import ./src/condition
 import ./src/migration
 import ./src/number
+import ./src/policy
 import ./src/problem
 import ./src/rule_table
 import ./src/vocabulary
@@ -32,10 +33,14 @@ pub type Case = change.Case
 // The rewritten table.
 pub type Migration = migration.Migration
 pub type Row = migration.Row
-pub type Verdict = migration.Verdict
+pub type Verdict = policy.Verdict
 pub type Ambiguity = ambiguity.Ambiguity
 pub type Cause = ambiguity.Cause
 pub type Witness = ambiguity.Witness
+
+// Policies.
+pub type Ruling = policy.Ruling
+pub type Choice = policy.Choice
 
 // Failures.
 pub type Problem = problem.Problem

@@ -1,17 +1,14 @@
 import ./ambiguity { Ambiguity, Witness }
 import ./change { Change }
-import ./condition { Condition, Wording, conditions_of, conditions_text }
+import ./condition { Condition, Wording, conditions_of, conditions_text, region_of }
 import ./conversion { Conversion }
+import ./policy { CodedRuling, OpenRow, Ruling, Unsettled, Verdict, settle }
 import ./problem { Problem }
 import ./rewrite { rewrite }
-import ./rows { Rows }
-import ./rule_table { Table }
+import ./rule_table { Rule, Table }
 import ./view { View }
-import ./vocabulary { Fact, Field }
+import ./vocabulary { Fact, Field, facts_text }
 import ./witness { Illustrator }
-
-// An ambiguous verdict lists the outcomes that compete.
-pub type Verdict = decided(outcome: Text) | ambiguous(outcomes: List<Text>)
 
 // A row of the rewritten table. `origin` is the position of the old rule that it comes from, or
 // none for the old table's `otherwise`.
@@ -22,7 +19,9 @@ pub type Migration {
   pub readonly rows: List<Row>,
   pub readonly ambiguities: List<Ambiguity>,  // One for each ambiguous row.
   conversion: Conversion,
-  coded_rows: Rows,  // The same rows, as regions.
+  open_rows: List<OpenRow>,  // The same rows, as regions.
+  old_outcomes: List<Text>,
+  otherwise: Text,
 }
 
 pub fn Migration.new(table: Table, changes: [Change]) -> Migration fails Problem {
@@ -57,7 +56,19 @@ pub fn Migration.new(table: Table, changes: [Change]) -> Migration fails Problem
     })
   }
 
-  Migration { rows, ambiguities, conversion, coded_rows }
+  open_rows = List.filled_by(rows.size, at => OpenRow {
+    region: coded_rows.list[at].region,
+    verdict: rows[at].verdict,
+  })
+
+  Migration {
+    rows,
+    ambiguities,
+    conversion,
+    open_rows,
+    old_outcomes: view.outcomes,
+    otherwise: table.otherwise,
+  }
 }
 
 fn witness(table: Table, point: [Int]) -> Witness {
@@ -81,8 +92,44 @@ pub fn Migration.convert(self, input: [Fact], details: [Fact] = []) -> List<Fact
 // Returns the verdict on a new input, which needs a value for every new field.
 pub fn Migration.decide(self, input: [Fact]) -> Verdict fails Problem {
   point = @conversion.target.encode(input)
-  at = @coded_rows.list.find_where(row => row.region.has(point)) else panic("the rows cover it all")
-  @rows[at].verdict
+  @open_rows.first_where(row => row.region.has(point))?.verdict else panic("the rows cover it all")
+}
+
+// Returns an ordinary table over the new fields, if the policy settles every ambiguous input.
+pub fn Migration.resolve(self, policy: [Ruling]) -> Table fails Problem {
+  settled = settle(
+    @open_rows,
+    policy.map(ruling => @encode(ruling)),
+  ) catch Unsettled { row, point } {
+    fail :unresolved(row, facts_text(@conversion.target.decode(point)))
+  }
+
+  var rules = List<Rule>()
+  for part in settled {
+    if @rows[part.row].origin is none { continue }
+    var when = copy @rows[part.row].when
+    if part.ruling is some(ruling) { when.append(@narrowing(policy[ruling].when, part.row)) }
+    rules.push(Rule(when, part.outcome))
+  }
+
+  Table(@fields(), rules, @otherwise)
+}
+
+fn Migration.encode(self, ruling: Ruling) -> CodedRuling fails Problem {
+  // A misspelled outcome would never compete, and the next one would win without anyone noticing.
+  if ruling.choice is :prefer(ranking) {
+    for outcome in ranking {
+      if not @old_outcomes.has(outcome) { fail :unknown_outcome(outcome) }
+    }
+  }
+
+  CodedRuling { region: region_of(ruling.when, @conversion.target), choice: ruling.choice }
+}
+
+// Leaves out the conditions that a row's own already imply.
+fn Migration.narrowing(self, conditions: [Condition], row: Size) -> List<Condition> fails Problem {
+  own = region_of(@rows[row].when, @conversion.target)
+  conditions.filter(each => own.overhang(region_of([each], @conversion.target)) is not :nowhere)
 }
 
 pub Row is Shown {

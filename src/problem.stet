@@ -21,6 +21,8 @@ pub type Problem =
   | impossible_case(conditions: Text)
   | not_covered(values: Text)
   | contradicts_input(field: Text)
+  | unknown_outcome(outcome: Text)
+  | unresolved(row: Size, input: Text)
 
 pub Problem is Shown {
   fn text(self) -> Text {
@@ -44,6 +46,8 @@ pub Problem is Shown {
       :impossible_case(conditions) => "no new value meets {conditions}"
       :not_covered(values) => "no band or case covers {values}"
       :contradicts_input(field) => "the old input can't become the value that's given for {field}"
+      :unknown_outcome(outcome) => "the policy prefers {outcome}, which the old table never gives"
+      :unresolved(row, input) => "row {row + 1} is ambiguous, and no ruling applies to {input}"
     }
   }
 }

@@ -1,9 +1,9 @@
 // Compares the package with the model, on every input of many small worlds.
 
-import carryover { Ambiguity, Fact, Migration, Table, Verdict }
+import carryover { Ambiguity, Fact, Migration, Ruling, Table, Verdict }
 import random
 import ./model { World, all_inputs, fallback, key_of, meets }
-import ./worlds { random_world }
+import ./worlds { random_policy, random_world }
 
 fn migrate(world: World) -> Migration {
   Migration(Table(world.fields, world.rules, fallback), world.changes)
@@ -82,5 +82,35 @@ test "a report's two old inputs get different outcomes, and become its example" 
         input => is_affected(input, report, migration) and behind.has(key_of(input))
       )
     }
+  }
+}
+
+fn ruled_outcome(input: [Fact], verdict: Verdict, policy: [Ruling]) -> Text? {
+  if verdict is :decided(outcome) { return outcome }
+  for ruling in policy {
+    if not meets(input, ruling.when) { continue }
+    match ruling.choice {
+      :assign(outcome) => return outcome
+      :prefer(ranking) => for outcome in ranking {
+        if possible_outcomes(verdict).has(outcome) { return outcome }
+      }
+    }
+  }
+
+  none
+}
+
+test "a policy settles just the ambiguous inputs, and has to settle them all" (seed: u64) {
+  var rng = random.new(seed)
+  world = random_world(edit rng)
+  migration = migrate(world)
+  policy = random_policy(edit rng, world, migration.fields())
+  inputs = all_inputs(migration.fields())
+  expected = inputs.map(input => ruled_outcome(input, migration.decide(input), policy))
+  if expected.has(none) {
+    expect migration.resolve(policy) fails :unresolved(_, _)
+  } else {
+    resolved = migration.resolve(policy)
+    for at, input in inputs { expect resolved.decide(input) == expected[at] }
   }
 }

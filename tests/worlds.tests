@@ -1,12 +1,12 @@
 // Makes up small tables and changes of every kind.
 
-import carryover { Case, Change, Condition, Field, Formula, Number, Rule }
+import carryover { Case, Change, Condition, Field, Formula, Number, Rule, Ruling }
 import random { Rng }
-import ./model { World }
+import ./model { World, fallback }
 
-pub const outcomes: List<Text> = ["p", "q", "r", "fallback"]
+const outcomes: List<Text> = ["p", "q", "r", fallback]
 
-pub fn pick<T: Copy + Owned>(edit rng: Rng, choices: [T]) -> T { choices[rng.below(choices.size)] }
+fn pick<T: Copy + Owned>(edit rng: Rng, choices: [T]) -> T { choices[rng.below(choices.size)] }
 
 fn quarters(count: Int) -> Number { Number(0.25) * count }
 
@@ -41,7 +41,7 @@ fn random_field(edit rng: Rng, name: Str) -> Field {
   Field.numbers(name, min, min + step * rng.below(7), step)
 }
 
-pub fn random_conditions(edit rng: Rng, fields: [Field]) -> List<Condition> {
+fn random_conditions(edit rng: Rng, fields: [Field]) -> List<Condition> {
   if fields.is_empty() { return [] }
   List.filled_by(
     pick(edit rng, [0, 1, 1, 1, 1, 2, 2, 2, 3]),
@@ -121,4 +121,16 @@ fn random_target(edit rng: Rng, field: Field) -> Condition? {
     :categories(categories) => :one_of(field.name, [pick(edit rng, categories)])
     :numbers(_, _, _) => :equals(field.name, Number(rng.below(3)))
   }
+}
+
+pub fn random_policy(edit rng: Rng, world: World, new_fields: [Field]) -> List<Ruling> {
+  known = world.rules.map(rule => rule.outcome) + [Text(fallback)]
+  List.filled_by(rng.below(5), _ => Ruling {
+    when: if rng.below(3) == 0 { [] } else { random_conditions(edit rng, new_fields) },
+    choice: if rng.below(3) == 0 {
+      :assign(pick(edit rng, ["p", "review"]))
+    } else {
+      :prefer(List.filled_by(rng.below(4), _ => pick(edit rng, known)))
+    },
+  })
 }
