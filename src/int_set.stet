@@ -36,12 +36,16 @@ pub fn IntSet.only(member: Int) -> IntSet {
 
 // The spans may overlap, and be in any order.
 pub fn IntSet.of_spans(spans: [Span]) -> IntSet {
+  claim every n: Int { result.has(n) == spans.any(span => span.has(n)) }
+
   var set = IntSet.empty()
   for span in spans.sorted_by(span => span.start) { set.add_last(span) }
   set
 }
 
 pub fn IntSet.of(members: [Int]) -> IntSet {
+  claim every n: Int { result.has(n) == members.has(n) }
+
   IntSet.of_spans(members.map(n => Span { start: n, end: n + 1 }))
 }
 

@@ -15,17 +15,71 @@ pub data RuleImage { matches: Region, outcome: Int, pieces: List<Piece> }
 
 // The last rule has to match everything.
 pub fn rewrite(rules: [RuleImage], whole: Piece, take is_numeric: List<Bool>) -> Rows {
+  // Whatever a new input stands for, that old input's outcome is among those of its row. So where a
+  // row has only one outcome, it's the old one.
+  claim every from: List<Int> {
+    every to: List<Int> {
+      if whole.old.has(from) and whole.new.has(to) and stands_for(rules, from, to) {
+        keeps_outcome(result, rules, from, to)
+      }
+    }
+  }
+
   var rows = Rows(is_numeric)
-  cover(edit rows, rules, whole, [])
+  cover(edit rows, rules, whole, [], 0)
   rows
 }
 
 // Adds rows until they cover an area. The winners are the rules, in order, that have each been
 // first to match some of its old inputs so far.
-fn cover(edit rows: Rows, rules: [RuleImage], area: Piece, winners: [Size]) {
-  start = if winners.last() is some(last) { last + 1 } else { 0 }
+fn cover(edit rows: Rows, rules: [RuleImage], area: Piece, winners: [Size], start: Size) {
+  proved require every winner in winners { winner < start }
+  claim fills_only(area.new, old rows, rows)
+  claim every to: List<Int> {
+    if area.new.has(to) { rows.outcomes_at(to) is not none }
+  }
+
+  claim every from: List<Int> {
+    every to: List<Int> {
+      if is_pending(old rows, rules, area, from, to)
+          and is_accounted_for(rules, winners, start, from) {
+        keeps_outcome(rows, rules, from, to)
+      }
+    }
+  }
+
   for next in start..rules.size {
-    for piece in rules[next].pieces {
+    invariant fills_only(area.new, old rows, rows)
+    invariant every from: List<Int> {
+      every to: List<Int> {
+        if is_pending(old rows, rules, area, from, to)
+            and is_accounted_for(rules, winners, start, from) {
+          if rows.outcomes_at(to) is none {
+            is_accounted_for(rules, winners, next, from)
+          } else {
+            keeps_outcome(rows, rules, from, to)
+          }
+        }
+      }
+    }
+
+    for index, piece in rules[next].pieces {
+      invariant fills_only(area.new, old rows, rows)
+      invariant every from: List<Int> {
+        every to: List<Int> {
+          if is_pending(old rows, rules, area, from, to)
+              and is_accounted_for(rules, winners, start, from) {
+            if rows.outcomes_at(to) is none {
+              is_accounted_for(rules, winners, next, from)
+                and (winner_of(rules, from) != next
+                  or every done in 0..index { not rules[next].pieces[done].new.has(to) })
+            } else {
+              keeps_outcome(rows, rules, from, to)
+            }
+          }
+        }
+      }
+
       if not piece.new.overlaps(area.new) { continue }
       part = Piece { new: area.new.intersection(piece.new), old: area.old.intersection(piece.old) }
       if not has_unclaimed(part.old.intersection(rules[next].matches), rules, winners) { continue }
@@ -35,7 +89,7 @@ fn cover(edit rows: Rows, rules: [RuleImage], area: Piece, winners: [Size]) {
         if has_unclaimed(part.old, rules, more)
             and has_rival(part.old, rules[next + 1..], outcomes) {
           // allow(may-not-terminate): each call starts at a later rule.
-          cover(edit rows, rules, part, more)
+          cover(edit rows, rules, part, more, next + 1)
         } else {
           rows.add(Row { region: part.new, outcomes, origin: more[0] })
         }
@@ -50,6 +104,14 @@ fn cover(edit rows: Rows, rules: [RuleImage], area: Piece, winners: [Size]) {
 
 // Whether some of these old inputs match none of the winners.
 fn has_unclaimed(inputs: Region, rules: [RuleImage], winners: [Size]) -> Bool {
+  claim if not result {
+    every from: List<Int> {
+      if inputs.has(from) {
+        any rule in winners { rule < rules.size and rules[rule].matches.has(from) }
+      }
+    }
+  }
+
   var claimed = List<read Region>()
   for rule in winners { claimed.push(rules[rule].matches) }
   inputs.find_uncovered(claimed) is not none
@@ -58,4 +120,48 @@ fn has_unclaimed(inputs: Region, rules: [RuleImage], winners: [Size]) -> Bool {
 // Whether one of these rules might give some of these old inputs yet another outcome.
 fn has_rival(inputs: Region, rules: [RuleImage], outcomes: IntSet) -> Bool {
   rules.any(rule => not outcomes.has(rule.outcome) and rule.matches.overlaps(inputs))
+}
+
+// The claims above are written in terms of these definitions. `from` is an old input, and `to` a
+// new.
+
+// Whether the rules' pieces allow for one input to become the other.
+spec fn stands_for(rules: [RuleImage], from: [Int], to: [Int]) -> Bool {
+  every rule in rules {
+    (not rule.matches.has(from) or any piece in rule.pieces { piece.new.has(to) })
+      and every piece in rule.pieces { not piece.new.has(to) or piece.old.has(from) }
+  }
+}
+
+spec fn winner_of(rules: [RuleImage], from: [Int]) -> Int? {
+  rules.find_where(rule => rule.matches.has(from))
+}
+
+spec fn keeps_outcome(rows: Rows, rules: [RuleImage], from: [Int], to: [Int]) -> Bool {
+  rows.outcomes_at(to) is some(outcomes)
+    and if winner_of(rules, from) is some(rule) { outcomes.has(rules[rule].outcome) } else { true }
+}
+
+spec fn is_pending(rows: Rows, rules: [RuleImage], area: Piece, from: [Int], to: [Int]) -> Bool {
+  area.old.has(from)
+    and area.new.has(to)
+    and stands_for(rules, from, to)
+    and rows.outcomes_at(to) is none
+}
+
+// Whether an old input goes to one of the winners, or else gets as far as the next rule.
+spec fn is_accounted_for(rules: [RuleImage], winners: [Size], next: Int, from: [Int]) -> Bool {
+  if winner_of(rules, from) is some(rule) {
+    rule >= next or any winner in winners { winner == rule }
+  } else {
+    true
+  }
+}
+
+// Whether the only points that have changed are in this region, and had no row before.
+spec fn fills_only(region: Region, before: Rows, after: Rows) -> Bool {
+  every to: List<Int> {
+    after.outcomes_at(to) == before.outcomes_at(to)
+      or (region.has(to) and before.outcomes_at(to) is none)
+  }
 }

@@ -15,12 +15,20 @@ pub type Rows {
 
 pub fn Rows.new(take is_numeric: List<Bool>) -> Rows { Rows { list: [], is_numeric } }
 
-pub fn Rows.outcomes_at(self, point: [Int]) -> IntSet? {
-  @list.first_where(row => row.region.has(point))?.outcomes
+pub fn Rows.outcomes_at(self, point: [Int]) -> IntSet? { first_outcomes(@list, point) }
+
+fn first_outcomes(rows: [Row], point: [Int]) -> IntSet? {
+  rows.first_where(row => row.region.has(point))?.outcomes
 }
 
 // Whether some point of the region is in no row yet.
 pub fn Rows.is_open(self, region: Region) -> Bool {
+  claim if not result {
+    every point: List<Int> {
+      if region.has(point) { @outcomes_at(point) is not none }
+    }
+  }
+
   var covers = List<read Region>()
   for row in @list { covers.push(row.region) }
   region.find_uncovered(covers) is not none
@@ -28,11 +36,27 @@ pub fn Rows.is_open(self, region: Region) -> Bool {
 
 // Adds a row at the end, and folds into it any rows of the same rule that it can stand in for.
 pub fn Rows.add(edit self, take row: Row) {
+  claim every point: List<Int> {
+    @outcomes_at(point)
+      == if (old self).outcomes_at(point) is none and (old row).region.has(point) {
+        (old row).outcomes
+      } else {
+        (old self).outcomes_at(point)
+      }
+  }
+
   @list.push(row)
-  while @fold_into_last() { decreases @list.size }
+  spec pushed = self
+  while @fold_into_last() {
+    invariant every point: List<Int> { @outcomes_at(point) == pushed.outcomes_at(point) }
+    decreases @list.size
+  }
 }
 
 fn Rows.fold_into_last(edit self) -> Bool {
+  claim every point: List<Int> { @outcomes_at(point) == (old self).outcomes_at(point) }
+  claim if result { @list.size < old @list.size }
+
   last = @list.size - 1
   for at in reverse 0..last {
     if @list[at].origin != @list[last].origin { break }
@@ -64,13 +88,26 @@ pub data Reach { region: Region, unless: List<Size> }
 
 // Describes the points that reach a row, with as few exceptions as trimming its region allows.
 pub fn Rows.reach(self, at: Size) -> Reach {
+  claim every point: List<Int> {
+    reaches(@list, result.region, result.unless, point) == is_first(@list, at, point)
+  }
+
   var region = copy @list[at].region, unless = List<Size>.filled_by(at, earlier => earlier)
+  prove every earlier in 0..at { unless[earlier] == earlier }
   loop {
+    invariant every point: List<Int> {
+      reaches(@list, region, unless, point) == is_first(@list, at, point)
+    }
+
     decreases unless.size
 
     count = unless.size
     var remaining = List<Size>()
-    for earlier in unless {
+    for index, earlier in unless {
+      invariant every point: List<Int> {
+        reaches(@list, region, remaining + unless[index..], point) == is_first(@list, at, point)
+      }
+
       cover = @list[earlier].region
       if not cover.overlaps(region) { continue }
       if region.overhang(cover) is :only(side) {
@@ -87,4 +124,14 @@ pub fn Rows.reach(self, at: Size) -> Reach {
     unless = remaining
     if unless.size == count { return Reach { region, unless } }
   }
+}
+
+spec fn reaches(rows: [Row], region: Region, unless: [Size], point: [Int]) -> Bool {
+  region.has(point) and every at in unless { at < rows.size and not rows[at].region.has(point) }
+}
+
+spec fn is_first(rows: [Row], at: Int, point: [Int]) -> Bool {
+  0 <= at < rows.size
+    and rows[at].region.has(point)
+    and every earlier in 0..at { not rows[earlier].region.has(point) }
 }
