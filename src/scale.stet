@@ -32,6 +32,12 @@ fn Scale.comes_before(self, a: Int, b: Int) -> Bool {
 // Returns the codes, among those in a span, that get the same new value as this one.
 pub fn Scale.lookalikes(self, code: Int, among: Span) -> Span {
   require among.has(code)
+  claim result.has(code)
+
+  // The scale keeps values in order, so it's enough to look at each end and just past it.
+  claim not @comes_before(result.start, code) and not @comes_before(code, result.end - 1)
+  claim result.start == among.start or @comes_before(result.start - 1, code)
+  claim result.end == among.end or @comes_before(code, result.end)
 
   Span {
     start: first_where(among.start, code, other => not @comes_before(other, code)),
