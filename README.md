@@ -1,2 +1,86 @@
 # carryover
-Rewrites a first-match rule table when its fields change, and reports the distinctions that can no longer be made.
+A Stet package that rewrites a first-match rule table when its fields are renamed, split, merged, banded or given new units. Where the new fields can't make a distinction that the rules relied on, it reports the affected new inputs, the outcomes that compete, and two old inputs that show the problem. It never settles such a case unless you state a policy.
+
+Add it to your program with `stet add PATH_TO_THIS_FOLDER local/carryover`.
+
+```stet
+import local/carryover { Field, Migration, Rule, Ruling, Table }
+
+fn main() {
+  fields = [Field.numbers("age", 0, 120), Field.categories("card", ["none", "staff"])]
+  rules = [Rule([:one_of("card", ["staff"])], "free"), Rule([:below("age", 18)], "half")]
+  fares = Table(fields, rules, otherwise: "full")
+
+  migration = Migration(fares, [
+    :band("age", "group", [("child", 0), ("teen", 13), ("adult", 20)]),
+    :rename("card", "pass"),
+  ])
+
+  Console.print("{migration}")
+
+  // This fails if the policy leaves any ambiguous input open.
+  new_fares = migration.resolve([Ruling.prefer(["half"])])
+  Console.print(new_fares.decide([:category("group", "teen"), :category("pass", "none")]))
+}
+```
+```text
+1. pass = staff -> free
+2. group = child -> half
+3. group = teen and pass = none -> ambiguous: half or full
+4. otherwise -> full
+
+row 3: group = teen and pass = none
+  could be half or full
+  these old inputs both become group = teen, pass = none:
+    age = 17, card = none -> half (rule 2)
+    age = 18, card = none -> full (otherwise)
+half
+```
+demo/main.stet is a longer example, with a merge and a change of unit.
+
+## Tables
+A field holds categories, or the multiples of a step in a range, as in `Field.numbers("kg", 0, 30, step: 0.1)`. A `Number` is an exact decimal with up to six places, between -9 trillion and 9 trillion. An input is a list with a `:number(field, n)` or a `:category(field, name)` for every field.
+
+A rule matches if all of its conditions do. They are `:one_of`, `:none_of`, `:equals`, `:below`, `:at_most`, `:at_least`, `:above` and `:between`, which includes both ends. Outcomes are texts.
+
+## Changes
+The changes in a list all happen at once. An old field can be in only one, and a field that's in none is kept. To make changes in stages, migrate the table that `resolve` returns.
+
+| Change | What it does |
+|-|-|
+| `:rename(field, to)` | Gives a field a new name. |
+| `:regroup(field, to, moves)` | Renames, merges or splits categories. Each move is a pair `(old, new)`, and a category with no move stays. |
+| `:rescale(field, to, Formula { … })` | Takes a number to `(old * times + plus) / over`, rounded to a multiple of `step`. Give the `rounding` that your data is really converted with. It can be left out if the formula is exact. |
+| `:band(field, to, bands)` | Replaces a number by a category. Each band is a pair `(name, lowest value)`. |
+| `:recode(fields, new_fields, cases)` | Merges or splits fields. The first `Case(when, then)` whose `when` the old values meet says what the new values meet. Arithmetic across fields, such as feet and inches to inches, needs a case for each value. |
+| `:drop(field)`, `:add(Field)` | Removes a field, or adds one that the old data says nothing about. |
+
+## The result
+| On a `Migration` | What it gives |
+|-|-|
+| `fields()` | The new fields. |
+| `rows` | The rewritten table. Each row has conditions (`when`), a `verdict`, and the old rule that it came from (`origin`). |
+| `ambiguities` | One for each ambiguous row. The affected inputs meet its `when`, and match none of the earlier rows in its `unless`. It also has the `outcomes`, an `example`, and two old inputs, `first` and `second`. |
+| `convert(input, details)` | The new form of an old input. `details` is only needed for what the old input can't say, such as which part of a split category it's in. |
+| `decide(input)` | `:decided(outcome)` or `:ambiguous(outcomes)`, for a new input. |
+| `resolve(policy)` | An ordinary `Table` over the new fields. |
+
+An ambiguity's `cause` is usually `:lost_distinction`, and then both old inputs convert to its example. It's `:no_precedent` if no old input converts to the affected ones, and the old rules don't settle them either. For example, rules for 0 to 5 kg and 6 to 10 kg say nothing about 5500 g.
+
+A policy is a list of rulings, and the first that applies to an ambiguous input wins. `Ruling.prefer(["deny", "refer"])` takes the first of those outcomes that competes, and `Ruling.assign("review")` gives that outcome whichever ones compete. Pass either one `when: [conditions]` to limit it to some of the inputs.
+
+Positions count from 0, and printed ones from 1. Any mistake in what you pass fails with a `Problem`, which prints as a sentence.
+
+## Size
+The ranges of numbers cost nothing. A price list of 10,000 rules takes a second or two, and so does merging 40,000 postcodes. Time grows with the square of the number of rows.
+
+The number of rows can grow exponentially if many overlapping rules all depend on what was lost, or if one rule depends on many fields that each lose something. In test/large.stet, 300 random overlapping rules give 6,500 ambiguities in a few seconds, and 600 such rules take minutes. There's no built-in limit, so run tables that you don't trust under a CPU limit, with `tasks.isolated`.
+
+## What's proved, and what's tested
+Inside the package, conditions become sets of values. These are proved of that form, for every call that returns:
+- Given which old values each new value may stand for, an old input's outcome is always among those of the row that it converts into. So a row with one outcome gives the old one. Working out which old values those are is only tested.
+- The inputs that are listed for an ambiguous row are exactly those that reach it.
+- A policy leaves every decided input's outcome alone, and gives each ambiguous one what the first ruling that applies says. It's refused exactly when some ambiguous input has no ruling.
+- Rescaling never takes one value past another, with any formula or rounding. Placing the new thresholds by that is only tested.
+
+The rest is tested, mostly against a model that lists every input of thousands of small random tables. That covers reading and writing conditions, `convert`, the table that `resolve` builds, that no ambiguity or competing outcome is a false alarm, and that the two old inputs are right. Large tables are tried on samples. Running out of stack or time isn't ruled out by any proof.
