@@ -1,4 +1,3 @@
-import arrays
 import carryover { Condition, Field, Formula, Migration, Number, Rule, Table }
 import ./model { meets }
 
@@ -62,7 +61,7 @@ test "no formula overflows or moves a value across a threshold, over the widest 
   parts: [Extreme; 5],
   rounding: Round,
 ) {
-  [times, plus, over, step, limit] = arrays.map(parts, part => part.value())
+  [times, plus, over, step, limit] = parts.map(part => part.value()) else panic("there are five")
   formula = Formula { times, plus, over, step, rounding }
   widest = Field.numbers("x", -largest, largest, step: 0.000001)
   migration = migrate(widest, :below("x", limit), formula) catch e {
