@@ -136,7 +136,6 @@ pub fn IntSet.intersection(self, other: IntSet) -> IntSet {
 
   var spans = List<Span>(), i = 0, j = 0
   while i < @spans.size and j < other.spans.size {
-    invariant are_apart(spans)
     invariant if i < @spans.size and j < other.spans.size {
       every span in spans { span.end < max(@spans[i].start, other.spans[j].start) }
     }

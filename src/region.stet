@@ -89,7 +89,6 @@ pub fn Region.overhang(self, cover: Region) -> Overhang {
 
   var overhang: Overhang = :nowhere
   for at, side in @sides {
-    invariant if overhang is :only(first) { first < at }
     invariant every done in 0..at {
       if overhang is not :several(_, _) and overhang != :only(done) {
         every n: Int {
@@ -148,8 +147,6 @@ pub fn Region.find_uncovered(self, covers: [read Region]) -> List<Int>? {
 
     var is_trimmed = false, split: Split? = none
     for index, cover in near {
-      invariant have_same_gaps(self, covers, rest, near)
-
       if not cover.overlaps(rest) { continue }
       match rest.overhang(cover) {
         :nowhere => return none

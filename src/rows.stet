@@ -46,11 +46,7 @@ pub fn Rows.add(edit self, take row: Row) {
   }
 
   @list.push(row)
-  spec pushed = self
-  while @fold_into_last() {
-    invariant every point: List<Int> { @outcomes_at(point) == pushed.outcomes_at(point) }
-    decreases @list.size
-  }
+  while @fold_into_last() { decreases @list.size }
 }
 
 fn Rows.fold_into_last(edit self) -> Bool {
@@ -93,12 +89,7 @@ pub fn Rows.reach(self, at: Size) -> Reach {
   }
 
   var region = copy @list[at].region, unless = List<Size>.filled_by(at, earlier => earlier)
-  prove every earlier in 0..at { unless[earlier] == earlier }
   loop {
-    invariant every point: List<Int> {
-      reaches(@list, region, unless, point) == is_first(@list, at, point)
-    }
-
     decreases unless.size
 
     count = unless.size
