@@ -80,7 +80,7 @@ The number of rows can grow exponentially if many overlapping rules all depend o
 Inside the package, conditions become sets of values. These are proved of that form, for every call that returns:
 - Given which old values each new value may stand for, an old input's outcome is always among those of the row that it converts into. So a row with one outcome gives the old one. Working out which old values those are is only tested.
 - The inputs that are listed for an ambiguous row are exactly those that reach it.
-- A policy leaves every decided input's outcome alone, and gives each ambiguous one what the first ruling that applies says. It's refused exactly when some ambiguous input has no ruling.
+- A policy leaves every decided input's outcome alone, and gives each ambiguous one what the first ruling that applies says. If its names are valid, it's refused exactly when some ambiguous input has no ruling.
 - Rescaling never takes one value past another, with any formula or rounding. Placing the new thresholds by that is only tested.
 
 The rest is tested, mostly against a model that lists every input of thousands of small random tables. That covers reading and writing conditions, `convert`, the table that `resolve` builds, that no ambiguity or competing outcome is a false alarm, and that the two old inputs are right. Large tables are tried on samples. Running out of stack or time isn't ruled out by any proof.

@@ -9,8 +9,8 @@ import ./rows { Row, Rows }
 // class on each axis.
 pub data Piece { new: Region, old: Region }
 
-// An old rule, and the new inputs that may stand for something it matches. Within a piece, every
-// new input has the rule matching the same old ones.
+// An old rule, and the new inputs that may stand for something it matches. On each axis of a
+// piece, either the rule matches all the old values, or each new value stands for all of them.
 pub data RuleImage { matches: Region, outcome: Int, pieces: List<Piece> }
 
 // The last rule has to match everything.
@@ -31,7 +31,7 @@ pub fn rewrite(rules: [RuleImage], whole: Piece, take is_numeric: List<Bool>) ->
 }
 
 // Adds rows until they cover an area. The winners are the rules, in order, that have each been
-// first to match some of its old inputs so far.
+// first to match some of its old inputs so far, and `start` is the rule after the last of them.
 fn cover(edit rows: Rows, rules: [RuleImage], area: Piece, winners: [Size], start: Size) {
   proved require every winner in winners { winner < start }
   claim fills_only(area.new, old rows, rows)
@@ -48,37 +48,12 @@ fn cover(edit rows: Rows, rules: [RuleImage], area: Piece, winners: [Size], star
     }
   }
 
+  spec task = Task { rows, rules, area, winners, start }
   for next in start..rules.size {
-    invariant fills_only(area.new, old rows, rows)
-    invariant every from: List<Int> {
-      every to: List<Int> {
-        if is_pending(old rows, rules, area, from, to)
-            and is_accounted_for(rules, winners, start, from) {
-          if rows.outcomes_at(to) is none {
-            is_accounted_for(rules, winners, next, from)
-          } else {
-            keeps_outcome(rows, rules, from, to)
-          }
-        }
-      }
-    }
+    invariant fills_only(area.new, old rows, rows) and is_on_track(task, rows, next, 0)
 
-    for index, piece in rules[next].pieces {
-      invariant fills_only(area.new, old rows, rows)
-      invariant every from: List<Int> {
-        every to: List<Int> {
-          if is_pending(old rows, rules, area, from, to)
-              and is_accounted_for(rules, winners, start, from) {
-            if rows.outcomes_at(to) is none {
-              is_accounted_for(rules, winners, next, from)
-                and (winner_of(rules, from) != next
-                  or every done in 0..index { not rules[next].pieces[done].new.has(to) })
-            } else {
-              keeps_outcome(rows, rules, from, to)
-            }
-          }
-        }
-      }
+    for tried, piece in rules[next].pieces {
+      invariant fills_only(area.new, old rows, rows) and is_on_track(task, rows, next, tried)
 
       if not piece.new.overlaps(area.new) { continue }
       part = Piece { new: area.new.intersection(piece.new), old: area.old.intersection(piece.old) }
@@ -155,6 +130,29 @@ spec fn is_accounted_for(rules: [RuleImage], winners: [Size], next: Int, from: [
     rule >= next or any winner in winners { winner == rule }
   } else {
     true
+  }
+}
+
+// What a call of `cover` started with.
+spec data Task { rows: Rows, rules: [RuleImage], area: Piece, winners: [Size], start: Int }
+
+// Whether each input of a task either has a row that keeps its outcome, or can still get one from
+// the winners or from a piece that hasn't been tried.
+spec fn is_on_track(task: Task, rows: Rows, next: Int, tried: Int) -> Bool {
+  Task { rules, area, winners, start, .. } = task
+  every from: List<Int> {
+    every to: List<Int> {
+      if is_pending(task.rows, rules, area, from, to)
+          and is_accounted_for(rules, winners, start, from) {
+        if rows.outcomes_at(to) is none {
+          is_accounted_for(rules, winners, next, from)
+            and (winner_of(rules, from) != next
+              or every done, piece in rules[next].pieces { done >= tried or not piece.new.has(to) })
+        } else {
+          keeps_outcome(rows, rules, from, to)
+        }
+      }
+    }
   }
 }
 
