@@ -72,9 +72,9 @@ A policy is a list of rulings, and the first that applies to an ambiguous input 
 Positions count from 0, and printed ones from 1. Any mistake in what you pass fails with a `Problem`, which prints as a sentence.
 
 ## Size
-The ranges of numbers cost nothing. A price list of 10,000 rules takes a second or two, and so does merging 40,000 postcodes. Time grows with the square of the number of rows.
+A wide range of numbers costs no more than a narrow one. A price list of 10,000 rules takes a second or two, and so does merging 40,000 postcodes. Time grows with the square of the number of rows.
 
-The number of rows can grow exponentially if many overlapping rules all depend on what was lost, or if one rule depends on many fields that each lose something. In test/large.stet, 300 random overlapping rules give 6,500 ambiguities in a few seconds, and 600 such rules take minutes. There's no built-in limit, so run tables that you don't trust under a CPU limit, with `tasks.isolated`.
+The number of rows can grow exponentially if many overlapping rules all depend on what was lost, or if one rule depends on many fields that each lose something. In test/large.stet, 300 random overlapping rules give 6,500 ambiguities in a few seconds, while 600 such rules were still running after 100 seconds. There's no built-in limit, so run tables that you don't trust under a CPU limit, with `tasks.isolated`.
 
 ## What's proved, and what's tested
 Inside the package, conditions become sets of values. These are proved of that form, for every call that returns:
