@@ -29,6 +29,23 @@ test "a converted input keeps its outcome, or is ambiguous among just those behi
   }
 }
 
+test "every new input has just the outcomes of the old ones that it stands for" (seed: u64) {
+  var rng = random.new(seed)
+  world = random_world(edit rng)
+  migration = migrate(world)
+  sources = world.sources_by_key()
+  inputs = all_inputs(migration.fields())
+  expect inputs.map(key_of).sorted() == sources.keys().sorted()
+  for input in inputs {
+    expected = Set.of(sources[key_of(input)].map(source => world.outcome(source)))
+    verdict = migration.decide(input)
+    expect possible_outcomes(verdict) == expected
+    if verdict is :ambiguous(outcomes) {
+      expect outcomes.size == expected.size and outcomes.size >= 2
+    }
+  }
+}
+
 test "the rows as they're written give every verdict, and each row is needed" (seed: u64) {
   var rng = random.new(seed)
   migration = migrate(random_world(edit rng))

@@ -71,9 +71,31 @@ pub fn World.outcome(self, input: [Fact]) -> Text {
   @rules.first_where(rule => meets(input, rule.when))?.outcome else fallback
 }
 
-// Returns every new input that an old one may become. Each field has to be named by some change.
+fn names_replaced_by(change: Change) -> List<Text> {
+  match change {
+    :rename(field, _) | :drop(field) => [field]
+    :regroup(field, _, _) => [field]
+    :rescale(field, _, _) => [field]
+    :band(field, _, _) => [field]
+    :recode(fields, _, _) => fields
+    :add(_) => []
+  }
+}
+
+fn World.replaced_by(self, change: Change) -> List<Field> {
+  @fields.filter(field => names_replaced_by(change).has(field.name))
+}
+
+// The changes, and a rename to its own name for each field that's kept.
+fn World.all_changes(self) -> List<Change> {
+  named = @changes.flat_map(names_replaced_by)
+  kept = @fields.filter(field => not named.has(field.name))
+  @changes + kept.map(field => Change.rename(field.name, field.name))
+}
+
+// Returns every new input that an old one may become.
 pub fn World.images(self, input: [Fact]) -> List<Input> {
-  combinations(@changes.map(change => images_under(change, input)))
+  combinations(@all_changes().map(change => images_under(change, input)))
 }
 
 fn images_under(change: Change, input: [Fact]) -> List<Input> {
@@ -139,4 +161,93 @@ pub fn World.outcomes_by_key(self) -> Map<Text, Set<Text>> {
   }
 
   outcomes
+}
+
+// Returns the old inputs that each new input stands for, whether or not any converts to it.
+pub fn World.sources_by_key(self) -> Map<Text, List<Input>> {
+  var whole: List<Origin> = [Origin { new: [], sources: [[]] }]
+  for change in @all_changes() {
+    parts = @origins_under(change)
+    whole = whole.flat_map(start => parts.map(part => Origin {
+      new: start.new + part.new,
+      sources: combinations([start.sources, part.sources]),
+    }))
+  }
+
+  Map.of(whole, origin => (key_of(origin.new), origin.sources))
+}
+
+// Values for some new fields, and the values of the old fields that they stand for.
+type Origin { new: Input, sources: List<Input> }
+
+// These are the first two of the other rules in NOTES.md.
+fn World.origins_under(self, change: Change) -> List<Origin> {
+  olds = all_inputs(@replaced_by(change))
+  new_values_under(change, olds).map(new => {
+    converted = olds.filter(each => images_under(change, each).has(new))
+    sources = if not converted.is_empty() {
+      converted
+    } else if change is :rescale(field, to, formula) {
+      @neighbors(field, formula, number_in(new, to), olds.map(each => number_in(each, field)))
+    } else {
+      olds
+    }
+
+    Origin { new, sources }
+  })
+}
+
+fn new_values_under(change: Change, olds: [Input]) -> List<Input> {
+  images = olds.flat_map(each => images_under(change, each))
+  match change {
+    :recode(_, to, _) => all_inputs(to)
+    :band(_, to, bands) =>
+      Set.of(bands.map(band => band.0)).keys().map(name => alone(:category(to, name)))
+    :rescale(_, to, formula) => {
+      numbers = images.map(image => number_in(image, to)).sorted()
+      all_inputs([Field.numbers(to, numbers[0], numbers[numbers.size - 1], formula.step)])
+    }
+    else => Set.of(images).keys()
+  }
+}
+
+// Returns the old values that a rescaled one could be taken for, if it lies between two of them.
+fn World.neighbors(self, field: Str, formula: Formula, new: Number, olds: [Number]) -> List<Input> {
+  for at in 1..olds.size {
+    (low, high) = (olds[at - 1], olds[at])
+    if (by_formula(low, formula) < new) == (by_formula(high, formula) < new) { continue }
+
+    // A condition as it's written puts the values in between with one neighbor or the other.
+    conditions = @rules.flat_map(rule => rule.when)
+    starts = conditions.filter_map(each => line_before(each, field))
+    ends = conditions.filter_map(each => line_after(each, field))
+    is_off_step = (starts + ends).any(limit => low < limit < high)
+    sides = match (starts.has(high) or is_off_step, ends.has(low) or is_off_step) {
+      (true, false) => [low][..]
+      (false, true) => [high][..]
+      else => [low, high][..]
+    }
+
+    return sides.map(number => alone(:number(field, number)))
+  }
+
+  panic("a rescaled field's range is the old range, converted")
+}
+
+// The number of this field that a condition draws a line just before.
+fn line_before(condition: Condition, name: Str) -> Number? {
+  match condition {
+    :equals(field, limit) | :below(field, limit) | :at_least(field, limit) if field == name => limit
+    :between(field, low, _) if field == name => low
+    else => none
+  }
+}
+
+// The number of this field that a condition draws a line just after.
+fn line_after(condition: Condition, name: Str) -> Number? {
+  match condition {
+    :equals(field, limit) | :above(field, limit) | :at_most(field, limit) if field == name => limit
+    :between(field, _, high) if field == name => high
+    else => none
+  }
 }

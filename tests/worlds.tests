@@ -20,7 +20,9 @@ pub fn random_world(edit rng: Rng) -> World {
   rng.shuffle(edit rest)
   while not rest.is_empty() {
     to = "new{changes.size}"
-    if rng.below(4) == 0 {
+    if rng.below(10) == 0 {
+      _ = rest.remove(0)  // No change names this field, so it's kept.
+    } else if rng.below(4) == 0 {
       changes.push(random_recode(edit rng, rest.split_off(rng.below(rest.size)), to))
     } else {
       changes.push(random_change(edit rng, rest.remove(0), to))
