@@ -5,6 +5,7 @@ import ./conversion { Conversion }
 import ./int_set { IntSet }
 import ./region { Region, borrow_all }
 import ./rows { Reach, Rows }
+import ./scale { Scale }
 import ./view { View }
 
 // The old points get different outcomes. If `is_converted`, they both convert to the new one.
@@ -41,20 +42,31 @@ pub fn Illustrator.illustrate(self, rows: Rows, reach: Reach) -> Illustration {
     else panic("a row is only added if some input reaches it")
 
   cells = @cells_at(found)
-  (first, second) =
-    @old_points(@view.disagreeing_pair(Region { sides: cells.map(cell => cell.classes) }))
-
-  // A finer unit skips most of a cell's values, so there the example takes the first point's own.
+  classes = @view.disagreeing_pair(Region { sides: cells.map(cell => cell.classes) })
+  var (first, second) = @old_points(classes)
   var new = found, start = 0
   for at, link in @conversion.links {
-    if link.mapping is :scaled(_) and cells[at].is_converted {
-      new[start] = link.image(first).lowest()[0]
+    if link.mapping is :scaled(scale) {
+      if cells[at].is_converted {
+        // A finer unit skips most of a cell's values, so the example takes the first point's own.
+        new[start] = link.image(first).lowest()[0]
+      } else {
+        // A value in a gap could only be taken for one of its two neighbors.
+        (runs, own) = (@view.axes[at].classes[..], link.old_positions[0])
+        first[own] = end_facing(runs[classes.0[at]].sides[0], scale, new[start])
+        second[own] = end_facing(runs[classes.1[at]].sides[0], scale, new[start])
+      }
     }
 
     start += link.new.fields.size
   }
 
   Illustration { new, is_converted: cells.all(cell => cell.is_converted), first, second }
+}
+
+// Returns the end of a run of old codes that's next to a new value outside it.
+fn end_facing(run: IntSet, scale: Scale, new: Int) -> Int {
+  if (scale.apply(run.lowest()) < new) == (scale.slope >= 0) { run.highest() } else { run.lowest() }
 }
 
 // Returns the cell that a new point is in on each axis.

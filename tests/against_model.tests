@@ -81,6 +81,7 @@ test "a report's two old inputs get different outcomes, and become its example" 
   world = random_world(edit rng)
   migration = migrate(world)
   behind = world.outcomes_by_key()
+  sources = world.sources_by_key()
   inputs = all_inputs(migration.fields())
   for report in migration.ambiguities {
     expect is_affected(report.example, report, migration)
@@ -89,6 +90,7 @@ test "a report's two old inputs get different outcomes, and become its example" 
       expect witness.outcome == world.outcome(witness.input)
         and report.outcomes.has(witness.outcome)
       expect witness.rule == world.rules.find_where(rule => meets(witness.input, rule.when))
+      expect sources[key_of(report.example)].map(key_of).has(key_of(witness.input))
       if report.cause is :lost_distinction {
         expect world.images(witness.input).map(key_of).has(key_of(report.example))
       }

@@ -1,4 +1,4 @@
-import carryover { Case, Change, Field, Formula, Migration, Rule, Table }
+import carryover { Case, Change, Field, Formula, Migration, Number, Rule, Table }
 
 const age = Field.numbers("age", 0, 120)
 const plan = Field.categories("plan", ["free", "silver", "gold"])
@@ -53,6 +53,20 @@ test "a finer unit opens a gap between ranges that met" {
         kg = 5 -> small (rule 1)
         kg = 6 -> large (rule 2)
     """
+}
+
+test "the old inputs for a value in a gap are next to it, even if they differ on another field" {
+  rules = [
+    Rule([:below("kg", 6), :one_of("plan", ["gold"])], "half"),
+    Rule([:at_most("kg", 5)], "free"),
+  ]
+
+  to_grams = Change.rescale("kg", "g", Formula { times: Number(each(1000, -1000)) })
+  table = Table([Field.numbers("kg", 0, 30), plan], rules, "full")
+  reports = Migration(table, [to_grams, :drop("plan")]).ambiguities
+  [gap] = reports.filter(report => report.cause is :no_precedent) else panic("there's one gap")
+  expect "{gap.first}" == "kg = 5, plan = gold -> half (rule 1)"
+  expect "{gap.second}" == "kg = 5, plan = silver -> free (rule 2)"
 }
 
 test "a new category that nothing becomes isn't left to `otherwise`" {
