@@ -94,3 +94,11 @@ test "a table may have no rules, or be left with no fields" {
   expect rewritten([age], [Rule([:below("age", 18)], "a")], [:drop("age")])
     == ["always -> ambiguous: a or other"]
 }
+
+test "a row names every category that it leaves out, however many there are" {
+  (codes, count) = (List.filled_by(400, n => "c{n}"), each(1, 9, 99))
+  left_out = List.filled_by(count, n => codes[n * 4 + 3])
+  field = Field { name: "code", kind: :categories(codes) }
+  expect rewritten([field], [Rule([:none_of("code", left_out)], "a")], [])
+    == ["code not in ({left_out.join(", ")}) -> a", "otherwise -> other"]
+}

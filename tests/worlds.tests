@@ -10,10 +10,19 @@ fn pick<T: Copy + Owned>(edit rng: Rng, choices: [T]) -> T { choices[rng.below(c
 
 fn quarters(count: Int) -> Number { Number(0.25) * count }
 
+// A world has up to three narrow fields, or else a wide one and perhaps a narrow one.
 pub fn random_world(edit rng: Rng) -> World {
-  fields = List.filled_by(1 + rng.below(3), at => random_field(edit rng, "old{at}"))
+  is_wide = rng.below(4) == 0
+  fields = List.filled_by(1 + rng.below(if is_wide { 2 } else { 3 }), at => {
+    if is_wide and at == 0 {
+      wide_field(edit rng, "old0")
+    } else {
+      random_field(edit rng, "old{at}")
+    }
+  })
+
   rules = List.filled_by(
-    rng.below(7),
+    rng.below(if is_wide { 14 } else { 7 }),
     _ => Rule(random_conditions(edit rng, fields), pick(edit rng, outcomes)),
   )
   var changes = List<Change>(), rest = copy fields
@@ -43,6 +52,12 @@ fn random_field(edit rng: Rng, name: Str) -> Field {
   Field.numbers(name, min, min + step * rng.below(7), step)
 }
 
+fn wide_field(edit rng: Rng, name: Str) -> Field {
+  size = 6 + rng.below(45)
+  if rng.below(3) == 0 { return Field.numbers(name, -10, Number(size - 11)) }
+  Field { name, kind: :categories(List.filled_by(size, n => "c{n}")) }
+}
+
 fn random_conditions(edit rng: Rng, fields: [Field]) -> List<Condition> {
   if fields.is_empty() { return [] }
   List.filled_by(
@@ -55,7 +70,8 @@ fn random_condition(edit rng: Rng, field: Field) -> Condition {
   name = field.name[..]
   match field.kind {
     :categories(categories) => {
-      chosen = categories.filter(_ => rng.below(2) == 0)
+      odds = if categories.size > 5 { pick(edit rng, [2, 5, 12]) } else { 2 }
+      chosen = categories.filter(_ => rng.below(odds) == 0)
       if rng.below(2) == 0 { :one_of(name, chosen) } else { :none_of(name, chosen) }
     }
     :numbers(min, max, step) => {
@@ -79,12 +95,15 @@ fn random_change(edit rng: Rng, field: Field, to: Str) -> Change {
   if choice == 0 { return :drop(name) }
   if choice == 1 { return :rename(name, to) }
   match field.kind {
-    :categories(categories) => :regroup(name, to, List.filled_by(rng.below(5), _ => {
-      (pick(edit rng, categories), Text(pick(edit rng, ["a", "b", "x"])))
-    }))
-    :numbers(min, _, _) if choice < 4 => {
+    :categories(categories) => {
+      targets = categories + ["a", "b", "x"].map(target => Text(target))
+      :regroup(name, to, List.filled_by(rng.below(max(5, categories.size)), _ => {
+        (pick(edit rng, categories), pick(edit rng, targets.last_items(pick(edit rng, [3, 3, 99]))))
+      }))
+    }
+    :numbers(min, max, _) if choice < 4 => {
       var lowest = min
-      :band(name, to, List.filled_by(1 + rng.below(4), at => {
+      :band(name, to, List.filled_by(1 + rng.below(if max - min > 6 { 20 } else { 4 }), at => {
         if at > 0 { lowest += quarters(1 + rng.below(9)) }
         (Text(pick(edit rng, ["v", "w", "x", "y"])), lowest)
       }))
