@@ -127,7 +127,12 @@ test "a policy settles just the ambiguous inputs, and has to settle them all" (s
   inputs = all_inputs(migration.fields())
   expected = inputs.map(input => ruled_outcome(input, migration.decide(input), policy))
   if expected.has(none) {
-    expect migration.resolve(policy) fails :unresolved(_, _)
+    // The refusal names an input that has no ruling, and the row that it reaches.
+    open = inputs.filter(input => ruled_outcome(input, migration.decide(input), policy) is none)
+    expect migration.resolve(policy) fails :unresolved(row, text) and open.any(input => {
+      input.map(fact => "{fact}").join(", ") == text
+        and migration.rows.find_where(each => meets(input, each.when)) == row
+    })
   } else {
     resolved = migration.resolve(policy)
     for at, input in inputs { expect resolved.decide(input) == expected[at] }

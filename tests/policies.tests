@@ -38,6 +38,7 @@ test "a ruling can use an added field to win a distinction back" {
 
 test "a misspelled policy is refused, even if a later choice would do" {
   expect fares().resolve([Ruling.prefer(["haf", "full"])]) fails :unknown_outcome("haf")
+  expect fares().resolve([Ruling.prefer(["half", "ful"])]) fails :unknown_outcome("ful")
   expect fares().resolve([Ruling.assign("x", when: [:below("age", 18)])]) fails :unknown_field(
     "age"
   )

@@ -6,7 +6,7 @@ import ./model { World, fallback }
 
 const outcomes: List<Text> = ["p", "q", "r", fallback]
 
-fn pick<T: Copy + Owned>(edit rng: Rng, choices: [T]) -> T { choices[rng.below(choices.size)] }
+pub fn pick<T: Copy + Owned>(edit rng: Rng, choices: [T]) -> T { choices[rng.below(choices.size)] }
 
 fn quarters(count: Int) -> Number { Number(0.25) * count }
 
