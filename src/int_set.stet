@@ -65,10 +65,9 @@ pub fn IntSet.add_last(edit self, span: Span) {
 pub fn IntSet.has(self, n: Int) -> Bool { @spans.any(span => span.has(n)) }
 
 pub fn IntSet.is_empty(self) -> Bool {
-  claim if result {
-    every n: Int { not @has(n) }
-  }
+  claim result == every n: Int { not @has(n) }
 
+  prove @spans.size == 0 or @has(@spans[0].start)
   @spans.is_empty()
 }
 
@@ -86,6 +85,8 @@ pub fn IntSet.highest(self) -> Int {
 }
 
 pub fn IntSet.members(self) -> List<Int> {
+  claim every n: Int { result.has(n) == @has(n) }
+
   var members = List<Int>()
   for span in @spans {
     for n in span.start..span.end { members.push(n) }
@@ -97,9 +98,7 @@ pub fn IntSet.members(self) -> List<Int> {
 pub fn IntSet.edges(self) -> List<Int> { @spans.flat_map(span => [span.start, span.end]) }
 
 pub fn IntSet.overlaps(self, other: IntSet) -> Bool {
-  claim if not result {
-    every n: Int { not (@has(n) and other.has(n)) }
-  }
+  claim result == any n: Int { @has(n) and other.has(n) }
 
   var i = 0, j = 0
   while i < @spans.size and j < other.spans.size {
@@ -108,6 +107,8 @@ pub fn IntSet.overlaps(self, other: IntSet) -> Bool {
     } else if other.spans[j].end <= @spans[i].start {
       j += 1
     } else {
+      spec common = max(@spans[i].start, other.spans[j].start)
+      prove @has(common) and other.has(common)
       return true
     }
   }

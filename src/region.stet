@@ -10,10 +10,9 @@ pub fn Region.has(self, point: [Int]) -> Bool {
 }
 
 pub fn Region.is_empty(self) -> Bool {
-  claim if result {
-    every point: List<Int> { not @has(point) }
-  }
+  claim result == every point: List<Int> { not @has(point) }
 
+  prove if not @sides.any(side => side.is_empty()) { @has(@sides.map(side => side.spans[0].start)) }
   @sides.any(side => side.is_empty())
 }
 
@@ -25,14 +24,14 @@ pub fn Region.lowest(self) -> List<Int> {
 
 pub fn Region.overlaps(self, other: Region) -> Bool {
   require @sides.size == other.sides.size
-  claim if not result {
-    every point: List<Int> { not (@has(point) and other.has(point)) }
-  }
+  claim result == any point: List<Int> { @has(point) and other.has(point) }
 
   for at, side in @sides {
     if not side.overlaps(other.sides[at]) { return false }
   }
 
+  spec common = range_list(0, @sides.size).map(at => common_member(@sides[at], other.sides[at]))
+  prove @has(common) and other.has(common)
   true
 }
 
@@ -192,4 +191,11 @@ pub fn borrow_all(regions: [Region]) -> List<read Region> {
   var borrowed = List<read Region>()
   for region in regions { borrowed.push(region) }
   borrowed
+}
+
+spec fn common_member(a: IntSet, b: IntSet) -> Int {
+  claim if any n: Int { a.has(n) and b.has(n) } { a.has(result) and b.has(result) }
+
+  starts = (a.spans + b.spans).map(span => span.start)
+  starts.first_where(n => a.has(n) and b.has(n)) else 0
 }
