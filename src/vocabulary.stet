@@ -45,10 +45,22 @@ pub type Vocabulary {
   positions: Map<Text, Size>,
   category_codes: List<Map<Text, Int>>,
 }
+  claim @space.sides.size == @fields.size and @category_codes.size == @fields.size
+  claim indexes_names(@positions, @fields)
+  claim every at, field in @fields {
+    field.is_sound()
+      and holds_codes(@space.sides[at], field)
+      and indexes_categories(@category_codes[at], field)
+  }
 
 pub fn Vocabulary.new(fields: [Field]) -> Vocabulary fails Problem {
+  claim succeeds == are_sound(fields)
+  claim if succeeds { result.fields == fields }
+
   var positions = Map<Text, Size>()
   for at, field in fields {
+    invariant indexes_names(positions, fields[..at])
+
     if positions.has(field.name) { fail :repeated_field(field.name) }
     positions[field.name] = at
   }
@@ -62,6 +74,9 @@ pub fn Vocabulary.new(fields: [Field]) -> Vocabulary fails Problem {
 }
 
 fn all_codes(field: Field) -> IntSet fails Problem {
+  claim succeeds == field.has_values()
+  claim if succeeds { holds_codes(result, field) }
+
   codes = match field.kind {
     :categories(categories) => IntSet.range(0, categories.size)
     :numbers(min, max, step) => {
@@ -75,14 +90,23 @@ fn all_codes(field: Field) -> IntSet fails Problem {
 }
 
 fn count_steps(field: Field, number: Number, step: Number) -> Int fails Problem {
+  require step > 0
+  claim succeeds == (number.units % step.units == 0)
+  claim if succeeds { result * step.units == number.units }
+
   if number.units % step.units != 0 { fail :between_steps(field.name, number) }
   number.units / step.units
 }
 
 fn index_categories(field: Field) -> Map<Text, Int> fails Problem {
+  claim succeeds == field.has_no_repeats()
+  claim if succeeds { indexes_categories(result, field) }
+
   var codes = Map<Text, Int>()
   :categories(categories) = field.kind else return codes
   for code, category in categories {
+    invariant indexes(codes, categories[..code])
+
     if codes.has(category) { fail :repeated_category(field.name, category) }
     codes[category] = code
   }
@@ -91,6 +115,9 @@ fn index_categories(field: Field) -> Map<Text, Int> fails Problem {
 }
 
 pub fn Vocabulary.position(self, field: Str) -> Size fails Problem {
+  claim succeeds == any each in @fields { each.name == field }
+  claim if succeeds { result < @fields.size and @fields[result].name == field }
+
   @positions.get(field) else fail :unknown_field(field)
 }
 
@@ -109,6 +136,12 @@ pub fn Vocabulary.categories(self, at: Size) -> [Text] fails Problem {
 }
 
 pub fn Vocabulary.category_code(self, at: Size, category: Str) -> Int fails Problem {
+  require at < @fields.size
+  claim succeeds == (@fields[at].kind is :categories(all) and all.has(category))
+  claim if succeeds {
+    @fields[at].kind is :categories(all) and 0 <= result < all.size and all[result] == category
+  }
+
   _ = @categories(at)
   @category_codes[at].get(category) else fail :unknown_category(@fields[at].name, category)
 }
@@ -121,8 +154,13 @@ fn Vocabulary.number_code(self, at: Size, number: Number) -> Int fails Problem {
 
 // Returns a code for each field that the facts give.
 pub fn Vocabulary.encode_some(self, facts: [Fact]) -> List<Int?> fails Problem {
+  claim succeeds == are_facts_of(@fields, facts)
+  claim if succeeds { records(@fields, result, facts) }
+
   var codes = List<Int?>.filled(@fields.size, none)
-  for fact in facts {
+  for done, fact in facts {
+    invariant are_facts_of(@fields, facts[..done]) and records(@fields, codes, facts[..done])
+
     at = @position(fact.field())
     if codes[at] is not none { fail :repeated_field(fact.field()) }
     codes[at] = match fact {
@@ -135,6 +173,9 @@ pub fn Vocabulary.encode_some(self, facts: [Fact]) -> List<Int?> fails Problem {
 }
 
 pub fn Vocabulary.encode(self, input: [Fact]) -> List<Int> fails Problem {
+  claim succeeds == is_input(@fields, input)
+  claim if succeeds { @space.has(result) and spells(@fields, input, result) }
+
   var point = List<Int>()
   for at, code in @encode_some(input) {
     point.push(code else fail :missing_field(@fields[at].name))
@@ -144,8 +185,122 @@ pub fn Vocabulary.encode(self, input: [Fact]) -> List<Int> fails Problem {
 }
 
 pub fn Vocabulary.decode(self, point: [Int]) -> List<Fact> {
+  claim if @space.has(point) { is_input(@fields, result) and spells(@fields, result, point) }
+
   List.filled_by(@fields.size, at => match @fields[at].kind {
     :categories(categories) => Fact.category(@fields[at].name, categories[point[at]])
     :numbers(_, _, step) => Fact.number(@fields[at].name, step * point[at])
   })
+}
+
+// What the caller may pass. These definitions say nothing of codes.
+
+pub spec fn are_sound(fields: [Field]) -> Bool {
+  every at, field in fields {
+    field.is_sound() and every other in 0..at { fields[other].name != field.name }
+  }
+}
+
+pub spec fn Field.is_sound(self) -> Bool { @has_values() and @has_no_repeats() }
+
+spec fn Field.has_values(self) -> Bool {
+  match @kind {
+    :categories(all) => all.size > 0
+    :numbers(min, max, step) =>
+      step > 0 and min <= max and min.units % step.units == 0 and max.units % step.units == 0
+  }
+}
+
+spec fn Field.has_no_repeats(self) -> Bool {
+  :categories(all) = @kind else return true
+  every at, category in all {
+    every other in 0..at { all[other] != category }
+  }
+}
+
+// Whether a fact is about this field, and gives it one of its values.
+pub spec fn Field.allows(self, fact: Fact) -> Bool {
+  match fact {
+    :category(name, category) => name == @name and @kind is :categories(all) and all.has(category)
+    :number(name, number) => name == @name
+      and @kind is :numbers(min, max, step)
+      and min <= number <= max
+      and step > 0
+      and number.units % step.units == 0
+  }
+}
+
+// Whether each fact gives a value to one of the fields, and no two to the same one.
+pub spec fn are_facts_of(fields: [Field], facts: [Fact]) -> Bool {
+  every at, fact in facts {
+    (any field in fields { field.allows(fact) })
+      and every other in 0..at { facts[other].field() != fact.field() }
+  }
+}
+
+pub spec fn is_input(fields: [Field], facts: [Fact]) -> Bool {
+  are_facts_of(fields, facts) and every field in fields {
+    any fact in facts { field.allows(fact) }
+  }
+}
+
+// What codes mean.
+
+pub spec fn Field.has_code(self, code: Int) -> Bool {
+  match @kind {
+    :categories(all) => 0 <= code < all.size
+    :numbers(min, max, step) => min.units <= code * step.units <= max.units
+  }
+}
+
+// Whether a fact gives this field the value that has this code.
+pub spec fn Field.is_coded(self, fact: Fact, code: Int) -> Bool {
+  @has_code(code) and match fact {
+    :category(name, category) =>
+      name == @name and @kind is :categories(all) and all[code] == category
+    :number(name, number) =>
+      name == @name and @kind is :numbers(_, _, step) and number.units == code * step.units
+  }
+}
+
+// Whether an input and a point give each field the same value.
+pub spec fn spells(fields: [Field], input: [Fact], point: [Int]) -> Bool {
+  point.size == fields.size
+    and (every at, field in fields {
+      any fact in input { field.is_coded(fact, point[at]) }
+    })
+    and every fact in input {
+      any at, field in fields { field.is_coded(fact, point[at]) }
+    }
+}
+
+// The same, where some fields may have no value.
+pub spec fn records(fields: [Field], codes: [Int?], facts: [Fact]) -> Bool {
+  codes.size == fields.size
+    and (every at, field in fields {
+      if codes[at] is some(code) {
+        any fact in facts { field.is_coded(fact, code) }
+      }
+    })
+    and every fact in facts {
+      any at, field in fields { codes[at] is some(code) and field.is_coded(fact, code) }
+    }
+}
+
+spec fn holds_codes(codes: IntSet, field: Field) -> Bool {
+  codes.spans.size == 1 and every code: Int { codes.has(code) == field.has_code(code) }
+}
+
+spec fn indexes_names(positions: Map<Text, Size>, fields: [Field]) -> Bool {
+  (every at, field in fields { positions.get(field.name) == at })
+    and every name, at in positions { at < fields.size and fields[at].name == name }
+}
+
+spec fn indexes_categories(codes: Map<Text, Int>, field: Field) -> Bool {
+  if field.kind is :categories(all) { indexes(codes, all) } else { true }
+}
+
+spec fn indexes(codes: Map<Text, Int>, names: [Text]) -> Bool {
+  (every code, name in names { codes.get(name) == code })
+    and every name, code in codes { 0 <= code < names.size and names[code] == name }
 }
