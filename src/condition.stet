@@ -2,7 +2,7 @@ import ./int_set { IntSet, Span }
 import ./number { Number, number_text }
 import ./problem { Problem }
 import ./region { Region }
-import ./vocabulary { Field, Vocabulary }
+import ./vocabulary { Fact, Field, Kind, Vocabulary, are_sound, spells }
 
 pub type Condition =
   | one_of(field: Text, categories: List<Text>)
@@ -44,8 +44,19 @@ pub fn conditions_text(conditions: [Condition]) -> Text {
 
 // Returns the inputs that meet all of the conditions.
 pub fn region_of(conditions: [Condition], vocabulary: Vocabulary) -> Region fails Problem {
+  claim succeeds == all_fit(conditions, vocabulary.fields)
+  claim if succeeds { describe(conditions, vocabulary, result) }
+
   var sides = copy vocabulary.space.sides
-  for condition in conditions {
+  for done, condition in conditions {
+    invariant all_fit(conditions[..done], vocabulary.fields)
+      and sides.size == vocabulary.fields.size
+    invariant every at, field in vocabulary.fields {
+      every code: Int {
+        sides[at].has(code) == (field.has_code(code) and all_admit(conditions[..done], field, code))
+      }
+    }
+
     at = vocabulary.position(condition.field())
     sides[at] = sides[at].intersection(condition.codes(vocabulary, at))
   }
@@ -54,6 +65,15 @@ pub fn region_of(conditions: [Condition], vocabulary: Vocabulary) -> Region fail
 }
 
 fn Condition.codes(self, vocabulary: Vocabulary, at: Size) -> IntSet fails Problem {
+  require at < vocabulary.fields.size
+  spec field = vocabulary.fields[at]
+  claim succeeds == @suits(field.kind)
+  claim if succeeds {
+    every code: Int {
+      if field.has_code(code) { result.has(code) == @admits(field.kind, code) }
+    }
+  }
+
   match self {
     :one_of(_, categories) => category_codes(categories, vocabulary, at)
     :none_of(_, categories) => {
@@ -71,6 +91,13 @@ fn Condition.codes(self, vocabulary: Vocabulary, at: Size) -> IntSet fails Probl
 }
 
 fn category_codes(categories: [Text], vocabulary: Vocabulary, at: Size) -> IntSet fails Problem {
+  require at < vocabulary.fields.size
+  spec kind = vocabulary.fields[at].kind
+  claim succeeds == (kind is :categories(all) and every each in categories { all.has(each) })
+  claim if succeeds and kind is :categories(all) {
+    every code, category in all { result.has(code) == categories.has(category) }
+  }
+
   _ = vocabulary.categories(at)
   IntSet.of(categories.map(category => vocabulary.category_code(at, category)))
 }
@@ -138,8 +165,25 @@ pub fn conditions_of(
   vocabulary: Vocabulary,
   wordings: [Wording],
 ) -> List<Condition> {
+  require region.sides.size == vocabulary.fields.size
+  claim all_fit(result, vocabulary.fields)
+  claim every point: List<Int> {
+    if vocabulary.space.has(point) {
+      are_met_at(result, vocabulary.fields, point) == region.has(point)
+    }
+  }
+
   var conditions = List<Condition>()
   for at, side in region.sides {
+    invariant all_fit(conditions, vocabulary.fields)
+    invariant every other, field in vocabulary.fields {
+      every code: Int {
+        if field.has_code(code) {
+          all_admit(conditions, field, code) == (other >= at or region.sides[other].has(code))
+        }
+      }
+    }
+
     all = vocabulary.space.sides[at]
     if side == all { continue }
     Field { name, kind } = vocabulary.fields[at]
@@ -157,6 +201,13 @@ pub fn conditions_of(
 
 // Names the categories that are in, unless those that are out make a much shorter list.
 fn category_condition(field: Str, categories: [Text], codes: IntSet) -> Condition {
+  claim result.field() == field
+  claim result is :one_of(_, names) | :none_of(_, names)
+    and every name in names { categories.has(name) }
+  claim if categories.all_distinct(name => name) {
+    every code, category in categories { result.accepts_category(category) == codes.has(code) }
+  }
+
   included = codes.members()
   if included.size <= 3 * (categories.size - included.size) {
     :one_of(field, included.map(code => categories[code]))
@@ -173,6 +224,14 @@ fn range_conditions(
   all: Span,
   wording: Wording,
 ) -> List<Condition> {
+  require step > 0
+  claim every limit in result { limit.field() == field and limit.is_numeric() }
+  claim every code: Int {
+    if all.has(code) {
+      (every limit in result { limit.accepts_number(code * step.units) }) == span.has(code)
+    }
+  }
+
   Span { start, end } = span
   var limits = List<Condition>()
   if start > all.start {
@@ -195,4 +254,94 @@ fn range_conditions(
     [:at_least(_, number)] | [:at_most(_, number)] if end == start + 1 => [:equals(field, number)]
     else => limits
   }
+}
+
+// What conditions mean to the caller. These definitions say nothing of codes.
+
+pub spec fn meets(input: [Fact], conditions: [Condition]) -> Bool {
+  every condition in conditions {
+    any fact in input {
+      fact.field() == condition.field() and condition.accepts(fact)
+    }
+  }
+}
+
+spec fn Condition.accepts(self, fact: Fact) -> Bool {
+  match fact {
+    :category(_, category) => @accepts_category(category)
+    :number(_, number) => @accepts_number(number.units)
+  }
+}
+
+spec fn Condition.accepts_category(self, category: Text) -> Bool {
+  match self {
+    :one_of(_, categories) => categories.has(category)
+    :none_of(_, categories) => not categories.has(category)
+    else => false
+  }
+}
+
+spec fn Condition.accepts_number(self, millionths: Int) -> Bool {
+  match self {
+    :equals(_, number) => millionths == number.units
+    :below(_, limit) => millionths < limit.units
+    :at_most(_, limit) => millionths <= limit.units
+    :at_least(_, limit) => millionths >= limit.units
+    :above(_, limit) => millionths > limit.units
+    :between(_, low, high) => low.units <= millionths <= high.units
+    else => false
+  }
+}
+
+// Whether each condition is about one of the fields, and names no category that it doesn't have.
+pub spec fn all_fit(conditions: [Condition], fields: [Field]) -> Bool {
+  every condition in conditions {
+    any field in fields {
+      field.name == condition.field() and condition.suits(field.kind)
+    }
+  }
+}
+
+spec fn Condition.is_numeric(self) -> Bool { self is not :one_of(_, _) | :none_of(_, _) }
+
+spec fn Condition.suits(self, kind: Kind) -> Bool {
+  match self {
+    :one_of(_, names) | :none_of(_, names) => kind is :categories(all)
+      and every name in names { all.has(name) }
+    else => kind is :numbers(_, _, _)
+  }
+}
+
+// The same, in terms of codes.
+
+// Whether a region has just the points that meet the conditions.
+pub spec fn describe(conditions: [Condition], vocabulary: Vocabulary, region: Region) -> Bool {
+  region.sides.size == vocabulary.fields.size and every point: List<Int> {
+    region.has(point)
+      == (vocabulary.space.has(point) and are_met_at(conditions, vocabulary.fields, point))
+  }
+}
+
+pub spec fn are_met_at(conditions: [Condition], fields: [Field], point: [Int]) -> Bool {
+  point.size == fields.size
+    and every at, field in fields { all_admit(conditions, field, point[at]) }
+}
+
+spec fn all_admit(conditions: [Condition], field: Field, code: Int) -> Bool {
+  every condition in conditions {
+    condition.field() != field.name or condition.admits(field.kind, code)
+  }
+}
+
+spec fn Condition.admits(self, kind: Kind, code: Int) -> Bool {
+  match kind {
+    :categories(all) => 0 <= code < all.size and @accepts_category(all[code])
+    :numbers(_, _, step) => @accepts_number(code * step.units)
+  }
+}
+
+// An input meets some conditions just when its point does.
+pub proof fn codes_agree(conditions: [Condition], fields: [Field], input: [Fact], point: [Int]) {
+  require are_sound(fields), all_fit(conditions, fields), spells(fields, input, point)
+  claim meets(input, conditions) == are_met_at(conditions, fields, point)
 }

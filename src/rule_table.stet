@@ -1,7 +1,9 @@
-import ./condition { Condition, Wording, conditions_text, region_of }
+import ./condition {
+  Condition, Wording, all_fit, codes_agree, conditions_text, describe, meets, region_of,
+}
 import ./problem { Problem }
 import ./region { Region }
-import ./vocabulary { Fact, Field, Vocabulary }
+import ./vocabulary { Fact, Field, Vocabulary, are_sound, is_input, spells }
 
 // A rule matches an input that meets all of its conditions.
 pub data Rule { when: List<Condition>, outcome: Text }
@@ -16,13 +18,22 @@ pub Rule is Shown {
 pub type Table {
   pub readonly rules: List<Rule>,
   pub readonly otherwise: Text,  // The outcome if no rule matches.
-  internal vocabulary: Vocabulary,
+  internal readonly vocabulary: Vocabulary,
 
   // What each rule matches, and then the whole space, which stands for `otherwise`.
-  internal regions: List<Region>,
+  internal readonly regions: List<Region>,
 }
+  claim @regions.size == @rules.size + 1 and @regions[@rules.size] == @vocabulary.space
+  claim every at, rule in @rules {
+    all_fit(rule.when, @vocabulary.fields) and describe(rule.when, @vocabulary, @regions[at])
+  }
 
 pub fn Table.new(fields: [Field], take rules: List<Rule>, otherwise: Str) -> Table fails Problem {
+  claim succeeds == (are_sound(fields) and every rule in old rules { all_fit(rule.when, fields) })
+  claim if succeeds {
+    result.fields() == fields and result.rules == old rules and result.otherwise == otherwise
+  }
+
   vocabulary = Vocabulary(fields)
   var regions = rules.map(rule => region_of(rule.when, vocabulary))
   regions.push(vocabulary.space)
@@ -33,7 +44,12 @@ pub fn Table.fields(self) -> [Field] { @vocabulary.fields }
 
 // Returns the outcome of the first rule that matches. The input needs a value for every field.
 pub fn Table.decide(self, input: [Fact]) -> Text fails Problem {
-  @outcome(@first_match(@vocabulary.encode(input)))
+  claim succeeds == is_input(@fields(), input)
+  claim if succeeds { result == @outcome_for(input) }
+
+  point = @vocabulary.encode(input)
+  proof outcomes_agree(self, input, point)
+  @outcome(@first_match(point))
 }
 
 internal fn Table.first_match(self, point: [Int]) -> Size {
@@ -64,5 +80,27 @@ internal fn Table.wording(self, at: Size) -> Wording {
 pub Table is Shown {
   fn text(self) -> Text {
     (@rules.map(rule => "{rule}") + ["otherwise -> {@otherwise}"]).join("\n")
+  }
+}
+
+// What a table means to the caller.
+pub spec fn Table.outcome_for(self, input: [Fact]) -> Text {
+  @rules.first_where(rule => meets(input, rule.when))?.outcome else @otherwise
+}
+
+// The same, in terms of codes.
+internal spec fn Table.outcome_at(self, point: [Int]) -> Text {
+  at = @regions.find_where(region => region.has(point)) else @rules.size
+  if at < @rules.size { @rules[at].outcome } else { @otherwise }
+}
+
+internal proof fn outcomes_agree(table: Table, input: [Fact], point: [Int]) {
+  require spells(table.fields(), input, point)
+  claim table.outcome_for(input) == table.outcome_at(point)
+
+  prove every at, rule in table.rules {
+    meets(input, rule.when) == table.regions[at].has(point)
+  } by {
+    codes_agree(rule.when, table.fields(), input, point)
   }
 }

@@ -47,10 +47,9 @@ pub type Vocabulary {
 }
   claim @space.sides.size == @fields.size and @category_codes.size == @fields.size
   claim indexes_names(@positions, @fields)
+  claim are_sound(@fields)
   claim every at, field in @fields {
-    field.is_sound()
-      and holds_codes(@space.sides[at], field)
-      and indexes_categories(@category_codes[at], field)
+    holds_codes(@space.sides[at], field) and indexes_categories(@category_codes[at], field)
   }
 
 pub fn Vocabulary.new(fields: [Field]) -> Vocabulary fails Problem {
