@@ -84,6 +84,15 @@ pub fn IntSet.highest(self) -> Int {
   @spans[@spans.size - 1].end - 1
 }
 
+// Returns the set's member, if it has just one.
+pub fn IntSet.sole_member(self) -> Int? {
+  claim if result is some(member) {
+    every n: Int { @has(n) == (n == member) }
+  }
+
+  if @spans[..] is [span] and span.end - 1 == span.start { span.start } else { none }
+}
+
 pub fn IntSet.members(self) -> List<Int> {
   claim every n: Int { result.has(n) == @has(n) }
 

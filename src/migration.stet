@@ -27,27 +27,26 @@ pub type Migration {
 pub fn Migration.new(table: Table, changes: [Change]) -> Migration fails Problem {
   conversion = Conversion(table.vocabulary, changes)
   view = View(table, conversion)
-  coded_rows = rewrite(view.rules, view.whole, conversion.target.numeric_sides())
+  var coded_rows = rewrite(view.rules, view.whole, conversion.target.numeric_sides())
+  exceptions = coded_rows.trim()
   wordings = view.axes.flat_map(axis => axis.wordings)
   illustrator = Illustrator(view, conversion)
   var rows = List<Row>(), ambiguities = List<Ambiguity>()
   for at, row in coded_rows.list {
     origin = table.rule_position(row.origin)
-    outcomes = row.outcomes.members().map(outcome => view.outcomes[outcome])
-    if outcomes is [outcome] {
-      when = conditions_of(row.region, conversion.target, wordings)
-      rows.push(Row { when, verdict: :decided(outcome), origin })
+    when = conditions_of(row.region, conversion.target, wordings)
+    if row.outcomes.sole_member() is some(outcome) {
+      rows.push(Row { when, verdict: :decided(view.outcomes[outcome]), origin })
       continue
     }
 
-    reach = coded_rows.reach(at)
-    when = conditions_of(reach.region, conversion.target, wordings)
+    outcomes = row.outcomes.members().map(outcome => view.outcomes[outcome])
     rows.push(Row { when, verdict: :ambiguous(outcomes), origin })
-    found = illustrator.illustrate(coded_rows, reach)
+    found = illustrator.illustrate(coded_rows, at, exceptions[at])
     ambiguities.push(Ambiguity {
       row: at,
       when,
-      unless: reach.unless,
+      unless: exceptions[at],
       outcomes,
       example: conversion.target.decode(found.new),
       cause: if found.is_converted { :lost_distinction } else { :no_precedent },

@@ -24,7 +24,7 @@ pub fn Region.lowest(self) -> List<Int> {
 
 pub fn Region.overlaps(self, other: Region) -> Bool {
   require @sides.size == other.sides.size
-  claim result == any point: List<Int> { @has(point) and other.has(point) }
+  claim result == share_points(self, other)
 
   for at, side in @sides {
     if not side.overlaps(other.sides[at]) { return false }
@@ -171,6 +171,10 @@ pub fn Region.find_uncovered(self, covers: [read Region]) -> List<Int>? {
   }
 
   rest.lowest()
+}
+
+pub spec fn share_points(a: Region, b: Region) -> Bool {
+  any point: List<Int> { a.has(point) and b.has(point) }
 }
 
 pub spec fn is_covered(point: [Int], covers: [read Region]) -> Bool {

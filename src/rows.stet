@@ -1,7 +1,7 @@
 // The rows of a rewritten table. The first row that has a point gives its possible outcomes.
 
 import ./int_set { IntSet }
-import ./region { Region }
+import ./region { Region, share_points }
 
 // `origin` is the position of the old rule that the row comes from.
 pub data Row { region: Region, outcomes: IntSet, origin: Size }
@@ -79,18 +79,50 @@ fn Rows.is_writable(self, region: Region) -> Bool {
   every at, side in region.sides { not @is_numeric[at] or side.spans.size <= 1 }
 }
 
+// Trims each row that has several outcomes, where earlier rows take a part that can be cut off.
+// Returns for each of those the earlier rows that still take some of it, and [] for the others.
+pub fn Rows.trim(edit self) -> List<List<Size>> {
+  claim every point: List<Int> { @outcomes_at(point) == (old self).outcomes_at(point) }
+  claim result.size == @list.size
+  claim every at, row in @list {
+    if row.outcomes.sole_member() is none {
+      every earlier: Size {
+        result[at].has(earlier)
+          == (earlier < at and share_points(@list[earlier].region, row.region))
+      }
+    }
+  }
+
+  reaches = List.filled_by(@list.size, at => {
+    row = @list[at]
+    if row.outcomes.sole_member() is none {
+      @reach(at)
+    } else {
+      Reach { region: row.region, unless: [] }
+    }
+  })
+
+  for at, reach in reaches { @list[at].region = reach.region }
+
+  // An earlier row may have been trimmed clear of this one.
+  reaches.map(reach => reach.unless.filter(earlier => @list[earlier].region.overlaps(reach.region)))
+}
+
 // The points that reach a row are those in `region` that aren't in the earlier rows of `unless`.
-pub data Reach { region: Region, unless: List<Size> }
+data Reach { region: Region, unless: List<Size> }
 
 // Describes the points that reach a row, with as few exceptions as trimming its region allows.
-pub fn Rows.reach(self, at: Size) -> Reach {
+fn Rows.reach(self, at: Size) -> Reach {
   claim every point: List<Int> {
     reaches(@list, result.region, result.unless, point) == is_first(@list, at, point)
   }
 
+  claim lists_overlaps(@list, at, result.region, result.unless)
+
   var region = copy @list[at].region, unless = List<Size>.filled_by(at, earlier => earlier)
   loop {
     decreases unless.size
+    invariant lists_overlaps(@list, at, region, unless)
 
     count = unless.size
     var remaining = List<Size>()
@@ -98,6 +130,8 @@ pub fn Rows.reach(self, at: Size) -> Reach {
       invariant every point: List<Int> {
         reaches(@list, region, remaining + unless[index..], point) == is_first(@list, at, point)
       }
+
+      invariant lists_overlaps(@list, at, region, remaining + unless[index..])
 
       cover = @list[earlier].region
       if not cover.overlaps(region) { continue }
@@ -125,4 +159,15 @@ spec fn is_first(rows: [Row], at: Int, point: [Int]) -> Bool {
   0 <= at < rows.size
     and rows[at].region.has(point)
     and every earlier in 0..at { not rows[earlier].region.has(point) }
+}
+
+// Whether a region is part of a row's, and the list has every earlier row that overlaps it.
+spec fn lists_overlaps(rows: [Row], at: Int, region: Region, unless: [Size]) -> Bool {
+  0 <= at < rows.size and (every earlier in unless { earlier < at }) and every point: List<Int> {
+    if region.has(point) {
+      rows[at].region.has(point) and every earlier in 0..at {
+        not rows[earlier].region.has(point) or any listed in unless { listed == earlier }
+      }
+    }
+  }
 }

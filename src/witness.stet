@@ -4,7 +4,7 @@ import ./axis { Cell }
 import ./conversion { Conversion }
 import ./int_set { IntSet }
 import ./region { Region, borrow_all }
-import ./rows { Reach, Rows }
+import ./rows { Rows }
 import ./scale { Scale }
 import ./view { View }
 
@@ -33,12 +33,13 @@ pub fn Illustrator.new(view: View, conversion: Conversion) -> Illustrator {
   Illustrator { view, conversion, unconverted }
 }
 
-pub fn Illustrator.illustrate(self, rows: Rows, reach: Reach) -> Illustration {
+pub fn Illustrator.illustrate(self, rows: Rows, row: Size, unless: [Size]) -> Illustration {
   // An input that an old one converts to makes the better example, if the row has any.
   var covers = List<read Region>()
-  for earlier in reach.unless { covers.push(rows.list[earlier].region) }
-  found = reach.region.find_uncovered(covers + borrow_all(@unconverted))
-    else reach.region.find_uncovered(covers)
+  for earlier in unless { covers.push(rows.list[earlier].region) }
+  region = rows.list[row].region
+  found = region.find_uncovered(covers + borrow_all(@unconverted))
+    else region.find_uncovered(covers)
     else panic("a row is only added if some input reaches it")
 
   cells = @cells_at(found)

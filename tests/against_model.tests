@@ -76,6 +76,18 @@ test "each ambiguous input is in exactly one report, and no other input is in an
   }
 }
 
+test "a report's exceptions are just the earlier rows that take some of its inputs" (seed: u64) {
+  var rng = random.new(seed)
+  migration = migrate(random_world(edit rng))
+  inputs = all_inputs(migration.fields())
+  for report in migration.ambiguities {
+    own = inputs.filter(input => meets(input, report.when))
+    earlier = List<Size>.filled_by(report.row, row => row)
+    expect report.unless
+      == earlier.filter(row => own.any(input => meets(input, migration.rows[row].when)))
+  }
+}
+
 test "a report's two old inputs get different outcomes, and become its example" (seed: u64) {
   var rng = random.new(seed)
   world = random_world(edit rng)

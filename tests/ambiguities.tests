@@ -29,6 +29,20 @@ test "an earlier row that can't be trimmed off is listed as an exception" {
   expect report(fields, rules, [bands]).lines()[0] == "row 3: group = teen, unless row 1 matches"
 }
 
+test "an earlier row isn't an exception if its conditions have been trimmed clear of the row's" {
+  rules = [
+    Rule([:at_least("visits", 25), :between("kg", 3, 5)], "free"),
+    Rule([:below("age", 18), :between("kg", 3, 5)], "half"),
+    Rule([:below("age", 15), :at_least("visits", 25)], "less"),
+  ]
+
+  table = Table([age, Field.numbers("kg", 0, 9), Field.numbers("visits", 0, 99)], rules, "full")
+  expect Migration(table, [bands]).ambiguities.map(each => Text("{each}".lines()[0])) == [
+    "row 3: group = teen and 3 <= kg <= 5 and visits < 25",
+    "row 5: group = teen and visits >= 25, unless row 1 matches",
+  ]
+}
+
 test "every outcome that competes is listed" {
   rules = [Rule([:below("age", 14)], "free"), Rule([:below("age", 18)], "half")]
   [only] = Migration(Table([age], rules, "full"), [bands]).ambiguities else panic("there's one")
