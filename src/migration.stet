@@ -1,13 +1,17 @@
 import ./ambiguity { Ambiguity, Witness }
 import ./change { Change }
-import ./condition { Condition, Wording, conditions_of, conditions_text, region_of }
+import ./condition {
+  Condition, Wording, all_fit, codes_agree, conditions_of, conditions_text, describe, meets,
+  region_of,
+}
 import ./conversion { Conversion }
-import ./policy { CodedRuling, OpenRow, Ruling, Unsettled, Verdict, settle }
+import ./policy { CodedRuling, OpenRow, Ruling, Unsettled, Verdict, settle, verdict_at }
 import ./problem { Problem }
+import ./region { share_points }
 import ./rewrite { rewrite }
 import ./rule_table { Rule, Table }
 import ./view { View }
-import ./vocabulary { Fact, Field, facts_text }
+import ./vocabulary { Fact, Field, facts_text, is_input, point_of, spells }
 import ./witness { Illustrator }
 
 // A row of the rewritten table. `origin` is the position of the old rule that it comes from, or
@@ -23,29 +27,46 @@ pub type Migration {
   old_outcomes: List<Text>,
   otherwise: Text,
 }
+  claim @open_rows.size == @rows.size
+  claim every at, row in @rows {
+    row.verdict == @open_rows[at].verdict
+      and all_fit(row.when, @conversion.target.fields)
+      and describe(row.when, @conversion.target, @open_rows[at].region)
+  }
+
+  claim every point: List<Int> {
+    if @conversion.target.space.has(point) { verdict_at(@open_rows, point) is not none }
+  }
+
+  // Each ambiguous row has one report.
+  claim are_reports_of(@ambiguities, @rows)
+  claim every report in @ambiguities { lists_exceptions(report, @open_rows) }
 
 pub fn Migration.new(table: Table, changes: [Change]) -> Migration fails Problem {
   conversion = Conversion(table.vocabulary, changes)
   view = View(table, conversion)
   var coded_rows = rewrite(view.rules, view.whole, conversion.target.numeric_sides())
   exceptions = coded_rows.trim()
+  open_rows =
+    coded_rows.list.map(row => OpenRow { region: row.region, verdict: view.verdict(row.outcomes) })
   wordings = view.axes.flat_map(axis => axis.wordings)
-  illustrator = Illustrator(view, conversion)
-  var rows = List<Row>(), ambiguities = List<Ambiguity>()
-  for at, row in coded_rows.list {
-    origin = table.rule_position(row.origin)
-    when = conditions_of(row.region, conversion.target, wordings)
-    if row.outcomes.sole_member() is some(outcome) {
-      rows.push(Row { when, verdict: :decided(view.outcomes[outcome]), origin })
-      continue
-    }
+  rows = List.filled_by(open_rows.size, at => Row {
+    when: conditions_of(open_rows[at].region, conversion.target, wordings),
+    verdict: open_rows[at].verdict,
+    origin: table.rule_position(coded_rows.list[at].origin),
+  })
 
-    outcomes = row.outcomes.members().map(outcome => view.outcomes[outcome])
-    rows.push(Row { when, verdict: :ambiguous(outcomes), origin })
+  illustrator = Illustrator(view, conversion)
+  var ambiguities = List<Ambiguity>()
+  for at, row in rows {
+    invariant are_reports_of(ambiguities, rows[..at])
+    invariant every report in ambiguities { lists_exceptions(report, open_rows) }
+
+    :ambiguous(outcomes) = row.verdict else continue
     found = illustrator.illustrate(coded_rows, at, exceptions[at])
     ambiguities.push(Ambiguity {
       row: at,
-      when,
+      when: row.when,
       unless: exceptions[at],
       outcomes,
       example: conversion.target.decode(found.new),
@@ -54,11 +75,6 @@ pub fn Migration.new(table: Table, changes: [Change]) -> Migration fails Problem
       second: witness(table, found.second),
     })
   }
-
-  open_rows = List.filled_by(rows.size, at => OpenRow {
-    region: coded_rows.list[at].region,
-    verdict: rows[at].verdict,
-  })
 
   Migration {
     rows,
@@ -90,7 +106,11 @@ pub fn Migration.convert(self, input: [Fact], details: [Fact] = []) -> List<Fact
 
 // Returns the verdict on a new input, which needs a value for every new field.
 pub fn Migration.decide(self, input: [Fact]) -> Verdict fails Problem {
+  claim succeeds == is_input(@fields(), input)
+  claim if succeeds { result == @verdict_for(input) }
+
   point = @conversion.target.encode(input)
+  proof rows_agree(self, input, point)
   @open_rows.first_where(row => row.region.has(point))?.verdict else panic("the rows cover it all")
 }
 
@@ -148,4 +168,59 @@ pub Migration is Shown {
     listing = List.filled_by(@rows.size, at => "{at + 1}. {@rows[at]}").join("\n")
     ([listing] + @ambiguities.map(ambiguity => "{ambiguity}")).join("\n\n")
   }
+}
+
+// What a migration means to the caller.
+
+pub spec fn Migration.verdict_for(self, input: [Fact]) -> Verdict? {
+  @rows.first_where(row => meets(input, row.when))?.verdict
+}
+
+pub spec fn Migration.is_affected(self, input: [Fact], report: Ambiguity) -> Bool {
+  meets(input, report.when) and every earlier in report.unless {
+    earlier < @rows.size and not meets(input, @rows[earlier].when)
+  }
+}
+
+// A report's inputs are just those whose first matching row is its own.
+pub proof fn reports_are_exact(migration: Migration, input: [Fact]) {
+  require is_input(migration.fields(), input)
+  claim every report in migration.ambiguities {
+    migration.is_affected(input, report)
+      == (migration.rows.find_where(row => meets(input, row.when)) == report.row)
+  }
+
+  rows_agree(migration, input, point_of(migration.conversion.target, input))
+}
+
+spec fn are_reports_of(reports: [Ambiguity], rows: [Row]) -> Bool {
+  (every at, report in reports {
+    report.row < rows.size
+      and report.when == rows[report.row].when
+      and rows[report.row].verdict == :ambiguous(report.outcomes)
+      and every earlier in 0..at { reports[earlier].row < report.row }
+  })
+    and every at, row in rows {
+      row.verdict is :decided(_) or any report in reports { report.row == at }
+    }
+}
+
+// Whether a report's `unless` has just the earlier rows that overlap its own.
+spec fn lists_exceptions(report: Ambiguity, rows: [OpenRow]) -> Bool {
+  report.row < rows.size and every earlier: Size {
+    report.unless.has(earlier)
+      == (earlier < report.row and share_points(rows[earlier].region, rows[report.row].region))
+  }
+}
+
+// An input meets a row's conditions just when its point is in the row's region.
+proof fn rows_agree(migration: Migration, input: [Fact], point: [Int]) {
+  require spells(migration.fields(), input, point)
+  claim every at, row in migration.rows {
+    meets(input, row.when) == migration.open_rows[at].region.has(point)
+  } by {
+    codes_agree(row.when, migration.fields(), input, point)
+  }
+
+  claim migration.verdict_for(input) == verdict_at(migration.open_rows, point)
 }

@@ -25,6 +25,8 @@ pub fn rewrite(rules: [RuleImage], whole: Piece, take is_numeric: List<Bool>) ->
     }
   }
 
+  claim every to: List<Int> { (result.outcomes_at(to) is not none) == whole.new.has(to) }
+
   var rows = Rows(is_numeric)
   cover(edit rows, rules, whole, [], 0)
   rows

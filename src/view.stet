@@ -4,6 +4,7 @@ import ./axis { Axis, Cell }
 import ./change { Link }
 import ./conversion { Conversion }
 import ./int_set { IntSet, Span }
+import ./policy { Verdict }
 import ./region { Region }
 import ./rewrite { Piece, RuleImage }
 import ./rule_table { Table }
@@ -16,6 +17,8 @@ pub type View {
 }
 
 pub fn View.new(table: Table, conversion: Conversion) -> View {
+  claim result.whole.new == conversion.target.space
+
   links = conversion.links[..]
   axes = links.map(link => Axis(link, table))
   whole = Piece {
@@ -38,6 +41,11 @@ pub fn View.new(table: Table, conversion: Conversion) -> View {
   }
 
   View { axes, rules, outcomes: outcomes.keys(), whole }
+}
+
+pub fn View.verdict(self, outcomes: IntSet) -> Verdict {
+  if outcomes.sole_member() is some(outcome) { return :decided(@outcomes[outcome]) }
+  :ambiguous(outcomes.members().map(outcome => @outcomes[outcome]))
 }
 
 // Returns two of these old inputs that get different outcomes, and differ on no axis needlessly.

@@ -273,6 +273,26 @@ pub spec fn spells(fields: [Field], input: [Fact], point: [Int]) -> Bool {
     }
 }
 
+// Returns the point of an input.
+pub spec fn point_of(vocabulary: Vocabulary, input: [Fact]) -> [Int] {
+  claim if is_input(vocabulary.fields, input) {
+    spells(vocabulary.fields, input, result) and vocabulary.space.has(result)
+  }
+
+  vocabulary.fields.map(field => field.code_in(input))
+}
+
+spec fn Field.code_in(self, input: [Fact]) -> Int {
+  claim Int.min_value() <= result <= Int.max_value()
+  claim if input.first_where(fact => @allows(fact)) is some(fact) { @is_coded(fact, result) }
+
+  match (input.first_where(fact => @allows(fact)), @kind) {
+    (some(:category(_, category)), :categories(all)) => all.find(category) else 0
+    (some(:number(_, number)), :numbers(_, _, step)) if step > 0 => number.units / step.units
+    else => 0
+  }
+}
+
 // The same, where some fields may have no value.
 pub spec fn records(fields: [Field], codes: [Int?], facts: [Fact]) -> Bool {
   codes.size == fields.size
