@@ -1,15 +1,18 @@
 import ./ambiguity { Ambiguity, Witness }
 import ./change { Change }
 import ./condition {
-  Condition, Wording, all_fit, codes_agree, conditions_of, conditions_text, describe, meets,
-  region_of,
+  Condition, Wording, all_fit, are_met_at, codes_agree, conditions_of, conditions_text, describe,
+  meets, region_of,
 }
 import ./conversion { Conversion }
-import ./policy { CodedRuling, OpenRow, Ruling, Unsettled, Verdict, settle, verdict_at }
+import ./policy {
+  CodedRuling, OpenRow, Ruling, Unsettled, SettledRow, Verdict, due, is_part_of, outcome_at,
+  outcome_under, rule_alike, rulings_agree, settle, verdict_at,
+}
 import ./problem { Problem }
 import ./region { share_points }
 import ./rewrite { rewrite }
-import ./rule_table { Rule, Table }
+import ./rule_table { Rule, Table, outcomes_agree }
 import ./view { View }
 import ./vocabulary { Fact, Field, facts_text, is_input, point_of, spells }
 import ./witness { Illustrator }
@@ -116,39 +119,146 @@ pub fn Migration.decide(self, input: [Fact]) -> Verdict fails Problem {
 
 // Returns an ordinary table over the new fields, if the policy settles every ambiguous input.
 pub fn Migration.resolve(self, policy: [Ruling]) -> Table fails Problem {
-  settled = settle(
-    @open_rows,
-    policy.map(ruling => @encode(ruling)),
-  ) catch Unsettled { row, point } {
-    fail :unresolved(row, facts_text(@conversion.target.decode(point)))
+  // A decided input keeps its outcome, and an ambiguous one gets what the policy says.
+  claim if succeeds {
+    result.fields() == @fields() and every input: List<Fact> {
+      if is_input(@fields(), input) {
+        result.outcome_for(input) == outcome_under(policy, @verdict_for(input), input)
+      }
+    }
+  }
+
+  // A mistake is never skipped, and nothing else is refused but an input that has no ruling.
+  claim if succeeds {
+    every ruling in policy { @accepts(ruling) }
+  }
+
+  claim if fails and every ruling in policy { @accepts(ruling) } {
+    any input: List<Fact> {
+      is_input(@fields(), input) and outcome_under(policy, @verdict_for(input), input) is none
+    }
+  }
+
+  coded = @encode(policy)
+  settled = settle(@open_rows, coded) catch Unsettled { row, point } {
+    input = @conversion.target.decode(point)
+    proof policies_agree(self, policy, coded, input, point)
+    fail :unresolved(row, facts_text(input))
+  }
+
+  table = @table_of(settled, policy, proof_only(coded))
+  prove every input: List<Fact> {
+    if is_input(@fields(), input) {
+      table.outcome_for(input) == outcome_under(policy, @verdict_for(input), input)
+    }
+  } by {
+    spec point = point_of(@conversion.target, input)
+    policies_agree(self, policy, coded, input, point)
+    outcomes_agree(table, input, point)
+  }
+
+  table
+}
+
+fn Migration.encode(self, policy: [Ruling]) -> List<CodedRuling> fails Problem {
+  claim succeeds == every ruling in policy { @accepts(ruling) }
+  claim if succeeds {
+    result.size == policy.size and every at, ruling in policy { @is_coded_as(ruling, result[at]) }
+  }
+
+  var coded = List<CodedRuling>()
+  for ruling in policy {
+    // A misspelled outcome would never compete, and the next one would win without anyone noticing.
+    if ruling.choice is :prefer(ranking) {
+      for outcome in ranking {
+        if not @old_outcomes.has(outcome) { fail :unknown_outcome(outcome) }
+      }
+    }
+
+    coded.push(CodedRuling {
+      region: region_of(ruling.when, @conversion.target),
+      choice: ruling.choice,
+    })
+  }
+
+  coded
+}
+
+fn Migration.table_of(
+  self,
+  settled: [SettledRow],
+  policy: [Ruling],
+  coded: ProofOnly<List<CodedRuling>>,
+) -> Table fails Problem {
+  proved require coded.size == policy.size
+  proved require every at, ruling in policy { @is_coded_as(ruling, coded[at]) }
+  proved require every part in settled { is_part_of(part, @open_rows, coded) }
+  claim succeeds and result.fields() == @fields()
+  claim succeeds and every point: List<Int> {
+    if @conversion.target.space.has(point) and outcome_at(settled, point) is some(outcome) {
+      result.outcome_at(point) == outcome
+    }
   }
 
   var rules = List<Rule>()
-  for part in settled {
-    if @rows[part.row].origin is none { continue }
-    var when = copy @rows[part.row].when
-    if part.ruling is some(ruling) { when.append(@narrowing(policy[ruling].when, part.row)) }
-    rules.push(Rule(when, part.outcome))
+  for at, part in settled {
+    invariant rules.size == at and every done, rule in rules {
+      rule.outcome == settled[done].outcome
+        and all_fit(rule.when, @fields())
+        and every point: List<Int> {
+          if @conversion.target.space.has(point) {
+            are_met_at(rule.when, @fields(), point) == settled[done].region.has(point)
+          }
+        }
+    }
+
+    rules.push(Rule(@conditions_for(part, policy), part.outcome))
+  }
+
+  // The row for `otherwise` doesn't need a rule.
+  if settled.last() is some(last)
+      and @rows[last.row].origin is none
+      and last.outcome == @otherwise {
+    _ = rules.pop()
   }
 
   Table(@fields(), rules, @otherwise)
 }
 
-fn Migration.encode(self, ruling: Ruling) -> CodedRuling fails Problem {
-  // A misspelled outcome would never compete, and the next one would win without anyone noticing.
-  if ruling.choice is :prefer(ranking) {
-    for outcome in ranking {
-      if not @old_outcomes.has(outcome) { fail :unknown_outcome(outcome) }
+// Returns a row's conditions, and those of its ruling that they don't already imply.
+fn Migration.conditions_for(self, part: SettledRow, policy: [Ruling]) -> List<Condition>
+    fails Problem {
+  require part.row < @rows.size
+    and if part.ruling is some(ruling) { ruling < policy.size } else { true }
+  spec added = if part.ruling is some(ruling) { policy[ruling].when } else { [] }
+  claim if all_fit(added, @fields()) { succeeds and all_fit(result, @fields()) }
+  claim if succeeds {
+    every point: List<Int> {
+      if @conversion.target.space.has(point) {
+        are_met_at(result, @fields(), point)
+          == (@open_rows[part.row].region.has(point) and are_met_at(added, @fields(), point))
+      }
     }
   }
 
-  CodedRuling { region: region_of(ruling.when, @conversion.target), choice: ruling.choice }
-}
+  var when = copy @rows[part.row].when
+  ruling = part.ruling else return when
+  own = @open_rows[part.row].region
+  for done, condition in policy[ruling].when {
+    invariant all_fit(when, @fields())
+    invariant every point: List<Int> {
+      if @conversion.target.space.has(point) {
+        are_met_at(when, @fields(), point)
+          == (own.has(point) and are_met_at(added[..done], @fields(), point))
+      }
+    }
 
-// Leaves out the conditions that a row's own already imply.
-fn Migration.narrowing(self, conditions: [Condition], row: Size) -> List<Condition> fails Problem {
-  own = region_of(@rows[row].when, @conversion.target)
-  conditions.filter(each => own.overhang(region_of([each], @conversion.target)) is not :nowhere)
+    if own.overhang(region_of([condition], @conversion.target)) is not :nowhere {
+      when.push(condition)
+    }
+  }
+
+  when
 }
 
 pub Row is Shown {
@@ -179,6 +289,14 @@ pub spec fn Migration.verdict_for(self, input: [Fact]) -> Verdict? {
 pub spec fn Migration.is_affected(self, input: [Fact], report: Ambiguity) -> Bool {
   meets(input, report.when) and every earlier in report.unless {
     earlier < @rows.size and not meets(input, @rows[earlier].when)
+  }
+}
+
+// Whether a ruling's conditions fit the new fields, and it only prefers the old table's outcomes.
+pub spec fn Migration.accepts(self, ruling: Ruling) -> Bool {
+  all_fit(ruling.when, @fields()) and match ruling.choice {
+    :prefer(ranking) => every outcome in ranking { @old_outcomes.has(outcome) }
+    :assign(_) => true
   }
 }
 
@@ -223,4 +341,32 @@ proof fn rows_agree(migration: Migration, input: [Fact], point: [Int]) {
   }
 
   claim migration.verdict_for(input) == verdict_at(migration.open_rows, point)
+}
+
+spec fn Migration.is_coded_as(self, ruling: Ruling, coded: CodedRuling) -> Bool {
+  coded.choice == ruling.choice
+    and all_fit(ruling.when, @fields())
+    and describe(ruling.when, @conversion.target, coded.region)
+}
+
+proof fn policies_agree(
+  migration: Migration,
+  policy: [Ruling],
+  coded: [CodedRuling],
+  input: [Fact],
+  point: [Int],
+) {
+  require spells(migration.fields(), input, point), coded.size == policy.size
+  require every at, ruling in policy { migration.is_coded_as(ruling, coded[at]) }
+  claim due(migration.open_rows, coded, point)
+    == outcome_under(policy, migration.verdict_for(input), input)
+
+  rows_agree(migration, input, point)
+  prove every at, ruling in policy { coded[at].region.has(point) == meets(input, ruling.when) } by {
+    codes_agree(ruling.when, migration.fields(), input, point)
+  }
+
+  if migration.verdict_for(input) is some(:ambiguous(outcomes)) {
+    rulings_agree(policy, coded, outcomes, input, point)
+  }
 }

@@ -1,8 +1,9 @@
 // The user's say on ambiguous cases. A policy is a list of rulings, and the first that applies
 // wins.
 
-import ./condition { Condition }
+import ./condition { Condition, meets }
 import ./region { Region }
+import ./vocabulary { Fact }
 
 // A ruling only ever applies to ambiguous inputs, and among them to those that meet `when`.
 pub data Ruling { when: List<Condition>, choice: Choice }
@@ -63,8 +64,13 @@ pub fn settle(rows: [OpenRow], policy: [CodedRuling]) -> List<SettledRow> fails 
 
   claim if fails Unsettled { point, .. } { lacks_ruling(rows, policy, point) }
 
+  claim if succeeds {
+    every part in result { is_part_of(part, rows, policy) }
+  }
+
   var settled = List<SettledRow>()
   for at, row in rows {
+    invariant every part in settled { is_part_of(part, rows, policy) }
     invariant every point: List<Int> {
       outcome_at(settled, point) == due(rows[..at], policy, point)
         and not lacks_ruling(rows[..at], policy, point)
@@ -76,6 +82,7 @@ pub fn settle(rows: [OpenRow], policy: [CodedRuling]) -> List<SettledRow> fails 
       :ambiguous(outcomes) => {
         spec before = settled
         for index, ruling in policy {
+          invariant every part in settled { is_part_of(part, rows, policy) }
           invariant every point: List<Int> {
             outcome_at(settled, point)
               == if outcome_at(before, point) is none and row.region.has(point) {
@@ -114,7 +121,7 @@ fn find_unsettled(region: Region, settled: [SettledRow]) -> List<Int>? {
 
 // The claims above are written in terms of these definitions.
 
-spec fn outcome_at(rows: [SettledRow], point: [Int]) -> Text? {
+pub spec fn outcome_at(rows: [SettledRow], point: [Int]) -> Text? {
   rows.first_where(row => row.region.has(point))?.outcome
 }
 
@@ -123,19 +130,71 @@ pub spec fn verdict_at(rows: [OpenRow], point: [Int]) -> Verdict? {
 }
 
 // What the first ruling that applies to an ambiguous point says.
-spec fn ruled(policy: [CodedRuling], outcomes: [Text], point: [Int]) -> Text? {
+pub spec fn ruled(policy: [CodedRuling], outcomes: [Text], point: [Int]) -> Text? {
   last = policy.last() else return none
   if ruled(policy[..policy.size - 1], outcomes, point) is some(outcome) { return outcome }
   if last.region.has(point) { last.choice.among(outcomes) } else { none }
 }
 
-spec fn due(rows: [OpenRow], policy: [CodedRuling], point: [Int]) -> Text? {
+pub spec fn due(rows: [OpenRow], policy: [CodedRuling], point: [Int]) -> Text? {
   match try verdict_at(rows, point) {
     :decided(outcome) => outcome
     :ambiguous(outcomes) => ruled(policy, outcomes, point)
   }
 }
 
-spec fn lacks_ruling(rows: [OpenRow], policy: [CodedRuling], point: [Int]) -> Bool {
+pub spec fn lacks_ruling(rows: [OpenRow], policy: [CodedRuling], point: [Int]) -> Bool {
   verdict_at(rows, point) is some(:ambiguous(outcomes)) and ruled(policy, outcomes, point) is none
+}
+
+// Whether a part has just the points of its row that its ruling is for.
+pub spec fn is_part_of(part: SettledRow, rows: [OpenRow], policy: [CodedRuling]) -> Bool {
+  if part.row >= rows.size { return false }
+  ruling = part.ruling else return part.region == rows[part.row].region
+  ruling < policy.size and every point: List<Int> {
+    part.region.has(point)
+      == (rows[part.row].region.has(point) and policy[ruling].region.has(point))
+  }
+}
+
+// What a policy means to the caller. It's none if the input is ambiguous and no ruling applies.
+pub spec fn outcome_under(policy: [Ruling], verdict: Verdict?, input: [Fact]) -> Text? {
+  match try verdict {
+    :decided(outcome) => outcome
+    :ambiguous(outcomes) => first_ruling(policy, outcomes, input)
+  }
+}
+
+pub spec fn first_ruling(policy: [Ruling], outcomes: [Text], input: [Fact]) -> Text? {
+  ruling = try policy.first_where(
+    each => meets(input, each.when) and each.choice.among(outcomes) is not none
+  )
+  ruling.choice.among(outcomes)
+}
+
+// Whether a policy and its coded form treat an input and its point alike.
+pub spec fn rule_alike(
+  policy: [Ruling],
+  coded: [CodedRuling],
+  input: [Fact],
+  point: [Int],
+) -> Bool {
+  coded.size == policy.size and every at, ruling in policy {
+    coded[at].choice == ruling.choice and coded[at].region.has(point) == meets(input, ruling.when)
+  }
+}
+
+pub proof fn rulings_agree(
+  policy: [Ruling],
+  coded: [CodedRuling],
+  outcomes: [Text],
+  input: [Fact],
+  point: [Int],
+) {
+  require rule_alike(policy, coded, input, point)
+  claim ruled(coded, outcomes, point) == first_ruling(policy, outcomes, input)
+
+  if policy.size > 0 {
+    rulings_agree(policy[..policy.size - 1], coded[..coded.size - 1], outcomes, input, point)
+  }
 }
