@@ -1,12 +1,14 @@
 // What the user says about how old fields become new ones, and the links that are made from that.
 
-import ./condition { Condition, conditions_text, region_of }
-import ./int_set { IntSet }
+part proofs/change
+
+import ./condition { Condition, all_fit, codes_agree, conditions_text, describe, meets, region_of }
+import ./int_set { IntSet, Span }
 import ./number { Millionths, Number }
 import ./problem { Problem }
 import ./region { Region, borrow_all }
-import ./scale { Scale, identity }
-import ./vocabulary { Field, Vocabulary, facts_text }
+import ./scale { Scale, identity, keeps_order, quotient }
+import ./vocabulary { Fact, Field, Vocabulary, facts_text, gives, is_within }
 
 pub type Change =
   | rename(field: Text, to: Text)
@@ -48,6 +50,8 @@ pub type Mapping = scaled(Scale) | routed(List<Route>)
 pub data Route { from: Region, to: Region }
 
 internal fn Change.link(self, source: Vocabulary) -> Link fails Problem {
+  claim if succeeds { result.is_sound(source) and result.follows(self, source) }
+
   match self {
     :rename(field, to) => renamed(source, source.position(field), to)
     :regroup(field, to, moves) => regrouped(source, field, to, moves)
@@ -60,11 +64,21 @@ internal fn Change.link(self, source: Vocabulary) -> Link fails Problem {
 }
 
 pub fn renamed(source: Vocabulary, at: Size, to: Str) -> Link fails Problem {
+  require at < source.fields.size
+  claim succeeds and result.is_sound(source) and result.old_positions == [at]
+  claim succeeds and result.follows(:rename(source.fields[at].name, to), source)
+
   new = Vocabulary([Field { name: to, kind: source.fields[at].kind }])
   Link { old_positions: [at], new, mapping: :scaled(identity) }
 }
 
 fn rescaled(source: Vocabulary, at: Size, to: Str, formula: Formula) -> Link fails Problem {
+  require at < source.fields.size
+  claim if succeeds { result.is_sound(source) and result.old_positions == [at] }
+  claim if succeeds {
+    result.follows(:rescale(source.fields[at].name, to, formula), source)
+  }
+
   if formula.step <= 0 { fail :bad_step(to) }
   if formula.over == 0 { fail :divides_by_zero(to) }
 
@@ -82,34 +96,73 @@ fn rescaled(source: Vocabulary, at: Size, to: Str, formula: Formula) -> Link fai
   first = number_at(scale.apply(codes.start), formula.step) else fail :too_large(to)
   last = number_at(scale.apply(codes.end - 1), formula.step) else fail :too_large(to)
   new = Vocabulary([Field.numbers(to, min(first, last), max(first, last), formula.step)])
-  Link { old_positions: [at], new, mapping: :scaled(scale) }
+  link = Link { old_positions: [at], new, mapping: :scaled(scale) }
+  proof scale_stays_in_range(scale, codes, link.new.fields[0])
+  proof scale_follows(link, source, formula)
+  link
 }
 
 fn number_at(code: i128, step: Number) -> Number? {
+  claim if result is some(number) { number.units == code * step.units }
+
   Number.of(Millionths.units(try (try Int.of(code)).checked_mul(step.units)))
 }
 
 fn regrouped(source: Vocabulary, field: Str, to: Str, moves: [(Text, Text)]) -> Link fails Problem {
+  claim if succeeds {
+    result.is_sound(source) and result.follows(:regroup(field, to, moves), source)
+  }
+
   at = source.position(field)
   categories = source.categories(at)
   var targets = List.filled(categories.size, Set<Text>())
-  for (from, target) in moves { targets[source.category_code(at, from)].add(target) }
+  for done, (from, target) in moves {
+    invariant targets.size == categories.size and every code, category in categories {
+      every name: Text {
+        targets[code].has(name) == is_listed(moves[..done], category, name)
+      }
+    }
+
+    targets[source.category_code(at, from)].add(target)
+  }
 
   // Categories that go to the same places share a case.
   var groups = Map<List<Text>, List<Text>>(), new_categories = Set<Text>()
   for code, category in categories {
+    invariant targets.size == categories.size and every later in code..categories.size {
+      every name: Text {
+        targets[later].has(name) == is_listed(moves, categories[later], name)
+      }
+    }
+
+    invariant every news, olds in groups { go_to(moves, olds, news) }
+    invariant every done in 0..code {
+      any _, olds in groups { olds.has(categories[done]) }
+    }
+
+    prove every move in moves { move.0 != category or targets[code].has(move.1) }
     if targets[code].is_empty() { targets[code].add(category) }
     new_categories.add_all(targets[code])
     groups.get_or_insert(targets[code].keys(), []).push(category)
   }
 
   cases = groups.map((news, olds) => Case([:one_of(field, olds)], [:one_of(to, news)]))
-  recoded(source, [field], [Field { name: to, kind: :categories(new_categories.keys()) }], cases)
+  link =
+    recoded(source, [field], [Field { name: to, kind: :categories(new_categories.keys()) }], cases)
+  proof moves_follow(link, source, at, to, moves, cases)
+  link
 }
 
 fn banded(source: Vocabulary, field: Str, to: Str, bands: [(Text, Number)]) -> Link fails Problem {
+  claim if succeeds {
+    result.is_sound(source) and result.follows(:band(field, to, bands), source)
+  }
+
   var cases = List<Case>()
   for at, (name, lowest) in bands {
+    invariant cases.size == at
+      and every done, case in cases { is_band(case, field, to, bands, done) }
+
     var when: List<Condition> = [:at_least(field, lowest)]
     if bands.get(at + 1) is some((_, next)) {
       if next <= lowest { fail :bands_out_of_order(to) }
@@ -121,10 +174,24 @@ fn banded(source: Vocabulary, field: Str, to: Str, bands: [(Text, Number)]) -> L
 
   // Bands that have the same name are one category.
   names = Set.of(bands.map(band => band.0)).keys()
-  recoded(source, [field], [Field { name: to, kind: :categories(names) }], cases)
+  link = recoded(source, [field], [Field { name: to, kind: :categories(names) }], cases)
+  proof bands_follow(link, source, field, to, bands, cases)
+  link
 }
 
 fn recoded(source: Vocabulary, fields: [Text], to: [Field], cases: [Case]) -> Link fails Problem {
+  claim if succeeds {
+    result.is_sound(source) and result.follows_cases(cases, source)
+  }
+
+  claim if succeeds {
+    result.new.fields == to
+      and result.old_positions.size == fields.size
+      and every own, at in result.old_positions {
+        at < source.fields.size and source.fields[at].name == fields[own]
+      }
+  }
+
   old_positions = fields.map(field => source.position(field))
   replaced = Vocabulary(old_positions.map(at => source.fields[at]))
   new = Vocabulary(to)
@@ -138,7 +205,9 @@ fn recoded(source: Vocabulary, fields: [Text], to: [Field], cases: [Case]) -> Li
     fail :not_covered(facts_text(replaced.decode(point)))
   }
 
-  Link { old_positions, new, mapping: :routed(routes) }
+  link = Link { old_positions, new, mapping: :routed(routes) }
+  proof routes_follow(link, source, replaced, cases)
+  link
 }
 
 // Returns the new values that an old point may become.
@@ -149,6 +218,127 @@ pub fn Link.image(self, point: [Int]) -> Region {
     :routed(routes) => {
       route = routes.first_where(route => route.from.has(own)) else panic("the routes cover it all")
       route.to
+    }
+  }
+}
+
+// What a change means to the caller. These definitions say nothing of codes.
+
+// Whether a new input is one that this change may make of an old one.
+pub spec fn Change.leads(self, before: [Fact], after: [Fact]) -> Bool {
+  match self {
+    :rename(field, to) => has_same_value(before, field, after, to)
+    :regroup(field, to, moves) => category_in(before, field) is some(from)
+      and category_in(after, to) is some(target)
+      and is_move(moves, from, target)
+    :rescale(field, to, formula) => number_in(before, field) is some(number)
+      and number_in(after, to) is some(new)
+      and new.units == formula.millionths_for(number)
+    :band(field, to, bands) => number_in(before, field) is some(number)
+      and bands.last_where(band => band.1 <= number) is some((name, _))
+      and category_in(after, to) == name
+    :recode(_, _, cases) => follows_first_case(cases, before, after)
+    :drop(_) | :add(_) => true
+  }
+}
+
+spec fn fact_in(input: [Fact], field: Str) -> Fact? {
+  input.first_where(fact => fact.field() == field)
+}
+
+pub spec fn number_in(input: [Fact], field: Str) -> Number? {
+  if fact_in(input, field) is some(:number(_, number)) { number } else { none }
+}
+
+spec fn category_in(input: [Fact], field: Str) -> Text? {
+  if fact_in(input, field) is some(:category(_, category)) { category } else { none }
+}
+
+pub spec fn has_same_value(before: [Fact], field: Str, after: [Fact], to: Str) -> Bool {
+  number_in(before, field) == number_in(after, to)
+    and category_in(before, field) == category_in(after, to)
+}
+
+spec fn is_move(moves: [(Text, Text)], from: Text, to: Text) -> Bool {
+  is_listed(moves, from, to) or (from == to and every move in moves { move.0 != from })
+}
+
+spec fn is_listed(moves: [(Text, Text)], from: Text, to: Text) -> Bool {
+  any move in moves { move.0 == from and move.1 == to }
+}
+
+// Returns (number * times + plus) / over, rounded to a multiple of step, in millionths.
+pub spec fn Formula.millionths_for(self, number: Number) -> Int {
+  dividend = number.units * @times.units + @plus.units * 1_000_000
+  divisor = @over.units * @step.units
+  steps = if divisor > 0 {
+    quotient(dividend, divisor, @rounding else :floor)
+  } else {
+    quotient(-dividend, -divisor, @rounding else :floor)
+  }
+
+  steps * @step.units
+}
+
+spec fn follows_first_case(cases: [Case], before: [Fact], after: [Fact]) -> Bool {
+  cases.first_where(case => meets(before, case.when)) is some(case) and meets(after, case.then)
+}
+
+// The same, in terms of codes.
+
+// Whether an old point may become these values of the link's new fields.
+pub spec fn Link.leads(self, point: [Int], part: [Int]) -> Bool {
+  match @mapping {
+    :scaled(scale) => @old_positions[..] is [at]
+      and point.get(at) is some(code)
+      and part is [new]
+      and new == scale.value_of(code)
+    :routed(routes) => routes.first_where(route => route.from.has_at(@old_positions, point))
+        is some(route)
+      and route.to.has(part)
+  }
+}
+
+// Whether a link and a change agree on every input.
+pub spec fn Link.follows(self, change: Change, source: Vocabulary) -> Bool {
+  every trial: Trial {
+    if trial.is_for(source.fields, @new.fields) {
+      @leads(trial.point, trial.part) == change.leads(trial.before, trial.after)
+    }
+  }
+}
+
+spec fn Link.follows_cases(self, cases: [Case], source: Vocabulary) -> Bool {
+  every trial: Trial {
+    if trial.is_for(source.fields, @new.fields) {
+      @leads(trial.point, trial.part) == follows_first_case(cases, trial.before, trial.after)
+    }
+  }
+}
+
+// An old input and its point, and a new input and its codes for the fields of one link.
+pub data Trial { before: List<Fact>, point: List<Int>, after: List<Fact>, part: List<Int> }
+
+pub spec fn Trial.is_for(self, old_fields: [Field], new_fields: [Field]) -> Bool {
+  gives(@before, old_fields, @point) and gives(@after, new_fields, @part)
+}
+
+// Whether a link stays within its old fields and its new ones.
+pub spec fn Link.is_sound(self, source: Vocabulary) -> Bool {
+  (every at in @old_positions { at < source.fields.size }) and match @mapping {
+    :scaled(scale) => @old_positions.size == 1 and @new.fields.size == 1 and every code: Int {
+      if source.fields[@old_positions[0]].has_code(code) {
+        @new.fields[0].has_code(scale.value_of(code))
+      }
+    }
+    :routed(routes) => every route in routes {
+      is_within(route.to, @new.fields)
+        and route.from.sides.size == @old_positions.size
+        and every own, at in @old_positions {
+          every code: Int {
+            if route.from.sides[own].has(code) { source.fields[at].has_code(code) }
+          }
+        }
     }
   }
 }

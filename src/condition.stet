@@ -2,7 +2,7 @@ import ./int_set { IntSet, Span }
 import ./number { Number, number_text }
 import ./problem { Problem }
 import ./region { Region }
-import ./vocabulary { Fact, Field, Kind, Vocabulary, are_sound, spells }
+import ./vocabulary { Fact, Field, Kind, Vocabulary, are_sound, gives, is_within }
 
 pub type Condition =
   | one_of(field: Text, categories: List<Text>)
@@ -45,7 +45,9 @@ pub fn conditions_text(conditions: [Condition]) -> Text {
 // Returns the inputs that meet all of the conditions.
 pub fn region_of(conditions: [Condition], vocabulary: Vocabulary) -> Region fails Problem {
   claim succeeds == all_fit(conditions, vocabulary.fields)
-  claim if succeeds { describe(conditions, vocabulary, result) }
+  claim if succeeds {
+    describe(conditions, vocabulary, result) and is_within(result, vocabulary.fields)
+  }
 
   var sides = copy vocabulary.space.sides
   for done, condition in conditions {
@@ -342,6 +344,6 @@ spec fn Condition.admits(self, kind: Kind, code: Int) -> Bool {
 
 // An input meets some conditions just when its point does.
 pub proof fn codes_agree(conditions: [Condition], fields: [Field], input: [Fact], point: [Int]) {
-  require are_sound(fields), all_fit(conditions, fields), spells(fields, input, point)
+  require are_sound(fields), all_fit(conditions, fields), gives(input, fields, point)
   claim meets(input, conditions) == are_met_at(conditions, fields, point)
 }

@@ -173,6 +173,12 @@ pub fn Region.find_uncovered(self, covers: [read Region]) -> List<Int>? {
   rest.lowest()
 }
 
+// Whether a region over some of a point's fields has its values for those.
+pub spec fn Region.has_at(self, positions: [Size], point: [Int]) -> Bool {
+  @sides.size == positions.size
+    and every own, at in positions { at < point.size and @sides[own].has(point[at]) }
+}
+
 pub spec fn share_points(a: Region, b: Region) -> Bool {
   any point: List<Int> { a.has(point) and b.has(point) }
 }

@@ -3,7 +3,7 @@ import ./condition {
 }
 import ./problem { Problem }
 import ./region { Region }
-import ./vocabulary { Fact, Field, Vocabulary, are_sound, is_input, spells }
+import ./vocabulary { Fact, Field, Vocabulary, are_sound, is_input, is_within, spells }
 
 // A rule matches an input that meets all of its conditions.
 pub data Rule { when: List<Condition>, outcome: Text }
@@ -24,6 +24,7 @@ pub type Table {
   internal readonly regions: List<Region>,
 }
   claim @regions.size == @rules.size + 1 and @regions[@rules.size] == @vocabulary.space
+  claim every region in @regions { is_within(region, @vocabulary.fields) }
   claim every at, rule in @rules {
     all_fit(rule.when, @vocabulary.fields) and describe(rule.when, @vocabulary, @regions[at])
   }

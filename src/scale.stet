@@ -8,17 +8,28 @@ pub data Scale { slope: i128, offset: i128, divisor: i128, rounding: Round } whe
 pub const identity = Scale { slope: 1, offset: 0, divisor: 1, rounding: :floor }
 
 pub fn Scale.apply(self, code: Int) -> i128 {
+  claim result == @value_of(code)
+
   rounded(code * @slope + @offset, @divisor, @rounding)
 }
 
 fn rounded(dividend: i128, divisor: i128, rounding: Round) -> i128 {
   require divisor >= 1
+  claim result == quotient(dividend, divisor, rounding)
 
   dividend.div_round(divisor, rounding) else never
 }
 
 // Whether every code in the span is converted without rounding.
 pub fn Scale.is_exact(self, codes: Span) -> Bool {
+  claim result == every code in codes.start..codes.end { @is_exact_at(code) }
+
+  prove if @is_exact_at(codes.start) {
+    @is_exact_at(codes.start + 1) == (@slope % @divisor == 0)
+  } by {
+    divides_sum(codes.start * @slope + @offset, @slope, @divisor)
+  }
+
   (codes.start * @slope + @offset) % @divisor == 0
     and (codes.end == codes.start + 1 or @slope % @divisor == 0)
 }
@@ -33,12 +44,12 @@ fn Scale.comes_before(self, a: Int, b: Int) -> Bool {
 pub fn Scale.lookalikes(self, code: Int, among: Span) -> Span {
   require among.has(code)
   claim result.has(code)
+  claim every other: Int {
+    result.has(other) == (among.has(other) and @value_of(other) == @value_of(code))
+  }
 
   // The scale keeps values in order, so it's enough to look at each end and just past it.
-  claim not @comes_before(result.start, code) and not @comes_before(code, result.end - 1)
-  claim result.start == among.start or @comes_before(result.start - 1, code)
-  claim result.end == among.end or @comes_before(code, result.end)
-
+  proof keeps_order(self)
   Span {
     start: first_where(among.start, code, other => not @comes_before(other, code)),
     end: first_where(code + 1, among.end, other => @comes_before(code, other)),
@@ -61,11 +72,67 @@ fn first_where(start: Int, end: Int, passes: fn(Int) -> Bool) -> Int {
 
 // Rescaling never takes a value past another, so it can't take one across a threshold. The most
 // that it can do is to round a value onto the threshold's own new value.
-pub proof fn keeps_order(scale: Scale, a: Int, b: Int) {
-  require a <= b
-  claim if scale.slope >= 0 {
-    scale.apply(a) <= scale.apply(b)
-  } else {
-    scale.apply(a) >= scale.apply(b)
+pub proof fn keeps_order(scale: Scale) {
+  claim every a: Int {
+    every b: Int {
+      if a <= b {
+        if scale.slope >= 0 {
+          scale.value_of(a) <= scale.value_of(b)
+        } else {
+          scale.value_of(a) >= scale.value_of(b)
+        }
+      }
+    }
+  } by {
+    quotients_keep_order(
+      a * scale.slope + scale.offset,
+      b * scale.slope + scale.offset,
+      scale.divisor,
+      scale.rounding,
+    )
+    quotients_keep_order(
+      b * scale.slope + scale.offset,
+      a * scale.slope + scale.offset,
+      scale.divisor,
+      scale.rounding,
+    )
   }
+}
+
+pub spec fn Scale.value_of(self, code: Int) -> Int {
+  opaque
+  quotient(code * @slope + @offset, @divisor, @rounding)
+}
+
+pub spec fn Scale.is_exact_at(self, code: Int) -> Bool { (code * @slope + @offset) % @divisor == 0 }
+
+// What each way of rounding means.
+pub spec fn quotient(dividend: Int, divisor: Int, rounding: Round) -> Int {
+  opaque
+  if divisor <= 0 { return 0 }
+  low = dividend.floor_div(divisor)
+  rest = dividend - low * divisor
+  goes_up = match rounding {
+    :floor => false
+    :ceiling => true
+    :down => dividend < 0
+    :up => dividend > 0
+    _ if 2 * rest != divisor => 2 * rest > divisor
+    :half_down => dividend < 0
+    :half_up => dividend > 0
+    :half_even => low % 2 != 0
+  }
+
+  if rest > 0 and goes_up { low + 1 } else { low }
+}
+
+pub proof fn quotients_keep_order(a: Int, b: Int, divisor: Int, rounding: Round) {
+  claim if a <= b {
+    quotient(a, divisor, rounding) <= quotient(b, divisor, rounding)
+  }
+}
+
+proof fn divides_sum(a: Int, b: Int, divisor: Int) {
+  require divisor >= 1
+  claim if a % divisor == 0 { ((a + b) % divisor == 0) == (b % divisor == 0) }
 }

@@ -264,13 +264,27 @@ pub spec fn Field.is_coded(self, fact: Fact, code: Int) -> Bool {
 
 // Whether an input and a point give each field the same value.
 pub spec fn spells(fields: [Field], input: [Fact], point: [Int]) -> Bool {
-  point.size == fields.size
-    and (every at, field in fields {
-      any fact in input { field.is_coded(fact, point[at]) }
-    })
-    and every fact in input {
-      any at, field in fields { field.is_coded(fact, point[at]) }
+  gives(input, fields, point) and every fact in input {
+    any at, field in fields { field.is_coded(fact, point[at]) }
+  }
+}
+
+// The same, where the input may have facts about other fields too.
+pub spec fn gives(input: [Fact], fields: [Field], point: [Int]) -> Bool {
+  point.size == fields.size and every at, field in fields {
+    (any fact in input { fact.field() == field.name }) and every fact in input {
+      fact.field() != field.name or field.is_coded(fact, point[at])
     }
+  }
+}
+
+// Whether each side of a region has only the codes of its field.
+pub spec fn is_within(region: Region, fields: [Field]) -> Bool {
+  region.sides.size == fields.size and every at, field in fields {
+    every code: Int {
+      if region.sides[at].has(code) { field.has_code(code) }
+    }
+  }
 }
 
 // Returns the point of an input.
