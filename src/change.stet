@@ -50,6 +50,10 @@ pub type Mapping = scaled(Scale) | routed(List<Route>)
 pub data Route { from: Region, to: Region }
 
 internal fn Change.link(self, source: Vocabulary) -> Link fails Problem {
+  claim if succeeds {
+    every at, field in source.fields { result.old_positions.has(at) == @replaces(field.name) }
+  }
+
   claim if succeeds { result.is_sound(source) and result.follows(self, source) }
 
   match self {
@@ -110,7 +114,9 @@ fn number_at(code: i128, step: Number) -> Number? {
 
 fn regrouped(source: Vocabulary, field: Str, to: Str, moves: [(Text, Text)]) -> Link fails Problem {
   claim if succeeds {
-    result.is_sound(source) and result.follows(:regroup(field, to, moves), source)
+    result.is_sound(source)
+      and result.follows(:regroup(field, to, moves), source)
+      and result.replaces_only(field, source)
   }
 
   at = source.position(field)
@@ -155,7 +161,9 @@ fn regrouped(source: Vocabulary, field: Str, to: Str, moves: [(Text, Text)]) -> 
 
 fn banded(source: Vocabulary, field: Str, to: Str, bands: [(Text, Number)]) -> Link fails Problem {
   claim if succeeds {
-    result.is_sound(source) and result.follows(:band(field, to, bands), source)
+    result.is_sound(source)
+      and result.follows(:band(field, to, bands), source)
+      and result.replaces_only(field, source)
   }
 
   var cases = List<Case>()
@@ -212,6 +220,12 @@ fn recoded(source: Vocabulary, fields: [Text], to: [Field], cases: [Case]) -> Li
 
 // Returns the new values that an old point may become.
 pub fn Link.image(self, point: [Int]) -> Region {
+  require @mapping is not :scaled(_) or @old_positions.size == 1
+  claim every part: List<Int> { result.has(part) == @leads(point, part) }
+  claim every source: Vocabulary {
+    if @is_sound(source) and source.space.has(point) { is_within(result, @new.fields) }
+  }
+
   own = @old_positions.map(at => point[at])
   match @mapping {
     :scaled(scale) => Region { sides: [IntSet.only(Int(scale.apply(own[0])))] }
@@ -239,6 +253,25 @@ pub spec fn Change.leads(self, before: [Fact], after: [Fact]) -> Bool {
       and category_in(after, to) == name
     :recode(_, _, cases) => follows_first_case(cases, before, after)
     :drop(_) | :add(_) => true
+  }
+}
+
+pub spec fn Change.replaces(self, name: Text) -> Bool {
+  match self {
+    :rename(field, _) | :drop(field) => field == name
+    :regroup(field, _, _) => field == name
+    :rescale(field, _, _) => field == name
+    :band(field, _, _) => field == name
+    :recode(fields, _, _) => fields.has(name)
+    :add(_) => false
+  }
+}
+
+// Whether a new input is one that the changes may make of an old one.
+pub spec fn becomes(fields: [Field], changes: [Change], before: [Fact], after: [Fact]) -> Bool {
+  (every change in changes { change.leads(before, after) }) and every field in fields {
+    (any change in changes { change.replaces(field.name) })
+      or has_same_value(before, field.name, after, field.name)
   }
 }
 
@@ -299,8 +332,15 @@ pub spec fn Link.leads(self, point: [Int], part: [Int]) -> Bool {
   }
 }
 
+// The same, for the part of a new point that starts at a position.
+pub spec fn Link.leads_at(self, point: [Int], to: [Int], start: Int) -> Bool {
+  end = start + @new.fields.size
+  0 <= start and end <= to.size and @leads(point, to[start..end])
+}
+
 // Whether a link and a change agree on every input.
 pub spec fn Link.follows(self, change: Change, source: Vocabulary) -> Bool {
+  opaque
   every trial: Trial {
     if trial.is_for(source.fields, @new.fields) {
       @leads(trial.point, trial.part) == change.leads(trial.before, trial.after)
@@ -321,6 +361,10 @@ pub data Trial { before: List<Fact>, point: List<Int>, after: List<Fact>, part: 
 
 pub spec fn Trial.is_for(self, old_fields: [Field], new_fields: [Field]) -> Bool {
   gives(@before, old_fields, @point) and gives(@after, new_fields, @part)
+}
+
+spec fn Link.replaces_only(self, field: Str, source: Vocabulary) -> Bool {
+  @old_positions[..] is [at] and at < source.fields.size and source.fields[at].name == field
 }
 
 // Whether a link stays within its old fields and its new ones.

@@ -1,5 +1,5 @@
 import ./ambiguity { Ambiguity, Witness }
-import ./change { Change }
+import ./change { Change, becomes }
 import ./condition {
   Condition, Wording, all_fit, are_met_at, codes_agree, conditions_of, conditions_text, describe,
   meets, region_of,
@@ -46,6 +46,18 @@ pub type Migration {
   claim every report in @ambiguities { lists_exceptions(report, @open_rows) }
 
 pub fn Migration.new(table: Table, changes: [Change]) -> Migration fails Problem {
+  // `convert` goes by these changes.
+  claim if succeeds {
+    every before: List<Fact> {
+      every after: List<Fact> {
+        result.may_convert(before, after)
+          == (is_input(table.fields(), before)
+            and is_input(result.fields(), after)
+            and becomes(table.fields(), changes, before, after))
+      }
+    }
+  }
+
   conversion = Conversion(table.vocabulary, changes)
   view = View(table, conversion)
   var coded_rows = rewrite(view.rules, view.whole, conversion.target.numeric_sides())
@@ -104,6 +116,12 @@ pub fn Migration.fields(self) -> [Field] { @conversion.target.fields }
 // Turns an old input into a new one. `details` gives the new values that the old input doesn't
 // settle, which are those of an added field or a split category.
 pub fn Migration.convert(self, input: [Fact], details: [Fact] = []) -> List<Fact> fails Problem {
+  claim if succeeds {
+    @may_convert(input, result) and every fact in details { result.has(fact) }
+  }
+
+  claim if @may_convert(input, details) { succeeds }
+
   @conversion.convert(input, details)
 }
 
@@ -281,6 +299,10 @@ pub Migration is Shown {
 }
 
 // What a migration means to the caller.
+
+pub spec fn Migration.may_convert(self, before: [Fact], after: [Fact]) -> Bool {
+  @conversion.may_convert(before, after)
+}
 
 pub spec fn Migration.verdict_for(self, input: [Fact]) -> Verdict? {
   @rows.first_where(row => meets(input, row.when))?.verdict

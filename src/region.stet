@@ -64,6 +64,19 @@ pub fn Region.without(self, at: Size, values: IntSet) -> Region {
   Region { sides }
 }
 
+// Adds another region's fields after this one's.
+pub fn Region.append(edit self, other: Region) {
+  claim @sides == old @sides + other.sides
+  claim every point: List<Int> {
+    if @sides.size <= point.size {
+      @has_start_of(point)
+        == ((old self).has_start_of(point) and other.has(point[old @sides.size..@sides.size]))
+    }
+  }
+
+  @sides.extend(other.sides)
+}
+
 // Keeps only the sides at these positions.
 pub fn Region.project(self, positions: [Size]) -> Region {
   Region { sides: positions.map(at => @sides[at]) }
@@ -177,6 +190,11 @@ pub fn Region.find_uncovered(self, covers: [read Region]) -> List<Int>? {
 pub spec fn Region.has_at(self, positions: [Size], point: [Int]) -> Bool {
   @sides.size == positions.size
     and every own, at in positions { at < point.size and @sides[own].has(point[at]) }
+}
+
+// Whether a region over the first of a point's fields has its values for those.
+pub spec fn Region.has_start_of(self, point: [Int]) -> Bool {
+  @sides.size <= point.size and every at, side in @sides { side.has(point[at]) }
 }
 
 pub spec fn share_points(a: Region, b: Region) -> Bool {
