@@ -1,13 +1,15 @@
 // One link, as a table's rules see it. However many values the link's fields have, the rules only
 // tell a few classes of old values apart, and so only a few cells of new values behave differently.
 
+part proofs/axis
+
 import ./change { Link, Route }
-import ./classify { classify, edges_of }
+import ./classify { classify, edges_of, edges_span_values, is_class, is_rising }
 import ./condition { Wording }
-import ./int_set { IntSet, Span }
+import ./int_set { IntSet, Span, is_subset }
 import ./region { Region }
 import ./rule_table { Table }
-import ./scale { Scale }
+import ./scale { Scale, keeps_order }
 
 // Points and regions here are over the link's own fields.
 pub data Axis {
@@ -23,45 +25,172 @@ pub data Axis {
 pub data Cell { region: Region, classes: IntSet, is_converted: Bool }
 
 pub fn Axis.new(link: Link, table: Table) -> Axis {
+  proved require link.is_sound(table.vocabulary)
+  claim every cell in result.cells { cell.region.sides.size == link.new.fields.size }
+  claim every point: List<Int> {
+    every to: List<Int> {
+      if table.vocabulary.space.has(point) and link.leads(point, to) {
+        any class, members in result.classes {
+          result.traces(class, to)
+            and stands_in_at(members, link.old_positions, point, table.regions)
+        }
+      }
+    }
+  }
+
   positions = link.old_positions[..]
   space = table.vocabulary.space.project(positions)
   tests = table.regions.map(region => region.project(positions)).filter(test => test != space)
-  match link.mapping {
+  prove are_projections(tests, space, table.regions, positions)
+  prove space.is_box() and every test in tests { test.is_inside(space) }
+  axis = match link.mapping {
     :scaled(scale) => {
-      edges = edges_of(space.sides[0], tests.map(test => test.sides[0]))
-      scaled_axis(scale, edges, table.wording(positions[0]))
+      sides = tests.map(test => test.sides[0])
+      edges = edges_of(space.sides[0], sides)
+      proof edges_span_values(edges, space.sides[0], sides)
+      scaled = scaled_axis(scale, edges, table.wording(positions[0]))
+      proof runs_account_for(scaled, scale, edges, space, tests)
+      scaled
     }
     :routed(routes) => routed_axis(routes, space, link.new.space, tests)
   }
+
+  proof own_fields_suffice(axis, link, table, space, tests)
+  axis
 }
 
 fn routed_axis(routes: [Route], old_space: Region, new_space: Region, tests: [Region]) -> Axis {
+  proved require old_space.is_box() and new_space.is_box()
+  proved require every test in tests { test.is_inside(old_space) }
+  proved require every route in routes {
+    route.from.is_inside(old_space) and route.to.is_inside(new_space)
+  }
+
+  claim every cell in result.cells { cell.region.sides.size == new_space.sides.size }
+  claim every from: List<Int> {
+    every to: List<Int> {
+      if old_space.has(from)
+          and routes.first_where(route => route.from.has(from)) is some(route)
+          and route.to.has(to) {
+        result.accounts_for(from, to, old_space, tests)
+      }
+    }
+  }
+
   var seen = Set<IntSet>(), old_classes = List<Region>()
   var classes_by_route = List.filled(routes.size, List<Int>())
-  for class in classify(old_space, routes.map(route => route.from) + tests) {
+  all_tests = routes.map(route => route.from) + tests
+  found = classify(old_space, all_tests)
+  for done, class in found {
+    invariant classes_by_route.size == routes.size
+    invariant every earlier in found[..done] { seen.has(earlier.passes) }
+    invariant every passes in seen {
+      any index, members in old_classes {
+        is_class(members, passes, old_space, all_tests)
+          and is_filed(index, passes, classes_by_route)
+      }
+    }
+
     if seen.has(class.passes) { continue }
     seen.add(class.passes)
     classes_by_route[class.passes.lowest()].push(old_classes.size)
     old_classes.push(class.region)
   }
 
-  cells = classify(new_space, routes.map(route => route.to)).map(part => {
+  cells = routed_cells(routes, new_space, classes_by_route, old_classes.size)
+  axis = Axis {
+    classes: old_classes,
+    cells,
+    wordings: List.filled(new_space.sides.size, Wording {}),
+  }
+
+  prove every from: List<Int> {
+    every to: List<Int> {
+      if old_space.has(from)
+          and routes.first_where(route => route.from.has(from)) is some(route)
+          and route.to.has(to) {
+        axis.accounts_for(from, to, old_space, tests)
+      }
+    }
+  } by {
+    if found.first_where(class => class.region.has(from)) is some(class) {
+      prove seen.has(class.passes)
+      prove every index, members in axis.classes {
+        if is_class(members, class.passes, old_space, all_tests)
+            and is_filed(index, class.passes, classes_by_route) {
+          axis.traces(index, to) and stands_in(members, from, old_space, tests)
+        }
+      } by {
+        class_stands_in(
+          members, class.region, class.passes, from, old_space, routes, tests, all_tests,
+        )
+        if routes.find_where(route => route.from.has(from)) is some(first) {
+          prove classes_by_route[first].has(index)
+        }
+      }
+    }
+  }
+
+  axis
+}
+
+fn routed_cells(
+  routes: [Route],
+  space: Region,
+  classes_by_route: [List<Int>],
+  class_count: Size,
+) -> List<Cell> {
+  proved require space.is_box() and classes_by_route.size == routes.size
+  proved require every route in routes { route.to.is_inside(space) }
+  claim every cell in result { cell.region.sides.size == space.sides.size }
+  claim every at, route in routes {
+    every to: List<Int> {
+      if route.to.has(to) {
+        every class in classes_by_route[at] { have_class(result, class, to) }
+      }
+    }
+  }
+
+  classify(space, routes.map(route => route.to)).map(part => {
     classes = IntSet.of(part.passes.members().flat_map(route => classes_by_route[route]))
     if classes.is_empty() {
-      Cell { region: part.region, classes: IntSet.range(0, old_classes.size), is_converted: false }
+      Cell { region: part.region, classes: IntSet.range(0, class_count), is_converted: false }
     } else {
       Cell { region: part.region, classes, is_converted: true }
     }
   })
-
-  Axis { classes: old_classes, cells, wordings: List.filled(new_space.sides.size, Wording {}) }
 }
 
 // Each class is a run of old codes, from one edge up to the next.
 fn scaled_axis(scale: Scale, rule_edges: [Int], old_wording: Wording) -> Axis {
+  proved require is_rising(rule_edges) and rule_edges.size >= 2
+  claim every cell in result.cells { cell.region.sides.size == 1 }
+  claim every code in rule_edges[0]..rule_edges[rule_edges.size - 1] {
+    any class, members in result.classes {
+      is_run_of(members, code, rule_edges)
+        and have_class_at(result.cells, class, scale.value_of(code))
+    }
+  }
+
   edges = isolate_blurred_edges(scale, rule_edges)
   var old_classes = List<Region>(), cells = List<Cell>(), wording = Wording {}
+  proof keeps_order(scale)
   for class in 0..edges.size - 1 {
+    invariant old_classes.size == class
+      and every done, members in old_classes { is_run(members, edges[done], edges[done + 1]) }
+    invariant every cell in cells { cell.region.sides.size == 1 }
+    invariant if class == 0 {
+      cells.size == 0
+    } else {
+      end_at(cells, scale, scale.value_of(edges[class] - 1))
+    }
+
+    invariant every done in 0..class {
+      every code in edges[done]..edges[done + 1] {
+        have_class_at(cells, done, scale.value_of(code))
+      }
+    }
+
     (start, last) = (edges[class], edges[class + 1] - 1)
     old_classes.push(Region { sides: [IntSet.range(start, last + 1)] })
     (from, to) = (Int(scale.apply(start)), Int(scale.apply(last)))
@@ -85,6 +214,7 @@ fn scaled_axis(scale: Scale, rule_edges: [Int], old_wording: Wording) -> Axis {
     cells.push(Cell { region, classes: IntSet.only(class), is_converted: true })
   }
 
+  proof runs_cover(edges, rule_edges)
   Axis { classes: old_classes, cells, wordings: [wording] }
 }
 
@@ -92,14 +222,36 @@ fn scaled_axis(scale: Scale, rule_edges: [Int], old_wording: Wording) -> Axis {
 // the codes that get that value. Two runs then have either the same single new value, or none in
 // common.
 fn isolate_blurred_edges(scale: Scale, edges: [Int]) -> List<Int> {
-  codes = Span { start: edges[0], end: edges[edges.size - 1] }
-  var all = Set.of(edges)
-  for edge in edges[1..edges.size - 1] {
-    blurred = scale.lookalikes(edge, codes)
-    if blurred.start < edge { all.extend([blurred.start, blurred.end]) }
+  proved require is_rising(edges) and edges.size >= 2
+  claim refines(result, edges)
+  claim every at in 1..result.size - 1 {
+    scale.value_of(result[at] - 1) != scale.value_of(result[at])
+      or scale.value_of(result[at + 1] - 1) == scale.value_of(result[at])
   }
 
-  all.keys().sorted()
+  codes = Span { start: edges[0], end: edges[edges.size - 1] }
+  var all = Set.of(edges)
+  for done, edge in edges[1..edges.size - 1] {
+    invariant every each in edges { all.has(each) }
+    invariant every each in all {
+      codes.start <= each <= codes.end and (edges.has(each) or is_sharp(scale, each, codes))
+    }
+
+    invariant every each in edges[1..=done] { is_isolated(scale, each, codes, all) }
+
+    blurred = scale.lookalikes(edge, codes)
+    if blurred.start < edge { all.extend([blurred.start, blurred.end]) }
+    prove is_sharp(scale, blurred.start, codes) and is_sharp(scale, blurred.end, codes)
+    prove is_isolated(scale, edge, codes, all)
+  }
+
+  sorted = all.keys().sorted()
+  prove is_rising(sorted) and every n: Int { sorted.has(n) == all.has(n) }
+  prove sorted.has(codes.start) and sorted.has(codes.end)
+  prove refines(sorted, edges)
+  proof keeps_order(scale)
+  prove every at in 1..sorted.size - 1 { is_isolated(scale, sorted[at], codes, all) }
+  sorted
 }
 
 // A finer unit has values between two old ones. They go by the threshold as it was written, so 5500
@@ -112,5 +264,31 @@ fn gap_classes(next_class: Int, edge: Int, wording: Wording) -> IntSet {
     IntSet.only(next_class - 1)
   } else {
     IntSet.range(next_class - 1, next_class + 1)
+  }
+}
+
+// The claims above are written in terms of these definitions.
+
+// Whether a new point is in some cell, and each cell that it's in may stand for this class.
+pub spec fn Axis.traces(self, class: Int, to: [Int]) -> Bool { have_class(@cells, class, to) }
+
+spec fn have_class(cells: [Cell], class: Int, to: [Int]) -> Bool {
+  (any cell in cells { cell.region.has(to) })
+    and every cell in cells { not cell.region.has(to) or cell.classes.has(class) }
+}
+
+// Whether each rule treats the members of a class as it treats a point's values for these fields.
+pub spec fn stands_in_at(
+  members: Region,
+  positions: [Size],
+  point: [Int],
+  rules: [Region],
+) -> Bool {
+  members.sides.size == positions.size and members.is_filled() and every member: List<Int> {
+    if members.has(member) {
+      every rule in rules {
+        rule.allows(positions, member) == rule.allows_own(positions, point)
+      }
+    }
   }
 }

@@ -37,6 +37,7 @@ pub fn IntSet.only(member: Int) -> IntSet {
 // The spans may overlap, and be in any order.
 pub fn IntSet.of_spans(spans: [Span]) -> IntSet {
   claim every n: Int { result.has(n) == spans.any(span => span.has(n)) }
+  claim spans.size == 0 or result.spans.size > 0
 
   var set = IntSet.empty()
   for span in spans.sorted_by(span => span.start) { set.add_last(span) }
@@ -73,7 +74,9 @@ pub fn IntSet.is_empty(self) -> Bool {
 
 pub fn IntSet.lowest(self) -> Int {
   require @spans.size > 0
-  claim @has(result)
+  claim @has(result) and every n: Int {
+    if @has(n) { result <= n }
+  }
 
   @spans[0].start
 }
@@ -104,7 +107,11 @@ pub fn IntSet.members(self) -> List<Int> {
   members
 }
 
-pub fn IntSet.edges(self) -> List<Int> { @spans.flat_map(span => [span.start, span.end]) }
+pub fn IntSet.edges(self) -> List<Int> {
+  claim every n: Int { result.has(n) == @is_edge(n) }
+
+  @spans.flat_map(span => [span.start, span.end])
+}
 
 pub fn IntSet.overlaps(self, other: IntSet) -> Bool {
   claim result == any n: Int { @has(n) and other.has(n) }
@@ -183,4 +190,14 @@ fn IntSet.complement(self) -> IntSet {
 
   if start < Int.max_value() { spans.push(Span { start, end: Int.max_value() }) }
   IntSet { spans }
+}
+
+pub spec fn IntSet.is_edge(self, n: Int) -> Bool {
+  any span in @spans { span.start == n or span.end == n }
+}
+
+pub spec fn is_subset(part: IntSet, whole: IntSet) -> Bool {
+  every n: Int {
+    if part.has(n) { whole.has(n) }
+  }
 }

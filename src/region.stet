@@ -1,7 +1,7 @@
 // A region is the inputs that meet a list of conditions. It has a set of values, called a side, for
 // each field, and a point has one value for each field.
 
-import ./int_set { IntSet }
+import ./int_set { IntSet, is_subset }
 
 pub data Region { sides: List<IntSet> }
 
@@ -79,6 +79,9 @@ pub fn Region.append(edit self, other: Region) {
 
 // Keeps only the sides at these positions.
 pub fn Region.project(self, positions: [Size]) -> Region {
+  claim result.sides.size == positions.size
+  claim every own, at in positions { at < @sides.size and result.sides[own] == @sides[at] }
+
   Region { sides: positions.map(at => @sides[at]) }
 }
 
@@ -192,9 +195,36 @@ pub spec fn Region.has_at(self, positions: [Size], point: [Int]) -> Bool {
     and every own, at in positions { at < point.size and @sides[own].has(point[at]) }
 }
 
+// Whether a region allows these values for some of its fields.
+pub spec fn Region.allows(self, positions: [Size], values: [Int]) -> Bool {
+  values.size == positions.size
+    and every own, at in positions { at < @sides.size and @sides[at].has(values[own]) }
+}
+
+// Whether a region allows a whole point's values for some of its fields.
+pub spec fn Region.allows_own(self, positions: [Size], point: [Int]) -> Bool {
+  every at in positions {
+    at < @sides.size and at < point.size and @sides[at].has(point[at])
+  }
+}
+
 // Whether a region over the first of a point's fields has its values for those.
 pub spec fn Region.has_start_of(self, point: [Int]) -> Bool {
   @sides.size <= point.size and every at, side in @sides { side.has(point[at]) }
+}
+
+// Whether each side is within the space's. An empty region may not be.
+pub spec fn Region.is_inside(self, space: Region) -> Bool {
+  @sides.size == space.sides.size and every at, side in @sides { is_subset(side, space.sides[at]) }
+}
+
+// Whether each side is one range, as in the space of a list of fields.
+pub spec fn Region.is_box(self) -> Bool {
+  every side in @sides { side.spans.size == 1 }
+}
+
+pub spec fn Region.is_filled(self) -> Bool {
+  every side in @sides { side.spans.size > 0 }
 }
 
 pub spec fn share_points(a: Region, b: Region) -> Bool {

@@ -17,6 +17,7 @@ pub type View {
 }
 
 pub fn View.new(table: Table, conversion: Conversion) -> View {
+  proved require identical(conversion.source, table.vocabulary)
   claim result.whole.new == conversion.target.space
 
   links = conversion.links[..]
