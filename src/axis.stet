@@ -27,16 +27,7 @@ pub data Cell { region: Region, classes: IntSet, is_converted: Bool }
 pub fn Axis.new(link: Link, table: Table) -> Axis {
   proved require link.is_sound(table.vocabulary)
   claim every cell in result.cells { cell.region.sides.size == link.new.fields.size }
-  claim every point: List<Int> {
-    every to: List<Int> {
-      if table.vocabulary.space.has(point) and link.leads(point, to) {
-        any class, members in result.classes {
-          result.traces(class, to)
-            and stands_in_at(members, link.old_positions, point, table.regions)
-        }
-      }
-    }
-  }
+  claim result.is_for(link, table)
 
   positions = link.old_positions[..]
   space = table.vocabulary.space.project(positions)
@@ -268,6 +259,19 @@ fn gap_classes(next_class: Int, edge: Int, wording: Wording) -> IntSet {
 }
 
 // The claims above are written in terms of these definitions.
+
+// Whether each old point has a class, which every cell that it may be converted into stands for.
+pub spec fn Axis.is_for(self, link: Link, table: Table) -> Bool {
+  every point: List<Int> {
+    every to: List<Int> {
+      if table.vocabulary.space.has(point) and link.leads(point, to) {
+        any class, members in @classes {
+          @traces(class, to) and stands_in_at(members, link.old_positions, point, table.regions)
+        }
+      }
+    }
+  }
+}
 
 // Whether a new point is in some cell, and each cell that it's in may stand for this class.
 pub spec fn Axis.traces(self, class: Int, to: [Int]) -> Bool { have_class(@cells, class, to) }

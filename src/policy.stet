@@ -157,6 +157,14 @@ pub spec fn is_part_of(part: SettledRow, rows: [OpenRow], policy: [CodedRuling])
   }
 }
 
+// Whether an outcome is the one that's decided, or is among those that compete.
+pub spec fn Verdict.allows(self, outcome: Text) -> Bool {
+  match self {
+    :decided(only) => outcome == only
+    :ambiguous(outcomes) => outcomes.has(outcome)
+  }
+}
+
 // What a policy means to the caller. It's none if the input is ambiguous and no ruling applies.
 pub spec fn outcome_under(policy: [Ruling], verdict: Verdict?, input: [Fact]) -> Text? {
   match try verdict {

@@ -126,6 +126,7 @@ pub fn Region.overhang(self, cover: Region) -> Overhang {
 // Returns the points of both regions as one region, if the other includes this one or they differ
 // on a single side.
 pub fn Region.joined(self, other: Region) -> Region? {
+  claim if result is some(both) { both.sides.size == @sides.size }
   claim if result is some(both) {
     every point: List<Int> { both.has(point) == (@has(point) or other.has(point)) }
   }

@@ -103,18 +103,20 @@ fn has_rival(inputs: Region, rules: [RuleImage], outcomes: IntSet) -> Bool {
 // new.
 
 // Whether the rules' pieces allow for one input to become the other.
-spec fn stands_for(rules: [RuleImage], from: [Int], to: [Int]) -> Bool {
-  every rule in rules {
-    (not rule.matches.has(from) or any piece in rule.pieces { piece.new.has(to) })
-      and every piece in rule.pieces { not piece.new.has(to) or piece.old.has(from) }
-  }
+pub spec fn stands_for(rules: [RuleImage], from: [Int], to: [Int]) -> Bool {
+  every rule in rules { rule.allows(from, to) }
+}
+
+pub spec fn RuleImage.allows(self, from: [Int], to: [Int]) -> Bool {
+  (not @matches.has(from) or any piece in @pieces { piece.new.has(to) })
+    and every piece in @pieces { not piece.new.has(to) or piece.old.has(from) }
 }
 
 spec fn winner_of(rules: [RuleImage], from: [Int]) -> Int? {
   rules.find_where(rule => rule.matches.has(from))
 }
 
-spec fn keeps_outcome(rows: Rows, rules: [RuleImage], from: [Int], to: [Int]) -> Bool {
+pub spec fn keeps_outcome(rows: Rows, rules: [RuleImage], from: [Int], to: [Int]) -> Bool {
   rows.outcomes_at(to) is some(outcomes)
     and if winner_of(rules, from) is some(rule) { outcomes.has(rules[rule].outcome) } else { true }
 }

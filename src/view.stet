@@ -1,12 +1,14 @@
 // A table and a conversion, put together in the terms that the rewriting works in.
 
-import ./axis { Axis, Cell }
+part proofs/view
+
+import ./axis { Axis, Cell, stands_in_at }
 import ./change { Link }
-import ./conversion { Conversion }
-import ./int_set { IntSet, Span }
+import ./conversion { Conversion, fields_line_up, is_linked, start_of }
+import ./int_set { IntSet, Span, is_subset }
 import ./policy { Verdict }
-import ./region { Region }
-import ./rewrite { Piece, RuleImage }
+import ./region { Region, share_points }
+import ./rewrite { Piece, RuleImage, stands_for }
 import ./rule_table { Table }
 
 pub type View {
@@ -19,6 +21,23 @@ pub type View {
 pub fn View.new(table: Table, conversion: Conversion) -> View {
   proved require identical(conversion.source, table.vocabulary)
   claim result.whole.new == conversion.target.space
+  claim result.rules.size == table.regions.size
+    and every at, rule in result.rules { result.outcomes.get(rule.outcome) == table.outcome(at) }
+
+  claim every outcome in result.outcomes {
+    any at in 0..table.regions.size { table.outcome(at) == outcome }
+  }
+
+  // Each conversion is one that the rewriting allows for, from classes that the rules treat alike.
+  claim every point: List<Int> {
+    every to: List<Int> {
+      if table.vocabulary.space.has(point)
+          and conversion.target.space.has(to)
+          and conversion.leads(point, to) {
+        any from: List<Int> { result.sees(table, point, from, to) }
+      }
+    }
+  }
 
   links = conversion.links[..]
   axes = links.map(link => Axis(link, table))
@@ -27,24 +46,71 @@ pub fn View.new(table: Table, conversion: Conversion) -> View {
     old: Region { sides: axes.map(axis => IntSet.range(0, axis.classes.size)) },
   }
 
-  var outcomes = Map<Text, Int>(), rules = List<RuleImage>()
-  for rule, region in table.regions {
-    var matches = Region { sides: [] }
-    var pieces: List<Piece> = [Piece { new: Region { sides: [] }, old: Region { sides: [] } }]
-    for at, link in links {
-      classes = classes_in(axes[at], region.project(link.old_positions))
-      matches.sides.push(classes)
-      pieces = combine(pieces, pieces_of(axes[at], link, classes))
+  (outcomes, codes) = numbered(List.filled_by(table.regions.size, at => Text(table.outcome(at))))
+  rules = List.filled_by(codes.size, at => image_of(table.regions[at], codes[at], links, axes))
+  view = View { axes, rules, outcomes, whole }
+  proof sees_every_conversion(view, table, conversion)
+  view
+}
+
+// Returns the distinct texts in order, and where each of the given ones is among them.
+fn numbered(texts: [Text]) -> (List<Text>, List<Int>) {
+  claim result.1.size == texts.size
+    and every at, text in texts { result.0.get(result.1[at]) == text }
+  claim every text in result.0 { texts.has(text) }
+
+  distinct = Set.of(texts).keys()
+  var positions = Map<Text, Int>()
+  for at, text in distinct { positions[text] = at }
+  (distinct, texts.map(text => positions[text]))
+}
+
+fn image_of(region: Region, outcome: Int, links: [Link], axes: [Axis]) -> RuleImage {
+  proved require are_axes_of(axes, links)
+  claim result.outcome == outcome and is_image_of(result, region, links, axes)
+
+  var matches = Region { sides: [] }
+  var pieces: List<Piece> = [Piece { new: Region { sides: [] }, old: Region { sides: [] } }]
+  for at, link in links {
+    invariant matches.sides.size == at and every done, classes in matches.sides {
+      are_classes_in(classes, axes[done], region, links[done].old_positions)
     }
 
-    outcome = outcomes.get_or_insert(table.outcome(rule), outcomes.size)
-    rules.push(RuleImage { matches, outcome, pieces })
+    invariant every piece in pieces {
+      piece.new.sides.size == start_of(links, at) and piece.old.sides.size == at
+    }
+
+    invariant every from: List<Int> {
+      every to: List<Int> {
+        if is_path(links, axes, from, to) { allow_so_far(matches, pieces, from, to) }
+      }
+    }
+
+    classes = classes_in(axes[at], region, link.old_positions)
+    own = pieces_of(axes[at], link, classes)
+    proof fields_line_up(links, at)
+    spec (matched, firsts, added) = (matches, pieces, classes)
+    matches.sides.push(classes)
+    pieces = combine(pieces, own)
+    prove every from: List<Int> {
+      every to: List<Int> {
+        if is_path(links, axes, from, to) { allow_so_far(matches, pieces, from, to) }
+      }
+    } by {
+      spec (start, end) = (start_of(links, at), start_of(links, at + 1))
+      prove allow_on_axis(added, own, from[at], to[start..end])
+      one_more_axis(matched, matches, added, firsts, own, pieces, from, to, start, end)
+    }
   }
 
-  View { axes, rules, outcomes: outcomes.keys(), whole }
+  RuleImage { matches, outcome, pieces }
 }
 
 pub fn View.verdict(self, outcomes: IntSet) -> Verdict {
+  claim every outcome: Int {
+    if outcomes.has(outcome) { @outcomes.get(outcome) is some(text) and result.allows(text) }
+  }
+
   if outcomes.sole_member() is some(outcome) { return :decided(@outcomes[outcome]) }
   :ambiguous(outcomes.members().map(outcome => @outcomes[outcome]))
 }
@@ -85,9 +151,18 @@ fn View.outcome_of(self, point: [Int]) -> Int {
     else panic("the last rule matches all")
 }
 
-fn classes_in(axis: Axis, region: Region) -> IntSet {
+// Returns the classes that a rule allows, on an axis over these fields.
+fn classes_in(axis: Axis, rule: Region, positions: [Size]) -> IntSet {
+  claim are_classes_in(result, axis, rule, positions)
+
+  region = rule.project(positions)
+  prove every member: List<Int> { region.has(member) == rule.allows(positions, member) }
   var classes = IntSet.empty()
   for class, members in axis.classes {
+    invariant every done, each in axis.classes {
+      classes.has(done) == (done < class and share_points(region, each))
+    }
+
     if region.overlaps(members) { classes.add_last(Span { start: class, end: class + 1 }) }
   }
 
@@ -97,12 +172,57 @@ fn classes_in(axis: Axis, region: Region) -> IntSet {
 // Returns the new values on one axis that may stand for these classes. The cells that stand for
 // nothing else go together, and the others are kept apart by what they stand for.
 fn pieces_of(axis: Axis, link: Link, classes: IntSet) -> List<Piece> {
+  spec width = link.new.fields.size
+  proved require every cell in axis.cells { cell.region.sides.size == width }
+  claim every piece in result { piece.new.sides.size == width and piece.old.sides.size == 1 }
+  claim every to: List<Int> {
+    every class in 0..axis.classes.size {
+      if link.new.space.has(to) and axis.traces(class, to) {
+        allow_on_axis(classes, result, class, to)
+      }
+    }
+  }
+
   if classes == IntSet.range(0, axis.classes.size) {
     return [Piece { new: link.new.space, old: Region { sides: [classes] } }]
   }
 
+  var pieces = List<Piece>()
+  groups = group_cells(axis.cells, classes)
+  for done, (behind, regions) in groups {
+    invariant every piece in pieces {
+      piece.new.sides.size == width and is_backed(piece, axis.cells)
+    }
+
+    invariant every to: List<Int> {
+      if any group in groups[..done] { is_in_any(to, group.1) } {
+        any piece in pieces { piece.new.has(to) }
+      }
+    }
+
+    pieces.append(pieces_for(regions, behind, link.new.numeric_sides()))
+  }
+
+  pieces
+}
+
+// Returns the regions of the cells that may stand for any of these classes, by what they stand for.
+fn group_cells(cells: [Cell], classes: IntSet) -> List<(IntSet, List<Region>)> {
+  claim every group in result { are_cells_for(group.1, group.0, cells) }
+  claim every cell in cells {
+    not classes.overlaps(cell.classes) or any group in result { group.1.has(cell.region) }
+  }
+
   var within = List<Region>(), straddling = Map<IntSet, List<Region>>()
-  for cell in axis.cells {
+  for done, cell in cells {
+    invariant are_cells_for(within, classes, cells)
+    invariant every behind, regions in straddling { are_cells_for(regions, behind, cells) }
+    invariant every earlier in cells[..done] {
+      not classes.overlaps(earlier.classes)
+        or within.has(earlier.region)
+        or any _, regions in straddling { regions.has(earlier.region) }
+    }
+
     if classes.includes(cell.classes) {
       within.push(cell.region)
     } else if classes.overlaps(cell.classes) {
@@ -110,29 +230,46 @@ fn pieces_of(axis: Axis, link: Link, classes: IntSet) -> List<Piece> {
     }
   }
 
-  var pieces = List<Piece>()
-  for (behind, regions) in [(classes, within)]
-      + straddling.map((behind, regions) => (behind, regions)) {
-    for region in join_all(regions) {
-      for new in unbroken(region, link.new.numeric_sides()) {
-        pieces.push(Piece { new, old: Region { sides: [behind] } })
-      }
-    }
+  [(classes, within)] + straddling.map((behind, regions) => (behind, regions))
+}
+
+// Returns pieces that have just the points of these regions, and stand for the same classes.
+fn pieces_for(regions: [Region], behind: IntSet, is_numeric: [Bool]) -> List<Piece> {
+  proved require have_width(regions, is_numeric.size)
+  claim every piece in result {
+    piece.new.sides.size == is_numeric.size and piece.old.sides == [behind]
   }
 
-  pieces
+  claim every to: List<Int> {
+    (any piece in result { piece.new.has(to) }) == is_in_any(to, regions)
+  }
+
+  parts = join_all(regions).flat_map(region => unbroken(region, is_numeric))
+  parts.map(new => Piece { new, old: Region { sides: [behind] } })
 }
 
 // Returns the same points in fewer regions, where it finds a way to.
 fn join_all(regions: [Region]) -> List<Region> {
+  spec width = regions.first()?.sides.size else 0
+  proved require have_width(regions, width)
+  claim have_width(result, width) and (regions.size > 0 or result.size == 0)
+  claim every to: List<Int> { is_in_any(to, result) == is_in_any(to, regions) }
+
   if regions.first()?.sides.size == 1 {
     return [Region { sides: [IntSet.of_spans(regions.flat_map(region => region.sides[0].spans))] }]
   }
 
   var joined = List<Region>()
-  for region in regions {
+  for done, region in regions {
+    invariant have_width(joined, width)
+      and every to: List<Int> { is_in_any(to, joined) == is_in_any(to, regions[..done]) }
+
     var grown = copy region
     for at in reverse 0..joined.size {
+      invariant have_width(joined, width) and grown.sides.size == width and every to: List<Int> {
+        (is_in_any(to, joined) or grown.has(to)) == is_in_any(to, regions[..=done])
+      }
+
       grown = joined[at].joined(grown) else continue
       _ = joined.remove(at)
     }
@@ -145,8 +282,14 @@ fn join_all(regions: [Region]) -> List<Region> {
 
 // Divides a region so that each numeric side is a single range.
 fn unbroken(region: Region, is_numeric: [Bool]) -> List<Region> {
+  claim have_width(result, region.sides.size)
+  claim every to: List<Int> { is_in_any(to, result) == region.has(to) }
+
   var parts: List<Region> = [region]
   for at, side in region.sides {
+    invariant have_width(parts, region.sides.size)
+      and every to: List<Int> { is_in_any(to, parts) == region.has(to) }
+
     if not is_numeric[at] { continue }
     parts = parts.flat_map(
       part => side.spans.map(span => part.narrowed(at, IntSet.range(span.start, span.end)))
@@ -158,8 +301,19 @@ fn unbroken(region: Region, is_numeric: [Bool]) -> List<Region> {
 
 // Pairs each piece over some axes with each piece over the next.
 fn combine(firsts: [Piece], seconds: [Piece]) -> List<Piece> {
+  claim are_pairs(result, firsts, seconds)
+
   firsts.flat_map(first => seconds.map(second => Piece {
     new: Region { sides: first.new.sides + second.new.sides },
     old: Region { sides: first.old.sides + second.old.sides },
   }))
+}
+
+// Whether these classes stand in for an old point, and the rewriting allows for them to become a
+// new one.
+pub spec fn View.sees(self, table: Table, point: [Int], from: [Int], to: [Int]) -> Bool {
+  @whole.old.has(from)
+    and stands_for(@rules, from, to)
+    and @rules.size == table.regions.size
+    and every at, rule in @rules { rule.matches.has(from) == table.regions[at].has(point) }
 }

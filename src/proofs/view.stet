@@ -1,0 +1,283 @@
+// Why the pieces of a view allow for every conversion.
+
+part of view
+
+spec fn are_axes_of(axes: [Axis], links: [Link]) -> Bool {
+  axes.size == links.size and every at, axis in axes {
+    every cell in axis.cells { cell.region.sides.size == links[at].new.fields.size }
+  }
+}
+
+// Whether each axis traces its part of a new point to one of these classes.
+spec fn is_path(links: [Link], axes: [Axis], from: [Int], to: [Int]) -> Bool {
+  from.size == links.size
+    and axes.size == links.size
+    and to.size == start_of(links, links.size)
+    and every at, link in links { is_step(link, axes[at], from[at], to, start_of(links, at)) }
+}
+
+spec fn is_step(link: Link, axis: Axis, class: Int, to: [Int], start: Int) -> Bool {
+  end = start + link.new.fields.size
+  0 <= start
+    and end <= to.size
+    and 0 <= class < axis.classes.size
+    and link.new.space.has(to[start..end])
+    and axis.traces(class, to[start..end])
+}
+
+spec fn are_classes_in(classes: IntSet, axis: Axis, rule: Region, positions: [Size]) -> Bool {
+  every class, members in axis.classes {
+    classes.has(class)
+      == any member: List<Int> { members.has(member) and rule.allows(positions, member) }
+  }
+}
+
+spec fn is_image_of(image: RuleImage, rule: Region, links: [Link], axes: [Axis]) -> Bool {
+  image.matches.sides.size == links.size
+    and axes.size == links.size
+    and (every at, classes in image.matches.sides {
+      are_classes_in(classes, axes[at], rule, links[at].old_positions)
+    })
+    and every from: List<Int> {
+      every to: List<Int> {
+        if is_path(links, axes, from, to) { image.allows(from, to) }
+      }
+    }
+}
+
+// These two are `RuleImage.allows`, on the first few axes and on a single one.
+spec fn allow_so_far(matches: Region, pieces: [Piece], from: [Int], to: [Int]) -> Bool {
+  (not matches.has_start_of(from) or any piece in pieces { piece.new.has_start_of(to) })
+    and every piece in pieces {
+      not piece.new.has_start_of(to) or piece.old.has_start_of(from)
+    }
+}
+
+spec fn allow_on_axis(classes: IntSet, pieces: [Piece], class: Int, to: [Int]) -> Bool {
+  (not classes.has(class) or any piece in pieces { piece.new.has(to) }) and every piece in pieces {
+    not piece.new.has(to) or (piece.old.sides[..] is [behind] and behind.has(class))
+  }
+}
+
+// Whether each region is that of a cell which only stands for some of these classes.
+spec fn are_cells_for(regions: [Region], classes: IntSet, cells: [Cell]) -> Bool {
+  every region in regions {
+    any cell in cells { cell.region == region and is_subset(cell.classes, classes) }
+  }
+}
+
+// Whether each point of a piece is in a cell, all of whose classes the piece stands for.
+spec fn is_backed(piece: Piece, cells: [Cell]) -> Bool {
+  piece.old.sides[..] is [behind] and every to: List<Int> {
+    if piece.new.has(to) {
+      any cell in cells { cell.region.has(to) and is_subset(cell.classes, behind) }
+    }
+  }
+}
+
+spec fn have_width(regions: [Region], width: Int) -> Bool {
+  every region in regions { region.sides.size == width }
+}
+
+spec fn is_in_any(point: [Int], regions: [Region]) -> Bool {
+  any region in regions { region.has(point) }
+}
+
+spec fn are_pairs(pairs: [Piece], firsts: [Piece], seconds: [Piece]) -> Bool {
+  (every pair in pairs {
+    any first in firsts {
+      any second in seconds { is_pair(pair, first, second) }
+    }
+  })
+    and every first in firsts {
+      every second in seconds {
+        any pair in pairs { is_pair(pair, first, second) }
+      }
+    }
+}
+
+spec fn is_pair(pair: Piece, first: Piece, second: Piece) -> Bool {
+  pair.new.sides == first.new.sides + second.new.sides
+    and pair.old.sides == first.old.sides + second.old.sides
+}
+
+proof fn one_more_axis(
+  matched: Region,
+  matches: Region,
+  classes: IntSet,
+  firsts: [Piece],
+  seconds: [Piece],
+  pairs: [Piece],
+  from: [Int],
+  to: [Int],
+  start: Int,
+  end: Int,
+) {
+  spec at = matched.sides.size
+
+  require matches.sides == matched.sides + [classes], are_pairs(pairs, firsts, seconds)
+  require at < from.size, 0 <= start <= end <= to.size
+  require every first in firsts { first.new.sides.size == start and first.old.sides.size == at }
+  require every second in seconds {
+    second.new.sides.size == end - start and second.old.sides.size == 1
+  }
+
+  require allow_so_far(matched, firsts, from, to),
+    allow_on_axis(classes, seconds, from[at], to[start..end])
+
+  claim allow_so_far(matches, pairs, from, to)
+
+  prove matches.has_start_of(from) == (matched.has_start_of(from) and classes.has(from[at]))
+  prove every pair in pairs {
+    every first in firsts {
+      every second in seconds {
+        if is_pair(pair, first, second) {
+          pair.new.has_start_of(to)
+              == (first.new.has_start_of(to) and second.new.has(to[start..end]))
+            and pair.old.has_start_of(from)
+              == (first.old.has_start_of(from) and second.old.sides[0].has(from[at]))
+        }
+      }
+    }
+  }
+}
+
+proof fn sees_every_conversion(view: View, table: Table, conversion: Conversion) {
+  spec links = conversion.links
+
+  require identical(conversion.source, table.vocabulary),
+    view.axes.size == links.size,
+    view.rules.size == table.regions.size
+  require every at, axis in view.axes { axis.is_for(links[at], table) }
+  require every at, rule in view.rules { is_image_of(rule, table.regions[at], links, view.axes) }
+  require view.whole.old.sides.size == links.size and every at, axis in view.axes {
+    every class in 0..axis.classes.size { view.whole.old.sides[at].has(class) }
+  }
+
+  claim every point: List<Int> {
+    every to: List<Int> {
+      if table.vocabulary.space.has(point)
+          and conversion.target.space.has(to)
+          and conversion.leads(point, to) {
+        any from: List<Int> { view.sees(table, point, from, to) }
+      }
+    }
+  } by {
+    prove every at, link in links {
+      any class in 0..view.axes[at].classes.size {
+        is_class_of(class, links, view.axes, at, table, point, to)
+      }
+    } by {
+      has_class(conversion, view.axes, at, table, point, to)
+    }
+
+    spec from =
+      range_list(0, links.size).map(at => class_of(links, view.axes, at, table, point, to))
+    prove every at in 0..links.size {
+      is_class_of(from[at], links, view.axes, at, table, point, to)
+    }
+
+    prove is_path(links, view.axes, from, to)
+    prove every at, rule in view.rules {
+      rule.matches.has(from) == table.regions[at].has(point)
+    } by {
+      matches_alike(rule, at, conversion, view.axes, table, point, from, to)
+    }
+
+    prove view.sees(table, point, from, to)
+  }
+}
+
+// Whether a class stands in for an old point on one axis, and a new point is traced to it.
+spec fn is_class_of(
+  class: Int,
+  links: [Link],
+  axes: [Axis],
+  at: Int,
+  table: Table,
+  point: [Int],
+  to: [Int],
+) -> Bool {
+  0 <= at < links.size
+    and at < axes.size
+    and is_step(links[at], axes[at], class, to, start_of(links, at))
+    and stands_in_at(axes[at].classes[class], links[at].old_positions, point, table.regions)
+}
+
+spec fn class_of(
+  links: [Link],
+  axes: [Axis],
+  at: Int,
+  table: Table,
+  point: [Int],
+  to: [Int],
+) -> Int {
+  claim 0 <= result <= Int.max_value()
+  claim if 0 <= at < axes.size and any class in 0..axes[at].classes.size {
+    is_class_of(class, links, axes, at, table, point, to)
+  } {
+    is_class_of(result, links, axes, at, table, point, to)
+  }
+
+  axis = axes.get(at) else return 0
+  range_list(0, axis.classes.size)
+      .find_where(class => is_class_of(class, links, axes, at, table, point, to))
+    else 0
+}
+
+proof fn has_class(
+  conversion: Conversion,
+  axes: [Axis],
+  at: Int,
+  table: Table,
+  point: [Int],
+  to: [Int],
+) {
+  spec links = conversion.links
+
+  require 0 <= at < links.size, axes.size == links.size, axes[at].is_for(links[at], table)
+  require table.vocabulary.space.has(point),
+    conversion.target.space.has(to),
+    conversion.leads(point, to)
+
+  claim any class in 0..axes[at].classes.size {
+    is_class_of(class, links, axes, at, table, point, to)
+  }
+
+  fields_line_up(links, at)
+  spec start = start_of(links, at)
+  spec part = to[start..start + links[at].new.fields.size]
+  prove every own, field in links[at].new.fields { conversion.target.fields[start + own] == field }
+  prove links[at].new.space.has(part) and links[at].leads(point, part)
+}
+
+proof fn matches_alike(
+  image: RuleImage,
+  rule: Int,
+  conversion: Conversion,
+  axes: [Axis],
+  table: Table,
+  point: [Int],
+  from: [Int],
+  to: [Int],
+) {
+  spec links = conversion.links
+
+  require identical(conversion.source, table.vocabulary), table.vocabulary.space.has(point)
+  require 0 <= rule < table.regions.size,
+    is_image_of(image, table.regions[rule], links, axes),
+    from.size == links.size
+  require every at in 0..links.size { is_class_of(from[at], links, axes, at, table, point, to) }
+
+  claim image.matches.has(from) == table.regions[rule].has(point)
+
+  spec region = table.regions[rule]
+  prove every at, link in links {
+    image.matches.sides[at].has(from[at]) == region.allows_own(link.old_positions, point)
+  } by {
+    spec members = axes[at].classes[from[at]]
+    prove not members.is_empty()
+  }
+
+  prove every at in 0..point.size { is_linked(links, at) }
+}
