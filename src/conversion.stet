@@ -126,6 +126,10 @@ pub spec fn Conversion.may_convert(self, before: [Fact], after: [Fact]) -> Bool 
 }
 
 // The same, in terms of codes.
+pub spec fn Conversion.has_pair(self, point: [Int], to: [Int]) -> Bool {
+  @source.space.has(point) and @target.space.has(to) and @leads(point, to)
+}
+
 pub spec fn Conversion.leads(self, point: [Int], to: [Int]) -> Bool {
   to.size == @target.fields.size and all_lead(@links, @links.size, point, to)
 }

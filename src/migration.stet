@@ -1,17 +1,20 @@
+part proofs/migration
+
 import ./ambiguity { Ambiguity, Witness }
 import ./change { Change, becomes }
 import ./condition {
   Condition, Wording, all_fit, are_met_at, codes_agree, conditions_of, conditions_text, describe,
   meets, region_of,
 }
-import ./conversion { Conversion }
+import ./conversion { Conversion, leads_as_changed }
 import ./policy {
   CodedRuling, OpenRow, Ruling, Unsettled, SettledRow, Verdict, due, is_part_of, outcome_at,
   outcome_under, rule_alike, rulings_agree, settle, verdict_at,
 }
 import ./problem { Problem }
 import ./region { share_points }
-import ./rewrite { rewrite }
+import ./rewrite { keeps_outcome, rewrite, stands_for }
+import ./rows { Rows }
 import ./rule_table { Rule, Table, outcomes_agree }
 import ./view { View }
 import ./vocabulary { Fact, Field, facts_text, is_input, point_of, spells }
@@ -46,6 +49,19 @@ pub type Migration {
   claim every report in @ambiguities { lists_exceptions(report, @open_rows) }
 
 pub fn Migration.new(table: Table, changes: [Change]) -> Migration fails Problem {
+  // Whatever an old input is converted into, the rewritten rows allow the outcome that it had.
+  claim if succeeds {
+    every before: List<Fact> {
+      every after: List<Fact> {
+        if result.may_convert(before, after) { result.allows(after, table.outcome_for(before)) }
+      }
+    }
+  }
+
+  claim if succeeds {
+    every outcome: Text { result.knows(outcome) == table.gives(outcome) }
+  }
+
   // `convert` goes by these changes.
   claim if succeeds {
     every before: List<Fact> {
@@ -64,6 +80,7 @@ pub fn Migration.new(table: Table, changes: [Change]) -> Migration fails Problem
   exceptions = coded_rows.trim()
   open_rows =
     coded_rows.list.map(row => OpenRow { region: row.region, verdict: view.verdict(row.outcomes) })
+  proof verdicts_allow(view, table, conversion, coded_rows, open_rows)
   wordings = view.axes.flat_map(axis => axis.wordings)
   rows = List.filled_by(open_rows.size, at => Row {
     when: conditions_of(open_rows[at].region, conversion.target, wordings),
@@ -91,7 +108,7 @@ pub fn Migration.new(table: Table, changes: [Change]) -> Migration fails Problem
     })
   }
 
-  Migration {
+  migration = Migration {
     rows,
     ambiguities,
     conversion,
@@ -99,6 +116,9 @@ pub fn Migration.new(table: Table, changes: [Change]) -> Migration fails Problem
     old_outcomes: view.outcomes,
     otherwise: table.otherwise,
   }
+
+  proof points_suffice(migration, table)
+  migration
 }
 
 fn witness(table: Table, point: [Int]) -> Witness {
@@ -314,10 +334,17 @@ pub spec fn Migration.is_affected(self, input: [Fact], report: Ambiguity) -> Boo
   }
 }
 
+pub spec fn Migration.allows(self, input: [Fact], outcome: Text) -> Bool {
+  @verdict_for(input) is some(verdict) and verdict.allows(outcome)
+}
+
+// Whether an outcome is one of the old table's.
+pub spec fn Migration.knows(self, outcome: Text) -> Bool { @old_outcomes.has(outcome) }
+
 // Whether a ruling's conditions fit the new fields, and it only prefers the old table's outcomes.
 pub spec fn Migration.accepts(self, ruling: Ruling) -> Bool {
   all_fit(ruling.when, @fields()) and match ruling.choice {
-    :prefer(ranking) => every outcome in ranking { @old_outcomes.has(outcome) }
+    :prefer(ranking) => every outcome in ranking { @knows(outcome) }
     :assign(_) => true
   }
 }
@@ -331,64 +358,4 @@ pub proof fn reports_are_exact(migration: Migration, input: [Fact]) {
   }
 
   rows_agree(migration, input, point_of(migration.conversion.target, input))
-}
-
-spec fn are_reports_of(reports: [Ambiguity], rows: [Row]) -> Bool {
-  (every at, report in reports {
-    report.row < rows.size
-      and report.when == rows[report.row].when
-      and rows[report.row].verdict == :ambiguous(report.outcomes)
-      and every earlier in 0..at { reports[earlier].row < report.row }
-  })
-    and every at, row in rows {
-      row.verdict is :decided(_) or any report in reports { report.row == at }
-    }
-}
-
-// Whether a report's `unless` has just the earlier rows that overlap its own.
-spec fn lists_exceptions(report: Ambiguity, rows: [OpenRow]) -> Bool {
-  report.row < rows.size and every earlier: Size {
-    report.unless.has(earlier)
-      == (earlier < report.row and share_points(rows[earlier].region, rows[report.row].region))
-  }
-}
-
-// An input meets a row's conditions just when its point is in the row's region.
-proof fn rows_agree(migration: Migration, input: [Fact], point: [Int]) {
-  require spells(migration.fields(), input, point)
-  claim every at, row in migration.rows {
-    meets(input, row.when) == migration.open_rows[at].region.has(point)
-  } by {
-    codes_agree(row.when, migration.fields(), input, point)
-  }
-
-  claim migration.verdict_for(input) == verdict_at(migration.open_rows, point)
-}
-
-spec fn Migration.is_coded_as(self, ruling: Ruling, coded: CodedRuling) -> Bool {
-  coded.choice == ruling.choice
-    and all_fit(ruling.when, @fields())
-    and describe(ruling.when, @conversion.target, coded.region)
-}
-
-proof fn policies_agree(
-  migration: Migration,
-  policy: [Ruling],
-  coded: [CodedRuling],
-  input: [Fact],
-  point: [Int],
-) {
-  require spells(migration.fields(), input, point), coded.size == policy.size
-  require every at, ruling in policy { migration.is_coded_as(ruling, coded[at]) }
-  claim due(migration.open_rows, coded, point)
-    == outcome_under(policy, migration.verdict_for(input), input)
-
-  rows_agree(migration, input, point)
-  prove every at, ruling in policy { coded[at].region.has(point) == meets(input, ruling.when) } by {
-    codes_agree(ruling.when, migration.fields(), input, point)
-  }
-
-  if migration.verdict_for(input) is some(:ambiguous(outcomes)) {
-    rulings_agree(policy, coded, outcomes, input, point)
-  }
 }

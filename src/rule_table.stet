@@ -89,6 +89,10 @@ pub spec fn Table.outcome_for(self, input: [Fact]) -> Text {
   @rules.first_where(rule => meets(input, rule.when))?.outcome else @otherwise
 }
 
+pub spec fn Table.gives(self, outcome: Text) -> Bool {
+  outcome == @otherwise or any rule in @rules { rule.outcome == outcome }
+}
+
 // The same, in terms of codes.
 internal spec fn Table.outcome_at(self, point: [Int]) -> Text {
   at = @regions.find_where(region => region.has(point)) else @rules.size

@@ -20,24 +20,8 @@ pub type View {
 
 pub fn View.new(table: Table, conversion: Conversion) -> View {
   proved require identical(conversion.source, table.vocabulary)
-  claim result.whole.new == conversion.target.space
-  claim result.rules.size == table.regions.size
-    and every at, rule in result.rules { result.outcomes.get(rule.outcome) == table.outcome(at) }
-
-  claim every outcome in result.outcomes {
-    any at in 0..table.regions.size { table.outcome(at) == outcome }
-  }
-
-  // Each conversion is one that the rewriting allows for, from classes that the rules treat alike.
-  claim every point: List<Int> {
-    every to: List<Int> {
-      if table.vocabulary.space.has(point)
-          and conversion.target.space.has(to)
-          and conversion.leads(point, to) {
-        any from: List<Int> { result.sees(table, point, from, to) }
-      }
-    }
-  }
+  claim result.is_of(table, conversion)
+  claim every outcome: Text { result.outcomes.has(outcome) == table.gives(outcome) }
 
   links = conversion.links[..]
   axes = links.map(link => Axis(link, table))
@@ -107,9 +91,7 @@ fn image_of(region: Region, outcome: Int, links: [Link], axes: [Axis]) -> RuleIm
 }
 
 pub fn View.verdict(self, outcomes: IntSet) -> Verdict {
-  claim every outcome: Int {
-    if outcomes.has(outcome) { @outcomes.get(outcome) is some(text) and result.allows(text) }
-  }
+  claim @is_verdict(result, outcomes)
 
   if outcomes.sole_member() is some(outcome) { return :decided(@outcomes[outcome]) }
   :ambiguous(outcomes.members().map(outcome => @outcomes[outcome]))
@@ -307,6 +289,31 @@ fn combine(firsts: [Piece], seconds: [Piece]) -> List<Piece> {
     new: Region { sides: first.new.sides + second.new.sides },
     old: Region { sides: first.old.sides + second.old.sides },
   }))
+}
+
+// The claims above are written in terms of these definitions.
+
+// Whether a view has a table's rules, and sees each conversion of an old point into a new one.
+pub spec fn View.is_of(self, table: Table, conversion: Conversion) -> Bool {
+  identical(conversion.source, table.vocabulary)
+    and @whole.new == conversion.target.space
+    and @rules.size == table.regions.size
+    and (every at, rule in @rules { @outcomes.get(rule.outcome) == table.outcome(at) })
+    and every point: List<Int> {
+      every to: List<Int> {
+        if conversion.has_pair(point, to) {
+          any from: List<Int> { @sees(table, point, from, to) }
+        }
+      }
+    }
+}
+
+pub spec fn View.is_verdict(self, verdict: Verdict, outcomes: IntSet) -> Bool {
+  every outcome: Int {
+    if outcomes.has(outcome) {
+      @outcomes.get(outcome) is some(text) and verdict.allows(text)
+    }
+  }
 }
 
 // Whether these classes stand in for an old point, and the rewriting allows for them to become a
