@@ -7,7 +7,7 @@ import ./int_set { IntSet, Span }
 import ./number { Millionths, Number }
 import ./problem { Problem }
 import ./region { Region, borrow_all }
-import ./scale { Scale, identity, keeps_order, quotient }
+import ./scale { Scale, identity, keeps_order, quotient, quotients_keep_order }
 import ./vocabulary { Fact, Field, Vocabulary, facts_text, gives, is_within }
 
 pub type Change =
@@ -247,7 +247,7 @@ pub spec fn Change.leads(self, before: [Fact], after: [Fact]) -> Bool {
       and is_move(moves, from, target)
     :rescale(field, to, formula) => number_in(before, field) is some(number)
       and number_in(after, to) is some(new)
-      and new.units == formula.millionths_for(number)
+      and formula.leads(number, new)
     :band(field, to, bands) => number_in(before, field) is some(number)
       and bands.last_where(band => band.1 <= number) is some((name, _))
       and category_in(after, to) == name
@@ -300,17 +300,14 @@ spec fn is_listed(moves: [(Text, Text)], from: Text, to: Text) -> Bool {
   any move in moves { move.0 == from and move.1 == to }
 }
 
-// Returns (number * times + plus) / over, rounded to a multiple of step, in millionths.
-pub spec fn Formula.millionths_for(self, number: Number) -> Int {
-  dividend = number.units * @times.units + @plus.units * 1_000_000
-  divisor = @over.units * @step.units
-  steps = if divisor > 0 {
-    quotient(dividend, divisor, @rounding else :floor)
-  } else {
-    quotient(-dividend, -divisor, @rounding else :floor)
-  }
-
-  steps * @step.units
+// Whether the new number is (number * times + plus) / over, rounded to a multiple of step. With no
+// rounding, it has to be exact.
+pub spec fn Formula.leads(self, number: Number, new: Number) -> Bool {
+  dividend = (number.units * @times.units + @plus.units * 1_000_000) * @over.units.sign()
+  divisor = @over.units.abs() * @step.units
+  divisor > 0
+    and new.units == quotient(dividend, divisor, @rounding else :floor) * @step.units
+    and (@rounding is not none or dividend % divisor == 0)
 }
 
 spec fn follows_first_case(cases: [Case], before: [Fact], after: [Fact]) -> Bool {

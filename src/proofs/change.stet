@@ -35,6 +35,10 @@ proof fn scale_follows(link: Link, source: Vocabulary, formula: Formula) {
     and source.fields[at].kind is :numbers(_, _, step)
     and is_scale_of(scale, formula, step)
 
+  require link.mapping is :scaled(scale) and every code: Int {
+    if formula.rounding is none and source.fields[at].has_code(code) { scale.is_exact_at(code) }
+  }
+
   spec change = Change.rescale(source.fields[at].name, link.new.fields[0].name, formula)
   claim link.follows(change, source)
 
@@ -92,10 +96,30 @@ proof fn scale_is_formula(scale: Scale, formula: Formula, step: Number, code: In
 
   require is_scale_of(scale, formula, step), number.units == code * step.units
 
-  claim formula.millionths_for(number) == scale.value_of(code) * formula.step.units
+  require formula.rounding is not none or scale.is_exact_at(code)
+
+  claim every new: Number {
+    formula.leads(number, new) == (new.units == scale.value_of(code) * formula.step.units)
+  }
 
   prove code * scale.slope + scale.offset
     == (number.units * formula.times.units + formula.plus.units * 1_000_000) * sign
+}
+
+pub proof fn formula_keeps_order(formula: Formula, low: Number, high: Number) {
+  claim every first: Number {
+    every second: Number {
+      if low <= high and formula.leads(low, first) and formula.leads(high, second) {
+        if (formula.times > 0) == (formula.over > 0) { first <= second } else { first >= second }
+      }
+    }
+  }
+
+  Formula { times, plus, over, step, rounding } = formula
+  spec a = (low.units * times.units + plus.units * 1_000_000) * over.units.sign()
+  spec b = (high.units * times.units + plus.units * 1_000_000) * over.units.sign()
+  quotients_keep_order(a, b, over.units.abs() * step.units, rounding else :floor)
+  quotients_keep_order(b, a, over.units.abs() * step.units, rounding else :floor)
 }
 
 spec fn go_to(moves: [(Text, Text)], olds: [Text], news: [Text]) -> Bool {
