@@ -46,6 +46,24 @@ test "every new input has just the outcomes of the old ones that it stands for" 
   }
 }
 
+test "a row comes from the first rule that wins for something behind its inputs" (seed: u64) {
+  var rng = random.new(seed)
+  world = random_world(edit rng)
+  migration = migrate(world)
+  sources = world.sources_by_key()
+  for input in all_inputs(migration.fields()) {
+    row = try migration.rows.first_where(row => meets(input, row.when))
+    behind = sources[key_of(input)]
+    expect row.origin == world.rules.find_where(rule => behind.any(each => meets(each, rule.when)))
+  }
+}
+
+test "the new fields are in the order of those that they replace" (seed: u64) {
+  var rng = random.new(seed)
+  world = random_world(edit rng)
+  expect migrate(world).fields().map(field => field.name) == world.new_names()
+}
+
 test "the rows as they're written give every verdict, and each row is needed" (seed: u64) {
   var rng = random.new(seed)
   migration = migrate(random_world(edit rng))

@@ -2,7 +2,7 @@
 
 import carryover { Case, Change, Condition, Fact, Field, Migration, Problem, Rule, Ruling, Table }
 import random { Rng }
-import ./model { World, all_inputs, fallback, key_of }
+import ./model { World, all_inputs, fallback, key_of, meets }
 import ./worlds { pick, random_policy, random_world }
 
 fn table_of(world: World) -> Table { Table(world.fields, world.rules, fallback) }
@@ -113,8 +113,29 @@ test "a change is refused if its field is unknown, or is changed twice" (seed: u
   plant(edit rng, edit world.changes, :drop("typo"))
   expect migrate(world) fails :unknown_field("typo")
   name = pick(edit rng, world.fields).name
-  for _ in 0..2 { plant(edit rng, edit doubled.changes, :drop(name)) }
+  is_kept =
+    doubled.changes.all(change => not world.replaced_by(change).any(each => each.name == name))
+  if is_kept {
+    plant(edit rng, edit doubled.changes, :rename(name, "renamed"))
+  }
+
+  plant(edit rng, edit doubled.changes, :drop(name))
   expect migrate(doubled) fails :changed_twice(found) and found == name
+}
+
+test "cases are refused just when they leave an old value out" (seed: u64) {
+  var rng = random.new(seed), world = random_world(edit rng)
+  at = world.changes.find_where(change => change is :recode(_, _, _)) else return
+  if edit world.changes[at] is :recode(_, _, cases) { _ = cases.pop() }
+  :recode(_, _, cases) = world.changes[at] else panic("it's a recode")
+  left_out = all_inputs(world.replaced_by(world.changes[at]))
+    .filter(input => not cases.any(case => meets(input, case.when)))
+  if left_out.is_empty() {
+    expect migrate(world) succeeds
+  } else {
+    expect migrate(world) fails :not_covered(text)
+      and left_out.map(key_of).has(text.split_text(", ").list().sorted().join(", "))
+  }
 }
 
 test "a mistake is refused anywhere in a policy, even if it isn't needed" (seed: u64) {

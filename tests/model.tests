@@ -82,7 +82,19 @@ fn names_replaced_by(change: Change) -> List<Text> {
   }
 }
 
-fn World.replaced_by(self, change: Change) -> List<Field> {
+fn names_made_by(change: Change) -> List<Text> {
+  match change {
+    :rename(_, to) => [to]
+    :regroup(_, to, _) => [to]
+    :rescale(_, to, _) => [to]
+    :band(_, to, _) => [to]
+    :recode(_, to, _) => to.map(field => field.name)
+    :drop(_) => []
+    :add(field) => [field.name]
+  }
+}
+
+pub fn World.replaced_by(self, change: Change) -> List<Field> {
   @fields.filter(field => names_replaced_by(change).has(field.name))
 }
 
@@ -91,6 +103,15 @@ fn World.all_changes(self) -> List<Change> {
   named = @changes.flat_map(names_replaced_by)
   kept = @fields.filter(field => not named.has(field.name))
   @changes + kept.map(field => Change.rename(field.name, field.name))
+}
+
+// The names of the new fields. Each takes the place of the first old one that it replaces.
+pub fn World.new_names(self) -> List<Text> {
+  places = List.filled_by(@fields.size + 1, at => @all_changes().filter(change => {
+    (@fields.find_where(field => names_replaced_by(change).has(field.name)) else @fields.size) == at
+  }))
+
+  places.flat_map(changes => changes.flat_map(names_made_by))
 }
 
 // Returns every new input that an old one may become.

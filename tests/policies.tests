@@ -50,3 +50,9 @@ test "a migration that loses nothing needs no policy, and its table can be migra
   milligrams = Migration(grams, [:rescale("g", "mg", Formula { times: 1000 })]).resolve([])
   expect "{milligrams}" == "mg > 5000000 -> heavy\notherwise -> light"
 }
+
+test "a last rule is kept even if `otherwise` would give the same outcome" {
+  rules = [Rule([:below("age", 18)], "half"), Rule([:at_least("age", 18)], "full")]
+  table = Table([Field.numbers("age", 0, 120)], rules, "full")
+  expect Migration(table, []).resolve([]).rules == rules
+}

@@ -36,6 +36,12 @@ test "a finer unit keeps each threshold and its strictness" {
     == ["g < 2000 -> a", "g <= 5000 -> b", "g > 20000 -> c", "otherwise -> other"]
 }
 
+test "the way that another field's thresholds are written makes no difference" {
+  rules = [Rule([:at_most("kg", 5)], "a"), Rule([:below("age", 6)], "b")]
+  expect rewritten([kg, age], rules, [to_grams])
+    == ["g <= 5000 -> a", "age < 6 -> b", "otherwise -> other"]
+}
+
 test "a scale that runs backward turns each threshold around" {
   room = Change.rescale("kg", "room", Formula { times: -1000, plus: 30_000 })
   expect rewritten([kg], [Rule([:below("kg", 2)], "a"), Rule([:at_most("kg", 5)], "b")], [room])
