@@ -168,9 +168,6 @@ fn banded(source: Vocabulary, field: Str, to: Str, bands: [(Text, Number)]) -> L
 
   var cases = List<Case>()
   for at, (name, lowest) in bands {
-    invariant cases.size == at
-      and every done, case in cases { is_band(case, field, to, bands, done) }
-
     var when: List<Condition> = [:at_least(field, lowest)]
     if bands.get(at + 1) is some((_, next)) {
       if next <= lowest { fail :bands_out_of_order(to) }

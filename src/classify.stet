@@ -266,8 +266,6 @@ pub proof fn runs_are_uniform(edges: [Int], values: IntSet, tests: [IntSet], at:
   prove every test in tests {
     every span in test.spans { edges.has(span.start) and edges.has(span.end) }
   }
-
-  prove every edge in edges { edge <= edges[at] or edge >= edges[at + 1] }
 }
 
 pub proof fn edges_span_values(edges: [Int], values: IntSet, tests: [IntSet]) {
@@ -284,6 +282,4 @@ pub proof fn edges_span_values(edges: [Int], values: IntSet, tests: [IntSet]) {
   prove every test in tests {
     every span in test.spans { test.has(span.start) and test.has(span.end - 1) }
   }
-
-  prove edges.has(edges[0]) and edges.has(edges[edges.size - 1])
 }

@@ -177,7 +177,6 @@ pub fn conditions_of(
 
   var conditions = List<Condition>()
   for at, side in region.sides {
-    invariant all_fit(conditions, vocabulary.fields)
     invariant every other, field in vocabulary.fields {
       every code: Int {
         if field.has_code(code) {

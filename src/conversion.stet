@@ -111,7 +111,6 @@ fn Conversion.image(self, point: [Int]) -> Region {
       }
     }
 
-    proof fields_line_up(@links, at)
     image.append(link.image(point))
   }
 

@@ -70,7 +70,6 @@ pub fn settle(rows: [OpenRow], policy: [CodedRuling]) -> List<SettledRow> fails 
 
   var settled = List<SettledRow>()
   for at, row in rows {
-    invariant every part in settled { is_part_of(part, rows, policy) }
     invariant every point: List<Int> {
       outcome_at(settled, point) == due(rows[..at], policy, point)
         and not lacks_ruling(rows[..at], policy, point)
@@ -82,7 +81,6 @@ pub fn settle(rows: [OpenRow], policy: [CodedRuling]) -> List<SettledRow> fails 
       :ambiguous(outcomes) => {
         spec before = settled
         for index, ruling in policy {
-          invariant every part in settled { is_part_of(part, rows, policy) }
           invariant every point: List<Int> {
             outcome_at(settled, point)
               == if outcome_at(before, point) is none and row.region.has(point) {

@@ -127,6 +127,7 @@ fn Rows.reach(self, at: Size) -> Reach {
     count = unless.size
     var remaining = List<Size>()
     for index, earlier in unless {
+      // Trimming a row off leaves the same points as listing it would.
       invariant every point: List<Int> {
         reaches(@list, region, remaining + unless[index..], point) == is_first(@list, at, point)
       }

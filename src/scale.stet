@@ -24,11 +24,7 @@ fn rounded(dividend: i128, divisor: i128, rounding: Round) -> i128 {
 pub fn Scale.is_exact(self, codes: Span) -> Bool {
   claim result == every code in codes.start..codes.end { @is_exact_at(code) }
 
-  prove if @is_exact_at(codes.start) {
-    @is_exact_at(codes.start + 1) == (@slope % @divisor == 0)
-  } by {
-    divides_sum(codes.start * @slope + @offset, @slope, @divisor)
-  }
+  prove if @is_exact_at(codes.start) { @is_exact_at(codes.start + 1) == (@slope % @divisor == 0) }
 
   (codes.start * @slope + @offset) % @divisor == 0
     and (codes.end == codes.start + 1 or @slope % @divisor == 0)
@@ -83,19 +79,6 @@ pub proof fn keeps_order(scale: Scale) {
         }
       }
     }
-  } by {
-    quotients_keep_order(
-      a * scale.slope + scale.offset,
-      b * scale.slope + scale.offset,
-      scale.divisor,
-      scale.rounding,
-    )
-    quotients_keep_order(
-      b * scale.slope + scale.offset,
-      a * scale.slope + scale.offset,
-      scale.divisor,
-      scale.rounding,
-    )
   }
 }
 
@@ -130,9 +113,4 @@ pub proof fn quotients_keep_order(a: Int, b: Int, divisor: Int, rounding: Round)
   claim if a <= b {
     quotient(a, divisor, rounding) <= quotient(b, divisor, rounding)
   }
-}
-
-proof fn divides_sum(a: Int, b: Int, divisor: Int) {
-  require divisor >= 1
-  claim if a % divisor == 0 { ((a + b) % divisor == 0) == (b % divisor == 0) }
 }

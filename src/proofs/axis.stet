@@ -64,7 +64,6 @@ proof fn own_fields_suffice(axis: Axis, link: Link, table: Table, space: Region,
     }
 
     prove space.has(from) and leads_on_own(link, from, to)
-    prove axis.accounts_for(from, to, space, tests)
     prove every members in axis.classes {
       if stands_in(members, from, space, tests) {
         stands_in_at(members, positions, point, table.regions)
@@ -91,24 +90,10 @@ proof fn stands_in_for_rules(
     every own, at in positions { at < point.size and from[own] == point[at] }
   claim stands_in_at(members, positions, point, rules)
 
-  prove every rule in rules {
-    rule.allows_own(positions, point) == rule.allows(positions, from)
-  }
-
   prove every member: List<Int> {
     if members.has(member) {
       every rule in rules {
         rule.allows(positions, member) == rule.allows(positions, from)
-      }
-    }
-  } by {
-    prove space.has(member)
-    prove every rule in rules {
-      every test in tests + [space] {
-        if is_projection(test, rule, positions) {
-          test.has(member) == rule.allows(positions, member)
-            and test.has(from) == rule.allows(positions, from)
-        }
       }
     }
   }
@@ -149,10 +134,6 @@ proof fn class_stands_in(
     own.has(from)
   claim stands_in(members, from, space, tests)
   claim every at, route in routes { passes.has(at) == route.from.has(from) }
-
-  prove every at, test in tests {
-    all_tests[routes.size + at] == test and passes.has(routes.size + at) == test.has(from)
-  }
 }
 
 // Scales.
@@ -220,10 +201,6 @@ proof fn runs_cover(finer: [Int], edges: [Int]) {
   require refines(finer, edges)
   claim every code in edges[0]..edges[edges.size - 1] {
     any at in 0..finer.size - 1 { finer[at] <= code < finer[at + 1] }
-  } by {
-    if finer.find_where(edge => code < edge) is some(next) {
-      prove finer[next - 1] <= code < finer[next]
-    }
   }
 
   claim every at in 0..finer.size - 1 {

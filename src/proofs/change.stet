@@ -14,15 +14,7 @@ proof fn scale_stays_in_range(scale: Scale, codes: Span, field: Field) {
     if codes.has(code) { field.has_code(scale.value_of(code)) }
   } by {
     keeps_order(scale)
-    if field.kind is :numbers(_, _, step) {
-      stays_between(first, scale.value_of(code), last, step.units)
-    }
   }
-}
-
-proof fn stays_between(a: Int, n: Int, b: Int, step: Int) {
-  require step > 0, min(a, b) <= n <= max(a, b)
-  claim min(a * step, b * step) <= n * step <= max(a * step, b * step)
 }
 
 proof fn scale_follows(link: Link, source: Vocabulary, formula: Formula) {
@@ -54,8 +46,6 @@ proof fn scale_follows(link: Link, source: Vocabulary, formula: Formula) {
     if number_in(trial.before, source.fields[at].name) is some(number) {
       scale_is_formula(scale, formula, step, trial.point[at], number)
     }
-
-    cancels(trial.part[0], scale.value_of(trial.point[at]), formula.step.units)
   }
 }
 
@@ -67,11 +57,6 @@ spec fn is_scale_of(scale: Scale, formula: Formula, step: Number) -> Bool {
     and scale.offset == formula.plus.units * 1_000_000 * sign
     and scale.divisor == formula.step.units * formula.over.units * sign
     and scale.rounding == (formula.rounding else :floor)
-}
-
-proof fn cancels(a: Int, b: Int, step: Int) {
-  require step > 0
-  claim (a * step == b * step) == (a == b)
 }
 
 // An input has one fact for a field, with the value that its point has.
@@ -92,8 +77,6 @@ spec fn has_one_value(input: [Fact], field: Str) -> Bool {
 }
 
 proof fn scale_is_formula(scale: Scale, formula: Formula, step: Number, code: Int, number: Number) {
-  spec sign = formula.over.units.sign()
-
   require is_scale_of(scale, formula, step), number.units == code * step.units
 
   require formula.rounding is not none or scale.is_exact_at(code)
@@ -101,9 +84,6 @@ proof fn scale_is_formula(scale: Scale, formula: Formula, step: Number, code: In
   claim every new: Number {
     formula.leads(number, new) == (new.units == scale.value_of(code) * formula.step.units)
   }
-
-  prove code * scale.slope + scale.offset
-    == (number.units * formula.times.units + formula.plus.units * 1_000_000) * sign
 }
 
 pub proof fn formula_keeps_order(formula: Formula, low: Number, high: Number) {
@@ -118,6 +98,8 @@ pub proof fn formula_keeps_order(formula: Formula, low: Number, high: Number) {
   Formula { times, plus, over, step, rounding } = formula
   spec a = (low.units * times.units + plus.units * 1_000_000) * over.units.sign()
   spec b = (high.units * times.units + plus.units * 1_000_000) * over.units.sign()
+
+  // The dividends are in one order or the other, by the factor's sign, and rounding keeps either.
   quotients_keep_order(a, b, over.units.abs() * step.units, rounding else :floor)
   quotients_keep_order(b, a, over.units.abs() * step.units, rounding else :floor)
 }
@@ -162,8 +144,6 @@ proof fn moves_follow(
         == change.leads(trial.before, trial.after)
     }
   } by {
-    reads_value(trial.before, source.fields, trial.point, at)
-    reads_value(trial.after, link.new.fields, trial.part, 0)
     cases_are_moves(cases, field, to, moves, trial.before, trial.after)
   }
 }
@@ -231,8 +211,6 @@ proof fn bands_follow(
         == change.leads(trial.before, trial.after)
     }
   } by {
-    reads_value(trial.before, source.fields, trial.point, link.old_positions[0])
-    reads_value(trial.after, link.new.fields, trial.part, 0)
     cases_are_bands(cases, field, to, bands, trial.before, trial.after)
   }
 }
@@ -321,11 +299,5 @@ proof fn routes_are_cases(
   } by {
     codes_agree(cases[at].when, replaced.fields, trial.before, own)
     prove route.from.has(own) == route.from.has_at(link.old_positions, trial.point)
-  }
-
-  prove every at, route in routes {
-    route.to.has(trial.part) == meets(trial.after, cases[at].then)
-  } by {
-    codes_agree(cases[at].then, link.new.fields, trial.after, trial.part)
   }
 }

@@ -49,8 +49,6 @@ pub proof fn fields_line_up(links: [Link], at: Int) {
   require 0 <= at < links.size
   claim fields_of(links[..at + 1]) == fields_of(links[..at]) + links[at].new.fields
   claim fields_of(links) == fields_of(links[..at + 1]) + fields_of(links[at + 1..])
-
-  flat_map_join(links[..at + 1], links[at + 1..], link => link.new.fields)
 }
 
 pub proof fn leads_as_changed(
@@ -72,7 +70,6 @@ pub proof fn leads_as_changed(
       }
     }
   } by {
-    fields_line_up(links, at)
     spec trial = Trial {
       before,
       point,
@@ -81,16 +78,5 @@ pub proof fn leads_as_changed(
     }
 
     prove trial.is_for(conversion.source.fields, link.new.fields)
-  }
-
-  prove every at, link in links {
-    every own, field in conversion.source.fields {
-      if keeps(link, own, conversion.source) {
-        link.leads_at(point, to, start_of(links, at))
-          == has_same_value(before, field.name, after, field.name)
-      }
-    }
-  } by {
-    prove link.follows(:rename(field.name, field.name), conversion.source)
   }
 }

@@ -127,6 +127,5 @@ proof fn points_suffice(migration: Migration, table: Table) {
     leads_as_changed(conversion, before, point, after, to)
     outcomes_agree(table, before, point)
     rows_agree(migration, after, to)
-    prove conversion.has_pair(point, to)
   }
 }

@@ -126,20 +126,6 @@ proof fn one_more_axis(
     allow_on_axis(classes, seconds, from[at], to[start..end])
 
   claim allow_so_far(matches, pairs, from, to)
-
-  prove matches.has_start_of(from) == (matched.has_start_of(from) and classes.has(from[at]))
-  prove every pair in pairs {
-    every first in firsts {
-      every second in seconds {
-        if is_pair(pair, first, second) {
-          pair.new.has_start_of(to)
-              == (first.new.has_start_of(to) and second.new.has(to[start..end]))
-            and pair.old.has_start_of(from)
-              == (first.old.has_start_of(from) and second.old.sides[0].has(from[at]))
-        }
-      }
-    }
-  }
 }
 
 proof fn sees_every_conversion(view: View, table: Table, conversion: Conversion) {
@@ -177,7 +163,6 @@ proof fn sees_every_conversion(view: View, table: Table, conversion: Conversion)
       is_class_of(from[at], links, view.axes, at, table, point, to)
     }
 
-    prove is_path(links, view.axes, from, to)
     prove every at, rule in view.rules {
       rule.matches.has(from) == table.regions[at].has(point)
     } by {
@@ -247,7 +232,6 @@ proof fn has_class(
   fields_line_up(links, at)
   spec start = start_of(links, at)
   spec part = to[start..start + links[at].new.fields.size]
-  prove every own, field in links[at].new.fields { conversion.target.fields[start + own] == field }
   prove links[at].new.space.has(part) and links[at].leads(point, part)
 }
 
