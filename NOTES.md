@@ -3,6 +3,7 @@
 ## Open questions
 - The brief doesn't say what a number is. Here it's an exact decimal in a field that has a range and a step, since floats can't keep a value on its side of a threshold.
 - The brief doesn't say what happens to a new input that no old input converts to, such as 5500 g when weights were whole kilograms. If the old rules leave its outcome open, it's reported as an ambiguity with the cause `:no_precedent`, though nothing was lost. So an exact change of unit can need a policy. Its two old inputs are then ones that it could be taken for, and not ones that convert to it.
+- The brief doesn't say whether a condition that nothing can meet is a mistake, such as `:between("age", 65, 18)` or a `:one_of` with no categories. In a rule or a ruling it's accepted and never matches, as a limit outside the field's range is, and its rule gets no row. Rule 5 could be read as refusing it.
 
 ## Rules that must always hold
 1. Outside the reported ambiguous cases, a converted input gets exactly the outcome that it had before.
@@ -13,9 +14,11 @@
 
 ## Other rules
 - A value between two old ones goes by the threshold as it was written, so 5500 g is `above 5` kg, and also `below 6` kg. If the table draws that line both ways, or has a limit between two steps, the value could be taken for either neighbor.
+- A report on a value between two old ones illustrates it by those neighbors, and not by values further off.
 - A new category, or a combination of a recode's new fields, that no old value becomes could be taken for any old value of the fields that it replaces.
 - A limit may be outside its field's range or between its steps, but an input may not.
 - A rule that never matches first gets no row. Nor does one that only ever competes with an earlier rule, and its outcome is listed in that rule's ambiguous row.
+- A row's `origin` is the first rule that wins for any old input behind it.
 - Bands that have the same name are one category. The bands or cases of a change have to cover every old value.
 - A new field takes the place of the first old field that it replaces, and added fields go last. A rescaled field's range is the old range, converted.
 - A preference for an outcome that the old table doesn't have is refused, since it's likely to be a misspelling.

@@ -77,10 +77,19 @@ A wide range of numbers costs no more than a narrow one. A price list of 10,000 
 The number of rows can grow exponentially if many overlapping rules all depend on what was lost, or if one rule depends on many fields that each lose something. In test/large.stet, 300 random overlapping rules give 6,500 ambiguities in a few seconds, while 600 such rules were still running after 100 seconds. There's no built-in limit, so run tables that you don't trust under a CPU limit, with `tasks.isolated`.
 
 ## What's proved, and what's tested
-Inside the package, conditions become sets of values. These are proved of that form, for every call that returns:
-- Given which old values each new value may stand for, an old input's outcome is always among those of the row that it converts into. So a row with one outcome gives the old one. Working out which old values those are is only tested.
-- The inputs that are listed for an ambiguous row are exactly those that reach it.
-- A policy leaves every decided input's outcome alone, and gives each ambiguous one what the first ruling that applies says. If its names are valid, it's refused exactly when some ambiguous input has no ruling.
-- Rescaling never takes one value past another, with any formula or rounding. Placing the new thresholds by that is only tested.
+These are proved for every table, list of changes, policy and input, in terms of the conditions and facts that you pass and get back. The claims are on `Table`'s and `Migration`'s functions, and proved.stet has the ones about several calls.
+- **A converted input keeps its outcome.** `decide` either gives the one that the old table gave, or says that the input is ambiguous, and then a report lists the input with that outcome among those that compete. That holds for any new input that your changes may make of an old one, even if your own code converts it.
+- **`convert` does what the changes say,** for every kind of change, and keeps the details that you give. A rescaled number is what your formula gives, worked out exactly and rounded once as you chose. If you chose no rounding, it's exact.
+- **Rescaling never takes one value past another,** apart from turning the whole order around if the factor is negative. No new threshold gives a value the outcome of the old one's other side. If two inputs with different outcomes become the same one, that's reported.
+- **The rows mean what they say.** `decide` gives the verdict of the first row whose `when` the input meets. Each ambiguous row has one report, whose `when` and `unless` pick out exactly the inputs that reach that row. `unless` has just the earlier rows that overlap it.
+- **A policy settles the ambiguous inputs, and no others.** The table from `resolve` leaves every decided outcome alone, and gives each ambiguous input what the first ruling that applies says. A policy is refused exactly when some ambiguous input has no ruling, a condition doesn't fit the new fields, or it prefers an outcome that the old table doesn't have.
+- **A table decides by its first match.** A `Table` is refused exactly when a field or a condition is invalid, and either kind of `decide` fails exactly when its input is. `convert` never accepts an invalid input or detail.
 
-The rest is tested, mostly against a model that lists every input of thousands of small random tables. That covers reading and writing conditions, `convert`, the table that `resolve` builds, that no ambiguity or competing outcome is a false alarm, and that the two old inputs are right. Large tables are tried on samples. Running out of stack or time isn't ruled out by any proof.
+The proofs stop there, and the rest is only tested. Most of the tests compare the package with a model that lists every input of thousands of small random tables, whose fields have up to 50 values. Large tables are tried on samples.
+- **That there are no false alarms.** A migration that called everything ambiguous would meet the claims. The tests check that each outcome really competes, that each row has some input, and that a report's `example`, `cause` and two old inputs are right.
+- **The verdict on a new input that no old one converts to,** such as a value between two old ones. Only the last three points above cover those inputs.
+- **Which changes are accepted,** and that `convert` asks for a detail just when it needs one. It's only proved to succeed when the details are a whole new input that the changes allow.
+- **Which `Problem` a mistake gets.** The tests plant mistakes at random places in tables, changes, policies and inputs.
+- **How the results are presented:** the new fields' order and ranges, each row's `origin`, whether a limit is written as `< 6` or `<= 5`, and all printed text.
+
+The claims use the code's own `Condition.field` and `Fact.field` to read a field's name, so those two are only tested. The proofs are about calls that return or fail. They don't rule out a panic, or running out of stack or time. Indexes, overflow and a few assumptions of the code's own, such as that an ambiguous row has two old inputs to show, are checked at run time.

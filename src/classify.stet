@@ -250,7 +250,7 @@ spec fn is_part_of(part: Class, class: Class, groups: Groups) -> Bool {
     }
 }
 
-// No set changes between one edge and the next, and the edges go from end to end of the values.
+// No test changes its answer between one edge and the next.
 pub proof fn runs_are_uniform(edges: [Int], values: IntSet, tests: [IntSet], at: Int) {
   require is_rising(edges), 0 <= at < edges.size - 1
   require every n: Int {
@@ -268,6 +268,7 @@ pub proof fn runs_are_uniform(edges: [Int], values: IntSet, tests: [IntSet], at:
   }
 }
 
+// The edges go from end to end of the values.
 pub proof fn edges_span_values(edges: [Int], values: IntSet, tests: [IntSet]) {
   require is_rising(edges), values.spans.size == 1, every test in tests { is_subset(test, values) }
   require every n: Int {

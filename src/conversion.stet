@@ -4,7 +4,9 @@ import ./change { Change, Link, Trial, becomes, has_same_value, renamed }
 import ./int_set { IntSet }
 import ./problem { Problem }
 import ./region { Region }
-import ./vocabulary { Fact, Field, Vocabulary, gives, is_input, is_within, point_of, spells }
+import ./vocabulary {
+  Fact, Field, Vocabulary, are_facts_of, gives, is_input, is_within, point_of, spells,
+}
 
 // How a whole input is converted. Each old field is in exactly one link, and the new fields are
 // those of the links, in order.
@@ -68,6 +70,7 @@ pub fn Conversion.convert(self, input: [Fact], details: [Fact]) -> List<Fact> fa
     @may_convert(input, result) and every fact in details { result.has(fact) }
   }
 
+  claim if succeeds { are_facts_of(@target.fields, details) }
   claim if @may_convert(input, details) { succeeds }
 
   point = @source.encode(input)

@@ -8,8 +8,8 @@ import ./condition {
 }
 import ./conversion { Conversion, leads_as_changed }
 import ./policy {
-  CodedRuling, OpenRow, Ruling, Unsettled, SettledRow, Verdict, due, is_part_of, outcome_at,
-  outcome_under, rule_alike, rulings_agree, settle, verdict_at,
+  CodedRuling, OpenRow, Ruling, SettledRow, Unsettled, Verdict, due, is_part_of, outcome_at,
+  outcome_under, rulings_agree, settle, verdict_at,
 }
 import ./problem { Problem }
 import ./region { share_points }
@@ -17,7 +17,7 @@ import ./rewrite { keeps_outcome, rewrite, stands_for }
 import ./rows { Rows }
 import ./rule_table { Rule, Table, outcomes_agree }
 import ./view { View }
-import ./vocabulary { Fact, Field, facts_text, is_input, point_of, spells }
+import ./vocabulary { Fact, Field, are_facts_of, facts_text, is_input, point_of, spells }
 import ./witness { Illustrator }
 
 // A row of the rewritten table. `origin` is the position of the old rule that it comes from, or
@@ -58,6 +58,7 @@ pub fn Migration.new(table: Table, changes: [Change]) -> Migration fails Problem
     }
   }
 
+  // A policy may prefer just the outcomes that the old table has.
   claim if succeeds {
     every outcome: Text { result.knows(outcome) == table.gives(outcome) }
   }
@@ -140,6 +141,7 @@ pub fn Migration.convert(self, input: [Fact], details: [Fact] = []) -> List<Fact
     @may_convert(input, result) and every fact in details { result.has(fact) }
   }
 
+  claim if succeeds { are_facts_of(@fields(), details) }
   claim if @may_convert(input, details) { succeeds }
 
   @conversion.convert(input, details)
@@ -222,6 +224,7 @@ fn Migration.encode(self, policy: [Ruling]) -> List<CodedRuling> fails Problem {
   coded
 }
 
+// Writes a rule for each settled part of a row.
 fn Migration.table_of(
   self,
   settled: [SettledRow],
