@@ -93,3 +93,5 @@ The proofs stop there, and the rest is only tested. Most of the tests compare th
 - **How the results are presented:** the new fields' order and ranges, each row's `origin`, whether a limit is written as `< 6` or `<= 5`, and all printed text.
 
 The claims use the code's own `Condition.field` and `Fact.field` to read a field's name, so those two are only tested. The proofs are about calls that return or fail. They don't rule out a panic, or running out of stack or time. Indexes, overflow and a few assumptions of the code's own, such as that an ambiguous row has two old inputs to show, are checked at run time.
+
+In your own project, `stet prove deps` proves these claims again. A claim of your own can't build on them yet, since some of the package's lemmas aren't proved when the prover reaches them from another package's code.

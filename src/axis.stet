@@ -24,7 +24,7 @@ pub data Axis {
 // isn't, no old value does, and the classes are those that it might be taken for.
 pub data Cell { region: Region, classes: IntSet, is_converted: Bool }
 
-pub fn Axis.new(link: Link, table: Table) -> Axis {
+internal fn Axis.new(link: Link, table: Table) -> Axis {
   proved require link.is_sound(table.vocabulary)
   claim every cell in result.cells { cell.region.sides.size == link.new.fields.size }
   claim result.is_for(link, table)

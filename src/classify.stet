@@ -7,7 +7,7 @@ import ./region { Region }
 pub data Class { region: Region, passes: IntSet }
 
 // Each point of the space is in exactly one class. The tests have to be inside the space.
-pub fn classify(space: Region, tests: [Region]) -> List<Class> {
+internal fn classify(space: Region, tests: [Region]) -> List<Class> {
   proved require space.is_box() and every test in tests { test.is_inside(space) }
   claim every class in result { is_class(class.region, class.passes, space, tests) }
   claim every point: List<Int> {

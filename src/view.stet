@@ -18,7 +18,7 @@ pub type View {
   pub readonly whole: Piece,
 }
 
-pub fn View.new(table: Table, conversion: Conversion) -> View {
+internal fn View.new(table: Table, conversion: Conversion) -> View {
   proved require identical(conversion.source, table.vocabulary)
   claim result.is_of(table, conversion)
   claim every outcome: Text { result.outcomes.has(outcome) == table.gives(outcome) }
