@@ -1,14 +1,17 @@
 // Migrates a table, and then migrates the table that `resolve` returns to a finer unit.
 
-import carryover { Case, Change, Field, Formula, Migration, Rule, Table }
+import carryover { Case, Change, Condition, Field, Formula, Migration, Number, Rule, Ruling, Table }
+import random
+import ./model { all_inputs, fallback }
+import ./worlds { pick, random_conditions, random_world }
 
 const kg = Field.numbers("kg", 0, 8)
 const plan = Field.categories("plan", ["free", "gold"])
 const size = Field.categories("size", ["light", "heavy"])
 const to_grams = Change.rescale("kg", "g", Formula { times: 1000 })
 
-fn in_stages(table: Table, first: Change) -> Migration {
-  Migration(Migration(table, [first]).resolve([]), [to_grams])
+fn in_stages(table: Table, first: Change, policy: [Ruling] = []) -> Migration {
+  Migration(Migration(table, [first]).resolve(policy), [to_grams])
 }
 
 test "a limit between two steps is still in doubt after another field is renamed" {
@@ -38,4 +41,62 @@ test "a line that a recode's cases draw is kept as they wrote it" {
 
   table = Table([size], [Rule([:one_of("size", ["light"])], "cheap")], "dear")
   expect in_stages(table, weigh).decide([:number("g", 5500)]) == :decided("cheap")
+}
+
+// Settles every ambiguous input by one ranking, which makes the order of the stages irrelevant.
+fn ranked(table: Table, changes: [Change], ranking: [Text]) -> Table {
+  known = table.rules.map(rule => rule.outcome) + [table.otherwise]
+  ruling = Ruling { when: [], choice: :prefer(ranking.filter(outcome => known.has(outcome))) }
+  Migration(table, changes).resolve([ruling])
+}
+
+test "changes give the same outcomes whether a finer unit comes with them or later" (seed: u64) {
+  var rng = random.new(seed), world = random_world(edit rng)
+  weight = Field.numbers("kg", 0, 3)
+  for edit rule in world.rules { rule.when.append(random_conditions(edit rng, [weight])) }
+  table = Table(world.fields + [weight], world.rules, fallback)
+  var ranking = Set.of(world.rules.map(rule => rule.outcome) + [table.otherwise]).keys()
+  rng.shuffle(edit ranking)
+
+  // The first stage keeps the weight, or puts it in another unit that has just as many values.
+  factor = Number(pick(edit rng, [1, 1, 5, -5]))
+  first: List<Change> = if factor == 1 {
+    []
+  } else {
+    [:rescale("kg", "kg", Formula { times: factor, step: 5 })]
+  }
+
+  halves = Change.rescale("kg", "halves", Formula { times: 2, over: factor })
+  staged = ranked(ranked(table, world.changes + first, ranking), [halves], ranking)
+  direct =
+    ranked(table, world.changes + [Change.rescale("kg", "halves", Formula { times: 2 })], ranking)
+  for input in all_inputs(direct.fields()) { expect staged.decide(input) == direct.decide(input) }
+}
+
+// Each way to write the line between 5 and 6 kg, from below it and from above.
+const lighter: List<Condition> = [:below("kg", 6), :at_most("kg", 5), :below("kg", 5.5)]
+const heavier: List<Condition> = [:at_least("kg", 6), :above("kg", 5), :above("kg", 5.5)]
+
+fn expect_as_for(rules: [Rule], staged: Migration) {
+  direct = Migration(Table([kg], rules, "dear"), [to_grams])
+  for grams in [5000, 5200, 5800, 6000] {
+    expect staged.decide([:number("g", Number(grams))])
+      == direct.decide([:number("g", Number(grams))])
+  }
+}
+
+test "the lines of a recode's cases count in a later stage as a rule's would" {
+  (light, heavy) = (lighter[each(0..3)], heavier[each(0..3)])
+  weigh =
+    Change.recode(["size"], [kg], [Case([:one_of("size", ["light"])], [light]), Case([], [heavy])])
+  table = Table([size], [Rule([:one_of("size", ["light"])], "cheap")], "dear")
+  expect_as_for([Rule([light], "cheap"), Rule([heavy], "dear")], in_stages(table, weigh))
+}
+
+test "a ruling's lines count in a later stage as a rule's would, even if its row implies them" {
+  limits = each(lighter, heavier)
+  (own, ruled) = (limits[each(0..3)], limits[each(0..3)])
+  table = Table([kg, plan], [Rule([own, :one_of("plan", ["gold"])], "cheap")], "dear")
+  staged = in_stages(table, :drop("plan"), [Ruling.prefer(["cheap"], when: [ruled])])
+  expect_as_for([Rule([own, ruled], "cheap")], staged)
 }

@@ -58,7 +58,7 @@ fn wide_field(edit rng: Rng, name: Str) -> Field {
   Field { name, kind: :categories(List.filled_by(size, n => "c{n}")) }
 }
 
-fn random_conditions(edit rng: Rng, fields: [Field]) -> List<Condition> {
+pub fn random_conditions(edit rng: Rng, fields: [Field]) -> List<Condition> {
   if fields.is_empty() { return [] }
   List.filled_by(
     pick(edit rng, [0, 1, 1, 1, 1, 2, 2, 2, 3]),
