@@ -14,6 +14,7 @@
 
 ## Other rules
 - A value between two old ones goes by the threshold as it was written, so 5500 g is `above 5` kg, and also `below 6` kg. If the table draws that line both ways, or has a limit between two steps, the value could be taken for either neighbor.
+- A resolved table draws each of its lines in every way that my rules, cases and rulings did, so that a finer unit in a later stage treats it alike. That can repeat a limit: among whole kilograms, `kg < 5.5` becomes `kg <= 5 and kg < 6`.
 - A report on a value between two old ones illustrates it by those neighbors, and not by values further off.
 - A new category, or a combination of a recode's new fields, that no old value becomes could be taken for any old value of the fields that it replaces.
 - A limit may be outside its field's range or between its steps, but an input may not.

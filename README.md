@@ -44,7 +44,7 @@ A field holds categories, or the multiples of a step in a range, as in `Field.nu
 A rule matches if all of its conditions do. They are `:one_of`, `:none_of`, `:equals`, `:below`, `:at_most`, `:at_least`, `:above` and `:between`, which includes both ends. Outcomes are texts.
 
 ## Changes
-The changes in a list all happen at once. An old field can be in only one, and a field that's in none is kept. To make changes in stages, migrate the table that `resolve` returns.
+The changes in a list all happen at once. An old field can be in only one, and a field that's in none is kept. To make changes in stages, migrate the table that `resolve` returns. It may repeat a limit, as in `kg <= 5 and kg < 6`. Keep both if you save its rules, since they tell a later stage that the values in between are in doubt.
 
 | Change | What it does |
 |-|-|

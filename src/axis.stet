@@ -10,6 +10,7 @@ import ./int_set { IntSet, Span, is_subset }
 import ./region { Region }
 import ./rule_table { Table }
 import ./scale { Scale, keeps_order }
+import ./vocabulary { Field }
 
 // Points and regions here are over the link's own fields.
 pub data Axis {
@@ -43,14 +44,29 @@ internal fn Axis.new(link: Link, table: Table) -> Axis {
       proof runs_account_for(scaled, scale, edges, space, tests)
       scaled
     }
-    :routed(routes) => routed_axis(routes, space, link.new.space, tests)
+    :routed(routes) =>
+      routed_axis(routes, space, link.new.space, tests, wordings_of(routes, link.new.fields))
   }
 
   proof own_fields_suffice(axis, link, table, space, tests)
   axis
 }
 
-fn routed_axis(routes: [Route], old_space: Region, new_space: Region, tests: [Region]) -> Axis {
+fn wordings_of(routes: [Route], new_fields: [Field]) -> List<Wording> {
+  new_fields.map(field => {
+    var wording = Wording {}
+    for route in routes { wording.add_all(route.then, field) }
+    wording
+  })
+}
+
+fn routed_axis(
+  routes: [Route],
+  old_space: Region,
+  new_space: Region,
+  tests: [Region],
+  take wordings: List<Wording>,
+) -> Axis {
   proved require old_space.is_box() and new_space.is_box()
   proved require every test in tests { test.is_inside(old_space) }
   proved require every route in routes {
@@ -89,11 +105,7 @@ fn routed_axis(routes: [Route], old_space: Region, new_space: Region, tests: [Re
   }
 
   cells = routed_cells(routes, new_space, classes_by_route, old_classes.size)
-  axis = Axis {
-    classes: old_classes,
-    cells,
-    wordings: List.filled(new_space.sides.size, Wording {}),
-  }
+  axis = Axis { classes: old_classes, cells, wordings }
 
   prove every from: List<Int> {
     every to: List<Int> {

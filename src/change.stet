@@ -47,7 +47,12 @@ pub data Link { old_positions: List<Size>, new: Vocabulary, mapping: Mapping }
 // The regions of a route are over its link's fields alone. Every old point is in some route, and
 // takes the first.
 pub type Mapping = scaled(Scale) | routed(List<Route>)
-pub data Route { from: Region, to: Region }
+
+pub data Route {
+  from: Region,
+  to: Region,
+  then: List<Condition>,  // `to`, as the user wrote it.
+}
 
 internal fn Change.link(self, source: Vocabulary) -> Link fails Problem {
   claim if succeeds {
@@ -200,8 +205,12 @@ fn recoded(source: Vocabulary, fields: [Text], to: [Field], cases: [Case]) -> Li
   old_positions = fields.map(field => source.position(field))
   replaced = Vocabulary(old_positions.map(at => source.fields[at]))
   new = Vocabulary(to)
-  routes =
-    cases.map(case => Route { from: region_of(case.when, replaced), to: region_of(case.then, new) })
+  routes = cases.map(case => Route {
+    from: region_of(case.when, replaced),
+    to: region_of(case.then, new),
+    then: case.then,
+  })
+
   if routes.find_where(route => route.to.is_empty()) is some(at) {
     fail :impossible_case(conditions_text(cases[at].then))
   }

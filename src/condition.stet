@@ -140,9 +140,17 @@ fn Threshold.boundary(self, step: Number) -> Int {
 // `at most 5` and `below 6` have the same boundary, but they part ways when the unit gets finer.
 pub data Wording { before: Set<Int> = Set(), after: Set<Int> = Set() }
 
+// Records the thresholds that some conditions put on a field.
+pub fn Wording.add_all(edit self, conditions: [Condition], field: Field) {
+  :numbers(_, _, step) = field.kind else return
+  for condition in conditions {
+    if condition.field() == field.name { @add(condition, step) }
+  }
+}
+
 // Records a condition's thresholds. One that lies between two steps belongs to neither of them, so
 // it's recorded both ways.
-pub fn Wording.add(edit self, condition: Condition, step: Number) {
+fn Wording.add(edit self, condition: Condition, step: Number) {
   (low, high) = condition.thresholds()
   for bound in [low, high] {
     threshold = bound else continue
@@ -159,6 +167,41 @@ pub fn Wording.add(edit self, condition: Condition, step: Number) {
 // Records a threshold that's written with one code, and lies on the side of it that faces another.
 pub fn Wording.add_next_to(edit self, code: Int, toward: Int) {
   if toward > code { @after.add(code + 1) } else { @before.add(code) }
+}
+
+pub fn Wording.without(self, other: Wording) -> Wording {
+  Wording { before: @before.difference(other.before), after: @after.difference(other.after) }
+}
+
+// Removes the thresholds that are at either end of a span, and returns them as limits on it.
+pub fn Wording.take_limits(
+  edit self,
+  field: Str,
+  step: Number,
+  span: Span,
+  all: Span,
+) -> List<Condition> {
+  require step > 0
+  claim every limit in result { limit.field() == field and limit.is_numeric() }
+  claim every code: Int {
+    if span.has(code) {
+      every limit in result { limit.accepts_number(code * step.units) }
+    }
+  }
+
+  Span { start, end } = span
+  var limits = List<Condition>()
+  if start > all.start {
+    if @before.swap_remove(start) { limits.push(:at_least(field, step * start)) }
+    if @after.swap_remove(start) { limits.push(:above(field, step * (start - 1))) }
+  }
+
+  if end < all.end {
+    if @before.swap_remove(end) { limits.push(:below(field, step * end)) }
+    if @after.swap_remove(end) { limits.push(:at_most(field, step * (end - 1))) }
+  }
+
+  limits
 }
 
 // Returns conditions that just the points of a region meet. Each numeric side has to be one range.

@@ -30,6 +30,7 @@ pub type Migration {
   pub readonly ambiguities: List<Ambiguity>,  // One for each ambiguous row.
   conversion: Conversion,
   open_rows: List<OpenRow>,  // The same rows, as regions.
+  wordings: List<Wording>,   // How the user wrote the lines on each new field.
   old_outcomes: List<Text>,
   otherwise: Text,
 }
@@ -114,6 +115,7 @@ pub fn Migration.new(table: Table, changes: [Change]) -> Migration fails Problem
     ambiguities,
     conversion,
     open_rows,
+    wordings,
     old_outcomes: view.outcomes,
     otherwise: table.otherwise,
   }
@@ -263,7 +265,15 @@ fn Migration.table_of(
     _ = rules.pop()
   }
 
-  Table(@fields(), rules, @otherwise)
+  // The rows write each line in one way, and a ruling's is left out if its row implies it.
+  var table = Table(@fields(), rules, @otherwise)
+  for at, field in @fields() {
+    var wording = @wordings[at]
+    for ruling in policy { wording.add_all(ruling.when, field) }
+    table.keep_wording(at, wording)
+  }
+
+  table
 }
 
 // Returns a row's conditions, and those of its ruling that they don't already imply.

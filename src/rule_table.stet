@@ -68,14 +68,24 @@ internal fn Table.rule_position(self, region: Size) -> Size? {
 
 internal fn Table.wording(self, at: Size) -> Wording {
   var wording = Wording {}
-  Field { name, kind: :numbers(_, _, step) } = @vocabulary.fields[at] else return wording
-  for rule in @rules {
-    for condition in rule.when {
-      if condition.field() == name { wording.add(condition, step) }
-    }
-  }
-
+  for rule in @rules { wording.add_all(rule.when, @vocabulary.fields[at]) }
   wording
+}
+
+// Makes the rules draw each of their lines on a field in every way that a wording does, as in
+// `kg <= 5 and kg < 6`. That changes no outcome now, but a finer unit goes by it later.
+internal fn Table.keep_wording(edit self, at: Size, wording: Wording) {
+  require at < @vocabulary.fields.size
+  claim @fields() == (old self).fields()
+  claim every point: List<Int> { @outcome_at(point) == (old self).outcome_at(point) }
+
+  Field { name, kind: :numbers(_, _, step) } = @vocabulary.fields[at] else return
+  all = @vocabulary.space.sides[at].spans[0]
+  var lacking = wording.without(@wording(at))
+  for rule in 0..@rules.size {
+    [span] = @regions[rule].sides[at].spans else panic("a resolved rule has one range of numbers")
+    @rules[rule].when.append(lacking.take_limits(name, step, span, all))
+  }
 }
 
 pub Table is Shown {

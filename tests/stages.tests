@@ -100,3 +100,11 @@ test "a ruling's lines count in a later stage as a rule's would, even if its row
   staged = in_stages(table, :drop("plan"), [Ruling.prefer(["cheap"], when: [ruled])])
   expect_as_for([Rule([own, ruled], "cheap")], staged)
 }
+
+test "a resolved table only repeats a limit if it wouldn't otherwise draw that line both ways" {
+  resolved =
+    Migration(Table([kg], [Rule([:below("kg", 5.5)], "cheap")], "dear"), []).resolve([]).rules
+  expect resolved == [Rule([:at_most("kg", 5), :below("kg", 6)], "cheap")]
+  ranges = [Rule([:between("kg", 1, 5)], "cheap"), Rule([:between("kg", 6, 7)], "fair")]
+  expect Migration(Table([kg], ranges, "dear"), []).resolve([]).rules == ranges
+}
