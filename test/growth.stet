@@ -1,14 +1,11 @@
 // Migrates tables that have many rules and a simple answer, under limits on time and memory.
 //
-// Each call takes a second or two and a few megabytes. The limits leave room for a slow machine,
-// but not for time that grows with the cube of the rules, or memory that grows with their square.
+// Each job takes a few seconds and some tens of megabytes. The limits leave room for several times
+// that, but not for time that grows with the cube of the rules, or memory with their square.
 
 import carryover { Case, Change, Condition, Field, Formula, Migration, Number, Rule, Ruling, Table }
 import random
 import tasks
-
-const count = 6_000
-const limits = tasks.Limits { cpu: :total(20s), memory: 64 << 20 }
 
 fn names(prefix: Str, size: Int) -> List<Text> { List.filled_by(size, n => "{prefix}{n}") }
 
@@ -17,7 +14,7 @@ fn categories(name: Str, size: Int) -> Field {
 }
 
 // Returns whether a table could be migrated, and then resolved with a ruling for each report.
-fn is_within_limits(title: Str, table: Table, change: Change) -> Bool {
+fn is_within_limits(title: Str, table: Table, change: Change, limits: tasks.Limits) -> Bool {
   start = Clock.monotonic()
   ambiguities = tasks.isolated(limits, () => {
     migration = Migration(table, [change])
@@ -33,32 +30,84 @@ fn is_within_limits(title: Str, table: Table, change: Change) -> Bool {
   true
 }
 
-fn main() -> u8 {
-  var rng = random.new(1), products = names("product", count)
+// A rule for each key in each region. The keys are products in no order, or rising brackets.
+data Shape { key: Keys, keys: Size, regions: Size }
+type Keys = products | brackets
+
+// The conditions of each rule, which together cover every input.
+fn Shape.conditions(self) -> List<List<Condition>> {
+  var rng = random.new(1), products = names("key", @keys)
   rng.shuffle(edit products)
-  prices = List.filled_by(count, n => Rule([:one_of("product", [products[n]])], "price{n}"))
-  brackets = List.filled_by(count, n => Rule([:below("cents", Number(n * 1000 + 34))], "rate{n}"))
-  pairs = List.filled_by(count, n => {
-    Rule([:one_of("product", ["product{n / 2}"]), :one_of("region", ["region{n % 2}"])], "price{n}")
+  List.filled_by(@keys * @regions, n => {
+    own: Condition = match @key {
+      :products => :one_of("key", [products[n / @regions]])
+      :brackets => :below("key", Number(n / @regions * 10 + 10))
+    }
+
+    [own, :one_of("region", ["region{n % @regions}"])]
   })
+}
 
-  results = [
-    is_within_limits(
-      "a ruling for each bracket",
-      Table([Field.numbers("cents", 0, Number(count * 1000))], brackets, "none"),
-      :rescale("cents", "dollars", Formula { over: 100, rounding: :floor }),
-    ),
-    is_within_limits(
-      "a price list without its products",
-      Table([categories("product", count)], prices, "none"),
-      :drop("product"),
-    ),
-    is_within_limits(
-      "a price for each product in two regions",
-      Table([categories("product", count / 2), categories("region", 2)], pairs, "none"),
-      :rename("region", "zone"),
-    ),
-  ]
+fn Shape.table(self) -> Table {
+  key = match @key {
+    :products => categories("key", @keys)
+    :brackets => Field.numbers("key", 0, Number(@keys * 10 - 1))
+  }
 
-  if results.has(false) { 1 } else { 0 }
+  whens = @conditions()
+  rules = List.filled_by(whens.size, n => Rule(whens[n], "price{n}"))
+  Table([key, categories("region", @regions)], rules, "none")
+}
+
+// What a change does to the keys.
+type Fate = renamed | paired | grouped | recoded | dropped
+
+fn Shape.change(self, fate: Fate) -> Change {
+  match (fate, @key) {
+    (:renamed, _) => :rename("key", "code")
+    (:paired, :products) =>
+      :regroup("key", "code", List.filled_by(@keys, n => ("key{n}", "{n / 2}")))
+    (:paired, :brackets) => :rescale("key", "code", Formula { over: 7, rounding: :floor })
+    (:grouped, :products) =>
+      :regroup("key", "code", List.filled_by(@keys, n => ("key{n}", "{n % 3}")))
+    (:grouped, :brackets) =>
+      :band("key", "code", List.filled_by(@keys, n => ("{n % 3}", Number(n * 10))))
+    (:recoded, _) => {
+      whens = @conditions()
+      cases = List.filled_by(whens.size, n => Case(whens[n], [:one_of("zone", ["zone{n % 3}"])]))
+      :recode(["key", "region"], [categories("zone", 3)], cases)
+    }
+    (:dropped, _) => :drop("key")
+  }
+}
+
+// Brackets all overlap, which makes each one cost more. Recoding them along with a second field
+// still outgrows the limits at a few thousand rules, as README.md says.
+const shapes = [
+  Shape { key: :products, keys: 10_000, regions: 1 },
+  Shape { key: :products, keys: 5_000, regions: 2 },
+  Shape { key: :brackets, keys: 3_000, regions: 1 },
+  Shape { key: :brackets, keys: 600, regions: 2 },
+]
+
+// The time that this machine takes over a large table that doesn't change.
+fn yardstick() -> Duration {
+  table = shapes[0].table()
+  start = Clock.monotonic()
+  _ = Migration(table, [])
+  Clock.monotonic() - start
+}
+
+fn main() -> u8 {
+  limits = tasks.Limits { cpu: :total(yardstick() * 10), memory: 100 << 20 }
+  var status: u8 = 0
+  for shape in shapes {
+    table = shape.table()
+    for fate in Fate.all {
+      title = "{shape.keys} {shape.key.name} by {shape.regions}, {fate.name}"
+      if not is_within_limits(title, table, shape.change(fate), limits) { status = 1 }
+    }
+  }
+
+  status
 }
