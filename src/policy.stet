@@ -80,6 +80,7 @@ pub fn settle(rows: [OpenRow], policy: [CodedRuling]) -> List<SettledRow> fails 
         settled.push(SettledRow { region: row.region, outcome, row: at, ruling: none })
       :ambiguous(outcomes) => {
         spec before = settled
+        var is_done = false
         for index, ruling in policy {
           invariant every point: List<Int> {
             outcome_at(settled, point)
@@ -90,7 +91,14 @@ pub fn settle(rows: [OpenRow], policy: [CodedRuling]) -> List<SettledRow> fails 
               }
           }
 
+          invariant every point: List<Int> {
+            if is_done and row.region.has(point) { outcome_at(settled, point) is not none }
+          }
+
+          // Searching the settled rows is slow, so it's only done for a ruling that may be needed.
+          if is_done or not ruling.region.overlaps(row.region) { continue }
           outcome = ruling.choice.among(outcomes) else continue
+          is_done = row.region.overhang(ruling.region) is :nowhere
           region = row.region.intersection(ruling.region)
           if find_unsettled(region, settled) is none { continue }
           settled.push(SettledRow { region, outcome, row: at, ruling: index })

@@ -13,13 +13,14 @@ fn categories(name: Str, size: Int) -> Field {
   Field { name, kind: :categories(names(name, size)) }
 }
 
-// Returns whether a table could be migrated, and then resolved with a ruling for each report.
+// Returns whether a table could be migrated, and then resolved with a ruling for each report, and
+// as many again that overlap them all.
 fn is_within_limits(title: Str, table: Table, change: Change, limits: tasks.Limits) -> Bool {
   start = Clock.monotonic()
   ambiguities = tasks.isolated(limits, () => {
     migration = Migration(table, [change])
     policy = migration.ambiguities.map(each => Ruling.assign(each.outcomes[0], when: each.when))
-    _ = migration.resolve(policy)
+    _ = migration.resolve(policy + List.filled(policy.size, Ruling.assign("review")))
     policy.size
   }) catch tasks.StopReport(report) {
     Console.print("{title}: FAILED, {report}")
