@@ -51,32 +51,60 @@ fn cover(edit rows: Rows, rules: [RuleImage], area: Piece, winners: [Size], star
   }
 
   spec task = Task { rows, rules, area, winners, start }
+  var inputs = copy area.old, found = copy winners
   for next in start..rules.size {
-    invariant fills_only(area.new, old rows, rows) and is_on_track(task, rows, next, 0)
+    invariant fills_only(area.new, old rows, rows)
+      and is_on_track(task, rows, inputs, found, next, 0)
 
     for tried, piece in rules[next].pieces {
-      invariant fills_only(area.new, old rows, rows) and is_on_track(task, rows, next, tried)
+      invariant fills_only(area.new, old rows, rows)
+        and is_on_track(task, rows, inputs, found, next, tried)
 
       if not piece.new.overlaps(area.new) { continue }
-      part = Piece { new: area.new.intersection(piece.new), old: area.old.intersection(piece.old) }
-      if not has_unclaimed(part.old.intersection(rules[next].matches), rules, winners) { continue }
-      if rows.is_open(part.new) {
-        more = winners + [next]
-        outcomes = IntSet.of(more.map(rule => rules[rule].outcome))
-        if has_unclaimed(part.old, rules, more)
-            and has_rival(part.old, rules[next + 1..], outcomes) {
-          // allow(may-not-terminate): each call starts at a later rule.
-          cover(edit rows, rules, part, more, next + 1)
-        } else {
-          rows.add(Row { region: part.new, outcomes, origin: more[0] })
-        }
+      part = Piece { new: area.new.intersection(piece.new), old: inputs.intersection(piece.old) }
+      if not has_unclaimed(part.old.intersection(rules[next].matches), rules, found) { continue }
+
+      // Thousands of rules may each compete for the whole area, so that case doesn't recurse.
+      if area.new.overhang(piece.new) is :nowhere {
+        inputs = part.old
+        found.push(next)
+        if is_contested(inputs, rules, found) { break }
+        if rows.is_open(area.new) { rows.add(row_for(area.new, rules, found)) }
+        return
       }
 
-      if area.new.overhang(piece.new) is :nowhere { return }
+      if not rows.is_open(part.new) { continue }
+      more = (copy found) + [next]
+      if is_contested(part.old, rules, more) {
+        // allow(may-not-terminate): each call starts at a later rule.
+        cover(edit rows, rules, part, more, next + 1)
+      } else {
+        rows.add(row_for(part.new, rules, more))
+      }
     }
   }
 
-  panic("the last rule matches whatever is left")
+  // The winners left nothing for the later rules.
+  if rows.is_open(area.new) { rows.add(row_for(area.new, rules, found)) }
+}
+
+fn row_for(region: Region, rules: [RuleImage], winners: [Size]) -> Row {
+  Row { region, outcomes: outcomes_of(rules, winners), origin: winners[0] }
+}
+
+fn outcomes_of(rules: [RuleImage], winners: [Size]) -> IntSet {
+  IntSet.of(winners.map(rule => rules[rule].outcome))
+}
+
+// With more winners, it's quicker to try the later rules than to see if any input is left for them.
+const few_winners = 16
+
+// Whether a rule after the winners might give some of these old inputs yet another outcome.
+fn is_contested(inputs: Region, rules: [RuleImage], winners: [Size]) -> Bool {
+  if winners.size <= few_winners and not has_unclaimed(inputs, rules, winners) { return false }
+  outcomes = outcomes_of(rules, winners)
+  later = rules[winners[winners.size - 1] + 1..]
+  later.any(rule => not outcomes.has(rule.outcome) and rule.matches.overlaps(inputs))
 }
 
 // Whether some of these old inputs match none of the winners.
@@ -92,11 +120,6 @@ fn has_unclaimed(inputs: Region, rules: [RuleImage], winners: [Size]) -> Bool {
   var claimed = List<read Region>()
   for rule in winners { claimed.push(rules[rule].matches) }
   inputs.find_uncovered(claimed) is not none
-}
-
-// Whether one of these rules might give some of these old inputs yet another outcome.
-fn has_rival(inputs: Region, rules: [RuleImage], outcomes: IntSet) -> Bool {
-  rules.any(rule => not outcomes.has(rule.outcome) and rule.matches.overlaps(inputs))
 }
 
 // The claims above are written in terms of these definitions. `from` is an old input, and `to` a
@@ -140,16 +163,24 @@ spec fn is_accounted_for(rules: [RuleImage], winners: [Size], next: Int, from: [
 // What a call of `cover` started with.
 spec data Task { rows: Rows, rules: [RuleImage], area: Piece, winners: [Size], start: Int }
 
-// Whether each input of a task either has a row that keeps its outcome, or can still get one from
-// the winners or from a piece that hasn't been tried.
-spec fn is_on_track(task: Task, rows: Rows, next: Int, tried: Int) -> Bool {
+// Whether each input of a task either has a row that keeps its outcome, or is among those that are
+// left, and can still get one from the winners found so far or from a piece that hasn't been tried.
+spec fn is_on_track(
+  task: Task,
+  rows: Rows,
+  left: Region,
+  found: [Size],
+  next: Int,
+  tried: Int,
+) -> Bool {
   Task { rules, area, winners, start, .. } = task
-  every from: List<Int> {
+  (every winner in found { winner < next }) and every from: List<Int> {
     every to: List<Int> {
       if is_pending(task.rows, rules, area, from, to)
           and is_accounted_for(rules, winners, start, from) {
         if rows.outcomes_at(to) is none {
-          is_accounted_for(rules, winners, next, from)
+          left.has(from)
+            and is_accounted_for(rules, found, next, from)
             and (winner_of(rules, from) != next
               or every done, piece in rules[next].pieces { done >= tried or not piece.new.has(to) })
         } else {

@@ -29,3 +29,20 @@ test "a new input gets exactly the outcomes of the old ones behind it" (drafts: 
     expect rows.outcomes_at([kept]) == IntSet.of(expected)
   }
 }
+
+test "many rules may compete for one new input, whether or not they leave any to the last" {
+  (count, size) = (each(few_winners - 1..few_winners + 3), few_winners + 2)
+  area = Piece {
+    new: Region { sides: [IntSet.only(0)] },
+    old: Region { sides: [IntSet.range(0, size)] },
+  }
+
+  rules = List.filled_by(count + 1, n => RuleImage {
+    matches: if n < count { area.old.narrowed(0, IntSet.only(n)) } else { area.old },
+    outcome: n,
+    pieces: [area],
+  })
+
+  expect rewrite(rules, area, [false]).list
+    == [Row { region: area.new, outcomes: IntSet.range(0, min(count + 1, size)), origin: 0 }]
+}
