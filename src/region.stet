@@ -179,9 +179,10 @@ pub fn Region.find_uncovered(self, covers: [read Region]) -> List<Int>? {
     if not is_trimmed and split is some(Split { index, at, .. }) {
       inside = near[index].sides[at]
 
-      // allow(may-not-terminate): each call is on a smaller region, which one more cover misses.
-      if rest.without(at, inside).find_uncovered(near) is some(point) { return point }
-      rest = rest.narrowed(at, inside)
+      // The outside may need a split for each of the other covers, so it's left to the loop.
+      // allow(may-not-terminate): each call is on a smaller region, which fits one more side.
+      if rest.narrowed(at, inside).find_uncovered(near) is some(point) { return point }
+      rest = rest.without(at, inside)
     }
 
     near = near.filter(cover => cover.overlaps(rest))
