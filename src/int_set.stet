@@ -119,9 +119,9 @@ pub fn IntSet.overlaps(self, other: IntSet) -> Bool {
   var i = 0, j = 0
   while i < @spans.size and j < other.spans.size {
     if @spans[i].end <= other.spans[j].start {
-      i += 1
+      i = @skip_spans(i, other.spans[j].start)
     } else if other.spans[j].end <= @spans[i].start {
-      j += 1
+      j = other.skip_spans(j, @spans[i].start)
     } else {
       spec common = max(@spans[i].start, other.spans[j].start)
       prove @has(common) and other.has(common)
@@ -130,6 +130,15 @@ pub fn IntSet.overlaps(self, other: IntSet) -> Bool {
   }
 
   false
+}
+
+// Moves on from a span that's wholly below a number. If many more are, it searches for the last.
+fn IntSet.skip_spans(self, at: Size, n: Int) -> Size {
+  proved require at < @spans.size and @spans[at].end <= n
+  claim at < result <= @spans.size and @spans[result - 1].end <= n
+
+  is_far = at + 8 < @spans.size and @spans[at + 8].end <= n
+  if is_far { @spans.partition_point(span => span.end <= n) } else { at + 1 }
 }
 
 pub fn IntSet.includes(self, other: IntSet) -> Bool {

@@ -21,3 +21,9 @@ test "spans that touch or overlap are joined" {
 
 expect IntSet.range(4, 4).is_empty()
 expect IntSet.range(Int.min_value(), Int.max_value()).complement().is_empty()
+
+test "a set of many spans overlaps just its own members" {
+  (evens, n) = (IntSet.of(List.filled_by(30, half => half * 2)), each(-1..=60))
+  expected = n % 2 == 0 and 0 <= n < 60
+  expect evens.overlaps(IntSet.only(n)) == expected and IntSet.only(n).overlaps(evens) == expected
+}
