@@ -87,7 +87,10 @@ fn routed_axis(
   var seen = Set<IntSet>(), old_classes = List<Region>()
   var classes_by_route = List.filled(routes.size, List<Int>())
   all_tests = routes.map(route => route.from) + tests
-  found = classify(old_space, all_tests)
+
+  // Classes that go to the same place are numbered together, so a cell's classes are a few spans.
+  found =
+    classify(old_space, all_tests).sorted_by(class => routes[class.passes.lowest()].to.lowest())
   for done, class in found {
     invariant classes_by_route.size == routes.size
     invariant every earlier in found[..done] { seen.has(earlier.passes) }
