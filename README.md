@@ -72,25 +72,32 @@ A policy is a list of rulings, and the first that applies to an ambiguous input 
 Positions count from 0, and printed ones from 1. Any mistake in what you pass fails with a `Problem`, which prints as a sentence.
 
 ## Size
-A wide range of numbers costs no more than a narrow one. A price list of 10,000 rules takes a second or two, and so does merging 40,000 postcodes. Time grows with the square of the number of rows.
+A wide range of numbers costs no more than a narrow one. A price list of 10,000 rules takes a few seconds, and so does merging 40,000 postcodes. Time usually grows with the square of the number of rules or rows.
 
-The number of rows can grow exponentially if many overlapping rules all depend on what was lost, or if one rule depends on many fields that each lose something. In test/large.stet, 300 random overlapping rules give 6,500 ambiguities in a few seconds, while 600 such rules were still running after 100 seconds. There's no built-in limit, so run tables that you don't trust under a CPU limit, with `tasks.isolated`.
+The number of rows can grow exponentially if many overlapping rules all depend on what was lost, or if one rule depends on many fields that each lose something. In test/large.stet, 300 random overlapping rules give 6,500 ambiguities in a few seconds, while 600 such rules were still running after 100 seconds.
+
+A `:recode` of several fields can be slow even if it loses nothing:
+- **Merging many fields** can double the time and memory with each one. Merging 20 yes-or-no fields takes 10 seconds and 2.5 GB. Merge them in stages instead, since 50 take a tenth of a second at five a time.
+- **Splitting a field into many** reports the combinations that nothing becomes. 50 yes-or-no fields give 1,200 reports, in 25 seconds.
+- **Thousands of cases that overlap,** such as 3,000 rising limits in each of two regions, take minutes.
+
+There's no built-in limit, so run tables that you don't trust under a CPU limit, with `tasks.isolated`.
 
 ## What's proved, and what's tested
 These are proved for every table, list of changes, policy and input, in terms of the conditions and facts that you pass and get back. The claims are on `Table`'s and `Migration`'s functions, and proved.stet has the ones about several calls.
-- **A converted input keeps its outcome.** `decide` either gives the one that the old table gave, or says that the input is ambiguous, and then a report lists the input with that outcome among those that compete. That holds for any new input that your changes may make of an old one, even if your own code converts it.
+- **A converted input keeps its outcome.** `decide` either gives the one that the old table gave, or says that the input is ambiguous, and then a report lists the input with that outcome among those that compete. That holds for any input to the new fields that your changes may make of an old one, even if your own code converts it.
 - **`convert` does what the changes say,** for every kind of change, and keeps the details that you give. A rescaled number is what your formula gives, worked out exactly and rounded once as you chose. If you chose no rounding, it's exact.
-- **Rescaling never takes one value past another,** apart from turning the whole order around if the factor is negative. No new threshold gives a value the outcome of the old one's other side. If two inputs with different outcomes become the same one, that's reported.
+- **Rescaling never takes one value past another,** apart from turning the whole order around if the factor is negative. No new threshold gives a converted value the outcome of the old one's other side. If two inputs with different outcomes become the same one, that's reported.
 - **The rows mean what they say.** `decide` gives the verdict of the first row whose `when` the input meets. Each ambiguous row has one report, whose `when` and `unless` pick out exactly the inputs that reach that row. `unless` has just the earlier rows that overlap it.
 - **A policy settles the ambiguous inputs, and no others.** The table from `resolve` leaves every decided outcome alone, and gives each ambiguous input what the first ruling that applies says. A policy is refused exactly when some ambiguous input has no ruling, a condition doesn't fit the new fields, or it prefers an outcome that the old table doesn't have.
 - **A table decides by its first match.** A `Table` is refused exactly when a field or a condition is invalid, and either kind of `decide` fails exactly when its input is. `convert` never accepts an invalid input or detail.
 
 The proofs stop there, and the rest is only tested. Most of the tests compare the package with a model that lists every input of thousands of small random tables, whose fields have up to 50 values. Large tables are tried on samples.
 - **That there are no false alarms.** A migration that called everything ambiguous would meet the claims. The tests check that each outcome really competes, that each row has some input, and that a report's `example`, `cause` and two old inputs are right.
-- **The verdict on a new input that no old one converts to,** such as a value between two old ones. Only the last three points above cover those inputs.
+- **The verdict on a new input that no old one converts to,** such as a value between two old ones. Only the last three points above cover those inputs. The same goes for the wording of limits, such as `< 6` or `<= 5`, which decides those values in a later stage.
 - **Which changes are accepted,** and that `convert` asks for a detail just when it needs one. It's only proved to succeed when the details are a whole new input that the changes allow.
 - **Which `Problem` a mistake gets.** The tests plant mistakes at random places in tables, changes, policies and inputs.
-- **How the results are presented:** the new fields' order and ranges, each row's `origin`, whether a limit is written as `< 6` or `<= 5`, and all printed text.
+- **How the results are presented:** the new fields' order and ranges, each row's `origin`, and all printed text.
 
 The claims use the code's own `Condition.field` and `Fact.field` to read a field's name, so those two are only tested. The proofs are about calls that return or fail. They don't rule out a panic, or running out of stack or time. Indexes, overflow and a few assumptions of the code's own, such as that an ambiguous row has two old inputs to show, are checked at run time.
 
