@@ -89,14 +89,6 @@ proof fn stands_in_for_rules(
   require from.size == positions.size,
     every own, at in positions { at < point.size and from[own] == point[at] }
   claim stands_in_at(members, positions, point, rules)
-
-  prove every member: List<Int> {
-    if members.has(member) {
-      every rule in rules {
-        rule.allows(positions, member) == rule.allows(positions, from)
-      }
-    }
-  }
 }
 
 spec fn leads_on_own(link: Link, from: [Int], to: [Int]) -> Bool {
