@@ -55,6 +55,8 @@ The changes in a list all happen at once. An old field can be in only one, and a
 | `:recode(fields, new_fields, cases)` | Merges or splits fields. The first `Case(when, then)` whose `when` the old values meet says what the new values meet. Arithmetic across fields, such as feet and inches to inches, needs a case for each value. |
 | `:drop(field)`, `:add(Field)` | Removes a field, or adds one that the old data says nothing about. |
 
+Rescaling takes an old number to be exact, and not already rounded. So `age <= 17` in years becomes `months <= 204`, while `age < 18` becomes `months < 216`. Someone of 17 and a half only matches the second, and that isn't reported. If your old values were rounded down, write such a limit the second way.
+
 ## The result
 | On a `Migration` | What it gives |
 |-|-|

@@ -201,7 +201,7 @@ pub fn World.sources_by_key(self) -> Map<Text, List<Input>> {
 // Values for some new fields, and the values of the old fields that they stand for.
 type Origin { new: Input, sources: List<Input> }
 
-// These are the first two of the other rules in NOTES.md.
+// These are the rules in NOTES.md on the new values that no old one becomes.
 fn World.origins_under(self, change: Change) -> List<Origin> {
   olds = all_inputs(@replaced_by(change))
   new_values_under(change, olds).map(new => {

@@ -36,6 +36,20 @@ test "a finer unit keeps each threshold and its strictness" {
     == ["g < 2000 -> a", "g <= 5000 -> b", "g > 20000 -> c", "otherwise -> other"]
 }
 
+test "an old number is taken to be exact, and not already rounded" {
+  to_months = Change.rescale("age", "months", Formula { times: 12 })
+  expect rewritten([age], [Rule([:at_most("age", 17)], "a")], [to_months])
+    == ["months <= 204 -> a", "otherwise -> other"]
+  expect rewritten([age], [Rule([:below("age", 18)], "a")], [to_months])
+    == ["months < 216 -> a", "otherwise -> other"]
+}
+
+test "a value between two old ones isn't reported if they agree" {
+  rules = [Rule([:equals("kg", 5)], "a"), Rule([:equals("kg", 6)], "a")]
+  migration = Migration(Table([kg], rules, "other"), [to_grams])
+  expect migration.decide([:number("g", 5500)]) == :decided("a")
+}
+
 test "the way that another field's thresholds are written makes no difference" {
   rules = [Rule([:at_most("kg", 5)], "a"), Rule([:below("age", 6)], "b")]
   expect rewritten([kg, age], rules, [to_grams])
