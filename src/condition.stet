@@ -337,7 +337,8 @@ spec fn Condition.accepts_number(self, millionths: Int) -> Bool {
   }
 }
 
-// Whether each condition is about one of the fields, and names no category that it doesn't have.
+// Whether each condition is about one of the fields, names no category that it doesn't have, and
+// asks for something that a field of that kind could hold.
 pub spec fn all_fit(conditions: [Condition], fields: [Field]) -> Bool {
   every condition in conditions {
     any field in fields {
@@ -350,8 +351,11 @@ spec fn Condition.is_numeric(self) -> Bool { self is not :one_of(_, _) | :none_o
 
 spec fn Condition.suits(self, kind: Kind) -> Bool {
   match self {
+    :one_of(_, []) => false
     :one_of(_, names) | :none_of(_, names) => kind is :categories(all)
       and every name in names { all.has(name) }
+    :equals(_, _) | :between(_, _, _) => kind is :numbers(_, _, step)
+      and any count: Int { @accepts_number(count * step.units) }
     else => kind is :numbers(_, _, _)
   }
 }

@@ -12,6 +12,9 @@ pub type Problem =
   | not_categorical(field: Text)
   | out_of_range(field: Text, number: Number)
   | between_steps(field: Text, number: Number)
+  | backwards(field: Text, low: Number, high: Number)
+  | no_multiple(field: Text, low: Number, high: Number)
+  | no_categories(field: Text)
   | missing_field(field: Text)
   | changed_twice(field: Text)
   | divides_by_zero(field: Text)
@@ -37,6 +40,11 @@ pub Problem is Shown {
       :not_categorical(field) => "{field} holds numbers, not categories"
       :out_of_range(field, number) => "{number_text(number)} is outside the range of {field}"
       :between_steps(field, number) => "{number_text(number)} isn't a multiple of {field}'s step"
+      :backwards(field, low, high) =>
+        "the range of {field} from {number_text(low)} to {number_text(high)} is backwards"
+      :no_multiple(field, low, high) =>
+        "nothing from {number_text(low)} to {number_text(high)} is a multiple of {field}'s step"
+      :no_categories(field) => "a condition asks for {field} to be one of no categories"
       :missing_field(field) => "a value is needed for {field}"
       :changed_twice(field) => "{field} is in more than one change"
       :divides_by_zero(field) => "the formula for {field} divides by 0"

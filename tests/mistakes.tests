@@ -1,6 +1,8 @@
 // Plants one mistake somewhere in a drawn world, and expects it to be refused by name.
 
-import carryover { Case, Change, Condition, Fact, Field, Migration, Problem, Rule, Ruling, Table }
+import carryover {
+  Case, Change, Condition, Fact, Field, Kind, Migration, Problem, Rule, Ruling, Table,
+}
 import random { Rng }
 import ./model { World, all_inputs, fallback, key_of, meets }
 import ./worlds { pick, random_policy, random_world }
@@ -13,6 +15,18 @@ fn plant<T: Copy + Owned>(edit rng: Rng, edit items: List<T>, take item: T) {
   items.insert(rng.below(items.size + 1), item)
 }
 
+// Returns a condition that nothing could meet, in the field's range or outside it, and its problem.
+fn random_slip(edit rng: Rng, name: Str, kind: Kind) -> (Condition, Problem) {
+  :numbers(_, _, step) = kind else return (:one_of(name, []), :no_categories(name))
+  start = step * (rng.below(41) - 20)
+  (low, high) = (start + 0.000001, start + step - 0.000001)
+  match rng.below(3) {
+    0 => (:equals(name, low), :between_steps(name, low))
+    1 => (:between(name, low, high), :no_multiple(name, low, high))
+    else => (:between(name, start + step, start), :backwards(name, start + step, start))
+  }
+}
+
 // Adds a condition that doesn't fit the fields, and returns what's wrong with it.
 fn spoil_conditions(edit rng: Rng, edit conditions: List<Condition>, fields: [Field]) -> Problem {
   if fields.is_empty() or rng.below(4) == 0 {
@@ -21,6 +35,12 @@ fn spoil_conditions(edit rng: Rng, edit conditions: List<Condition>, fields: [Fi
   }
 
   Field { name, kind } = pick(edit rng, fields)
+  if rng.below(2) == 0 {
+    (slip, problem) = random_slip(edit rng, name, kind)
+    plant(edit rng, edit conditions, slip)
+    return problem
+  }
+
   :categories(categories) = kind else {
     plant(edit rng, edit conditions, pick(edit rng, [
       Condition.one_of(name, []),
@@ -85,8 +105,8 @@ fn spoil_change(edit rng: Rng, edit change: Change, old_fields: [Field]) -> Prob
           spoil_conditions(edit rng, edit cases[at].when, replaced)
         }
         else => {
-          impossible: Condition = if to[0].kind is :categories(_) {
-            :one_of(to[0].name, [])
+          impossible: Condition = if to[0].kind is :categories(all) {
+            :none_of(to[0].name, all)
           } else {
             :below(to[0].name, 0)
           }

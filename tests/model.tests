@@ -67,6 +67,19 @@ pub fn meets(input: [Fact], conditions: [Condition]) -> Bool {
   })
 }
 
+// Whether a condition on this field is one that the user has to be told about. The tests' numbers
+// are all within 100 steps of 0.
+pub fn is_slip(condition: Condition, field: Field) -> Bool {
+  match (condition, field.kind) {
+    (:one_of(_, categories), _) => categories.is_empty()
+    (:equals(_, _) | :between(_, _, _), :numbers(_, _, step)) => {
+      multiples = values_of(Field.numbers(field.name, step * -100, step * 100, step))
+      not multiples.any(fact => meets([fact], [condition]))
+    }
+    else => false
+  }
+}
+
 pub fn World.outcome(self, input: [Fact]) -> Text {
   @rules.first_where(rule => meets(input, rule.when))?.outcome else fallback
 }

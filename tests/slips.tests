@@ -1,6 +1,7 @@
 // A condition that no value could meet, whatever its field's range, is a slip and is refused.
 
 import carryover { Case, Condition, Field, Formula, Migration, Number, Rule, Ruling, Table }
+import ./model { is_slip }
 
 const age = Field.numbers("age", 0, 120)
 const card = Field.categories("card", ["none", "staff"])
@@ -74,4 +75,22 @@ test "any other rule that never matches is accepted, and gets no row" {
   expect "{Migration(table, [])}" == "1. otherwise -> other"
   expect "{Migration(table, [:rescale("kg", "g", Formula { times: 1000 })])}"
     == "1. otherwise -> other"
+}
+
+test "a condition on numbers is refused just when it's a slip" {
+  field = Field.numbers("x", 0, 0.75, step: 0.75)
+  (a, b) = (Number(0.25) * each(-4..=7), Number(0.25) * each(-4..=7))
+  conditions: List<Condition> = [
+    :between("x", a, b),
+    :equals("x", a),
+    :below("x", a),
+    :at_most("x", a),
+    :at_least("x", a),
+    :above("x", a),
+  ]
+  for condition in conditions {
+    for place in [Place.rule, :when, :ruling] {
+      expect (answer_to(condition, field, place) != "accepted") == is_slip(condition, field)
+    }
+  }
 }

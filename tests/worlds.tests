@@ -2,7 +2,7 @@
 
 import carryover { Case, Change, Condition, Field, Formula, Number, Rule, Ruling }
 import random { Rng }
-import ./model { World, fallback }
+import ./model { World, fallback, is_slip }
 
 const outcomes: List<Text> = ["p", "q", "r", fallback]
 
@@ -67,6 +67,13 @@ pub fn random_conditions(edit rng: Rng, fields: [Field]) -> List<Condition> {
 }
 
 fn random_condition(edit rng: Rng, field: Field) -> Condition {
+  loop {
+    condition = condition_or_slip(edit rng, field)
+    if not is_slip(condition, field) { return condition }
+  }
+}
+
+fn condition_or_slip(edit rng: Rng, field: Field) -> Condition {
   name = field.name[..]
   match field.kind {
     :categories(categories) => {
