@@ -43,6 +43,8 @@ A field holds categories, or the multiples of a step in a range, as in `Field.nu
 
 A rule matches if all of its conditions do. They are `:one_of`, `:none_of`, `:equals`, `:below`, `:at_most`, `:at_least`, `:above` and `:between`, which includes both ends. Outcomes are texts.
 
+Some conditions are slips, and are refused in a rule, a case or a ruling, even one that would never be reached. Those are a `:one_of` with no categories, and a `:between` or an `:equals` that holds no multiple of its field's step, as when it's backwards. Any other condition is accepted even if it never matches, such as a limit outside the field's range.
+
 ## Changes
 The changes in a list all happen at once. An old field can be in only one, and a field that's in none is kept. To make changes in stages, migrate the table that `resolve` returns. It may repeat a limit, as in `kg <= 5 and kg < 6`. Keep both if you save its rules, since they tell a later stage that the values in between are in doubt.
 
@@ -93,6 +95,7 @@ These are proved for every table, list of changes, policy and input, in terms of
 - **The rows mean what they say.** `decide` gives the verdict of the first row whose `when` the input meets. Each ambiguous row has one report, whose `when` and `unless` pick out exactly the inputs that reach that row. `unless` has just the earlier rows that overlap it.
 - **A policy settles the ambiguous inputs, and no others.** The table from `resolve` leaves every decided outcome alone, and gives each ambiguous input what the first ruling that applies says. A policy is refused exactly when some ambiguous input has no ruling, a condition doesn't fit the new fields, or it prefers an outcome that the old table doesn't have.
 - **A table decides by its first match.** A `Table` is refused exactly when a field or a condition is invalid, and either kind of `decide` fails exactly when its input is. `convert` never accepts an invalid input or detail.
+- **A slip in a condition is never skipped.** A table, a recode or a policy that has one is refused.
 
 The proofs stop there, and the rest is only tested. Most of the tests compare the package with a model that lists every input of thousands of small random tables, whose fields have up to 50 values. Large tables are tried on samples.
 - **That there are no false alarms.** A migration that called everything ambiguous would meet the claims. The tests check that each outcome really competes, that each row has some input, and that a report's `example`, `cause` and two old inputs are right.

@@ -60,6 +60,7 @@ internal fn Change.link(self, source: Vocabulary) -> Link fails Problem {
   }
 
   claim if succeeds { result.is_sound(source) and result.follows(self, source) }
+  claim if succeeds { @has_valid_cases(source.fields) }
 
   match self {
     :rename(field, to) => renamed(source, source.position(field), to)
@@ -194,6 +195,8 @@ fn recoded(source: Vocabulary, fields: [Text], to: [Field], cases: [Case]) -> Li
     result.is_sound(source) and result.follows_cases(cases, source)
   }
 
+  claim if succeeds { cases_fit(cases, source.fields, to) }
+
   claim if succeeds {
     result.new.fields == to
       and result.old_positions.size == fields.size
@@ -270,6 +273,17 @@ pub spec fn Change.replaces(self, name: Text) -> Bool {
     :band(field, _, _) => field == name
     :recode(fields, _, _) => fields.has(name)
     :add(_) => false
+  }
+}
+
+// Whether the conditions in a recode's cases fit the old fields and the new ones.
+pub spec fn Change.has_valid_cases(self, fields: [Field]) -> Bool {
+  if self is :recode(_, to, cases) { cases_fit(cases, fields, to) } else { true }
+}
+
+spec fn cases_fit(cases: [Case], old_fields: [Field], new_fields: [Field]) -> Bool {
+  every case in cases {
+    all_fit(case.when, old_fields) and all_fit(case.then, new_fields)
   }
 }
 

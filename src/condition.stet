@@ -77,12 +77,17 @@ fn Condition.codes(self, vocabulary: Vocabulary, at: Size) -> IntSet fails Probl
   }
 
   match self {
-    :one_of(_, categories) => category_codes(categories, vocabulary, at)
+    :one_of(name, categories) => {
+      codes = category_codes(categories, vocabulary, at)
+      if categories.is_empty() { fail :no_categories(name) }
+      codes
+    }
     :none_of(_, categories) => {
       vocabulary.space.sides[at].difference(category_codes(categories, vocabulary, at))
     }
     else => {
       step = vocabulary.step(at)
+      @refuse_slip(step)
       (low, high) = @thresholds()
       IntSet.range(
         low?.boundary(step) else Int.min_value(),
@@ -90,6 +95,28 @@ fn Condition.codes(self, vocabulary: Vocabulary, at: Size) -> IntSet fails Probl
       )
     }
   }
+}
+
+// Refuses a number or a range that misses every step. It would never match, whatever the field's
+// range, so its rule would vanish without a word.
+fn Condition.refuse_slip(self, step: Number) fails Problem {
+  require step > 0
+  claim fails == (self is :equals(_, _) | :between(_, _, _) and not @holds_multiple_of(step))
+
+  (low, high) = match self {
+    :equals(_, number) => (number, number)
+    :between(_, low, high) => (low, high)
+    else => return
+  }
+
+  if low > high { fail :backwards(@field(), low, high) }
+  first = Threshold.before(low).boundary(step)
+  if first >= Threshold.after(high).boundary(step) {
+    if self is :equals(field, number) { fail :between_steps(field, number) }
+    fail :no_multiple(@field(), low, high)
+  }
+
+  prove @accepts_multiple(first, step)
 }
 
 fn category_codes(categories: [Text], vocabulary: Vocabulary, at: Size) -> IntSet fails Problem {
@@ -182,7 +209,10 @@ pub fn Wording.take_limits(
   all: Span,
 ) -> List<Condition> {
   require step > 0
-  claim every limit in result { limit.field() == field and limit.is_numeric() }
+  claim every limit in result {
+    limit.field() == field and limit.is_numeric() and limit is not :equals(_, _) | :between(_, _, _)
+  }
+
   claim every code: Int {
     if span.has(code) {
       every limit in result { limit.accepts_number(code * step.units) }
@@ -245,7 +275,8 @@ pub fn conditions_of(
 
 // Names the categories that are in, unless those that are out make a much shorter list.
 fn category_condition(field: Str, categories: [Text], codes: IntSet) -> Condition {
-  claim result.field() == field
+  require codes.spans.size > 0
+  claim result.field() == field and result is not :one_of(_, [])
   claim result is :one_of(_, names) | :none_of(_, names)
     and every name in names { categories.has(name) }
   claim if categories.all_distinct(name => name) {
@@ -270,6 +301,7 @@ fn range_conditions(
 ) -> List<Condition> {
   require step > 0
   claim every limit in result { limit.field() == field and limit.is_numeric() }
+  claim every limit in result { limit.accepts_multiple(span.start, step) }
   claim every code: Int {
     if all.has(code) {
       (every limit in result { limit.accepts_number(code * step.units) }) == span.has(code)
@@ -354,10 +386,17 @@ spec fn Condition.suits(self, kind: Kind) -> Bool {
     :one_of(_, []) => false
     :one_of(_, names) | :none_of(_, names) => kind is :categories(all)
       and every name in names { all.has(name) }
-    :equals(_, _) | :between(_, _, _) => kind is :numbers(_, _, step)
-      and any count: Int { @accepts_number(count * step.units) }
+    :equals(_, _) | :between(_, _, _) => kind is :numbers(_, _, step) and @holds_multiple_of(step)
     else => kind is :numbers(_, _, _)
   }
+}
+
+spec fn Condition.holds_multiple_of(self, step: Number) -> Bool {
+  any count: Int { @accepts_multiple(count, step) }
+}
+
+spec fn Condition.accepts_multiple(self, count: Int, step: Number) -> Bool {
+  @accepts_number(count * step.units)
 }
 
 // The same, in terms of codes.

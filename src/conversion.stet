@@ -25,6 +25,10 @@ pub fn Conversion.new(source: Vocabulary, changes: [Change]) -> Conversion fails
     identical(result.source, source) and result.changes == changes
   }
 
+  claim if succeeds {
+    every change in changes { change.has_valid_cases(source.fields) }
+  }
+
   var links = changes.map(change => change.link(source))
   links.append(kept_fields(source, links))
   spec unsorted = links

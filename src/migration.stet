@@ -64,6 +64,11 @@ pub fn Migration.new(table: Table, changes: [Change]) -> Migration fails Problem
     every outcome: Text { result.knows(outcome) == table.gives(outcome) }
   }
 
+  // A mistake in a case's conditions is never skipped.
+  claim if succeeds {
+    every change in changes { change.has_valid_cases(table.fields()) }
+  }
+
   // `convert` goes by these changes.
   claim if succeeds {
     every before: List<Fact> {

@@ -29,15 +29,24 @@ fn meets(kg: Number, condition: Condition) -> Bool {
     == "yes"
 }
 
-test "a limit can be any number, even between steps or out of range" {
+test "a limit can be any number, even between steps or out of range, unless that's a slip" {
   limit: Number = each(-9_000_000_000_000, -2, -0.75, 0, 0.000001, 1.5, 2.25, 9_000_000_000_000)
   kg: Number = each(-2, -1, -0.5, 0, 0.5, 1.5, 2)
-  expect meets(kg, :equals("kg", limit)) == (kg == limit)
   expect meets(kg, :below("kg", limit)) == (kg < limit)
   expect meets(kg, :at_most("kg", limit)) == (kg <= limit)
   expect meets(kg, :at_least("kg", limit)) == (kg >= limit)
   expect meets(kg, :above("kg", limit)) == (kg > limit)
-  expect meets(kg, :between("kg", -0.5, limit)) == (-0.5 <= kg <= limit)
+  if limit % 0.5 == 0 {
+    expect meets(kg, :equals("kg", limit)) == (kg == limit)
+  } else {
+    expect meets(kg, :equals("kg", limit)) fails :between_steps("kg", _)
+  }
+
+  if limit >= -0.5 {
+    expect meets(kg, :between("kg", -0.5, limit)) == (-0.5 <= kg <= limit)
+  } else {
+    expect meets(kg, :between("kg", -0.5, limit)) fails :backwards("kg", _, _)
+  }
 }
 
 test "a condition that doesn't fit the fields is refused" {
