@@ -1,0 +1,73 @@
+// Fifty yes-or-no fields are merged into one reason, which is the first of them that's yes.
+
+import carryover {
+  Case, Change, Condition, Fact, Field, Migration, Number, Rule, Ruling, Table, Verdict,
+}
+import tasks
+
+const numbers = List.filled_by(50, at => at + 1)
+const flags = numbers.map(n => Field.categories("f{n}", ["no", "yes"]))
+
+fn is_set(n: Int) -> Condition { :one_of("f{n}", ["yes"]) }
+
+fn merge() -> Change {
+  reason = Field { name: "reason", kind: :categories(numbers.map(n => "f{n}") + ["none"]) }
+  cases = numbers.map(n => Case([is_set(n)], [:one_of("reason", ["f{n}"])]))
+  :recode(flags.map(flag => flag.name), [reason], cases + [Case([], [:one_of("reason", ["none"])])])
+}
+
+// The limits are the owner's.
+fn migrated(rules: [Rule], kept: [Field] = []) -> (Migration, Table) {
+  tasks.isolated(tasks.Limits { cpu: :total(10s), memory: 500_000_000 }, () => {
+    migration = Migration(Table(flags + kept, rules, "accept"), [merge()])
+    (migration, migration.resolve([Ruling.assign("review")]))
+  })
+}
+
+fn reason(name: Str) -> List<Fact> { [:category("reason", name)] }
+
+fn competing(verdict: Verdict) -> List<Text> {
+  if verdict is :ambiguous(outcomes) { outcomes.sorted() } else { [] }
+}
+
+test "a rule on the last flag is lost behind each of the others" {
+  (migration, resolved) = migrated([Rule([is_set(50)], "deny")])
+  expect migration.rows.size == 3
+  expect migration.decide(reason("f50")) == :decided("deny")
+  expect migration.decide(reason("none")) == :decided("accept")
+  for n in 1..=49 {
+    expect migration.decide(reason("f{n}")) == :ambiguous(["deny", "accept"])
+  }
+
+  [report] = migration.ambiguities else panic("there's one")
+  expect report.cause is :lost_distinction
+  for witness in [report.first, report.second] {
+    expect migration.convert(witness.input) == report.example
+  }
+
+  expect resolved.decide(reason("f7")) == "review"
+}
+
+test "rules in the order of the cases lose nothing" {
+  (migration, _) = migrated(numbers.map(n => Rule([is_set(n)], "o{n}")))
+  expect migration.ambiguities.is_empty()
+  expect migration.decide(reason("f17")) == :decided("o17")
+  input = numbers.map(n => Fact.category("f{n}", if n is 17 | 40 { "yes" } else { "no" }))
+  expect migration.convert(input) == reason("f17")
+}
+
+test "rules in the opposite order compete with each one after their own flag" {
+  (migration, _) = migrated(numbers.reversed().map(n => Rule([is_set(n)], "o{n}")))
+  expect migration.decide(reason("f50")) == :decided("o50")
+  expect competing(migration.decide(reason("f48"))) == ["o48", "o49", "o50"]
+  expect competing(migration.decide(reason("f1"))) == numbers.map(n => "o{n}").sorted()
+  expect migration.decide(reason("none")) == :decided("accept")
+}
+
+test "rules may also test a field that's kept" {
+  rules = numbers.map(n => Rule([is_set(n), :at_least("age", Number(n))], "o{n}"))
+  (migration, _) = migrated(rules, [Field.numbers("age", 0, 120)])
+  expect migration.ambiguities.is_empty()
+  expect migration.decide(reason("f30") + [Fact.number("age", 30)]) == :decided("o30")
+  expect migration.decide(reason("f30") + [Fact.number("age", 29)]) == :decided("accept")
+}
