@@ -42,6 +42,32 @@ pub fn random_world(edit rng: Rng) -> World {
   World { fields, rules, changes }
 }
 
+// A world whose fields are mostly flags, and are merged by one recode or two. One may be left out
+// of those, and be kept or changed in some other way.
+pub fn random_merge(edit rng: Rng) -> World {
+  fields = List.filled_by(2 + rng.below(4), at => {
+    if at > 1 { Field.categories("old{at}", ["a", "b"]) } else { random_field(edit rng, "old{at}") }
+  })
+
+  rules = List.filled_by(
+    rng.below(9),
+    _ => Rule(random_conditions(edit rng, fields), pick(edit rng, outcomes)),
+  )
+  var changes = List<Change>(), rest = copy fields
+  rng.shuffle(edit rest)
+  if rng.below(3) > 0 {
+    other = rest.remove(0)
+    if rng.below(2) == 0 { changes.push(random_change(edit rng, other, "other")) }
+  }
+
+  if rest.size > 1 and rng.below(3) == 0 {
+    changes.push(random_recode(edit rng, rest.split_off(rest.size / 2), "second"))
+  }
+
+  changes.push(random_recode(edit rng, rest, "first"))
+  World { fields, rules, changes }
+}
+
 fn random_field(edit rng: Rng, name: Str) -> Field {
   if rng.below(2) == 0 {
     return Field.categories(name, ["a", "b", "c", "d", "e"][..1 + rng.below(5)])

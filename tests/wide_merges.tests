@@ -1,0 +1,72 @@
+// Compares recodes of dozens of fields with the model. Each recode of a small world is given more
+// flags to merge, in cases that come after one for anything, so the model's answers still hold.
+
+import carryover { Case, Fact, Field, Migration, Table }
+import random
+import tasks
+import ./model { World, all_inputs, fallback, key_of, meets }
+import ./worlds { random_merge }
+
+fn widened(take world: World) -> World {
+  for edit change in world.changes {
+    if edit change is :recode(names, to, cases) {
+      for n in 0..24 {
+        flag = "{to[0].name}_flag{n}"
+        world.fields.push(Field.categories(flag, ["no", "yes"]))
+        names.push(flag)
+        cases.push(Case([:one_of(flag, ["yes"])], []))
+      }
+    }
+  }
+
+  world
+}
+
+fn migrate(world: World) -> Migration {
+  tasks.isolated(tasks.Limits { memory: 100 << 20 }, () => {
+    Migration(Table(world.fields, world.rules, fallback), world.changes)
+  })
+}
+
+test "every new input has just the outcomes of the old ones that it stands for" (seed: u64) {
+  var rng = random.new(seed), used = Set<Size>()
+  world = random_merge(edit rng)
+  migration = migrate(widened(world))
+  sources = world.sources_by_key()
+  for input in all_inputs(migration.fields()) {
+    behind = sources[key_of(input)]
+    expected = Set.of(behind.map(source => world.outcome(source))).keys().sorted()
+    match migration.decide(input) {
+      :decided(outcome) => expect expected == [outcome]
+      :ambiguous(outcomes) => expect outcomes.sorted() == expected and outcomes.size >= 2
+    }
+
+    at = try migration.rows.find_where(row => meets(input, row.when))
+    expect migration.rows[at].origin
+      == world.rules.find_where(rule => behind.any(each => meets(each, rule.when)))
+    used.add(at)
+  }
+
+  expect used.size == migration.rows.size
+}
+
+test "a report's two old inputs get different outcomes, and become its example" (seed: u64) {
+  var rng = random.new(seed)
+  world = random_merge(edit rng)
+  migration = migrate(widened(world))
+  converted = world.outcomes_by_key()
+  sources = world.sources_by_key()
+  for report in migration.ambiguities {
+    expect migration.rows.find_where(row => meets(report.example, row.when)) == report.row
+    expect (report.cause is :lost_distinction) == converted.has(key_of(report.example))
+    expect report.first.outcome != report.second.outcome
+    for witness in [report.first, report.second] {
+      own = witness.input.filter(fact => world.fields.any(field => field.name == fact.field()))
+      expect witness.outcome == world.outcome(own) and report.outcomes.has(witness.outcome)
+      expect sources[key_of(report.example)].map(key_of).has(key_of(own))
+      if report.cause is :lost_distinction {
+        expect migration.convert(witness.input, report.example) == report.example
+      }
+    }
+  }
+}
