@@ -13,8 +13,13 @@ import ./scale { Scale, keeps_order }
 import ./vocabulary { Field }
 
 // Points and regions here are over the link's own fields.
+//
+// A class is usually old points that the rules all treat alike, and some of them stand for the
+// rest. But a merge of many fields can have too many of those. Its axis is then coarse, with a
+// class for each route, and an old point is in the first class whose region has it.
 pub data Axis {
-  classes: List<Region>,    // Some old points from each class, which stand for the rest.
+  classes: List<Region>,
+  is_coarse: Bool,
   cells: List<Cell>,        // Each new point is in exactly one.
   wordings: List<Wording>,  // How to word the limits on each new field.
 }
@@ -44,8 +49,11 @@ internal fn Axis.new(link: Link, table: Table) -> Axis {
       proof runs_account_for(scaled, scale, edges, space, tests)
       scaled
     }
-    :routed(routes) =>
-      routed_axis(routes, space, link.new.space, tests, wordings_of(routes, link.new.fields))
+    :routed(routes) => {
+      wordings = wordings_of(routes, link.new.fields)
+      routed_axis(routes, space, link.new.space, tests, wordings)
+        else coarse_axis(routes, link.new.space, wordings)
+    }
   }
 
   proof own_fields_suffice(axis, link, table, space, tests)
@@ -60,26 +68,36 @@ fn wordings_of(routes: [Route], new_fields: [Field]) -> List<Wording> {
   })
 }
 
+// Listing the classes makes each later search quick, and pays while they're in proportion to the
+// routes and rules that make them.
+fn most_classes(tests: Size) -> Int { 1000 + 4 * tests }
+
+// Returns none if there are too many classes.
 fn routed_axis(
   routes: [Route],
   old_space: Region,
   new_space: Region,
   tests: [Region],
   take wordings: List<Wording>,
-) -> Axis {
+) -> Axis? {
   proved require old_space.is_box() and new_space.is_box()
   proved require every test in tests { test.is_inside(old_space) }
   proved require every route in routes {
     route.from.is_inside(old_space) and route.to.is_inside(new_space)
   }
 
-  claim every cell in result.cells { cell.region.sides.size == new_space.sides.size }
-  claim every from: List<Int> {
-    every to: List<Int> {
-      if old_space.has(from)
-          and routes.first_where(route => route.from.has(from)) is some(route)
-          and route.to.has(to) {
-        result.accounts_for(from, to, old_space, tests)
+  claim if result is some(axis) {
+    every cell in axis.cells { cell.region.sides.size == new_space.sides.size }
+  }
+
+  claim if result is some(axis) {
+    every from: List<Int> {
+      every to: List<Int> {
+        if old_space.has(from)
+            and routes.first_where(route => route.from.has(from)) is some(route)
+            and route.to.has(to) {
+          axis.accounts_for(from, to, old_space, tests)
+        }
       }
     }
   }
@@ -87,10 +105,10 @@ fn routed_axis(
   var seen = Set<IntSet>(), old_classes = List<Region>()
   var classes_by_route = List.filled(routes.size, List<Int>())
   all_tests = routes.map(route => route.from) + tests
+  unsorted = try classify(old_space, all_tests, most_classes(all_tests.size))
 
   // Classes that go to the same place are numbered together, so a cell's classes are a few spans.
-  found =
-    classify(old_space, all_tests).sorted_by(class => routes[class.passes.lowest()].to.lowest())
+  found = unsorted.sorted_by(class => routes[class.passes.lowest()].to.lowest())
   for done, class in found {
     invariant classes_by_route.size == routes.size
     invariant every earlier in found[..done] { seen.has(earlier.passes) }
@@ -108,7 +126,7 @@ fn routed_axis(
   }
 
   cells = routed_cells(routes, new_space, classes_by_route, old_classes.size)
-  axis = Axis { classes: old_classes, cells, wordings }
+  axis = Axis { classes: old_classes, is_coarse: false, cells, wordings }
 
   prove every from: List<Int> {
     every to: List<Int> {
@@ -140,6 +158,21 @@ fn routed_axis(
   axis
 }
 
+fn coarse_axis(routes: [Route], new_space: Region, take wordings: List<Wording>) -> Axis {
+  var classes = List<Region>(), classes_by_route = List<List<Int>>(), earlier = List<read Region>()
+  for class, route in routes {
+    // Trimming lets more rules be seen to match all of a class, or none of it, without a search.
+    region = route.from.trimmed(earlier)
+    is_taken = region.find_uncovered(earlier) is not none
+    classes_by_route.push(if is_taken { [class] } else { [] })
+    classes.push(region)
+    earlier.push(route.from)
+  }
+
+  cells = routed_cells(routes, new_space, classes_by_route, classes.size)
+  Axis { classes, is_coarse: true, cells, wordings }
+}
+
 fn routed_cells(
   routes: [Route],
   space: Region,
@@ -157,7 +190,8 @@ fn routed_cells(
     }
   }
 
-  classify(space, routes.map(route => route.to)).map(part => {
+  parts = classify(space, routes.map(route => route.to)) else never
+  parts.map(part => {
     classes = IntSet.of(part.passes.members().flat_map(route => classes_by_route[route]))
     if classes.is_empty() {
       Cell { region: part.region, classes: IntSet.range(0, class_count), is_converted: false }
@@ -221,7 +255,7 @@ fn scaled_axis(scale: Scale, rule_edges: [Int], old_wording: Wording) -> Axis {
   }
 
   proof runs_cover(edges, rule_edges)
-  Axis { classes: old_classes, cells, wordings: [wording] }
+  Axis { classes: old_classes, is_coarse: false, cells, wordings: [wording] }
 }
 
 // Where rounding gives one new value to codes on both sides of an edge, this adds edges around all

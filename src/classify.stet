@@ -7,12 +7,21 @@ import ./region { Region }
 pub data Class { region: Region, passes: IntSet }
 
 // Each point of the space is in exactly one class. The tests have to be inside the space.
-internal fn classify(space: Region, tests: [Region]) -> List<Class> {
+//
+// Each field can multiply the classes, so this gives up if there are over `most` with a field to
+// go.
+internal fn classify(space: Region, tests: [Region], most: Int? = none) -> List<Class>? {
   proved require space.is_box() and every test in tests { test.is_inside(space) }
-  claim every class in result { is_class(class.region, class.passes, space, tests) }
-  claim every point: List<Int> {
-    if space.has(point) {
-      any class in result { class.region.has(point) }
+  claim result is not none or most is not none
+  claim if result is some(all) {
+    every class in all { is_class(class.region, class.passes, space, tests) }
+  }
+
+  claim if result is some(all) {
+    every point: List<Int> {
+      if space.has(point) {
+        any class in all { class.region.has(point) }
+      }
     }
   }
 
@@ -27,6 +36,7 @@ internal fn classify(space: Region, tests: [Region]) -> List<Class> {
       }
     }
 
+    if most is some(limit) and classes.size > limit { return none }
     groups = group_values(side, tests.map(test => test.sides[at]))
     spec before = classes
     classes = classes.flat_map(class => subdivide(class, groups))

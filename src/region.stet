@@ -42,6 +42,20 @@ pub fn Region.intersection(self, other: Region) -> Region {
   Region { sides: List.filled_by(@sides.size, at => @sides[at].intersection(other.sides[at])) }
 }
 
+// Returns the points whose first values are a point of the other region.
+pub fn Region.starting_with(self, start: Region) -> Region {
+  require start.sides.size <= @sides.size
+  claim every point: List<Int> {
+    result.has(point) == (@has(point) and start.has_start_of(point))
+  }
+
+  Region {
+    sides: List.filled_by(@sides.size, at => {
+      if at < start.sides.size { @sides[at].intersection(start.sides[at]) } else { @sides[at] }
+    }),
+  }
+}
+
 // Returns a copy that has only the points whose value at a position is one of these.
 pub fn Region.narrowed(self, at: Size, values: IntSet) -> Region {
   require at < @sides.size
@@ -83,6 +97,19 @@ pub fn Region.project(self, positions: [Size]) -> Region {
   claim every own, at in positions { at < @sides.size and result.sides[own] == @sides[at] }
 
   Region { sides: positions.map(at => @sides[at]) }
+}
+
+// Returns the points whose values at these positions are a point of the other region.
+pub fn Region.restricted(self, positions: [Size], own: Region) -> Region {
+  require own.sides.size == positions.size
+  claim result.sides.size == @sides.size
+  claim every point: List<Int> {
+    result.has(point) == (@has(point) and own.has_at(positions, point))
+  }
+
+  var sides = copy @sides
+  for index, at in positions { sides[at] = sides[at].intersection(own.sides[index]) }
+  Region { sides }
 }
 
 // The sides on which one region sticks out of another. `several` holds the first of them.
@@ -141,6 +168,23 @@ pub fn Region.joined(self, other: Region) -> Region? {
       Region { sides }
     }
   }
+}
+
+// Cuts off each cover in turn, if that leaves a single region behind.
+pub fn Region.trimmed(self, covers: [read Region]) -> Region {
+  claim result.sides.size == @sides.size and have_same_gaps(self, covers, result, covers)
+  claim every point: List<Int> {
+    if result.has(point) { @has(point) }
+  }
+
+  var rest = copy self
+  for cover in covers {
+    if cover.overlaps(rest) and rest.overhang(cover) is :only(at) {
+      rest = rest.without(at, cover.sides[at])
+    }
+  }
+
+  rest
 }
 
 // Returns a point of the region that none of the covers has, if there is one.

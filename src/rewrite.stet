@@ -4,9 +4,10 @@
 import ./int_set { IntSet }
 import ./region { Region }
 import ./rows { Row, Rows }
+import ./tie { Tie, are_kept, find_input }
 
 // Some new inputs, and the old inputs that they may stand for. The old ones are given by their
-// class on each axis.
+// class on each axis. Their values on the coarse axes come after those, and may be left off.
 pub data Piece { new: Region, old: Region }
 
 // An old rule, and the new inputs that may stand for something it matches. On each axis of a
@@ -14,12 +15,12 @@ pub data Piece { new: Region, old: Region }
 pub data RuleImage { matches: Region, outcome: Int, pieces: List<Piece> }
 
 // The last rule has to match everything.
-pub fn rewrite(rules: [RuleImage], whole: Piece, take is_numeric: List<Bool>) -> Rows {
+pub fn rewrite(rules: [RuleImage], ties: [Tie], whole: Piece, take is_numeric: List<Bool>) -> Rows {
   // Whatever a new input stands for, that old input's outcome is among those of its row. So where a
   // row has only one outcome, it's the old one.
   claim every from: List<Int> {
     every to: List<Int> {
-      if whole.old.has(from) and whole.new.has(to) and stands_for(rules, from, to) {
+      if whole.old.has(from) and whole.new.has(to) and stands_for(rules, ties, from, to) {
         keeps_outcome(result, rules, from, to)
       }
     }
@@ -28,13 +29,20 @@ pub fn rewrite(rules: [RuleImage], whole: Piece, take is_numeric: List<Bool>) ->
   claim every to: List<Int> { (result.outcomes_at(to) is not none) == whole.new.has(to) }
 
   var rows = Rows(is_numeric)
-  cover(edit rows, rules, whole, [], 0)
+  cover(edit rows, rules, ties, whole, [], 0)
   rows
 }
 
 // Adds rows until they cover an area. The winners are the rules, in order, that have each been
 // first to match some of its old inputs so far, and `start` is the rule after the last of them.
-fn cover(edit rows: Rows, rules: [RuleImage], area: Piece, winners: [Size], start: Size) {
+fn cover(
+  edit rows: Rows,
+  rules: [RuleImage],
+  ties: [Tie],
+  area: Piece,
+  winners: [Size],
+  start: Size,
+) {
   proved require every winner in winners { winner < start }
   claim fills_only(area.new, old rows, rows)
   claim every to: List<Int> {
@@ -43,14 +51,14 @@ fn cover(edit rows: Rows, rules: [RuleImage], area: Piece, winners: [Size], star
 
   claim every from: List<Int> {
     every to: List<Int> {
-      if is_pending(old rows, rules, area, from, to)
+      if is_pending(old rows, rules, ties, area, from, to)
           and is_accounted_for(rules, winners, start, from) {
         keeps_outcome(rows, rules, from, to)
       }
     }
   }
 
-  spec task = Task { rows, rules, area, winners, start }
+  spec task = Task { rows, rules, ties, area, winners, start }
   var inputs = copy area.old, found = copy winners
   for next in start..rules.size {
     invariant fills_only(area.new, old rows, rows)
@@ -61,23 +69,25 @@ fn cover(edit rows: Rows, rules: [RuleImage], area: Piece, winners: [Size], star
         and is_on_track(task, rows, inputs, found, next, tried)
 
       if not piece.new.overlaps(area.new) { continue }
-      part = Piece { new: area.new.intersection(piece.new), old: inputs.intersection(piece.old) }
-      if not has_unclaimed(part.old.intersection(rules[next].matches), rules, found) { continue }
+      part = Piece { new: area.new.intersection(piece.new), old: inputs.starting_with(piece.old) }
+      if not has_unclaimed(part.old.intersection(rules[next].matches), rules, ties, found) {
+        continue
+      }
 
       // Thousands of rules may each compete for the whole area, so that case doesn't recurse.
       if area.new.overhang(piece.new) is :nowhere {
         inputs = part.old
         found.push(next)
-        if is_contested(inputs, rules, found) { break }
+        if is_contested(inputs, rules, ties, found) { break }
         if rows.is_open(area.new) { rows.add(row_for(area.new, rules, found)) }
         return
       }
 
       if not rows.is_open(part.new) { continue }
       more = (copy found) + [next]
-      if is_contested(part.old, rules, more) {
+      if is_contested(part.old, rules, ties, more) {
         // allow(may-not-terminate): each call starts at a later rule.
-        cover(edit rows, rules, part, more, next + 1)
+        cover(edit rows, rules, ties, part, more, next + 1)
       } else {
         rows.add(row_for(part.new, rules, more))
       }
@@ -100,18 +110,21 @@ fn outcomes_of(rules: [RuleImage], winners: [Size]) -> IntSet {
 const few_winners = 16
 
 // Whether a rule after the winners might give some of these old inputs yet another outcome.
-fn is_contested(inputs: Region, rules: [RuleImage], winners: [Size]) -> Bool {
-  if winners.size <= few_winners and not has_unclaimed(inputs, rules, winners) { return false }
+fn is_contested(inputs: Region, rules: [RuleImage], ties: [Tie], winners: [Size]) -> Bool {
+  if winners.size <= few_winners and not has_unclaimed(inputs, rules, ties, winners) {
+    return false
+  }
+
   outcomes = outcomes_of(rules, winners)
   later = rules[winners[winners.size - 1] + 1..]
   later.any(rule => not outcomes.has(rule.outcome) and rule.matches.overlaps(inputs))
 }
 
 // Whether some of these old inputs match none of the winners.
-fn has_unclaimed(inputs: Region, rules: [RuleImage], winners: [Size]) -> Bool {
+fn has_unclaimed(inputs: Region, rules: [RuleImage], ties: [Tie], winners: [Size]) -> Bool {
   claim if not result {
     every from: List<Int> {
-      if inputs.has(from) {
+      if inputs.has(from) and are_kept(ties, from) {
         any rule in winners { rule < rules.size and rules[rule].matches.has(from) }
       }
     }
@@ -119,20 +132,20 @@ fn has_unclaimed(inputs: Region, rules: [RuleImage], winners: [Size]) -> Bool {
 
   var claimed = List<read Region>()
   for rule in winners { claimed.push(rules[rule].matches) }
-  inputs.find_uncovered(claimed) is not none
+  find_input(inputs, ties, claimed) is not none
 }
 
 // The claims above are written in terms of these definitions. `from` is an old input, and `to` a
 // new.
 
-// Whether the rules' pieces allow for one input to become the other.
-pub spec fn stands_for(rules: [RuleImage], from: [Int], to: [Int]) -> Bool {
-  every rule in rules { rule.allows(from, to) }
+// Whether the ties and the rules' pieces allow for one input to become the other.
+pub spec fn stands_for(rules: [RuleImage], ties: [Tie], from: [Int], to: [Int]) -> Bool {
+  are_kept(ties, from) and every rule in rules { rule.allows(from, to) }
 }
 
 pub spec fn RuleImage.allows(self, from: [Int], to: [Int]) -> Bool {
   (not @matches.has(from) or any piece in @pieces { piece.new.has(to) })
-    and every piece in @pieces { not piece.new.has(to) or piece.old.has(from) }
+    and every piece in @pieces { not piece.new.has(to) or piece.old.has_start_of(from) }
 }
 
 spec fn winner_of(rules: [RuleImage], from: [Int]) -> Int? {
@@ -144,10 +157,17 @@ pub spec fn keeps_outcome(rows: Rows, rules: [RuleImage], from: [Int], to: [Int]
     and if winner_of(rules, from) is some(rule) { outcomes.has(rules[rule].outcome) } else { true }
 }
 
-spec fn is_pending(rows: Rows, rules: [RuleImage], area: Piece, from: [Int], to: [Int]) -> Bool {
+spec fn is_pending(
+  rows: Rows,
+  rules: [RuleImage],
+  ties: [Tie],
+  area: Piece,
+  from: [Int],
+  to: [Int],
+) -> Bool {
   area.old.has(from)
     and area.new.has(to)
-    and stands_for(rules, from, to)
+    and stands_for(rules, ties, from, to)
     and rows.outcomes_at(to) is none
 }
 
@@ -161,7 +181,14 @@ spec fn is_accounted_for(rules: [RuleImage], winners: [Size], next: Int, from: [
 }
 
 // What a call of `cover` started with.
-spec data Task { rows: Rows, rules: [RuleImage], area: Piece, winners: [Size], start: Int }
+spec data Task {
+  rows: Rows,
+  rules: [RuleImage],
+  ties: [Tie],
+  area: Piece,
+  winners: [Size],
+  start: Int,
+}
 
 // Whether each input of a task either has a row that keeps its outcome, or is among those that are
 // left, and can still get one from the winners found so far or from a piece that hasn't been tried.
@@ -173,10 +200,10 @@ spec fn is_on_track(
   next: Int,
   tried: Int,
 ) -> Bool {
-  Task { rules, area, winners, start, .. } = task
+  Task { rules, ties, area, winners, start, .. } = task
   (every winner in found { winner < next }) and every from: List<Int> {
     every to: List<Int> {
-      if is_pending(task.rows, rules, area, from, to)
+      if is_pending(task.rows, rules, ties, area, from, to)
           and is_accounted_for(rules, winners, start, from) {
         if rows.outcomes_at(to) is none {
           left.has(from)

@@ -19,7 +19,7 @@ fn Draft.image(self) -> RuleImage {
 
 test "a new input gets exactly the outcomes of the old ones behind it" (drafts: List<Draft>) {
   all = drafts + [Draft { kept: [true; 3], dropped: [true; 3], outcome: 0 }]
-  rows = rewrite(all.map(draft => draft.image()), piece_of(IntSet.range(0, 3)), [false])
+  rows = rewrite(all.map(draft => draft.image()), [], piece_of(IntSet.range(0, 3)), [false])
   for kept in 0..3 {
     expected = [0, 1, 2].filter_map(dropped => {
       winner = try all.first_where(draft => draft.kept[kept] and draft.dropped[dropped])
@@ -43,6 +43,6 @@ test "many rules may compete for one new input, whether or not they leave any to
     pieces: [area],
   })
 
-  expect rewrite(rules, area, [false]).list
+  expect rewrite(rules, [], area, [false]).list
     == [Row { region: area.new, outcomes: IntSet.range(0, min(count + 1, size)), origin: 0 }]
 }

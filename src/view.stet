@@ -10,9 +10,12 @@ import ./policy { Verdict }
 import ./region { Region, share_points }
 import ./rewrite { Piece, RuleImage, stands_for }
 import ./rule_table { Table }
+import ./tie { Tie, find_input }
 
 pub type View {
   pub readonly axes: List<Axis>,        // One for each link.
+  pub readonly loose: List<Size>,       // The old fields of the coarse axes.
+  pub readonly ties: List<Tie>,         // One for each coarse axis.
   pub readonly rules: List<RuleImage>,  // The last is the table's `otherwise`.
   pub readonly outcomes: List<Text>,    // A rule's outcome is a position in this list.
   pub readonly whole: Piece,
@@ -25,16 +28,30 @@ internal fn View.new(table: Table, conversion: Conversion) -> View {
 
   links = conversion.links[..]
   axes = links.map(link => Axis(link, table))
-  whole = Piece {
-    new: conversion.target.space,
-    old: Region { sides: axes.map(axis => IntSet.range(0, axis.classes.size)) },
-  }
+  coarse = List<Size>.filled_by(axes.size, at => at).filter(at => axes[at].is_coarse)
+  loose = coarse.flat_map(at => links[at].old_positions)
+  classes = Region { sides: axes.map(axis => IntSet.range(0, axis.classes.size)) }
+  space = table.vocabulary.space
+  whole = Piece { new: conversion.target.space, old: with_values(classes, space, loose) }
+  ties = coarse.map(at => Tie {
+    axis: at,
+    classes: axes[at].classes.map(
+      own => with_values(classes, space.restricted(links[at].old_positions, own), loose)
+    ),
+  })
 
   (outcomes, codes) = numbered(List.filled_by(table.regions.size, at => Text(table.outcome(at))))
-  rules = List.filled_by(codes.size, at => image_of(table.regions[at], codes[at], links, axes))
-  view = View { axes, rules, outcomes, whole }
+  rules =
+    List.filled_by(codes.size, at => image_of(table.regions[at], codes[at], links, axes, loose))
+  view = View { axes, loose, ties, rules, outcomes, whole }
   proof sees_every_conversion(view, table, conversion)
   view
+}
+
+// Returns the old inputs that have these classes, and a region's values for the loose fields.
+fn with_values(take classes: Region, region: Region, loose: [Size]) -> Region {
+  classes.append(region.project(loose))
+  classes
 }
 
 // Returns the distinct texts in order, and where each of the given ones is among them.
@@ -49,7 +66,7 @@ fn numbered(texts: [Text]) -> (List<Text>, List<Int>) {
   (distinct, texts.map(text => positions[text]))
 }
 
-fn image_of(region: Region, outcome: Int, links: [Link], axes: [Axis]) -> RuleImage {
+fn image_of(region: Region, outcome: Int, links: [Link], axes: [Axis], loose: [Size]) -> RuleImage {
   proved require are_axes_of(axes, links)
   claim result.outcome == outcome and is_image_of(result, region, links, axes)
 
@@ -71,7 +88,13 @@ fn image_of(region: Region, outcome: Int, links: [Link], axes: [Axis]) -> RuleIm
     }
 
     classes = classes_in(axes[at], region, link.old_positions)
-    own = pieces_of(axes[at], link, classes)
+    inside = if axes[at].is_coarse {
+      classes_inside(axes[at], region, link.old_positions)
+    } else {
+      classes
+    }
+
+    own = pieces_of(axes[at], link, classes, inside)
     proof fields_line_up(links, at)
     spec (matched, firsts, added) = (matches, pieces, classes)
     matches.sides.push(classes)
@@ -87,7 +110,7 @@ fn image_of(region: Region, outcome: Int, links: [Link], axes: [Axis]) -> RuleIm
     }
   }
 
-  RuleImage { matches, outcome, pieces }
+  RuleImage { matches: with_values(matches, region, loose), outcome, pieces }
 }
 
 pub fn View.verdict(self, outcomes: IntSet) -> Verdict {
@@ -97,14 +120,16 @@ pub fn View.verdict(self, outcomes: IntSet) -> Verdict {
   :ambiguous(outcomes.members().map(outcome => @outcomes[outcome]))
 }
 
-// Returns two of these old inputs that get different outcomes, and differ on no axis needlessly.
-pub fn View.disagreeing_pair(self, inputs: Region) -> (List<Int>, List<Int>) {
+// Returns two old inputs of these classes that get different outcomes, and differ nowhere
+// needlessly.
+pub fn View.disagreeing_pair(self, classes: Region) -> (List<Int>, List<Int>) {
+  inputs = @whole.old.starting_with(classes)
   var earlier = List<read Region>(), first: List<Int>? = none
   for rule in @rules {
     if not rule.matches.overlaps(inputs) { continue }
-    if inputs.intersection(rule.matches).find_uncovered(earlier) is some(point) {
+    if find_input(inputs.intersection(rule.matches), @ties, earlier) is some(point) {
       if first is some(known) and @outcome_of(known) != rule.outcome {
-        return (known, @bring_closer(point, known))
+        return (known, @bring_closer(point, known, inputs))
       }
 
       if first is none { first = point }
@@ -116,13 +141,19 @@ pub fn View.disagreeing_pair(self, inputs: Region) -> (List<Int>, List<Int>) {
   panic("a row's outcomes all compete for each of its inputs")
 }
 
-// Gives a point the other's classes, wherever that leaves their outcomes different.
-fn View.bring_closer(self, take point: List<Int>, other: [Int]) -> List<Int> {
+// Gives a point the other's classes and values, wherever that leaves it among the inputs and their
+// outcomes different.
+fn View.bring_closer(self, take point: List<Int>, other: [Int], inputs: Region) -> List<Int> {
   var closer = point
-  for at, class in other {
-    if closer[at] == class { continue }
-    own = replace(edit closer[at], class)
-    if @outcome_of(closer) == @outcome_of(other) { closer[at] = own }
+  for at, value in other {
+    if closer[at] == value { continue }
+    var moved = copy closer
+    moved[at] = value
+    for tie in @ties {
+      moved[tie.axis] = tie.class_of(moved) else panic("the routes cover it all")
+    }
+
+    if inputs.has(moved) and @outcome_of(moved) != @outcome_of(other) { closer = moved }
   }
 
   closer
@@ -151,9 +182,17 @@ fn classes_in(axis: Axis, rule: Region, positions: [Size]) -> IntSet {
   classes
 }
 
-// Returns the new values on one axis that may stand for these classes. The cells that stand for
-// nothing else go together, and the others are kept apart by what they stand for.
-fn pieces_of(axis: Axis, link: Link, classes: IntSet) -> List<Piece> {
+// Returns the classes that a rule allows all of, on a coarse axis over these fields.
+fn classes_inside(axis: Axis, rule: Region, positions: [Size]) -> IntSet {
+  region = rule.project(positions)
+  all = List.filled_by(axis.classes.size, class => class)
+  IntSet.of(all.filter(class => axis.classes[class].overhang(region) is :nowhere))
+}
+
+// Returns the new values on one axis that may stand for a rule's classes. The cells that only stand
+// for classes that are wholly inside the rule go together, and the others are kept apart by what
+// they stand for.
+fn pieces_of(axis: Axis, link: Link, classes: IntSet, inside: IntSet) -> List<Piece> {
   spec width = link.new.fields.size
   proved require every cell in axis.cells { cell.region.sides.size == width }
   claim every piece in result { piece.new.sides.size == width and piece.old.sides.size == 1 }
@@ -165,12 +204,12 @@ fn pieces_of(axis: Axis, link: Link, classes: IntSet) -> List<Piece> {
     }
   }
 
-  if classes == IntSet.range(0, axis.classes.size) {
-    return [Piece { new: link.new.space, old: Region { sides: [classes] } }]
+  if inside == IntSet.range(0, axis.classes.size) {
+    return [Piece { new: link.new.space, old: Region { sides: [inside] } }]
   }
 
   var pieces = List<Piece>()
-  groups = group_cells(axis.cells, classes)
+  groups = group_cells(axis.cells, classes, inside)
   for done, (behind, regions) in groups {
     invariant every piece in pieces {
       piece.new.sides.size == width and is_backed(piece, axis.cells)
@@ -189,7 +228,7 @@ fn pieces_of(axis: Axis, link: Link, classes: IntSet) -> List<Piece> {
 }
 
 // Returns the regions of the cells that may stand for any of these classes, by what they stand for.
-fn group_cells(cells: [Cell], classes: IntSet) -> List<(IntSet, List<Region>)> {
+fn group_cells(cells: [Cell], classes: IntSet, inside: IntSet) -> List<(IntSet, List<Region>)> {
   claim every group in result { are_cells_for(group.1, group.0, cells) }
   claim every cell in cells {
     not classes.overlaps(cell.classes) or any group in result { group.1.has(cell.region) }
@@ -197,7 +236,7 @@ fn group_cells(cells: [Cell], classes: IntSet) -> List<(IntSet, List<Region>)> {
 
   var within = List<Region>(), straddling = Map<IntSet, List<Region>>()
   for done, cell in cells {
-    invariant are_cells_for(within, classes, cells)
+    invariant are_cells_for(within, inside, cells)
     invariant every behind, regions in straddling { are_cells_for(regions, behind, cells) }
     invariant every earlier in cells[..done] {
       not classes.overlaps(earlier.classes)
@@ -205,14 +244,14 @@ fn group_cells(cells: [Cell], classes: IntSet) -> List<(IntSet, List<Region>)> {
         or any _, regions in straddling { regions.has(earlier.region) }
     }
 
-    if classes.includes(cell.classes) {
+    if inside.includes(cell.classes) {
       within.push(cell.region)
     } else if classes.overlaps(cell.classes) {
       straddling.get_or_insert(cell.classes, []).push(cell.region)
     }
   }
 
-  [(classes, within)] + straddling.map((behind, regions) => (behind, regions))
+  [(inside, within)] + straddling.map((behind, regions) => (behind, regions))
 }
 
 // Returns pieces that have just the points of these regions, and stand for the same classes.
@@ -320,7 +359,7 @@ pub spec fn View.is_verdict(self, verdict: Verdict, outcomes: IntSet) -> Bool {
 // new one.
 pub spec fn View.sees(self, table: Table, point: [Int], from: [Int], to: [Int]) -> Bool {
   @whole.old.has(from)
-    and stands_for(@rules, from, to)
+    and stands_for(@rules, @ties, from, to)
     and @rules.size == table.regions.size
     and every at, rule in @rules { rule.matches.has(from) == table.regions[at].has(point) }
 }

@@ -85,16 +85,23 @@ fn Illustrator.cells_at(self, point: [Int]) -> List<Cell> {
   cells
 }
 
-// Turns two lists of classes into old points that are close together, such as ages of 17 and 18.
+// Turns two of the view's old inputs into old points that are close together, such as ages of 17
+// and 18.
 fn Illustrator.old_points(self, classes: (List<Int>, List<Int>)) -> (List<Int>, List<Int>) {
   var first = List.filled(@conversion.source.fields.size, 0), second = copy first
   for at, link in @conversion.links {
+    if @view.axes[at].is_coarse { continue }
     members = @view.axes[at].classes[..]
     for own, position in link.old_positions {
       (a, b) = closest(members[classes.0[at]].sides[own], members[classes.1[at]].sides[own])
       first[position] = a
       second[position] = b
     }
+  }
+
+  for own, position in @view.loose {
+    first[position] = classes.0[@view.axes.size + own]
+    second[position] = classes.1[@view.axes.size + own]
   }
 
   (first, second)

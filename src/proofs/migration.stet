@@ -87,7 +87,9 @@ proof fn verdicts_allow(
 
   require every from: List<Int> {
     every to: List<Int> {
-      if view.whole.old.has(from) and view.whole.new.has(to) and stands_for(view.rules, from, to) {
+      if view.whole.old.has(from)
+          and view.whole.new.has(to)
+          and stands_for(view.rules, view.ties, from, to) {
         keeps_outcome(coded, view.rules, from, to)
       }
     }
