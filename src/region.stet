@@ -211,7 +211,7 @@ pub fn Region.find_uncovered(self, covers: [read Region]) -> List<Int>? {
       match rest.overhang(cover) {
         :nowhere => return none
         :only(at) => {
-          rest = rest.without(at, cover.sides[at])
+          rest.sides[at] = rest.sides[at].difference(cover.sides[at])
           is_trimmed = true
         }
         :several(at, count) => if not (split is some(best) and best.count <= count) {

@@ -83,7 +83,12 @@ fn cover(
         return
       }
 
-      if not rows.is_open(part.new) { continue }
+      if not rows.is_open(part.new) {
+        // A merge makes many small areas, which are often full long before the last rule.
+        if ties.size > 0 and winners.size > 0 and not rows.is_open(area.new) { return }
+        continue
+      }
+
       more = (copy found) + [next]
       if is_contested(part.old, rules, ties, more) {
         // allow(may-not-terminate): each call starts at a later rule.
