@@ -7,7 +7,7 @@ import ./change { Link, Route }
 import ./classify { classify, edges_of, edges_span_values, is_class, is_rising }
 import ./condition { Wording }
 import ./int_set { IntSet, Span, is_subset }
-import ./region { Region }
+import ./region { Region, is_covered, is_first_with }
 import ./rule_table { Table }
 import ./scale { Scale, keeps_order }
 import ./vocabulary { Field }
@@ -51,8 +51,11 @@ internal fn Axis.new(link: Link, table: Table) -> Axis {
     }
     :routed(routes) => {
       wordings = wordings_of(routes, link.new.fields)
-      routed_axis(routes, space, link.new.space, tests, wordings)
-        else coarse_axis(routes, link.new.space, wordings)
+      routed_axis(routes, space, link.new.space, tests, wordings) else {
+        coarse = coarse_axis(routes, link.new.space, wordings)
+        proof routes_account_for(coarse, routes, space, tests)
+        coarse
+      }
     }
   }
 
@@ -159,11 +162,40 @@ fn routed_axis(
 }
 
 fn coarse_axis(routes: [Route], new_space: Region, take wordings: List<Wording>) -> Axis {
+  proved require new_space.is_box() and every route in routes { route.to.is_inside(new_space) }
+  claim result.is_coarse
+  claim every cell in result.cells { cell.region.sides.size == new_space.sides.size }
+  claim every from: List<Int> {
+    every to: List<Int> {
+      every class, route in routes {
+        if is_route_for(routes, class, from) and route.to.has(to) {
+          is_first_with(result.classes, class, from) and result.traces(class, to)
+        }
+      }
+    }
+  }
+
   var classes = List<Region>(), classes_by_route = List<List<Int>>(), earlier = List<read Region>()
   for class, route in routes {
+    invariant classes.size == class and classes_by_route.size == class and earlier.size == class
+    invariant every done in 0..class { earlier[done] == routes[done].from }
+    invariant every done in 0..class {
+      every from: List<Int> {
+        (not classes[done].has(from) or routes[done].from.has(from))
+          and (not is_route_for(routes, done, from)
+            or (classes[done].has(from) and classes_by_route[done].has(done)))
+      }
+    }
+
     // Trimming lets more rules be seen to match all of a class, or none of it, without a search.
     region = route.from.trimmed(earlier)
     is_taken = region.find_uncovered(earlier) is not none
+    prove every from: List<Int> {
+      if is_route_for(routes, class, from) {
+        not is_covered(from, earlier) and region.has(from) and is_taken
+      }
+    }
+
     classes_by_route.push(if is_taken { [class] } else { [] })
     classes.push(region)
     earlier.push(route.from)
@@ -204,7 +236,7 @@ fn routed_cells(
 // Each class is a run of old codes, from one edge up to the next.
 fn scaled_axis(scale: Scale, rule_edges: [Int], old_wording: Wording) -> Axis {
   proved require is_rising(rule_edges) and rule_edges.size >= 2
-  claim every cell in result.cells { cell.region.sides.size == 1 }
+  claim not result.is_coarse and every cell in result.cells { cell.region.sides.size == 1 }
   claim every code in rule_edges[0]..rule_edges[rule_edges.size - 1] {
     any class, members in result.classes {
       is_run_of(members, code, rule_edges)
@@ -314,12 +346,29 @@ pub spec fn Axis.is_for(self, link: Link, table: Table) -> Bool {
   every point: List<Int> {
     every to: List<Int> {
       if table.vocabulary.space.has(point) and link.leads(point, to) {
-        any class, members in @classes {
-          @traces(class, to) and stands_in_at(members, link.old_positions, point, table.regions)
+        any class in 0..@classes.size {
+          @traces(class, to) and @puts_in(class, link.old_positions, point, table.regions)
         }
       }
     }
   }
+}
+
+// Whether a class will do for a point's values for these fields.
+pub spec fn Axis.puts_in(
+  self,
+  class: Int,
+  positions: [Size],
+  point: [Int],
+  rules: [Region],
+) -> Bool {
+  0 <= class < @classes.size
+    and if @is_coarse {
+      @classes[class].has_at(positions, point)
+        and every earlier in 0..class { not @classes[earlier].has_at(positions, point) }
+    } else {
+      stands_in_at(@classes[class], positions, point, rules)
+    }
 }
 
 // Whether a new point is in some cell, and each cell that it's in may stand for this class.

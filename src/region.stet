@@ -104,11 +104,29 @@ pub fn Region.restricted(self, positions: [Size], own: Region) -> Region {
   require own.sides.size == positions.size
   claim result.sides.size == @sides.size
   claim every point: List<Int> {
-    result.has(point) == (@has(point) and own.has_at(positions, point))
+    if @has(point) and own.has_at(positions, point) { result.has(point) }
+  }
+
+  claim every index, at in positions {
+    at < @sides.size and is_subset(result.sides[at], own.sides[index])
   }
 
   var sides = copy @sides
-  for index, at in positions { sides[at] = sides[at].intersection(own.sides[index]) }
+  for index, at in positions {
+    invariant sides.size == @sides.size
+    invariant every point: List<Int> {
+      if @has(point) and own.has_at(positions, point) {
+        every each, side in sides { side.has(point[each]) }
+      }
+    }
+
+    invariant every done in 0..index {
+      positions[done] < sides.size and is_subset(sides[positions[done]], own.sides[done])
+    }
+
+    sides[at] = sides[at].intersection(own.sides[index])
+  }
+
   Region { sides }
 }
 
@@ -275,6 +293,13 @@ pub spec fn Region.is_filled(self) -> Bool {
 
 pub spec fn share_points(a: Region, b: Region) -> Bool {
   any point: List<Int> { a.has(point) and b.has(point) }
+}
+
+// Whether the region at this position is the first that has a point.
+pub spec fn is_first_with(regions: [Region], at: Int, point: [Int]) -> Bool {
+  0 <= at < regions.size
+    and regions[at].has(point)
+    and every earlier in 0..at { not regions[earlier].has(point) }
 }
 
 pub spec fn is_covered(point: [Int], covers: [read Region]) -> Bool {

@@ -3,7 +3,7 @@
 // some classes and values go together, and a tie says which.
 
 import ./int_set { IntSet }
-import ./region { Region, borrow_all, is_covered }
+import ./region { Region, borrow_all, is_covered, is_first_with }
 
 // An input's class on this axis is the position of the first of these regions that has it.
 pub data Tie { axis: Size, classes: List<Region> }
@@ -30,12 +30,30 @@ pub fn find_input(region: Region, ties: [Tie], covers: [read Region]) -> List<In
 
   // A tie that leaves few classes to choose from is the likeliest to end the search.
   tie = broken.min_by(each => region.sides[each.axis].members().size) else return point
-  for class in region.sides[tie.axis].members() {
+  classes = region.sides[tie.axis].members()
+  prove every input: List<Int> {
+    if are_kept(ties, input) { tie.is_kept(input) }
+  }
+
+  for done, class in classes {
+    invariant every input: List<Int> {
+      if is_input_in(region, ties, input) and classes[..done].has(input[tie.axis]) {
+        is_covered(input, covers)
+      }
+    }
+
     own = region.narrowed(tie.axis, IntSet.only(class)).intersection(tie.classes[class])
     more = (copy covers) + borrow_all(tie.classes[..class])
 
     // allow(may-not-terminate): each call has one more tie that no uncovered point can break.
     if find_input(own, ties, more) is some(found) { return found }
+    prove every input: List<Int> {
+      if is_input_in(region, ties, input) and input[tie.axis] == class { is_covered(input, covers) }
+    } by {
+      prove tie.is_kept(input) and is_input_in(own, ties, input)
+      prove every earlier in tie.classes[..class] { not earlier.has(input) }
+      prove is_covered(input, more)
+    }
   }
 
   none
@@ -50,5 +68,5 @@ pub spec fn are_kept(ties: [Tie], point: [Int]) -> Bool {
 }
 
 pub spec fn Tie.is_kept(self, point: [Int]) -> Bool {
-  @axis < point.size and @classes.find_where(class => class.has(point)) == point[@axis]
+  @axis < point.size and is_first_with(@classes, point[@axis], point)
 }

@@ -2,7 +2,7 @@
 
 part proofs/view
 
-import ./axis { Axis, Cell, stands_in_at }
+import ./axis { Axis, Cell }
 import ./change { Link }
 import ./conversion { Conversion, fields_line_up, is_linked, start_of }
 import ./int_set { IntSet, Span, is_subset }
@@ -10,7 +10,7 @@ import ./policy { Verdict }
 import ./region { Region, share_points }
 import ./rewrite { Piece, RuleImage, stands_for }
 import ./rule_table { Table }
-import ./tie { Tie, find_input }
+import ./tie { Tie, are_kept, find_input }
 
 pub type View {
   pub readonly axes: List<Axis>,        // One for each link.
@@ -28,30 +28,91 @@ internal fn View.new(table: Table, conversion: Conversion) -> View {
 
   links = conversion.links[..]
   axes = links.map(link => Axis(link, table))
-  coarse = List<Size>.filled_by(axes.size, at => at).filter(at => axes[at].is_coarse)
-  loose = coarse.flat_map(at => links[at].old_positions)
+  loose = loose_fields(links, axes)
   classes = Region { sides: axes.map(axis => IntSet.range(0, axis.classes.size)) }
   space = table.vocabulary.space
   whole = Piece { new: conversion.target.space, old: with_values(classes, space, loose) }
-  ties = coarse.map(at => Tie {
-    axis: at,
-    classes: axes[at].classes.map(
-      own => with_values(classes, space.restricted(links[at].old_positions, own), loose)
-    ),
-  })
+  var ties = List<Tie>()
+  for at, axis in axes {
+    invariant every tie in ties { is_tie_of(tie, links, axes, classes, space, loose) }
+
+    if axis.is_coarse { ties.push(tie_of(at, links, axes, classes, space, loose)) }
+  }
 
   (outcomes, codes) = numbered(List.filled_by(table.regions.size, at => Text(table.outcome(at))))
   rules =
     List.filled_by(codes.size, at => image_of(table.regions[at], codes[at], links, axes, loose))
   view = View { axes, loose, ties, rules, outcomes, whole }
-  proof sees_every_conversion(view, table, conversion)
+  proof sees_every_conversion(view, table, conversion, classes)
   view
 }
 
+fn loose_fields(links: [Link], axes: [Axis]) -> List<Size> {
+  require axes.size == links.size
+  claim are_loose(result, links, axes)
+
+  var loose = List<Size>()
+  for at, link in links {
+    invariant are_loose(loose, links[..at], axes[..at])
+
+    if axes[at].is_coarse { loose.extend(link.old_positions) }
+  }
+
+  loose
+}
+
 // Returns the old inputs that have these classes, and a region's values for the loose fields.
-fn with_values(take classes: Region, region: Region, loose: [Size]) -> Region {
-  classes.append(region.project(loose))
-  classes
+fn with_values(classes: Region, region: Region, loose: [Size]) -> Region {
+  claim is_with_values(result, classes, region, loose)
+
+  Region { sides: classes.sides + region.project(loose).sides }
+}
+
+fn tie_of(
+  at: Size,
+  links: [Link],
+  axes: [Axis],
+  classes: Region,
+  space: Region,
+  loose: [Size],
+) -> Tie {
+  proved require are_loose(loose, links, axes) and at < axes.size and axes[at].is_coarse
+  claim is_tie_of(result, links, axes, classes, space, loose)
+
+  positions = links[at].old_positions[..]
+  Tie {
+    axis: at,
+    classes: axes[at].classes.map(own => class_region(own, positions, classes, space, loose)),
+  }
+}
+
+fn class_region(
+  own: Region,
+  positions: [Size],
+  classes: Region,
+  space: Region,
+  loose: [Size],
+) -> Region {
+  proved require every at in positions { loose.has(at) }
+  claim is_class_region(result, own, positions, classes, space, loose)
+
+  region = space.restricted(positions, own)
+  whole = with_values(classes, region, loose)
+  prove is_class_region(whole, own, positions, classes, space, loose) by {
+    prove every point: List<Int> {
+      every from: List<Int> {
+        if space.has(point)
+            and classes.has_start_of(from)
+            and has_values(from, classes.sides.size, loose, point) {
+          whole.has(from) == own.has_at(positions, point)
+        }
+      }
+    } by {
+      values_agree(whole, classes, region, loose, point, from)
+    }
+  }
+
+  whole
 }
 
 // Returns the distinct texts in order, and where each of the given ones is among them.
@@ -68,7 +129,7 @@ fn numbered(texts: [Text]) -> (List<Text>, List<Int>) {
 
 fn image_of(region: Region, outcome: Int, links: [Link], axes: [Axis], loose: [Size]) -> RuleImage {
   proved require are_axes_of(axes, links)
-  claim result.outcome == outcome and is_image_of(result, region, links, axes)
+  claim result.outcome == outcome and is_image_of(result, region, links, axes, loose)
 
   var matches = Region { sides: [] }
   var pieces: List<Piece> = [Piece { new: Region { sides: [] }, old: Region { sides: [] } }]
@@ -110,7 +171,13 @@ fn image_of(region: Region, outcome: Int, links: [Link], axes: [Axis], loose: [S
     }
   }
 
-  RuleImage { matches: with_values(matches, region, loose), outcome, pieces }
+  image = RuleImage { matches: with_values(matches, region, loose), outcome, pieces }
+  prove every from: List<Int> {
+    if image.matches.has(from) { matches.has_start_of(from) }
+  }
+
+  prove is_image_with(image, matches, region, links, axes, loose)
+  image
 }
 
 pub fn View.verdict(self, outcomes: IntSet) -> Verdict {

@@ -4,7 +4,12 @@ part of axis
 
 spec fn Axis.accounts_for(self, from: [Int], to: [Int], space: Region, tests: [Region]) -> Bool {
   any class, members in @classes {
-    @traces(class, to) and stands_in(members, from, space, tests)
+    @traces(class, to)
+      and if @is_coarse {
+        is_first_with(@classes, class, from)
+      } else {
+        stands_in(members, from, space, tests)
+      }
   }
 }
 
@@ -52,8 +57,8 @@ proof fn own_fields_suffice(axis: Axis, link: Link, table: Table, space: Region,
   claim every point: List<Int> {
     every to: List<Int> {
       if table.vocabulary.space.has(point) and link.leads(point, to) {
-        any class, members in axis.classes {
-          axis.traces(class, to) and stands_in_at(members, positions, point, table.regions)
+        any class in 0..axis.classes.size {
+          axis.traces(class, to) and axis.puts_in(class, positions, point, table.regions)
         }
       }
     }
@@ -70,6 +75,17 @@ proof fn own_fields_suffice(axis: Axis, link: Link, table: Table, space: Region,
       }
     } by {
       stands_in_for_rules(members, from, point, space, tests, table.regions, positions)
+    }
+
+    prove every members in axis.classes { members.has(from) == members.has_at(positions, point) }
+    prove every class, members in axis.classes {
+      if (if axis.is_coarse {
+        is_first_with(axis.classes, class, from)
+      } else {
+        stands_in(members, from, space, tests)
+      }) {
+        axis.puts_in(class, positions, point, table.regions)
+      }
     }
   }
 }
@@ -100,6 +116,38 @@ spec fn leads_on_own(link: Link, from: [Int], to: [Int]) -> Bool {
 }
 
 // Routes.
+
+// Whether a point takes the route at this position.
+spec fn is_route_for(routes: [Route], at: Int, from: [Int]) -> Bool {
+  0 <= at < routes.size
+    and routes[at].from.has(from)
+    and every earlier in 0..at { not routes[earlier].from.has(from) }
+}
+
+proof fn routes_account_for(axis: Axis, routes: [Route], space: Region, tests: [Region]) {
+  require axis.is_coarse
+  require every from: List<Int> {
+    every to: List<Int> {
+      every class, route in routes {
+        if is_route_for(routes, class, from) and route.to.has(to) {
+          is_first_with(axis.classes, class, from) and axis.traces(class, to)
+        }
+      }
+    }
+  }
+
+  claim every from: List<Int> {
+    every to: List<Int> {
+      if routes.first_where(route => route.from.has(from)) is some(route) and route.to.has(to) {
+        axis.accounts_for(from, to, space, tests)
+      }
+    }
+  } by {
+    if routes.find_where(each => each.from.has(from)) is some(class) {
+      prove is_route_for(routes, class, from)
+    }
+  }
+}
 
 // Whether a class is listed under the first route that it passes.
 spec fn is_filed(class: Int, passes: IntSet, classes_by_route: [List<Int>]) -> Bool {
@@ -201,6 +249,7 @@ proof fn runs_cover(finer: [Int], edges: [Int]) {
 }
 
 proof fn runs_account_for(axis: Axis, scale: Scale, edges: [Int], space: Region, tests: [Region]) {
+  require not axis.is_coarse
   require space.sides[..] is [side]
     and side.spans[..] is [all]
     and edges.size >= 2

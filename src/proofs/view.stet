@@ -10,7 +10,7 @@ spec fn are_axes_of(axes: [Axis], links: [Link]) -> Bool {
 
 // Whether each axis traces its part of a new point to one of these classes.
 spec fn is_path(links: [Link], axes: [Axis], from: [Int], to: [Int]) -> Bool {
-  from.size == links.size
+  from.size >= links.size
     and axes.size == links.size
     and to.size == start_of(links, links.size)
     and every at, link in links { is_step(link, axes[at], from[at], to, start_of(links, at)) }
@@ -25,6 +25,90 @@ spec fn is_step(link: Link, axis: Axis, class: Int, to: [Int], start: Int) -> Bo
     and axis.traces(class, to[start..end])
 }
 
+// Whether the list has each field of the coarse axes.
+spec fn are_loose(loose: [Size], links: [Link], axes: [Axis]) -> Bool {
+  axes.size == links.size and every at, link in links {
+    not axes[at].is_coarse or every position in link.old_positions { loose.has(position) }
+  }
+}
+
+// Whether the whole has the sides of the classes, and then a region's sides for the loose fields.
+spec fn is_with_values(whole: Region, classes: Region, region: Region, loose: [Size]) -> Bool {
+  count = classes.sides.size
+  whole.sides.size == count + loose.size
+    and (every at, side in classes.sides { whole.sides[at] == side })
+    and every own, at in loose {
+      at < region.sides.size and whole.sides[count + own] == region.sides[at]
+    }
+}
+
+// Whether an old input has a point's values for the loose fields, after this many classes.
+spec fn has_values(from: [Int], count: Int, loose: [Size], point: [Int]) -> Bool {
+  count >= 0
+    and from.size == count + loose.size
+    and every own, at in loose { at < point.size and from[count + own] == point[at] }
+}
+
+proof fn values_agree(
+  whole: Region,
+  classes: Region,
+  region: Region,
+  loose: [Size],
+  point: [Int],
+  from: [Int],
+) {
+  spec count = classes.sides.size
+
+  require is_with_values(whole, classes, region, loose), has_values(from, count, loose, point)
+
+  claim whole.has(from) == (classes.has_start_of(from) and region.allows_own(loose, point))
+
+  prove every own, at in loose {
+    whole.sides[count + own].has(from[count + own]) == region.sides[at].has(point[at])
+  }
+
+  prove every at in count..from.size {
+    whole.sides[at].has(from[at]) == region.sides[loose[at - count]].has(point[loose[at - count]])
+  }
+}
+
+// Whether a tie has the classes of a coarse axis, as regions of whole old inputs.
+spec fn is_tie_of(
+  tie: Tie,
+  links: [Link],
+  axes: [Axis],
+  classes: Region,
+  space: Region,
+  loose: [Size],
+) -> Bool {
+  tie.axis < links.size
+    and tie.axis < axes.size
+    and axes[tie.axis].is_coarse
+    and tie.classes.size == axes[tie.axis].classes.size
+    and every class, own in axes[tie.axis].classes {
+      is_class_region(tie.classes[class], own, links[tie.axis].old_positions, classes, space, loose)
+    }
+}
+
+spec fn is_class_region(
+  whole: Region,
+  own: Region,
+  positions: [Size],
+  classes: Region,
+  space: Region,
+  loose: [Size],
+) -> Bool {
+  every point: List<Int> {
+    every from: List<Int> {
+      if space.has(point)
+          and classes.has_start_of(from)
+          and has_values(from, classes.sides.size, loose, point) {
+        whole.has(from) == own.has_at(positions, point)
+      }
+    }
+  }
+}
+
 spec fn are_classes_in(classes: IntSet, axis: Axis, rule: Region, positions: [Size]) -> Bool {
   every class, members in axis.classes {
     classes.has(class)
@@ -32,10 +116,29 @@ spec fn are_classes_in(classes: IntSet, axis: Axis, rule: Region, positions: [Si
   }
 }
 
-spec fn is_image_of(image: RuleImage, rule: Region, links: [Link], axes: [Axis]) -> Bool {
-  image.matches.sides.size == links.size
+spec fn is_image_of(
+  image: RuleImage,
+  rule: Region,
+  links: [Link],
+  axes: [Axis],
+  loose: [Size],
+) -> Bool {
+  any matches: Region { is_image_with(image, matches, rule, links, axes, loose) }
+}
+
+// `matches` has the classes that the rule allows on each axis.
+spec fn is_image_with(
+  image: RuleImage,
+  matches: Region,
+  rule: Region,
+  links: [Link],
+  axes: [Axis],
+  loose: [Size],
+) -> Bool {
+  is_with_values(image.matches, matches, rule, loose)
+    and matches.sides.size == links.size
     and axes.size == links.size
-    and (every at, classes in image.matches.sides {
+    and (every at, classes in matches.sides {
       are_classes_in(classes, axes[at], rule, links[at].old_positions)
     })
     and every from: List<Int> {
@@ -128,17 +231,25 @@ proof fn one_more_axis(
   claim allow_so_far(matches, pairs, from, to)
 }
 
-proof fn sees_every_conversion(view: View, table: Table, conversion: Conversion) {
+proof fn sees_every_conversion(view: View, table: Table, conversion: Conversion, classes: Region) {
   spec links = conversion.links
+  spec space = table.vocabulary.space
 
   require identical(conversion.source, table.vocabulary),
     view.axes.size == links.size,
     view.rules.size == table.regions.size
   require every at, axis in view.axes { axis.is_for(links[at], table) }
-  require every at, rule in view.rules { is_image_of(rule, table.regions[at], links, view.axes) }
-  require view.whole.old.sides.size == links.size and every at, axis in view.axes {
-    every class in 0..axis.classes.size { view.whole.old.sides[at].has(class) }
+  require every at, rule in view.rules {
+    is_image_of(rule, table.regions[at], links, view.axes, view.loose)
   }
+
+  require classes.sides.size == links.size and every at, axis in view.axes {
+    every class in 0..axis.classes.size { classes.sides[at].has(class) }
+  }
+
+  require are_loose(view.loose, links, view.axes),
+    is_with_values(view.whole.old, classes, space, view.loose)
+  require every tie in view.ties { is_tie_of(tie, links, view.axes, classes, space, view.loose) }
 
   claim every point: List<Int> {
     every to: List<Int> {
@@ -157,8 +268,10 @@ proof fn sees_every_conversion(view: View, table: Table, conversion: Conversion)
       has_class(conversion, view.axes, at, table, point, to)
     }
 
-    spec from =
-      range_list(0, links.size).map(at => class_of(links, view.axes, at, table, point, to))
+    spec from = range_list(0, links.size)
+        .map(at => class_of(links, view.axes, at, table, point, to))
+      + view.loose.map(at => point[at])
+    prove has_values(from, links.size, view.loose, point)
     prove every at in 0..links.size {
       is_class_of(from[at], links, view.axes, at, table, point, to)
     }
@@ -166,9 +279,26 @@ proof fn sees_every_conversion(view: View, table: Table, conversion: Conversion)
     prove every at, rule in view.rules {
       rule.matches.has(from) == table.regions[at].has(point)
     } by {
-      matches_alike(rule, at, conversion, view.axes, table, point, from, to)
+      prove every matches: Region {
+        if is_image_with(rule, matches, table.regions[at], links, view.axes, view.loose) {
+          rule.matches.has(from) == table.regions[at].has(point)
+        }
+      } by {
+        matches_alike(rule, matches, at, conversion, view.axes, view.loose, table, point, from, to)
+      }
     }
 
+    prove classes.has_start_of(from)
+    values_agree(view.whole.old, classes, space, view.loose, point, from)
+    prove every tie in view.ties { tie.is_kept(from) } by {
+      prove is_class_of(from[tie.axis], links, view.axes, tie.axis, table, point, to)
+      prove every class, own in view.axes[tie.axis].classes {
+        tie.classes[class].has(from) == own.has_at(links[tie.axis].old_positions, point)
+      }
+    }
+
+    prove is_path(links, view.axes, from, to)
+    prove every rule in view.rules { rule.allows(from, to) }
     prove view.sees(table, point, from, to)
   }
 }
@@ -186,7 +316,7 @@ spec fn is_class_of(
   0 <= at < links.size
     and at < axes.size
     and is_step(links[at], axes[at], class, to, start_of(links, at))
-    and stands_in_at(axes[at].classes[class], links[at].old_positions, point, table.regions)
+    and axes[at].puts_in(class, links[at].old_positions, point, table.regions)
 }
 
 spec fn class_of(
@@ -237,9 +367,11 @@ proof fn has_class(
 
 proof fn matches_alike(
   image: RuleImage,
+  matches: Region,
   rule: Int,
   conversion: Conversion,
   axes: [Axis],
+  loose: [Size],
   table: Table,
   point: [Int],
   from: [Int],
@@ -249,18 +381,36 @@ proof fn matches_alike(
 
   require identical(conversion.source, table.vocabulary), table.vocabulary.space.has(point)
   require 0 <= rule < table.regions.size,
-    is_image_of(image, table.regions[rule], links, axes),
-    from.size == links.size
+    is_image_with(image, matches, table.regions[rule], links, axes, loose),
+    are_loose(loose, links, axes),
+    has_values(from, links.size, loose, point)
   require every at in 0..links.size { is_class_of(from[at], links, axes, at, table, point, to) }
 
   claim image.matches.has(from) == table.regions[rule].has(point)
 
   spec region = table.regions[rule]
+  values_agree(image.matches, matches, region, loose, point, from)
   prove every at, link in links {
-    image.matches.sides[at].has(from[at]) == region.allows_own(link.old_positions, point)
+    if not axes[at].is_coarse {
+      matches.sides[at].has(from[at]) == region.allows_own(link.old_positions, point)
+    }
   } by {
     spec members = axes[at].classes[from[at]]
     prove not members.is_empty()
+  }
+
+  // On a coarse axis the class may be allowed where the point isn't, but then its values aren't.
+  prove every at, link in links {
+    if axes[at].is_coarse and region.allows_own(link.old_positions, point) {
+      matches.sides[at].has(from[at])
+    }
+  } by {
+    spec member = link.old_positions.map(each => point[each])
+    prove axes[at].classes[from[at]].has(member) and region.allows(link.old_positions, member)
+  }
+
+  prove every link in links {
+    if image.matches.has(from) { region.allows_own(link.old_positions, point) }
   }
 
   prove every at in 0..point.size { is_linked(links, at) }
