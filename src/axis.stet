@@ -7,7 +7,7 @@ import ./change { Link, Route }
 import ./classify { classify, edges_of, edges_span_values, is_class, is_rising }
 import ./condition { Wording }
 import ./int_set { IntSet, Span, is_subset }
-import ./region { Region, is_covered, is_first_with }
+import ./region { Region, is_first_with }
 import ./rule_table { Table }
 import ./scale { Scale, keeps_order }
 import ./vocabulary { Field }
@@ -51,11 +51,8 @@ internal fn Axis.new(link: Link, table: Table) -> Axis {
     }
     :routed(routes) => {
       wordings = wordings_of(routes, link.new.fields)
-      routed_axis(routes, space, link.new.space, tests, wordings) else {
-        coarse = coarse_axis(routes, link.new.space, wordings)
-        proof routes_account_for(coarse, routes, space, tests)
-        coarse
-      }
+      routed_axis(routes, space, link.new.space, tests, wordings)
+        else coarse_axis(routes, link.new.space, wordings)
     }
   }
 
@@ -190,12 +187,6 @@ fn coarse_axis(routes: [Route], new_space: Region, take wordings: List<Wording>)
     // Trimming lets more rules be seen to match all of a class, or none of it, without a search.
     region = route.from.trimmed(earlier)
     is_taken = region.find_uncovered(earlier) is not none
-    prove every from: List<Int> {
-      if is_route_for(routes, class, from) {
-        not is_covered(from, earlier) and region.has(from) and is_taken
-      }
-    }
-
     classes_by_route.push(if is_taken { [class] } else { [] })
     classes.push(region)
     earlier.push(route.from)

@@ -112,21 +112,7 @@ pub fn Region.restricted(self, positions: [Size], own: Region) -> Region {
   }
 
   var sides = copy @sides
-  for index, at in positions {
-    invariant sides.size == @sides.size
-    invariant every point: List<Int> {
-      if @has(point) and own.has_at(positions, point) {
-        every each, side in sides { side.has(point[each]) }
-      }
-    }
-
-    invariant every done in 0..index {
-      positions[done] < sides.size and is_subset(sides[positions[done]], own.sides[done])
-    }
-
-    sides[at] = sides[at].intersection(own.sides[index])
-  }
-
+  for index, at in positions { sides[at] = sides[at].intersection(own.sides[index]) }
   Region { sides }
 }
 

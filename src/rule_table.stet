@@ -84,7 +84,11 @@ internal fn Table.keep_wording(edit self, at: Size, wording: Wording) {
   var lacking = wording.without(@wording(at))
   for rule in 0..@rules.size {
     [span] = @regions[rule].sides[at].spans else panic("a resolved rule has one range of numbers")
-    @rules[rule].when.append(lacking.take_limits(name, step, span, all))
+    limits = lacking.take_limits(name, step, span, all)
+
+    // Without this step, the proof only just passes.
+    prove all_fit(limits, @vocabulary.fields)
+    @rules[rule].when.append(limits)
   }
 }
 

@@ -47,13 +47,6 @@ pub fn find_input(region: Region, ties: [Tie], covers: [read Region]) -> List<In
 
     // allow(may-not-terminate): each call has one more tie that no uncovered point can break.
     if find_input(own, ties, more) is some(found) { return found }
-    prove every input: List<Int> {
-      if is_input_in(region, ties, input) and input[tie.axis] == class { is_covered(input, covers) }
-    } by {
-      prove tie.is_kept(input) and is_input_in(own, ties, input)
-      prove every earlier in tie.classes[..class] { not earlier.has(input) }
-      prove is_covered(input, more)
-    }
   }
 
   none

@@ -53,8 +53,6 @@ fn loose_fields(links: [Link], axes: [Axis]) -> List<Size> {
 
   var loose = List<Size>()
   for at, link in links {
-    invariant are_loose(loose, links[..at], axes[..at])
-
     if axes[at].is_coarse { loose.extend(link.old_positions) }
   }
 
@@ -96,23 +94,7 @@ fn class_region(
   proved require every at in positions { loose.has(at) }
   claim is_class_region(result, own, positions, classes, space, loose)
 
-  region = space.restricted(positions, own)
-  whole = with_values(classes, region, loose)
-  prove is_class_region(whole, own, positions, classes, space, loose) by {
-    prove every point: List<Int> {
-      every from: List<Int> {
-        if space.has(point)
-            and classes.has_start_of(from)
-            and has_values(from, classes.sides.size, loose, point) {
-          whole.has(from) == own.has_at(positions, point)
-        }
-      }
-    } by {
-      values_agree(whole, classes, region, loose, point, from)
-    }
-  }
-
-  whole
+  with_values(classes, space.restricted(positions, own), loose)
 }
 
 // Returns the distinct texts in order, and where each of the given ones is among them.

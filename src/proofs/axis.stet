@@ -124,31 +124,6 @@ spec fn is_route_for(routes: [Route], at: Int, from: [Int]) -> Bool {
     and every earlier in 0..at { not routes[earlier].from.has(from) }
 }
 
-proof fn routes_account_for(axis: Axis, routes: [Route], space: Region, tests: [Region]) {
-  require axis.is_coarse
-  require every from: List<Int> {
-    every to: List<Int> {
-      every class, route in routes {
-        if is_route_for(routes, class, from) and route.to.has(to) {
-          is_first_with(axis.classes, class, from) and axis.traces(class, to)
-        }
-      }
-    }
-  }
-
-  claim every from: List<Int> {
-    every to: List<Int> {
-      if routes.first_where(route => route.from.has(from)) is some(route) and route.to.has(to) {
-        axis.accounts_for(from, to, space, tests)
-      }
-    }
-  } by {
-    if routes.find_where(each => each.from.has(from)) is some(class) {
-      prove is_route_for(routes, class, from)
-    }
-  }
-}
-
 // Whether a class is listed under the first route that it passes.
 spec fn is_filed(class: Int, passes: IntSet, classes_by_route: [List<Int>]) -> Bool {
   any route, classes in classes_by_route {

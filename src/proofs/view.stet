@@ -62,14 +62,6 @@ proof fn values_agree(
   require is_with_values(whole, classes, region, loose), has_values(from, count, loose, point)
 
   claim whole.has(from) == (classes.has_start_of(from) and region.allows_own(loose, point))
-
-  prove every own, at in loose {
-    whole.sides[count + own].has(from[count + own]) == region.sides[at].has(point[at])
-  }
-
-  prove every at in count..from.size {
-    whole.sides[at].has(from[at]) == region.sides[loose[at - count]].has(point[loose[at - count]])
-  }
 }
 
 // Whether a tie has the classes of a coarse axis, as regions of whole old inputs.
@@ -271,7 +263,6 @@ proof fn sees_every_conversion(view: View, table: Table, conversion: Conversion,
     spec from = range_list(0, links.size)
         .map(at => class_of(links, view.axes, at, table, point, to))
       + view.loose.map(at => point[at])
-    prove has_values(from, links.size, view.loose, point)
     prove every at in 0..links.size {
       is_class_of(from[at], links, view.axes, at, table, point, to)
     }
@@ -298,8 +289,6 @@ proof fn sees_every_conversion(view: View, table: Table, conversion: Conversion,
     }
 
     prove is_path(links, view.axes, from, to)
-    prove every rule in view.rules { rule.allows(from, to) }
-    prove view.sees(table, point, from, to)
   }
 }
 
