@@ -69,8 +69,11 @@ fn wordings_of(routes: [Route], new_fields: [Field]) -> List<Wording> {
 }
 
 // Listing the classes makes each later search quick, and pays while they're in proportion to the
-// routes and rules that make them.
-fn most_classes(tests: Size) -> Int { 1000 + 4 * tests }
+// routes and rules. A coarse axis compares every two routes, and a class costs as much as some
+// hundreds of those comparisons.
+fn most_classes(routes: Size, rules: Size) -> Int {
+  1000 + 4 * (routes + rules) + routes * routes / 500
+}
 
 // Returns none if there are too many classes.
 fn routed_axis(
@@ -105,7 +108,7 @@ fn routed_axis(
   var seen = Set<IntSet>(), old_classes = List<Region>()
   var classes_by_route = List.filled(routes.size, List<Int>())
   all_tests = routes.map(route => route.from) + tests
-  unsorted = try classify(old_space, all_tests, most_classes(all_tests.size))
+  unsorted = try classify(old_space, all_tests, most_classes(routes.size, tests.size))
 
   // Classes that go to the same place are numbered together, so a cell's classes are a few spans.
   found = unsorted.sorted_by(class => routes[class.passes.lowest()].to.lowest())

@@ -1,5 +1,6 @@
-import ./change { Change, Formula }
+import ./change { Case, Change, Formula }
 import ./condition { Condition }
+import ./number { Number }
 import ./rule_table { Rule }
 import ./vocabulary { Field }
 
@@ -41,4 +42,27 @@ test "values between two old ones go by how the threshold was written" {
 test "a scale may run backward" {
   negated = Change.rescale("x", "y", Formula { times: -1 })
   expect cells_of([:below("x", 18)], negated) == ["[-17, 1] from [0]", "[-29, -17] from [18]"]
+}
+
+// Merges three fields, by a case for each value of the first, under a rule for each of the second.
+fn is_coarse(cases: Int, rules: Int) -> Bool {
+  fields = [
+    Field.numbers("x", 1, Number(cases)),
+    Field.numbers("y", 1, Number(rules)),
+    Field.numbers("z", 0, 1),
+  ]
+  table =
+    Table(fields, List.filled_by(rules, n => Rule([:equals("y", Number(n + 1))], "yes")), "no")
+  merge = Change.recode(
+    ["x", "y", "z"],
+    [],
+    List.filled_by(cases, n => Case([:equals("x", Number(n + 1))], [])),
+  )
+  Axis(merge.link(table.vocabulary), table).is_coarse
+}
+
+test "an axis is only coarse if that's cheaper than listing its classes" {
+  expect is_coarse(100, 100)
+  expect not is_coarse(30, 30)
+  expect not is_coarse(3000, 8)
 }
