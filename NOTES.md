@@ -21,7 +21,8 @@ None.
 - A resolved table draws each of its lines in every way that my rules, cases and rulings did, so that a finer unit in a later stage treats it alike. That can repeat a limit: among whole kilograms, `kg < 5.5` becomes `kg <= 5 and kg < 6`.
 - A report on a value between two old ones illustrates it by those neighbors, and not by values further off.
 - A new category, or a combination of a recode's new fields, that no old value becomes could be taken for any old value of the fields that it replaces.
-- A limit may be outside its field's range or between its steps, but an input may not.
+- A limit may be outside its field's range or between its steps, so long as its condition isn't one of the slips in README.md. An input may be neither.
+- A case whose `then` isn't a slip, but that no new value meets, is refused too.
 - A rule that never matches first gets no row. Nor does one that only ever competes with an earlier rule, and its outcome is listed in that rule's ambiguous row.
 - A row's `origin` is the first rule that wins for any old input behind it.
 - Bands that have the same name are one category. The bands or cases of a change have to cover every old value.

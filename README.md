@@ -80,8 +80,9 @@ A wide range of numbers costs no more than a narrow one. A price list of 10,000 
 
 The number of rows can grow exponentially if many overlapping rules all depend on what was lost, or if one rule depends on many fields that each lose something. In test/large.stet, 300 random overlapping rules give 6,500 ambiguities in a few seconds, while 600 such rules were still running after 100 seconds.
 
-A `:recode` of several fields can be slow even if it loses nothing:
-- **Merging many fields** can double the time and memory with each one. Merging 20 yes-or-no fields takes 10 seconds and 2.5 GB. Merge them in stages instead, since 50 take a tenth of a second at five a time.
+One `:recode` can merge dozens of fields. Replacing 50 yes-or-no fields by the first that's yes takes under a tenth of a second with a rule for each, in any order, and about a second and 50 MB if those rules also test an age that's kept. The time still grows with the rows, so rules that test a kept field of 200 categories, or ten different kept fields, give nearly 6,000 rows in 5 to 15 seconds. Rules that each test several of the merged fields are usually quick too, but even a few dozen can be arranged to take exponential time.
+
+Two other kinds of `:recode` can be slow even if they lose nothing:
 - **Splitting a field into many** reports the combinations that nothing becomes. 50 yes-or-no fields give 1,200 reports, in 25 seconds.
 - **Thousands of cases that overlap,** such as 3,000 rising limits in each of two regions, take minutes.
 
@@ -92,15 +93,16 @@ These are proved for every table, list of changes, policy and input, in terms of
 - **A converted input keeps its outcome.** `decide` either gives the one that the old table gave, or says that the input is ambiguous, and then a report lists the input with that outcome among those that compete. That holds for any input to the new fields that your changes may make of an old one, even if your own code converts it.
 - **`convert` does what the changes say,** for every kind of change, and keeps the details that you give. A rescaled number is what your formula gives, worked out exactly and rounded once as you chose. If you chose no rounding, it's exact.
 - **Rescaling never takes one value past another,** apart from turning the whole order around if the factor is negative. No new threshold gives a converted value the outcome of the old one's other side. If two inputs with different outcomes become the same one, that's reported.
+- **A slip in a condition is never skipped.** A table, a recode or a policy that has one is refused.
 - **The rows mean what they say.** `decide` gives the verdict of the first row whose `when` the input meets. Each ambiguous row has one report, whose `when` and `unless` pick out exactly the inputs that reach that row. `unless` has just the earlier rows that overlap it.
 - **A policy settles the ambiguous inputs, and no others.** The table from `resolve` leaves every decided outcome alone, and gives each ambiguous input what the first ruling that applies says. A policy is refused exactly when some ambiguous input has no ruling, a condition doesn't fit the new fields, or it prefers an outcome that the old table doesn't have.
 - **A table decides by its first match.** A `Table` is refused exactly when a field or a condition is invalid, and either kind of `decide` fails exactly when its input is. `convert` never accepts an invalid input or detail.
-- **A slip in a condition is never skipped.** A table, a recode or a policy that has one is refused.
 
-The proofs stop there, and the rest is only tested. Most of the tests compare the package with a model that lists every input of thousands of small random tables, whose fields have up to 50 values. Large tables are tried on samples.
+The proofs stop there, and the rest is only tested. Most of the tests compare the package with a model that lists every input of thousands of small random tables, whose fields have up to 50 values. Some of those have their recodes widened to dozens of fields. Large tables, and merges of 50 fields that the rules all use, are tried on samples.
 - **That there are no false alarms.** A migration that called everything ambiguous would meet the claims. The tests check that each outcome really competes, that each row has some input, and that a report's `example`, `cause` and two old inputs are right.
 - **The verdict on a new input that no old one converts to,** such as a value between two old ones. Only the last three points above cover those inputs. The same goes for the wording of limits, such as `< 6` or `<= 5`, which decides those values in a later stage.
 - **Which changes are accepted,** and that `convert` asks for a detail just when it needs one. It's only proved to succeed when the details are a whole new input that the changes allow.
+- **Time and memory.** The scripts in test/ hold large tables and wide merges to limits.
 - **Which `Problem` a mistake gets.** The tests plant mistakes at random places in tables, changes, policies and inputs.
 - **How the results are presented:** the new fields' order and ranges, each row's `origin`, and all printed text.
 
