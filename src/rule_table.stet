@@ -1,5 +1,5 @@
 import ./condition {
-  Condition, Wording, all_fit, codes_agree, conditions_text, describe, meets, region_of,
+  Condition, Wording, all_fit, are_met_at, codes_agree, conditions_text, describe, meets, region_of,
 }
 import ./problem { Problem }
 import ./region { Region }
@@ -86,9 +86,14 @@ internal fn Table.keep_wording(edit self, at: Size, wording: Wording) {
     [span] = @regions[rule].sides[at].spans else panic("a resolved rule has one range of numbers")
     limits = lacking.take_limits(name, step, span, all)
 
-    // Without this step, the proof only just passes.
+    // Without these steps, the proof only just passes.
     prove all_fit(limits, @vocabulary.fields)
+    prove every point: List<Int> {
+      if @regions[rule].has(point) { are_met_at(limits, @vocabulary.fields, point) }
+    }
+
     @rules[rule].when.append(limits)
+    prove describe(@rules[rule].when, @vocabulary, @regions[rule])
   }
 }
 
