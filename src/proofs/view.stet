@@ -279,10 +279,8 @@ proof fn sees_every_conversion(view: View, table: Table, conversion: Conversion,
       }
     }
 
-    prove classes.has_start_of(from)
     values_agree(view.whole.old, classes, space, view.loose, point, from)
     prove every tie in view.ties { tie.is_kept(from) } by {
-      prove is_class_of(from[tie.axis], links, view.axes, tie.axis, table, point, to)
       prove every class, own in view.axes[tie.axis].classes {
         tie.classes[class].has(from) == own.has_at(links[tie.axis].old_positions, point)
       }
