@@ -11,6 +11,8 @@ None.
 5. A mistake in my table, changes, policy or input is refused, and never skipped or guessed at.
 6. However many fields I merge, a converted input keeps its outcome outside the reported cases, and no report is a false alarm.
 7. A mistake in a condition is refused wherever I give it, and never skipped.
+8. Shortening never changes an outcome, now or in a later migration.
+9. No old rule disappears without my being told: it's either carried on or listed as lost, and never both.
 
 ## Other rules
 - A number is an exact decimal, in a field that has a range and a step.
@@ -29,3 +31,6 @@ None.
 - A new field takes the place of the first old field that it replaces, and added fields go last. A rescaled field's range is the old range, converted.
 - A preference for an outcome that the old table doesn't have is refused, since it's likely to be a misspelling.
 - Names of fields, categories and outcomes are compared exactly, including their case.
+- A short table words a line as the resolved table does if some input's outcome changes across it. It may forget any other line, so if a later stage's ruling draws a line in that same place, only the ruling's wording counts from then on.
+- An old rule is only carried on through inputs that really convert. A value between two old ones, or a category that nothing becomes, carries nothing on, though it can rest on a ruling.
+- A rule rests on a ruling that settled any of its inputs, even if an old rule with the same outcome is behind those inputs too.
