@@ -11,6 +11,7 @@ import ./src/number
 import ./src/policy
 import ./src/problem
 import ./src/rule_table
+import ./src/trail
 import ./src/vocabulary
 
 // Fields and inputs.
@@ -41,6 +42,9 @@ pub type Witness = ambiguity.Witness
 // Policies.
 pub type Ruling = policy.Ruling
 pub type Choice = policy.Choice
+
+// The short table.
+pub type Shortened = trail.Shortened
 
 // Failures.
 pub type Problem = problem.Problem

@@ -16,6 +16,8 @@ import ./region { share_points }
 import ./rewrite { keeps_outcome, rewrite, stands_for }
 import ./rows { Rows }
 import ./rule_table { Rule, Table, outcomes_agree }
+import ./shorten { shortened }
+import ./trail { Shortened }
 import ./view { View }
 import ./vocabulary { Fact, Field, are_facts_of, facts_text, is_input, point_of, spells }
 import ./witness { Illustrator }
@@ -205,6 +207,11 @@ pub fn Migration.resolve(self, policy: [Ruling]) -> Table fails Problem {
   }
 
   table
+}
+
+// Resolves the migration, and takes out of its table every rule and condition that isn't needed.
+pub fn Migration.shorten(self, policy: [Ruling]) -> Shortened fails Problem {
+  Shortened { table: shortened(@resolve(policy)) }
 }
 
 fn Migration.encode(self, policy: [Ruling]) -> List<CodedRuling> fails Problem {

@@ -97,6 +97,13 @@ internal fn Table.keep_wording(edit self, at: Size, wording: Wording) {
   }
 }
 
+internal fn Table.delete_rule(edit self, at: Size) {
+  require at < @rules.size
+
+  _ = @rules.remove(at)
+  _ = @regions.remove(at)
+}
+
 pub Table is Shown {
   fn text(self) -> Text {
     (@rules.map(rule => "{rule}") + ["otherwise -> {@otherwise}"]).join("\n")

@@ -122,7 +122,7 @@ fn condition_or_slip(edit rng: Rng, field: Field) -> Condition {
   }
 }
 
-fn random_change(edit rng: Rng, field: Field, to: Str) -> Change {
+pub fn random_change(edit rng: Rng, field: Field, to: Str) -> Change {
   name = field.name[..]
   choice = rng.below(8)
   if choice == 0 { return :drop(name) }
@@ -175,6 +175,27 @@ fn random_target(edit rng: Rng, field: Field) -> Condition? {
     :categories(categories) => :one_of(field.name, [pick(edit rng, categories)])
     :numbers(_, _, _) => :equals(field.name, Number(rng.below(3)))
   }
+}
+
+// A world with many rules on a few small fields, which are mostly kept or put in another unit.
+// Its rules have few outcomes, so many are needless.
+pub fn random_clutter(edit rng: Rng) -> World {
+  fields = List.filled_by(1 + rng.below(3), at => {
+    if at == 1 { random_field(edit rng, "old1") } else { Field.numbers("old{at}", 0, 5) }
+  })
+
+  rules = List.filled_by(3 + rng.below(12), _ => {
+    when = fields.filter(_ => rng.below(5) > 0).map(field => random_condition(edit rng, field))
+    Rule(when + random_conditions(edit rng, fields), pick(edit rng, outcomes[1..]))
+  })
+
+  changes: List<Change> = match rng.below(3) {
+    0 => []
+    1 => [:rescale("old0", "new0", Formula { times: Number(pick(edit rng, [2, 3, -2])) })]
+    else => [random_change(edit rng, pick(edit rng, fields), "new0")]
+  }
+
+  World { fields, rules, changes }
 }
 
 pub fn random_policy(edit rng: Rng, world: World, new_fields: [Field]) -> List<Ruling> {

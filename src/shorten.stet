@@ -1,0 +1,83 @@
+// Takes out of a table whatever it doesn't need, one edit at a time. No edit changes an outcome.
+
+import ./condition { Wording }
+import ./int_set { IntSet }
+import ./region { Region }
+import ./remainder { Remainder }
+import ./rule_table { Table }
+
+internal fn shortened(resolved: Table) -> Table {
+  wordings = List.filled_by(resolved.fields().size, at => wording_that_counts(resolved, at))
+  var table = copy resolved
+  delete_rules(edit table)
+
+  // A rule that's gone may have been the only one to word a line in its way.
+  for at, wording in wordings { table.keep_wording(at, wording) }
+  table
+}
+
+// A point, and the position of a rule that would give it the wrong outcome.
+data Rival { rule: Size, point: List<Int> }
+
+// Returns the first rule after this one that would give any of these points another outcome.
+fn find_rival(table: Table, rule: Size, take rest: Remainder) -> Rival? {
+  for later in rule + 1..table.regions.size {
+    region = table.regions[later]
+    if table.outcome(later) == table.outcome(rule) {
+      rest.remove(region)
+    } else if rest.find_in(region) is some(point) {
+      return Rival { rule: later, point }
+    }
+  }
+
+  none
+}
+
+// Returns the first rule that would change an outcome if this one were deleted.
+fn rival_without(table: Table, rule: Size) -> Rival? {
+  find_rival(table, rule, Remainder(table.regions[rule], table.regions[..rule]))
+}
+
+// Deleting a rule can make an earlier one needless, but never a later one.
+fn delete_rules(edit table: Table) {
+  for rule in reverse 0..table.rules.size {
+    if rival_without(table, rule) is none { table.delete_rule(rule) }
+  }
+}
+
+// A later migration goes by a table's outcomes, and by how it words each line on a number across
+// which some outcome changes. This returns that wording, for one field.
+fn wording_that_counts(table: Table, at: Size) -> Wording {
+  if table.fields()[at].kind is :categories(_) { return Wording {} }
+  all = table.vocabulary.space.sides[at]
+  var boundaries = Set<Int>()
+  for rule, region in table.regions {
+    for span in region.sides[at].spans {
+      for (inside, outside) in [(span.start, span.start - 1), (span.end - 1, span.end)] {
+        boundary = max(inside, outside)
+        if boundaries.has(boundary) or not all.has(outside) { continue }
+        if changes_at_edge(table, rule, at, inside, outside) { boundaries.add(boundary) }
+      }
+    }
+  }
+
+  Wording { before, after } = table.wording(at)
+  Wording { before: before.intersection(boundaries), after: after.intersection(boundaries) }
+}
+
+// Whether some point that a rule decides gets another outcome from a later rule, when its value for
+// one field steps from just inside the rule to just outside it.
+fn changes_at_edge(table: Table, rule: Size, at: Size, inside: Int, outside: Int) -> Bool {
+  edge = moved(table.regions[rule], at, inside)
+  earlier = table.regions[..rule]
+  taken = earlier.filter(region => region.overlaps(edge)).map(region => moved(region, at, outside))
+  var rest = Remainder(moved(edge, at, outside), earlier)
+  for region in taken { rest.remove(region) }
+  find_rival(table, rule, rest) is not none
+}
+
+// Gives every point of a region one value for a field.
+fn moved(take region: Region, at: Size, value: Int) -> Region {
+  region.sides[at] = IntSet.only(value)
+  region
+}

@@ -1,0 +1,81 @@
+// Holds the short tables of many small worlds to the owner's rules, by trying every input.
+
+import carryover { Change, Fact, Field, Formula, Migration, Rule, Table }
+import random
+import ./jobs { random_job }
+import ./model { World, all_inputs, fallback, meets }
+import ./worlds { pick, random_change, random_policy, random_world }
+
+fn outcomes(fields: [Field], rules: [Rule]) -> List<Text> {
+  world = World { fields: copy fields, rules: copy rules, changes: [] }
+  all_inputs(fields).map(input => world.outcome(input))
+}
+
+// The possible outcomes of every input, in a later migration.
+fn verdicts(table: Table, changes: [Change]) -> List<List<Text>> {
+  migration = Migration(table, changes)
+  all_inputs(migration.fields()).map(input => match migration.decide(input) {
+    :decided(outcome) => [outcome]
+    :ambiguous(outcomes) => outcomes.sorted()
+  })
+}
+
+// Each of these puts a new value between every two of one field's numbers.
+fn finer_units(fields: [Field]) -> List<Change> {
+  fields.filter_map(field => {
+    :numbers(_, _, step) = field.kind else return none
+    Change.rescale(field.name, field.name, Formula { times: 2, step })
+  })
+}
+
+fn without<T: Copy + Owned>(items: [T], at: Size) -> List<T> { items[..at] + items[at + 1..] }
+
+test "the short table has the resolved one's outcomes, and no more rules" (seed: u64) {
+  job = random_job(seed)
+  (resolved, short) = (job.migration.resolve(job.policy), job.migration.shorten(job.policy).table)
+  expect short.fields() == resolved.fields() and short.otherwise == resolved.otherwise
+  expect short.rules.size <= resolved.rules.size
+  expected = outcomes(resolved.fields(), resolved.rules)
+  expect outcomes(short.fields(), short.rules) == expected
+  expect all_inputs(short.fields()).map(input => short.decide(input)) == expected
+}
+
+test "a finer unit gives the same verdicts from either table" (seed: u64) {
+  job = random_job(seed)
+  (resolved, short) = (job.migration.resolve(job.policy), job.migration.shorten(job.policy).table)
+  changes = finer_units(resolved.fields())
+  expect verdicts(short, changes) == verdicts(resolved, changes)
+}
+
+test "a later change of any kind gives the same verdicts from either table" (seed: u64) {
+  var rng = random.new(seed)
+  job = random_job(seed)
+  (resolved, short) = (job.migration.resolve(job.policy), job.migration.shorten(job.policy).table)
+  if resolved.fields().is_empty() { return }
+  changed = pick(edit rng, resolved.fields())
+  others = resolved.fields().filter(field => field != changed)
+  changes = finer_units(others) + [random_change(edit rng, changed, "later")]
+  expect verdicts(short, changes) == verdicts(resolved, changes)
+}
+
+test "deleting any rule would change an outcome" (seed: u64) {
+  job = random_job(seed)
+  short = job.migration.shorten(job.policy).table
+  expected = outcomes(short.fields(), short.rules)
+  for at in 0..short.rules.size {
+    expect outcomes(short.fields(), without(short.rules, at)) != expected
+  }
+}
+
+test "shortening refuses just what resolving does, with the same failure" (seed: u64) {
+  var rng = random.new(seed)
+  world = random_world(edit rng)
+  migration = Migration(Table(world.fields, world.rules, fallback), world.changes)
+  policy = random_policy(edit rng, world, migration.fields())
+  _ = migration.resolve(policy) catch refusal {
+    expect migration.shorten(policy) fails same and same == refusal
+    return
+  }
+
+  _ = migration.shorten(policy)
+}
