@@ -104,6 +104,13 @@ internal fn Table.delete_rule(edit self, at: Size) {
   _ = @regions.remove(at)
 }
 
+internal fn Table.set_conditions(edit self, at: Size, take when: List<Condition>) fails Problem {
+  require at < @rules.size
+
+  @regions[at] = region_of(when, @vocabulary)
+  @rules[at].when = when
+}
+
 pub Table is Shown {
   fn text(self) -> Text {
     (@rules.map(rule => "{rule}") + ["otherwise -> {@otherwise}"]).join("\n")

@@ -1,19 +1,26 @@
 // Takes out of a table whatever it doesn't need, one edit at a time. No edit changes an outcome.
 
-import ./condition { Wording }
+import ./condition { Wording, conditions_of }
 import ./int_set { IntSet }
+import ./problem { Problem }
 import ./region { Region }
 import ./remainder { Remainder }
 import ./rule_table { Table }
 
-internal fn shortened(resolved: Table) -> Table {
+internal fn shortened(resolved: Table) -> Table fails Problem {
   wordings = List.filled_by(resolved.fields().size, at => wording_that_counts(resolved, at))
   var table = copy resolved
-  delete_rules(edit table)
+  loop {
+    count = table.rules.size
+    delete_rules(edit table)
+    join_rules(edit table, wordings)
 
-  // A rule that's gone may have been the only one to word a line in its way.
-  for at, wording in wordings { table.keep_wording(at, wording) }
-  table
+    // A rule that's gone may have been the only one to word a line in its way.
+    for at, wording in wordings { table.keep_wording(at, wording) }
+
+    // Any edit may have made room for another.
+    if table.rules.size == count { return table }
+  }
 }
 
 // A point, and the position of a rule that would give it the wrong outcome.
@@ -38,10 +45,48 @@ fn rival_without(table: Table, rule: Size) -> Rival? {
   find_rival(table, rule, Remainder(table.regions[rule], table.regions[..rule]))
 }
 
+// Returns the first rule that would lose a point with another outcome if this one matched more.
+fn rival_if_widened(table: Table, rule: Size, wider: Region) -> Rival? {
+  find_rival(table, rule, Remainder(wider, table.regions[..=rule]))
+}
+
 // Deleting a rule can make an earlier one needless, but never a later one.
 fn delete_rules(edit table: Table) {
   for rule in reverse 0..table.rules.size {
     if rival_without(table, rule) is none { table.delete_rule(rule) }
+  }
+}
+
+// Has each rule take in the others with its outcome, wherever it can be widened to do their work.
+fn join_rules(edit table: Table, wordings: [Wording]) fails Problem {
+  var rule = table.rules.size
+  while rule > 0 {
+    rule -= 1
+    for other in reverse 0..table.rules.size {
+      if other == rule or table.outcome(other) != table.outcome(rule) { continue }
+      both = hull(table, rule, other)
+      if rival_if_widened(table, rule, both) is not none { continue }
+      if other < rule and rival_without(table, other) is some(rival) and rival.rule < rule {
+        continue
+      }
+
+      table.set_conditions(rule, conditions_of(both, table.vocabulary, wordings))
+      table.delete_rule(other)
+      if other < rule { rule -= 1 }
+    }
+  }
+}
+
+// Returns the narrowest region that one rule can have, and that has all that two rules match.
+fn hull(table: Table, rule: Size, other: Size) -> Region {
+  Region {
+    sides: List.filled_by(table.fields().size, at => {
+      both = table.regions[rule].sides[at].union(table.regions[other].sides[at])
+      match table.fields()[at].kind {
+        :categories(_) => both
+        :numbers(_, _, _) => IntSet.range(both.lowest(), both.highest() + 1)
+      }
+    }),
   }
 }
 

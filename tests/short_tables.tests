@@ -1,9 +1,9 @@
 // Holds the short tables of many small worlds to the owner's rules, by trying every input.
 
-import carryover { Change, Fact, Field, Formula, Migration, Rule, Table }
+import carryover { Change, Condition, Field, Formula, Migration, Rule, Table }
 import random
 import ./jobs { random_job }
-import ./model { World, all_inputs, fallback, meets }
+import ./model { World, all_inputs, fallback, meets, number_in, values_of }
 import ./worlds { pick, random_change, random_policy, random_world }
 
 fn outcomes(fields: [Field], rules: [Rule]) -> List<Text> {
@@ -64,6 +64,36 @@ test "deleting any rule would change an outcome" (seed: u64) {
   expected = outcomes(short.fields(), short.rules)
   for at in 0..short.rules.size {
     expect outcomes(short.fields(), without(short.rules, at)) != expected
+  }
+}
+
+// Returns the narrowest conditions that are met wherever either rule's are.
+fn joined(fields: [Field], a: Rule, b: Rule) -> List<Condition> {
+  fields.map(field => {
+    (name, all) = (field.name[..], values_of(field))
+    values = all.filter(fact => [a, b].any(rule => {
+      meets([fact], rule.when.filter(condition => condition.field() == name))
+    }))
+
+    if field.kind is :categories(categories) {
+      Condition.one_of(name, categories.filter(each => values.has(:category(name, each))))
+    } else {
+      Condition.between(name, number_in(values, name), number_in(values.reversed(), name))
+    }
+  })
+}
+
+test "joining any two rules, at the place of either, would change an outcome" (seed: u64) {
+  job = random_job(seed)
+  short = job.migration.shorten(job.policy).table
+  expected = outcomes(short.fields(), short.rules)
+  for place, rule in short.rules {
+    for at, other in short.rules {
+      if at == place or other.outcome != rule.outcome { continue }
+      var rules = copy short.rules
+      rules[place].when = joined(short.fields(), rule, other)
+      expect outcomes(short.fields(), without(rules, at)) != expected
+    }
   }
 }
 

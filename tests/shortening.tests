@@ -30,3 +30,40 @@ test "a line that's only drawn one way isn't repeated" {
   expect short.rules == [Rule([:at_most("kg", 5)], "S")]
   expect verdict_in_grams(short, 5500) == :decided("L")
 }
+
+fn parcels() -> Table {
+  rules = [
+    Rule([:one_of("zone", ["uk"]), :at_most("kg", 5)], "S"),
+    Rule([:one_of("zone", ["eu"]), :at_least("kg", 0), :at_most("kg", 5)], "S"),
+    Rule([:one_of("zone", ["uk"]), :at_most("kg", 3)], "M"),
+    Rule([:above("kg", 20)], "L"),
+  ]
+
+  Table([kg, Field.categories("zone", ["uk", "eu", "us"])], rules, "L")
+}
+
+test "a table is tidied with no changes and no policy, and then stays as it is" {
+  short = tidied(parcels())
+  expect short.table.rules == [Rule([:at_most("kg", 5), :one_of("zone", ["uk", "eu"])], "S")]
+  expect tidied(short.table).table.rules == short.table.rules
+}
+
+test "two rules that cover everything become one with no conditions" {
+  table = Table([kg], [Rule([:at_most("kg", 5)], "X"), Rule([:at_least("kg", 6)], "X")], "Y")
+  short = Migration(table, [to_grams]).shorten([])
+  expect short.table.rules == [Rule([], "X")] and short.table.otherwise == "Y"
+}
+
+test "rules are joined at the later one's place, if a rule between them is in the way" {
+  rules = [
+    Rule([:at_most("kg", 5)], "S"),
+    Rule([:between("kg", 6, 10)], "M"),
+    Rule([:between("kg", 11, 15)], "S"),
+  ]
+
+  expect "{tidied(Table([kg], rules, "L")).table}" == """
+    6 <= kg <= 10 and kg > 5 and kg < 11 -> M
+    kg <= 15 -> S
+    otherwise -> L
+    """
+}
