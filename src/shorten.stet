@@ -1,6 +1,6 @@
 // Takes out of a table whatever it doesn't need, one edit at a time. No edit changes an outcome.
 
-import ./condition { Wording, conditions_of }
+import ./condition { Condition, Wording, conditions_of, region_of }
 import ./int_set { IntSet }
 import ./problem { Problem }
 import ./region { Region }
@@ -17,9 +17,10 @@ internal fn shortened(resolved: Table) -> Table fails Problem {
 
     // A rule that's gone may have been the only one to word a line in its way.
     for at, wording in wordings { table.keep_wording(at, wording) }
+    deleted = delete_conditions(edit table, wordings)
 
     // Any edit may have made room for another.
-    if table.rules.size == count { return table }
+    if table.rules.size == count and deleted == 0 { return table }
   }
 }
 
@@ -88,6 +89,42 @@ fn hull(table: Table, rule: Size, other: Size) -> Region {
       }
     }),
   }
+}
+
+// Returns how many it deleted. Widening a rule can make room for a later one, but not an earlier.
+fn delete_conditions(edit table: Table, wordings: [Wording]) -> Int fails Problem {
+  var uses = Map<Line, Int>(), deleted = 0
+  for condition in table.rules.flat_map(rule => rule.when) {
+    for line in lines_that_count(table, condition, wordings) { uses.increment(line) }
+  }
+
+  for rule in 0..table.rules.size {
+    for at in reverse 0..table.rules[rule].when.size {
+      var fewer = copy table.rules[rule].when
+      lines = lines_that_count(table, fewer.remove(at), wordings)
+      if lines.any(line => uses[line] == 1) { continue }
+      if rival_if_widened(table, rule, region_of(fewer, table.vocabulary)) is not none { continue }
+      table.set_conditions(rule, fewer)
+      for line in lines { uses[line] -= 1 }
+      deleted += 1
+    }
+  }
+
+  deleted
+}
+
+// One way of wording a line on the field at some position.
+type Line = before(at: Size, boundary: Int) | after(at: Size, boundary: Int)
+
+// Returns the lines that a condition draws, among those of these wordings.
+fn lines_that_count(table: Table, condition: Condition, wordings: [Wording]) -> List<Line>
+    fails Problem {
+  at = table.vocabulary.position(condition.field())
+  var own = Wording {}
+  own.add_all([condition], table.fields()[at])
+  Wording { before, after } = wordings[at]
+  own.before.filter_map(each => if before.has(each) { Line.before(at, each) } else { none })
+    + own.after.filter_map(each => if after.has(each) { Line.after(at, each) } else { none })
 }
 
 // A later migration goes by a table's outcomes, and by how it words each line on a number across

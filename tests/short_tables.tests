@@ -1,6 +1,6 @@
 // Holds the short tables of many small worlds to the owner's rules, by trying every input.
 
-import carryover { Change, Condition, Field, Formula, Migration, Rule, Table }
+import carryover { Change, Condition, Field, Formula, Migration, Rule, Ruling, Table }
 import random
 import ./jobs { random_job }
 import ./model { World, all_inputs, fallback, meets, number_in, values_of }
@@ -29,6 +29,60 @@ fn finer_units(fields: [Field]) -> List<Change> {
 }
 
 fn without<T: Copy + Owned>(items: [T], at: Size) -> List<T> { items[..at] + items[at + 1..] }
+
+fn has_needless_rule(table: Table) -> Bool {
+  expected = outcomes(table.fields(), table.rules)
+  any at in 0..table.rules.size {
+    outcomes(table.fields(), without(table.rules, at)) == expected
+  }
+}
+
+// Returns the narrowest conditions that are met wherever either rule's are.
+fn joined(fields: [Field], a: Rule, b: Rule) -> List<Condition> {
+  fields.map(field => {
+    (name, all) = (field.name[..], values_of(field))
+    values = all.filter(fact => [a, b].any(rule => {
+      meets([fact], rule.when.filter(condition => condition.field() == name))
+    }))
+
+    if field.kind is :categories(categories) {
+      Condition.one_of(name, categories.filter(each => values.has(:category(name, each))))
+    } else {
+      Condition.between(name, number_in(values, name), number_in(values.reversed(), name))
+    }
+  })
+}
+
+fn has_rules_to_join(table: Table) -> Bool {
+  expected = outcomes(table.fields(), table.rules)
+  for place, rule in table.rules {
+    for at, other in table.rules {
+      if at == place or other.outcome != rule.outcome { continue }
+      var rules = copy table.rules
+      rules[place].when = joined(table.fields(), rule, other)
+      if outcomes(table.fields(), without(rules, at)) == expected { return true }
+    }
+  }
+
+  false
+}
+
+fn has_needless_condition(table: Table) -> Bool {
+  (expected, changes) = (outcomes(table.fields(), table.rules), finer_units(table.fields()))
+  for place, rule in table.rules {
+    for at in 0..rule.when.size {
+      var rules = copy table.rules
+      rules[place].when = without(rule.when, at)
+      if outcomes(table.fields(), rules) == expected
+          and verdicts(Table(table.fields(), rules, fallback), changes)
+            == verdicts(table, changes) {
+        return true
+      }
+    }
+  }
+
+  false
+}
 
 test "the short table has the resolved one's outcomes, and no more rules" (seed: u64) {
   job = random_job(seed)
@@ -60,40 +114,29 @@ test "a later change of any kind gives the same verdicts from either table" (see
 
 test "deleting any rule would change an outcome" (seed: u64) {
   job = random_job(seed)
-  short = job.migration.shorten(job.policy).table
-  expected = outcomes(short.fields(), short.rules)
-  for at in 0..short.rules.size {
-    expect outcomes(short.fields(), without(short.rules, at)) != expected
-  }
-}
-
-// Returns the narrowest conditions that are met wherever either rule's are.
-fn joined(fields: [Field], a: Rule, b: Rule) -> List<Condition> {
-  fields.map(field => {
-    (name, all) = (field.name[..], values_of(field))
-    values = all.filter(fact => [a, b].any(rule => {
-      meets([fact], rule.when.filter(condition => condition.field() == name))
-    }))
-
-    if field.kind is :categories(categories) {
-      Condition.one_of(name, categories.filter(each => values.has(:category(name, each))))
-    } else {
-      Condition.between(name, number_in(values, name), number_in(values.reversed(), name))
-    }
-  })
+  expect not has_needless_rule(job.migration.shorten(job.policy).table)
 }
 
 test "joining any two rules, at the place of either, would change an outcome" (seed: u64) {
   job = random_job(seed)
-  short = job.migration.shorten(job.policy).table
-  expected = outcomes(short.fields(), short.rules)
-  for place, rule in short.rules {
-    for at, other in short.rules {
-      if at == place or other.outcome != rule.outcome { continue }
-      var rules = copy short.rules
-      rules[place].when = joined(short.fields(), rule, other)
-      expect outcomes(short.fields(), without(rules, at)) != expected
-    }
+  expect not has_rules_to_join(job.migration.shorten(job.policy).table)
+}
+
+test "deleting any condition would change an outcome, now or in a finer unit" (seed: u64) {
+  job = random_job(seed)
+  expect not has_needless_condition(job.migration.shorten(job.policy).table)
+}
+
+test "a resolved table that has nothing needless is the answer, unchanged" (seed: u64) {
+  job = random_job(seed)
+
+  // A table that has been shortened once is likelier to resolve to such a table.
+  again = Migration(job.migration.shorten(job.policy).table, [])
+  for (migration, policy) in [(job.migration, job.policy), (again, List<Ruling>())] {
+    resolved = migration.resolve(policy)
+    is_needless =
+      has_needless_rule(resolved) or has_rules_to_join(resolved) or has_needless_condition(resolved)
+    expect (migration.shorten(policy).table.rules == resolved.rules) == not is_needless
   }
 }
 

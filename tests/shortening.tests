@@ -67,3 +67,36 @@ test "rules are joined at the later one's place, if a rule between them is in th
     otherwise -> L
     """
 }
+
+fn underwriting() -> Migration {
+  jobs = ["employed", "self_employed", "contractor", "retired", "student", "none"]
+  fields = [
+    Field.numbers("age", 18, 99),
+    Field.categories("job", jobs),
+    Field.numbers("income", 0, 1_000_000),
+    Field.numbers("score", 300, 850),
+  ]
+
+  rules = [
+    Rule([:below("score", 580)], "deny"),
+    Rule([:below("age", 21), :one_of("job", ["student", "none"])], "deny"),
+    Rule([:one_of("job", ["contractor"]), :below("income", 40_000)], "refer"),
+    Rule([:at_least("age", 75)], "refer"),
+    Rule([:at_least("score", 720), :at_least("income", 55_500)], "prime"),
+    Rule([:at_least("income", 25_000)], "standard"),
+  ]
+
+  Migration(Table(fields, rules, "deny"), [
+    :band("age", "age", [("young", 18), ("middle", 25), ("senior", 65)]),
+    :regroup("job", "job", [("self_employed", "independent"), ("contractor", "independent")]),
+    :rescale("income", "thousands", Formula { over: 1000, rounding: :floor }),
+  ])
+}
+
+const strictest = Ruling.prefer(["deny", "refer", "standard", "prime"])
+
+test "six underwriting rules resolve to 16, and shorten to six" {
+  expect underwriting().resolve([strictest]).rules.size == 16
+  short = underwriting().shorten([strictest])
+  expect short.table.rules.size <= 6
+}
