@@ -45,6 +45,7 @@ pub type Choice = policy.Choice
 
 // The short table.
 pub type Shortened = trail.Shortened
+pub type Trail = trail.Trail
 
 // Failures.
 pub type Problem = problem.Problem

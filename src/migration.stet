@@ -17,7 +17,7 @@ import ./rewrite { keeps_outcome, rewrite, stands_for }
 import ./rows { Rows }
 import ./rule_table { Rule, Table, outcomes_agree }
 import ./shorten { shortened }
-import ./trail { Shortened }
+import ./trail { Shortened, with_trails }
 import ./view { View }
 import ./vocabulary { Fact, Field, are_facts_of, facts_text, is_input, point_of, spells }
 import ./witness { Illustrator }
@@ -211,7 +211,9 @@ pub fn Migration.resolve(self, policy: [Ruling]) -> Table fails Problem {
 
 // Resolves the migration, and takes out of its table every rule and condition that isn't needed.
 pub fn Migration.shorten(self, policy: [Ruling]) -> Shortened fails Problem {
-  Shortened { table: shortened(@resolve(policy)) }
+  table = shortened(@resolve(policy))
+  settled = settle(@open_rows, @encode(policy)) catch Unsettled { .. } { panic("it was resolved") }
+  with_trails(table, settled, policy.size)
 }
 
 fn Migration.encode(self, policy: [Ruling]) -> List<CodedRuling> fails Problem {
