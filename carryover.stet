@@ -46,6 +46,8 @@ pub type Choice = policy.Choice
 // The short table.
 pub type Shortened = trail.Shortened
 pub type Trail = trail.Trail
+pub type LostRule = trail.LostRule
+pub type Loss = trail.Loss
 
 // Failures.
 pub type Problem = problem.Problem

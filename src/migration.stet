@@ -33,7 +33,7 @@ pub type Migration {
   conversion: Conversion,
   open_rows: List<OpenRow>,  // The same rows, as regions.
   wordings: List<Wording>,   // How the user wrote the lines on each new field.
-  old_outcomes: List<Text>,
+  view: View,
   otherwise: Text,
 }
   claim @open_rows.size == @rows.size
@@ -123,7 +123,7 @@ pub fn Migration.new(table: Table, changes: [Change]) -> Migration fails Problem
     conversion,
     open_rows,
     wordings,
-    old_outcomes: view.outcomes,
+    view,
     otherwise: table.otherwise,
   }
 
@@ -209,11 +209,12 @@ pub fn Migration.resolve(self, policy: [Ruling]) -> Table fails Problem {
   table
 }
 
-// Resolves the migration, and takes out of its table every rule and condition that isn't needed.
+// Resolves the migration, takes out of its table every rule and condition that isn't needed, and
+// says where each old rule and ruling went.
 pub fn Migration.shorten(self, policy: [Ruling]) -> Shortened fails Problem {
   table = shortened(@resolve(policy))
   settled = settle(@open_rows, @encode(policy)) catch Unsettled { .. } { panic("it was resolved") }
-  with_trails(table, settled, policy.size)
+  with_trails(table, @view, @conversion, settled, policy.size)
 }
 
 fn Migration.encode(self, policy: [Ruling]) -> List<CodedRuling> fails Problem {
@@ -227,7 +228,7 @@ fn Migration.encode(self, policy: [Ruling]) -> List<CodedRuling> fails Problem {
     // A misspelled outcome would never compete, and the next one would win without anyone noticing.
     if ruling.choice is :prefer(ranking) {
       for outcome in ranking {
-        if not @old_outcomes.has(outcome) { fail :unknown_outcome(outcome) }
+        if not @view.outcomes.has(outcome) { fail :unknown_outcome(outcome) }
       }
     }
 
@@ -366,7 +367,7 @@ pub spec fn Migration.allows(self, input: [Fact], outcome: Text) -> Bool {
 }
 
 // Whether an outcome is one of the old table's.
-pub spec fn Migration.knows(self, outcome: Text) -> Bool { @old_outcomes.has(outcome) }
+pub spec fn Migration.knows(self, outcome: Text) -> Bool { @view.outcomes.has(outcome) }
 
 // Whether a ruling's conditions fit the new fields, and it only prefers the old table's outcomes.
 pub spec fn Migration.accepts(self, ruling: Ruling) -> Bool {

@@ -1,6 +1,7 @@
 // What's left of a region as rules take their parts of it, one after another.
 
 import ./region { Region }
+import ./tie { Tie, find_input }
 
 // The points that are left are those of the region that none of the covers has.
 pub type Remainder { region: Region, covers: List<read Region> }
@@ -17,8 +18,8 @@ pub fn Remainder.remove(edit self, cover: read Region) {
   if cover.overlaps(@region) { @covers.push(cover) }
 }
 
-// Returns a point that's left, and that a region has.
-pub fn Remainder.find_in(self, region: Region) -> List<Int>? {
+// Returns a point that's left, that a region has, and that keeps the ties.
+pub fn Remainder.find_in(self, region: Region, ties: [Tie] = []) -> List<Int>? {
   if not region.overlaps(@region) { return none }
-  @region.intersection(region).find_uncovered(@covers)
+  find_input(@region.intersection(region), ties, @covers)
 }

@@ -52,6 +52,19 @@ pub fn Scale.lookalikes(self, code: Int, among: Span) -> Span {
   }
 }
 
+// Returns the codes, among those in a span, that get any of these new values.
+pub fn Scale.sources(self, values: Span, among: Span) -> Span? {
+  (enters, leaves) = if @slope >= 0 {
+    (values.start, values.end)
+  } else {
+    (values.end, values.start)
+  }
+
+  start = first_where(among.start, among.end, code => (@apply(code) >= enters) == (@slope >= 0))
+  end = first_where(start, among.end, code => (@apply(code) >= leaves) == (@slope >= 0))
+  if start < end { Span { start, end } } else { none }
+}
+
 // Returns the first number from start that passes the test, or end if none before that does. Once a
 // number passes, all the later ones have to.
 fn first_where(start: Int, end: Int, passes: fn(Int) -> Bool) -> Int {

@@ -15,6 +15,22 @@ test "lookalikes are the codes with the same new value" (
   }
 }
 
+test "the sources of some new values are the codes that get them" (
+  slope: Small,
+  offset: Small,
+  divisor: Divisor,
+  rounding: Round,
+  start: Small,
+  size: Divisor,
+) {
+  scale = Scale { slope, offset, divisor, rounding }
+  found = scale.sources(Span { start, end: start + size }, Span { start: -12, end: 13 })
+  for code in -13..=13 {
+    expect (found is some(span) and span.has(code))
+      == (code.abs() <= 12 and start <= scale.apply(code) < start + size)
+  }
+}
+
 test "a scale is exact if no code leaves a remainder" (
   slope: Small,
   offset: Small,

@@ -1,26 +1,62 @@
 // Says what each rule of a short table stands on, and what's left that none of them does.
 
+import ./conversion { Conversion }
+import ./pairs { Pairs }
 import ./policy { SettledRow }
 import ./region { Region }
 import ./remainder { Remainder }
 import ./rule_table { Table }
+import ./tie { Tie }
+import ./view { View }
 
 // A finished migration whose table has nothing needless. Its lists are in the user's order.
 pub data Shortened {
   table: Table,
-  trails: List<Trail>,  // One for each of the table's rules, and then one for its `otherwise`.
-  idle: List<Size>,     // The positions of the rulings that settled no input.
+  trails: List<Trail>,   // One for each of the table's rules, and then one for its `otherwise`.
+  lost: List<LostRule>,  // The old rules that nothing carries on.
+  idle: List<Size>,      // The positions of the rulings that settled no input.
 }
 
+// An old rule is given by its position, or by none for the old `otherwise`.
 pub data Trail {
-  rests_on: List<Size>,  // The rulings that settled some input that the rule decides.
+  carries_on: List<Size?>,  // The old rules with its outcome that are behind some of its inputs.
+  rests_on: List<Size>,     // The rulings that settled some of its inputs.
 }
 
-internal fn with_trails(take table: Table, settled: [SettledRow], ruling_count: Size) -> Shortened {
-  trails = rulings_behind(table, settled).map(rests_on => Trail { rests_on })
+pub data LostRule { rule: Size?, loss: Loss }
+
+// A rule is overruled if it decided some old input, and otherwise it was never used.
+pub type Loss = never_used | overruled
+
+internal fn with_trails(
+  take table: Table,
+  view: View,
+  conversion: Conversion,
+  settled: [SettledRow],
+  ruling_count: Size,
+) -> Shortened {
+  var trails = rulings_behind(table, settled).map(rests_on => Trail { carries_on: [], rests_on })
   used = Set.of(trails.flat_map(trail => trail.rests_on))
   idle = List<Size>.filled_by(ruling_count, ruling => ruling).filter(ruling => not used.has(ruling))
-  Shortened { table, trails, idle }
+
+  pairs = Pairs(view, conversion, table.regions)
+  var lost = List<LostRule>()
+  for at, region in pairs.old_rules {
+    rule: Size? = if at + 1 < pairs.old_rules.size { at } else { none }
+    outcome = view.outcomes[view.rules[at].outcome][..]
+    var decided = Remainder(region, pairs.old_rules[..at])
+    if decided.find_in(region, pairs.ties) is none {
+      lost.push(LostRule { rule, loss: :never_used })
+      continue
+    }
+
+    for impossible in pairs.impossible { decided.remove(impossible) }
+    heirs = deciders(decided, pairs.new_rules, pairs.ties, each => table.outcome(each) == outcome)
+    for heir in heirs { trails[heir].carries_on.push(rule) }
+    if heirs.is_empty() { lost.push(LostRule { rule, loss: :overruled }) }
+  }
+
+  Shortened { table, trails, lost, idle }
 }
 
 // Returns the rulings that each rule rests on.
@@ -30,7 +66,7 @@ fn rulings_behind(table: Table, settled: [SettledRow]) -> List<List<Size>> {
   for at, part in settled {
     ruling = part.ruling else continue
     inputs = Remainder(part.region, parts[..at])
-    for rule in deciders(inputs, table.regions, each => table.outcome(each) == part.outcome) {
+    for rule in deciders(inputs, table.regions, [], each => table.outcome(each) == part.outcome) {
       rulings[rule].add(ruling)
     }
   }
@@ -39,10 +75,15 @@ fn rulings_behind(table: Table, settled: [SettledRow]) -> List<List<Size>> {
 }
 
 // Returns the rules that are the first to match any of some points, among those that are wanted.
-fn deciders(take rest: Remainder, rules: [Region], is_wanted: fn(Size) -> Bool) -> List<Size> {
+fn deciders(
+  take rest: Remainder,
+  rules: [Region],
+  ties: [Tie],
+  is_wanted: fn(Size) -> Bool,
+) -> List<Size> {
   var found = List<Size>()
   for rule, region in rules {
-    if is_wanted(rule) and rest.find_in(region) is not none { found.push(rule) }
+    if is_wanted(rule) and rest.find_in(region, ties) is not none { found.push(rule) }
     rest.remove(region)
   }
 

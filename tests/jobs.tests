@@ -1,7 +1,7 @@
 // Makes up a small migration, and a policy that settles it.
 
 import carryover { Migration, Ruling, Table }
-import random
+import random { Rng }
 import ./model { World, fallback }
 import ./worlds { pick, random_clutter, random_merge, random_policy, random_world }
 
@@ -16,8 +16,12 @@ pub fn random_job(seed: u64) -> Job {
   }
 
   migration = Migration(Table(world.fields, world.rules, fallback), world.changes)
+  Job { world, migration, policy: full_policy(edit rng, world, migration) }
+}
+
+pub fn full_policy(edit rng: Rng, world: World, migration: Migration) -> List<Ruling> {
   var ranking = world.rules.map(rule => rule.outcome) + [Text(fallback)]
   rng.shuffle(edit ranking)
   last = pick(edit rng, [Ruling { when: [], choice: :prefer(ranking) }, Ruling.assign("review")])
-  Job { world, migration, policy: random_policy(edit rng, world, migration.fields()) + [last] }
+  random_policy(edit rng, world, migration.fields()) + [last]
 }

@@ -1,8 +1,10 @@
 // Compares the trails of many small worlds with what the model finds by trying every input.
 
-import carryover { Fact, Rule, Ruling, Verdict }
-import ./jobs { random_job }
-import ./model { all_inputs, meets }
+import carryover { Fact, LostRule, Migration, Rule, Table, Ruling, Verdict }
+import random
+import ./jobs { Job, full_policy, random_job }
+import ./model { all_inputs, fallback, meets }
+import ./worlds { random_merge, widened }
 
 // The position of the rule that decides an input, where `otherwise` comes after the others.
 fn decider(rules: [Rule], input: [Fact]) -> Size {
@@ -31,4 +33,43 @@ test "a rule rests on the rulings that settled its inputs, and the others are id
   expect short.trails.map(trail => trail.rests_on) == expected.map(own => own.sorted())
   all = List<Size>.filled_by(job.policy.size, ruling => ruling)
   expect short.idle == all.filter(ruling => not expected.any(own => own.has(ruling)))
+}
+
+fn expect_old_rules_traced(job: Job) {
+  short = job.migration.shorten(job.policy)
+  (olds, news) = (job.world.rules[..], short.table.rules[..])
+  var carried = List.filled(news.size + 1, Set<Size>()), used = Set<Size>()
+  for input in all_inputs(job.world.fields) {
+    used.add(decider(olds, input))
+    for image in job.world.images(input) {
+      rule = decider(news, image)
+      if (news.get(rule)?.outcome else fallback) == job.world.outcome(input) {
+        carried[rule].add(decider(olds, input))
+      }
+    }
+  }
+
+  positions = List<Size?>.filled_by(olds.size, rule => rule) + [none]
+  expect short.trails.map(trail => trail.carries_on)
+    == carried.map(own => own.keys().sorted().map(rule => positions[rule]))
+
+  var lost = List<LostRule>()
+  for at, rule in positions {
+    if carried.any(own => own.has(at)) { continue }
+    lost.push(LostRule { rule, loss: if used.has(at) { :overruled } else { :never_used } })
+  }
+
+  expect short.lost == lost
+}
+
+test "a rule carries on the old rules behind it, and the others are lost" (seed: u64) {
+  expect_old_rules_traced(random_job(seed))
+}
+
+test "old rules are traced through a merge of dozens of fields" (seed: u64) {
+  var rng = random.new(seed)
+  world = random_merge(edit rng)
+  wide = widened(world)
+  migration = Migration(Table(wide.fields, wide.rules, fallback), wide.changes)
+  expect_old_rules_traced(Job { world, migration, policy: full_policy(edit rng, world, migration) })
 }

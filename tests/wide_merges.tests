@@ -1,26 +1,11 @@
 // Compares recodes of dozens of fields with the model. Each recode of a small world is given more
 // flags to merge, in cases that come after one for anything, so the model's answers still hold.
 
-import carryover { Case, Fact, Field, Migration, Table }
+import carryover { Migration, Table }
 import random
 import tasks
 import ./model { World, all_inputs, fallback, key_of, meets }
-import ./worlds { random_merge }
-
-fn widened(take world: World) -> World {
-  for edit change in world.changes {
-    if edit change is :recode(names, to, cases) {
-      for n in 0..24 {
-        flag = "{to[0].name}_flag{n}"
-        world.fields.push(Field.categories(flag, ["no", "yes"]))
-        names.push(flag)
-        cases.push(Case([:one_of(flag, ["yes"])], []))
-      }
-    }
-  }
-
-  world
-}
+import ./worlds { random_merge, widened }
 
 fn migrate(world: World) -> Migration {
   tasks.isolated(tasks.Limits { memory: 100 << 20 }, () => {

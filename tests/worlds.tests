@@ -68,6 +68,22 @@ pub fn random_merge(edit rng: Rng) -> World {
   World { fields, rules, changes }
 }
 
+// Gives each recode more flags to merge, in cases that are never reached.
+pub fn widened(take world: World) -> World {
+  for edit change in world.changes {
+    if edit change is :recode(names, to, cases) {
+      for n in 0..24 {
+        flag = "{to[0].name}_flag{n}"
+        world.fields.push(Field.categories(flag, ["no", "yes"]))
+        names.push(flag)
+        cases.push(Case([:one_of(flag, ["yes"])], []))
+      }
+    }
+  }
+
+  world
+}
+
 fn random_field(edit rng: Rng, name: Str) -> Field {
   if rng.below(2) == 0 {
     return Field.categories(name, ["a", "b", "c", "d", "e"][..1 + rng.below(5)])
