@@ -89,3 +89,50 @@ fn deciders(
 
   found
 }
+
+// Texts are for people, so they count rules and rulings from 1.
+pub Shortened is Shown {
+  fn text(self) -> Text {
+    rules = @table.rules.map(rule => "{rule}") + ["otherwise -> {@table.otherwise}"]
+    var parts: List<Text> = [
+      List.filled_by(rules.size, at => "{at + 1}. {rules[at]}\n  {@trails[at]}").join("\n"),
+    ]
+
+    if not @lost.is_empty() {
+      parts.push("lost rules:\n{@lost.map(rule => "  {rule}").join("\n")}")
+    }
+
+    if not @idle.is_empty() { parts.push("idle rulings: {rulings_text(@idle)}") }
+    parts.join("\n\n")
+  }
+}
+
+pub Trail is Shown {
+  fn text(self) -> Text {
+    rules = if @carries_on.is_empty() {
+      "nothing"
+    } else {
+      @carries_on.map(old_rule_text).join(", ")
+    }
+
+    rulings = if @rests_on.is_empty() { "no ruling" } else { rulings_text(@rests_on) }
+    "carries on {rules}; rests on {rulings}"
+  }
+}
+
+pub LostRule is Shown {
+  fn text(self) -> Text {
+    loss = match @loss {
+      :never_used => "never used"
+      :overruled => "overruled"
+    }
+
+    "{old_rule_text(@rule)}: {loss}"
+  }
+}
+
+fn old_rule_text(rule: Size?) -> Text {
+  if rule is some(at) { "old rule {at + 1}" } else { "the old otherwise" }
+}
+
+fn rulings_text(rulings: [Size]) -> Text { rulings.map(at => "ruling {at + 1}").join(", ") }

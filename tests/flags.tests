@@ -1,7 +1,8 @@
 // Fifty yes-or-no fields are merged into one reason, which is the first of them that's yes.
 
 import carryover {
-  Case, Change, Condition, Fact, Field, Migration, Number, Rule, Ruling, Table, Verdict,
+  Case, Change, Condition, Fact, Field, LostRule, Migration, Number, Rule, Ruling, Table, Trail,
+  Verdict,
 }
 import tasks
 
@@ -70,4 +71,12 @@ test "rules may also test a field that's kept" {
   expect migration.ambiguities.is_empty()
   expect migration.decide(reason("f30") + [Fact.number("age", 30)]) == :decided("o30")
   expect migration.decide(reason("f30") + [Fact.number("age", 29)]) == :decided("accept")
+}
+
+test "preferring the first of the opposite rules overrules all the others" {
+  (migration, _) = migrated(numbers.reversed().map(n => Rule([is_set(n)], "o{n}")))
+  short = migration.shorten([Ruling.prefer(["o50"])])
+  expect short.table.rules == [Rule([:none_of("reason", ["none"])], "o50")]
+  expect short.trails[0] == Trail { carries_on: [0], rests_on: [0] }
+  expect short.lost == List.filled_by(49, n => LostRule { rule: n + 1, loss: :overruled })
 }
