@@ -4,22 +4,33 @@ import ./region { Region }
 import ./tie { Tie, find_input }
 
 // The points that are left are those of the region that none of the covers has.
-pub type Remainder { region: Region, covers: List<read Region> }
+pub type Remainder {
+  region: Region,
+  covers: List<read Region>,
+  is_gone: Bool,  // If so, nothing is left. If not, it takes a search to tell.
+}
 
 pub fn Remainder.new(take region: Region, covers: [Region]) -> Remainder {
-  var rest = Remainder { region, covers: [] }
-  for cover in covers { rest.remove(cover) }
+  var rest = Remainder { region, covers: [], is_gone: false }
+
+  // Among rising limits, the last takes all that the others would.
+  for cover in reverse covers { rest.remove(cover) }
   rest
 }
 
 pub fn Remainder.remove(edit self, cover: read Region) {
   from cover
 
-  if cover.overlaps(@region) { @covers.push(cover) }
+  if @is_gone or not cover.overlaps(@region) { return }
+  match @region.overhang(cover) {
+    :nowhere => @is_gone = true
+    :only(at) => @region.sides[at] = @region.sides[at].difference(cover.sides[at])
+    :several(_, _) => @covers.push(cover)
+  }
 }
 
 // Returns a point that's left, that a region has, and that keeps the ties.
 pub fn Remainder.find_in(self, region: Region, ties: [Tie] = []) -> List<Int>? {
-  if not region.overlaps(@region) { return none }
+  if @is_gone or not region.overlaps(@region) { return none }
   find_input(@region.intersection(region), ties, @covers)
 }

@@ -59,23 +59,65 @@ fn delete_rules(edit table: Table) {
 }
 
 // Has each rule take in the others with its outcome, wherever it can be widened to do their work.
+//
+// There can be millions of pairs, so this remembers why each one failed, and tries those reasons
+// first. An obstacle is a point that has another outcome, and that gets past the rule that's being
+// widened. The rules are taken from the last to the first, so it gets past the rest of them too.
 fn join_rules(edit table: Table, wordings: [Wording]) fails Problem {
+  var obstacles = List.filled(table.rules.size, List<List<Int>>())
+
+  // A rule can't be moved past its first rival. A join can put these out of date, but then there's
+  // another round.
+  var floors = List.filled_by(table.rules.size, rule => floor_of(table, rule))
   var rule = table.rules.size
   while rule > 0 {
     rule -= 1
     for other in reverse 0..table.rules.size {
-      if other == rule or table.outcome(other) != table.outcome(rule) { continue }
-      both = hull(table, rule, other)
-      if rival_if_widened(table, rule, both) is not none { continue }
-      if other < rule and rival_without(table, other) is some(rival) and rival.rule < rule {
+      if other == rule or floors[other] < rule or table.outcome(other) != table.outcome(rule) {
         continue
       }
 
+      if is_in_the_way(obstacles[rule], table, rule, other)
+          or is_in_the_way(obstacles[other], table, rule, other) {
+        continue
+      }
+
+      both = hull(table, rule, other)
+      if rival_if_widened(table, rule, both) is some(rival) {
+        obstacles[rule].push(rival.point)
+        obstacles[other].push(rival.point)
+        continue
+      }
+
+      if other < rule and floor_of(table, other) < rule { continue }
       table.set_conditions(rule, conditions_of(both, table.vocabulary, wordings))
       table.delete_rule(other)
+      _ = obstacles.remove(other)
+      _ = floors.remove(other)
+      for edit floor in floors {
+        if floor > other { floor -= 1 }
+      }
+
       if other < rule { rule -= 1 }
     }
   }
+}
+
+fn floor_of(table: Table, rule: Size) -> Size {
+  rival_without(table, rule)?.rule else table.rules.size
+}
+
+// Whether the hull of two rules has any of these points.
+fn is_in_the_way(points: [List<Int>], table: Table, rule: Size, other: Size) -> Bool {
+  (a, b) = (table.regions[rule].sides[..], table.regions[other].sides[..])
+  fields = table.fields()
+  points.find_last_where(point => every at, value in point {
+    match fields[at].kind {
+      :categories(_) => a[at].has(value) or b[at].has(value)
+      :numbers(_, _, _) =>
+        min(a[at].lowest(), b[at].lowest()) <= value <= max(a[at].highest(), b[at].highest())
+    }
+  }) is not none
 }
 
 // Returns the narrowest region that one rule can have, and that has all that two rules match.
