@@ -44,6 +44,25 @@ pub proof fn changes_only_what_was_reported(
   keeps_outcome(table, changes, input, details)
 }
 
+// The same goes for the short table.
+pub proof fn shortening_keeps_outcome(
+  table: Table,
+  changes: [Change],
+  policy: [Ruling],
+  input: [Fact],
+  details: [Fact],
+) {
+  claim if Migration(table, changes) returns migration
+      and migration.convert(input, details) returns new
+      and migration.resolve(policy) returns _
+      and migration.shorten(policy) returns short {
+    short.table.decide(new) == table.decide(input)
+      or any report in migration.ambiguities { migration.is_affected(new, report) }
+  }
+
+  changes_only_what_was_reported(table, changes, policy, input, details)
+}
+
 // An ambiguous input only gets an outcome from a ruling that's for it, and that names the outcome.
 pub proof fn never_guesses(migration: Migration, policy: [Ruling], input: [Fact]) {
   claim if migration.decide(input) returns :ambiguous(outcomes)

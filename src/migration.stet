@@ -212,7 +212,32 @@ pub fn Migration.resolve(self, policy: [Ruling]) -> Table fails Problem {
 // Resolves the migration, takes out of its table every rule and condition that isn't needed, and
 // says where each old rule and ruling went.
 pub fn Migration.shorten(self, policy: [Ruling]) -> Shortened fails Problem {
-  table = shortened(@resolve(policy))
+  // It refuses just what resolving refuses, with the same failure.
+  claim if @resolve(policy) fails refusal { fails same and same == refusal }
+
+  // Shortening never changes an outcome.
+  claim if @resolve(policy) returns resolved {
+    succeeds
+      and result.table.fields() == resolved.fields()
+      and result.table.otherwise == resolved.otherwise
+      and result.table.rules.size <= resolved.rules.size
+      and every input: List<Fact> {
+        if is_input(@fields(), input) {
+          result.table.outcome_for(input) == resolved.outcome_for(input)
+        }
+      }
+  }
+
+  long = @resolve(policy)
+  table = shortened(long)
+  prove every input: List<Fact> {
+    if is_input(@fields(), input) { table.outcome_for(input) == long.outcome_for(input) }
+  } by {
+    spec point = point_of(@conversion.target, input)
+    outcomes_agree(table, input, point)
+    outcomes_agree(long, input, point)
+  }
+
   settled = settle(@open_rows, @encode(policy)) catch Unsettled { .. } { panic("it was resolved") }
   with_trails(table, @view, @conversion, settled, policy.size)
 }

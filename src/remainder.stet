@@ -1,6 +1,6 @@
 // What's left of a region as rules take their parts of it, one after another.
 
-import ./region { Region }
+import ./region { Region, is_covered }
 import ./tie { Tie, find_input }
 
 // The points that are left are those of the region that none of the covers has.
@@ -11,6 +11,10 @@ pub type Remainder {
 }
 
 pub fn Remainder.new(take region: Region, covers: [Region]) -> Remainder {
+  claim every point: List<Int> {
+    result.has(point) == ((old region).has(point) and not covers.any(cover => cover.has(point)))
+  }
+
   var rest = Remainder { region, covers: [], is_gone: false }
 
   // Among rising limits, the last takes all that the others would.
@@ -20,6 +24,9 @@ pub fn Remainder.new(take region: Region, covers: [Region]) -> Remainder {
 
 pub fn Remainder.remove(edit self, cover: read Region) {
   from cover
+  claim every point: List<Int> {
+    @has(point) == ((old self).has(point) and not cover.has(point))
+  }
 
   if @is_gone or not cover.overlaps(@region) { return }
   match @region.overhang(cover) {
@@ -31,6 +38,14 @@ pub fn Remainder.remove(edit self, cover: read Region) {
 
 // Returns a point that's left, that a region has, and that keeps the ties.
 pub fn Remainder.find_in(self, region: Region, ties: [Tie] = []) -> List<Int>? {
+  claim if result is none and ties.is_empty() {
+    every point: List<Int> { not (@has(point) and region.has(point)) }
+  }
+
   if @is_gone or not region.overlaps(@region) { return none }
   find_input(@region.intersection(region), ties, @covers)
+}
+
+pub spec fn Remainder.has(self, point: [Int]) -> Bool {
+  not @is_gone and @region.has(point) and not is_covered(point, @covers)
 }

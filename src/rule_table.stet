@@ -2,7 +2,7 @@ import ./condition {
   Condition, Wording, all_fit, are_met_at, codes_agree, conditions_text, describe, meets, region_of,
 }
 import ./problem { Problem }
-import ./region { Region }
+import ./region { Region, is_first_with }
 import ./vocabulary { Fact, Field, Vocabulary, are_sound, is_input, is_within, spells }
 
 // A rule matches an input that meets all of its conditions.
@@ -76,7 +76,7 @@ internal fn Table.wording(self, at: Size) -> Wording {
 // `kg <= 5 and kg < 6`. That changes no outcome now, but a finer unit goes by it later.
 internal fn Table.keep_wording(edit self, at: Size, wording: Wording) {
   require at < @vocabulary.fields.size
-  claim @fields() == (old self).fields()
+  claim @is_edit_of(old self) and @rules.size == old @rules.size
   claim every point: List<Int> { @outcome_at(point) == (old self).outcome_at(point) }
 
   Field { name, kind: :numbers(_, _, step) } = @vocabulary.fields[at] else return
@@ -99,6 +99,13 @@ internal fn Table.keep_wording(edit self, at: Size, wording: Wording) {
 
 internal fn Table.delete_rule(edit self, at: Size) {
   require at < @rules.size
+  claim @is_edit_of(old self) and @rules.size == old @rules.size - 1
+  claim every point: List<Int> {
+    if not is_first_with(old @regions, at, point)
+        or (old self).falls_alike(at, old @regions.size, point) {
+      @outcome_at(point) == (old self).outcome_at(point)
+    }
+  }
 
   _ = @rules.remove(at)
   _ = @regions.remove(at)
@@ -106,6 +113,12 @@ internal fn Table.delete_rule(edit self, at: Size) {
 
 internal fn Table.set_conditions(edit self, at: Size, take when: List<Condition>) fails Problem {
   require at < @rules.size
+  claim succeeds == all_fit(old when, @fields())
+  claim @is_edit_of(old self) and @rules.size == old @rules.size
+  claim if succeeds { describe(old when, @vocabulary, @regions[at]) }
+  claim every other, region in old @regions {
+    @outcome(other) == (old self).outcome(other) and (other == at or @regions[other] == region)
+  }
 
   @regions[at] = region_of(when, @vocabulary)
   @rules[at].when = when
@@ -130,6 +143,23 @@ pub spec fn Table.gives(self, outcome: Text) -> Bool {
 internal spec fn Table.outcome_at(self, point: [Int]) -> Text {
   at = @regions.find_where(region => region.has(point)) else @rules.size
   if at < @rules.size { @rules[at].outcome } else { @otherwise }
+}
+
+// Whether a table has another's fields and `otherwise`, and no more rules.
+internal spec fn Table.is_edit_of(self, other: Table) -> Bool {
+  identical(@vocabulary, other.vocabulary)
+    and @otherwise == other.otherwise
+    and @rules.size <= other.rules.size
+}
+
+// Whether the next rule after this one that has a point, if it's before `end`, has the same
+// outcome.
+internal spec fn Table.falls_alike(self, rule: Int, end: Int, point: [Int]) -> Bool {
+  0 <= rule < @rules.size and every later in rule + 1..min(end, @regions.size) {
+    not @regions[later].has(point)
+      or (@rules.get(later)?.outcome else @otherwise) == @rules[rule].outcome
+      or any between in rule + 1..later { @regions[between].has(point) }
+  }
 }
 
 internal proof fn outcomes_agree(table: Table, input: [Fact], point: [Int]) {

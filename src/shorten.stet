@@ -1,16 +1,20 @@
 // Takes out of a table whatever it doesn't need, one edit at a time. No edit changes an outcome.
 
-import ./condition { Condition, Wording, conditions_of, region_of }
+import ./condition { Condition, Wording, all_fit, conditions_of, describe, region_of }
 import ./int_set { IntSet }
 import ./problem { Problem }
-import ./region { Region }
+import ./region { Region, is_first_with }
 import ./remainder { Remainder }
 import ./rule_table { Table }
 
 internal fn shortened(resolved: Table) -> Table fails Problem {
+  claim succeeds and stands_in_for(result, resolved)
+
   wordings = List.filled_by(resolved.fields().size, at => wording_that_counts(resolved, at))
   var table = copy resolved
   loop {
+    invariant stands_in_for(table, resolved)
+
     count = table.rules.size
     delete_rules(edit table)
     join_rules(edit table, wordings)
@@ -29,7 +33,21 @@ data Rival { rule: Size, point: List<Int> }
 
 // Returns the first rule after this one that would give any of these points another outcome.
 fn find_rival(table: Table, rule: Size, take rest: Remainder) -> Rival? {
+  require rule < table.rules.size
+  claim every point: List<Int> {
+    if (old rest).has(point) {
+      table.falls_alike(rule, result?.rule else table.regions.size, point)
+    }
+  }
+
   for later in rule + 1..table.regions.size {
+    invariant every point: List<Int> {
+      if (old rest).has(point) {
+        table.falls_alike(rule, later, point)
+          and (rest.has(point) or any done in rule + 1..later { table.regions[done].has(point) })
+      }
+    }
+
     region = table.regions[later]
     if table.outcome(later) == table.outcome(rule) {
       rest.remove(region)
@@ -43,17 +61,31 @@ fn find_rival(table: Table, rule: Size, take rest: Remainder) -> Rival? {
 
 // Returns the first rule that would change an outcome if this one were deleted.
 fn rival_without(table: Table, rule: Size) -> Rival? {
+  require rule < table.rules.size
+  claim every point: List<Int> {
+    if is_first_with(table.regions, rule, point) {
+      table.falls_alike(rule, result?.rule else table.regions.size, point)
+    }
+  }
+
   find_rival(table, rule, Remainder(table.regions[rule], table.regions[..rule]))
 }
 
 // Returns the first rule that would lose a point with another outcome if this one matched more.
 fn rival_if_widened(table: Table, rule: Size, wider: Region) -> Rival? {
+  require rule < table.rules.size
+  claim if result is none { has_room(table, rule, wider) }
+
   find_rival(table, rule, Remainder(wider, table.regions[..=rule]))
 }
 
 // Deleting a rule can make an earlier one needless, but never a later one.
 fn delete_rules(edit table: Table) {
+  claim stands_in_for(table, old table)
+
   for rule in reverse 0..table.rules.size {
+    invariant stands_in_for(table, old table)
+
     if rival_without(table, rule) is none { table.delete_rule(rule) }
   }
 }
@@ -64,6 +96,8 @@ fn delete_rules(edit table: Table) {
 // first. An obstacle is a point that has another outcome, and that gets past the rule that's being
 // widened. The rules are taken from the last to the first, so it gets past the rest of them too.
 fn join_rules(edit table: Table, wordings: [Wording]) fails Problem {
+  claim succeeds and stands_in_for(table, old table)
+
   var obstacles = List.filled(table.rules.size, List<List<Int>>())
 
   // A rule can't be moved past its first rival. A join can put these out of date, but then there's
@@ -71,8 +105,12 @@ fn join_rules(edit table: Table, wordings: [Wording]) fails Problem {
   var floors = List.filled_by(table.rules.size, rule => floor_of(table, rule))
   var rule = table.rules.size
   while rule > 0 {
+    invariant stands_in_for(table, old table)
+
     rule -= 1
     for other in reverse 0..table.rules.size {
+      invariant stands_in_for(table, old table)
+
       if other == rule or floors[other] < rule or table.outcome(other) != table.outcome(rule) {
         continue
       }
@@ -90,8 +128,7 @@ fn join_rules(edit table: Table, wordings: [Wording]) fails Problem {
       }
 
       if other < rule and floor_of(table, other) < rule { continue }
-      table.set_conditions(rule, conditions_of(both, table.vocabulary, wordings))
-      table.delete_rule(other)
+      join(edit table, rule, other, both, wordings)
       _ = obstacles.remove(other)
       _ = floors.remove(other)
       for edit floor in floors {
@@ -101,6 +138,23 @@ fn join_rules(edit table: Table, wordings: [Wording]) fails Problem {
       if other < rule { rule -= 1 }
     }
   }
+}
+
+// Replaces two rules by one with this region, at the place of the first that's given.
+fn join(edit table: Table, rule: Size, other: Size, both: Region, wordings: [Wording])
+    fails Problem {
+  require rule < table.rules.size and other < table.rules.size
+  proved require other != rule and table.outcome(other) == table.outcome(rule)
+  proved require has_room(table, rule, both) and has_rules(both, table, rule, other)
+  proved require every point: List<Int> {
+    if is_first_with(table.regions, other, point) { table.falls_alike(other, rule, point) }
+  }
+
+  claim succeeds and stands_in_for(table, old table)
+
+  table.set_conditions(rule, conditions_of(both, table.vocabulary, wordings))
+  proof widening_keeps_outcomes(old table, table, rule, both)
+  table.delete_rule(other)
 }
 
 fn floor_of(table: Table, rule: Size) -> Size {
@@ -122,6 +176,9 @@ fn is_in_the_way(points: [List<Int>], table: Table, rule: Size, other: Size) -> 
 
 // Returns the narrowest region that one rule can have, and that has all that two rules match.
 fn hull(table: Table, rule: Size, other: Size) -> Region {
+  require rule < table.rules.size and other < table.rules.size
+  claim has_rules(result, table, rule, other)
+
   Region {
     sides: List.filled_by(table.fields().size, at => {
       both = table.regions[rule].sides[at].union(table.regions[other].sides[at])
@@ -135,18 +192,27 @@ fn hull(table: Table, rule: Size, other: Size) -> Region {
 
 // Returns how many it deleted. Widening a rule can make room for a later one, but not an earlier.
 fn delete_conditions(edit table: Table, wordings: [Wording]) -> Int fails Problem {
+  claim succeeds and stands_in_for(table, old table)
+
   var uses = Map<Line, Int>(), deleted = 0
   for condition in table.rules.flat_map(rule => rule.when) {
     for line in lines_that_count(table, condition, wordings) { uses.increment(line) }
   }
 
   for rule in 0..table.rules.size {
+    invariant stands_in_for(table, old table)
+
     for at in reverse 0..table.rules[rule].when.size {
+      invariant stands_in_for(table, old table)
+
       var fewer = copy table.rules[rule].when
       lines = lines_that_count(table, fewer.remove(at), wordings)
       if lines.any(line => uses[line] == 1) { continue }
-      if rival_if_widened(table, rule, region_of(fewer, table.vocabulary)) is not none { continue }
+      wider = region_of(fewer, table.vocabulary)
+      if rival_if_widened(table, rule, wider) is not none { continue }
+      spec before = table
       table.set_conditions(rule, fewer)
+      proof widening_keeps_outcomes(before, table, rule, wider)
       for line in lines { uses[line] -= 1 }
       deleted += 1
     }
@@ -204,4 +270,43 @@ fn changes_at_edge(table: Table, rule: Size, at: Size, inside: Int, outside: Int
 fn moved(take region: Region, at: Size, value: Int) -> Region {
   region.sides[at] = IntSet.only(value)
   region
+}
+
+// The claims above are written in terms of these definitions.
+
+// Whether a table has another's fields, `otherwise` and outcomes, and no more rules.
+internal spec fn stands_in_for(table: Table, other: Table) -> Bool {
+  table.is_edit_of(other)
+    and every point: List<Int> { table.outcome_at(point) == other.outcome_at(point) }
+}
+
+// Whether the points of a region that get past a rule all have its outcome.
+spec fn has_room(table: Table, rule: Int, wider: Region) -> Bool {
+  0 <= rule < table.rules.size and every point: List<Int> {
+    if wider.has(point) and every at in 0..=rule { not table.regions[at].has(point) } {
+      table.falls_alike(rule, table.regions.size, point)
+    }
+  }
+}
+
+// Whether a region has all that two rules match.
+spec fn has_rules(region: Region, table: Table, rule: Int, other: Int) -> Bool {
+  0 <= rule < table.rules.size and 0 <= other < table.rules.size and every point: List<Int> {
+    if table.regions[rule].has(point) or table.regions[other].has(point) { region.has(point) }
+  }
+}
+
+proof fn widening_keeps_outcomes(before: Table, after: Table, rule: Size, wider: Region) {
+  require after.is_edit_of(before), after.rules.size == before.rules.size
+  require has_room(before, rule, wider)
+  require every at, region in before.regions {
+    after.outcome(at) == before.outcome(at) and (at == rule or after.regions[at] == region)
+  }
+
+  require every point: List<Int> {
+    (not before.regions[rule].has(point) or after.regions[rule].has(point))
+      and (not after.regions[rule].has(point) or wider.has(point))
+  }
+
+  claim stands_in_for(after, before)
 }

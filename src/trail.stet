@@ -35,6 +35,8 @@ internal fn with_trails(
   settled: [SettledRow],
   ruling_count: Size,
 ) -> Shortened {
+  claim identical(result.table, old table)
+
   var trails = rulings_behind(table, settled).map(rests_on => Trail { carries_on: [], rests_on })
   used = Set.of(trails.flat_map(trail => trail.rests_on))
   idle = List<Size>.filled_by(ruling_count, ruling => ruling).filter(ruling => not used.has(ruling))
