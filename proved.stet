@@ -63,6 +63,14 @@ pub proof fn shortening_keeps_outcome(
   changes_only_what_was_reported(table, changes, policy, input, details)
 }
 
+// Each old rule is either carried on by rules with its outcome, or listed as lost, and never both.
+pub proof fn no_rule_disappears(table: Table, changes: [Change], policy: [Ruling]) {
+  claim if Migration(table, changes) returns migration and migration.shorten(policy) returns short {
+    short.accounts_for(none, table.otherwise)
+      and every at, rule in table.rules { short.accounts_for(at, rule.outcome) }
+  }
+}
+
 // An ambiguous input only gets an outcome from a ruling that's for it, and that names the outcome.
 pub proof fn never_guesses(migration: Migration, policy: [Ruling], input: [Fact]) {
   claim if migration.decide(input) returns :ambiguous(outcomes)

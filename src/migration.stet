@@ -66,6 +66,12 @@ pub fn Migration.new(table: Table, changes: [Change]) -> Migration fails Problem
     every outcome: Text { result.knows(outcome) == table.gives(outcome) }
   }
 
+  // A short table's trail goes by these rules.
+  claim if succeeds {
+    result.had_rule(none, table.otherwise)
+      and every at, rule in table.rules { result.had_rule(at, rule.outcome) }
+  }
+
   // A mistake in a case's conditions is never skipped.
   claim if succeeds {
     every change in changes { change.has_valid_cases(table.fields()) }
@@ -226,6 +232,15 @@ pub fn Migration.shorten(self, policy: [Ruling]) -> Shortened fails Problem {
           result.table.outcome_for(input) == resolved.outcome_for(input)
         }
       }
+  }
+
+  // No old rule disappears without a word.
+  claim if succeeds {
+    every rule: Size? {
+      every outcome: Text {
+        if @had_rule(rule, outcome) { result.accounts_for(rule, outcome) }
+      }
+    }
   }
 
   long = @resolve(policy)
@@ -393,6 +408,11 @@ pub spec fn Migration.allows(self, input: [Fact], outcome: Text) -> Bool {
 
 // Whether an outcome is one of the old table's.
 pub spec fn Migration.knows(self, outcome: Text) -> Bool { @view.outcomes.has(outcome) }
+
+// Whether the old table had a rule with this position and outcome. None stands for `otherwise`.
+pub spec fn Migration.had_rule(self, rule: Size?, outcome: Text) -> Bool {
+  @view.has_rule(rule, outcome)
+}
 
 // Whether a ruling's conditions fit the new fields, and it only prefers the old table's outcomes.
 pub spec fn Migration.accepts(self, ruling: Ruling) -> Bool {

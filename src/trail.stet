@@ -36,29 +36,70 @@ internal fn with_trails(
   ruling_count: Size,
 ) -> Shortened {
   claim identical(result.table, old table)
+  claim every rule: Size? {
+    every outcome: Text {
+      if view.has_rule(rule, outcome) { result.accounts_for(rule, outcome) }
+    }
+  }
 
-  var trails = rulings_behind(table, settled).map(rests_on => Trail { carries_on: [], rests_on })
-  used = Set.of(trails.flat_map(trail => trail.rests_on))
+  rests_on = rulings_behind(table, settled)
+  used = Set.of(rests_on.flat_map(rulings => rulings))
   idle = List<Size>.filled_by(ruling_count, ruling => ruling).filter(ruling => not used.has(ruling))
 
   pairs = Pairs(view, conversion, table.regions)
-  var lost = List<LostRule>()
-  for at, region in pairs.old_rules {
-    rule: Size? = if at + 1 < pairs.old_rules.size { at } else { none }
-    outcome = view.outcomes[view.rules[at].outcome][..]
-    var decided = Remainder(region, pairs.old_rules[..at])
-    if decided.find_in(region, pairs.ties) is none {
-      lost.push(LostRule { rule, loss: :never_used })
-      continue
-    }
+  old_rules = List<Size>.filled_by(view.rules.size, at => at)
+  heirs = old_rules.map(at => heirs_of(at, view.outcomes[view.rules[at].outcome], table, pairs))
+  trails = List.filled_by(table.regions.size, rule => Trail {
+    carries_on: old_rules.filter(at => heirs[at].has(rule)).map(at => view.rule_position(at)),
+    rests_on: rests_on[rule],
+  })
 
-    for impossible in pairs.impossible { decided.remove(impossible) }
-    heirs = deciders(decided, pairs.new_rules, pairs.ties, each => table.outcome(each) == outcome)
-    for heir in heirs { trails[heir].carries_on.push(rule) }
-    if heirs.is_empty() { lost.push(LostRule { rule, loss: :overruled }) }
+  lost = old_rules.filter(at => heirs[at].is_empty()).map(at => LostRule {
+    rule: view.rule_position(at),
+    loss: if is_used(at, pairs) { :overruled } else { :never_used },
+  })
+
+  prove every at in 0..view.rules.size {
+    (any each in lost { each.rule == view.rule_position(at) }) == heirs[at].is_empty()
+      and every rule, trail in trails {
+        trail.carries_on.has(view.rule_position(at)) == heirs[at].has(rule)
+      }
+  } by {
+    prove old_rules[at] == at and old_rules.has(at)
   }
 
-  Shortened { table, trails, lost, idle }
+  short = Shortened { table, trails, lost, idle }
+  prove every rule: Size? {
+    every outcome: Text {
+      if view.has_rule(rule, outcome) { short.accounts_for(rule, outcome) }
+    }
+  } by {
+    spec at = rule else view.rules.size - 1
+    prove every heir, trail in short.trails { trail.carries_on.has(rule) == heirs[at].has(heir) }
+    prove (any each in short.lost { each.rule == rule }) == heirs[at].is_empty()
+    prove every heir in heirs[at] {
+      heir < short.trails.size and short.table.outcome(heir) == outcome
+    }
+
+    prove heirs[at].is_empty() or short.trails[heirs[at][0]].carries_on.has(rule)
+  }
+
+  short
+}
+
+// Returns the new rules that carry on an old one, which has this outcome.
+fn heirs_of(old_rule: Size, outcome: Str, table: Table, pairs: Pairs) -> List<Size> {
+  claim every rule in result { rule < table.regions.size and table.outcome(rule) == outcome }
+
+  var decided = Remainder(pairs.old_rules[old_rule], pairs.old_rules[..old_rule])
+  for impossible in pairs.impossible { decided.remove(impossible) }
+  deciders(decided, pairs.new_rules, pairs.ties, rule => table.outcome(rule) == outcome)
+}
+
+// Whether an old rule decided any old input.
+fn is_used(old_rule: Size, pairs: Pairs) -> Bool {
+  region = pairs.old_rules[old_rule]
+  Remainder(region, pairs.old_rules[..old_rule]).find_in(region, pairs.ties) is not none
 }
 
 // Returns the rulings that each rule rests on.
@@ -138,3 +179,15 @@ fn old_rule_text(rule: Size?) -> Text {
 }
 
 fn rulings_text(rulings: [Size]) -> Text { rulings.map(at => "ruling {at + 1}").join(", ") }
+
+// Whether an old rule is either carried on or lost, and not both, and whatever carries it on has
+// its outcome.
+pub spec fn Shortened.accounts_for(self, rule: Size?, outcome: Text) -> Bool {
+  @trails.size == @table.rules.size + 1
+    and (any trail in @trails { trail.carries_on.has(rule) })
+      != (any each in @lost { each.rule == rule })
+    and every at, trail in @trails {
+      not trail.carries_on.has(rule)
+        or (@table.rules.get(at)?.outcome else @table.otherwise) == outcome
+    }
+}

@@ -169,6 +169,11 @@ pub fn View.verdict(self, outcomes: IntSet) -> Verdict {
   :ambiguous(outcomes.members().map(outcome => @outcomes[outcome]))
 }
 
+// Turns a position among the view's rules into one among the table's, or none for `otherwise`.
+pub fn View.rule_position(self, at: Size) -> Size? {
+  if at + 1 < @rules.size { at } else { none }
+}
+
 // Returns two old inputs of these classes that get different outcomes, and differ nowhere
 // needlessly.
 pub fn View.disagreeing_pair(self, classes: Region) -> (List<Int>, List<Int>) {
@@ -394,6 +399,14 @@ pub spec fn View.is_of(self, table: Table, conversion: Conversion) -> Bool {
         }
       }
     }
+}
+
+// Whether the table had a rule with this position and outcome.
+pub spec fn View.has_rule(self, rule: Size?, outcome: Text) -> Bool {
+  at = rule else @rules.size - 1
+  0 <= at < @rules.size
+    and @rule_position(at) == rule
+    and @outcomes.get(@rules[at].outcome) == outcome
 }
 
 pub spec fn View.is_verdict(self, verdict: Verdict, outcomes: IntSet) -> Bool {
