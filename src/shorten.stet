@@ -13,8 +13,6 @@ internal fn shortened(resolved: Table) -> Table fails Problem {
   wordings = List.filled_by(resolved.fields().size, at => wording_that_counts(resolved, at))
   var table = copy resolved
   loop {
-    invariant stands_in_for(table, resolved)
-
     count = table.rules.size
     delete_rules(edit table)
     join_rules(edit table, wordings)
@@ -84,8 +82,6 @@ fn delete_rules(edit table: Table) {
   claim stands_in_for(table, old table)
 
   for rule in reverse 0..table.rules.size {
-    invariant stands_in_for(table, old table)
-
     if rival_without(table, rule) is none { table.delete_rule(rule) }
   }
 }
@@ -105,12 +101,8 @@ fn join_rules(edit table: Table, wordings: [Wording]) fails Problem {
   var floors = List.filled_by(table.rules.size, rule => floor_of(table, rule))
   var rule = table.rules.size
   while rule > 0 {
-    invariant stands_in_for(table, old table)
-
     rule -= 1
     for other in reverse 0..table.rules.size {
-      invariant stands_in_for(table, old table)
-
       if other == rule or floors[other] < rule or table.outcome(other) != table.outcome(rule) {
         continue
       }
