@@ -1,8 +1,8 @@
 // The owner's cases of short tables and their trails.
 
 import carryover {
-  Change, Condition, Field, Formula, LostRule, Migration, Number, Rule, Ruling, Shortened, Table,
-  Trail, Verdict,
+  Case, Change, Condition, Field, Formula, LostRule, Migration, Number, Rule, Ruling, Shortened,
+  Table, Trail, Verdict,
 }
 
 const kg = Field.numbers("kg", 0, 30)
@@ -81,6 +81,41 @@ test "rules are joined at the later one's place, if a rule between them is in th
     kg <= 15 -> S
     otherwise -> L
     """
+}
+
+test "a rule is deleted if deleting other rules' conditions leaves it nothing" {
+  rules = [
+    Rule([:above("kg", 2), :at_most("kg", 5)], "S"),
+    Rule([:at_least("kg", 5)], "M"),
+    Rule([], "S"),
+  ]
+
+  expect tidied(Table([kg], rules, "L")).table.rules.map(rule => rule.outcome) == ["S", "M"]
+}
+
+test "one of the conditions that put a line in doubt is kept, though no outcome needs it" {
+  rules = [
+    Rule([:at_most("kg", 5)], "S"),
+    Rule([:at_least("kg", 6), :one_of("zone", ["uk"])], "M"),
+    Rule([:at_least("kg", 6), :one_of("zone", ["eu"])], "L"),
+  ]
+
+  expect "{tidied(Table(parcels().fields(), rules, "XL")).table}" == """
+    kg <= 5 -> S
+    zone = uk -> M
+    kg >= 6 and zone = eu -> L
+    otherwise -> XL
+    """
+}
+
+test "a line is forgotten if no outcome changes across it" {
+  rules = [
+    Rule([:above("kg", 4), :at_most("kg", 5)], "L"),
+    Rule([:above("kg", 1), :below("kg", 6)], "S"),
+  ]
+
+  expect tidied(Table([kg], rules, "L")).table.rules
+    == [Rule([:above("kg", 4)], "L"), Rule([:above("kg", 1)], "S")]
 }
 
 fn underwriting() -> Migration {
@@ -200,4 +235,28 @@ test "a ruling that only gives a rule's outcome between two old values doesn't s
   short = Migration(table, [to_grams, :drop("plan")]).shorten(policy)
   expect short.trails == [trail([], [0]), trail([none], [1])]
   expect short.lost == [LostRule { rule: 0, loss: :overruled }]
+}
+
+test "a rule is overruled if rulings take each part of its split category" {
+  plan = Field.categories("plan", ["free", "gold"])
+  tier = Field.categories("tier", ["basic", "plus", "max", "unheard of"])
+  split = Change.recode(
+    ["plan", "kg"],
+    [tier],
+    [
+      Case([:one_of("plan", ["gold"])], [:one_of("tier", ["plus", "max"])]),
+      Case([], [:one_of("tier", ["basic"])]),
+    ],
+  )
+
+  gold = Condition.one_of("plan", ["gold"])
+  table = Table([plan, kg], [Rule([gold, :at_most("kg", 5)], "S"), Rule([gold], "L")], "L")
+  short = Migration(table, [split]).shorten([
+    Ruling.prefer(["S"], when: [:one_of("tier", ["plus"])]),
+    Ruling.assign("review", when: [:one_of("tier", ["max"])]),
+    Ruling.prefer(["L"]),
+  ])
+
+  expect short.trails == [trail([0], [0]), trail([], [1]), trail([none], [2])]
+  expect short.lost == [LostRule { rule: 1, loss: :overruled }]
 }
