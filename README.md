@@ -21,6 +21,9 @@ fn main() {
   // This fails if the policy leaves any ambiguous input open.
   new_fares = migration.resolve([Ruling.prefer(["half"])])
   Console.print(new_fares.decide([:category("group", "teen"), :category("pass", "none")]))
+
+  // This gives the same outcomes in a table with nothing needless, and says where each rule went.
+  Console.print("{migration.shorten([Ruling.prefer(["half"])])}")
 }
 ```
 ```text
@@ -35,6 +38,12 @@ row 3: group = teen and pass = none
     age = 17, card = none -> half (rule 2)
     age = 18, card = none -> full (otherwise)
 half
+1. pass = staff -> free
+  carries on old rule 1; rests on no ruling
+2. group in (child, teen) -> half
+  carries on old rule 2; rests on ruling 1
+3. otherwise -> full
+  carries on the old otherwise; rests on no ruling
 ```
 demo/main.stet is a longer example, with a merge and a change of unit.
 
@@ -46,7 +55,7 @@ A rule matches if all of its conditions do. They are `:one_of`, `:none_of`, `:eq
 Some conditions are slips, and are refused in a rule, a case or a ruling, even one that would never be reached. Those are a `:one_of` with no categories, and a `:between` or an `:equals` that holds no multiple of its field's step, as when it's backwards. Any other condition is accepted even if it never matches, such as a limit outside the field's range.
 
 ## Changes
-The changes in a list all happen at once. An old field can be in only one, and a field that's in none is kept. To make changes in stages, migrate the table that `resolve` returns. It may repeat a limit, as in `kg <= 5 and kg < 6`. Keep both if you save its rules, since they tell a later stage that the values in between are in doubt.
+The changes in a list all happen at once. An old field can be in only one, and a field that's in none is kept. To make changes in stages, migrate the table that `resolve` or `shorten` gives. It may repeat a limit, as in `kg <= 5 and kg < 6`. Keep both if you save its rules, since they tell a later stage that the values in between are in doubt.
 
 | Change | What it does |
 |-|-|
@@ -68,12 +77,27 @@ Rescaling takes an old number to be exact, and not already rounded. So `age <= 1
 | `convert(input, details)` | The new form of an old input. `details` is only needed for what the old input can't say, such as which part of a split category it's in. |
 | `decide(input)` | `:decided(outcome)` or `:ambiguous(outcomes)`, for a new input. |
 | `resolve(policy)` | An ordinary `Table` over the new fields. |
+| `shorten(policy)` | A `Shortened`, which has a short table with the same outcomes, and its trail. |
 
 An ambiguity's `cause` is usually `:lost_distinction`, and then both old inputs convert to its example. It's `:no_precedent` if no old input converts to the affected ones, and the old rules don't settle them either. For example, rules for 0 to 5 kg and 6 to 10 kg say nothing about 5500 g.
 
 A policy is a list of rulings, and the first that applies to an ambiguous input wins. `Ruling.prefer(["deny", "refer"])` takes the first of those outcomes that competes, and `Ruling.assign("review")` gives that outcome whichever ones compete. Pass either one `when: [conditions]` to limit it to some of the inputs.
 
 Positions count from 0, and printed ones from 1. Any mistake in what you pass fails with a `Problem`, which prints as a sentence.
+
+## A short table, and its trail
+`shorten` refuses just what `resolve` does. To tidy a table that you already have, write `Migration(table, []).shorten([])`.
+
+| On a `Shortened` | What it gives |
+|-|-|
+| `table` | An ordinary `Table`, with the resolved one's outcomes and `otherwise`, and no more rules. |
+| `trails` | A `Trail` for each of its rules, and then one for its `otherwise`. `carries_on` lists the old rules that have its outcome, and decided some old input that can convert to an input that it decides. `rests_on` lists the rulings that settled some ambiguous input that it decides. |
+| `lost` | The old rules that nothing carries on. Each has its position (`rule`), and a `loss`, which is `:never_used` if it decided no old input, and `:overruled` if it did. |
+| `idle` | The rulings that settled no input. |
+
+The lists are in the order that you gave, and have `none` for the old `otherwise`. Printed, a `Shortened` shows the numbered rules with their trails, and then any lost rules and idle rulings.
+
+Nothing in the table is needless. Deleting a rule would change an outcome, and so would joining two rules that have one outcome, at the place of either. Deleting a condition would change an outcome, or a verdict in a later migration. So a limit that looks needless, as in `kg <= 5 and kg < 6`, keeps the values in between in doubt. The table needn't be the shortest possible, but the same request always gives the same one, and a resolved table with nothing needless comes back unchanged.
 
 ## Size
 A wide range of numbers costs no more than a narrow one. A price list of 10,000 rules takes a few seconds, and so does merging 40,000 postcodes. Time usually grows with the square of the number of rules or rows.
@@ -86,6 +110,8 @@ Two other kinds of `:recode` can be slow even if they lose nothing:
 - **Splitting a field into many** reports the combinations that nothing becomes. 50 yes-or-no fields give 1,200 reports, in 25 seconds.
 - **Thousands of cases that overlap,** such as 3,000 rising limits in each of two regions, take minutes.
 
+Shortening adds to those times. Together with the migration, it takes under a second for fifty overlapping rules on seven fields that resolve to 500, or for a merge of 50 flags. A price list of 2,000 rules usually takes about a second, and up to 6 if its rules are for overlapping sets of zones. The 300 random rules above, which resolve to 8,000, take half a minute.
+
 There's no built-in limit, so run tables that you don't trust under a CPU limit, with `tasks.isolated`.
 
 ## What's proved, and what's tested
@@ -96,13 +122,18 @@ These are proved for every table, list of changes, policy and input, in terms of
 - **A slip in a condition is never skipped.** A table, a recode or a policy that has one is refused.
 - **The rows mean what they say.** `decide` gives the verdict of the first row whose `when` the input meets. Each ambiguous row has one report, whose `when` and `unless` pick out exactly the inputs that reach that row. `unless` has just the earlier rows that overlap it.
 - **A policy settles the ambiguous inputs, and no others.** The table from `resolve` leaves every decided outcome alone, and gives each ambiguous input what the first ruling that applies says. A policy is refused exactly when some ambiguous input has no ruling, a condition doesn't fit the new fields, or it prefers an outcome that the old table doesn't have.
+- **Shortening changes no outcome.** The short table has the resolved one's fields and `otherwise`, no more rules, and the same outcome for every input. `shorten` fails exactly when `resolve` does, with the same `Problem`.
+- **No old rule disappears without a word.** Each one, and the old `otherwise`, is either carried on or listed as lost, and never both. A rule that carries it on has its outcome. Finding which rules those are is only tested.
 - **A table decides by its first match.** A `Table` is refused exactly when a field or a condition is invalid, and either kind of `decide` fails exactly when its input is. `convert` never accepts an invalid input or detail.
 
 The proofs stop there, and the rest is only tested. Most of the tests compare the package with a model that lists every input of thousands of small random tables, whose fields have up to 50 values. Some of those have their recodes widened to dozens of fields. Large tables, and merges of 50 fields that the rules all use, are tried on samples.
 - **That there are no false alarms.** A migration that called everything ambiguous would meet the claims. The tests check that each outcome really competes, that each row has some input, and that a report's `example`, `cause` and two old inputs are right.
-- **The verdict on a new input that no old one converts to,** such as a value between two old ones. Only the last three points above cover those inputs. The same goes for the wording of limits, such as `< 6` or `<= 5`, which decides those values in a later stage.
+- **The verdict on a new input that no old one converts to,** such as a value between two old ones. Only the points above on rows, policies, shortening and tables cover those inputs. The same goes for the wording of limits, such as `< 6` or `<= 5`, which decides those values in a later stage.
+- **That a later migration gives the same verdicts from the short table** as from the resolved one, including on values between two steps.
+- **That nothing in a short table is needless,** and that a resolved table with nothing needless is left alone. The tests try every deletion and every join.
+- **What's in the trail:** which rules carry on which, whether a lost rule was ever used, which rulings a rule rests on, and which are idle.
 - **Which changes are accepted,** and that `convert` asks for a detail just when it needs one. It's only proved to succeed when the details are a whole new input that the changes allow.
-- **Time and memory.** The scripts in test/ hold large tables and wide merges to limits.
+- **Time and memory.** The scripts in test/ hold large tables, wide merges and shortening to limits.
 - **Which `Problem` a mistake gets.** The tests plant mistakes at random places in tables, changes, policies and inputs.
 - **How the results are presented:** the new fields' order and ranges, each row's `origin`, and all printed text.
 
