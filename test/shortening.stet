@@ -194,7 +194,7 @@ fn is_within_limits(job: Job, is_ranked: Bool) -> Bool {
 
 const tariffs = [
   Tariff { zones: 4, weights: :limits, order: :by_zone, prices: :shared, unit: :grams },
-  Tariff { zones: 4, weights: :ranges, order: :shuffled, prices: :shared, unit: :grams },
+  Tariff { zones: 20, weights: :ranges, order: :shuffled, prices: :shared, unit: :grams },
   Tariff { zones: 20, weights: :limits, order: :by_zone, prices: :distinct, unit: :pounds },
   Tariff { zones: 20, weights: :limits, order: :by_weight, prices: :few, unit: :grams },
   Tariff { zones: 20, weights: :ranges, order: :by_weight, prices: :few, unit: :pounds },
