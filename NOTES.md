@@ -1,7 +1,7 @@
 # Notes
 
 ## Open questions
-None.
+- **With `was_cut_down`, what should a new value get if an old one is rounded back onto it from across a line?** Under `lb > 50`, with kilograms rounded down to 0.1, 51 lb converts to 23.1 kg, which I'd have recorded as 50 lb. Treating it as 50 alone would change 51's outcome without a word, against rule 1. So for now it's reported, with the cause `:cut_down`, and my policy settles it. The other choice is to give it 51's outcome with no report.
 
 ## Rules that must always hold
 1. Outside the reported ambiguous cases, a converted input gets exactly the outcome that it had before.
@@ -13,13 +13,18 @@ None.
 7. A mistake in a condition is refused wherever I give it, and never skipped.
 8. Shortening never changes an outcome, now or in a later migration.
 9. No old rule disappears without my being told: it's either carried on or listed as lost, and never both.
+10. If I mark my old numbers as cut down, it makes no difference whether I wrote `age <= 17` or `age < 18`.
+11. Without that mark, a rescaling gives every answer that it gave before there was one.
 
 ## Other rules
 - A number is an exact decimal, in a field that has a range and a step.
-- An old number is taken to be exact, and not already rounded. So `age <= 17` in years becomes `months <= 204`, with no report.
+- An old number is taken to be exact, unless its rescaling has the mark `was_cut_down`. So without the mark, `age <= 17` in years becomes `months <= 204`, with no report.
+- With the mark, an old value stands for everything from itself up to the next step, which isn't included, even if it's negative. A new value is treated as the old one that I'd have recorded for it, which is the formula worked backwards and cut down to the old step. It also stands for any old values that convert to it.
+- The mark changes no conversion. It's refused if the formula multiplies by 0.
+- With the mark, a line that falls exactly on a new step is worded so that a finer unit finds it there, as in `months < 216`. One that falls between two new steps is drawn both ways, unless another falls exactly on the step that ends that gap.
 - A new input that no old one converts to is reported if the old rules leave its outcome open, with the cause `:no_precedent`. So an exact change of unit can need a policy. The report's two old inputs are ones that it could be taken for, and not ones that convert to it.
 - A value between two old ones only ever gets a neighbor's outcome, and isn't reported if they agree. So rules for exactly 5 and exactly 6 kg with one outcome also take 5500 g.
-- A value between two old ones goes by the threshold as it was written, so 5500 g is `above 5` kg, and also `below 6` kg. If the table draws that line both ways, or has a limit between two steps, the value could be taken for either neighbor.
+- Without the mark, a value between two old ones goes by the threshold as it was written, so 5500 g is `above 5` kg, and also `below 6` kg. If the table draws that line both ways, or has a limit between two steps, the value could be taken for either neighbor.
 - A resolved table draws each of its lines in every way that my rules, cases and rulings did, so that a finer unit in a later stage treats it alike. That can repeat a limit: among whole kilograms, `kg < 5.5` becomes `kg <= 5 and kg < 6`.
 - A report on a value between two old ones illustrates it by those neighbors, and not by values further off.
 - A new category, or a combination of a recode's new fields, that no old value becomes could be taken for any old value of the fields that it replaces.
@@ -28,9 +33,9 @@ None.
 - A rule that never matches first gets no row. Nor does one that only ever competes with an earlier rule, and its outcome is listed in that rule's ambiguous row.
 - A row's `origin` is the first rule that wins for any old input behind it.
 - Bands that have the same name are one category. The bands or cases of a change have to cover every old value.
-- A new field takes the place of the first old field that it replaces, and added fields go last. A rescaled field's range is the old range, converted.
+- A new field takes the place of the first old field that it replaces, and added fields go last. A rescaled field's range is the old range, converted. The mark widens it to every new value that I'd have recorded within the old range, and it's refused as too large if that passes 9 trillion.
 - A preference for an outcome that the old table doesn't have is refused, since it's likely to be a misspelling.
 - Names of fields, categories and outcomes are compared exactly, including their case.
 - A short table words a line as the resolved table does if some input's outcome changes across it. It may forget any other line, so if a later stage's ruling draws a line in that same place, only the ruling's wording counts from then on.
-- An old rule is only carried on through inputs that really convert. A value between two old ones, or a category that nothing becomes, carries nothing on, though it can rest on a ruling.
+- An old rule is only carried on through inputs that really convert. A value between two old ones, with the mark or without, or a category that nothing becomes, carries nothing on, though it can rest on a ruling.
 - A rule rests on a ruling that settled any of its inputs, even if an old rule with the same outcome is behind those inputs too.
