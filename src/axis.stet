@@ -271,13 +271,22 @@ fn scaled_axis(scale: Scale, rule_edges: [Int], old_wording: Wording) -> Axis {
       if old_wording.before.has(start) { wording.add_next_to(from, toward: previous) }
       gap = IntSet.range(min(previous, from) + 1, max(previous, from))
       if not gap.is_empty() {
-        classes = gap_classes(class, start, old_wording)
+        classes = gap_classes(scale, class, start, old_wording)
         cells.push(Cell { region: Region { sides: [gap] }, classes, is_converted: false })
       }
     }
 
     region = Region { sides: [IntSet.range(min(from, to), max(from, to) + 1)] }
     cells.push(Cell { region, classes: IntSet.only(class), is_converted: true })
+  }
+
+  // If the highest old value was cut down, the new values go on past its own.
+  highest = edges[edges.size - 1] - 1
+  (own, reach) = (Int(scale.apply(highest)), Int(scale.reach(highest)))
+  if reach != own {
+    rest = if reach > own { IntSet.range(own + 1, reach + 1) } else { IntSet.range(reach, own) }
+    classes = IntSet.only(old_classes.size - 1)
+    cells.push(Cell { region: Region { sides: [rest] }, classes, is_converted: false })
   }
 
   proof runs_cover(edges, rule_edges)
@@ -320,11 +329,13 @@ fn isolate_blurred_edges(scale: Scale, edges: [Int]) -> List<Int> {
   sorted
 }
 
-// A finer unit has values between two old ones. They go by the threshold as it was written, so 5500
-// g is `above 5` kg and also `below 6` kg. If the table draws the line both ways, they could be
-// either.
-fn gap_classes(next_class: Int, edge: Int, wording: Wording) -> IntSet {
-  if not wording.before.has(edge) {
+// A finer unit has values between two old ones. If the old ones were cut down, those go with the
+// lower. Otherwise they go by the threshold as it was written, so 5500 g is `above 5` kg and also
+// `below 6` kg. If the table draws the line both ways, they could be either.
+fn gap_classes(scale: Scale, next_class: Int, edge: Int, wording: Wording) -> IntSet {
+  if scale.was_cut_down {
+    IntSet.only(next_class - 1)
+  } else if not wording.before.has(edge) {
     IntSet.only(next_class)
   } else if not wording.after.has(edge) {
     IntSet.only(next_class - 1)

@@ -31,6 +31,10 @@ pub data Formula {
   over: Number = 1,
   step: Number = 1,
   rounding: Round? = none,
+
+  // Says that the old numbers were cut down to their step, so that an age of 17 stands for anything
+  // short of 18. It doesn't change what an old number converts to.
+  was_cut_down: Bool = false,
 }
 
 // Old values that meet `when` become new values that meet `then`. If several do, the new fields
@@ -91,6 +95,7 @@ fn rescaled(source: Vocabulary, at: Size, to: Str, formula: Formula) -> Link fai
 
   if formula.step <= 0 { fail :bad_step(to) }
   if formula.over == 0 { fail :divides_by_zero(to) }
+  if formula.was_cut_down and formula.times == 0 { fail :multiplies_by_zero(to) }
 
   // The formula's numbers are in millionths, and both sides of the fraction are products of two.
   sign = formula.over.units.sign()
@@ -99,12 +104,13 @@ fn rescaled(source: Vocabulary, at: Size, to: Str, formula: Formula) -> Link fai
     offset: i128(formula.plus.units) * Number(1).units * sign,
     divisor: i128(formula.step.units) * formula.over.units * sign,
     rounding: formula.rounding else :floor,
+    was_cut_down: formula.was_cut_down,
   }
 
   codes = source.space.sides[at].spans[0]
   if formula.rounding is none and not scale.is_exact(codes) { fail :needs_rounding(to) }
   first = number_at(scale.apply(codes.start), formula.step) else fail :too_large(to)
-  last = number_at(scale.apply(codes.end - 1), formula.step) else fail :too_large(to)
+  last = number_at(scale.reach(codes.end - 1), formula.step) else fail :too_large(to)
   new = Vocabulary([Field.numbers(to, min(first, last), max(first, last), formula.step)])
   link = Link { old_positions: [at], new, mapping: :scaled(scale) }
   proof scale_stays_in_range(scale, codes, link.new.fields[0])

@@ -18,6 +18,7 @@ pub type Problem =
   | missing_field(field: Text)
   | changed_twice(field: Text)
   | divides_by_zero(field: Text)
+  | multiplies_by_zero(field: Text)
   | needs_rounding(field: Text)
   | too_large(field: Text)
   | bands_out_of_order(field: Text)
@@ -48,6 +49,8 @@ pub Problem is Shown {
       :missing_field(field) => "a value is needed for {field}"
       :changed_twice(field) => "{field} is in more than one change"
       :divides_by_zero(field) => "the formula for {field} divides by 0"
+      :multiplies_by_zero(field) =>
+        "the formula for {field} multiplies by 0, so it can't be worked backwards"
       :needs_rounding(field) => "the formula for {field} isn't exact, so it has to say how to round"
       :too_large(field) => "the formula for {field} gives numbers outside -9 trillion to 9 trillion"
       :bands_out_of_order(field) => "each band of {field} has to start above the one before it"

@@ -2,16 +2,38 @@
 
 import ./int_set { Span }
 
-// Takes an old code to (code * slope + offset) / divisor.
-pub data Scale { slope: i128, offset: i128, divisor: i128, rounding: Round } where divisor >= 1
+// Takes an old code to (code * slope + offset) / divisor. If the old numbers were cut down, a code
+// stands for everything from itself up to the next one.
+pub data Scale {
+  slope: i128,
+  offset: i128,
+  divisor: i128,
+  rounding: Round,
+  was_cut_down: Bool = false,
+} where divisor >= 1
 
 pub const identity = Scale { slope: 1, offset: 0, divisor: 1, rounding: :floor }
 
 pub fn Scale.apply(self, code: Int) -> i128 {
   claim result == @value_of(code)
 
-  rounded(code * @slope + @offset, @divisor, @rounding)
+  rounded(@dividend(code), @divisor, @rounding)
 }
+
+// An old code stands for the new values from its own to this one, in the direction that the scale
+// runs. Unless it was cut down, that's just its own.
+pub fn Scale.reach(self, code: Int) -> i128 {
+  own = @apply(code)
+  if not @was_cut_down { return own }
+  next = @dividend(code + 1)
+  if @slope >= 0 {
+    max(own, rounded(next, @divisor, :ceiling) - 1)
+  } else {
+    min(own, rounded(next, @divisor, :floor) + 1)
+  }
+}
+
+fn Scale.dividend(self, code: Int) -> i128 { code * @slope + @offset }
 
 fn rounded(dividend: i128, divisor: i128, rounding: Round) -> i128 {
   require divisor >= 1

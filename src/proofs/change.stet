@@ -95,7 +95,7 @@ pub proof fn formula_keeps_order(formula: Formula, low: Number, high: Number) {
     }
   }
 
-  Formula { times, plus, over, step, rounding } = formula
+  Formula { times, plus, over, step, rounding, .. } = formula
   spec a = (low.units * times.units + plus.units * 1_000_000) * over.units.sign()
   spec b = (high.units * times.units + plus.units * 1_000_000) * over.units.sign()
 

@@ -1,0 +1,128 @@
+// The owner's cases of rescalings whose old numbers were cut down to their step.
+
+import carryover {
+  Change, Condition, Field, Formula, Migration, Number, Rule, Ruling, Table, Trail,
+}
+
+const age = Field.numbers("age", 0, 120)
+const to_months = Change.rescale("age", "months", Formula { times: 12, was_cut_down: true })
+
+// The outcomes of some values of a migration's only field. None of them may be ambiguous.
+fn outcomes(migration: Migration, numbers: [Number]) -> List<Text> {
+  numbers.map(number => match migration.decide([:number(migration.fields()[0].name, number)]) {
+    :decided(outcome) => outcome
+    :ambiguous(_) => panic("{number} is ambiguous")
+  })
+}
+
+fn ages() -> Table {
+  Table(
+    [age],
+    [Rule([:at_most("age", 17)], "minor"), Rule([:equals("age", 65)], "letter")],
+    "adult",
+  )
+}
+
+test "a completed year stands for all of its months" {
+  migration = Migration(ages(), [to_months])
+  expect migration.ambiguities.is_empty()
+  expect outcomes(migration, [215, 216, 779, 780, 791, 792, 1451])
+    == ["minor", "adult", "adult", "letter", "letter", "adult", "adult"]
+  expect migration.decide([:number("months", 1452)]) fails :out_of_range("months", 1452)
+}
+
+test "the mark changes no conversion" {
+  migration = Migration(ages(), [to_months])
+  expect migration.convert([:number("age", 17)]) == [:number("months", 204)]
+  expect migration.convert([:number("age", 17)], [:number("months", 205)]) fails :contradicts_input(
+    "months"
+  )
+}
+
+test "without the mark, a year is exact" {
+  migration = Migration(ages(), [:rescale("age", "months", Formula { times: 12 })])
+  expect outcomes(migration, [205, 781]) == ["adult", "adult"]
+  expect migration.decide([:number("months", 1441)]) fails :out_of_range("months", 1441)
+}
+
+test "ranges of whole kilograms leave no grams in doubt" {
+  small = each(Condition.between("kg", 0, 5), Condition.at_most("kg", 5.5))
+  rules = [Rule([small], "S"), Rule([:between("kg", 6, 10)], "M")]
+  to_grams = Change.rescale("kg", "g", Formula { times: 1000, was_cut_down: true })
+  migration = Migration(Table([Field.numbers("kg", 0, 30)], rules, "L"), [to_grams])
+  expect migration.ambiguities.is_empty()
+  expect outcomes(migration, [5999, 6000, 10999, 11000, 30999]) == ["S", "M", "M", "L", "L"]
+  expect migration.resolve([]).decide([:number("g", 5999)]) == "S"
+}
+
+test "a negative value is cut down too, and not toward 0" {
+  table = Table([Field.numbers("c", -10, 10)], [Rule([:at_most("c", -1)], "ice")], "clear")
+  formula = Formula { times: 1.8, plus: 32, step: 0.1, was_cut_down: true }
+  migration = Migration(table, [:rescale("c", "f", formula)])
+  expect migration.fields() == [Field.numbers("f", 14, 51.7, step: 0.1)]
+  expect outcomes(migration, [31.9, 32]) == ["ice", "clear"]
+}
+
+fn heights(formula: Formula) -> Migration {
+  depth = Field.numbers("depth", 0, 10, step: 0.5)
+  table = Table([depth], [Rule([:at_most("depth", 2)], "shallow")], "deep")
+  Migration(table, [:rescale("depth", "height", formula)])
+}
+
+test "a negative factor widens the range at its low end" {
+  migration = heights(Formula { times: -100, was_cut_down: true })
+  expect migration.fields() == [Field.numbers("height", -1049, 0)]
+  expect outcomes(migration, [-249, -250]) == ["shallow", "deep"]
+}
+
+test "a formula that multiplies by 0 is refused, but only with the mark" {
+  expect heights(Formula { times: 0, was_cut_down: true }) fails :multiplies_by_zero("height")
+  expect heights(Formula { times: 0 }).fields() == [Field.numbers("height", 0, 0)]
+}
+
+fn kilograms(rounding: Round, was_cut_down: Bool = true) -> Migration {
+  table = Table([Field.numbers("lb", 0, 150)], [Rule([:above("lb", 50)], "freight")], "parcel")
+  formula = Formula { times: 45.359237, over: 100, step: 0.1, rounding, was_cut_down }
+  Migration(table, [:rescale("lb", "kg", formula)])
+}
+
+test "a formula that's rounded is worked backwards exactly" {
+  migration = kilograms(:ceiling)
+  expect migration.ambiguities.is_empty()
+  expect migration.fields() == [Field.numbers("kg", 0, 68.4, step: 0.1)]
+  expect outcomes(migration, [22.9, 23.1, 23.2]) == ["parcel", "parcel", "freight"]
+  expect outcomes(kilograms(:ceiling, was_cut_down: false), [22.9]) == ["freight"]
+}
+
+test "a merge beside the mark is reported, settled and traced as usual" {
+  card = Field.categories("card", ["none", "student", "staff"])
+  rule = Rule([:at_most("age", 17), :one_of("card", ["student"])], "free")
+  merge = Change.regroup("card", "card", [("none", "public"), ("student", "public")])
+  migration = Migration(Table([age, card], [rule], "full"), [to_months, merge])
+  for months in 0..=1451 {
+    expect migration.decide([:number("months", Number(months)), :category("card", "public")])
+      == if months <= 215 { :ambiguous(["free", "full"]) } else { :decided("full") }
+  }
+
+  short = migration.shorten([Ruling.prefer(["free"])])
+  expect short.table.rules.size == 1
+  expect short.trails[0] == Trail { carries_on: [0], rests_on: [0] }
+  expect short.lost.is_empty() and short.idle.is_empty()
+}
+
+test "the mark belongs to one rescaling" {
+  rule = Rule([:at_most("age", 17), :at_most("kg", 5)], "small")
+  table = Table([age, Field.numbers("kg", 0, 30)], [rule], "large")
+  migration = Migration(table, [to_months, :rescale("kg", "g", Formula { times: 1000 })])
+  expect migration.decide([:number("months", 215), :number("g", 5000)]) == :decided("small")
+  expect migration.decide([:number("months", 215), :number("g", 5001)]) == :decided("large")
+}
+
+test "a range is refused if widening it passes the largest number" {
+  table = Table([Field.numbers("x", 0, 9_000_000_000_000)], [], "any")
+  expect Migration(table, [:rescale("x", "y", Formula { was_cut_down: true })]).fields()
+    == [Field.numbers("y", 0, 9_000_000_000_000)]
+  expect Migration(table, [
+    :rescale("x", "y", Formula { step: 0.5, was_cut_down: true }),
+  ]) fails :too_large("y")
+}
