@@ -289,8 +289,31 @@ fn scaled_axis(scale: Scale, rule_edges: [Int], old_wording: Wording) -> Axis {
     cells.push(Cell { region: Region { sides: [rest] }, classes, is_converted: false })
   }
 
+  if scale.was_cut_down {
+    wording = cut_down_wording(scale, rule_edges[1..rule_edges.size - 1])
+  }
+
   proof runs_cover(edges, rule_edges)
   Axis { classes: old_classes, is_coarse: false, cells, wordings: [wording] }
+}
+
+// Among numbers that were cut down, a line is exactly at the first code past it, however it was
+// written. If that falls between two new steps it's drawn both ways, as a limit there would be, but
+// not where that would put in doubt a line that's on a step.
+fn cut_down_wording(scale: Scale, edges: [Int]) -> Wording {
+  var on_step = Wording {}, off_step = List<Int>()
+  for edge in edges {
+    first = Int(scale.first_from(edge))
+    previous = if scale.slope >= 0 { first - 1 } else { first + 1 }
+    if scale.is_exact(Span { start: edge, end: edge + 1 }) {
+      on_step.add_next_to(first, toward: previous)
+    } else {
+      off_step.push(max(first, previous))
+    }
+  }
+
+  both = Set.of(off_step).difference(on_step.before).difference(on_step.after)
+  Wording { before: on_step.before.union(both), after: on_step.after.union(both) }
 }
 
 // Where rounding gives one new value to codes on both sides of an edge, this adds edges around all

@@ -25,12 +25,14 @@ pub fn Scale.apply(self, code: Int) -> i128 {
 pub fn Scale.reach(self, code: Int) -> i128 {
   own = @apply(code)
   if not @was_cut_down { return own }
-  next = @dividend(code + 1)
-  if @slope >= 0 {
-    max(own, rounded(next, @divisor, :ceiling) - 1)
-  } else {
-    min(own, rounded(next, @divisor, :floor) + 1)
-  }
+  next = @first_from(code + 1)
+  if @slope >= 0 { max(own, next - 1) } else { min(own, next + 1) }
+}
+
+// Returns the first new value that's at or past a code's exact place, in the direction that the
+// scale runs.
+pub fn Scale.first_from(self, code: Int) -> i128 {
+  rounded(@dividend(code), @divisor, if @slope >= 0 { :ceiling } else { :floor })
 }
 
 fn Scale.dividend(self, code: Int) -> i128 { code * @slope + @offset }

@@ -45,6 +45,21 @@ test "without the mark, a year is exact" {
   expect migration.decide([:number("months", 1441)]) fails :out_of_range("months", 1441)
 }
 
+test "a finer unit finds the lines in the same places later, without the mark" {
+  first = Migration(ages(), [to_months])
+  table = each(first.resolve([]), first.shorten([]).table)
+  migration = Migration(table, [:rescale("months", "halves", Formula { times: 2 })])
+  expect migration.ambiguities.is_empty()
+  expect outcomes(migration, [431, 432, 1559, 1560, 1583, 1584])
+    == ["minor", "adult", "adult", "letter", "letter", "adult"]
+}
+
+test "a line on a new step is worded in one way, however I wrote it" {
+  limit = each(Condition.at_most("age", 17), Condition.below("age", each(17.5, 18)))
+  expect Migration(Table([age], [Rule([limit], "minor")], "adult"), [to_months]).resolve([]).rules
+    == [Rule([:below("months", 216)], "minor")]
+}
+
 test "ranges of whole kilograms leave no grams in doubt" {
   small = each(Condition.between("kg", 0, 5), Condition.at_most("kg", 5.5))
   rules = [Rule([small], "S"), Rule([:between("kg", 6, 10)], "M")]
@@ -73,6 +88,7 @@ test "a negative factor widens the range at its low end" {
   migration = heights(Formula { times: -100, was_cut_down: true })
   expect migration.fields() == [Field.numbers("height", -1049, 0)]
   expect outcomes(migration, [-249, -250]) == ["shallow", "deep"]
+  expect migration.resolve([]).rules == [Rule([:above("height", -250)], "shallow")]
 }
 
 test "a formula that multiplies by 0 is refused, but only with the mark" {
@@ -92,6 +108,25 @@ test "a formula that's rounded is worked backwards exactly" {
   expect migration.fields() == [Field.numbers("kg", 0, 68.4, step: 0.1)]
   expect outcomes(migration, [22.9, 23.1, 23.2]) == ["parcel", "parcel", "freight"]
   expect outcomes(kilograms(:ceiling, was_cut_down: false), [22.9]) == ["freight"]
+}
+
+test "a line between two new steps stays in doubt for a finer unit" {
+  resolved = kilograms(:ceiling).resolve([])
+  expect resolved.rules == [Rule([:at_least("kg", 23.2), :above("kg", 23.1)], "freight")]
+  expect Migration(resolved, [:rescale("kg", "g", Formula { times: 1000 })])
+      .decide([:number("g", 23_150)])
+    == :ambiguous(["freight", "parcel"])
+}
+
+test "a line on a new step isn't put in doubt by another just short of it" {
+  rules = [Rule([:below("months", 18)], "baby"), Rule([:at_most("months", 23)], "toddler")]
+  table = Table([Field.numbers("months", 0, 59)], rules, "child")
+  sign = Number(each(1, -1))
+  to_years = Formula { times: sign, over: 12, rounding: :down, was_cut_down: true }
+  resolved =
+    Migration(table, [:rescale("months", "years", to_years)]).resolve([Ruling.prefer(["toddler"])])
+  halves = Migration(resolved, [:rescale("years", "halves", Formula { times: sign * 2 })])
+  expect outcomes(halves, [3, 4]) == ["toddler", "child"]
 }
 
 test "a merge beside the mark is reported, settled and traced as usual" {
