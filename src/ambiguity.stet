@@ -15,8 +15,10 @@ pub data Ambiguity {
 }
 
 // With a lost distinction, both witnesses convert to the example. With no precedent, no old input
-// converts to it, and the witnesses are two that it could be taken for.
-pub type Cause = lost_distinction | no_precedent
+// converts to it, and the witnesses are two that it could be taken for. The last cause only comes
+// with `was_cut_down`. Some old input converts to the example, but at least one of the witnesses
+// doesn't, and has a number that would have been recorded for it.
+pub type Cause = lost_distinction | no_precedent | cut_down
 
 // An old input, its outcome, and the position of the rule that gave it, or none for `otherwise`.
 pub data Witness { input: List<Fact>, outcome: Text, rule: Size? }
@@ -37,6 +39,7 @@ pub Ambiguity is Shown {
     introduction = match @cause {
       :lost_distinction => "these old inputs both become {example}"
       :no_precedent => "no old input becomes {example}, which could be taken for either of these"
+      :cut_down => "each of these old inputs becomes {example}, or would have been recorded for it"
     }
 
     """

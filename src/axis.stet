@@ -27,7 +27,8 @@ pub data Axis {
 // New values that may stand for old values of any of these classes.
 //
 // If the cell is converted, every old value of those classes converts to something in it. If it
-// isn't, no old value does, and the classes are those that it might be taken for.
+// isn't, no old value does, and the classes are those that it might be taken for. A converted cell
+// of one value may also have the class that the value would have been cut down to.
 pub data Cell { region: Region, classes: IntSet, is_converted: Bool }
 
 internal fn Axis.new(link: Link, table: Table) -> Axis {
@@ -276,8 +277,11 @@ fn scaled_axis(scale: Scale, rule_edges: [Int], old_wording: Wording) -> Axis {
       }
     }
 
+    // A value that's rounded back across a line stands for both sides of it.
+    is_shared = class > 0 and scale.falls_short(start) and rule_edges.has(start)
+    classes = IntSet.range(if is_shared { class - 1 } else { class }, class + 1)
     region = Region { sides: [IntSet.range(min(from, to), max(from, to) + 1)] }
-    cells.push(Cell { region, classes: IntSet.only(class), is_converted: true })
+    cells.push(Cell { region, classes, is_converted: true })
   }
 
   // If the highest old value was cut down, the new values go on past its own.
@@ -318,7 +322,7 @@ fn cut_down_wording(scale: Scale, edges: [Int]) -> Wording {
 
 // Where rounding gives one new value to codes on both sides of an edge, this adds edges around all
 // the codes that get that value. Two runs then have either the same single new value, or none in
-// common.
+// common. The codes that are rounded back across an edge get a run of their own too.
 fn isolate_blurred_edges(scale: Scale, edges: [Int]) -> List<Int> {
   proved require is_rising(edges) and edges.size >= 2
   claim refines(result, edges)
@@ -338,7 +342,7 @@ fn isolate_blurred_edges(scale: Scale, edges: [Int]) -> List<Int> {
     invariant every each in edges[1..=done] { is_isolated(scale, each, codes, all) }
 
     blurred = scale.lookalikes(edge, codes)
-    if blurred.start < edge { all.extend([blurred.start, blurred.end]) }
+    if blurred.start < edge or scale.falls_short(edge) { all.extend([blurred.start, blurred.end]) }
     prove is_sharp(scale, blurred.start, codes) and is_sharp(scale, blurred.end, codes)
     prove is_isolated(scale, edge, codes, all)
   }

@@ -117,7 +117,7 @@ pub fn Migration.new(table: Table, changes: [Change]) -> Migration fails Problem
       unless: exceptions[at],
       outcomes,
       example: conversion.target.decode(found.new),
-      cause: if found.is_converted { :lost_distinction } else { :no_precedent },
+      cause: found.cause,
       first: witness(table, found.first),
       second: witness(table, found.second),
     })

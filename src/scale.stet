@@ -35,6 +35,11 @@ pub fn Scale.first_from(self, code: Int) -> i128 {
   rounded(@dividend(code), @divisor, if @slope >= 0 { :ceiling } else { :floor })
 }
 
+// Whether a code is rounded back to a new value that would have been cut down to an earlier code.
+pub fn Scale.falls_short(self, code: Int) -> Bool {
+  @was_cut_down and @apply(code) != @first_from(code)
+}
+
 fn Scale.dividend(self, code: Int) -> i128 { code * @slope + @offset }
 
 fn rounded(dividend: i128, divisor: i128, rounding: Round) -> i128 {

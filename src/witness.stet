@@ -1,5 +1,6 @@
 // Finds a new input that reaches an ambiguous row, and two old inputs that show why it's ambiguous.
 
+import ./ambiguity { Cause }
 import ./axis { Cell }
 import ./conversion { Conversion }
 import ./int_set { IntSet }
@@ -8,8 +9,8 @@ import ./rows { Rows }
 import ./scale { Scale }
 import ./view { View }
 
-// The old points get different outcomes. If `is_converted`, they both convert to the new one.
-pub data Illustration { new: List<Int>, is_converted: Bool, first: List<Int>, second: List<Int> }
+// The old points get different outcomes, and the cause says how they're related to the new one.
+pub data Illustration { new: List<Int>, cause: Cause, first: List<Int>, second: List<Int> }
 
 pub type Illustrator {
   view: read View,
@@ -45,24 +46,32 @@ pub fn Illustrator.illustrate(self, rows: Rows, row: Size, unless: [Size]) -> Il
   cells = @cells_at(found)
   classes = @view.disagreeing_pair(Region { sides: cells.map(cell => cell.classes) })
   var (first, second) = @old_points(classes)
-  var new = found, start = 0
+  var new = found, start = 0, cause = Cause.lost_distinction
   for at, link in @conversion.links {
     if link.mapping is :scaled(scale) {
-      if cells[at].is_converted {
-        // A finer unit skips most of a cell's values, so the example takes the first point's own.
+      // A finer unit skips most of a run's values, so the example takes the first point's own.
+      if cells[at].is_converted and cells[at].classes.sole_member() is not none {
         new[start] = link.image(first).lowest()[0]
-      } else {
-        // A value in a gap could only be taken for one of its two neighbors.
-        (runs, own) = (@view.axes[at].classes[..], link.old_positions[0])
+      }
+
+      // Apart from the codes that convert to it, a value could only be taken for a neighbor.
+      (runs, own) = (@view.axes[at].classes[..], link.old_positions[0])
+      if scale.apply(first[own]) != new[start] {
         first[own] = end_facing(runs[classes.0[at]].sides[0], scale, new[start])
+        cause = :cut_down
+      }
+
+      if scale.apply(second[own]) != new[start] {
         second[own] = end_facing(runs[classes.1[at]].sides[0], scale, new[start])
+        cause = :cut_down
       }
     }
 
     start += link.new.fields.size
   }
 
-  Illustration { new, is_converted: cells.all(cell => cell.is_converted), first, second }
+  if cells.any(cell => not cell.is_converted) { cause = :no_precedent }
+  Illustration { new, cause, first, second }
 }
 
 // Returns the end of a run of old codes that's next to a new value outside it.

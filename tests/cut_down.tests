@@ -110,6 +110,35 @@ test "a formula that's rounded is worked backwards exactly" {
   expect outcomes(kilograms(:ceiling, was_cut_down: false), [22.9]) == ["freight"]
 }
 
+test "a value that an old one is rounded back onto, from across a line, is reported" {
+  migration = kilograms(each(:floor, :half_even))
+  expect migration.convert([:number("lb", 51)]) == [:number("kg", 23.1)]
+  expect migration.ambiguities.map(report => report.cause) == [:cut_down]
+  expect "{migration}" == """
+    1. kg >= 23.2 -> freight
+    2. kg = 23.1 -> ambiguous: freight or parcel
+    3. otherwise -> parcel
+
+    row 2: kg = 23.1
+      could be freight or parcel
+      each of these old inputs becomes kg = 23.1, or would have been recorded for it:
+        lb = 51 -> freight (rule 1)
+        lb = 50 -> parcel (otherwise)
+    """
+
+  expect migration.resolve([]) fails :unresolved(1, "kg = 23.1")
+}
+
+test "a coarser unit still reports the old values that it joins" {
+  table = Table([Field.numbers("months", 0, 59)], [Rule([:below("months", 18)], "baby")], "child")
+  to_years = Formula { over: 12, rounding: :floor, was_cut_down: true }
+  [report] =
+    Migration(table, [:rescale("months", "years", to_years)]).ambiguities else panic("there's one")
+  expect report.when == [:equals("years", 1)] and report.cause is :lost_distinction
+  expect report.first.input == [:number("months", 17)]
+    and report.second.input == [:number("months", 18)]
+}
+
 test "a line between two new steps stays in doubt for a finer unit" {
   resolved = kilograms(:ceiling).resolve([])
   expect resolved.rules == [Rule([:at_least("kg", 23.2), :above("kg", 23.1)], "freight")]
