@@ -3,15 +3,16 @@
 import carryover { Migration, Ruling, Table }
 import random { Rng }
 import ./model { World, fallback }
-import ./worlds { pick, random_clutter, random_merge, random_policy, random_world }
+import ./worlds { pick, random_clutter, random_cut_down, random_merge, random_policy, random_world }
 
 pub data Job { world: World, migration: Migration, policy: List<Ruling> }
 
 pub fn random_job(seed: u64) -> Job {
   var rng = random.new(seed)
-  world = match rng.below(4) {
+  world = match rng.below(5) {
     0 => random_world(edit rng)
     1 => random_merge(edit rng)
+    2 => random_cut_down(edit rng)
     else => random_clutter(edit rng)
   }
 

@@ -182,19 +182,49 @@ fn by_formula(number: Number, formula: Formula) -> Number {
   formula.step * (chosen.to_int() else panic("it's small"))
 }
 
+pub fn World.has_mark(self) -> Bool {
+  @changes.any(change => change is :rescale(_, _, formula) and formula.was_cut_down)
+}
+
+// Works a formula backwards, and cuts the answer down to the old step.
+fn recorded_for(new: Number, formula: Formula, old_step: Number) -> Number {
+  steps = (F64(new) * F64(formula.over) - F64(formula.plus)) / (F64(formula.times) * F64(old_step))
+  old_step * (steps.floor().to_int() else panic("it's small"))
+}
+
+// Whether a change has the mark, and these old values would have been recorded for these new ones.
+fn World.records(self, change: Change, before: [Fact], after: [Fact]) -> Bool {
+  change is :rescale(field, to, formula)
+    and formula.was_cut_down
+    and @replaced_by(change) is [Field { kind: :numbers(_, _, step), .. }]
+    and recorded_for(number_in(after, to), formula, step) == number_in(before, field)
+}
+
 // Names an input, whatever the order of its facts.
 pub fn key_of(input: [Fact]) -> Text { input.map(fact => "{fact}").sorted().join(", ") }
 
-// Returns the old outcomes behind each new input that some old input converts to.
+// Returns the old outcomes behind each new input that some old input converts to. With the mark,
+// those of the old inputs that would have been recorded for it count too.
 pub fn World.outcomes_by_key(self) -> Map<Text, Set<Text>> {
   var outcomes = Map<Text, Set<Text>>()
   for input in all_inputs(@fields) {
     for image in @images(input) {
-      outcomes.get_or_insert(key_of(image), Set()).add(@outcome(input))
+      outcomes.get_or_insert(key_of(image), Set())
+        .extend(@as_recorded(input, image).map(each => @outcome(each)))
     }
   }
 
   outcomes
+}
+
+// Returns an old input, and each that differs only by having numbers that would have been recorded
+// for a new one.
+fn World.as_recorded(self, input: [Fact], new: [Fact]) -> List<Input> {
+  combinations(@fields.map(field => {
+    changes = @changes.filter(change => @replaced_by(change) == [field])
+    all_inputs([field])
+      .filter(each => input.has(each[0]) or changes.any(change => @records(change, each, new)))
+  }))
 }
 
 // Returns the old inputs that each new input stands for, whether or not any converts to it.
@@ -217,10 +247,10 @@ type Origin { new: Input, sources: List<Input> }
 // These are the rules in NOTES.md on the new values that no old one becomes.
 fn World.origins_under(self, change: Change) -> List<Origin> {
   olds = all_inputs(@replaced_by(change))
-  new_values_under(change, olds).map(new => {
-    converted = olds.filter(each => images_under(change, each).has(new))
-    sources = if not converted.is_empty() {
-      converted
+  @new_values_under(change, olds).map(new => {
+    behind = olds.filter(each => images_under(change, each).has(new) or @records(change, each, new))
+    sources = if not behind.is_empty() {
+      behind
     } else if change is :rescale(field, to, formula) {
       @neighbors(field, formula, number_in(new, to), olds.map(each => number_in(each, field)))
     } else {
@@ -231,7 +261,7 @@ fn World.origins_under(self, change: Change) -> List<Origin> {
   })
 }
 
-fn new_values_under(change: Change, olds: [Input]) -> List<Input> {
+fn World.new_values_under(self, change: Change, olds: [Input]) -> List<Input> {
   images = olds.flat_map(each => images_under(change, each))
   match change {
     :recode(_, to, _) => all_inputs(to)
@@ -239,7 +269,13 @@ fn new_values_under(change: Change, olds: [Input]) -> List<Input> {
       Set.of(bands.map(band => band.0)).keys().map(name => alone(:category(to, name)))
     :rescale(_, to, formula) => {
       numbers = images.map(image => number_in(image, to)).sorted()
-      all_inputs([Field.numbers(to, numbers[0], numbers[numbers.size - 1], formula.step)])
+      (low, high) = (numbers[0], numbers[numbers.size - 1])
+
+      // None of the tests' formulas takes one old step to as many as 20 new ones.
+      margin = formula.step * 20
+      all_inputs([Field.numbers(to, low - margin, high + margin, formula.step)]).filter(
+        new => low <= number_in(new, to) <= high or olds.any(each => @records(change, each, new))
+      )
     }
     else => Set.of(images).keys()
   }

@@ -43,7 +43,8 @@ test "a report's two old inputs get different outcomes, and become its example" 
   sources = world.sources_by_key()
   for report in migration.ambiguities {
     expect migration.rows.find_where(row => meets(report.example, row.when)) == report.row
-    expect (report.cause is :lost_distinction) == converted.has(key_of(report.example))
+    expect (report.cause is :no_precedent) == not converted.has(key_of(report.example))
+    expect report.cause is not :cut_down or world.has_mark()
     expect report.first.outcome != report.second.outcome
     for witness in [report.first, report.second] {
       own = witness.input.filter(fact => world.fields.any(field => field.name == fact.field()))

@@ -157,14 +157,46 @@ pub fn random_change(edit rng: Rng, field: Field, to: Str) -> Change {
         (Text(pick(edit rng, ["v", "w", "x", "y"])), lowest)
       }))
     }
-    :numbers(_, _, _) => :rescale(name, to, Formula {
-      times: quarters(rng.below(17) - 6),
-      plus: quarters(rng.below(9) - 4),
-      over: Number(pick(edit rng, [1, 1, 2, 3, -1])),
-      step: quarters(pick(edit rng, [2, 4, 4])),
-      rounding: pick(edit rng, Round.all),
-    })
+    :numbers(_, _, _) => :rescale(name, to, random_formula(edit rng))
   }
+}
+
+fn random_formula(edit rng: Rng) -> Formula {
+  times = quarters(rng.below(17) - 6)
+  Formula {
+    times,
+    plus: quarters(rng.below(9) - 4),
+    over: Number(pick(edit rng, [1, 1, 2, 3, -1])),
+    step: quarters(pick(edit rng, [2, 4, 4])),
+    rounding: pick(edit rng, Round.all),
+    was_cut_down: times != 0 and rng.below(3) == 0,
+  }
+}
+
+// A world with one or two numbers that were cut down, and perhaps a field that changes some other
+// way.
+pub fn random_cut_down(edit rng: Rng) -> World {
+  var fields = List<Field>(), changes = List<Change>()
+  for at in 0..1 + rng.below(2) {
+    step = quarters(pick(edit rng, [2, 4]))
+    min = step * (rng.below(5) - 3)
+    fields.push(Field.numbers("old{at}", min, min + step * rng.below([12, 4][at]), step))
+    var formula = random_formula(edit rng)
+    while not formula.was_cut_down { formula = random_formula(edit rng) }
+    changes.push(:rescale("old{at}", "new{at}", formula))
+  }
+
+  if rng.below(2) == 0 {
+    other = random_field(edit rng, "other")
+    fields.push(other)
+    changes.push(random_change(edit rng, other, "changed"))
+  }
+
+  rules = List.filled_by(
+    1 + rng.below(6),
+    _ => Rule(random_conditions(edit rng, fields), pick(edit rng, outcomes)),
+  )
+  World { fields, rules, changes }
 }
 
 fn random_recode(edit rng: Rng, fields: [Field], name: Str) -> Change {
