@@ -1,4 +1,4 @@
-import carryover { Condition, Field, Formula, Migration, Number, Rule, Table }
+import carryover { Condition, Field, Formula, Migration, Number, Rule, Ruling, Table }
 import ./model { meets }
 
 const largest: Number = 9_000_000_000_000
@@ -83,6 +83,30 @@ test "no formula overflows or moves a value across a threshold, over the widest 
         expect below == at and migration.convert([:number("x", x)]) == at
       }
     }
+  }
+}
+
+test "no marked formula overflows or changes an outcome, even where one step is huge" (
+  parts: [Extreme; 5],
+  rounding: Round,
+) {
+  [times, plus, over, step, unit] = parts.map(part => part.value()) else panic("there are five")
+  if unit == 0 { return }
+  field = Field.numbers("x", -unit.abs(), unit.abs(), step: unit.abs())
+  formula = Formula { times, plus, over, step, rounding, was_cut_down: true }
+  migration = migrate(field, :at_most("x", 0), formula) catch e {
+    expect e is :too_large(_)
+      or (e is :bad_step(_) and step <= 0)
+      or (e is :divides_by_zero(_) and over == 0)
+      or (e is :multiplies_by_zero(_) and times == 0)
+    return
+  }
+
+  short = migration.shorten([Ruling.assign("review")]).table
+  for (x, outcome) in [(-unit.abs(), "yes"), (0, "yes"), (unit.abs(), "no")] {
+    new = migration.convert([:number("x", x)])
+    expect short.decide(new)
+      == if migration.decide(new) is :ambiguous(_) { "review" } else { outcome }
   }
 }
 
