@@ -64,7 +64,7 @@ data Tariff { zones: Size, weights: Weights, order: Order, prices: Prices, unit:
 type Weights = limits | ranges
 type Order = by_zone | by_weight | shuffled
 type Prices = distinct | shared | few
-type Unit = grams | pounds
+type Unit = grams | pounds | ounces
 
 fn price_list(tariff: Tariff) -> Job {
   Tariff { zones, weights, order, prices, unit } = tariff
@@ -95,6 +95,7 @@ fn price_list(tariff: Tariff) -> Job {
   formula = match unit {
     :grams => Formula { times: 1000 }
     :pounds => Formula { times: 2.204623, step: 5, rounding: :half_up }
+    :ounces => Formula { times: 35.273962, rounding: :half_up, was_cut_down: true }
   }
 
   Job {
@@ -199,6 +200,7 @@ const tariffs = [
   Tariff { zones: 20, weights: :limits, order: :by_weight, prices: :few, unit: :grams },
   Tariff { zones: 20, weights: :ranges, order: :by_weight, prices: :few, unit: :pounds },
   Tariff { zones: 200, weights: :ranges, order: :by_zone, prices: :distinct, unit: :grams },
+  Tariff { zones: 20, weights: :ranges, order: :by_zone, prices: :shared, unit: :ounces },
 ]
 
 fn main() -> u8 {
