@@ -46,7 +46,12 @@ internal fn Axis.new(link: Link, table: Table) -> Axis {
       sides = tests.map(test => test.sides[0])
       edges = edges_of(space.sides[0], sides)
       proof edges_span_values(edges, space.sides[0], sides)
-      scaled = scaled_axis(scale, edges, table.wording(positions[0]))
+      scaled = if scale.was_cut_down {
+        cut_down_axis(scale, edges)
+      } else {
+        scaled_axis(scale, edges, table.wording(positions[0]))
+      }
+
       proof runs_account_for(scaled, scale, edges, space, tests)
       scaled
     }
@@ -233,11 +238,10 @@ fn scaled_axis(scale: Scale, rule_edges: [Int], old_wording: Wording) -> Axis {
   proved require is_rising(rule_edges) and rule_edges.size >= 2
   claim not result.is_coarse and every cell in result.cells { cell.region.sides.size == 1 }
   claim every code in rule_edges[0]..rule_edges[rule_edges.size - 1] {
-    any class, members in result.classes {
-      is_run_of(members, code, rule_edges)
-        and have_class_at(result.cells, class, scale.value_of(code))
-    }
+    result.traces_code(code, scale.value_of(code), rule_edges)
   }
+
+  claim end_at(result.cells, scale, scale.value_of(rule_edges[rule_edges.size - 1] - 1))
 
   edges = isolate_blurred_edges(scale, rule_edges)
   var old_classes = List<Region>(), cells = List<Cell>(), wording = Wording {}
@@ -284,21 +288,30 @@ fn scaled_axis(scale: Scale, rule_edges: [Int], old_wording: Wording) -> Axis {
     cells.push(Cell { region, classes, is_converted: true })
   }
 
-  // If the highest old value was cut down, the new values go on past its own.
-  highest = edges[edges.size - 1] - 1
-  (own, reach) = (Int(scale.apply(highest)), Int(scale.reach(highest)))
-  if reach != own {
-    rest = if reach > own { IntSet.range(own + 1, reach + 1) } else { IntSet.range(reach, own) }
-    classes = IntSet.only(old_classes.size - 1)
-    cells.push(Cell { region: Region { sides: [rest] }, classes, is_converted: false })
-  }
-
-  if scale.was_cut_down {
-    wording = cut_down_wording(scale, rule_edges[1..rule_edges.size - 1])
-  }
-
   proof runs_cover(edges, rule_edges)
   Axis { classes: old_classes, is_coarse: false, cells, wordings: [wording] }
+}
+
+// If the old numbers were cut down, the rules' wording counts for nothing, and the new values go on
+// past the highest old one's own.
+fn cut_down_axis(scale: Scale, edges: [Int]) -> Axis {
+  proved require is_rising(edges) and edges.size >= 2
+  claim not result.is_coarse and every cell in result.cells { cell.region.sides.size == 1 }
+  claim every code in edges[0]..edges[edges.size - 1] {
+    result.traces_code(code, scale.value_of(code), edges)
+  }
+
+  var axis = scaled_axis(scale, edges, Wording {})
+  axis.wordings = [cut_down_wording(scale, edges[1..edges.size - 1])]
+  highest = edges[edges.size - 1] - 1
+  (own, reach) = (Int(scale.apply(highest)), Int(scale.reach(highest)))
+  if reach == own { return axis }
+
+  proof keeps_order(scale)
+  rest = if reach > own { IntSet.range(own + 1, reach + 1) } else { IntSet.range(reach, own) }
+  classes = IntSet.only(axis.classes.size - 1)
+  axis.cells.push(Cell { region: Region { sides: [rest] }, classes, is_converted: false })
+  axis
 }
 
 // Among numbers that were cut down, a line is exactly at the first code past it, however it was

@@ -23,6 +23,8 @@ pub fn Scale.apply(self, code: Int) -> i128 {
 // An old code stands for the new values from its own to this one, in the direction that the scale
 // runs. Unless it was cut down, that's just its own.
 pub fn Scale.reach(self, code: Int) -> i128 {
+  claim result == @reach_of(code)
+
   own = @apply(code)
   if not @was_cut_down { return own }
   next = @first_from(code + 1)
@@ -32,6 +34,8 @@ pub fn Scale.reach(self, code: Int) -> i128 {
 // Returns the first new value that's at or past a code's exact place, in the direction that the
 // scale runs.
 pub fn Scale.first_from(self, code: Int) -> i128 {
+  claim result == @first_of(code)
+
   rounded(@dividend(code), @divisor, if @slope >= 0 { :ceiling } else { :floor })
 }
 
@@ -127,6 +131,17 @@ pub proof fn keeps_order(scale: Scale) {
 pub spec fn Scale.value_of(self, code: Int) -> Int {
   opaque
   quotient(code * @slope + @offset, @divisor, @rounding)
+}
+
+pub spec fn Scale.first_of(self, code: Int) -> Int {
+  opaque
+  quotient(code * @slope + @offset, @divisor, if @slope >= 0 { :ceiling } else { :floor })
+}
+
+pub spec fn Scale.reach_of(self, code: Int) -> Int {
+  (own, next) = (@value_of(code), @first_of(code + 1))
+  if not @was_cut_down { return own }
+  if @slope >= 0 { max(own, next - 1) } else { min(own, next + 1) }
 }
 
 pub spec fn Scale.is_exact_at(self, code: Int) -> Bool { (code * @slope + @offset) % @divisor == 0 }

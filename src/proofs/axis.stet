@@ -201,6 +201,13 @@ spec fn have_class_at(cells: [Cell], class: Int, value: Int) -> Bool {
     and every cell in cells { not cell.has_value(value) or cell.classes.has(class) }
 }
 
+// Whether a new value's cells stand for a class that the edges don't tell apart from an old code.
+spec fn Axis.traces_code(self, code: Int, value: Int, edges: [Int]) -> Bool {
+  any class, members in @classes {
+    is_run_of(members, code, edges) and have_class_at(@cells, class, value)
+  }
+}
+
 // Whether the last cell has this value, and all the other values come before it.
 spec fn end_at(cells: [Cell], scale: Scale, last: Int) -> Bool {
   cells.size > 0 and cells[cells.size - 1].has_value(last) and every at, cell in cells {
@@ -236,9 +243,7 @@ proof fn runs_account_for(axis: Axis, scale: Scale, edges: [Int], space: Region,
   }
 
   require every code in edges[0]..edges[edges.size - 1] {
-    any class, members in axis.classes {
-      is_run_of(members, code, edges) and have_class_at(axis.cells, class, scale.value_of(code))
-    }
+    axis.traces_code(code, scale.value_of(code), edges)
   }
 
   claim every from: List<Int> {

@@ -3,7 +3,7 @@
 part of change
 
 proof fn scale_stays_in_range(scale: Scale, codes: Span, field: Field) {
-  spec (first, last) = (scale.value_of(codes.start), scale.value_of(codes.end - 1))
+  spec (first, last) = (scale.value_of(codes.start), scale.reach_of(codes.end - 1))
 
   require field.kind is :numbers(low, high, step)
     and step > 0
