@@ -1,6 +1,6 @@
 // The package's rules, stated for the calls that a user makes.
 
-import ./src/change { Change, formula_keeps_order, number_in }
+import ./src/change { Change, covers, formula_keeps_order, number_in }
 import ./src/condition { Condition, meets }
 import ./src/migration { Migration, reports_are_exact }
 import ./src/policy { Ruling }
@@ -21,6 +21,26 @@ pub proof fn keeps_outcome(table: Table, changes: [Change], input: [Fact], detai
   }
 
   if Migration(table, changes) returns migration and migration.convert(input, details) returns new {
+    reports_are_exact(migration, new)
+  }
+}
+
+// If an old input's marked numbers are those that would have been recorded for a new input's, the
+// new one gets its outcome, or else a report lists it with that outcome.
+pub proof fn treats_as_recorded(table: Table, changes: [Change], input: [Fact], new: [Fact]) {
+  claim if Migration(table, changes) returns migration
+      and table.decide(input) returns expected
+      and covers(table.fields(), changes, input, new)
+      and migration.decide(new) returns verdict {
+    match verdict {
+      :decided(outcome) => outcome == expected
+      :ambiguous(outcomes) => outcomes.has(expected) and any report in migration.ambiguities {
+        migration.is_affected(new, report) and report.outcomes == outcomes
+      }
+    }
+  }
+
+  if Migration(table, changes) returns migration and migration.decide(new) returns _ {
     reports_are_exact(migration, new)
   }
 }

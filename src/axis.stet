@@ -9,7 +9,7 @@ import ./condition { Wording }
 import ./int_set { IntSet, Span, is_subset }
 import ./region { Region, is_first_with }
 import ./rule_table { Table }
-import ./scale { Scale, keeps_order }
+import ./scale { Scale, keeps_order, rounds_nearby }
 import ./vocabulary { Field }
 
 // Points and regions here are over the link's own fields.
@@ -49,6 +49,7 @@ internal fn Axis.new(link: Link, table: Table) -> Axis {
       scaled = if scale.was_cut_down {
         cut_down_axis(scale, edges)
       } else {
+        proof keeps_order(scale)
         scaled_axis(scale, edges, table.wording(positions[0]))
       }
 
@@ -237,15 +238,23 @@ fn routed_cells(
 fn scaled_axis(scale: Scale, rule_edges: [Int], old_wording: Wording) -> Axis {
   proved require is_rising(rule_edges) and rule_edges.size >= 2
   claim not result.is_coarse and every cell in result.cells { cell.region.sides.size == 1 }
+  spec end = scale.value_of(rule_edges[rule_edges.size - 1] - 1)
+  claim end_at(result.cells, scale, end)
   claim every code in rule_edges[0]..rule_edges[rule_edges.size - 1] {
-    result.traces_code(code, scale.value_of(code), rule_edges)
+    every value: Int {
+      if scale.covers(code, value) and not is_past(scale, value, end) {
+        result.traces_code(code, value, rule_edges)
+      }
+    }
   }
 
-  claim end_at(result.cells, scale, scale.value_of(rule_edges[rule_edges.size - 1] - 1))
+  claim result.classes.last() is some(members)
+    and is_run_of(members, rule_edges[rule_edges.size - 1] - 1, rule_edges)
 
   edges = isolate_blurred_edges(scale, rule_edges)
   var old_classes = List<Region>(), cells = List<Cell>(), wording = Wording {}
   proof keeps_order(scale)
+  proof rounds_nearby(scale)
   for class in 0..edges.size - 1 {
     invariant old_classes.size == class
       and every done, members in old_classes { is_run(members, edges[done], edges[done + 1]) }
@@ -256,11 +265,8 @@ fn scaled_axis(scale: Scale, rule_edges: [Int], old_wording: Wording) -> Axis {
       end_at(cells, scale, scale.value_of(edges[class] - 1))
     }
 
-    invariant every done in 0..class {
-      every code in edges[done]..edges[done + 1] {
-        have_class_at(cells, done, scale.value_of(code))
-      }
-    }
+    invariant have_runs(cells, scale, edges, class)
+      and have_gaps(cells, scale, edges, rule_edges, class)
 
     (start, last) = (edges[class], edges[class + 1] - 1)
     old_classes.push(Region { sides: [IntSet.range(start, last + 1)] })
@@ -288,8 +294,10 @@ fn scaled_axis(scale: Scale, rule_edges: [Int], old_wording: Wording) -> Axis {
     cells.push(Cell { region, classes, is_converted: true })
   }
 
+  axis = Axis { classes: old_classes, is_coarse: false, cells, wordings: [wording] }
   proof runs_cover(edges, rule_edges)
-  Axis { classes: old_classes, is_coarse: false, cells, wordings: [wording] }
+  proof runs_are_traced(axis, scale, edges, rule_edges)
+  axis
 }
 
 // If the old numbers were cut down, the rules' wording counts for nothing, and the new values go on
@@ -298,16 +306,19 @@ fn cut_down_axis(scale: Scale, edges: [Int]) -> Axis {
   proved require is_rising(edges) and edges.size >= 2
   claim not result.is_coarse and every cell in result.cells { cell.region.sides.size == 1 }
   claim every code in edges[0]..edges[edges.size - 1] {
-    result.traces_code(code, scale.value_of(code), edges)
+    every value: Int {
+      if scale.covers(code, value) { result.traces_code(code, value, edges) }
+    }
   }
 
   var axis = scaled_axis(scale, edges, Wording {})
   axis.wordings = [cut_down_wording(scale, edges[1..edges.size - 1])]
   highest = edges[edges.size - 1] - 1
   (own, reach) = (Int(scale.apply(highest)), Int(scale.reach(highest)))
+  proof keeps_order(scale)
+  proof rounds_nearby(scale)
   if reach == own { return axis }
 
-  proof keeps_order(scale)
   rest = if reach > own { IntSet.range(own + 1, reach + 1) } else { IntSet.range(reach, own) }
   classes = IntSet.only(axis.classes.size - 1)
   axis.cells.push(Cell { region: Region { sides: [rest] }, classes, is_converted: false })
@@ -386,11 +397,11 @@ fn gap_classes(scale: Scale, next_class: Int, edge: Int, wording: Wording) -> In
 
 // The claims above are written in terms of these definitions.
 
-// Whether each old point has a class, which every cell that it may be converted into stands for.
+// Whether each old point has a class, which every cell that it covers stands for.
 pub spec fn Axis.is_for(self, link: Link, table: Table) -> Bool {
   every point: List<Int> {
     every to: List<Int> {
-      if table.vocabulary.space.has(point) and link.leads(point, to) {
+      if table.vocabulary.space.has(point) and link.covers(point, to) {
         any class in 0..@classes.size {
           @traces(class, to) and @puts_in(class, link.old_positions, point, table.regions)
         }

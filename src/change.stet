@@ -7,7 +7,7 @@ import ./int_set { IntSet, Span }
 import ./number { Millionths, Number }
 import ./problem { Problem }
 import ./region { Region, borrow_all }
-import ./scale { Scale, identity, keeps_order, quotient, quotients_keep_order }
+import ./scale { Scale, first_is_past, identity, keeps_order, quotient, quotients_keep_order }
 import ./vocabulary { Fact, Field, Vocabulary, facts_text, gives, is_within }
 
 pub type Change =
@@ -295,10 +295,35 @@ spec fn cases_fit(cases: [Case], old_fields: [Field], new_fields: [Field]) -> Bo
 
 // Whether a new input is one that the changes may make of an old one.
 pub spec fn becomes(fields: [Field], changes: [Change], before: [Fact], after: [Fact]) -> Bool {
-  (every change in changes { change.leads(before, after) }) and every field in fields {
+  (every change in changes { change.leads(before, after) })
+    and keeps_others(fields, changes, before, after)
+}
+
+// The same, where a number that was cut down also stands for each new one that it would have been
+// recorded for.
+pub spec fn covers(fields: [Field], changes: [Change], before: [Fact], after: [Fact]) -> Bool {
+  (every change in changes {
+    change.leads(before, after) or change.records(fields, before, after)
+  }) and keeps_others(fields, changes, before, after)
+}
+
+spec fn keeps_others(fields: [Field], changes: [Change], before: [Fact], after: [Fact]) -> Bool {
+  every field in fields {
     (any change in changes { change.replaces(field.name) })
       or has_same_value(before, field.name, after, field.name)
   }
+}
+
+// Whether this is a marked rescaling, and the old number would have been recorded for the new one.
+pub spec fn Change.records(self, fields: [Field], before: [Fact], after: [Fact]) -> Bool {
+  self is :rescale(name, to, formula)
+    and number_in(before, name) is some(number)
+    and number_in(after, to) is some(new)
+    and any field in fields {
+      field.name == name
+        and field.kind is :numbers(_, _, step)
+        and formula.records(number, step, new)
+    }
 }
 
 spec fn fact_in(input: [Fact], field: Str) -> Fact? {
@@ -336,6 +361,14 @@ pub spec fn Formula.leads(self, number: Number, new: Number) -> Bool {
     and (@rounding is not none or dividend % divisor == 0)
 }
 
+// Whether the formula has the mark, and (new * over - plus) / times is at least the old number, and
+// short of the next step.
+spec fn Formula.records(self, number: Number, old_step: Number, new: Number) -> Bool {
+  dividend = (new.units * @over.units - @plus.units * 1_000_000) * @times.units.sign()
+  divisor = @times.units.abs()
+  @was_cut_down and number.units * divisor <= dividend < (number.units + old_step.units) * divisor
+}
+
 spec fn follows_first_case(cases: [Case], before: [Fact], after: [Fact]) -> Bool {
   cases.first_where(case => meets(before, case.when)) is some(case) and meets(after, case.then)
 }
@@ -355,10 +388,25 @@ pub spec fn Link.leads(self, point: [Int], part: [Int]) -> Bool {
   }
 }
 
-// The same, for the part of a new point that starts at a position.
+// The same, or else whether it would have been recorded for them.
+pub spec fn Link.covers(self, point: [Int], part: [Int]) -> Bool {
+  @leads(point, part)
+    or (@mapping is :scaled(scale)
+      and @old_positions[..] is [at]
+      and point.get(at) is some(code)
+      and part is [new]
+      and scale.records(code, new))
+}
+
+// These two are for the part of a new point that starts at a position.
 pub spec fn Link.leads_at(self, point: [Int], to: [Int], start: Int) -> Bool {
   end = start + @new.fields.size
   0 <= start and end <= to.size and @leads(point, to[start..end])
+}
+
+pub spec fn Link.covers_at(self, point: [Int], to: [Int], start: Int) -> Bool {
+  end = start + @new.fields.size
+  0 <= start and end <= to.size and @covers(point, to[start..end])
 }
 
 // Whether a link and a change agree on every input.
@@ -367,6 +415,8 @@ pub spec fn Link.follows(self, change: Change, source: Vocabulary) -> Bool {
   every trial: Trial {
     if trial.is_for(source.fields, @new.fields) {
       @leads(trial.point, trial.part) == change.leads(trial.before, trial.after)
+        and (@covers(trial.point, trial.part)
+          or not change.records(source.fields, trial.before, trial.after))
     }
   }
 }

@@ -1,12 +1,12 @@
 part proofs/migration
 
 import ./ambiguity { Ambiguity, Witness }
-import ./change { Change, becomes }
+import ./change { Change, becomes, covers }
 import ./condition {
   Condition, Wording, all_fit, are_met_at, codes_agree, conditions_of, conditions_text, describe,
   meets, region_of,
 }
-import ./conversion { Conversion, leads_as_changed }
+import ./conversion { Conversion, covers_as_changed }
 import ./policy {
   CodedRuling, OpenRow, Ruling, SettledRow, Unsettled, Verdict, due, is_part_of, outcome_at,
   outcome_under, rulings_agree, settle, verdict_at,
@@ -57,6 +57,19 @@ pub fn Migration.new(table: Table, changes: [Change]) -> Migration fails Problem
     every before: List<Fact> {
       every after: List<Fact> {
         if result.may_convert(before, after) { result.allows(after, table.outcome_for(before)) }
+      }
+    }
+  }
+
+  // So they do for a new input that it would have been recorded for, if it was cut down.
+  claim if succeeds {
+    every before: List<Fact> {
+      every after: List<Fact> {
+        if is_input(table.fields(), before)
+            and is_input(result.fields(), after)
+            and covers(table.fields(), changes, before, after) {
+          result.allows(after, table.outcome_for(before))
+        }
       }
     }
   }

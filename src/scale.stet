@@ -41,6 +41,8 @@ pub fn Scale.first_from(self, code: Int) -> i128 {
 
 // Whether a code is rounded back to a new value that would have been cut down to an earlier code.
 pub fn Scale.falls_short(self, code: Int) -> Bool {
+  claim result == (@was_cut_down and @value_of(code) != @first_of(code))
+
   @was_cut_down and @apply(code) != @first_from(code)
 }
 
@@ -142,6 +144,34 @@ pub spec fn Scale.reach_of(self, code: Int) -> Int {
   (own, next) = (@value_of(code), @first_of(code + 1))
   if not @was_cut_down { return own }
   if @slope >= 0 { max(own, next - 1) } else { min(own, next + 1) }
+}
+
+// Whether a code would have been recorded for a new value.
+pub spec fn Scale.records(self, code: Int, value: Int) -> Bool {
+  (own, next) = (@first_of(code), @first_of(code + 1))
+  @was_cut_down and if @slope >= 0 { own <= value < next } else { next < value <= own }
+}
+
+pub spec fn Scale.covers(self, code: Int, value: Int) -> Bool {
+  value == @value_of(code) or @records(code, value)
+}
+
+// A new value is at or past a code's exact place just when it's at or past the first that is.
+pub proof fn first_is_past(scale: Scale, code: Int, value: Int) {
+  spec place = code * scale.slope + scale.offset
+  claim if scale.slope >= 0 {
+    (value >= scale.first_of(code)) == (value * scale.divisor >= place)
+  } else {
+    (value <= scale.first_of(code)) == (value * scale.divisor <= place)
+  }
+}
+
+// Rounding takes a code to the first value at or past its exact place, or to the one before.
+pub proof fn rounds_nearby(scale: Scale) {
+  claim every code: Int {
+    scale.first_of(code) == scale.value_of(code)
+      or scale.first_of(code) == scale.value_of(code) + if scale.slope >= 0 { 1 } else { -1 }
+  }
 }
 
 pub spec fn Scale.is_exact_at(self, code: Int) -> Bool { (code * @slope + @offset) % @divisor == 0 }

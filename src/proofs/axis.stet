@@ -48,7 +48,7 @@ proof fn own_fields_suffice(axis: Axis, link: Link, table: Table, space: Region,
   require are_projections(tests, space, table.regions, positions)
   require every from: List<Int> {
     every to: List<Int> {
-      if space.has(from) and leads_on_own(link, from, to) {
+      if space.has(from) and covers_on_own(link, from, to) {
         axis.accounts_for(from, to, space, tests)
       }
     }
@@ -56,7 +56,7 @@ proof fn own_fields_suffice(axis: Axis, link: Link, table: Table, space: Region,
 
   claim every point: List<Int> {
     every to: List<Int> {
-      if table.vocabulary.space.has(point) and link.leads(point, to) {
+      if table.vocabulary.space.has(point) and link.covers(point, to) {
         any class in 0..axis.classes.size {
           axis.traces(class, to) and axis.puts_in(class, positions, point, table.regions)
         }
@@ -68,7 +68,7 @@ proof fn own_fields_suffice(axis: Axis, link: Link, table: Table, space: Region,
       prove every route in routes { route.from.has(from) == route.from.has_at(positions, point) }
     }
 
-    prove space.has(from) and leads_on_own(link, from, to)
+    prove space.has(from) and covers_on_own(link, from, to)
     prove every members in axis.classes {
       if stands_in(members, from, space, tests) {
         stands_in_at(members, positions, point, table.regions)
@@ -107,9 +107,9 @@ proof fn stands_in_for_rules(
   claim stands_in_at(members, positions, point, rules)
 }
 
-spec fn leads_on_own(link: Link, from: [Int], to: [Int]) -> Bool {
+spec fn covers_on_own(link: Link, from: [Int], to: [Int]) -> Bool {
   match link.mapping {
-    :scaled(scale) => from is [code] and to is [new] and new == scale.value_of(code)
+    :scaled(scale) => from is [code] and to is [new] and scale.covers(code, new)
     :routed(routes) =>
       routes.first_where(route => route.from.has(from)) is some(route) and route.to.has(to)
   }
@@ -208,6 +208,23 @@ spec fn Axis.traces_code(self, code: Int, value: Int, edges: [Int]) -> Bool {
   }
 }
 
+spec fn is_past(scale: Scale, value: Int, other: Int) -> Bool {
+  if scale.slope >= 0 { value > other } else { value < other }
+}
+
+// Whether a value is among those from a run's first code's to its last's.
+spec fn is_in_run(scale: Scale, start: Int, end: Int, value: Int) -> Bool {
+  not is_past(scale, scale.value_of(start), value)
+    and not is_past(scale, value, scale.value_of(end - 1))
+}
+
+// Whether a value is past those of a run, and would have been recorded as its last code.
+spec fn is_after_run(scale: Scale, end: Int, value: Int) -> Bool {
+  scale.was_cut_down
+    and is_past(scale, value, scale.value_of(end - 1))
+    and is_past(scale, scale.first_of(end), value)
+}
+
 // Whether the last cell has this value, and all the other values come before it.
 spec fn end_at(cells: [Cell], scale: Scale, last: Int) -> Bool {
   cells.size > 0 and cells[cells.size - 1].has_value(last) and every at, cell in cells {
@@ -230,6 +247,70 @@ proof fn runs_cover(finer: [Int], edges: [Int]) {
   }
 }
 
+// Whether the cells have the values of the first few runs.
+spec fn have_runs(cells: [Cell], scale: Scale, edges: [Int], count: Int) -> Bool {
+  count < edges.size and every done in 0..count {
+    every value: Int {
+      if is_in_run(scale, edges[done], edges[done + 1], value) { have_class_at(cells, done, value) }
+    }
+  }
+}
+
+// Whether they have the values between those runs that would have been recorded as the earlier one.
+// The next run will do instead, if no rule tells the two apart.
+spec fn have_gaps(
+  cells: [Cell],
+  scale: Scale,
+  edges: [Int],
+  rule_edges: [Int],
+  count: Int,
+) -> Bool {
+  count < edges.size and every next in 1..count {
+    every value: Int {
+      if is_after_run(scale, edges[next], value) {
+        have_class_at(cells, next - 1, value)
+          or (not rule_edges.has(edges[next]) and have_class_at(cells, next, value))
+      }
+    }
+  }
+}
+
+proof fn runs_are_traced(axis: Axis, scale: Scale, edges: [Int], rule_edges: [Int]) {
+  spec count = edges.size - 1
+
+  require refines(edges, rule_edges), axis.classes.size == count
+  require every at, members in axis.classes { is_run(members, edges[at], edges[at + 1]) }
+  require have_runs(axis.cells, scale, edges, count),
+    have_gaps(axis.cells, scale, edges, rule_edges, count)
+
+  claim every code in edges[0]..edges[count] {
+    every value: Int {
+      if scale.covers(code, value) and not is_past(scale, value, scale.value_of(edges[count] - 1)) {
+        axis.traces_code(code, value, rule_edges)
+      }
+    }
+  } by {
+    runs_cover(edges, rule_edges)
+    prove every at in 0..count {
+      if edges[at] <= code < edges[at + 1] { axis.traces_code(code, value, rule_edges) }
+    } by {
+      covers_run(scale, edges[at], edges[at + 1], code, value)
+      prove is_run_of(axis.classes[at], code, rule_edges)
+      prove if at + 1 < count and not rule_edges.has(edges[at + 1]) {
+        is_run_of(axis.classes[at + 1], code, rule_edges)
+      }
+    }
+  }
+}
+
+proof fn covers_run(scale: Scale, start: Int, end: Int, code: Int, value: Int) {
+  require start <= code < end, scale.covers(code, value)
+  claim is_in_run(scale, start, end, value) or is_after_run(scale, end, value)
+
+  keeps_order(scale)
+  rounds_nearby(scale)
+}
+
 proof fn runs_account_for(axis: Axis, scale: Scale, edges: [Int], space: Region, tests: [Region]) {
   require not axis.is_coarse
   require space.sides[..] is [side]
@@ -243,12 +324,14 @@ proof fn runs_account_for(axis: Axis, scale: Scale, edges: [Int], space: Region,
   }
 
   require every code in edges[0]..edges[edges.size - 1] {
-    axis.traces_code(code, scale.value_of(code), edges)
+    every value: Int {
+      if scale.covers(code, value) { axis.traces_code(code, value, edges) }
+    }
   }
 
   claim every from: List<Int> {
     every to: List<Int> {
-      if space.has(from) and to is [new] and new == scale.value_of(from[0]) {
+      if space.has(from) and to is [new] and scale.covers(from[0], new) {
         axis.accounts_for(from, to, space, tests)
       }
     }

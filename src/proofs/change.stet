@@ -39,12 +39,17 @@ proof fn scale_follows(link: Link, source: Vocabulary, formula: Formula) {
   prove every trial: Trial {
     if trial.is_for(source.fields, link.new.fields) {
       link.leads(trial.point, trial.part) == change.leads(trial.before, trial.after)
+        and (link.covers(trial.point, trial.part)
+          or not change.records(source.fields, trial.before, trial.after))
     }
   } by {
     reads_value(trial.before, source.fields, trial.point, at)
     reads_value(trial.after, link.new.fields, trial.part, 0)
     if number_in(trial.before, source.fields[at].name) is some(number) {
       scale_is_formula(scale, formula, step, trial.point[at], number)
+      if number_in(trial.after, link.new.fields[0].name) is some(new) {
+        records_agree(scale, formula, step, trial.point[at], number, trial.part[0], new)
+      }
     }
   }
 }
@@ -57,6 +62,7 @@ spec fn is_scale_of(scale: Scale, formula: Formula, step: Number) -> Bool {
     and scale.offset == formula.plus.units * 1_000_000 * sign
     and scale.divisor == formula.step.units * formula.over.units * sign
     and scale.rounding == (formula.rounding else :floor)
+    and scale.was_cut_down == formula.was_cut_down
 }
 
 // An input has one fact for a field, with the value that its point has.
@@ -84,6 +90,23 @@ proof fn scale_is_formula(scale: Scale, formula: Formula, step: Number, code: In
   claim every new: Number {
     formula.leads(number, new) == (new.units == scale.value_of(code) * formula.step.units)
   }
+}
+
+proof fn records_agree(
+  scale: Scale,
+  formula: Formula,
+  step: Number,
+  code: Int,
+  number: Number,
+  value: Int,
+  new: Number,
+) {
+  require is_scale_of(scale, formula, step), step > 0
+  require number.units == code * step.units, new.units == value * formula.step.units
+  claim if formula.records(number, step, new) { scale.records(code, value) }
+
+  first_is_past(scale, code, value)
+  first_is_past(scale, code + 1, value)
 }
 
 pub proof fn formula_keeps_order(formula: Formula, low: Number, high: Number) {

@@ -80,3 +80,37 @@ pub proof fn leads_as_changed(
     prove trial.is_for(conversion.source.fields, link.new.fields)
   }
 }
+
+pub proof fn covers_as_changed(
+  conversion: Conversion,
+  before: [Fact],
+  point: [Int],
+  after: [Fact],
+  to: [Int],
+) {
+  spec (links, source) = (conversion.links, conversion.source)
+
+  require gives(before, source.fields, point), gives(after, conversion.target.fields, to)
+  require covers(source.fields, conversion.changes, before, after)
+
+  claim conversion.covers(point, to)
+
+  prove every at, link in links {
+    every change: Change {
+      if link.follows(change, source)
+          and (change.leads(before, after) or change.records(source.fields, before, after)) {
+        link.covers_at(point, to, start_of(links, at))
+      }
+    }
+  } by {
+    fields_line_up(links, at)
+    spec trial = Trial {
+      before,
+      point,
+      after,
+      part: to[start_of(links, at)..start_of(links, at + 1)],
+    }
+
+    prove trial.is_for(source.fields, link.new.fields)
+  }
+}

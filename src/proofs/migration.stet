@@ -62,7 +62,7 @@ proof fn policies_agree(
   }
 }
 
-// Whether the rows allow each old point's outcome, for whatever it may be converted into.
+// Whether the rows allow each old point's outcome, for whatever it covers.
 spec fn keep_outcomes(rows: [OpenRow], table: Table, conversion: Conversion) -> Bool {
   every point: List<Int> {
     every to: List<Int> {
@@ -122,11 +122,11 @@ proof fn points_suffice(migration: Migration, table: Table) {
 
   claim every before: List<Fact> {
     every after: List<Fact> {
-      if migration.may_convert(before, after) { migration.allows(after, table.outcome_for(before)) }
+      if conversion.may_cover(before, after) { migration.allows(after, table.outcome_for(before)) }
     }
   } by {
     spec (point, to) = (point_of(conversion.source, before), point_of(conversion.target, after))
-    leads_as_changed(conversion, before, point, after, to)
+    covers_as_changed(conversion, before, point, after, to)
     outcomes_agree(table, before, point)
     rows_agree(migration, after, to)
   }
