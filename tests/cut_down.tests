@@ -139,12 +139,26 @@ test "a coarser unit still reports the old values that it joins" {
     and report.second.input == [:number("months", 18)]
 }
 
+test "a report isn't put down to the mark if no line is crossed by rounding back" {
+  // 3 and 4 both become 1, which would have been recorded as 2. No rule tells 2 from 3.
+  table = Table([Field.numbers("x", 0, 9)], [Rule([:at_most("x", 3)], "low")], "high")
+  formula = Formula { over: 2.5, rounding: :floor, was_cut_down: true }
+  expect Migration(table, [:rescale("x", "y", formula)]).ambiguities.map(report => report.cause)
+    == [:lost_distinction]
+}
+
 test "a line between two new steps stays in doubt for a finer unit" {
   resolved = kilograms(:ceiling).resolve([])
   expect resolved.rules == [Rule([:at_least("kg", 23.2), :above("kg", 23.1)], "freight")]
   expect Migration(resolved, [:rescale("kg", "g", Formula { times: 1000 })])
       .decide([:number("g", 23_150)])
     == :ambiguous(["freight", "parcel"])
+}
+
+test "so does one that a negative factor puts there" {
+  migration = heights(Formula { times: -45, rounding: :floor, was_cut_down: true })
+  expect migration.resolve([]).rules
+    == [Rule([:at_least("height", -112), :above("height", -113)], "shallow")]
 }
 
 test "a line on a new step isn't put in doubt by another just short of it" {
