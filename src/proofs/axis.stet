@@ -307,8 +307,11 @@ proof fn covers_run(scale: Scale, start: Int, end: Int, code: Int, value: Int) {
   require start <= code < end, scale.covers(code, value)
   claim is_in_run(scale, start, end, value) or is_after_run(scale, end, value)
 
-  keeps_order(scale)
+  // No value that's recorded as a code comes before that code's own, or after the next code's.
   rounds_nearby(scale)
+
+  // So only a run's last code has any past the run's own.
+  keeps_order(scale)
 }
 
 proof fn runs_account_for(axis: Axis, scale: Scale, edges: [Int], space: Region, tests: [Region]) {
