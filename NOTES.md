@@ -19,9 +19,8 @@
 ## Other rules
 - A number is an exact decimal, in a field that has a range and a step.
 - An old number is taken to be exact, unless its rescaling has the mark `was_cut_down`. So without the mark, `age <= 17` in years becomes `months <= 204`, with no report.
-- With the mark, an old value stands for everything from itself up to the next step, which isn't included, even if it's negative. A new value is treated as the old one that I'd have recorded for it, which is the formula worked backwards and cut down to the old step. It also stands for any old values that convert to it.
-- The mark changes no conversion. It's refused if the formula multiplies by 0.
-- With the mark, a line that falls exactly on a new step is worded so that a finer unit finds it there, as in `months < 216`. One that falls between two new steps is drawn both ways, unless another falls exactly on the step that ends that gap.
+- With the mark, a new value stands for the old one that I'd have recorded for it, and for any that convert to it. Rounding can leave a value at the end of the range that I'd have recorded outside the old range, and it only stands for those that convert to it.
+- With the mark, a line that falls between two new steps is drawn both ways. But if another line falls exactly on the step that ends that gap, only that one's wording counts.
 - A new input that no old one converts to is reported if the old rules leave its outcome open, with the cause `:no_precedent`. So an exact change of unit can need a policy. The report's two old inputs are ones that it could be taken for, and not ones that convert to it.
 - A value between two old ones only ever gets a neighbor's outcome, and isn't reported if they agree. So rules for exactly 5 and exactly 6 kg with one outcome also take 5500 g.
 - Without the mark, a value between two old ones goes by the threshold as it was written, so 5500 g is `above 5` kg, and also `below 6` kg. If the table draws that line both ways, or has a limit between two steps, the value could be taken for either neighbor.

@@ -61,12 +61,23 @@ The changes in a list all happen at once. An old field can be in only one, and a
 |-|-|
 | `:rename(field, to)` | Gives a field a new name. |
 | `:regroup(field, to, moves)` | Renames, merges or splits categories. Each move is a pair `(old, new)`, and a category with no move stays. |
-| `:rescale(field, to, Formula { … })` | Takes a number to `(old * times + plus) / over`, rounded to a multiple of `step`. Give the `rounding` that your data is really converted with. It can be left out if the formula is exact. |
+| `:rescale(field, to, Formula { … })` | Takes a number to `(old * times + plus) / over`, rounded to a multiple of `step`. Give the `rounding` that your data is really converted with. It can be left out if the formula is exact. Add `was_cut_down: true` if the old numbers were cut down to their step. |
 | `:band(field, to, bands)` | Replaces a number by a category. Each band is a pair `(name, lowest value)`. |
 | `:recode(fields, new_fields, cases)` | Merges or splits fields. The first `Case(when, then)` whose `when` the old values meet says what the new values meet. Arithmetic across fields, such as feet and inches to inches, needs a case for each value. |
 | `:drop(field)`, `:add(Field)` | Removes a field, or adds one that the old data says nothing about. |
 
-Rescaling takes an old number to be exact, and not already rounded. So `age <= 17` in years becomes `months <= 204`, while `age < 18` becomes `months < 216`. Someone of 17 and a half only matches the second, and that isn't reported. If your old values were rounded down, write such a limit the second way.
+Rescaling takes an old number to be exact, and not already rounded. So `age <= 17` in years becomes `months <= 204`, while `age < 18` becomes `months < 216`. Someone of 17 and a half only matches the second, and that isn't reported. If your old numbers were cut down to their step, as completed years are, mark the rescaling:
+
+```
+:rescale("age", "months", Formula { times: 12, was_cut_down: true })
+```
+
+An old value then stands for everything from itself up to the next step, so 17 is anything short of 18, and a whole -1 covers -0.5.
+- **A new value is treated as the old one that you'd have recorded for it,** which is the formula worked backwards and cut down to the old step. So both of those limits become `months < 216`, and a later, finer unit finds the line there without the mark. A line that falls between two new steps is drawn both ways.
+- **The new range is widened** to take in every value that you'd have recorded within the old one. Ages from 0 to 120 become months from 0 to 1451.
+- **`convert` gives what it would without the mark,** so 17 becomes 204.
+- **Any formula and rounding will do,** except that one that multiplies by 0 is refused.
+- **Rounding can still need a policy.** Rounded down to 0.1 kg, 51 lb converts to 23.1 kg, which you'd have recorded as 50 lb. If 50 and 51 get different outcomes, 23.1 is reported, since a converted input never changes its outcome without a report.
 
 ## The result
 | On a `Migration` | What it gives |
@@ -79,7 +90,7 @@ Rescaling takes an old number to be exact, and not already rounded. So `age <= 1
 | `resolve(policy)` | An ordinary `Table` over the new fields. |
 | `shorten(policy)` | A `Shortened`, which has a short table with the same outcomes, and its trail. |
 
-An ambiguity's `cause` is usually `:lost_distinction`, and then both old inputs convert to its example. It's `:no_precedent` if no old input converts to the affected ones, and the old rules don't settle them either. For example, rules for 0 to 5 kg and 6 to 10 kg say nothing about 5500 g.
+An ambiguity's `cause` is usually `:lost_distinction`, and then both old inputs convert to its example. It's `:no_precedent` if no old input converts to the affected ones, and the old rules don't settle them either. For example, rules for 0 to 5 kg and 6 to 10 kg say nothing about 5500 g. With `was_cut_down` it can also be `:cut_down`, as for 23.1 kg above. Some old input then converts to the example, but at least one of the two that are shown doesn't, and has a number that you'd have recorded for it.
 
 A policy is a list of rulings, and the first that applies to an ambiguous input wins. `Ruling.prefer(["deny", "refer"])` takes the first of those outcomes that competes, and `Ruling.assign("review")` gives that outcome whichever ones compete. Pass either one `when: [conditions]` to limit it to some of the inputs.
 
@@ -117,6 +128,7 @@ There's no built-in limit, so run tables that you don't trust under a CPU limit,
 ## What's proved, and what's tested
 These are proved for every table, list of changes, policy and input, in terms of the conditions and facts that you pass and get back. The claims are on `Table`'s and `Migration`'s functions, and proved.stet has the ones about several calls.
 - **A converted input keeps its outcome.** `decide` either gives the one that the old table gave, or says that the input is ambiguous, and then a report lists the input with that outcome among those that compete. That holds for any input to the new fields that your changes may make of an old one, even if your own code converts it.
+- **With `was_cut_down`, a new value gets the outcome of the old one that you'd have recorded for it,** or else a report lists it with that outcome among those that compete. That holds wherever the recorded value is in the old range. Widening the new range, and reporting no more than is needed, are only tested.
 - **`convert` does what the changes say,** for every kind of change, and keeps the details that you give. A rescaled number is what your formula gives, worked out exactly and rounded once as you chose. If you chose no rounding, it's exact.
 - **Rescaling never takes one value past another,** apart from turning the whole order around if the factor is negative. No new threshold gives a converted value the outcome of the old one's other side. If two inputs with different outcomes become the same one, that's reported.
 - **A slip in a condition is never skipped.** A table, a recode or a policy that has one is refused.
@@ -128,7 +140,8 @@ These are proved for every table, list of changes, policy and input, in terms of
 
 The proofs stop there, and the rest is only tested. Most of the tests compare the package with a model that lists every input of thousands of small random tables, whose fields have up to 50 values. Some of those have their recodes widened to dozens of fields. Large tables, and merges of 50 fields that the rules all use, are tried on samples.
 - **That there are no false alarms.** A migration that called everything ambiguous would meet the claims. The tests check that each outcome really competes, that each row has some input, and that a report's `example`, `cause` and two old inputs are right.
-- **The verdict on a new input that no old one converts to,** such as a value between two old ones. Only the points above on rows, policies, shortening and tables cover those inputs. The same goes for the wording of limits, such as `< 6` or `<= 5`, which decides those values in a later stage.
+- **The verdict on a new input that no old one converts to,** such as a value between two old ones. Only the points above on `was_cut_down`, rows, policies, shortening and tables cover those inputs. The same goes for the wording of limits, such as `< 6` or `<= 5`, which decides those values in a later stage.
+- **That with `was_cut_down` it makes no difference how a limit was written.** The tests reword the limits of random tables, and compare the rows, reports, resolved tables and short tables.
 - **That a later migration gives the same verdicts from the short table** as from the resolved one, including on values between two steps.
 - **That nothing in a short table is needless,** and that a resolved table with nothing needless is left alone. The tests try every deletion and every join.
 - **What's in the trail:** which rules carry on which, whether a lost rule was ever used, which rulings a rule rests on, and which are idle.
