@@ -126,23 +126,24 @@ Shortening adds to those times. Together with the migration, it takes under a se
 There's no built-in limit, so run tables that you don't trust under a CPU limit, with `tasks.isolated`.
 
 ## What's proved, and what's tested
-These are proved for every table, list of changes, policy and input, in terms of the conditions and facts that you pass and get back. The claims are on `Table`'s and `Migration`'s functions, and proved.stet has the ones about several calls.
-- **A converted input keeps its outcome.** `decide` either gives the one that the old table gave, or says that the input is ambiguous, and then a report lists the input with that outcome among those that compete. That holds for any input to the new fields that your changes may make of an old one, even if your own code converts it.
-- **With `was_cut_down`, a new value gets the outcome of the old one that you'd have recorded for it,** or else a report lists it with that outcome among those that compete. That holds wherever the recorded value is in the old range. Widening the new range, and reporting no more than is needed, are only tested.
+These are proved for every table, list of changes, policy and input. If you migrate in stages, they hold for each stage by itself. They don't promise that the stages together match one direct migration.
+- **A converted input keeps its outcome.** Either `decide` gives the old outcome, or the input is reported as ambiguous, with the old outcome among those that compete. Your own code may do the converting, if it follows your changes.
+- **With `was_cut_down`, a new value gets the outcome of the old one that you'd have recorded for it,** or is reported in the same way. That holds if the recorded value is in the old range, and the rest of the input comes from old values too. Widening the new range is only tested.
 - **`convert` does what the changes say,** for every kind of change, and keeps the details that you give. A rescaled number is what your formula gives, worked out exactly and rounded once as you chose. If you chose no rounding, it's exact.
-- **Rescaling never takes one value past another,** apart from turning the whole order around if the factor is negative. No new threshold gives a converted value the outcome of the old one's other side. If two inputs with different outcomes become the same one, that's reported.
-- **A slip in a condition is never skipped.** A table, a recode or a policy that has one is refused.
+- **Rescaling never takes one value past another,** apart from turning the whole order around if the factor is negative. No threshold changes a converted input's outcome without a report. If two inputs with different outcomes become the same one, that's reported.
+- **A slip in a condition is never skipped.** A table, a recode or a policy that has one of the slips listed under Tables is refused. Conditions that contradict each other aren't a slip.
 - **The rows mean what they say.** `decide` gives the verdict of the first row whose `when` the input meets. Each ambiguous row has one report, whose `when` and `unless` pick out exactly the inputs that reach that row. `unless` has just the earlier rows that overlap it.
 - **A policy settles the ambiguous inputs, and no others.** The table from `resolve` leaves every decided outcome alone, and gives each ambiguous input what the first ruling that applies says. A policy is refused exactly when some ambiguous input has no ruling, a condition doesn't fit the new fields, or it prefers an outcome that the old table doesn't have.
 - **Shortening changes no outcome.** The short table has the resolved one's fields and `otherwise`, no more rules, and the same outcome for every input. `shorten` fails exactly when `resolve` does, with the same `Problem`.
-- **No old rule disappears without a word.** Each one, and the old `otherwise`, is either carried on or listed as lost, and never both. A rule that carries it on has its outcome. Finding which rules those are is only tested.
+- **No old rule disappears without a word.** After `shorten`, each one, and the old `otherwise`, is either carried on or listed as lost, and never both. A rule that carries it on has its outcome. Finding which rules those are is only tested.
 - **A table decides by its first match.** A `Table` is refused exactly when a field or a condition is invalid, and either kind of `decide` fails exactly when its input is. `convert` never accepts an invalid input or detail.
 
 The proofs stop there, and the rest is only tested. Most of the tests compare the package with a model that lists every input of thousands of small random tables, whose fields have up to 50 values. Some of those have their recodes widened to dozens of fields. Large tables, and merges of 50 fields that the rules all use, are tried on samples.
 - **That there are no false alarms.** A migration that called everything ambiguous would meet the claims. The tests check that each outcome really competes, that each row has some input, and that a report's `example`, `cause` and two old inputs are right.
-- **The verdict on a new input that no old one converts to,** such as a value between two old ones. Only the points above on `was_cut_down`, rows, policies, shortening and tables cover those inputs. The same goes for the wording of limits, such as `< 6` or `<= 5`, which decides those values in a later stage.
+- **The verdict on a new input that no old one converts to,** such as a value between two old ones. Unless `was_cut_down` covers it, nothing proved ties that verdict to your old rules.
+- **The wording of limits,** such as `< 6` or `<= 5`, which decides the values in between for a later, finer unit. After a rescaling that rounds and has no mark, that can be wrong with no report. Rounded down to whole kilograms, `lb > 50` becomes `kg > 22`, which later takes in 22,100 g, though that's under 50 lb.
 - **That with `was_cut_down` it makes no difference how a limit was written.** The tests reword the limits of random tables, and compare the rows, reports, resolved tables and short tables.
-- **That a later migration gives the same verdicts from the short table** as from the resolved one, including on values between two steps.
+- **That the next migration gives the same verdicts from the short table** as from the resolved one. In migrations after that, the two can differ on values between two steps.
 - **That nothing in a short table is needless,** and that a resolved table with nothing needless is left alone. The tests try every deletion and every join.
 - **What's in the trail:** which rules carry on which, whether a lost rule was ever used, which rulings a rule rests on, and which are idle.
 - **Which changes are accepted,** and that `convert` asks for a detail just when it needs one. It's only proved to succeed when the details are a whole new input that the changes allow.
@@ -150,6 +151,6 @@ The proofs stop there, and the rest is only tested. Most of the tests compare th
 - **Which `Problem` a mistake gets.** The tests plant mistakes at random places in tables, changes, policies and inputs.
 - **How the results are presented:** the new fields' order and ranges, each row's `origin`, and all printed text.
 
-The claims use the code's own `Condition.field` and `Fact.field` to read a field's name, so those two are only tested. The proofs are about calls that return or fail. They don't rule out a panic, or running out of stack or time. Indexes, overflow and a few assumptions of the code's own, such as that an ambiguous row has two old inputs to show, are checked at run time.
+The claims are on `Table`'s and `Migration`'s functions, and proved.stet has the ones about several calls. They use the code's own `Condition.field` and `Fact.field` to read a field's name, so those two are only tested. The proofs don't rule out a panic, or running out of stack or time. Indexes, overflow and a few assumptions of the code's own, such as that an ambiguous row has two old inputs to show, are checked at run time.
 
 In your own project, `stet prove deps` proves these claims again. A claim of your own can't build on them yet, since some of the package's lemmas aren't proved when the prover reaches them from another package's code.
