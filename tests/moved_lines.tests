@@ -1,0 +1,45 @@
+// Rounds a number without the mark, and then takes the result to a finer unit.
+
+import carryover { Change, Field, Formula, Migration, Number, Rule, Table, Verdict }
+
+const grams = Field.numbers("g", 0, 10_000)
+const to_kg = Change.rescale("g", "kg", Formula { over: 1000, rounding: :floor })
+const to_grams = Change.rescale("kg", "g", Formula { times: 1000 })
+
+fn verdict_at(migration: Migration, g: Number) -> Verdict { migration.decide([:number("g", g)]) }
+
+test "pounds that are rounded to kilograms leave the grams around their line in doubt" {
+  table = Table([Field.numbers("lb", 0, 150)], [Rule([:above("lb", 50)], "freight")], "parcel")
+  formula = Formula { times: 45.359237, over: 100, rounding: :floor }
+  first = Migration(table, [:rescale("lb", "kg", formula)])
+  expect first.ambiguities.is_empty()
+  expect first.decide([:number("kg", 22)]) == :decided("parcel")
+  expect first.decide([:number("kg", 23)]) == :decided("freight")
+
+  later = Migration(each(first.resolve([]), first.shorten([]).table), [to_grams])
+  expect verdict_at(later, 22_000) == :decided("parcel")
+  expect verdict_at(later, 23_000) == :decided("freight")
+  expect verdict_at(later, each(22_001, 22_100, 22_999)) == :ambiguous(["freight", "parcel"])
+  expect later.ambiguities.map(report => report.cause) == [:no_precedent]
+}
+
+// Takes a table to whole kilograms, and the resolved table back to grams.
+fn there_and_back(rules: [Rule]) -> Migration {
+  Migration(Migration(Table([grams], rules, "light"), [to_kg]).resolve([]), [to_grams])
+}
+
+test "a limit that's rounded down leaves the values up to the next step in doubt" {
+  later = there_and_back([Rule([:above("g", 4999)], "heavy")])
+  expect verdict_at(later, 4000) == :decided("light")
+  expect verdict_at(later, 5000) == :decided("heavy")
+  for g in 4001..=4999 {
+    expect verdict_at(later, Number(g)) == :ambiguous(["heavy", "light"])
+  }
+}
+
+test "a limit that rounding leaves in place keeps its wording" {
+  later = there_and_back([Rule([:at_least("g", 5000)], "heavy")])
+  expect later.ambiguities.is_empty()
+  expect verdict_at(later, 4999) == :decided("light")
+  expect verdict_at(later, 5000) == :decided("heavy")
+}
