@@ -162,7 +162,7 @@ fn images_under(change: Change, input: [Fact]) -> List<Input> {
 
 // This works in floats, which are exact here because the tests only use small multiples of a
 // quarter.
-fn by_formula(number: Number, formula: Formula) -> Number {
+pub fn by_formula(number: Number, formula: Formula) -> Number {
   steps =
     (F64(number) * F64(formula.times) + F64(formula.plus)) / (F64(formula.over) * F64(formula.step))
   (low, high) = (steps.floor(), steps.ceil())
@@ -180,6 +180,12 @@ fn by_formula(number: Number, formula: Formula) -> Number {
   }
 
   formula.step * (chosen.to_int() else panic("it's small"))
+}
+
+// Whether a formula takes a number to a new step, so that rounding leaves it in place.
+pub fn is_exact(number: Number, formula: Formula) -> Bool {
+  by_formula(number, Formula { ..formula, rounding: :floor })
+    == by_formula(number, Formula { ..formula, rounding: :ceiling })
 }
 
 pub fn World.has_mark(self) -> Bool {
@@ -302,6 +308,16 @@ fn World.neighbors(self, field: Str, formula: Formula, new: Number, olds: [Numbe
   }
 
   panic("a rescaled field's range is the old range, converted")
+}
+
+// Returns the values that the rules' limits on a field name. One between two steps names both.
+pub fn World.limits_on(self, field: Field) -> List<Number> {
+  :numbers(_, _, step) = field.kind else return []
+  conditions = @rules.flat_map(rule => rule.when)
+  limits = conditions.filter_map(each => line_before(each, field.name))
+    + conditions.filter_map(each => line_after(each, field.name))
+  values = values_of(field).map(fact => number_in([fact], field.name))
+  values.filter(value => limits.any(limit => (limit - value).abs() < step))
 }
 
 // The number of this field that a condition draws a line just before.

@@ -1,6 +1,9 @@
 // Rounds a number without the mark, and then takes the result to a finer unit.
 
 import carryover { Change, Field, Formula, Migration, Number, Rule, Table, Verdict }
+import random { Rng }
+import ./model { World, all_inputs, by_formula, fallback, is_exact, number_in }
+import ./worlds { random_conditions, random_formula }
 
 const grams = Field.numbers("g", 0, 10_000)
 const to_kg = Change.rescale("g", "kg", Formula { over: 1000, rounding: :floor })
@@ -42,4 +45,43 @@ test "a limit that rounding leaves in place keeps its wording" {
   expect later.ambiguities.is_empty()
   expect verdict_at(later, 4999) == :decided("light")
   expect verdict_at(later, 5000) == :decided("heavy")
+}
+
+test "a finer unit only decides beside a line that's exactly where a limit was" (seed: u64) {
+  var rng = random.new(seed)
+  for _ in 0..10 { check_lines(edit rng) }
+}
+
+// Rescales a random table, and looks halfway between each two new steps that get different
+// outcomes.
+fn check_lines(edit rng: Rng) {
+  fields = [Field.numbers("x", -6, 6), Field.categories("kind", ["a", "b"])]
+  rules = List.filled_by(
+    1 + rng.below(4),
+    _ => Rule(random_conditions(edit rng, fields), ["p", "q", fallback][rng.below(3)]),
+  )
+  formula = Formula { ..random_formula(edit rng), was_cut_down: false }
+  world = World { fields: copy fields, rules, changes: [:rescale("x", "y", formula)] }
+  first = Migration(Table(fields, world.rules, fallback), world.changes)
+  if not first.ambiguities.is_empty() { return }
+  resolved = first.resolve([])
+  later = Migration(resolved, [:rescale("y", "z", Formula { times: 2, step: formula.step })])
+
+  limits = world.limits_on(fields[0])
+  kept = limits.filter(limit => is_exact(limit, formula)).map(limit => by_formula(limit, formula))
+  moved =
+    limits.filter(limit => not is_exact(limit, formula)).map(limit => by_formula(limit, formula))
+  inputs = all_inputs(resolved.fields())
+  for input in inputs {
+    (low, kind) = (number_in(input, "y"), input[1])
+    high = low + formula.step
+    next = inputs.first_where(each => each == [:number("y", high), kind]) else continue
+    (below, above) = (resolved.decide(input), resolved.decide(next))
+    if below == above { continue }
+    match later.decide([:number("z", low + high), kind]) {
+      :decided(outcome) => expect kept.has(if outcome == below { high } else { low })
+      :ambiguous(_) =>
+        expect moved.has(low) or moved.has(high) or (kept.has(low) and kept.has(high))
+    }
+  }
 }

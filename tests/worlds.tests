@@ -161,7 +161,7 @@ pub fn random_change(edit rng: Rng, field: Field, to: Str) -> Change {
   }
 }
 
-fn random_formula(edit rng: Rng) -> Formula {
+pub fn random_formula(edit rng: Rng) -> Formula {
   times = quarters(rng.below(17) - 6)
   Formula {
     times,
