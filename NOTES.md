@@ -1,7 +1,7 @@
 # Notes
 
 ## Open questions
-- **With `was_cut_down`, what should a new value get if an old one is rounded back onto it from across a line?** Under `lb > 50`, with kilograms rounded down to 0.1, 51 lb converts to 23.1 kg, which I'd have recorded as 50 lb. Treating it as 50 alone would change 51's outcome without a word, against rule 1. So for now it's reported, with the cause `:cut_down`, and my policy settles it. The other choice is to give it 51's outcome with no report.
+None.
 
 ## Rules that must always hold
 1. Outside the reported ambiguous cases, a converted input gets exactly the outcome that it had before.
@@ -14,12 +14,15 @@
 8. Shortening never changes an outcome, now or in a later migration.
 9. No old rule disappears without my being told: it's either carried on or listed as lost, and never both.
 10. If I mark my old numbers as cut down, it makes no difference whether I wrote `age <= 17` or `age < 18`.
-11. Without that mark, a rescaling gives every answer that it gave before there was one.
+11. Without that mark, a rescaling gives every answer that it gave before there was one. The exception is the wording of limits, with what follows from it in later stages, as far as rules 8 and 12 need.
+12. If rounding moves one of my lines, a later, finer unit reports the values between the two steps where it's now drawn.
 
 ## Other rules
 - A number is an exact decimal, in a field that has a range and a step.
 - An old number is taken to be exact, unless its rescaling has the mark `was_cut_down`. So without the mark, `age <= 17` in years becomes `months <= 204`, with no report.
 - With the mark, a new value stands for the old one that I'd have recorded for it, and for any that convert to it. Rounding can leave a value at the end of the range that I'd have recorded outside the old range, and it only stands for those that convert to it.
+- With the mark, a value that an old one is rounded back onto from across a line is reported, with the cause `:cut_down`, and my policy settles it.
+- Without the mark, rounding moves a line if my formula doesn't take its limit exactly to a new step. That line is drawn both ways, and any other keeps its wording.
 - With the mark, a line that falls between two new steps is drawn both ways. But if another line falls exactly on the step that ends that gap, only that one's wording counts.
 - A new input that no old one converts to is reported if the old rules leave its outcome open, with the cause `:no_precedent`. So an exact change of unit can need a policy. The report's two old inputs are ones that it could be taken for, and not ones that convert to it.
 - A value between two old ones only ever gets a neighbor's outcome, and isn't reported if they agree. So rules for exactly 5 and exactly 6 kg with one outcome also take 5500 g.

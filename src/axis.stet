@@ -7,6 +7,7 @@ import ./change { Link, Route }
 import ./classify { classify, edges_of, edges_span_values, is_class, is_rising }
 import ./condition { Wording }
 import ./int_set { IntSet, Span, is_subset }
+import ./lines { rescaled_wording }
 import ./region { Region, is_first_with }
 import ./rule_table { Table }
 import ./scale { Scale, keeps_order, rounds_nearby }
@@ -46,11 +47,12 @@ internal fn Axis.new(link: Link, table: Table) -> Axis {
       sides = tests.map(test => test.sides[0])
       edges = edges_of(space.sides[0], sides)
       proof edges_span_values(edges, space.sides[0], sides)
+      wording = rescaled_wording(table, positions[0], scale, edges[1..edges.size - 1])
       scaled = if scale.was_cut_down {
-        cut_down_axis(scale, edges)
+        cut_down_axis(scale, edges, wording)
       } else {
         proof keeps_order(scale)
-        scaled_axis(scale, edges, table.wording(positions[0]))
+        scaled_axis(scale, edges, table.wording(positions[0]), wording)
       }
 
       proof runs_account_for(scaled, scale, edges, space, tests)
@@ -235,7 +237,12 @@ fn routed_cells(
 }
 
 // Each class is a run of old codes, from one edge up to the next.
-fn scaled_axis(scale: Scale, rule_edges: [Int], old_wording: Wording) -> Axis {
+fn scaled_axis(
+  scale: Scale,
+  rule_edges: [Int],
+  old_wording: Wording,
+  take wording: Wording,
+) -> Axis {
   proved require is_rising(rule_edges) and rule_edges.size >= 2
   claim not result.is_coarse and every cell in result.cells { cell.region.sides.size == 1 }
   spec end = scale.value_of(rule_edges[rule_edges.size - 1] - 1)
@@ -252,7 +259,7 @@ fn scaled_axis(scale: Scale, rule_edges: [Int], old_wording: Wording) -> Axis {
     and is_run_of(members, rule_edges[rule_edges.size - 1] - 1, rule_edges)
 
   edges = isolate_blurred_edges(scale, rule_edges)
-  var old_classes = List<Region>(), cells = List<Cell>(), wording = Wording {}
+  var old_classes = List<Region>(), cells = List<Cell>()
   proof keeps_order(scale)
   proof rounds_nearby(scale)
   for class in 0..edges.size - 1 {
@@ -278,8 +285,6 @@ fn scaled_axis(scale: Scale, rule_edges: [Int], old_wording: Wording) -> Axis {
         continue
       }
 
-      if old_wording.after.has(start) { wording.add_next_to(previous, toward: from) }
-      if old_wording.before.has(start) { wording.add_next_to(from, toward: previous) }
       gap = IntSet.range(min(previous, from) + 1, max(previous, from))
       if not gap.is_empty() {
         classes = gap_classes(scale, class, start, old_wording)
@@ -302,7 +307,7 @@ fn scaled_axis(scale: Scale, rule_edges: [Int], old_wording: Wording) -> Axis {
 
 // If the old numbers were cut down, the rules' wording counts for nothing, and the new values go on
 // past the highest old one's own.
-fn cut_down_axis(scale: Scale, edges: [Int]) -> Axis {
+fn cut_down_axis(scale: Scale, edges: [Int], take wording: Wording) -> Axis {
   proved require is_rising(edges) and edges.size >= 2
   claim not result.is_coarse and every cell in result.cells { cell.region.sides.size == 1 }
   claim every code in edges[0]..edges[edges.size - 1] {
@@ -311,8 +316,7 @@ fn cut_down_axis(scale: Scale, edges: [Int]) -> Axis {
     }
   }
 
-  var axis = scaled_axis(scale, edges, Wording {})
-  axis.wordings = [cut_down_wording(scale, edges[1..edges.size - 1])]
+  var axis = scaled_axis(scale, edges, Wording {}, wording)
   highest = edges[edges.size - 1] - 1
   (own, reach) = (Int(scale.apply(highest)), Int(scale.reach(highest)))
   proof keeps_order(scale)
@@ -323,25 +327,6 @@ fn cut_down_axis(scale: Scale, edges: [Int]) -> Axis {
   classes = IntSet.only(axis.classes.size - 1)
   axis.cells.push(Cell { region: Region { sides: [rest] }, classes, is_converted: false })
   axis
-}
-
-// Among numbers that were cut down, a line is exactly at the first code past it, however it was
-// written. If that falls between two new steps it's drawn both ways, as a limit there would be, but
-// not where that would put in doubt a line that's on a step.
-fn cut_down_wording(scale: Scale, edges: [Int]) -> Wording {
-  var on_step = Wording {}, off_step = List<Int>()
-  for edge in edges {
-    first = Int(scale.first_from(edge))
-    previous = if scale.slope >= 0 { first - 1 } else { first + 1 }
-    if scale.is_exact(Span { start: edge, end: edge + 1 }) {
-      on_step.add_next_to(first, toward: previous)
-    } else {
-      off_step.push(max(first, previous))
-    }
-  }
-
-  both = Set.of(off_step).difference(on_step.before).difference(on_step.after)
-  Wording { before: on_step.before.union(both), after: on_step.after.union(both) }
 }
 
 // Where rounding gives one new value to codes on both sides of an edge, this adds edges around all

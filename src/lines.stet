@@ -1,0 +1,62 @@
+// Words the lines on a rescaled field. A later, finer unit goes by that wording, so a line is only
+// drawn one way if the new table names its limit exactly.
+//
+// An edge is the first old code past one of the rules' lines.
+
+import ./condition { Wording }
+import ./int_set { Span }
+import ./rule_table { Table }
+import ./scale { Scale }
+
+// Returns the new wording of the lines on the table's field at this position.
+internal fn rescaled_wording(table: Table, at: Size, scale: Scale, edges: [Int]) -> Wording {
+  if scale.was_cut_down {
+    cut_down_wording(scale, edges)
+  } else {
+    sharp_wording(scale, edges, table.wording(at))
+  }
+}
+
+// Words the lines whose two sides get different new values.
+fn sharp_wording(scale: Scale, edges: [Int], written: Wording) -> Wording {
+  var wording = Wording {}
+  for edge in edges {
+    (previous, first) = (Int(scale.apply(edge - 1)), Int(scale.apply(edge)))
+    if previous == first { continue }
+    if written.after.has(edge) { draw(edit wording, scale, edge - 1, toward: first) }
+    if written.before.has(edge) { draw(edit wording, scale, edge, toward: previous) }
+  }
+
+  wording
+}
+
+// Draws a line beside the new value of an old limit. If rounding moved it, it's drawn both ways.
+fn draw(edit wording: Wording, scale: Scale, limit: Int, toward: Int) {
+  value = Int(scale.apply(limit))
+  neighbor = if toward > value { value + 1 } else { value - 1 }
+  wording.add_next_to(value, toward: neighbor)
+  if not is_on_step(scale, limit) { wording.add_next_to(neighbor, toward: value) }
+}
+
+fn is_on_step(scale: Scale, code: Int) -> Bool {
+  scale.is_exact(Span { start: code, end: code + 1 })
+}
+
+// Among numbers that were cut down, a line is exactly at the first code past it, however it was
+// written. If that falls between two new steps it's drawn both ways, as a limit there would be, but
+// not where that would put in doubt a line that's on a step.
+fn cut_down_wording(scale: Scale, edges: [Int]) -> Wording {
+  var on_step = Wording {}, off_step = List<Int>()
+  for edge in edges {
+    first = Int(scale.first_from(edge))
+    previous = if scale.slope >= 0 { first - 1 } else { first + 1 }
+    if is_on_step(scale, edge) {
+      on_step.add_next_to(first, toward: previous)
+    } else {
+      off_step.push(max(first, previous))
+    }
+  }
+
+  both = Set.of(off_step).difference(on_step.before).difference(on_step.after)
+  Wording { before: on_step.before.union(both), after: on_step.after.union(both) }
+}
