@@ -1,6 +1,6 @@
 // Rounds a number without the mark, and then takes the result to a finer unit.
 
-import carryover { Change, Field, Formula, Migration, Number, Rule, Table, Verdict }
+import carryover { Change, Field, Formula, Migration, Number, Rule, Ruling, Table, Verdict }
 import random { Rng }
 import ./model { World, all_inputs, by_formula, fallback, is_exact, number_in }
 import ./worlds { random_conditions, random_formula }
@@ -45,6 +45,34 @@ test "a limit that rounding leaves in place keeps its wording" {
   expect later.ambiguities.is_empty()
   expect verdict_at(later, 4999) == :decided("light")
   expect verdict_at(later, 5000) == :decided("heavy")
+}
+
+// Takes the resolved table and the short one to whole kilograms, preferring L, and back to grams.
+fn from_either_table(rules: [Rule]) -> List<Migration> {
+  first = Migration(Table([grams], rules, "S"), [])
+  [first.resolve([]), first.shorten([]).table].map(
+    table => Migration(Migration(table, [to_kg]).resolve([Ruling.prefer(["L"])]), [to_grams])
+  )
+}
+
+test "a needless limit doesn't part the short table from the resolved one two stages later" {
+  lasts = from_either_table([Rule([:above("g", 5500)], "L"), Rule([:above("g", 4999)], "S")])
+  for g in 0..=10_000 {
+    expect verdict_at(lasts[0], Number(g)) == verdict_at(lasts[1], Number(g))
+  }
+
+  expect verdict_at(lasts[0], 4000) == :decided("S")
+  expect verdict_at(lasts[0], 5000) == :decided("L")
+}
+
+test "a needless limit that's moved puts nothing in doubt" {
+  rules = [Rule([:at_least("g", 5000)], "L"), Rule([:above("g", 4500)], "S")]
+  expect Migration(Table([grams], rules, "S"), [to_kg]).ambiguities.is_empty()
+  for last in from_either_table(rules) {
+    expect last.ambiguities.is_empty()
+    expect verdict_at(last, each(4500, 4999)) == :decided("S")
+    expect verdict_at(last, 5000) == :decided("L")
+  }
 }
 
 test "a finer unit only decides beside a line that's exactly where a limit was" (seed: u64) {
