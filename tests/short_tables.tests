@@ -1,10 +1,12 @@
 // Holds the short tables of many small worlds to the owner's rules, by trying every input.
 
 import carryover { Change, Condition, Field, Formula, Migration, Rule, Ruling, Table }
-import random
+import random { Rng }
 import ./jobs { random_job }
 import ./model { World, all_inputs, fallback, meets, number_in, values_of }
-import ./worlds { pick, random_change, random_policy, random_world }
+import ./worlds {
+  pick, random_change, random_conditions, random_formula, random_policy, random_world,
+}
 
 fn outcomes(fields: [Field], rules: [Rule]) -> List<Text> {
   world = World { fields: copy fields, rules: copy rules, changes: [] }
@@ -110,6 +112,54 @@ test "a later change of any kind gives the same verdicts from either table" (see
   others = resolved.fields().filter(field => field != changed)
   changes = finer_units(others) + [random_change(edit rng, changed, "later")]
   expect verdicts(short, changes) == verdicts(resolved, changes)
+}
+
+// Settles every ambiguous input by a ranking, which draws no line of its own.
+fn ranked(table: Table, change: Change, ranking: [Text]) -> Table {
+  known = ranking.filter(each => each == fallback or table.rules.any(rule => rule.outcome == each))
+  Migration(table, [change]).resolve([Ruling { when: [], choice: :prefer(known) }])
+}
+
+// Changes two tables alike in three stages, which mostly rescale. The second may be shortened
+// again.
+fn expect_alike_in_stages(edit rng: Rng, take resolved: Table, take short: Table) {
+  var (a, b) = (resolved, short)
+  var ranking = Set.of(a.rules.map(rule => rule.outcome) + [a.otherwise]).keys()
+  for _ in 0..3 {
+    if a.fields().is_empty() or all_inputs(a.fields()).size > 200 { return }
+    field = pick(edit rng, a.fields())
+    change = if field.kind is :numbers(_, _, _) and rng.below(5) > 0 {
+      Change.rescale(field.name, field.name, random_formula(edit rng))
+    } else {
+      random_change(edit rng, field, field.name)
+    }
+
+    rng.shuffle(edit ranking)
+    a = ranked(a, change, ranking)
+    b = ranked(b, change, ranking)
+    if rng.below(2) == 0 { b = Migration(b, []).shorten([]).table }
+    expect verdicts(b, finer_units(b.fields())) == verdicts(a, finer_units(a.fields()))
+  }
+}
+
+test "either table gives the same verdicts, however many migrations follow" (seed: u64) {
+  var rng = random.new(seed)
+  job = random_job(seed)
+  (resolved, short) = (job.migration.resolve(job.policy), job.migration.shorten(job.policy).table)
+  expect_alike_in_stages(edit rng, resolved, short)
+}
+
+test "so it does if many limits are crowded on one number" (seed: u64) {
+  var rng = random.new(seed)
+  fields = [Field.numbers("x", -6, 6), Field.categories("kind", ["a", "b"])]
+  for _ in 0..5 {
+    rules = List.filled_by(
+      2 + rng.below(6),
+      _ => Rule(random_conditions(edit rng, fields), ["p", "q", fallback][rng.below(3)]),
+    )
+    first = Migration(Table(fields, rules, fallback), [])
+    expect_alike_in_stages(edit rng, first.resolve([]), first.shorten([]).table)
+  }
 }
 
 test "deleting any rule would change an outcome" (seed: u64) {
