@@ -196,6 +196,17 @@ pub fn Wording.add_next_to(edit self, code: Int, toward: Int) {
   if toward > code { @after.add(code + 1) } else { @before.add(code) }
 }
 
+// Whether a threshold has this boundary, however it's written.
+pub fn Wording.has(self, boundary: Int) -> Bool { @before.has(boundary) or @after.has(boundary) }
+
+// Adds another wording's thresholds, at the boundaries where this one has none.
+pub fn Wording.filled_from(self, other: Wording) -> Wording {
+  Wording {
+    before: @before.union(other.before.difference(@after)),
+    after: @after.union(other.after.difference(@before)),
+  }
+}
+
 pub fn Wording.without(self, other: Wording) -> Wording {
   Wording { before: @before.difference(other.before), after: @after.difference(other.after) }
 }

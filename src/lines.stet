@@ -7,14 +7,51 @@ import ./condition { Wording }
 import ./int_set { Span }
 import ./rule_table { Table }
 import ./scale { Scale }
+import ./shorten { wording_that_counts }
 
 // Returns the new wording of the lines on the table's field at this position.
 internal fn rescaled_wording(table: Table, at: Size, scale: Scale, edges: [Int]) -> Wording {
+  written = table.wording(at)
+  all = plain_wording(scale, edges, written)
+  if not edges.any(edge => is_blurred(scale, edge)) { return all }
+
+  // A blurred line can end up in the same place as another. Shortening forgets the lines that no
+  // outcome changes across, so those mustn't have a say in how that place is worded.
+  counted = wording_that_counts(table, at)
+  lines = edges.filter(edge => counted.has(edge))
+  plain_wording(scale, lines, written)
+    .filled_from(blurred_wording(scale, lines, written))
+    .filled_from(all)
+}
+
+fn plain_wording(scale: Scale, edges: [Int], written: Wording) -> Wording {
   if scale.was_cut_down {
     cut_down_wording(scale, edges)
   } else {
-    sharp_wording(scale, edges, table.wording(at))
+    sharp_wording(scale, edges, written)
   }
+}
+
+// Whether one new value stands for both sides of a line.
+fn is_blurred(scale: Scale, edge: Int) -> Bool {
+  scale.apply(edge - 1) == scale.apply(edge) or scale.falls_short(edge)
+}
+
+// The policy settles the value that a line is blurred into, so the line may be on either side of
+// it.
+fn blurred_wording(scale: Scale, edges: [Int], written: Wording) -> Wording {
+  var wording = Wording {}
+  for edge in edges.filter(edge => is_blurred(scale, edge)) {
+    value = Int(scale.apply(edge))
+    for toward in [value - 1, value + 1] {
+      if scale.was_cut_down or written.before.has(edge) { draw(edit wording, scale, edge, toward) }
+      if not scale.was_cut_down and written.after.has(edge) {
+        draw(edit wording, scale, edge - 1, toward)
+      }
+    }
+  }
+
+  wording
 }
 
 // Words the lines whose two sides get different new values.

@@ -229,7 +229,7 @@ fn lines_that_count(table: Table, condition: Condition, wordings: [Wording]) -> 
 
 // A later migration goes by a table's outcomes, and by how it words each line on a number across
 // which some outcome changes. This returns that wording, for one field.
-fn wording_that_counts(table: Table, at: Size) -> Wording {
+internal fn wording_that_counts(table: Table, at: Size) -> Wording {
   if table.fields()[at].kind is :categories(_) { return Wording {} }
   all = table.vocabulary.space.sides[at]
   var boundaries = Set<Int>()

@@ -62,6 +62,7 @@ test "a needless limit doesn't part the short table from the resolved one two st
   }
 
   expect verdict_at(lasts[0], 4000) == :decided("S")
+  expect verdict_at(lasts[0], 4500) == :ambiguous(["L", "S"])
   expect verdict_at(lasts[0], 5000) == :decided("L")
 }
 
@@ -91,8 +92,9 @@ fn check_lines(edit rng: Rng) {
   formula = Formula { ..random_formula(edit rng), was_cut_down: false }
   world = World { fields: copy fields, rules, changes: [:rescale("x", "y", formula)] }
   first = Migration(Table(fields, world.rules, fallback), world.changes)
-  if not first.ambiguities.is_empty() { return }
-  resolved = first.resolve([])
+  var ranking = world.rules.map(rule => rule.outcome) + [Text(fallback)]
+  rng.shuffle(edit ranking)
+  resolved = first.resolve([Ruling { when: [], choice: :prefer(ranking) }])
   later = Migration(resolved, [:rescale("y", "z", Formula { times: 2, step: formula.step })])
 
   limits = world.limits_on(fields[0])
