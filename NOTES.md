@@ -24,6 +24,7 @@ None.
 - With the mark, a value that an old one is rounded back onto from across a line is reported, with the cause `:cut_down`, and my policy settles it.
 - Without the mark, rounding moves a line if my formula doesn't take its limit exactly to a new step. That line is drawn both ways, and any other keeps its wording.
 - If one new value stands for both sides of a line, my policy decides which side of that value the line ends up on. It's drawn both ways there, unless the value is exactly my limit, and then the line names it. So rounded down to kilograms, `g > 5000` becomes `kg >= 5` or `kg > 5`.
+- Without the mark, a line that rounding left in place is in doubt too if my policy moves another onto it. That's when the value beside it has such a line, and my policy overrules the nearest old number behind that value.
 - The wording of a line that no outcome changes across has no say in how rounding draws any other.
 - With the mark, a line that falls between two new steps is drawn both ways. But if another line falls exactly on the step that ends that gap, only that one's wording counts.
 - A new input that no old one converts to is reported if the old rules leave its outcome open, with the cause `:no_precedent`. So an exact change of unit can need a policy. The report's two old inputs are ones that it could be taken for, and not ones that convert to it.

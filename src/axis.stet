@@ -7,7 +7,7 @@ import ./change { Link, Route }
 import ./classify { classify, edges_of, edges_span_values, is_class, is_rising }
 import ./condition { Wording }
 import ./int_set { IntSet, Span, is_subset }
-import ./lines { rescaled_wording }
+import ./lines { Contest, rescaled_wording }
 import ./region { Region, is_first_with }
 import ./rule_table { Table }
 import ./scale { Scale, keeps_order, rounds_nearby }
@@ -23,6 +23,7 @@ pub data Axis {
   is_coarse: Bool,
   cells: List<Cell>,        // Each new point is in exactly one.
   wordings: List<Wording>,  // How to word the limits on each new field.
+  contests: List<Contest> = [],
 }
 
 // New values that may stand for old values of any of these classes.
@@ -47,14 +48,16 @@ internal fn Axis.new(link: Link, table: Table) -> Axis {
       sides = tests.map(test => test.sides[0])
       edges = edges_of(space.sides[0], sides)
       proof edges_span_values(edges, space.sides[0], sides)
-      wording = rescaled_wording(table, positions[0], scale, edges[1..edges.size - 1])
-      scaled = if scale.was_cut_down {
-        cut_down_axis(scale, edges, wording)
+      var scaled = if scale.was_cut_down {
+        cut_down_axis(scale, edges)
       } else {
         proof keeps_order(scale)
-        scaled_axis(scale, edges, table.wording(positions[0]), wording)
+        scaled_axis(scale, edges, table.wording(positions[0]))
       }
 
+      (wording, contests) = rescaled_wording(table, positions[0], scale, edges[1..edges.size - 1])
+      scaled.wordings = [wording]
+      scaled.contests = contests
       proof runs_account_for(scaled, scale, edges, space, tests)
       scaled
     }
@@ -237,12 +240,7 @@ fn routed_cells(
 }
 
 // Each class is a run of old codes, from one edge up to the next.
-fn scaled_axis(
-  scale: Scale,
-  rule_edges: [Int],
-  old_wording: Wording,
-  take wording: Wording,
-) -> Axis {
+fn scaled_axis(scale: Scale, rule_edges: [Int], old_wording: Wording) -> Axis {
   proved require is_rising(rule_edges) and rule_edges.size >= 2
   claim not result.is_coarse and every cell in result.cells { cell.region.sides.size == 1 }
   spec end = scale.value_of(rule_edges[rule_edges.size - 1] - 1)
@@ -299,7 +297,7 @@ fn scaled_axis(
     cells.push(Cell { region, classes, is_converted: true })
   }
 
-  axis = Axis { classes: old_classes, is_coarse: false, cells, wordings: [wording] }
+  axis = Axis { classes: old_classes, is_coarse: false, cells, wordings: [] }
   proof runs_cover(edges, rule_edges)
   proof runs_are_traced(axis, scale, edges, rule_edges)
   axis
@@ -307,7 +305,7 @@ fn scaled_axis(
 
 // If the old numbers were cut down, the rules' wording counts for nothing, and the new values go on
 // past the highest old one's own.
-fn cut_down_axis(scale: Scale, edges: [Int], take wording: Wording) -> Axis {
+fn cut_down_axis(scale: Scale, edges: [Int]) -> Axis {
   proved require is_rising(edges) and edges.size >= 2
   claim not result.is_coarse and every cell in result.cells { cell.region.sides.size == 1 }
   claim every code in edges[0]..edges[edges.size - 1] {
@@ -316,7 +314,7 @@ fn cut_down_axis(scale: Scale, edges: [Int], take wording: Wording) -> Axis {
     }
   }
 
-  var axis = scaled_axis(scale, edges, Wording {}, wording)
+  var axis = scaled_axis(scale, edges, Wording {})
   highest = edges[edges.size - 1] - 1
   (own, reach) = (Int(scale.apply(highest)), Int(scale.reach(highest)))
   proof keeps_order(scale)

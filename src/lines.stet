@@ -9,19 +9,45 @@ import ./rule_table { Table }
 import ./scale { Scale }
 import ./shorten { wording_that_counts }
 
-// Returns the new wording of the lines on the table's field at this position.
-internal fn rescaled_wording(table: Table, at: Size, scale: Scale, edges: [Int]) -> Wording {
+// A line that rounding left in place, beside a value that another line is blurred into. `code` is
+// the old code behind that value that's nearest to it. If the policy overrules that code's outcome,
+// it has moved the blurred line to this boundary too.
+pub data Contest { boundary: Int, code: Int }
+
+// Returns the new wording of the lines on the table's field at this position, and its contests.
+internal fn rescaled_wording(
+  table: Table,
+  at: Size,
+  scale: Scale,
+  edges: [Int],
+) -> (Wording, List<Contest>) {
   written = table.wording(at)
   all = plain_wording(scale, edges, written)
-  if not edges.any(edge => is_blurred(scale, edge)) { return all }
+  if not edges.any(edge => is_blurred(scale, edge)) { return (all, []) }
 
   // A blurred line can end up in the same place as another. Shortening forgets the lines that no
   // outcome changes across, so those mustn't have a say in how that place is worded.
   counted = wording_that_counts(table, at)
   lines = edges.filter(edge => counted.has(edge))
-  plain_wording(scale, lines, written)
-    .filled_from(blurred_wording(scale, lines, written))
-    .filled_from(all)
+  blurred = blurred_wording(scale, lines, written)
+  wording = plain_wording(scale, lines, written).filled_from(blurred).filled_from(all)
+  (wording, if scale.was_cut_down { [] } else { contests(scale, lines, blurred.without(wording)) })
+}
+
+// Returns the contests at the boundaries where some of the blurred lines' wording was left out.
+fn contests(scale: Scale, edges: [Int], left_out: Wording) -> List<Contest> {
+  blurred = Set.of(edges.filter(edge => is_blurred(scale, edge)).map(edge => scale.apply(edge)))
+  var found = List<Contest>()
+  for edge in edges.filter(edge => not is_blurred(scale, edge)) {
+    boundary = Int(max(scale.apply(edge - 1), scale.apply(edge)))
+    for code in [edge - 1, edge] {
+      if left_out.has(boundary) and blurred.has(scale.apply(code)) {
+        found.push(Contest { boundary, code })
+      }
+    }
+  }
+
+  found
 }
 
 fn plain_wording(scale: Scale, edges: [Int], written: Wording) -> Wording {

@@ -3,9 +3,10 @@ part proofs/migration
 import ./ambiguity { Ambiguity, Witness }
 import ./change { Change, becomes, covers }
 import ./condition {
-  Condition, Wording, all_fit, are_met_at, codes_agree, conditions_of, conditions_text, describe,
-  meets, region_of,
+  Condition, all_fit, are_met_at, codes_agree, conditions_of, conditions_text, describe, meets,
+  region_of,
 }
+import ./contests { settled_wordings }
 import ./conversion { Conversion, covers_as_changed }
 import ./policy {
   CodedRuling, OpenRow, Ruling, SettledRow, Unsettled, Verdict, due, is_part_of, outcome_at,
@@ -32,7 +33,6 @@ pub type Migration {
   pub readonly ambiguities: List<Ambiguity>,  // One for each ambiguous row.
   conversion: Conversion,
   open_rows: List<OpenRow>,  // The same rows, as regions.
-  wordings: List<Wording>,   // How the user wrote the lines on each new field.
   view: View,
   otherwise: Text,
 }
@@ -141,7 +141,6 @@ pub fn Migration.new(table: Table, changes: [Change]) -> Migration fails Problem
     ambiguities,
     conversion,
     open_rows,
-    wordings,
     view,
     otherwise: table.otherwise,
   }
@@ -335,8 +334,9 @@ fn Migration.table_of(
 
   // The rows write each line in one way, and a ruling's is left out if its row implies it.
   var table = Table(@fields(), rules, @otherwise)
+  wordings = settled_wordings(table, @view, @conversion)
   for at, field in @fields() {
-    var wording = @wordings[at]
+    var wording = copy wordings[at]
     for ruling in policy { wording.add_all(ruling.when, field) }
     table.keep_wording(at, wording)
   }

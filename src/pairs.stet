@@ -10,6 +10,7 @@ import ./axis { Axis, Cell }
 import ./conversion { Conversion }
 import ./int_set { IntSet, Span }
 import ./region { Region }
+import ./remainder { Remainder }
 import ./scale { Scale }
 import ./tie { Tie }
 import ./view { View }
@@ -66,6 +67,13 @@ pub fn Pairs.new(view: View, conversion: Conversion, rules: [Region]) -> Pairs {
     }),
     impossible,
   }
+}
+
+// Returns the pairs whose old input this rule decides, among those of a region.
+pub fn Pairs.decided_by(self, old_rule: Size, among: Region) -> Remainder {
+  var decided = Remainder(among.intersection(@old_rules[old_rule]), @old_rules[..old_rule])
+  for impossible in @impossible { decided.remove(impossible) }
+  decided
 }
 
 // Returns the points that have any of these of the view's old inputs.

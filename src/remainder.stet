@@ -46,6 +46,22 @@ pub fn Remainder.find_in(self, region: Region, ties: [Tie] = []) -> List<Int>? {
   find_input(@region.intersection(region), ties, @covers)
 }
 
+// Returns the rules that are the first to match any of some points, among those that are wanted.
+pub fn deciders(
+  take rest: Remainder,
+  rules: [Region],
+  ties: [Tie],
+  is_wanted: fn(Size) -> Bool,
+) -> List<Size> {
+  var found = List<Size>()
+  for rule, region in rules {
+    if is_wanted(rule) and rest.find_in(region, ties) is not none { found.push(rule) }
+    rest.remove(region)
+  }
+
+  found
+}
+
 pub spec fn Remainder.has(self, point: [Int]) -> Bool {
   not @is_gone and @region.has(point) and not is_covered(point, @covers)
 }

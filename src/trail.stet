@@ -3,10 +3,8 @@
 import ./conversion { Conversion }
 import ./pairs { Pairs }
 import ./policy { SettledRow }
-import ./region { Region }
-import ./remainder { Remainder }
+import ./remainder { Remainder, deciders }
 import ./rule_table { Table }
-import ./tie { Tie }
 import ./view { View }
 
 // A finished migration whose table has nothing needless. Its lists are in the user's order.
@@ -91,8 +89,7 @@ internal fn with_trails(
 fn heirs_of(old_rule: Size, outcome: Str, table: Table, pairs: Pairs) -> List<Size> {
   claim every rule in result { rule < table.regions.size and table.outcome(rule) == outcome }
 
-  var decided = Remainder(pairs.old_rules[old_rule], pairs.old_rules[..old_rule])
-  for impossible in pairs.impossible { decided.remove(impossible) }
+  decided = pairs.decided_by(old_rule, among: pairs.old_rules[old_rule])
   deciders(decided, pairs.new_rules, pairs.ties, rule => table.outcome(rule) == outcome)
 }
 
@@ -115,22 +112,6 @@ fn rulings_behind(table: Table, settled: [SettledRow]) -> List<List<Size>> {
   }
 
   rulings.map(own => own.keys().sorted())
-}
-
-// Returns the rules that are the first to match any of some points, among those that are wanted.
-fn deciders(
-  take rest: Remainder,
-  rules: [Region],
-  ties: [Tie],
-  is_wanted: fn(Size) -> Bool,
-) -> List<Size> {
-  var found = List<Size>()
-  for rule, region in rules {
-    if is_wanted(rule) and rest.find_in(region, ties) is not none { found.push(rule) }
-    rest.remove(region)
-  }
-
-  found
 }
 
 // Texts are for people, so they count rules and rulings from 1.

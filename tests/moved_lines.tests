@@ -76,6 +76,37 @@ test "a needless limit that's moved puts nothing in doubt" {
   }
 }
 
+test "a line that's blurred into its own limit still names that limit" {
+  rule = each(Rule([:above("g", 5000)], "heavy"), Rule([:at_most("g", 5000)], "light"))
+  table = Table([grams], [rule], if rule.outcome == "heavy" { "light" } else { "heavy" })
+  resolved = Migration(table, [to_kg]).resolve([Ruling.prefer([each("heavy", "light")])])
+  later = Migration(resolved, [to_grams])
+  expect verdict_at(later, 4999) == :decided("light")
+  expect verdict_at(later, 5001) == :decided("heavy")
+}
+
+// Rounding leaves the line for the EU in place, and blurs the one for the UK into a value beside
+// it.
+fn verdict_beside_line(uk_limit: Number, preferred: Str, sign: Number, zone: Str) -> Verdict {
+  rules = [
+    Rule([:one_of("zone", ["eu"]), :at_least("g", 5000)], "heavy"),
+    Rule([:one_of("zone", ["uk"]), :above("g", uk_limit)], "heavy"),
+  ]
+
+  table = Table([Field.categories("zone", ["eu", "uk"]), grams], rules, "light")
+  rounded = Change.rescale("g", "kg", Formula { times: sign, over: 1000, rounding: :down })
+  resolved = Migration(table, [rounded]).resolve([Ruling.prefer([preferred])])
+  later = Migration(resolved, [:rescale("kg", "g", Formula { times: sign * 1000 })])
+  later.decide([:category("zone", zone), :number("g", 4700)])
+}
+
+test "a blurred line only puts one that's left in place in doubt if the policy moves it there" {
+  sign = Number(each(1, -1))
+  (limit, toward, away) = each((4500, "light", "heavy"), (5500, "heavy", "light"))
+  expect verdict_beside_line(Number(limit), toward, sign, "uk") == :ambiguous(["heavy", "light"])
+  expect verdict_beside_line(Number(limit), away, sign, "eu") == :decided("light")
+}
+
 test "a finer unit only decides beside a line that's exactly where a limit was" (seed: u64) {
   var rng = random.new(seed)
   for _ in 0..10 { check_lines(edit rng) }
