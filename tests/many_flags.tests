@@ -1,11 +1,14 @@
 // Small tables on forty yes-or-no fields, whose simple answers mustn't take a search of them all.
 
-import carryover { Change, Condition, Fact, Field, Migration, Rule, Table }
+import carryover { Change, Condition, Fact, Field, Migration, Number, Rule, Table }
+import random { Rng }
 import tasks
+import ./worlds { pick }
 
 const numbers = List.filled_by(40, n => n)
 const flags = numbers.map(n => Field.categories("f{n}", ["no", "yes"]))
 const region = Field { name: "r", kind: :categories(List.filled_by(50, n => "r{n}")) }
+const age = Field.numbers("age", 0, 120)
 const extras = [Field.categories("p", ["p0", "p1"]), Field.categories("q", ["q0", "q1"])]
 
 fn is_set(n: Int) -> Condition { :one_of("f{n}", ["yes"]) }
@@ -14,10 +17,10 @@ fn only(set: [Int]) -> List<Fact> {
   numbers.map(n => Fact.category("f{n}", if set.has(n) { "yes" } else { "no" }))
 }
 
-// The limit is the owner's.
-fn migrated(fields: [Field], rules: [Rule], changes: [Change]) -> Migration {
+// The owner allows 10 seconds.
+fn migrated(fields: [Field], rules: [Rule], changes: [Change], limit: Duration = 10s) -> Migration {
   tasks.isolated(
-    tasks.Limits { cpu: :total(10s) },
+    tasks.Limits { cpu: :total(limit) },
     () => Migration(Table(fields, rules, "none"), changes),
   )
 }
@@ -32,4 +35,53 @@ test "refusals may come before prices that leave nothing for otherwise" {
   input = only([39]) + [Fact.category("p", "p1"), Fact.category("q", "q0")]
   expect migration.decide(input + [Fact.category("r", "r39")]) == :decided("deny")
   expect migration.decide(input + [Fact.category("r", "r0")]) == :decided("price2")
+}
+
+fn random_input(edit rng: Rng, fields: [Field]) -> List<Fact> {
+  fields.map(field => match field.kind {
+    :categories(["no", ..]) if rng.below(20) > 0 => Fact.category(field.name, "no")
+    :categories(all) => Fact.category(field.name, pick(edit rng, all))
+    :numbers(_, _, _) => Fact.number(field.name, Number(rng.below(121)))
+  })
+}
+
+// What a refusal tests, beside a flag of its own.
+type Partner = a_region | a_flag | an_age
+
+fn random_refusal(edit rng: Rng, n: Int, partner: Partner) -> Rule {
+  own = Condition.one_of("f{n}", [if rng.below(8) > 0 { "yes" } else { "no" }])
+  other: Condition = match partner {
+    :a_region => :one_of("r", ["r{n}"])
+    :a_flag => :one_of("f{rng.below(40)}", [if rng.below(2) > 0 { "yes" } else { "no" }])
+    :an_age => :between("age", Number(n * 2), Number(n * 2 + rng.below(9)))
+  }
+
+  Rule([own, other], "deny")
+}
+
+// Prices that between them take every input. They may test the fields that the refusals do.
+fn random_prices(edit rng: Rng) -> List<Rule> {
+  parts: List<List<Condition>> = match rng.below(3) {
+    0 => [[]]
+    1 => List.filled_by(10, n => [Condition.one_of("r", List.filled_by(5, at => "r{n + at * 10}"))])
+    else => [[:below("age", 30)], [:at_least("age", 30)]]
+  }
+
+  parts.flat_map(part => prices.map(price => Rule(part + price.when, price.outcome)))
+}
+
+test "such a table is instant, whatever its refusals test and in any order" (seed: u64) {
+  var rng = random.new(seed), fields = flags + [region, age] + extras
+  if rng.below(2) == 0 { rng.shuffle(edit fields) }
+  partner = pick(edit rng, Partner.all)
+  var rules = numbers.map(n => random_refusal(edit rng, n, partner))
+  if rng.below(2) == 0 { rng.shuffle(edit rules) }
+  rules.append(random_prices(edit rng))
+
+  (table, migration) = (Table(fields, rules, "none"), migrated(fields, rules, [], limit: 1s))
+  expect migration.ambiguities.is_empty() and migration.rows.all(row => row.origin is not none)
+  for _ in 0..10 {
+    input = random_input(edit rng, fields)
+    expect migration.decide(input) == :decided(table.decide(input))
+  }
 }
