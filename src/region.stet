@@ -192,10 +192,25 @@ pub fn Region.trimmed(self, covers: [read Region]) -> Region {
 }
 
 // Returns a point of the region that none of the covers has, if there is one.
-//
+pub fn Region.find_uncovered(self, covers: [read Region]) -> List<Int>? {
+  claim if result is some(point) { @has(point) and not is_covered(point, covers) }
+
+  claim if result is none {
+    every point: List<Int> {
+      if @has(point) { is_covered(point, covers) }
+    }
+  }
+
+  var dead_ends = List.filled(@sides.size, 0)
+  @search(covers, edit dead_ends)
+}
+
 // This is as hard as satisfiability, so it works as a simple SAT solver does. It trims off each
 // cover that leaves a single region behind, and only splits the region when no such cover is left.
-pub fn Region.find_uncovered(self, covers: [read Region]) -> List<Int>? {
+//
+// It counts the splits on each side that have led nowhere, and splits first where there are most.
+// Otherwise it would meet the same dead end again under every choice for the sides before it.
+fn Region.search(self, covers: [read Region], edit dead_ends: List<Int>) -> List<Int>? {
   claim if result is some(point) { @has(point) and not is_covered(point, covers) }
 
   claim if result is none {
@@ -218,8 +233,10 @@ pub fn Region.find_uncovered(self, covers: [read Region]) -> List<Int>? {
           rest.sides[at] = rest.sides[at].difference(cover.sides[at])
           is_trimmed = true
         }
-        :several(at, count) => if not (split is some(best) and best.count <= count) {
-          split = Split { index, at, count }
+        :several(first, count) => {
+          at = rest.side_to_split(cover, first, dead_ends)
+          rank = (dead_ends[at], -count)
+          if not (split is some(best) and best.rank >= rank) { split = Split { index, at, rank } }
         }
       }
     }
@@ -229,7 +246,8 @@ pub fn Region.find_uncovered(self, covers: [read Region]) -> List<Int>? {
 
       // The outside may need a split for each of the other covers, so it's left to the loop.
       // allow(may-not-terminate): each call is on a smaller region, which fits one more side.
-      if rest.narrowed(at, inside).find_uncovered(near) is some(point) { return point }
+      if rest.narrowed(at, inside).search(near, edit dead_ends) is some(point) { return point }
+      dead_ends[at] += 1
       rest = rest.without(at, inside)
     }
 
@@ -237,6 +255,16 @@ pub fn Region.find_uncovered(self, covers: [read Region]) -> List<Int>? {
   }
 
   rest.lowest()
+}
+
+// Returns the side with most dead ends among those that stick out of a cover, given the first.
+fn Region.side_to_split(self, cover: Region, first: Size, dead_ends: [Int]) -> Size {
+  var best = first
+  for at in first + 1..@sides.size {
+    if dead_ends[at] > dead_ends[best] and not cover.sides[at].includes(@sides[at]) { best = at }
+  }
+
+  best
 }
 
 // Whether a region over some of a point's fields has its values for those.
@@ -299,8 +327,9 @@ spec fn have_same_gaps(a: Region, over_a: [read Region], b: Region, over_b: [rea
   }
 }
 
-// Which cover to split a region along, on which side, and how many sides stick out of that cover.
-type Split { index: Size, at: Size, count: Size }
+// Which cover to split a region along, and on which side. It ranks higher for more dead ends on
+// that side, and then for fewer sides that stick out of the cover.
+type Split { index: Size, at: Size, rank: (Int, Int) }
 
 pub fn borrow_all(regions: [Region]) -> List<read Region> {
   var borrowed = List<read Region>()
