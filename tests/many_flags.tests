@@ -85,3 +85,33 @@ test "such a table is instant, whatever its refusals test and in any order" (see
     expect migration.decide(input) == :decided(table.decide(input))
   }
 }
+
+const bands = Change.band("age", "band", [("child", 0), ("adult", 18), ("senior", 65)])
+
+test "rules with one outcome may each test a flag, and an age that's banded" {
+  rules = numbers.map(n => Rule([is_set(n), :at_least("age", Number(64 - n))], "refer"))
+  migration = migrated(flags + [age], rules, [bands])
+  expect migration.rows.size == 81
+  for set in numbers.map(n => List.filled(1, n)) + [numbers] {
+    expect migration.decide(only(set) + [Fact.category("band", "child")]) == :decided("none")
+    expect migration.decide(only(set) + [Fact.category("band", "adult")])
+      == :ambiguous(["refer", "none"])
+    expect migration.decide(only(set) + [Fact.category("band", "senior")]) == :decided("refer")
+  }
+
+  for band in ["child", "adult", "senior"] {
+    expect migration.decide(only([]) + [Fact.category("band", band)]) == :decided("none")
+  }
+}
+
+test "or each test a flag that unknown is merged into" {
+  fields = numbers.map(n => Field.categories("f{n}", ["no", "yes", "unknown"]))
+  merges = numbers.map(n => Change.regroup("f{n}", "f{n}", [("unknown", "yes")]))
+  migration = migrated(fields, numbers.map(n => Rule([is_set(n)], "refer")), merges)
+  expect migration.rows.size == 41
+  for set in numbers.map(n => List.filled(1, n)) + [numbers] {
+    expect migration.decide(only(set)) == :ambiguous(["refer", "none"])
+  }
+
+  expect migration.decide(only([])) == :decided("none")
+}
