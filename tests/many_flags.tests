@@ -1,8 +1,9 @@
 // Small tables on forty yes-or-no fields, whose simple answers mustn't take a search of them all.
 
-import carryover { Change, Condition, Fact, Field, Migration, Number, Rule, Table }
+import carryover { Change, Condition, Fact, Field, Formula, Migration, Number, Rule, Table }
 import random { Rng }
 import tasks
+import ./model { values_of }
 import ./worlds { pick }
 
 const numbers = List.filled_by(40, n => n)
@@ -114,4 +115,50 @@ test "or each test a flag that unknown is merged into" {
   }
 
   expect migration.decide(only([])) == :decided("none")
+}
+
+// Returns a field, a change that loses some of it, and a condition on it for each flag.
+fn random_loss(edit rng: Rng) -> (Field, Change, List<Condition>) {
+  if rng.below(3) == 0 {
+    halves = Change.regroup("r", "r", List.filled_by(50, n => ("r{n}", "half{n % 2}")))
+    count = pick(edit rng, [40, 50])  // With 40, the flags together take every region.
+    field = Field { name: "r", kind: :categories(List.filled_by(count, n => "r{n}")) }
+    change = if count == 50 and rng.below(2) == 0 { halves } else { Change.drop("r") }
+    return (field, change, numbers.map(n => Condition.one_of("r", ["r{n}"])))
+  }
+
+  rounded = Change.rescale("age", "age", Formula { over: 50, rounding: :floor })
+  var limits = numbers.map(_ => Number(10 + rng.below(60)))
+  if rng.below(2) == 0 { limits.sort_by(limit => -limit) }
+  is_upper = rng.below(2) == 0
+  conditions = limits.map(limit => {
+    if is_upper { Condition.below("age", 80 - limit) } else { Condition.at_least("age", limit) }
+  })
+
+  (age, pick(edit rng, [bands, rounded, Change.drop("age")]), conditions)
+}
+
+test "such rules are instant and give the right verdicts, whatever is lost" (seed: u64) {
+  var rng = random.new(seed)
+  (field, change, conditions) = random_loss(edit rng)
+  var rules = numbers.map(n => Rule([is_set(n), conditions[n]], "refer"))
+  if rng.below(2) == 0 { rules.push(Rule([pick(edit rng, conditions)], "other")) }
+
+  table = Table(flags + [field], rules, "none")
+  migration = migrated(table.fields(), rules, [change], limit: 2s)
+  for odds in [1, 2, 10, 40] {
+    kept = only(numbers.filter(_ => rng.below(odds) == 0))
+    var behind = Map<List<Fact>, Set<Text>>()
+    for lost in values_of(field) {
+      input = kept + [lost]
+      behind.get_or_insert(migration.convert(input), Set()).add(table.decide(input))
+    }
+
+    for input, outcomes in behind {
+      match migration.decide(input) {
+        :decided(outcome) => expect outcomes.keys() == [outcome]
+        :ambiguous(competing) => expect Set.of(competing) == outcomes
+      }
+    }
+  }
 }
