@@ -14,6 +14,10 @@ pub data Piece { new: Region, old: Region }
 // piece, either the rule matches all the old values, or each new value stands for all of them.
 pub data RuleImage { matches: Region, outcome: Int, pieces: List<Piece> }
 
+// Each rule that repeats an outcome may double the areas. A table with only this many can afford
+// that, and its rows then show what each of them does.
+const few_repeats = 8
+
 // The last rule has to match everything.
 pub fn rewrite(rules: [RuleImage], ties: [Tie], whole: Piece, take is_numeric: List<Bool>) -> Rows {
   // Whatever a new input stands for, that old input's outcome is among those of its row. So where a
@@ -29,7 +33,8 @@ pub fn rewrite(rules: [RuleImage], ties: [Tie], whole: Piece, take is_numeric: L
   claim every to: List<Int> { (result.outcomes_at(to) is not none) == whole.new.has(to) }
 
   var rows = Rows(is_numeric)
-  cover(edit rows, rules, ties, whole, [], 0)
+  repeats = rules.size - Set.of(rules.map(rule => rule.outcome)).size
+  cover(edit rows, rules, ties, whole, [], 0, may_skip: repeats > few_repeats)
   rows
 }
 
@@ -42,6 +47,7 @@ fn cover(
   area: Piece,
   winners: [Size],
   start: Size,
+  may_skip: Bool,
 ) {
   proved require every winner in winners { winner < start }
   claim fills_only(area.new, old rows, rows)
@@ -83,6 +89,7 @@ fn cover(
         return
       }
 
+      if may_skip and can_skip(next, part.old, rules, ties, found) { continue }
       if not rows.is_open(part.new) {
         // A merge makes many small areas, which are often full long before the last rule.
         if ties.size > 0 and winners.size > 0 and not rows.is_open(area.new) { return }
@@ -92,7 +99,7 @@ fn cover(
       more = (copy found) + [next]
       if is_contested(part.old, rules, ties, more) {
         // allow(may-not-terminate): each call starts at a later rule.
-        cover(edit rows, rules, ties, part, more, next + 1)
+        cover(edit rows, rules, ties, part, more, next + 1, may_skip)
       } else {
         rows.add(row_for(part.new, rules, more))
       }
@@ -123,6 +130,55 @@ fn is_contested(inputs: Region, rules: [RuleImage], ties: [Tie], winners: [Size]
   outcomes = outcomes_of(rules, winners)
   later = rules[winners[winners.size - 1] + 1..]
   later.any(rule => not outcomes.has(rule.outcome) and rule.matches.overlaps(inputs))
+}
+
+// Whether a rule needs no area of its own for the old inputs of one of its pieces, since it adds no
+// outcome to the winners', and hides none of a later rule's.
+fn can_skip(rule: Size, inputs: Region, rules: [RuleImage], ties: [Tie], winners: [Size]) -> Bool {
+  claim if result { has_outcome_of(rules, winners, rule) }
+
+  if not winners.any(winner => rules[winner].outcome == rules[rule].outcome) { return false }
+  outcomes = outcomes_of(rules, winners)
+  var others = List<read RuleImage>(), claimed = List<read Region>()
+  for winner in winners {
+    others.push(rules[winner])
+    claimed.push(rules[winner].matches)
+  }
+
+  for later in rules[rule + 1..] { others.push(later) }
+  own = rules[rule].matches
+  taken = inputs.intersection(own).trimmed(claimed)
+  any axis in 0..rules[rule].pieces[0].old.sides.size {
+    not ties.any(tie => tie.axis == axis)
+      and have_twins(taken, axis, inputs.sides[axis].difference(own.sides[axis]), others, outcomes)
+  }
+}
+
+// Whether one of the spare classes can replace any of these inputs' own on an axis, and leave each
+// with the same rule, if that has a new outcome. A new input stands for both or neither, since a
+// piece only has spare classes on an axis where each new value stands for all of them.
+fn have_twins(
+  inputs: Region,
+  axis: Size,
+  take spare: IntSet,
+  rules: [read RuleImage],
+  known: IntSet,
+) -> Bool {
+  if spare.is_empty() { return false }
+  own = inputs.sides[axis]
+  var both = copy inputs, left = spare
+  both.sides[axis] = own.union(left)
+  for rule in rules {
+    if not rule.matches.overlaps(both) { continue }
+    classes = rule.matches.sides[axis]
+
+    // No rule may take a twin but not its original, and one with a new outcome has to take both.
+    if not classes.includes(own) { left = left.difference(classes) }
+    if not known.has(rule.outcome) and classes.overlaps(own) { left = left.intersection(classes) }
+    if left.is_empty() { return false }
+  }
+
+  true
 }
 
 // Whether some of these old inputs match none of the winners.
@@ -176,10 +232,17 @@ spec fn is_pending(
     and rows.outcomes_at(to) is none
 }
 
-// Whether an old input goes to one of the winners, or else gets as far as the next rule.
+spec fn has_outcome_of(rules: [RuleImage], winners: [Size], rule: Int) -> Bool {
+  0 <= rule < rules.size and any winner in winners {
+    winner < rules.size and rules[winner].outcome == rules[rule].outcome
+  }
+}
+
+// Whether an old input gets the outcome of one of the winners, or else gets as far as the next
+// rule.
 spec fn is_accounted_for(rules: [RuleImage], winners: [Size], next: Int, from: [Int]) -> Bool {
   if winner_of(rules, from) is some(rule) {
-    rule >= next or any winner in winners { winner == rule }
+    rule >= next or has_outcome_of(rules, winners, rule)
   } else {
     true
   }
@@ -214,6 +277,7 @@ spec fn is_on_track(
           left.has(from)
             and is_accounted_for(rules, found, next, from)
             and (winner_of(rules, from) != next
+              or has_outcome_of(rules, found, next)
               or every done, piece in rules[next].pieces { done >= tried or not piece.new.has(to) })
         } else {
           keeps_outcome(rows, rules, from, to)

@@ -3,15 +3,23 @@
 import carryover { Ambiguity, Fact, Migration, Ruling, Table, Verdict }
 import random { Rng }
 import ./model { World, all_inputs, fallback, key_of, meets }
-import ./worlds { random_cut_down, random_policy, random_world }
+import ./worlds { random_cut_down, random_policy, random_world, with_repeats }
 
 fn migrate(world: World) -> Migration {
   Migration(Table(world.fields, world.rules, fallback), world.changes)
 }
 
-// The mark is too rare in most worlds for its corners to be reached, so it has some of its own.
-fn either_world(edit rng: Rng) -> World {
-  if each(false, true) { random_cut_down(edit rng) } else { random_world(edit rng) }
+// The mark is too rare in most worlds for its corners to be reached, so it has some of its own. So
+// do the rules that are skipped for repeating an outcome.
+fn any_world(edit rng: Rng) -> World {
+  match each(0..3) {
+    0 => random_world(edit rng)
+    1 => random_cut_down(edit rng)
+    else => {
+      world = random_world(edit rng)
+      with_repeats(edit rng, world)
+    }
+  }
 }
 
 fn possible_outcomes(verdict: Verdict) -> Set<Text> {
@@ -23,7 +31,7 @@ fn possible_outcomes(verdict: Verdict) -> Set<Text> {
 
 test "a converted input keeps its outcome, or is ambiguous among just those behind it" (seed: u64) {
   var rng = random.new(seed)
-  world = either_world(edit rng)
+  world = any_world(edit rng)
   migration = migrate(world)
   behind = world.outcomes_by_key()
   for input in all_inputs(world.fields) {
@@ -36,7 +44,7 @@ test "a converted input keeps its outcome, or is ambiguous among just those behi
 
 test "every new input has just the outcomes of the old ones that it stands for" (seed: u64) {
   var rng = random.new(seed)
-  world = either_world(edit rng)
+  world = any_world(edit rng)
   migration = migrate(world)
   sources = world.sources_by_key()
   inputs = all_inputs(migration.fields())
@@ -53,7 +61,7 @@ test "every new input has just the outcomes of the old ones that it stands for" 
 
 test "a row comes from the first rule that wins for something behind its inputs" (seed: u64) {
   var rng = random.new(seed)
-  world = either_world(edit rng)
+  world = any_world(edit rng)
   migration = migrate(world)
   sources = world.sources_by_key()
   for input in all_inputs(migration.fields()) {
@@ -65,13 +73,13 @@ test "a row comes from the first rule that wins for something behind its inputs"
 
 test "the new fields are in the order of those that they replace" (seed: u64) {
   var rng = random.new(seed)
-  world = either_world(edit rng)
+  world = any_world(edit rng)
   expect migrate(world).fields().map(field => field.name) == world.new_names()
 }
 
 test "the rows as they're written give every verdict, and each row is needed" (seed: u64) {
   var rng = random.new(seed)
-  migration = migrate(either_world(edit rng))
+  migration = migrate(any_world(edit rng))
   var used = Set<Size>()
   for input in all_inputs(migration.fields()) {
     at = try migration.rows.find_where(row => meets(input, row.when))
@@ -89,7 +97,7 @@ fn is_affected(input: [Fact], ambiguity: Ambiguity, migration: Migration) -> Boo
 
 test "each ambiguous input is in exactly one report, and no other input is in any" (seed: u64) {
   var rng = random.new(seed)
-  migration = migrate(either_world(edit rng))
+  migration = migrate(any_world(edit rng))
   for input in all_inputs(migration.fields()) {
     reports = migration.ambiguities.filter(ambiguity => is_affected(input, ambiguity, migration))
     match migration.decide(input) {
@@ -101,7 +109,7 @@ test "each ambiguous input is in exactly one report, and no other input is in an
 
 test "a report's exceptions are just the earlier rows that take some of its inputs" (seed: u64) {
   var rng = random.new(seed)
-  migration = migrate(either_world(edit rng))
+  migration = migrate(any_world(edit rng))
   inputs = all_inputs(migration.fields())
   for report in migration.ambiguities {
     own = inputs.filter(input => meets(input, report.when))
@@ -113,7 +121,7 @@ test "a report's exceptions are just the earlier rows that take some of its inpu
 
 test "a report's two old inputs get different outcomes, and become its example" (seed: u64) {
   var rng = random.new(seed)
-  world = either_world(edit rng)
+  world = any_world(edit rng)
   migration = migrate(world)
   behind = world.outcomes_by_key()
   sources = world.sources_by_key()
@@ -163,7 +171,7 @@ fn ruled_outcome(input: [Fact], verdict: Verdict, policy: [Ruling]) -> Text? {
 
 test "a policy settles just the ambiguous inputs, and has to settle them all" (seed: u64) {
   var rng = random.new(seed)
-  world = either_world(edit rng)
+  world = any_world(edit rng)
   migration = migrate(world)
   policy = random_policy(edit rng, world, migration.fields())
   inputs = all_inputs(migration.fields())

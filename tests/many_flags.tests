@@ -142,7 +142,11 @@ test "such rules are instant and give the right verdicts, whatever is lost" (see
   var rng = random.new(seed)
   (field, change, conditions) = random_loss(edit rng)
   var rules = numbers.map(n => Rule([is_set(n), conditions[n]], "refer"))
-  if rng.below(2) == 0 { rules.push(Rule([pick(edit rng, conditions)], "other")) }
+
+  // Rules that hide another outcome need a row for each two of them, so there are fewer of those.
+  if rng.below(2) == 0 {
+    rules = rules[..24] + [Rule([pick(edit rng, conditions)], "other")]
+  }
 
   table = Table(flags + [field], rules, "none")
   migration = migrated(table.fields(), rules, [change], limit: 2s)

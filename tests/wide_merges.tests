@@ -5,7 +5,7 @@ import carryover { Migration, Table }
 import random
 import tasks
 import ./model { World, all_inputs, fallback, key_of, meets }
-import ./worlds { random_merge, widened }
+import ./worlds { random_merge, widened, with_repeats }
 
 fn migrate(world: World) -> Migration {
   tasks.isolated(tasks.Limits { memory: 100 << 20 }, () => {
@@ -15,7 +15,8 @@ fn migrate(world: World) -> Migration {
 
 test "every new input has just the outcomes of the old ones that it stands for" (seed: u64) {
   var rng = random.new(seed), used = Set<Size>()
-  world = random_merge(edit rng)
+  var world = random_merge(edit rng)
+  if each(false, true) { world = with_repeats(edit rng, world) }
   migration = migrate(widened(world))
   sources = world.sources_by_key()
   for input in all_inputs(migration.fields()) {

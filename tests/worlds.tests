@@ -68,6 +68,16 @@ pub fn random_merge(edit rng: Rng) -> World {
   World { fields, rules, changes }
 }
 
+// Replaces a world's rules by a dozen narrow ones or more, which mostly have one outcome.
+pub fn with_repeats(edit rng: Rng, take world: World) -> World {
+  world.rules = List.filled_by(12 + rng.below(4), _ => {
+    when = List.filled_by(2, _ => random_condition(edit rng, pick(edit rng, world.fields)))
+    Rule(when, if rng.below(4) > 0 { outcomes[0] } else { pick(edit rng, outcomes) })
+  })
+
+  world
+}
+
 // Gives each recode more flags to merge, in cases that are never reached.
 pub fn widened(take world: World) -> World {
   for edit change in world.changes {
