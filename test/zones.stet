@@ -1,7 +1,8 @@
-// Drops and merges the zones of price lists in which each zone has its own weight limits, within
-// the owner's limit on time.
+// Drops and merges the zones of price lists in which each zone has its own weight limits. A list
+// that's kept zone by zone has to be about as quick as the same rules sorted by limit.
 
-import carryover { Change, Fact, Field, Migration, Number, Rule, Table }
+import carryover { Case, Change, Condition, Fact, Field, Migration, Number, Rule, Table, Verdict }
+import random
 import tasks
 
 const zone_count = 50
@@ -10,27 +11,53 @@ const zones = List.filled_by(zone_count, n => "z{n}")
 const merge =
   Change.regroup("zone", "zone", List.filled_by(zone_count, n => ("z{n}", "group{n / 10}")))
 
-// The rules come zone by zone, and each has a price of its own.
-fn price_list(brackets: Size) -> Table {
-  rules = List.filled_by(zone_count * brackets, n => {
+// Keeps every zone, and adds one that could be taken for any of them.
+const addition = Change.recode(
+  ["zone"],
+  [Field { name: "zone", kind: :categories(zones + ["new"]) }],
+  zones.map(zone => Case([:one_of("zone", [zone])], [:one_of("zone", [zone])])),
+)
+
+// How a bracket's limit goes from one zone to the next. Ranges rise, and have a lower limit too.
+type Limits = rising | falling | scattered | ranges
+
+// Each rule has a price of its own.
+fn price_list(brackets: Size, limits: Limits, is_sorted: Bool = false) -> Table {
+  var rng = random.new(1)
+  var drafts = List.filled_by(zone_count * brackets, n => {
     (zone, bracket) = (n / brackets, n % brackets)
-    limit = Number(zone_count * bracket + zone)
-    Rule([:one_of("zone", [zones[zone]]), :at_most("kg", limit)], "z{zone} price{bracket}")
+    limit = Number(
+      zone_count * bracket + match limits {
+        :rising | :ranges => zone
+        :falling => zone_count - 1 - zone
+        :scattered => rng.below(zone_count)
+      }
+    )
+
+    var when: List<Condition> = [:one_of("zone", [zones[zone]]), :at_most("kg", limit)]
+    if limits is :ranges { when.push(:above("kg", limit - Number(zone_count))) }
+    (limit, Rule(when, "z{zone} price{bracket}"))
   })
 
+  if is_sorted { drafts.sort_by(draft => draft.0) }
   kg = Field.numbers("kg", 0, Number(zone_count * brackets))
-  Table([Field { name: "zone", kind: :categories(zones) }, kg], rules, "none")
+  Table(
+    [Field { name: "zone", kind: :categories(zones) }, kg],
+    drafts.map(draft => draft.1),
+    "none",
+  )
 }
 
-fn migrated(title: Str, table: Table, change: Change) -> Migration {
+// The owner allows 10 seconds.
+fn migrated(title: Str, table: Table, change: Change, limit: Duration = 10s) -> Migration {
   start = Clock.monotonic()
-  migration = tasks.isolated(tasks.Limits { cpu: :total(10s) }, () => Migration(table, [change]))
+  migration = tasks.isolated(tasks.Limits { cpu: :total(limit) }, () => Migration(table, [change]))
   Console.print("{title}: {migration.rows.size} rows, {Clock.monotonic() - start}")
   migration
 }
 
 fn check_owners_cases() {
-  dropped = migrated("dropped", price_list(40), :drop("zone"))
+  dropped = migrated("dropped", price_list(40, :rising), :drop("zone"))
   if dropped.rows.size != 2001
       or dropped.ambiguities.size != 2000
       or dropped.decide([Fact.number("kg", 1999)]) != :ambiguous(["z49 price39", "none"])
@@ -38,10 +65,39 @@ fn check_owners_cases() {
     panic("dropping the zones gave the wrong answer")
   }
 
-  merged = migrated("merged", price_list(100), merge)
+  merged = migrated("merged", price_list(100, :rising), merge)
   if merged.rows.size != 5001 or merged.ambiguities.size != 5000 {
     panic("merging the zones gave the wrong answer")
   }
 }
 
-fn main() { check_owners_cases() }
+fn possible_outcomes(verdict: Verdict) -> Set<Text> {
+  match verdict {
+    :decided(outcome) => Set.of([outcome])
+    :ambiguous(outcomes) => Set.of(outcomes)
+  }
+}
+
+// The limit leaves room for a busy machine, but not for time that grows with the cube of the rules.
+fn compare_orders(title: Str, limits: Limits, change: Change, zone: [Fact]) {
+  start = Clock.monotonic()
+  sorted = migrated("{title}, sorted", price_list(40, limits, is_sorted: true), change)
+  limit = (Clock.monotonic() - start) * 5 + 1s
+  by_zone = migrated("{title}, by zone", price_list(40, limits), change, limit)
+  for kg in 0..=2000 {
+    input = zone + [Fact.number("kg", Number(kg))]
+    if possible_outcomes(by_zone.decide(input)) != possible_outcomes(sorted.decide(input)) {
+      panic("{title}: the order of the rules changed the verdict on {input}")
+    }
+  }
+}
+
+fn main() {
+  for limits in Limits.all {
+    compare_orders("{limits.name}, dropped", limits, :drop("zone"), [])
+    compare_orders("{limits.name}, merged", limits, merge, [:category("zone", "group3")])
+    compare_orders("{limits.name}, added to", limits, addition, [:category("zone", "new")])
+  }
+
+  check_owners_cases()
+}
