@@ -66,6 +66,9 @@ fn cover(
 
   spec task = Task { rows, rules, ties, area, winners, start }
   var inputs = copy area.old, found = copy winners
+
+  // Most of an area may have rows already, and a search of them for each later rule would be slow.
+  var open = rows.open_part(area.new)
   for next in start..rules.size {
     invariant fills_only(area.new, old rows, rows)
       and is_on_track(task, rows, inputs, found, next, 0)
@@ -74,7 +77,7 @@ fn cover(
       invariant fills_only(area.new, old rows, rows)
         and is_on_track(task, rows, inputs, found, next, tried)
 
-      if not piece.new.overlaps(area.new) { continue }
+      if not piece.new.overlaps(open) { continue }
       part = Piece { new: area.new.intersection(piece.new), old: inputs.starting_with(piece.old) }
       if not has_unclaimed(part.old.intersection(rules[next].matches), rules, ties, found) {
         continue
@@ -102,6 +105,12 @@ fn cover(
         cover(edit rows, rules, ties, part, more, next + 1, may_skip)
       } else {
         rows.add(row_for(part.new, rules, more))
+      }
+
+      match open.overhang(part.new) {
+        :nowhere => return
+        :only(side) => open = open.without(side, part.new.sides[side])
+        :several(_, _) => {}
       }
     }
   }

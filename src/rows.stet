@@ -34,6 +34,18 @@ pub fn Rows.is_open(self, region: Region) -> Bool {
   region.find_uncovered(covers) is not none
 }
 
+// Returns a part of the region that has every point of it that's in no row yet.
+pub fn Rows.open_part(self, region: Region) -> Region {
+  claim every point: List<Int> {
+    if region.has(point) and @outcomes_at(point) is none { result.has(point) }
+  }
+
+  // Among rising limits, the last takes all that the others would.
+  var covers = List<read Region>()
+  for row in reverse @list { covers.push(row.region) }
+  region.trimmed(covers)
+}
+
 // Adds a row at the end, and folds into it any rows of the same rule that it can stand in for.
 pub fn Rows.add(edit self, take row: Row) {
   claim every point: List<Int> {

@@ -81,7 +81,7 @@ fn possible_outcomes(verdict: Verdict) -> Set<Text> {
 // The limit leaves room for a busy machine, but not for time that grows with the cube of the rules.
 fn compare_orders(title: Str, limits: Limits, change: Change, zone: [Fact]) {
   start = Clock.monotonic()
-  sorted = migrated("{title}, sorted", price_list(40, limits, is_sorted: true), change)
+  sorted = migrated("{title}, sorted", price_list(40, limits, is_sorted: true), change, 1m)
   limit = (Clock.monotonic() - start) * 5 + 1s
   by_zone = migrated("{title}, by zone", price_list(40, limits), change, limit)
   for kg in 0..=2000 {
