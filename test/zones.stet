@@ -1,7 +1,9 @@
 // Drops and merges the zones of price lists in which each zone has its own weight limits. A list
 // that's kept zone by zone has to be about as quick as the same rules sorted by limit.
 
-import carryover { Case, Change, Condition, Fact, Field, Migration, Number, Rule, Table, Verdict }
+import carryover {
+  Case, Change, Condition, Fact, Field, Formula, Migration, Number, Rule, Table, Verdict,
+}
 import random
 import tasks
 
@@ -49,15 +51,15 @@ fn price_list(brackets: Size, limits: Limits, is_sorted: Bool = false) -> Table 
 }
 
 // The owner allows 10 seconds.
-fn migrated(title: Str, table: Table, change: Change, limit: Duration = 10s) -> Migration {
+fn migrated(title: Str, table: Table, changes: [Change], limit: Duration = 10s) -> Migration {
   start = Clock.monotonic()
-  migration = tasks.isolated(tasks.Limits { cpu: :total(limit) }, () => Migration(table, [change]))
+  migration = tasks.isolated(tasks.Limits { cpu: :total(limit) }, () => Migration(table, changes))
   Console.print("{title}: {migration.rows.size} rows, {Clock.monotonic() - start}")
   migration
 }
 
 fn check_owners_cases() {
-  dropped = migrated("dropped", price_list(40, :rising), :drop("zone"))
+  dropped = migrated("dropped", price_list(40, :rising), [:drop("zone")])
   if dropped.rows.size != 2001
       or dropped.ambiguities.size != 2000
       or dropped.decide([Fact.number("kg", 1999)]) != :ambiguous(["z49 price39", "none"])
@@ -65,9 +67,32 @@ fn check_owners_cases() {
     panic("dropping the zones gave the wrong answer")
   }
 
-  merged = migrated("merged", price_list(100, :rising), merge)
+  merged = migrated("merged", price_list(100, :rising), [merge])
   if merged.rows.size != 5001 or merged.ambiguities.size != 5000 {
     panic("merging the zones gave the wrong answer")
+  }
+}
+
+// Each product has a limit of its own in one zone, so grams leave a gap beside every one of those.
+fn check_finer_unit() {
+  products = List.filled_by(4000, n => "p{n}")
+  rules = List.filled_by(products.size, n => {
+    Rule(
+      [:one_of("product", [products[n]]), :one_of("zone", ["z0"]), :at_most("kg", Number(3 * n))],
+      "cheap",
+    )
+  })
+
+  fields = [
+    Field { name: "product", kind: :categories(products) },
+    Field { name: "zone", kind: :categories(zones) },
+    Field.numbers("kg", 0, 12_000),
+  ]
+
+  to_grams = Change.rescale("kg", "g", Formula { times: 1000 })
+  if migrated("merged, in grams", Table(fields, rules, "none"), [merge, to_grams]).rows.size
+      != 4001 {
+    panic("merging the zones in grams gave the wrong answer")
   }
 }
 
@@ -81,9 +106,9 @@ fn possible_outcomes(verdict: Verdict) -> Set<Text> {
 // The limit leaves room for a busy machine, but not for time that grows with the cube of the rules.
 fn compare_orders(title: Str, limits: Limits, change: Change, zone: [Fact]) {
   start = Clock.monotonic()
-  sorted = migrated("{title}, sorted", price_list(40, limits, is_sorted: true), change, 1m)
+  sorted = migrated("{title}, sorted", price_list(40, limits, is_sorted: true), [change], 1m)
   limit = (Clock.monotonic() - start) * 5 + 1s
-  by_zone = migrated("{title}, by zone", price_list(40, limits), change, limit)
+  by_zone = migrated("{title}, by zone", price_list(40, limits), [change], limit)
   for kg in 0..=2000 {
     input = zone + [Fact.number("kg", Number(kg))]
     if possible_outcomes(by_zone.decide(input)) != possible_outcomes(sorted.decide(input)) {
@@ -100,4 +125,5 @@ fn main() {
   }
 
   check_owners_cases()
+  check_finer_unit()
 }
