@@ -23,9 +23,17 @@ pub fn Illustrator.new(view: View, conversion: Conversion) -> Illustrator {
   for at, link in conversion.links {
     all = view.whole.new.sides[..]
     end = start + link.new.fields.size
-    for cell in view.axes[at].cells {
-      if cell.is_converted { continue }
-      unconverted.push(Region { sides: all[..start] + cell.region.sides + all[end..] })
+    var regions = view.axes[at].cells.filter(cell => not cell.is_converted).map(cell => cell.region)
+
+    // A finer unit has a gap beside every limit, and each report would cut those off one by one.
+    if link.new.fields.size == 1 {
+      regions = [
+        Region { sides: [IntSet.of_spans(regions.flat_map(region => region.sides[0].spans))] },
+      ]
+    }
+
+    for region in regions {
+      unconverted.push(Region { sides: all[..start] + region.sides + all[end..] })
     }
 
     start = end
