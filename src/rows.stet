@@ -1,7 +1,7 @@
 // The rows of a rewritten table. The first row that has a point gives its possible outcomes.
 
 import ./int_set { IntSet }
-import ./region { Region, share_points }
+import ./region { Region, is_covered, share_points }
 
 // `origin` is the position of the old rule that the row comes from.
 pub data Row { region: Region, outcomes: IntSet, origin: Size }
@@ -29,9 +29,7 @@ pub fn Rows.is_open(self, region: Region) -> Bool {
     }
   }
 
-  var covers = List<read Region>()
-  for row in @list { covers.push(row.region) }
-  region.find_uncovered(covers) is not none
+  region.find_uncovered(@covers()) is not none
 }
 
 // Returns a part of the region that has every point of it that's in no row yet.
@@ -40,10 +38,18 @@ pub fn Rows.open_part(self, region: Region) -> Region {
     if region.has(point) and @outcomes_at(point) is none { result.has(point) }
   }
 
-  // Among rising limits, the last takes all that the others would.
+  region.trimmed(@covers())
+}
+
+// The last row comes first, since among rising limits it takes all that the others would.
+fn Rows.covers(self) -> List<read Region> {
+  claim every point: List<Int> {
+    is_covered(point, result) == (@outcomes_at(point) is not none)
+  }
+
   var covers = List<read Region>()
   for row in reverse @list { covers.push(row.region) }
-  region.trimmed(covers)
+  covers
 }
 
 // Adds a row at the end, and folds into it any rows of the same rule that it can stand in for.
