@@ -72,10 +72,12 @@ fn cover(
   for next in start..rules.size {
     invariant fills_only(area.new, old rows, rows)
       and is_on_track(task, rows, inputs, found, next, 0)
+    invariant rows.is_open_only_in(area.new, open)
 
     for tried, piece in rules[next].pieces {
       invariant fills_only(area.new, old rows, rows)
         and is_on_track(task, rows, inputs, found, next, tried)
+      invariant rows.is_open_only_in(area.new, open)
 
       if not piece.new.overlaps(open) { continue }
       part = Piece { new: area.new.intersection(piece.new), old: inputs.starting_with(piece.old) }
@@ -120,6 +122,10 @@ fn cover(
 }
 
 fn row_for(region: Region, rules: [RuleImage], winners: [Size]) -> Row {
+  claim result.region == region and every rule: Int {
+    if has_outcome_of(rules, winners, rule) { result.outcomes.has(rules[rule].outcome) }
+  }
+
   Row { region, outcomes: outcomes_of(rules, winners), origin: winners[0] }
 }
 

@@ -34,9 +34,7 @@ pub fn Rows.is_open(self, region: Region) -> Bool {
 
 // Returns a part of the region that has every point of it that's in no row yet.
 pub fn Rows.open_part(self, region: Region) -> Region {
-  claim every point: List<Int> {
-    if region.has(point) and @outcomes_at(point) is none { result.has(point) }
-  }
+  claim @is_open_only_in(region, result)
 
   region.trimmed(@covers())
 }
@@ -167,6 +165,13 @@ fn Rows.reach(self, at: Size) -> Reach {
 
     unless = remaining
     if unless.size == count { return Reach { region, unless } }
+  }
+}
+
+// Whether each point of a region either has a row, or is in this part of it.
+pub spec fn Rows.is_open_only_in(self, region: Region, part: Region) -> Bool {
+  every point: List<Int> {
+    if region.has(point) and @outcomes_at(point) is none { part.has(point) }
   }
 }
 
