@@ -1,7 +1,7 @@
 # Notes
 
 ## Open questions
-None.
+- **Should a line that rounding left in place be in doubt, if my policy moves another onto it?** With `g >= 5000` for the EU and `g > 4500` for the UK, rounded down to kilograms and settled as light, both lines end up between 4 and 5 kg. Rule 12 asks for a report, so for now 4700 g is reported later, in both zones. With the mark, the line that's on the step wins instead, as it did before.
 
 ## Rules that must always hold
 1. Outside the reported ambiguous cases, a converted input gets exactly the outcome that it had before.
@@ -11,7 +11,7 @@ None.
 5. A mistake in my table, changes, policy or input is refused, and never skipped or guessed at.
 6. However many fields I merge, a converted input keeps its outcome outside the reported cases, and no report is a false alarm.
 7. A mistake in a condition is refused wherever I give it, and never skipped.
-8. Shortening never changes an outcome, now or in a later migration.
+8. Shortening never changes an outcome, now or in a later migration. The short table and the resolved one give the same verdicts however many follow, apart from the exception below for a ruling that draws its own line.
 9. No old rule disappears without my being told: it's either carried on or listed as lost, and never both.
 10. If I mark my old numbers as cut down, it makes no difference whether I wrote `age <= 17` or `age < 18`.
 11. Without that mark, a rescaling gives every answer that it gave before there was one. The exception is the wording of limits, with what follows from it in later stages, as far as rules 8 and 12 need.
@@ -36,6 +36,7 @@ None.
 - A limit may be outside its field's range or between its steps, so long as its condition isn't one of the slips in README.md. An input may be neither.
 - A case whose `then` isn't a slip, but that no new value meets, is refused too.
 - A rule that never matches first gets no row. Nor does one that only ever competes with an earlier rule, and its outcome is listed in that rule's ambiguous row.
+- If more than eight rules repeat an outcome, one that adds no outcome to an earlier rule's row, and hides none, may get no row of its own within it.
 - A row's `origin` is the first rule that wins for any old input behind it.
 - Bands that have the same name are one category. The bands or cases of a change have to cover every old value.
 - A new field takes the place of the first old field that it replaces, and added fields go last. A rescaled field's range is the old range, converted. The mark widens it to every new value that I'd have recorded within the old range, and it's refused as too large if that passes 9 trillion.

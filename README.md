@@ -66,6 +66,8 @@ The changes in a list all happen at once. An old field can be in only one, and a
 | `:recode(fields, new_fields, cases)` | Merges or splits fields. The first `Case(when, then)` whose `when` the old values meet says what the new values meet. Arithmetic across fields, such as feet and inches to inches, needs a case for each value. |
 | `:drop(field)`, `:add(Field)` | Removes a field, or adds one that the old data says nothing about. |
 
+**Rounding can move a line by up to a step, so stages needn't match one direct migration.** If your formula doesn't take a limit exactly to a new step, the resolved table draws its line both ways, and a later, finer unit reports the values between those two steps. Rounded down to whole kilograms, `lb > 50` becomes `kg >= 23 and kg > 22`, so 22,001 to 22,999 g are in doubt. A line that rounding leaves in place keeps its wording, as when `g >= 5000` becomes `kg >= 5`.
+
 Rescaling takes an old number to be exact, and not already rounded. So `age <= 17` in years becomes `months <= 204`, while `age < 18` becomes `months < 216`. Someone of 17 and a half only matches the second, and that isn't reported. If your old numbers were cut down to their step, as completed years are, mark the rescaling:
 
 ```
@@ -111,9 +113,21 @@ The lists are in the order that you gave, and have `none` for the old `otherwise
 Nothing in the table is needless. Deleting a rule would change an outcome, and so would joining two rules that have one outcome, at the place of either. Deleting a condition would change an outcome, or a verdict in a later migration. So a limit that looks needless, as in `kg <= 5 and kg < 6`, keeps the values in between in doubt. The table needn't be the shortest possible, but the same request always gives the same one, and a resolved table with nothing needless comes back unchanged.
 
 ## Size
-A wide range of numbers costs no more than a narrow one. A price list of 10,000 rules takes a few seconds, and so does merging 40,000 postcodes. Time usually grows with the square of the number of rules or rows.
+A wide range of numbers costs no more than a narrow one. A price list of 10,000 rules takes a few seconds, and so does merging 40,000 postcodes. Time usually grows with the square of the number of rules or rows. These were measured on one core:
 
-The number of rows can grow exponentially if many overlapping rules all depend on what was lost, or if one rule depends on many fields that each lose something. In test/large.stet, 300 random overlapping rules give 6,500 ambiguities in a few seconds, while 600 such rules were still running after 100 seconds.
+| Table and changes | Rules | Time |
+|-|-|-|
+| Refusals on a flag and a region each, before prices that cover everything, with no changes | 44, 204 | 8 ms, 0.6 s |
+| One outcome for a flag each and an age that's banded, or for flags that `unknown` is merged into | 40 | 20 ms |
+| Fifty zones with their own weight limits, kept zone by zone or sorted by limit, and dropped | 2,000, 4,000 | 1 to 2 s, 4 s by zone |
+| The same, merged into five zones | 5,000, 10,000 | 3 s, 15 s by zone |
+| Products with their own weight limits, with a finer unit and a merge together | 4,000, 8,000 | 3 s, 13 s |
+
+These stay slow:
+- **Many overlapping rules that all depend on what was lost.** In test/large.stet, 300 random ones give 5,900 ambiguities in a few seconds, while 600 give 30,000 in 70 seconds.
+- **Rules with different outcomes that each depend on a loss of their own.** Each rule doubles the rows, so 12 give 4,096 in 2.5 seconds. The rows also grow exponentially if one rule depends on many fields that each lose something.
+- **Rules with one outcome that can hide later rules with others.** Forty, each on a flag and an age that's banded, give 4,500 rows in 9 seconds if two rules with other outcomes follow them.
+- **Rules with one outcome that each test a kept flag, and another that one wide `:recode` merges.** There's only a row for each, but each doubles the time: 1 second for 14 rules, and 26 for 18.
 
 One `:recode` can merge dozens of fields. Replacing 50 yes-or-no fields by the first that's yes takes under a tenth of a second with a rule for each, in any order, and about a second and 50 MB if those rules also test an age that's kept. The time still grows with the rows, so rules that test a kept field of 200 categories, or ten different kept fields, give nearly 6,000 rows in 5 to 15 seconds. Rules that each test several of the merged fields are usually quick too, but even a few dozen can be arranged to take exponential time.
 
@@ -121,7 +135,7 @@ Two other kinds of `:recode` can be slow even if they lose nothing:
 - **Splitting a field into many** reports the combinations that nothing becomes. 50 yes-or-no fields give 1,200 reports, in 25 seconds.
 - **Thousands of cases that overlap,** such as 3,000 rising limits in each of two regions, take minutes.
 
-Shortening adds to those times. Together with the migration, it takes under a second for fifty overlapping rules on seven fields that resolve to 500, or for a merge of 50 flags. A price list of 2,000 rules usually takes about a second, and up to 6 if its rules are for overlapping sets of zones. The 300 random rules above, which resolve to 8,000, take half a minute.
+Shortening adds to those times. Together with the migration, it takes under a second for fifty overlapping rules on seven fields that resolve to 500, or for a merge of 50 flags. A price list of 2,000 rules usually takes about a second, and up to 6 if its rules are for overlapping sets of zones. 300 random overlapping rules, which resolve to 7,000, take 45 seconds, and the 204 refusals and prices above take 40.
 
 There's no built-in limit, so run tables that you don't trust under a CPU limit, with `tasks.isolated`.
 
@@ -141,13 +155,13 @@ These are proved for every table, list of changes, policy and input. If you migr
 The proofs stop there, and the rest is only tested. Most of the tests compare the package with a model that lists every input of thousands of small random tables, whose fields have up to 50 values. Some of those have their recodes widened to dozens of fields. Large tables, and merges of 50 fields that the rules all use, are tried on samples.
 - **That there are no false alarms.** A migration that called everything ambiguous would meet the claims. The tests check that each outcome really competes, that each row has some input, and that a report's `example`, `cause` and two old inputs are right.
 - **The verdict on a new input that no old one converts to,** such as a value between two old ones. Unless `was_cut_down` covers it, nothing proved ties that verdict to your old rules.
-- **The wording of limits,** such as `< 6` or `<= 5`, which decides the values in between for a later, finer unit. After a rescaling that rounds and has no mark, that can be wrong with no report. Rounded down to whole kilograms, `lb > 50` becomes `kg > 22`, which later takes in 22,100 g, though that's under 50 lb.
+- **The wording of limits,** such as `< 6` or `<= 5`, which decides the values in between for a later, finer unit. The tests round random tables, and check that a finer unit only decides the values beside a line that's exactly where a limit was.
 - **That with `was_cut_down` it makes no difference how a limit was written.** The tests reword the limits of random tables, and compare the rows, reports, resolved tables and short tables.
-- **That the next migration gives the same verdicts from the short table** as from the resolved one. In migrations after that, the two can differ on values between two steps.
+- **That later migrations give the same verdicts from the short table** as from the resolved one, however many follow. The tests follow both through up to four. The exception is a later ruling that draws a line of its own where the short table has forgotten one, since no outcome changed across it.
 - **That nothing in a short table is needless,** and that a resolved table with nothing needless is left alone. The tests try every deletion and every join.
 - **What's in the trail:** which rules carry on which, whether a lost rule was ever used, which rulings a rule rests on, and which are idle.
 - **Which changes are accepted,** and that `convert` asks for a detail just when it needs one. It's only proved to succeed when the details are a whole new input that the changes allow.
-- **Time and memory.** The scripts in test/ hold large tables, wide merges and shortening to limits.
+- **Time and memory.** The scripts in test/ hold large tables, wide merges, zoned price lists and shortening to limits, and tests/many_flags.tests does that for small tables on many fields.
 - **Which `Problem` a mistake gets.** The tests plant mistakes at random places in tables, changes, policies and inputs.
 - **How the results are presented:** the new fields' order and ranges, each row's `origin`, and all printed text.
 
