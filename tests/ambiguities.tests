@@ -1,4 +1,5 @@
-import carryover { Case, Change, Field, Formula, Migration, Number, Rule, Table }
+import carryover { Case, Change, Fact, Field, Formula, Migration, Number, Rule, Table }
+import ./model { meets }
 
 const age = Field.numbers("age", 0, 120)
 const plan = Field.categories("plan", ["free", "silver", "gold"])
@@ -97,4 +98,53 @@ test "a new category that nothing becomes isn't left to `otherwise`" {
   migration = Migration(Table([plan], [Rule([:one_of("plan", ["free"])], "ads")], "full"), [change])
   expect migration.decide([:category("tier", "staff")]) == :ambiguous(["ads", "full"])
   expect migration.ambiguities.map(each => each.cause) == [:no_precedent]
+}
+
+test "a new category isn't reported if the old ones agree, even where `otherwise` denies" {
+  roles = Field.categories("role", ["a", "b"])
+  table = Table([roles], [Rule([:one_of("role", ["a", "b"])], "allow")], "deny")
+  cases = ["a", "b"].map(name => Case([:one_of("role", [name])], [:one_of("job", [name])]))
+  jobs = Field.categories("job", ["a", "b", "guest"])
+  migration = Migration(table, [:recode(["role"], [jobs], cases)])
+  expect migration.ambiguities.is_empty()
+  expect migration.decide([:category("job", "guest")]) == :decided("allow")
+}
+
+test "a value that a recode skips competes with every old value, and not only its neighbors" {
+  fields = [Field.numbers("ft", 4, 6), Field.numbers("in", 0, 11)]
+  table = Table(fields, [Rule([:below("ft", 5)], "deny")], "allow")
+  cases = List.filled_by(36, n => {
+    inches = 48 + n
+    Case(
+      [:equals("ft", Number(inches / 12)), :equals("in", Number(inches % 12))],
+      [:equals("cm", Number((inches * 254 + 50) / 100))],
+    )
+  })
+
+  migration = Migration(table, [:recode(["ft", "in"], [Field.numbers("cm", 122, 211)], cases)])
+  expect migration.decide([:number("cm", each(180, 183))]) == :decided("allow")
+  skipped = Fact.number("cm", each(181, 182))
+  expect migration.decide([skipped]) == :ambiguous(["deny", "allow"])
+  expect migration.ambiguities
+      .filter(report => meets([skipped], report.when))
+      .map(each => each.cause)
+    == [:no_precedent]
+}
+
+test "a case that's never reached is accepted, and its category has no precedent" {
+  cases = [
+    Case([:at_least("age", 18)], [:one_of("group", ["adult"])]),
+    Case([:at_least("age", 65)], [:one_of("group", ["senior"])]),
+    Case([], [:one_of("group", ["child"])]),
+  ]
+
+  groups = Field.categories("group", ["adult", "senior", "child"])
+  table = Table([age], [Rule([:below("age", 18)], "half")], "full")
+  migration = Migration(table, [:recode(["age"], [groups], cases)])
+  expect migration.convert([:number("age", 70)]) == [:category("group", "adult")]
+  expect migration.decide([:category("group", "child")]) == :decided("half")
+  expect migration.decide([:category("group", "adult")]) == :decided("full")
+  [only] = migration.ambiguities else panic("there's one")
+  expect only.when == [:one_of("group", ["senior"])] and only.outcomes == ["half", "full"]
+  expect only.cause is :no_precedent
 }

@@ -107,6 +107,34 @@ test "a blurred line only puts one that's left in place in doubt if the policy m
   expect verdict_beside_line(Number(limit), away, sign, "eu") == :decided("light")
 }
 
+test "a limit between two old steps counts as a limit on each" {
+  table = Table([Field.numbers("x", 0, 24)], [Rule([:below("x", 7.5)], "low")], "high")
+  first = Migration(table, [:rescale("x", "y", Formula { times: 1.5, rounding: :half_even })])
+  expect first.decide([:number("y", 10)]) == :decided("low")
+  expect first.decide([:number("y", 11)]) == :ambiguous(["low", "high"])
+  expect first.decide([:number("y", 12)]) == :decided("high")
+
+  // Rounding leaves the limit on 8 in place, so the line just before 12 isn't in doubt.
+  resolved = first.resolve([Ruling.prefer(["low"])])
+  later = Migration(resolved, [:rescale("y", "z", Formula { times: 2 })])
+  expect later.decide([:number("z", each(22, 23))]) == :decided("low")
+  expect later.decide([:number("z", 24)]) == :decided("high")
+}
+
+test "a ruling that draws its own line can part the short table from the resolved one" {
+  fields = [Field.categories("card", ["staff", "none"]), Field.numbers("kg", 0, 10)]
+  rules = [Rule([:one_of("card", ["staff"])], "A"), Rule([:at_most("kg", 5)], "B")]
+  first = Migration(Table(fields, rules, "B"), [])
+  policy = [Ruling.prefer(["A"], when: [:below("kg", 6)]), Ruling.prefer(["B"])]
+  lasts = [first.resolve([]), first.shorten([]).table].map(
+    table => Migration(Migration(table, [:drop("card")]).resolve(policy), [to_grams])
+  )
+
+  expect lasts.map(last => verdict_at(last, 5000)) == [:decided("A"), :decided("A")]
+  expect lasts.map(last => verdict_at(last, 5500)) == [:ambiguous(["A", "B"]), :decided("A")]
+  expect lasts.map(last => verdict_at(last, 6000)) == [:decided("B"), :decided("B")]
+}
+
 test "a finer unit only decides beside a line that's exactly where a limit was" (seed: u64) {
   var rng = random.new(seed)
   for _ in 0..10 { check_lines(edit rng) }

@@ -1,4 +1,5 @@
-import carryover { Change, Field, Formula, Migration, Rule, Ruling, Table }
+import carryover { Change, Condition, Field, Formula, Migration, Rule, Ruling, Table }
+import ./model { all_inputs }
 
 fn fares(extra_changes: [Change] = []) -> Migration {
   rules = [Rule([:below("age", 18)], "half"), Rule([:at_least("age", 65)], "free")]
@@ -55,4 +56,21 @@ test "a last rule is kept even if `otherwise` would give the same outcome" {
   rules = [Rule([:below("age", 18)], "half"), Rule([:at_least("age", 18)], "full")]
   table = Table([Field.numbers("age", 0, 120)], rules, "full")
   expect Migration(table, []).resolve([]).rules == rules
+}
+
+test "a ruling for one report's `when` can also settle the reports in its `unless`" {
+  kept = [Field.categories("zone", ["uk", "eu"]), Field.categories("size", ["big", "small"])]
+  staff = Condition.one_of("card", ["staff"])
+  uk_and_big: List<Condition> = [:one_of("zone", ["uk"]), :one_of("size", ["big"])]
+  rules = [Rule([staff] + uk_and_big, "deny"), Rule([staff], "half")]
+  table = Table([Field.categories("card", ["staff", "none"])] + kept, rules, "full")
+  migration = Migration(table, [:drop("card")])
+  [first, second] = migration.ambiguities else panic("there are two")
+  expect first.when == uk_and_big and first.outcomes == ["deny", "full"]
+  expect second.when.is_empty() and second.unless == [first.row]
+  expect second.outcomes == ["half", "full"]
+
+  resolved = migration.resolve([Ruling.assign("half", when: second.when)])
+  expect all_inputs(kept).map(input => resolved.decide(input)) == ["half", "half", "half", "half"]
+  expect migration.resolve([Ruling.prefer(["half"])]) fails :unresolved(0, "zone = uk, size = big")
 }

@@ -122,3 +122,10 @@ test "a row names every category that it leaves out, however many there are" {
   expect rewritten([field], [Rule([:none_of("code", left_out)], "a")], [])
     == ["code not in ({left_out.join(", ")}) -> a", "otherwise -> other"]
 }
+
+test "an allow list can come back as `not in`, or as `always`" {
+  (others, expected) = each((1, "role not in (guest) -> allow"), (0, "always -> allow"))
+  roles = Field.categories("role", ["a", "b", "c", "d", "guest"][..4 + others])
+  table = Table([roles], [Rule([:one_of("role", ["a", "b", "c", "d"])], "allow")], "deny")
+  expect Migration(table, []).resolve([]).rules.map(rule => "{rule}") == [expected]
+}
