@@ -5,13 +5,13 @@ part proofs/axis
 
 import ./change { Link, Route }
 import ./classify { classify, edges_of, edges_span_values, is_class, is_rising }
-import ./condition { Wording }
 import ./int_set { IntSet, Span, is_subset }
 import ./lines { Contest, rescaled_wording }
 import ./region { Region, is_first_with }
 import ./rule_table { Table }
 import ./scale { Scale, keeps_order, rounds_nearby }
 import ./vocabulary { Field }
+import ./wording/limits { Wording }
 
 // Points and regions here are over the link's own fields.
 //
@@ -75,7 +75,7 @@ internal fn Axis.new(link: Link, table: Table) -> Axis {
 fn wordings_of(routes: [Route], new_fields: [Field]) -> List<Wording> {
   new_fields.map(field => {
     var wording = Wording {}
-    for route in routes { wording.add_all(route.then, field) }
+    for route in routes { wording.add_from(route.then, field) }
     wording
   })
 }
@@ -364,18 +364,13 @@ fn isolate_blurred_edges(scale: Scale, edges: [Int]) -> List<Int> {
 }
 
 // A finer unit has values between two old ones. If the old ones were cut down, those go with the
-// lower. Otherwise they go by the threshold as it was written, so 5500 g is `above 5` kg and also
+// lower. Otherwise they go by the limit as it was written, so 5500 g is `above 5` kg and also
 // `below 6` kg. If the table draws the line both ways, they could be either.
 fn gap_classes(scale: Scale, next_class: Int, edge: Int, wording: Wording) -> IntSet {
-  if scale.was_cut_down {
-    IntSet.only(next_class - 1)
-  } else if not wording.before.has(edge) {
-    IntSet.only(next_class)
-  } else if not wording.after.has(edge) {
-    IntSet.only(next_class - 1)
-  } else {
-    IntSet.range(next_class - 1, next_class + 1)
-  }
+  if scale.was_cut_down { return IntSet.only(next_class - 1) }
+  if not wording.limits.has(:before(edge)) { return IntSet.only(next_class) }
+  if not wording.limits.has(:after(edge - 1)) { return IntSet.only(next_class - 1) }
+  IntSet.range(next_class - 1, next_class + 1)
 }
 
 // The claims above are written in terms of these definitions.

@@ -88,11 +88,8 @@ fn Condition.codes(self, vocabulary: Vocabulary, at: Size) -> IntSet fails Probl
     else => {
       step = vocabulary.step(at)
       @refuse_slip(step)
-      (low, high) = @thresholds()
-      IntSet.range(
-        low?.boundary(step) else Int.min_value(),
-        high?.boundary(step) else Int.max_value(),
-      )
+      (start, end) = @edges(step)
+      IntSet.range(start else Int.min_value(), end else Int.max_value())
     }
   }
 }
@@ -110,8 +107,8 @@ fn Condition.refuse_slip(self, step: Number) fails Problem {
   }
 
   if low > high { fail :backwards(@field(), low, high) }
-  first = Threshold.before(low).boundary(step)
-  if first >= Threshold.after(high).boundary(step) {
+  first = edge_before(low, step)
+  if first >= edge_after(high, step) {
     if self is :equals(field, number) { fail :between_steps(field, number) }
     fail :no_multiple(@field(), low, high)
   }
@@ -131,216 +128,35 @@ fn category_codes(categories: [Text], vocabulary: Vocabulary, at: Size) -> IntSe
   IntSet.of(categories.map(category => vocabulary.category_code(at, category)))
 }
 
-// A line that a condition draws among the numbers, just before or just after one of them.
-type Threshold = before(Number) | after(Number)
+// Returns the first code that a condition on numbers accepts, and the first past those.
+fn Condition.edges(self, step: Number) -> (Int?, Int?) {
+  require step > 0
 
-// Returns the thresholds that a number has to be above and below.
-fn Condition.thresholds(self) -> (Threshold?, Threshold?) {
   match self {
     :one_of(_, _) | :none_of(_, _) => (none, none)
-    :equals(_, number) => (:before(number), :after(number))
-    :below(_, limit) => (none, :before(limit))
-    :at_most(_, limit) => (none, :after(limit))
-    :at_least(_, limit) => (:before(limit), none)
-    :above(_, limit) => (:after(limit), none)
-    :between(_, low, high) => (:before(low), :after(high))
+    :equals(_, number) => (edge_before(number, step), edge_after(number, step))
+    :below(_, limit) => (none, edge_before(limit, step))
+    :at_most(_, limit) => (none, edge_after(limit, step))
+    :at_least(_, limit) => (edge_before(limit, step), none)
+    :above(_, limit) => (edge_after(limit, step), none)
+    :between(_, low, high) => (edge_before(low, step), edge_after(high, step))
   }
 }
 
-// Returns the lowest code that's above the threshold.
-fn Threshold.boundary(self, step: Number) -> Int {
+// Returns the first code that's at least this number.
+pub fn edge_before(number: Number, step: Number) -> Int {
   require step > 0
-  claim every code: Int {
-    (code >= result) == match self {
-      :before(number) => code * step.units >= number.units
-      :after(number) => code * step.units > number.units
-    }
-  }
+  claim every code: Int { (code >= result) == (code * step.units >= number.units) }
 
-  match self {
-    :before(number) => number.units.ceil_div(step.units)
-    :after(number) => number.units.floor_div(step.units) + 1
-  }
+  number.units.ceil_div(step.units)
 }
 
-// How one field's thresholds are written, each given by its boundary. Among whole kilograms
-// `at most 5` and `below 6` have the same boundary, but they part ways when the unit gets finer.
-pub data Wording { before: Set<Int> = Set(), after: Set<Int> = Set() }
-
-// Records the thresholds that some conditions put on a field.
-pub fn Wording.add_all(edit self, conditions: [Condition], field: Field) {
-  :numbers(_, _, step) = field.kind else return
-  for condition in conditions {
-    if condition.field() == field.name { @add(condition, step) }
-  }
-}
-
-// Records a condition's thresholds. One that lies between two steps belongs to neither of them, so
-// it's recorded both ways.
-fn Wording.add(edit self, condition: Condition, step: Number) {
-  (low, high) = condition.thresholds()
-  for bound in [low, high] {
-    threshold = bound else continue
-    boundary = threshold.boundary(step)
-    is_on_step = match threshold {
-      :before(number) | :after(number) => number % step == 0
-    }
-
-    if threshold is :before(_) or not is_on_step { @before.add(boundary) }
-    if threshold is :after(_) or not is_on_step { @after.add(boundary) }
-  }
-}
-
-// Records a threshold that's written with one code, and lies on the side of it that faces another.
-pub fn Wording.add_next_to(edit self, code: Int, toward: Int) {
-  if toward > code { @after.add(code + 1) } else { @before.add(code) }
-}
-
-// Whether a threshold has this boundary, however it's written.
-pub fn Wording.has(self, boundary: Int) -> Bool { @before.has(boundary) or @after.has(boundary) }
-
-// Adds another wording's thresholds, at the boundaries where this one has none.
-pub fn Wording.filled_from(self, other: Wording) -> Wording {
-  Wording {
-    before: @before.union(other.before.difference(@after)),
-    after: @after.union(other.after.difference(@before)),
-  }
-}
-
-pub fn Wording.without(self, other: Wording) -> Wording {
-  Wording { before: @before.difference(other.before), after: @after.difference(other.after) }
-}
-
-// Removes the thresholds that are at either end of a span, and returns them as limits on it.
-pub fn Wording.take_limits(
-  edit self,
-  field: Str,
-  step: Number,
-  span: Span,
-  all: Span,
-) -> List<Condition> {
+// Returns the first code that's above this number.
+pub fn edge_after(number: Number, step: Number) -> Int {
   require step > 0
-  claim every limit in result {
-    limit.field() == field and limit.is_numeric() and limit is not :equals(_, _) | :between(_, _, _)
-  }
+  claim every code: Int { (code >= result) == (code * step.units > number.units) }
 
-  claim every code: Int {
-    if span.has(code) {
-      every limit in result { limit.accepts_number(code * step.units) }
-    }
-  }
-
-  Span { start, end } = span
-  var limits = List<Condition>()
-  if start > all.start {
-    if @before.swap_remove(start) { limits.push(:at_least(field, step * start)) }
-    if @after.swap_remove(start) { limits.push(:above(field, step * (start - 1))) }
-  }
-
-  if end < all.end {
-    if @before.swap_remove(end) { limits.push(:below(field, step * end)) }
-    if @after.swap_remove(end) { limits.push(:at_most(field, step * (end - 1))) }
-  }
-
-  limits
-}
-
-// Returns conditions that just the points of a region meet. Each numeric side has to be one range.
-pub fn conditions_of(
-  region: Region,
-  vocabulary: Vocabulary,
-  wordings: [Wording],
-) -> List<Condition> {
-  require region.sides.size == vocabulary.fields.size
-  claim all_fit(result, vocabulary.fields)
-  claim every point: List<Int> {
-    if vocabulary.space.has(point) {
-      are_met_at(result, vocabulary.fields, point) == region.has(point)
-    }
-  }
-
-  var conditions = List<Condition>()
-  for at, side in region.sides {
-    invariant every other, field in vocabulary.fields {
-      every code: Int {
-        if field.has_code(code) {
-          all_admit(conditions, field, code) == (other >= at or region.sides[other].has(code))
-        }
-      }
-    }
-
-    all = vocabulary.space.sides[at]
-    if side == all { continue }
-    Field { name, kind } = vocabulary.fields[at]
-    match kind {
-      :categories(categories) => conditions.push(category_condition(name, categories, side))
-      :numbers(_, _, step) => {
-        ([span], [range]) = (side.spans[..], all.spans[..]) else panic("the side is one range")
-        conditions.append(range_conditions(name, step, span, range, wordings[at]))
-      }
-    }
-  }
-
-  conditions
-}
-
-// Names the categories that are in, unless those that are out make a much shorter list.
-fn category_condition(field: Str, categories: [Text], codes: IntSet) -> Condition {
-  require codes.spans.size > 0
-  claim result.field() == field and result is not :one_of(_, [])
-  claim result is :one_of(_, names) | :none_of(_, names)
-    and every name in names { categories.has(name) }
-  claim if categories.all_distinct(name => name) {
-    every code, category in categories { result.accepts_category(category) == codes.has(code) }
-  }
-
-  included = codes.members()
-  if included.size <= 3 * (categories.size - included.size) {
-    :one_of(field, included.map(code => categories[code]))
-  } else {
-    excluded = IntSet.range(0, categories.size).difference(codes).members()
-    :none_of(field, excluded.map(code => categories[code]))
-  }
-}
-
-fn range_conditions(
-  field: Str,
-  step: Number,
-  span: Span,
-  all: Span,
-  wording: Wording,
-) -> List<Condition> {
-  require step > 0
-  claim every limit in result { limit.field() == field and limit.is_numeric() }
-  claim every limit in result { limit.accepts_multiple(span.start, step) }
-  claim every code: Int {
-    if all.has(code) {
-      (every limit in result { limit.accepts_number(code * step.units) }) == span.has(code)
-    }
-  }
-
-  Span { start, end } = span
-  var limits = List<Condition>()
-  if start > all.start {
-    is_strict = wording.after.has(start) and not wording.before.has(start)
-    limits.push(
-      if is_strict { :above(field, step * (start - 1)) } else { :at_least(field, step * start) }
-    )
-  }
-
-  if end < all.end {
-    is_strict = wording.before.has(end) and not wording.after.has(end)
-    limits.push(
-      if is_strict { :below(field, step * end) } else { :at_most(field, step * (end - 1)) }
-    )
-  }
-
-  match limits {
-    [:at_least(_, low), :at_most(_, high)] if low < high => [:between(field, low, high)]
-    [:at_least(_, number), :at_most(_, _)] => [:equals(field, number)]
-    [:at_least(_, number)] | [:at_most(_, number)] if end == start + 1 => [:equals(field, number)]
-    else => limits
-  }
+  number.units.floor_div(step.units) + 1
 }
 
 // What conditions mean to the caller. These definitions say nothing of codes.
@@ -360,7 +176,7 @@ spec fn Condition.accepts(self, fact: Fact) -> Bool {
   }
 }
 
-spec fn Condition.accepts_category(self, category: Text) -> Bool {
+internal spec fn Condition.accepts_category(self, category: Text) -> Bool {
   match self {
     :one_of(_, categories) => categories.has(category)
     :none_of(_, categories) => not categories.has(category)
@@ -368,7 +184,7 @@ spec fn Condition.accepts_category(self, category: Text) -> Bool {
   }
 }
 
-spec fn Condition.accepts_number(self, millionths: Int) -> Bool {
+internal spec fn Condition.accepts_number(self, millionths: Int) -> Bool {
   match self {
     :equals(_, number) => millionths == number.units
     :below(_, limit) => millionths < limit.units
@@ -390,7 +206,7 @@ pub spec fn all_fit(conditions: [Condition], fields: [Field]) -> Bool {
   }
 }
 
-spec fn Condition.is_numeric(self) -> Bool { self is not :one_of(_, _) | :none_of(_, _) }
+internal spec fn Condition.is_numeric(self) -> Bool { self is not :one_of(_, _) | :none_of(_, _) }
 
 spec fn Condition.suits(self, kind: Kind) -> Bool {
   match self {
@@ -406,7 +222,7 @@ spec fn Condition.holds_multiple_of(self, step: Number) -> Bool {
   any count: Int { @accepts_multiple(count, step) }
 }
 
-spec fn Condition.accepts_multiple(self, count: Int, step: Number) -> Bool {
+internal spec fn Condition.accepts_multiple(self, count: Int, step: Number) -> Bool {
   @accepts_number(count * step.units)
 }
 
@@ -425,7 +241,7 @@ pub spec fn are_met_at(conditions: [Condition], fields: [Field], point: [Int]) -
     and every at, field in fields { all_admit(conditions, field, point[at]) }
 }
 
-spec fn all_admit(conditions: [Condition], field: Field, code: Int) -> Bool {
+internal spec fn all_admit(conditions: [Condition], field: Field, code: Int) -> Bool {
   every condition in conditions {
     condition.field() != field.name or condition.admits(field.kind, code)
   }

@@ -1,12 +1,12 @@
 // Finds where a policy has moved a blurred line onto one that rounding left in place.
 
-import ./condition { Wording }
 import ./conversion { Conversion }
 import ./int_set { IntSet }
 import ./pairs { Pairs }
 import ./remainder { Remainder, deciders }
 import ./rule_table { Table }
 import ./view { View }
+import ./wording/limits { Wording, both_ways }
 
 // Returns the wording of each field of a resolved table, with those lines drawn both ways.
 internal fn settled_wordings(resolved: Table, view: View, conversion: Conversion) -> List<Wording> {
@@ -20,8 +20,7 @@ internal fn settled_wordings(resolved: Table, view: View, conversion: Conversion
     var own = copy axis.wordings
     for contest in axis.contests {
       if not is_overruled(at, contest.code, resolved, view, pairs) { continue }
-      own[0].before.add(contest.boundary)
-      own[0].after.add(contest.boundary)
+      own[0].limits.extend(both_ways(contest.edge))
     }
 
     wordings.append(own)

@@ -3,16 +3,16 @@
 //
 // An edge is the first old code past one of the rules' lines.
 
-import ./condition { Wording }
 import ./int_set { Span }
 import ./rule_table { Table }
 import ./scale { Scale }
 import ./shorten { wording_that_counts }
+import ./wording/limits { Limit, Wording, both_ways }
 
 // A line that rounding left in place, beside a value that another line is blurred into. `code` is
 // the old code behind that value that's nearest to it. If the policy overrules that code's outcome,
-// it has moved the blurred line to this boundary too.
-pub data Contest { boundary: Int, code: Int }
+// it has moved the blurred line to this edge too.
+pub data Contest { edge: Int, code: Int }
 
 // Returns the new wording of the lines on the table's field at this position, and its contests.
 internal fn rescaled_wording(
@@ -28,21 +28,21 @@ internal fn rescaled_wording(
   // A blurred line can end up in the same place as another. Shortening forgets the lines that no
   // outcome changes across, so those mustn't have a say in how that place is worded.
   counted = wording_that_counts(table, at)
-  lines = edges.filter(edge => counted.has(edge))
+  lines = edges.filter(edge => counted.draws(edge))
   blurred = blurred_wording(scale, lines, written)
   wording = plain_wording(scale, lines, written).filled_from(blurred).filled_from(all)
   (wording, if scale.was_cut_down { [] } else { contests(scale, lines, blurred.without(wording)) })
 }
 
-// Returns the contests at the boundaries where some of the blurred lines' wording was left out.
+// Returns the contests at the edges where some of the blurred lines' wording was left out.
 fn contests(scale: Scale, edges: [Int], left_out: Wording) -> List<Contest> {
   blurred = Set.of(edges.filter(edge => is_blurred(scale, edge)).map(edge => scale.apply(edge)))
   var found = List<Contest>()
   for edge in edges.filter(edge => not is_blurred(scale, edge)) {
-    boundary = Int(max(scale.apply(edge - 1), scale.apply(edge)))
+    new_edge = Int(max(scale.apply(edge - 1), scale.apply(edge)))
     for code in [edge - 1, edge] {
-      if left_out.has(boundary) and blurred.has(scale.apply(code)) {
-        found.push(Contest { boundary, code })
+      if left_out.draws(new_edge) and blurred.has(scale.apply(code)) {
+        found.push(Contest { edge: new_edge, code })
       }
     }
   }
@@ -70,8 +70,11 @@ fn blurred_wording(scale: Scale, edges: [Int], written: Wording) -> Wording {
   for edge in edges.filter(edge => is_blurred(scale, edge)) {
     value = Int(scale.apply(edge))
     for toward in [value - 1, value + 1] {
-      if scale.was_cut_down or written.before.has(edge) { draw(edit wording, scale, edge, toward) }
-      if not scale.was_cut_down and written.after.has(edge) {
+      if scale.was_cut_down or written.limits.has(:before(edge)) {
+        draw(edit wording, scale, edge, toward)
+      }
+
+      if not scale.was_cut_down and written.limits.has(:after(edge - 1)) {
         draw(edit wording, scale, edge - 1, toward)
       }
     }
@@ -86,8 +89,8 @@ fn sharp_wording(scale: Scale, edges: [Int], written: Wording) -> Wording {
   for edge in edges {
     (previous, first) = (Int(scale.apply(edge - 1)), Int(scale.apply(edge)))
     if previous == first { continue }
-    if written.after.has(edge) { draw(edit wording, scale, edge - 1, toward: first) }
-    if written.before.has(edge) { draw(edit wording, scale, edge, toward: previous) }
+    if written.limits.has(:after(edge - 1)) { draw(edit wording, scale, edge - 1, toward: first) }
+    if written.limits.has(:before(edge)) { draw(edit wording, scale, edge, toward: previous) }
   }
 
   wording
@@ -97,8 +100,8 @@ fn sharp_wording(scale: Scale, edges: [Int], written: Wording) -> Wording {
 fn draw(edit wording: Wording, scale: Scale, limit: Int, toward: Int) {
   value = Int(scale.apply(limit))
   neighbor = if toward > value { value + 1 } else { value - 1 }
-  wording.add_next_to(value, toward: neighbor)
-  if not is_on_step(scale, limit) { wording.add_next_to(neighbor, toward: value) }
+  wording.limits.add(Limit.beside(value, toward: neighbor))
+  if not is_on_step(scale, limit) { wording.limits.add(Limit.beside(neighbor, toward: value)) }
 }
 
 fn is_on_step(scale: Scale, code: Int) -> Bool {
@@ -109,17 +112,16 @@ fn is_on_step(scale: Scale, code: Int) -> Bool {
 // written. If that falls between two new steps it's drawn both ways, as a limit there would be, but
 // not where that would put in doubt a line that's on a step.
 fn cut_down_wording(scale: Scale, edges: [Int]) -> Wording {
-  var on_step = Wording {}, off_step = List<Int>()
+  var on_step = Wording {}, off_step = Wording {}
   for edge in edges {
     first = Int(scale.first_from(edge))
     previous = if scale.slope >= 0 { first - 1 } else { first + 1 }
     if is_on_step(scale, edge) {
-      on_step.add_next_to(first, toward: previous)
+      on_step.limits.add(Limit.beside(first, toward: previous))
     } else {
-      off_step.push(max(first, previous))
+      off_step.limits.extend(both_ways(max(first, previous)))
     }
   }
 
-  both = Set.of(off_step).difference(on_step.before).difference(on_step.after)
-  Wording { before: on_step.before.union(both), after: on_step.after.union(both) }
+  on_step.filled_from(off_step)
 }

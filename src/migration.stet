@@ -3,8 +3,7 @@ part proofs/migration
 import ./ambiguity { Ambiguity, Witness }
 import ./change { Change, becomes, covers }
 import ./condition {
-  Condition, all_fit, are_met_at, codes_agree, conditions_of, conditions_text, describe, meets,
-  region_of,
+  Condition, all_fit, are_met_at, codes_agree, conditions_text, describe, meets, region_of,
 }
 import ./contests { settled_wordings }
 import ./conversion { Conversion, covers_as_changed }
@@ -22,6 +21,7 @@ import ./trail { Shortened, with_trails }
 import ./view { View }
 import ./vocabulary { Fact, Field, are_facts_of, facts_text, is_input, point_of, spells }
 import ./witness { Illustrator }
+import ./wording/writing { conditions_of }
 
 // A row of the rewritten table. `origin` is the position of the old rule that it comes from, or
 // none for the old table's `otherwise`.
@@ -337,7 +337,7 @@ fn Migration.table_of(
   wordings = settled_wordings(table, @view, @conversion)
   for at, field in @fields() {
     var wording = copy wordings[at]
-    for ruling in policy { wording.add_all(ruling.when, field) }
+    for ruling in policy { wording.add_from(ruling.when, field) }
     table.keep_wording(at, wording)
   }
 

@@ -1,9 +1,11 @@
 import ./condition {
-  Condition, Wording, all_fit, are_met_at, codes_agree, conditions_text, describe, meets, region_of,
+  Condition, all_fit, are_met_at, codes_agree, conditions_text, describe, meets, region_of,
 }
 import ./problem { Problem }
 import ./region { Region, is_first_with }
 import ./vocabulary { Fact, Field, Vocabulary, are_sound, is_input, is_within, spells }
+import ./wording/limits { Wording }
+import ./wording/writing { take_conditions }
 
 // A rule matches an input that meets all of its conditions.
 pub data Rule { when: List<Condition>, outcome: Text }
@@ -68,7 +70,7 @@ internal fn Table.rule_position(self, region: Size) -> Size? {
 
 internal fn Table.wording(self, at: Size) -> Wording {
   var wording = Wording {}
-  for rule in @rules { wording.add_all(rule.when, @vocabulary.fields[at]) }
+  for rule in @rules { wording.add_from(rule.when, @vocabulary.fields[at]) }
   wording
 }
 
@@ -84,7 +86,7 @@ internal fn Table.keep_wording(edit self, at: Size, wording: Wording) {
   var lacking = wording.without(@wording(at))
   for rule in 0..@rules.size {
     [span] = @regions[rule].sides[at].spans else panic("a resolved rule has one range of numbers")
-    limits = lacking.take_limits(name, step, span, all)
+    limits = take_conditions(edit lacking, name, step, span, all)
 
     // Without these steps, the proof only just passes.
     prove all_fit(limits, @vocabulary.fields)

@@ -1,11 +1,13 @@
 // Takes out of a table whatever it doesn't need, one edit at a time. No edit changes an outcome.
 
-import ./condition { Condition, Wording, all_fit, conditions_of, describe, region_of }
+import ./condition { Condition, all_fit, describe, region_of }
 import ./int_set { IntSet }
 import ./problem { Problem }
 import ./region { Region, is_first_with }
 import ./remainder { Remainder }
 import ./rule_table { Table }
+import ./wording/limits { Limit, Wording, limits_of }
+import ./wording/writing { conditions_of }
 
 internal fn shortened(resolved: Table) -> Table fails Problem {
   claim succeeds and stands_in_for(result, resolved)
@@ -186,9 +188,9 @@ fn hull(table: Table, rule: Size, other: Size) -> Region {
 fn delete_conditions(edit table: Table, wordings: [Wording]) -> Int fails Problem {
   claim succeeds and stands_in_for(table, old table)
 
-  var uses = Map<Line, Int>(), deleted = 0
+  var uses = Map<(Size, Limit), Int>(), deleted = 0
   for condition in table.rules.flat_map(rule => rule.when) {
-    for line in lines_that_count(table, condition, wordings) { uses.increment(line) }
+    for limit in limits_among(table, condition, wordings) { uses.increment(limit) }
   }
 
   for rule in 0..table.rules.size {
@@ -198,14 +200,14 @@ fn delete_conditions(edit table: Table, wordings: [Wording]) -> Int fails Proble
       invariant stands_in_for(table, old table)
 
       var fewer = copy table.rules[rule].when
-      lines = lines_that_count(table, fewer.remove(at), wordings)
-      if lines.any(line => uses[line] == 1) { continue }
+      limits = limits_among(table, fewer.remove(at), wordings)
+      if limits.any(limit => uses[limit] == 1) { continue }
       wider = region_of(fewer, table.vocabulary)
       if rival_if_widened(table, rule, wider) is not none { continue }
       spec before = table
       table.set_conditions(rule, fewer)
       proof widening_keeps_outcomes(before, table, rule, wider)
-      for line in lines { uses[line] -= 1 }
+      for limit in limits { uses[limit] -= 1 }
       deleted += 1
     }
   }
@@ -213,18 +215,12 @@ fn delete_conditions(edit table: Table, wordings: [Wording]) -> Int fails Proble
   deleted
 }
 
-// One way of wording a line on the field at some position.
-type Line = before(at: Size, boundary: Int) | after(at: Size, boundary: Int)
-
-// Returns the lines that a condition draws, among those of these wordings.
-fn lines_that_count(table: Table, condition: Condition, wordings: [Wording]) -> List<Line>
+// Returns a condition's limits that are in these wordings, each with the position of its field.
+fn limits_among(table: Table, condition: Condition, wordings: [Wording]) -> List<(Size, Limit)>
     fails Problem {
   at = table.vocabulary.position(condition.field())
-  var own = Wording {}
-  own.add_all([condition], table.fields()[at])
-  Wording { before, after } = wordings[at]
-  own.before.filter_map(each => if before.has(each) { Line.before(at, each) } else { none })
-    + own.after.filter_map(each => if after.has(each) { Line.after(at, each) } else { none })
+  own = limits_of(condition, table.fields()[at])
+  own.filter(limit => wordings[at].limits.has(limit)).map(limit => (at, limit))
 }
 
 // A later migration goes by a table's outcomes, and by how it words each line on a number across
@@ -232,28 +228,28 @@ fn lines_that_count(table: Table, condition: Condition, wordings: [Wording]) -> 
 internal fn wording_that_counts(table: Table, at: Size) -> Wording {
   if table.fields()[at].kind is :categories(_) { return Wording {} }
   all = table.vocabulary.space.sides[at]
-  var boundaries = Set<Int>()
+  var edges = Set<Int>()
   for rule, region in table.regions {
     for span in region.sides[at].spans {
       for (inside, outside) in [(span.start, span.start - 1), (span.end - 1, span.end)] {
-        boundary = max(inside, outside)
-        if boundaries.has(boundary) or not all.has(outside) { continue }
-        if changes_at_edge(table, rule, at, inside, outside) { boundaries.add(boundary) }
+        edge = max(inside, outside)
+        if edges.has(edge) or not all.has(outside) { continue }
+        if changes_at_edge(table, rule, at, inside, outside) { edges.add(edge) }
       }
     }
   }
 
-  Wording { before, after } = table.wording(at)
-  Wording { before: before.intersection(boundaries), after: after.intersection(boundaries) }
+  Wording { limits: table.wording(at).limits.filter(limit => edges.has(limit.edge())) }
 }
 
 // Whether some point that a rule decides gets another outcome from a later rule, when its value for
 // one field steps from just inside the rule to just outside it.
 fn changes_at_edge(table: Table, rule: Size, at: Size, inside: Int, outside: Int) -> Bool {
-  edge = moved(table.regions[rule], at, inside)
+  border = moved(table.regions[rule], at, inside)
   earlier = table.regions[..rule]
-  taken = earlier.filter(region => region.overlaps(edge)).map(region => moved(region, at, outside))
-  var rest = Remainder(moved(edge, at, outside), earlier)
+  taken =
+    earlier.filter(region => region.overlaps(border)).map(region => moved(region, at, outside))
+  var rest = Remainder(moved(border, at, outside), earlier)
   for region in taken { rest.remove(region) }
   find_rival(table, rule, rest) is not none
 }
