@@ -12,6 +12,7 @@ import ./rule_table { Table }
 import ./scale { Scale, keeps_order, rounds_nearby }
 import ./vocabulary { Field }
 import ./wording/limits { Wording }
+import ./wording/tables { wording_of }
 
 // Points and regions here are over the link's own fields.
 //
@@ -52,7 +53,7 @@ internal fn Axis.new(link: Link, table: Table) -> Axis {
         cut_down_axis(scale, edges)
       } else {
         proof keeps_order(scale)
-        scaled_axis(scale, edges, table.wording(positions[0]))
+        scaled_axis(scale, edges, wording_of(table, positions[0]))
       }
 
       (wording, contests) = rescaled_wording(table, positions[0], scale, edges[1..edges.size - 1])

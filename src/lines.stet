@@ -6,8 +6,8 @@
 import ./int_set { Span }
 import ./rule_table { Table }
 import ./scale { Scale }
-import ./shorten { wording_that_counts }
 import ./wording/limits { Limit, Wording, both_ways }
+import ./wording/tables { wording_of, wording_that_counts }
 
 // A line that rounding left in place, beside a value that another line is blurred into. `code` is
 // the old code behind that value that's nearest to it. If the policy overrules that code's outcome,
@@ -21,7 +21,7 @@ internal fn rescaled_wording(
   scale: Scale,
   edges: [Int],
 ) -> (Wording, List<Contest>) {
-  written = table.wording(at)
+  written = wording_of(table, at)
   all = plain_wording(scale, edges, written)
   if not edges.any(edge => is_blurred(scale, edge)) { return (all, []) }
 

@@ -21,6 +21,7 @@ import ./trail { Shortened, with_trails }
 import ./view { View }
 import ./vocabulary { Fact, Field, are_facts_of, facts_text, is_input, point_of, spells }
 import ./witness { Illustrator }
+import ./wording/tables { keep_wording }
 import ./wording/writing { conditions_of }
 
 // A row of the rewritten table. `origin` is the position of the old rule that it comes from, or
@@ -338,7 +339,7 @@ fn Migration.table_of(
   for at, field in @fields() {
     var wording = copy wordings[at]
     for ruling in policy { wording.add_from(ruling.when, field) }
-    table.keep_wording(at, wording)
+    keep_wording(edit table, at, wording)
   }
 
   table

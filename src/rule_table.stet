@@ -4,8 +4,6 @@ import ./condition {
 import ./problem { Problem }
 import ./region { Region, is_first_with }
 import ./vocabulary { Fact, Field, Vocabulary, are_sound, is_input, is_within, spells }
-import ./wording/limits { Wording }
-import ./wording/writing { take_conditions }
 
 // A rule matches an input that meets all of its conditions.
 pub data Rule { when: List<Condition>, outcome: Text }
@@ -68,35 +66,19 @@ internal fn Table.rule_position(self, region: Size) -> Size? {
   if region < @rules.size { region } else { none }
 }
 
-internal fn Table.wording(self, at: Size) -> Wording {
-  var wording = Wording {}
-  for rule in @rules { wording.add_from(rule.when, @vocabulary.fields[at]) }
-  wording
-}
+// Gives a rule more conditions, which everything that it matches already meets.
+internal fn Table.add_implied(edit self, at: Size, take more: List<Condition>) {
+  require at < @rules.size
+  proved require all_fit(more, @vocabulary.fields)
+  proved require every point: List<Int> {
+    if @regions[at].has(point) { are_met_at(more, @vocabulary.fields, point) }
+  }
 
-// Makes the rules draw each of their lines on a field in every way that a wording does, as in
-// `kg <= 5 and kg < 6`. That changes no outcome now, but a finer unit goes by it later.
-internal fn Table.keep_wording(edit self, at: Size, wording: Wording) {
-  require at < @vocabulary.fields.size
-  claim @is_edit_of(old self) and @rules.size == old @rules.size
+  claim @is_edit_of(old self) and @rules.size == old @rules.size and @regions == old @regions
   claim every point: List<Int> { @outcome_at(point) == (old self).outcome_at(point) }
 
-  Field { name, kind: :numbers(_, _, step) } = @vocabulary.fields[at] else return
-  all = @vocabulary.space.sides[at].spans[0]
-  var lacking = wording.without(@wording(at))
-  for rule in 0..@rules.size {
-    [span] = @regions[rule].sides[at].spans else panic("a resolved rule has one range of numbers")
-    limits = take_conditions(edit lacking, name, step, span, all)
-
-    // Without these steps, the proof only just passes.
-    prove all_fit(limits, @vocabulary.fields)
-    prove every point: List<Int> {
-      if @regions[rule].has(point) { are_met_at(limits, @vocabulary.fields, point) }
-    }
-
-    @rules[rule].when.append(limits)
-    prove describe(@rules[rule].when, @vocabulary, @regions[rule])
-  }
+  @rules[at].when.append(more)
+  prove describe(@rules[at].when, @vocabulary, @regions[at])
 }
 
 internal fn Table.delete_rule(edit self, at: Size) {

@@ -5,8 +5,10 @@ import ./int_set { IntSet }
 import ./problem { Problem }
 import ./region { Region, is_first_with }
 import ./remainder { Remainder }
+import ./rival { Rival, find_rival }
 import ./rule_table { Table }
 import ./wording/limits { Limit, Wording, limits_of }
+import ./wording/tables { keep_wording, wording_that_counts }
 import ./wording/writing { conditions_of }
 
 internal fn shortened(resolved: Table) -> Table fails Problem {
@@ -20,43 +22,12 @@ internal fn shortened(resolved: Table) -> Table fails Problem {
     join_rules(edit table, wordings)
 
     // A rule that's gone may have been the only one to word a line in its way.
-    for at, wording in wordings { table.keep_wording(at, wording) }
+    for at, wording in wordings { keep_wording(edit table, at, wording) }
     deleted = delete_conditions(edit table, wordings)
 
     // Any edit may have made room for another.
     if table.rules.size == count and deleted == 0 { return table }
   }
-}
-
-// A point, and the position of a rule that would give it the wrong outcome.
-data Rival { rule: Size, point: List<Int> }
-
-// Returns the first rule after this one that would give any of these points another outcome.
-fn find_rival(table: Table, rule: Size, take rest: Remainder) -> Rival? {
-  require rule < table.rules.size
-  claim every point: List<Int> {
-    if (old rest).has(point) {
-      table.falls_alike(rule, result?.rule else table.regions.size, point)
-    }
-  }
-
-  for later in rule + 1..table.regions.size {
-    invariant every point: List<Int> {
-      if (old rest).has(point) {
-        table.falls_alike(rule, later, point)
-          and (rest.has(point) or any done in rule + 1..later { table.regions[done].has(point) })
-      }
-    }
-
-    region = table.regions[later]
-    if table.outcome(later) == table.outcome(rule) {
-      rest.remove(region)
-    } else if rest.find_in(region) is some(point) {
-      return Rival { rule: later, point }
-    }
-  }
-
-  none
 }
 
 // Returns the first rule that would change an outcome if this one were deleted.
@@ -221,43 +192,6 @@ fn limits_among(table: Table, condition: Condition, wordings: [Wording]) -> List
   at = table.vocabulary.position(condition.field())
   own = limits_of(condition, table.fields()[at])
   own.filter(limit => wordings[at].limits.has(limit)).map(limit => (at, limit))
-}
-
-// A later migration goes by a table's outcomes, and by how it words each line on a number across
-// which some outcome changes. This returns that wording, for one field.
-internal fn wording_that_counts(table: Table, at: Size) -> Wording {
-  if table.fields()[at].kind is :categories(_) { return Wording {} }
-  all = table.vocabulary.space.sides[at]
-  var edges = Set<Int>()
-  for rule, region in table.regions {
-    for span in region.sides[at].spans {
-      for (inside, outside) in [(span.start, span.start - 1), (span.end - 1, span.end)] {
-        edge = max(inside, outside)
-        if edges.has(edge) or not all.has(outside) { continue }
-        if changes_at_edge(table, rule, at, inside, outside) { edges.add(edge) }
-      }
-    }
-  }
-
-  Wording { limits: table.wording(at).limits.filter(limit => edges.has(limit.edge())) }
-}
-
-// Whether some point that a rule decides gets another outcome from a later rule, when its value for
-// one field steps from just inside the rule to just outside it.
-fn changes_at_edge(table: Table, rule: Size, at: Size, inside: Int, outside: Int) -> Bool {
-  border = moved(table.regions[rule], at, inside)
-  earlier = table.regions[..rule]
-  taken =
-    earlier.filter(region => region.overlaps(border)).map(region => moved(region, at, outside))
-  var rest = Remainder(moved(border, at, outside), earlier)
-  for region in taken { rest.remove(region) }
-  find_rival(table, rule, rest) is not none
-}
-
-// Gives every point of a region one value for a field.
-fn moved(take region: Region, at: Size, value: Int) -> Region {
-  region.sides[at] = IntSet.only(value)
-  region
 }
 
 // The claims above are written in terms of these definitions.
