@@ -6,12 +6,12 @@ part proofs/axis
 import ./change { Link, Route }
 import ./classify { classify, edges_of, edges_span_values, is_class, is_rising }
 import ./int_set { IntSet, Span, is_subset }
-import ./lines { Contest, rescaled_wording }
 import ./region { Region, is_first_with }
 import ./rule_table { Table }
 import ./scale { Scale, keeps_order, rounds_nearby }
 import ./vocabulary { Field }
 import ./wording/limits { Wording }
+import ./wording/rescaling { LineAtRisk, rescaled_wording }
 import ./wording/tables { wording_of }
 
 // Points and regions here are over the link's own fields.
@@ -24,7 +24,7 @@ pub data Axis {
   is_coarse: Bool,
   cells: List<Cell>,        // Each new point is in exactly one.
   wordings: List<Wording>,  // How to word the limits on each new field.
-  contests: List<Contest> = [],
+  lines_at_risk: List<LineAtRisk> = [],
 }
 
 // New values that may stand for old values of any of these classes.
@@ -56,9 +56,9 @@ internal fn Axis.new(link: Link, table: Table) -> Axis {
         scaled_axis(scale, edges, wording_of(table, positions[0]))
       }
 
-      (wording, contests) = rescaled_wording(table, positions[0], scale, edges[1..edges.size - 1])
+      (wording, at_risk) = rescaled_wording(table, positions[0], scale, edges[1..edges.size - 1])
       scaled.wordings = [wording]
-      scaled.contests = contests
+      scaled.lines_at_risk = at_risk
       proof runs_account_for(scaled, scale, edges, space, tests)
       scaled
     }
@@ -365,13 +365,14 @@ fn isolate_blurred_edges(scale: Scale, edges: [Int]) -> List<Int> {
 }
 
 // A finer unit has values between two old ones. If the old ones were cut down, those go with the
-// lower. Otherwise they go by the limit as it was written, so 5500 g is `above 5` kg and also
-// `below 6` kg. If the table draws the line both ways, they could be either.
+// lower, and otherwise they go by the wording.
 fn gap_classes(scale: Scale, next_class: Int, edge: Int, wording: Wording) -> IntSet {
   if scale.was_cut_down { return IntSet.only(next_class - 1) }
-  if not wording.limits.has(:before(edge)) { return IntSet.only(next_class) }
-  if not wording.limits.has(:after(edge - 1)) { return IntSet.only(next_class - 1) }
-  IntSet.range(next_class - 1, next_class + 1)
+  match wording.gap_at(edge) {
+    :goes_below => IntSet.only(next_class - 1)
+    :goes_above => IntSet.only(next_class)
+    :in_doubt => IntSet.range(next_class - 1, next_class + 1)
+  }
 }
 
 // The claims above are written in terms of these definitions.

@@ -5,7 +5,6 @@ import ./change { Change, becomes, covers }
 import ./condition {
   Condition, all_fit, are_met_at, codes_agree, conditions_text, describe, meets, region_of,
 }
-import ./contests { settled_wordings }
 import ./conversion { Conversion, covers_as_changed }
 import ./policy {
   CodedRuling, OpenRow, Ruling, SettledRow, Unsettled, Verdict, due, is_part_of, outcome_at,
@@ -21,6 +20,7 @@ import ./trail { Shortened, with_trails }
 import ./view { View }
 import ./vocabulary { Fact, Field, are_facts_of, facts_text, is_input, point_of, spells }
 import ./witness { Illustrator }
+import ./wording/settling { settled_wordings }
 import ./wording/tables { keep_wording }
 import ./wording/writing { conditions_of }
 

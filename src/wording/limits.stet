@@ -10,6 +10,15 @@
 //
 // The wording changes no outcome now. It's kept for a later, finer unit, since 5500 g is past the
 // limit just after 5, but short of the one just before 6. With both, it's in doubt.
+//
+// This is how `lb > 50`, rounded down to whole kilograms, comes to be `kg >= 23 and kg > 22`.
+// 1. tables.stet reads the old table's wording, which is the limit just after 50.
+// 2. rescaling.stet takes that to the new unit. Rounding moves 50 lb to 22 kg, so the line between
+//    22 and 23 is drawn both ways. A recode's new fields get the wording of its cases instead.
+// 3. writing.stet writes each row with one limit for each line, here `kg >= 23`.
+// 4. settling.stet draws both ways any line that the policy has moved another onto.
+// 5. tables.stet gives the resolved table the limits that it still lacks, here `kg > 22`, along
+//    with the rulings' own. Shortening keeps those that count in the same way.
 
 import ../condition { Condition, edge_after, edge_before }
 import ../number { Number }
@@ -82,6 +91,15 @@ pub fn Wording.sole_limit(self, edge: Int) -> Limit? {
     (false, true) => :before(edge)
     else => none
   }
+}
+
+// Which side of a line the values between its two neighbors are on, in a finer unit.
+pub type Gap = goes_below | goes_above | in_doubt
+
+// Where no limit draws a line, either neighbor will do, since the rules treat them alike.
+pub fn Wording.gap_at(self, edge: Int) -> Gap {
+  if not @limits.has(:before(edge)) { return :goes_above }
+  if @limits.has(:after(edge - 1)) { :in_doubt } else { :goes_below }
 }
 
 // Adds another wording's limits, for the lines that this one doesn't draw.

@@ -16,3 +16,9 @@ test "a wording is only filled in at the lines that it doesn't draw" {
   expect Wording { limits: Set.of([Limit.after(5)]) }.filled_from(other).limits
     == Set.of([Limit.after(5), :after(8), :before(9)])
 }
+
+test "the values in a gap go by the limit, and are in doubt if the line is drawn both ways" {
+  expect Wording { limits: Set.of([Limit.after(5)]) }.gap_at(6) is :goes_above
+  expect Wording { limits: Set.of([Limit.before(6)]) }.gap_at(6) is :goes_below
+  expect Wording { limits: Set.of(both_ways(6)) }.gap_at(6) is :in_doubt
+}

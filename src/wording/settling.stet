@@ -1,16 +1,16 @@
 // Finds where a policy has moved a blurred line onto one that rounding left in place.
 
-import ./conversion { Conversion }
-import ./int_set { IntSet }
-import ./pairs { Pairs }
-import ./remainder { Remainder, deciders }
-import ./rule_table { Table }
-import ./view { View }
-import ./wording/limits { Wording, both_ways }
+import ../conversion { Conversion }
+import ../int_set { IntSet }
+import ../pairs { Pairs }
+import ../remainder { Remainder, deciders }
+import ../rule_table { Table }
+import ../view { View }
+import ./limits { Wording, both_ways }
 
 // Returns the wording of each field of a resolved table, with those lines drawn both ways.
-internal fn settled_wordings(resolved: Table, view: View, conversion: Conversion) -> List<Wording> {
-  if view.axes.all(axis => axis.contests.is_empty()) {
+pub fn settled_wordings(resolved: Table, view: View, conversion: Conversion) -> List<Wording> {
+  if view.axes.all(axis => axis.lines_at_risk.is_empty()) {
     return view.axes.flat_map(axis => axis.wordings)
   }
 
@@ -18,9 +18,9 @@ internal fn settled_wordings(resolved: Table, view: View, conversion: Conversion
   var wordings = List<Wording>()
   for at, axis in view.axes {
     var own = copy axis.wordings
-    for contest in axis.contests {
-      if not is_overruled(at, contest.code, resolved, view, pairs) { continue }
-      own[0].limits.extend(both_ways(contest.edge))
+    for line in axis.lines_at_risk {
+      if not is_overruled(at, line.old_code, resolved, view, pairs) { continue }
+      own[0].limits.extend(both_ways(line.edge))
     }
 
     wordings.append(own)
