@@ -45,23 +45,7 @@ internal fn Axis.new(link: Link, table: Table) -> Axis {
   prove are_projections(tests, space, table.regions, positions)
   prove space.is_box() and every test in tests { test.is_inside(space) }
   axis = match link.mapping {
-    :scaled(scale) => {
-      sides = tests.map(test => test.sides[0])
-      edges = edges_of(space.sides[0], sides)
-      proof edges_span_values(edges, space.sides[0], sides)
-      var scaled = if scale.was_cut_down {
-        cut_down_axis(scale, edges)
-      } else {
-        proof keeps_order(scale)
-        scaled_axis(scale, edges, wording_of(table, positions[0]))
-      }
-
-      (wording, at_risk) = rescaled_wording(table, positions[0], scale, edges[1..edges.size - 1])
-      scaled.wordings = [wording]
-      scaled.lines_at_risk = at_risk
-      proof runs_account_for(scaled, scale, edges, space, tests)
-      scaled
-    }
+    :scaled(scale) => scaled_axis(scale, space, tests, table, positions[0])
     :routed(routes) => {
       wordings = wordings_of(routes, link.new.fields)
       routed_axis(routes, space, link.new.space, tests, wordings)
@@ -240,10 +224,43 @@ fn routed_cells(
   })
 }
 
-// Each class is a run of old codes, from one edge up to the next.
-fn scaled_axis(scale: Scale, rule_edges: [Int], old_wording: Wording) -> Axis {
+// Returns the axis of the table's field at this position, which has these values and tests.
+fn scaled_axis(scale: Scale, space: Region, tests: [Region], table: Table, at: Size) -> Axis {
+  proved require space.sides.size == 1 and space.is_box()
+  proved require every test in tests { test.is_inside(space) }
+  claim every cell in result.cells { cell.region.sides.size == 1 }
+  claim every from: List<Int> {
+    every to: List<Int> {
+      if space.has(from) and to is [new] and scale.covers(from[0], new) {
+        result.accounts_for(from, to, space, tests)
+      }
+    }
+  }
+
+  sides = tests.map(test => test.sides[0])
+  edges = edges_of(space.sides[0], sides)
+  proof edges_span_values(edges, space.sides[0], sides)
+  runs = if scale.was_cut_down {
+    cut_down_runs(scale, edges)
+  } else {
+    proof keeps_order(scale)
+    runs_between(scale, edges, wording_of(table, at))
+  }
+
+  (wording, lines_at_risk) = rescaled_wording(table, at, scale, edges[1..edges.size - 1])
+  Runs { classes, cells } = take runs
+  axis = Axis { classes, is_coarse: false, cells, wordings: [wording], lines_at_risk }
+  proof runs_account_for(axis, scale, edges, space, tests)
+  axis
+}
+
+// The classes and cells of a scaled axis. Each class is a run of old codes, from one edge up to the
+// next.
+data Runs { classes: List<Region>, cells: List<Cell> }
+
+fn runs_between(scale: Scale, rule_edges: [Int], old_wording: Wording) -> Runs {
   proved require is_rising(rule_edges) and rule_edges.size >= 2
-  claim not result.is_coarse and every cell in result.cells { cell.region.sides.size == 1 }
+  claim every cell in result.cells { cell.region.sides.size == 1 }
   spec end = scale.value_of(rule_edges[rule_edges.size - 1] - 1)
   claim end_at(result.cells, scale, end)
   claim every code in rule_edges[0]..rule_edges[rule_edges.size - 1] {
@@ -298,34 +315,34 @@ fn scaled_axis(scale: Scale, rule_edges: [Int], old_wording: Wording) -> Axis {
     cells.push(Cell { region, classes, is_converted: true })
   }
 
-  axis = Axis { classes: old_classes, is_coarse: false, cells, wordings: [] }
+  runs = Runs { classes: old_classes, cells }
   proof runs_cover(edges, rule_edges)
-  proof runs_are_traced(axis, scale, edges, rule_edges)
-  axis
+  proof runs_are_traced(runs, scale, edges, rule_edges)
+  runs
 }
 
 // If the old numbers were cut down, the rules' wording counts for nothing, and the new values go on
 // past the highest old one's own.
-fn cut_down_axis(scale: Scale, edges: [Int]) -> Axis {
+fn cut_down_runs(scale: Scale, edges: [Int]) -> Runs {
   proved require is_rising(edges) and edges.size >= 2
-  claim not result.is_coarse and every cell in result.cells { cell.region.sides.size == 1 }
+  claim every cell in result.cells { cell.region.sides.size == 1 }
   claim every code in edges[0]..edges[edges.size - 1] {
     every value: Int {
       if scale.covers(code, value) { result.traces_code(code, value, edges) }
     }
   }
 
-  var axis = scaled_axis(scale, edges, Wording {})
+  var runs = runs_between(scale, edges, Wording {})
   highest = edges[edges.size - 1] - 1
   (own, reach) = (Int(scale.apply(highest)), Int(scale.reach(highest)))
   proof keeps_order(scale)
   proof rounds_nearby(scale)
-  if reach == own { return axis }
+  if reach == own { return runs }
 
   rest = if reach > own { IntSet.range(own + 1, reach + 1) } else { IntSet.range(reach, own) }
-  classes = IntSet.only(axis.classes.size - 1)
-  axis.cells.push(Cell { region: Region { sides: [rest] }, classes, is_converted: false })
-  axis
+  classes = IntSet.only(runs.classes.size - 1)
+  runs.cells.push(Cell { region: Region { sides: [rest] }, classes, is_converted: false })
+  runs
 }
 
 // Where rounding gives one new value to codes on both sides of an edge, this adds edges around all

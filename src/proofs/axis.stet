@@ -202,7 +202,7 @@ spec fn have_class_at(cells: [Cell], class: Int, value: Int) -> Bool {
 }
 
 // Whether a new value's cells stand for a class that the edges don't tell apart from an old code.
-spec fn Axis.traces_code(self, code: Int, value: Int, edges: [Int]) -> Bool {
+spec fn Runs.traces_code(self, code: Int, value: Int, edges: [Int]) -> Bool {
   any class, members in @classes {
     is_run_of(members, code, edges) and have_class_at(@cells, class, value)
   }
@@ -275,29 +275,29 @@ spec fn have_gaps(
   }
 }
 
-proof fn runs_are_traced(axis: Axis, scale: Scale, edges: [Int], rule_edges: [Int]) {
+proof fn runs_are_traced(runs: Runs, scale: Scale, edges: [Int], rule_edges: [Int]) {
   spec count = edges.size - 1
 
-  require refines(edges, rule_edges), axis.classes.size == count
-  require every at, members in axis.classes { is_run(members, edges[at], edges[at + 1]) }
-  require have_runs(axis.cells, scale, edges, count),
-    have_gaps(axis.cells, scale, edges, rule_edges, count)
+  require refines(edges, rule_edges), runs.classes.size == count
+  require every at, members in runs.classes { is_run(members, edges[at], edges[at + 1]) }
+  require have_runs(runs.cells, scale, edges, count),
+    have_gaps(runs.cells, scale, edges, rule_edges, count)
 
   claim every code in edges[0]..edges[count] {
     every value: Int {
       if scale.covers(code, value) and not is_past(scale, value, scale.value_of(edges[count] - 1)) {
-        axis.traces_code(code, value, rule_edges)
+        runs.traces_code(code, value, rule_edges)
       }
     }
   } by {
     runs_cover(edges, rule_edges)
     prove every at in 0..count {
-      if edges[at] <= code < edges[at + 1] { axis.traces_code(code, value, rule_edges) }
+      if edges[at] <= code < edges[at + 1] { runs.traces_code(code, value, rule_edges) }
     } by {
       covers_run(scale, edges[at], edges[at + 1], code, value)
-      prove is_run_of(axis.classes[at], code, rule_edges)
+      prove is_run_of(runs.classes[at], code, rule_edges)
       prove if at + 1 < count and not rule_edges.has(edges[at + 1]) {
-        is_run_of(axis.classes[at + 1], code, rule_edges)
+        is_run_of(runs.classes[at + 1], code, rule_edges)
       }
     }
   }
@@ -315,6 +315,8 @@ proof fn covers_run(scale: Scale, start: Int, end: Int, code: Int, value: Int) {
 }
 
 proof fn runs_account_for(axis: Axis, scale: Scale, edges: [Int], space: Region, tests: [Region]) {
+  spec runs = Runs { classes: axis.classes, cells: axis.cells }
+
   require not axis.is_coarse
   require space.sides[..] is [side]
     and side.spans[..] is [all]
@@ -328,7 +330,7 @@ proof fn runs_account_for(axis: Axis, scale: Scale, edges: [Int], space: Region,
 
   require every code in edges[0]..edges[edges.size - 1] {
     every value: Int {
-      if scale.covers(code, value) { axis.traces_code(code, value, edges) }
+      if scale.covers(code, value) { runs.traces_code(code, value, edges) }
     }
   }
 
