@@ -174,7 +174,24 @@ pub fn Region.joined(self, other: Region) -> Region? {
   }
 }
 
-// Cuts off each cover in turn, if that leaves a single region behind.
+// Cuts off a cover if that leaves a single region behind, which is when this one sticks out of it
+// on just one side. Returns how it stuck out.
+pub fn Region.trim(edit self, cover: Region) -> Overhang {
+  require @sides.size == cover.sides.size
+  claim result == (old self).overhang(cover) and @sides.size == old @sides.size
+  claim if result is not :only(_) { self == old self }
+  claim every point: List<Int> {
+    if result is :only(_) {
+      @has(point) == ((old self).has(point) and not cover.has(point))
+    }
+  }
+
+  overhang = @overhang(cover)
+  if overhang is :only(at) { @sides[at] = @sides[at].difference(cover.sides[at]) }
+  overhang
+}
+
+// Trims off each cover in turn.
 pub fn Region.trimmed(self, covers: [read Region]) -> Region {
   claim result.sides.size == @sides.size and have_same_gaps(self, covers, result, covers)
   claim every point: List<Int> {
@@ -183,9 +200,7 @@ pub fn Region.trimmed(self, covers: [read Region]) -> Region {
 
   var rest = copy self
   for cover in covers {
-    if cover.overlaps(rest) and rest.overhang(cover) is :only(at) {
-      rest = rest.without(at, cover.sides[at])
-    }
+    if cover.overlaps(rest) { _ = rest.trim(cover) }
   }
 
   rest
@@ -227,12 +242,9 @@ fn Region.search(self, covers: [read Region], edit dead_ends: List<Int>) -> List
     var is_trimmed = false, split: Split? = none
     for index, cover in near {
       if not cover.overlaps(rest) { continue }
-      match rest.overhang(cover) {
+      match rest.trim(cover) {
         :nowhere => return none
-        :only(at) => {
-          rest.sides[at] = rest.sides[at].difference(cover.sides[at])
-          is_trimmed = true
-        }
+        :only(_) => is_trimmed = true
         :several(first, count) => {
           at = rest.side_to_split(cover, first, dead_ends)
           rank = (dead_ends[at], -count)

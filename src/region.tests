@@ -23,3 +23,14 @@ test "four quarters cover a square, and no three do" {
 }
 
 expect Region { sides: [] }.find_uncovered([]) == List<Int>()
+
+test "a cover is trimmed off just when the region sticks out on one side" (a: Sketch, b: Sketch) {
+  (region, cover) = (region_of(a), region_of(b))
+  var rest = copy region
+  overhang = rest.trim(cover)
+  expect overhang == region.overhang(cover)
+  for point in all_points() {
+    is_cut_off = overhang is :only(_) and cover.has(point)
+    expect rest.has(point) == (region.has(point) and not is_cut_off)
+  }
+}

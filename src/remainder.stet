@@ -29,9 +29,9 @@ pub fn Remainder.remove(edit self, cover: read Region) {
   }
 
   if @is_gone or not cover.overlaps(@region) { return }
-  match @region.overhang(cover) {
+  match @region.trim(cover) {
     :nowhere => @is_gone = true
-    :only(at) => @region.sides[at] = @region.sides[at].difference(cover.sides[at])
+    :only(_) => {}
     :several(_, _) => @covers.push(cover)
   }
 }

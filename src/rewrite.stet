@@ -109,11 +109,7 @@ fn cover(
         rows.add(row_for(part.new, rules, more))
       }
 
-      match open.overhang(part.new) {
-        :nowhere => return
-        :only(side) => open = open.without(side, part.new.sides[side])
-        :several(_, _) => {}
-      }
+      if open.trim(part.new) is :nowhere { return }
     }
   }
 
