@@ -105,7 +105,8 @@ pub fn Migration.new(table: Table, changes: [Change]) -> Migration fails Problem
 
   conversion = Conversion(table.vocabulary, changes)
   view = View(table, conversion)
-  var coded_rows = rewrite(view.rules, view.ties, view.whole, conversion.target.numeric_sides())
+  var coded_rows =
+    rewrite(view.rules, view.ties, view.axes.size, view.whole, conversion.target.numeric_sides())
   exceptions = coded_rows.trim()
   open_rows =
     coded_rows.list.map(row => OpenRow { region: row.region, verdict: view.verdict(row.outcomes) })
