@@ -14,6 +14,7 @@ pub type Conversion {
   pub readonly source: Vocabulary,
   pub readonly target: Vocabulary,
   pub readonly links: List<Link>,
+  pub readonly new_positions: List<List<Size>>,  // Where each link's fields are in the target.
   pub readonly changes: ProofOnly<List<Change>>,
 }
   claim are_links_of(@links, @source) and @target.fields == fields_of(@links)
@@ -37,7 +38,18 @@ pub fn Conversion.new(source: Vocabulary, changes: [Change]) -> Conversion fails
   links.sort_by(link => link.old_positions.min() else source.fields.size)
   proof order_is_ignored(unsorted, links, changes, source)
   target = Vocabulary(links.flat_map(link => link.new.fields))
-  Conversion { source, target, links, changes: proof_only(changes) }
+  new_positions = positions_of(links)
+  Conversion { source, target, links, new_positions, changes: proof_only(changes) }
+}
+
+fn positions_of(links: [Link]) -> List<List<Size>> {
+  var positions = List<List<Size>>(), start = 0
+  for link in links {
+    positions.push(List<Size>.filled_by(link.new.fields.size, own => start + own))
+    start += link.new.fields.size
+  }
+
+  positions
 }
 
 // Returns a link for each field that has none.

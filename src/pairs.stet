@@ -25,9 +25,9 @@ pub data Pairs {
 
 pub fn Pairs.new(view: View, conversion: Conversion, rules: [Region]) -> Pairs {
   space = as_pairs(view.whole.old, view, conversion)
-  var new_rules = List.filled(rules.size, space), impossible = List<Region>(), start = 0
+  var new_rules = List.filled(rules.size, space), impossible = List<Region>()
   for at, link in conversion.links {
-    own = List<Size>.filled_by(link.new.fields.size, field => start + field)
+    own = conversion.new_positions[at][..]
     positions: List<Size> = own.map(field => view.whole.old.sides.size + field)
     cells = view.axes[at].cells[..]
     var needs_new_values = false
@@ -54,8 +54,6 @@ pub fn Pairs.new(view: View, conversion: Conversion, rules: [Region]) -> Pairs {
         if cell.is_converted { region.without(at, cell.classes) } else { region }
       }))
     }
-
-    start += own.size
   }
 
   Pairs {

@@ -174,6 +174,11 @@ pub fn Region.joined(self, other: Region) -> Region? {
   }
 }
 
+// Returns all the points of some regions that have just one side, as a single region.
+pub fn union_on_one_field(regions: [Region]) -> Region {
+  Region { sides: [IntSet.of_spans(regions.flat_map(region => region.sides[0].spans))] }
+}
+
 // Cuts off a cover if that leaves a single region behind, which is when this one sticks out of it
 // on just one side. Returns how it stuck out.
 pub fn Region.trim(edit self, cover: Region) -> Overhang {

@@ -7,7 +7,7 @@ import ./change { Link }
 import ./conversion { Conversion, fields_line_up, is_linked, start_of }
 import ./int_set { IntSet, Span, is_subset }
 import ./policy { Verdict }
-import ./region { Region, share_points }
+import ./region { Region, share_points, union_on_one_field }
 import ./rewrite { Piece, RuleImage, stands_for }
 import ./rule_table { Table }
 import ./tie { Tie, are_kept, find_input }
@@ -330,10 +330,7 @@ fn join_all(regions: [Region]) -> List<Region> {
   claim have_width(result, width) and (regions.size > 0 or result.size == 0)
   claim every to: List<Int> { is_in_any(to, result) == is_in_any(to, regions) }
 
-  if regions.first()?.sides.size == 1 {
-    return [Region { sides: [IntSet.of_spans(regions.flat_map(region => region.sides[0].spans))] }]
-  }
-
+  if regions.first()?.sides.size == 1 { return [union_on_one_field(regions)] }
   var joined = List<Region>()
   for done, region in regions {
     invariant have_width(joined, width)

@@ -4,7 +4,7 @@ import ./ambiguity { Cause }
 import ./axis { Cell }
 import ./conversion { Conversion }
 import ./int_set { IntSet }
-import ./region { Region, borrow_all }
+import ./region { Region, borrow_all, union_on_one_field }
 import ./rows { Rows }
 import ./scale { Scale }
 import ./view { View }
@@ -19,67 +19,81 @@ pub type Illustrator {
 }
 
 pub fn Illustrator.new(view: View, conversion: Conversion) -> Illustrator {
-  var unconverted = List<Region>(), start = 0
-  for at, link in conversion.links {
-    all = view.whole.new.sides[..]
-    end = start + link.new.fields.size
+  var unconverted = List<Region>()
+  for at, positions in conversion.new_positions {
     var regions = view.axes[at].cells.filter(cell => not cell.is_converted).map(cell => cell.region)
 
     // A finer unit has a gap beside every limit, and each report would cut those off one by one.
-    if link.new.fields.size == 1 {
-      regions = [
-        Region { sides: [IntSet.of_spans(regions.flat_map(region => region.sides[0].spans))] },
-      ]
-    }
-
-    for region in regions {
-      unconverted.push(Region { sides: all[..start] + region.sides + all[end..] })
-    }
-
-    start = end
+    if positions.size == 1 { regions = [union_on_one_field(regions)] }
+    unconverted.append(regions.map(region => view.whole.new.restricted(positions, region)))
   }
 
   Illustrator { view, conversion, unconverted }
 }
 
 pub fn Illustrator.illustrate(self, rows: Rows, row: Size, unless: [Size]) -> Illustration {
-  // An input that an old one converts to makes the better example, if the row has any.
+  found = @input_that_reaches(rows, row, unless)
+  cells = @cells_at(found)
+  classes = @view.disagreeing_pair(Region { sides: cells.map(cell => cell.classes) })
+  (first, second) = @old_points(classes)
+  new = @moved_to_image(found, cells, first)
+  Illustration {
+    cause: @cause_of(new, cells, first, second),
+    first: @moved_beside(new, first, classes.0),
+    second: @moved_beside(new, second, classes.1),
+    new,
+  }
+}
+
+// An input that an old one converts to makes the better example, if the row has any.
+fn Illustrator.input_that_reaches(self, rows: Rows, row: Size, unless: [Size]) -> List<Int> {
   var covers = List<read Region>()
   for earlier in unless { covers.push(rows.list[earlier].region) }
   region = rows.list[row].region
-  found = region.find_uncovered(covers + borrow_all(@unconverted))
+  region.find_uncovered(covers + borrow_all(@unconverted))
     else region.find_uncovered(covers)
     else panic("a row is only added if some input reaches it")
+}
 
-  cells = @cells_at(found)
-  classes = @view.disagreeing_pair(Region { sides: cells.map(cell => cell.classes) })
-  var (first, second) = @old_points(classes)
-  var new = found, start = 0, cause = Cause.lost_distinction
+// Returns the cell that a new point is in on each axis.
+fn Illustrator.cells_at(self, point: [Int]) -> List<Cell> {
+  List.filled_by(@view.axes.size, at => {
+    own = @conversion.new_positions[at].map(position => point[position])
+    @view.axes[at].cells.first_where(cell => cell.region.has(own))
+      else panic("the cells cover their axis")
+  })
+}
+
+// A finer unit skips most of a run's values. So where a new point's cell stands for just one run,
+// this gives it the value that an old point of that run converts to.
+fn Illustrator.moved_to_image(self, take new: List<Int>, cells: [Cell], from: [Int]) -> List<Int> {
   for at, link in @conversion.links {
-    if link.mapping is :scaled(scale) {
-      // A finer unit skips most of a run's values, so the example takes the first point's own.
-      if cells[at].is_converted and cells[at].classes.sole_member() is not none {
-        new[start] = link.image(first).lowest()[0]
-      }
-
-      // Apart from the codes that convert to it, a value could only be taken for a neighbor.
-      (runs, own) = (@view.axes[at].classes[..], link.old_positions[0])
-      if scale.apply(first[own]) != new[start] {
-        first[own] = end_facing(runs[classes.0[at]].sides[0], scale, new[start])
-        cause = :cut_down
-      }
-
-      if scale.apply(second[own]) != new[start] {
-        second[own] = end_facing(runs[classes.1[at]].sides[0], scale, new[start])
-        cause = :cut_down
-      }
+    if link.mapping is :scaled(_)
+        and cells[at].is_converted
+        and cells[at].classes.sole_member() is not none {
+      new[@conversion.new_positions[at][0]] = link.image(from).lowest()[0]
     }
-
-    start += link.new.fields.size
   }
 
-  if cells.any(cell => not cell.is_converted) { cause = :no_precedent }
-  Illustration { new, cause, first, second }
+  new
+}
+
+// Apart from the codes that convert to it, a value could only be taken for a neighbor. So this
+// moves any other code of a witness to the near end of its class.
+fn Illustrator.moved_beside(
+  self,
+  new: [Int],
+  take witness: List<Int>,
+  classes: [Int],
+) -> List<Int> {
+  for at, link in @conversion.links {
+    if link.mapping is :scaled(scale) and @misses(at, witness, new) {
+      run = @view.axes[at].classes[classes[at]].sides[0]
+      witness[link.old_positions[0]] = end_facing(run, scale, @new_value(at, new))
+    }
+  }
+
+  witness
 }
 
 // Returns the end of a run of old codes that's next to a new value outside it.
@@ -87,19 +101,21 @@ fn end_facing(run: IntSet, scale: Scale, new: Int) -> Int {
   if (scale.apply(run.lowest()) < new) == (scale.slope >= 0) { run.highest() } else { run.lowest() }
 }
 
-// Returns the cell that a new point is in on each axis.
-fn Illustrator.cells_at(self, point: [Int]) -> List<Cell> {
-  var cells = List<Cell>(), start = 0
-  for at, link in @conversion.links {
-    own = point[start..start + link.new.fields.size]
-    cells.push(
-      @view.axes[at].cells.first_where(cell => cell.region.has(own))
-        else panic("the cells cover their axis")
-    )
-    start += own.size
-  }
+fn Illustrator.cause_of(self, new: [Int], cells: [Cell], first: [Int], second: [Int]) -> Cause {
+  if cells.any(cell => not cell.is_converted) { return :no_precedent }
+  is_missed = any at in 0..cells.size { @misses(at, first, new) or @misses(at, second, new) }
+  if is_missed { :cut_down } else { :lost_distinction }
+}
 
-  cells
+// Whether the link at this position is scaled, and doesn't take an old point to a new one's value.
+fn Illustrator.misses(self, at: Size, from: [Int], new: [Int]) -> Bool {
+  link = @conversion.links[at]
+  link.mapping is :scaled(scale) and scale.apply(from[link.old_positions[0]]) != @new_value(at, new)
+}
+
+// Returns a new point's value for the one field of a scaled link.
+fn Illustrator.new_value(self, at: Size, new: [Int]) -> Int {
+  new[@conversion.new_positions[at][0]]
 }
 
 // Turns two of the view's old inputs into old points that are close together, such as ages of 17
