@@ -1,6 +1,6 @@
 // The package's rules, stated for the calls that a user makes.
 
-import ./src/change { Change, covers, formula_keeps_order, number_in }
+import ./src/change { Change, represents, formula_keeps_order, number_in }
 import ./src/condition { Condition, meets }
 import ./src/migration { Migration, reports_are_exact }
 import ./src/policy { Ruling }
@@ -30,7 +30,7 @@ pub proof fn keeps_outcome(table: Table, changes: [Change], input: [Fact], detai
 pub proof fn treats_as_recorded(table: Table, changes: [Change], input: [Fact], new: [Fact]) {
   claim if Migration(table, changes) returns migration
       and table.decide(input) returns expected
-      and covers(table.fields(), changes, input, new)
+      and represents(table.fields(), changes, input, new)
       and migration.decide(new) returns verdict {
     match verdict {
       :decided(outcome) => outcome == expected

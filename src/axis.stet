@@ -231,7 +231,7 @@ fn scaled_axis(scale: Scale, space: Region, tests: [Region], table: Table, at: S
   claim every cell in result.cells { cell.region.sides.size == 1 }
   claim every from: List<Int> {
     every to: List<Int> {
-      if space.has(from) and to is [new] and scale.covers(from[0], new) {
+      if space.has(from) and to is [new] and scale.represents(from[0], new) {
         result.accounts_for(from, to, space, tests)
       }
     }
@@ -265,7 +265,7 @@ fn runs_between(scale: Scale, rule_edges: [Int], old_wording: Wording) -> Runs {
   claim end_at(result.cells, scale, end)
   claim every code in rule_edges[0]..rule_edges[rule_edges.size - 1] {
     every value: Int {
-      if scale.covers(code, value) and not is_past(scale, value, end) {
+      if scale.represents(code, value) and not is_past(scale, value, end) {
         result.traces_code(code, value, rule_edges)
       }
     }
@@ -328,7 +328,7 @@ fn cut_down_runs(scale: Scale, edges: [Int]) -> Runs {
   claim every cell in result.cells { cell.region.sides.size == 1 }
   claim every code in edges[0]..edges[edges.size - 1] {
     every value: Int {
-      if scale.covers(code, value) { result.traces_code(code, value, edges) }
+      if scale.represents(code, value) { result.traces_code(code, value, edges) }
     }
   }
 
@@ -394,11 +394,11 @@ fn gap_classes(scale: Scale, next_class: Int, edge: Int, wording: Wording) -> In
 
 // The claims above are written in terms of these definitions.
 
-// Whether each old point has a class, which every cell that it covers stands for.
+// Whether each old point has a class, which every cell that it represents stands for.
 pub spec fn Axis.is_for(self, link: Link, table: Table) -> Bool {
   every point: List<Int> {
     every to: List<Int> {
-      if table.vocabulary.space.has(point) and link.covers(point, to) {
+      if table.vocabulary.space.has(point) and link.represents(point, to) {
         any class in 0..@classes.size {
           @traces(class, to) and @puts_in(class, link.old_positions, point, table.regions)
         }

@@ -301,7 +301,7 @@ pub spec fn becomes(fields: [Field], changes: [Change], before: [Fact], after: [
 
 // The same, where a number that was cut down also stands for each new one that it would have been
 // recorded for.
-pub spec fn covers(fields: [Field], changes: [Change], before: [Fact], after: [Fact]) -> Bool {
+pub spec fn represents(fields: [Field], changes: [Change], before: [Fact], after: [Fact]) -> Bool {
   (every change in changes {
     change.leads(before, after) or change.records(fields, before, after)
   }) and keeps_others(fields, changes, before, after)
@@ -389,7 +389,7 @@ pub spec fn Link.leads(self, point: [Int], part: [Int]) -> Bool {
 }
 
 // The same, or else whether it would have been recorded for them.
-pub spec fn Link.covers(self, point: [Int], part: [Int]) -> Bool {
+pub spec fn Link.represents(self, point: [Int], part: [Int]) -> Bool {
   @leads(point, part)
     or (@mapping is :scaled(scale)
       and @old_positions[..] is [at]
@@ -404,9 +404,9 @@ pub spec fn Link.leads_at(self, point: [Int], to: [Int], start: Int) -> Bool {
   0 <= start and end <= to.size and @leads(point, to[start..end])
 }
 
-pub spec fn Link.covers_at(self, point: [Int], to: [Int], start: Int) -> Bool {
+pub spec fn Link.represents_at(self, point: [Int], to: [Int], start: Int) -> Bool {
   end = start + @new.fields.size
-  0 <= start and end <= to.size and @covers(point, to[start..end])
+  0 <= start and end <= to.size and @represents(point, to[start..end])
 }
 
 // Whether a link and a change agree on every input.
@@ -415,7 +415,7 @@ pub spec fn Link.follows(self, change: Change, source: Vocabulary) -> Bool {
   every trial: Trial {
     if trial.is_for(source.fields, @new.fields) {
       @leads(trial.point, trial.part) == change.leads(trial.before, trial.after)
-        and (@covers(trial.point, trial.part)
+        and (@represents(trial.point, trial.part)
           or not change.records(source.fields, trial.before, trial.after))
     }
   }

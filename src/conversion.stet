@@ -1,6 +1,6 @@
 part proofs/conversion
 
-import ./change { Change, Link, Trial, becomes, covers, has_same_value, renamed }
+import ./change { Change, Link, Trial, becomes, represents, has_same_value, renamed }
 import ./int_set { IntSet }
 import ./problem { Problem }
 import ./region { Region }
@@ -143,20 +143,20 @@ pub spec fn Conversion.may_convert(self, before: [Fact], after: [Fact]) -> Bool 
     and becomes(@source.fields, @changes, before, after)
 }
 
-pub spec fn Conversion.may_cover(self, before: [Fact], after: [Fact]) -> Bool {
+pub spec fn Conversion.may_represent(self, before: [Fact], after: [Fact]) -> Bool {
   is_input(@source.fields, before)
     and is_input(@target.fields, after)
-    and covers(@source.fields, @changes, before, after)
+    and represents(@source.fields, @changes, before, after)
 }
 
 // The same, in terms of codes.
 pub spec fn Conversion.has_pair(self, point: [Int], to: [Int]) -> Bool {
-  @source.space.has(point) and @target.space.has(to) and @covers(point, to)
+  @source.space.has(point) and @target.space.has(to) and @represents(point, to)
 }
 
-pub spec fn Conversion.covers(self, point: [Int], to: [Int]) -> Bool {
+pub spec fn Conversion.represents(self, point: [Int], to: [Int]) -> Bool {
   to.size == @target.fields.size
-    and every at, link in @links { link.covers_at(point, to, start_of(@links, at)) }
+    and every at, link in @links { link.represents_at(point, to, start_of(@links, at)) }
 }
 
 pub spec fn Conversion.leads(self, point: [Int], to: [Int]) -> Bool {

@@ -1,20 +1,20 @@
 part proofs/migration
 
 import ./ambiguity { Ambiguity, Witness }
-import ./change { Change, becomes, covers }
+import ./change { Change, becomes, represents }
 import ./condition {
   Condition, all_fit, are_met_at, codes_agree, conditions_text, describe, meets, region_of,
 }
-import ./conversion { Conversion, covers_as_changed }
+import ./conversion { Conversion, represents_as_changed }
 import ./policy {
-  CodedRuling, OpenRow, Ruling, SettledRow, Unsettled, Verdict, due, is_part_of, outcome_at,
+  CodedRuling, CodedRow, Ruling, SettledRow, Unsettled, Verdict, due, is_part_of, outcome_at,
   outcome_under, rulings_agree, settle, verdict_at,
 }
 import ./problem { Problem }
 import ./region { share_points }
 import ./rewrite { keeps_outcome, rewrite, stands_for }
 import ./rows { Rows }
-import ./rule_table { Rule, Table, outcomes_agree }
+import ./rule_table { Rule, Table, outcomes_agree, rule_position }
 import ./shorten { shortened }
 import ./trail { Shortened, with_trails }
 import ./view { View }
@@ -33,24 +33,24 @@ pub type Migration {
   pub readonly rows: List<Row>,
   pub readonly ambiguities: List<Ambiguity>,  // One for each ambiguous row.
   conversion: Conversion,
-  open_rows: List<OpenRow>,  // The same rows, as regions.
+  coded_rows: List<CodedRow>,  // The same rows, as regions.
   view: View,
   otherwise: Text,
 }
-  claim @open_rows.size == @rows.size
+  claim @coded_rows.size == @rows.size
   claim every at, row in @rows {
-    row.verdict == @open_rows[at].verdict
+    row.verdict == @coded_rows[at].verdict
       and all_fit(row.when, @conversion.target.fields)
-      and describe(row.when, @conversion.target, @open_rows[at].region)
+      and describe(row.when, @conversion.target, @coded_rows[at].region)
   }
 
   claim every point: List<Int> {
-    if @conversion.target.space.has(point) { verdict_at(@open_rows, point) is not none }
+    if @conversion.target.space.has(point) { verdict_at(@coded_rows, point) is not none }
   }
 
   // Each ambiguous row has one report.
   claim are_reports_of(@ambiguities, @rows)
-  claim every report in @ambiguities { lists_exceptions(report, @open_rows) }
+  claim every report in @ambiguities { lists_exceptions(report, @coded_rows) }
 
 pub fn Migration.new(table: Table, changes: [Change]) -> Migration fails Problem {
   // Whatever an old input is converted into, the rewritten rows allow the outcome that it had.
@@ -68,7 +68,7 @@ pub fn Migration.new(table: Table, changes: [Change]) -> Migration fails Problem
       every after: List<Fact> {
         if is_input(table.fields(), before)
             and is_input(result.fields(), after)
-            and covers(table.fields(), changes, before, after) {
+            and represents(table.fields(), changes, before, after) {
           result.allows(after, table.outcome_for(before))
         }
       }
@@ -105,27 +105,27 @@ pub fn Migration.new(table: Table, changes: [Change]) -> Migration fails Problem
 
   conversion = Conversion(table.vocabulary, changes)
   view = View(table, conversion)
-  var coded_rows =
+  var draft =
     rewrite(view.rules, view.ties, view.axes.size, view.whole, conversion.target.numeric_sides())
-  exceptions = coded_rows.trim()
-  open_rows =
-    coded_rows.list.map(row => OpenRow { region: row.region, verdict: view.verdict(row.outcomes) })
-  proof verdicts_allow(view, table, conversion, coded_rows, open_rows)
+  exceptions = draft.trim()
+  coded_rows =
+    draft.list.map(row => CodedRow { region: row.region, verdict: view.verdict(row.outcomes) })
+  proof verdicts_allow(view, table, conversion, draft, coded_rows)
   wordings = view.axes.flat_map(axis => axis.wordings)
-  rows = List.filled_by(open_rows.size, at => Row {
-    when: conditions_of(open_rows[at].region, conversion.target, wordings),
-    verdict: open_rows[at].verdict,
-    origin: table.rule_position(coded_rows.list[at].origin),
+  rows = List.filled_by(coded_rows.size, at => Row {
+    when: conditions_of(coded_rows[at].region, conversion.target, wordings),
+    verdict: coded_rows[at].verdict,
+    origin: rule_position(draft.list[at].origin, table.regions.size),
   })
 
   illustrator = Illustrator(view, conversion)
   var ambiguities = List<Ambiguity>()
   for at, row in rows {
     invariant are_reports_of(ambiguities, rows[..at])
-    invariant every report in ambiguities { lists_exceptions(report, open_rows) }
+    invariant every report in ambiguities { lists_exceptions(report, coded_rows) }
 
     :ambiguous(outcomes) = row.verdict else continue
-    found = illustrator.illustrate(coded_rows, at, exceptions[at])
+    found = illustrator.illustrate(draft, at, exceptions[at])
     ambiguities.push(Ambiguity {
       row: at,
       when: row.when,
@@ -142,7 +142,7 @@ pub fn Migration.new(table: Table, changes: [Change]) -> Migration fails Problem
     rows,
     ambiguities,
     conversion,
-    open_rows,
+    coded_rows,
     view,
     otherwise: table.otherwise,
   }
@@ -156,7 +156,7 @@ fn witness(table: Table, point: [Int]) -> Witness {
   Witness {
     input: table.vocabulary.decode(point),
     outcome: table.outcome(rule),
-    rule: table.rule_position(rule),
+    rule: rule_position(rule, table.regions.size),
   }
 }
 
@@ -183,7 +183,7 @@ pub fn Migration.decide(self, input: [Fact]) -> Verdict fails Problem {
 
   point = @conversion.target.encode(input)
   proof rows_agree(self, input, point)
-  @open_rows.first_where(row => row.region.has(point))?.verdict else panic("the rows cover it all")
+  @coded_rows.first_where(row => row.region.has(point))?.verdict else panic("the rows cover it all")
 }
 
 // Returns an ordinary table over the new fields, if the policy settles every ambiguous input.
@@ -209,7 +209,7 @@ pub fn Migration.resolve(self, policy: [Ruling]) -> Table fails Problem {
   }
 
   coded = @encode(policy)
-  settled = settle(@open_rows, coded) catch Unsettled { row, point } {
+  settled = settle(@coded_rows, coded) catch Unsettled { row, point } {
     input = @conversion.target.decode(point)
     proof policies_agree(self, policy, coded, input, point)
     fail :unresolved(row, facts_text(input))
@@ -267,7 +267,7 @@ pub fn Migration.shorten(self, policy: [Ruling]) -> Shortened fails Problem {
     outcomes_agree(long, input, point)
   }
 
-  settled = settle(@open_rows, @encode(policy)) catch Unsettled { .. } { panic("it was resolved") }
+  settled = settle(@coded_rows, @encode(policy)) catch Unsettled { .. } { panic("it was resolved") }
   with_trails(table, @view, @conversion, settled, policy.size)
 }
 
@@ -304,7 +304,7 @@ fn Migration.table_of(
 ) -> Table fails Problem {
   proved require coded.size == policy.size
   proved require every at, ruling in policy { @is_coded_as(ruling, coded[at]) }
-  proved require every part in settled { is_part_of(part, @open_rows, coded) }
+  proved require every part in settled { is_part_of(part, @coded_rows, coded) }
   claim succeeds and result.fields() == @fields()
   claim succeeds and every point: List<Int> {
     if @conversion.target.space.has(point) and outcome_at(settled, point) is some(outcome) {
@@ -357,14 +357,14 @@ fn Migration.conditions_for(self, part: SettledRow, policy: [Ruling]) -> List<Co
     every point: List<Int> {
       if @conversion.target.space.has(point) {
         are_met_at(result, @fields(), point)
-          == (@open_rows[part.row].region.has(point) and are_met_at(added, @fields(), point))
+          == (@coded_rows[part.row].region.has(point) and are_met_at(added, @fields(), point))
       }
     }
   }
 
   var when = copy @rows[part.row].when
   ruling = part.ruling else return when
-  own = @open_rows[part.row].region
+  own = @coded_rows[part.row].region
   for done, condition in policy[ruling].when {
     invariant all_fit(when, @fields())
     invariant every point: List<Int> {

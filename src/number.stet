@@ -1,4 +1,4 @@
-// An exact decimal. Floats aren't used, since their error can move a value across a threshold.
+// An exact decimal. Floats aren't used, since their error can move a value across a line.
 //
 // The range is what 64 bits hold at six places, with a little room to step past either end.
 pub type Number = Millionths where -9_000_000_000_000 <= it <= 9_000_000_000_000

@@ -42,7 +42,7 @@ internal fn Choice.among(self, outcomes: [Text]) -> Text? {
 }
 
 // A row and a ruling, with their conditions as regions.
-pub data OpenRow { region: Region, verdict: Verdict }
+pub data CodedRow { region: Region, verdict: Verdict }
 pub data CodedRuling { region: Region, choice: Choice }
 
 // Part or all of the row at position `row`, and the ruling that settled it if it needed one.
@@ -51,7 +51,7 @@ pub data SettledRow { region: Region, outcome: Text, row: Size, ruling: Size? }
 // A point that reaches an ambiguous row, and that no ruling applies to.
 pub data Unsettled { row: Size, point: List<Int> }
 
-pub fn settle(rows: [OpenRow], policy: [CodedRuling]) -> List<SettledRow> fails Unsettled {
+pub fn settle(rows: [CodedRow], policy: [CodedRuling]) -> List<SettledRow> fails Unsettled {
   // A decided input keeps its outcome, and an ambiguous one gets what the policy says.
   claim if succeeds {
     every point: List<Int> { outcome_at(result, point) == due(rows, policy, point) }
@@ -131,7 +131,7 @@ pub spec fn outcome_at(rows: [SettledRow], point: [Int]) -> Text? {
   rows.first_where(row => row.region.has(point))?.outcome
 }
 
-pub spec fn verdict_at(rows: [OpenRow], point: [Int]) -> Verdict? {
+pub spec fn verdict_at(rows: [CodedRow], point: [Int]) -> Verdict? {
   rows.first_where(row => row.region.has(point))?.verdict
 }
 
@@ -142,19 +142,19 @@ pub spec fn ruled(policy: [CodedRuling], outcomes: [Text], point: [Int]) -> Text
   if last.region.has(point) { last.choice.among(outcomes) } else { none }
 }
 
-pub spec fn due(rows: [OpenRow], policy: [CodedRuling], point: [Int]) -> Text? {
+pub spec fn due(rows: [CodedRow], policy: [CodedRuling], point: [Int]) -> Text? {
   match try verdict_at(rows, point) {
     :decided(outcome) => outcome
     :ambiguous(outcomes) => ruled(policy, outcomes, point)
   }
 }
 
-pub spec fn lacks_ruling(rows: [OpenRow], policy: [CodedRuling], point: [Int]) -> Bool {
+pub spec fn lacks_ruling(rows: [CodedRow], policy: [CodedRuling], point: [Int]) -> Bool {
   verdict_at(rows, point) is some(:ambiguous(outcomes)) and ruled(policy, outcomes, point) is none
 }
 
 // Whether a part has just the points of its row that its ruling is for.
-pub spec fn is_part_of(part: SettledRow, rows: [OpenRow], policy: [CodedRuling]) -> Bool {
+pub spec fn is_part_of(part: SettledRow, rows: [CodedRow], policy: [CodedRuling]) -> Bool {
   if part.row >= rows.size { return false }
   ruling = part.ruling else return part.region == rows[part.row].region
   ruling < policy.size and every point: List<Int> {

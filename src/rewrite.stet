@@ -7,7 +7,7 @@ part shortcuts, proofs/rewrite
 
 import ./int_set { IntSet }
 import ./region { Region }
-import ./rows { Row, Rows }
+import ./rows { DraftRow, Rows }
 import ./tie { Tie, are_kept, find_input }
 
 // Some new inputs, and the old inputs that they may stand for. The old ones are given by their
@@ -138,12 +138,12 @@ fn Rewriter.has_unclaimed(self, inputs: Region, winners: [Size]) -> Bool {
   find_input(inputs, @ties, claimed) is not none
 }
 
-fn Rewriter.row_for(self, area: Area) -> Row {
+fn Rewriter.row_for(self, area: Area) -> DraftRow {
   claim result.region == area.new and every rule: Int {
     if has_outcome_of(@rules, area.winners, rule) { result.outcomes.has(@rules[rule].outcome) }
   }
 
-  Row { region: area.new, outcomes: @outcomes_of(area.winners), origin: area.winners[0] }
+  DraftRow { region: area.new, outcomes: @outcomes_of(area.winners), origin: area.winners[0] }
 }
 
 fn Rewriter.outcomes_of(self, winners: [Size]) -> IntSet {

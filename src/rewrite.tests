@@ -44,7 +44,7 @@ test "many rules may compete for one new input, whether or not they leave any to
   })
 
   expect rewrite(rules, [], 1, area, [false]).list
-    == [Row { region: area.new, outcomes: IntSet.range(0, min(count + 1, size)), origin: 0 }]
+    == [DraftRow { region: area.new, outcomes: IntSet.range(0, min(count + 1, size)), origin: 0 }]
 }
 
 // The method of `cover`, with no shortcuts.

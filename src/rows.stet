@@ -3,11 +3,12 @@
 import ./int_set { IntSet }
 import ./region { Region, is_covered, share_points }
 
-// `origin` is the position of the old rule that the row comes from.
-pub data Row { region: Region, outcomes: IntSet, origin: Size }
+// A row before it's written out, whose outcomes are still numbers. `origin` is the position of the
+// old rule that it comes from.
+pub data DraftRow { region: Region, outcomes: IntSet, origin: Size }
 
 pub type Rows {
-  pub readonly list: List<Row>,
+  pub readonly list: List<DraftRow>,
 
   // Conditions can't say that a number is in either of two ranges, so these sides are kept in one.
   is_numeric: List<Bool>,
@@ -17,7 +18,7 @@ pub fn Rows.new(take is_numeric: List<Bool>) -> Rows { Rows { list: [], is_numer
 
 pub fn Rows.outcomes_at(self, point: [Int]) -> IntSet? { first_outcomes(@list, point) }
 
-fn first_outcomes(rows: [Row], point: [Int]) -> IntSet? {
+fn first_outcomes(rows: [DraftRow], point: [Int]) -> IntSet? {
   rows.first_where(row => row.region.has(point))?.outcomes
 }
 
@@ -51,7 +52,7 @@ fn Rows.covers(self) -> List<read Region> {
 }
 
 // Adds a row at the end, and folds into it any rows of the same rule that it can stand in for.
-pub fn Rows.add(edit self, take row: Row) {
+pub fn Rows.add(edit self, take row: DraftRow) {
   claim every point: List<Int> {
     @outcomes_at(point)
       == if (old self).outcomes_at(point) is none and (old row).region.has(point) {
@@ -85,7 +86,7 @@ fn Rows.fold_into_last(edit self) -> Bool {
 }
 
 // Whether moving a row to the end would leave every point's outcomes as they are.
-fn can_sink(rows: [Row], at: Size) -> Bool {
+fn can_sink(rows: [DraftRow], at: Size) -> Bool {
   rows[at + 1..].all(
     later => later.outcomes == rows[at].outcomes or not later.region.overlaps(rows[at].region)
   )
@@ -175,18 +176,18 @@ pub spec fn Rows.is_open_only_in(self, region: Region, part: Region) -> Bool {
   }
 }
 
-spec fn reaches(rows: [Row], region: Region, unless: [Size], point: [Int]) -> Bool {
+spec fn reaches(rows: [DraftRow], region: Region, unless: [Size], point: [Int]) -> Bool {
   region.has(point) and every at in unless { at < rows.size and not rows[at].region.has(point) }
 }
 
-spec fn is_first(rows: [Row], at: Int, point: [Int]) -> Bool {
+spec fn is_first(rows: [DraftRow], at: Int, point: [Int]) -> Bool {
   0 <= at < rows.size
     and rows[at].region.has(point)
     and every earlier in 0..at { not rows[earlier].region.has(point) }
 }
 
 // Whether a region is part of a row's, and the list has every earlier row that overlaps it.
-spec fn lists_overlaps(rows: [Row], at: Int, region: Region, unless: [Size]) -> Bool {
+spec fn lists_overlaps(rows: [DraftRow], at: Int, region: Region, unless: [Size]) -> Bool {
   0 <= at < rows.size and (every earlier in unless { earlier < at }) and every point: List<Int> {
     if region.has(point) {
       rows[at].region.has(point) and every earlier in 0..at {

@@ -2,8 +2,12 @@ import ./sketches { Sketch, all_points, region_of }
 
 type Draft { sketch: Sketch, outcome: Bool }
 
-fn Draft.row(self) -> Row {
-  Row { region: region_of(@sketch), outcomes: IntSet.only(if @outcome { 1 } else { 0 }), origin: 0 }
+fn Draft.row(self) -> DraftRow {
+  DraftRow {
+    region: region_of(@sketch),
+    outcomes: IntSet.only(if @outcome { 1 } else { 0 }),
+    origin: 0,
+  }
 }
 
 fn rows_of(drafts: [Draft]) -> Rows {
@@ -35,7 +39,7 @@ test "rows of one rule are folded, unless that would leave a hole in a range of 
   (is_numeric, second, count) = each((true, 1, 1), (true, 2, 2), (false, 2, 1))
   var rows = Rows([is_numeric])
   for code in [0, second] {
-    rows.add(Row {
+    rows.add(DraftRow {
       region: Region { sides: [IntSet.only(code)] },
       outcomes: IntSet.only(0),
       origin: 0,

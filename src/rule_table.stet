@@ -61,9 +61,9 @@ internal fn Table.outcome(self, rule: Size) -> Str {
   if rule == @rules.size { @otherwise } else { @rules[rule].outcome }
 }
 
-// Turns a position among the regions into one among the rules, or none for `otherwise`.
-internal fn Table.rule_position(self, region: Size) -> Size? {
-  if region < @rules.size { region } else { none }
+// Inside the package, `otherwise` is the last of this many rules. The caller knows it as none.
+pub fn rule_position(at: Size, count: Size) -> Size? {
+  if at + 1 < count { at } else { none }
 }
 
 // Gives a rule more conditions, which everything that it matches already meets.

@@ -114,8 +114,8 @@ fn first_where(start: Int, end: Int, passes: fn(Int) -> Bool) -> Int {
   low
 }
 
-// Rescaling never takes a value past another, so it can't take one across a threshold. The most
-// that it can do is to round a value onto the threshold's own new value.
+// Rescaling never takes a value past another, so it can't take one across a line. The most that it
+// can do is to give both sides of the line one new value.
 pub proof fn keeps_order(scale: Scale) {
   claim every a: Int {
     every b: Int {
@@ -152,7 +152,8 @@ pub spec fn Scale.records(self, code: Int, value: Int) -> Bool {
   @was_cut_down and if @slope >= 0 { own <= value < next } else { next < value <= own }
 }
 
-pub spec fn Scale.covers(self, code: Int, value: Int) -> Bool {
+// Whether an old code stands for a new value, by converting to it or being recorded for it.
+pub spec fn Scale.represents(self, code: Int, value: Int) -> Bool {
   value == @value_of(code) or @records(code, value)
 }
 

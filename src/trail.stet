@@ -4,7 +4,7 @@ import ./conversion { Conversion }
 import ./pairs { Pairs }
 import ./policy { SettledRow }
 import ./remainder { Remainder, deciders }
-import ./rule_table { Table }
+import ./rule_table { Table, rule_position }
 import ./view { View }
 
 // A finished migration whose table has nothing needless. Its lists are in the user's order.
@@ -45,22 +45,23 @@ internal fn with_trails(
   idle = List<Size>.filled_by(ruling_count, ruling => ruling).filter(ruling => not used.has(ruling))
 
   pairs = Pairs(view, conversion, table.regions)
-  old_rules = List<Size>.filled_by(view.rules.size, at => at)
+  count = view.rules.size
+  old_rules = List<Size>.filled_by(count, at => at)
   heirs = old_rules.map(at => heirs_of(at, view.outcomes[view.rules[at].outcome], table, pairs))
   trails = List.filled_by(table.regions.size, rule => Trail {
-    carries_on: old_rules.filter(at => heirs[at].has(rule)).map(at => view.rule_position(at)),
+    carries_on: old_rules.filter(at => heirs[at].has(rule)).map(at => rule_position(at, count)),
     rests_on: rests_on[rule],
   })
 
   lost = old_rules.filter(at => heirs[at].is_empty()).map(at => LostRule {
-    rule: view.rule_position(at),
+    rule: rule_position(at, count),
     loss: if is_used(at, pairs) { :overruled } else { :never_used },
   })
 
   prove every at in 0..view.rules.size {
-    (any each in lost { each.rule == view.rule_position(at) }) == heirs[at].is_empty()
+    (any each in lost { each.rule == rule_position(at, count) }) == heirs[at].is_empty()
       and every rule, trail in trails {
-        trail.carries_on.has(view.rule_position(at)) == heirs[at].has(rule)
+        trail.carries_on.has(rule_position(at, count)) == heirs[at].has(rule)
       }
   } by {
     prove old_rules[at] == at and old_rules.has(at)

@@ -9,7 +9,7 @@ import ./int_set { IntSet, Span, is_subset }
 import ./policy { Verdict }
 import ./region { Region, share_points, union_on_one_field }
 import ./rewrite { Piece, RuleImage, stands_for }
-import ./rule_table { Table }
+import ./rule_table { Table, rule_position }
 import ./tie { Tie, are_kept, find_input }
 
 pub type View {
@@ -167,11 +167,6 @@ pub fn View.verdict(self, outcomes: IntSet) -> Verdict {
 
   if outcomes.sole_member() is some(outcome) { return :decided(@outcomes[outcome]) }
   :ambiguous(outcomes.members().map(outcome => @outcomes[outcome]))
-}
-
-// Turns a position among the view's rules into one among the table's, or none for `otherwise`.
-pub fn View.rule_position(self, at: Size) -> Size? {
-  if at + 1 < @rules.size { at } else { none }
 }
 
 // Returns two old inputs of these classes that get different outcomes, and differ nowhere
@@ -402,7 +397,7 @@ pub spec fn View.is_of(self, table: Table, conversion: Conversion) -> Bool {
 pub spec fn View.has_rule(self, rule: Size?, outcome: Text) -> Bool {
   at = rule else @rules.size - 1
   0 <= at < @rules.size
-    and @rule_position(at) == rule
+    and rule_position(at, @rules.size) == rule
     and @outcomes.get(@rules[at].outcome) == outcome
 }
 

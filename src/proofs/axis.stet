@@ -48,7 +48,7 @@ proof fn own_fields_suffice(axis: Axis, link: Link, table: Table, space: Region,
   require are_projections(tests, space, table.regions, positions)
   require every from: List<Int> {
     every to: List<Int> {
-      if space.has(from) and covers_on_own(link, from, to) {
+      if space.has(from) and represents_on_own(link, from, to) {
         axis.accounts_for(from, to, space, tests)
       }
     }
@@ -56,7 +56,7 @@ proof fn own_fields_suffice(axis: Axis, link: Link, table: Table, space: Region,
 
   claim every point: List<Int> {
     every to: List<Int> {
-      if table.vocabulary.space.has(point) and link.covers(point, to) {
+      if table.vocabulary.space.has(point) and link.represents(point, to) {
         any class in 0..axis.classes.size {
           axis.traces(class, to) and axis.puts_in(class, positions, point, table.regions)
         }
@@ -68,7 +68,7 @@ proof fn own_fields_suffice(axis: Axis, link: Link, table: Table, space: Region,
       prove every route in routes { route.from.has(from) == route.from.has_at(positions, point) }
     }
 
-    prove space.has(from) and covers_on_own(link, from, to)
+    prove space.has(from) and represents_on_own(link, from, to)
     prove every members in axis.classes {
       if stands_in(members, from, space, tests) {
         stands_in_at(members, positions, point, table.regions)
@@ -107,9 +107,9 @@ proof fn stands_in_for_rules(
   claim stands_in_at(members, positions, point, rules)
 }
 
-spec fn covers_on_own(link: Link, from: [Int], to: [Int]) -> Bool {
+spec fn represents_on_own(link: Link, from: [Int], to: [Int]) -> Bool {
   match link.mapping {
-    :scaled(scale) => from is [code] and to is [new] and scale.covers(code, new)
+    :scaled(scale) => from is [code] and to is [new] and scale.represents(code, new)
     :routed(routes) =>
       routes.first_where(route => route.from.has(from)) is some(route) and route.to.has(to)
   }
@@ -285,7 +285,8 @@ proof fn runs_are_traced(runs: Runs, scale: Scale, edges: [Int], rule_edges: [In
 
   claim every code in edges[0]..edges[count] {
     every value: Int {
-      if scale.covers(code, value) and not is_past(scale, value, scale.value_of(edges[count] - 1)) {
+      if scale.represents(code, value)
+          and not is_past(scale, value, scale.value_of(edges[count] - 1)) {
         runs.traces_code(code, value, rule_edges)
       }
     }
@@ -294,7 +295,7 @@ proof fn runs_are_traced(runs: Runs, scale: Scale, edges: [Int], rule_edges: [In
     prove every at in 0..count {
       if edges[at] <= code < edges[at + 1] { runs.traces_code(code, value, rule_edges) }
     } by {
-      covers_run(scale, edges[at], edges[at + 1], code, value)
+      represented_by_run(scale, edges[at], edges[at + 1], code, value)
       prove is_run_of(runs.classes[at], code, rule_edges)
       prove if at + 1 < count and not rule_edges.has(edges[at + 1]) {
         is_run_of(runs.classes[at + 1], code, rule_edges)
@@ -303,8 +304,8 @@ proof fn runs_are_traced(runs: Runs, scale: Scale, edges: [Int], rule_edges: [In
   }
 }
 
-proof fn covers_run(scale: Scale, start: Int, end: Int, code: Int, value: Int) {
-  require start <= code < end, scale.covers(code, value)
+proof fn represented_by_run(scale: Scale, start: Int, end: Int, code: Int, value: Int) {
+  require start <= code < end, scale.represents(code, value)
   claim is_in_run(scale, start, end, value) or is_after_run(scale, end, value)
 
   // No value that's recorded as a code comes before that code's own, or after the next code's.
@@ -330,13 +331,13 @@ proof fn runs_account_for(axis: Axis, scale: Scale, edges: [Int], space: Region,
 
   require every code in edges[0]..edges[edges.size - 1] {
     every value: Int {
-      if scale.covers(code, value) { runs.traces_code(code, value, edges) }
+      if scale.represents(code, value) { runs.traces_code(code, value, edges) }
     }
   }
 
   claim every from: List<Int> {
     every to: List<Int> {
-      if space.has(from) and to is [new] and scale.covers(from[0], new) {
+      if space.has(from) and to is [new] and scale.represents(from[0], new) {
         axis.accounts_for(from, to, space, tests)
       }
     }

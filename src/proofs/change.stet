@@ -39,7 +39,7 @@ proof fn scale_follows(link: Link, source: Vocabulary, formula: Formula) {
   prove every trial: Trial {
     if trial.is_for(source.fields, link.new.fields) {
       link.leads(trial.point, trial.part) == change.leads(trial.before, trial.after)
-        and (link.covers(trial.point, trial.part)
+        and (link.represents(trial.point, trial.part)
           or not change.records(source.fields, trial.before, trial.after))
     }
   } by {

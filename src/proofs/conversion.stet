@@ -81,7 +81,7 @@ pub proof fn leads_as_changed(
   }
 }
 
-pub proof fn covers_as_changed(
+pub proof fn represents_as_changed(
   conversion: Conversion,
   before: [Fact],
   point: [Int],
@@ -91,15 +91,15 @@ pub proof fn covers_as_changed(
   spec (links, source) = (conversion.links, conversion.source)
 
   require gives(before, source.fields, point), gives(after, conversion.target.fields, to)
-  require covers(source.fields, conversion.changes, before, after)
+  require represents(source.fields, conversion.changes, before, after)
 
-  claim conversion.covers(point, to)
+  claim conversion.represents(point, to)
 
   prove every at, link in links {
     every change: Change {
       if link.follows(change, source)
           and (change.leads(before, after) or change.records(source.fields, before, after)) {
-        link.covers_at(point, to, start_of(links, at))
+        link.represents_at(point, to, start_of(links, at))
       }
     }
   } by {

@@ -15,7 +15,7 @@ spec fn are_reports_of(reports: [Ambiguity], rows: [Row]) -> Bool {
 }
 
 // Whether a report's `unless` has just the earlier rows that overlap its own.
-spec fn lists_exceptions(report: Ambiguity, rows: [OpenRow]) -> Bool {
+spec fn lists_exceptions(report: Ambiguity, rows: [CodedRow]) -> Bool {
   report.row < rows.size and every earlier: Size {
     report.unless.has(earlier)
       == (earlier < report.row and share_points(rows[earlier].region, rows[report.row].region))
@@ -26,12 +26,12 @@ spec fn lists_exceptions(report: Ambiguity, rows: [OpenRow]) -> Bool {
 proof fn rows_agree(migration: Migration, input: [Fact], point: [Int]) {
   require spells(migration.fields(), input, point)
   claim every at, row in migration.rows {
-    meets(input, row.when) == migration.open_rows[at].region.has(point)
+    meets(input, row.when) == migration.coded_rows[at].region.has(point)
   } by {
     codes_agree(row.when, migration.fields(), input, point)
   }
 
-  claim migration.verdict_for(input) == verdict_at(migration.open_rows, point)
+  claim migration.verdict_for(input) == verdict_at(migration.coded_rows, point)
 }
 
 spec fn Migration.is_coded_as(self, ruling: Ruling, coded: CodedRuling) -> Bool {
@@ -49,7 +49,7 @@ proof fn policies_agree(
 ) {
   require spells(migration.fields(), input, point), coded.size == policy.size
   require every at, ruling in policy { migration.is_coded_as(ruling, coded[at]) }
-  claim due(migration.open_rows, coded, point)
+  claim due(migration.coded_rows, coded, point)
     == outcome_under(policy, migration.verdict_for(input), input)
 
   rows_agree(migration, input, point)
@@ -62,8 +62,8 @@ proof fn policies_agree(
   }
 }
 
-// Whether the rows allow each old point's outcome, for whatever it covers.
-spec fn keep_outcomes(rows: [OpenRow], table: Table, conversion: Conversion) -> Bool {
+// Whether the rows allow each old point's outcome, for whatever it represents.
+spec fn keep_outcomes(rows: [CodedRow], table: Table, conversion: Conversion) -> Bool {
   every point: List<Int> {
     every to: List<Int> {
       if conversion.has_pair(point, to) {
@@ -77,11 +77,11 @@ proof fn verdicts_allow(
   view: View,
   table: Table,
   conversion: Conversion,
-  coded: Rows,
-  rows: [OpenRow],
+  draft: Rows,
+  rows: [CodedRow],
 ) {
-  require view.is_of(table, conversion), rows.size == coded.list.size
-  require every at, row in coded.list {
+  require view.is_of(table, conversion), rows.size == draft.list.size
+  require every at, row in draft.list {
     rows[at].region == row.region and view.is_verdict(rows[at].verdict, row.outcomes)
   }
 
@@ -90,7 +90,7 @@ proof fn verdicts_allow(
       if view.whole.old.has(from)
           and view.whole.new.has(to)
           and stands_for(view.rules, view.ties, from, to) {
-        keeps_outcome(coded, view.rules, from, to)
+        keeps_outcome(draft, view.rules, from, to)
       }
     }
   }
@@ -106,11 +106,11 @@ proof fn verdicts_allow(
       }
     }
   } by {
-    prove keeps_outcome(coded, view.rules, from, to)
+    prove keeps_outcome(draft, view.rules, from, to)
     prove view.rules.find_where(rule => rule.matches.has(from))
       == table.regions.find_where(region => region.has(point))
     prove rows.find_where(row => row.region.has(to))
-      == coded.list.find_where(row => row.region.has(to))
+      == draft.list.find_where(row => row.region.has(to))
   }
 }
 
@@ -118,15 +118,17 @@ proof fn points_suffice(migration: Migration, table: Table) {
   spec conversion = migration.conversion
 
   require identical(conversion.source, table.vocabulary),
-    keep_outcomes(migration.open_rows, table, conversion)
+    keep_outcomes(migration.coded_rows, table, conversion)
 
   claim every before: List<Fact> {
     every after: List<Fact> {
-      if conversion.may_cover(before, after) { migration.allows(after, table.outcome_for(before)) }
+      if conversion.may_represent(before, after) {
+        migration.allows(after, table.outcome_for(before))
+      }
     }
   } by {
     spec (point, to) = (point_of(conversion.source, before), point_of(conversion.target, after))
-    covers_as_changed(conversion, before, point, after, to)
+    represents_as_changed(conversion, before, point, after, to)
     outcomes_agree(table, before, point)
     rows_agree(migration, after, to)
   }

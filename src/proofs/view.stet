@@ -247,7 +247,7 @@ proof fn sees_every_conversion(view: View, table: Table, conversion: Conversion,
     every to: List<Int> {
       if table.vocabulary.space.has(point)
           and conversion.target.space.has(to)
-          and conversion.covers(point, to) {
+          and conversion.represents(point, to) {
         any from: List<Int> { view.sees(table, point, from, to) }
       }
     }
@@ -340,7 +340,7 @@ proof fn has_class(
   require 0 <= at < links.size, axes.size == links.size, axes[at].is_for(links[at], table)
   require table.vocabulary.space.has(point),
     conversion.target.space.has(to),
-    conversion.covers(point, to)
+    conversion.represents(point, to)
 
   claim any class in 0..axes[at].classes.size {
     is_class_of(class, links, axes, at, table, point, to)
@@ -349,7 +349,7 @@ proof fn has_class(
   fields_line_up(links, at)
   spec start = start_of(links, at)
   spec part = to[start..start + links[at].new.fields.size]
-  prove links[at].new.space.has(part) and links[at].covers(point, part)
+  prove links[at].new.space.has(part) and links[at].represents(point, part)
 }
 
 proof fn matches_alike(
