@@ -1,6 +1,6 @@
 // The package's rules, stated for the calls that a user makes.
 
-import ./src/change { Change, represents, formula_keeps_order, number_in }
+import ./src/change { Change, formula_keeps_order, number_in, represents }
 import ./src/condition { Condition, meets }
 import ./src/migration { Migration, reports_are_exact }
 import ./src/policy { Ruling }

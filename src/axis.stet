@@ -5,7 +5,7 @@ part proofs/axis
 
 import ./change { Link, Route }
 import ./classify { classify, edges_of, edges_span_values, is_class, is_rising }
-import ./int_set { IntSet, Span, is_subset }
+import ./int_set { IntSet, Span }
 import ./region { Region, is_first_with }
 import ./rule_table { Table }
 import ./scale { Scale, keeps_order, rounds_nearby }

@@ -1,4 +1,4 @@
-import ./int_set { IntSet, Span }
+import ./int_set { IntSet }
 import ./number { Number, number_text }
 import ./problem { Problem }
 import ./region { Region }

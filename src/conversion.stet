@@ -1,12 +1,10 @@
 part proofs/conversion
 
-import ./change { Change, Link, Trial, becomes, represents, has_same_value, renamed }
+import ./change { Change, Link, Trial, becomes, renamed, represents }
 import ./int_set { IntSet }
 import ./problem { Problem }
 import ./region { Region }
-import ./vocabulary {
-  Fact, Field, Vocabulary, are_facts_of, gives, is_input, is_within, point_of, spells,
-}
+import ./vocabulary { Fact, Field, Vocabulary, are_facts_of, gives, is_input, is_within, point_of }
 
 // How a whole input is converted. Each old field is in exactly one link, and the new fields are
 // those of the links, in order.

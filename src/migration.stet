@@ -7,7 +7,7 @@ import ./condition {
 }
 import ./conversion { Conversion, represents_as_changed }
 import ./policy {
-  CodedRuling, CodedRow, Ruling, SettledRow, Unsettled, Verdict, due, is_part_of, outcome_at,
+  CodedRow, CodedRuling, Ruling, SettledRow, Unsettled, Verdict, due, is_part_of, outcome_at,
   outcome_under, rulings_agree, settle, verdict_at,
 }
 import ./problem { Problem }

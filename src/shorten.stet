@@ -1,6 +1,6 @@
 // Takes out of a table whatever it doesn't need, one edit at a time. No edit changes an outcome.
 
-import ./condition { Condition, all_fit, describe, region_of }
+import ./condition { Condition, region_of }
 import ./int_set { IntSet }
 import ./problem { Problem }
 import ./region { Region, is_first_with }

@@ -10,7 +10,7 @@ import ./policy { Verdict }
 import ./region { Region, share_points, union_on_one_field }
 import ./rewrite { Piece, RuleImage, stands_for }
 import ./rule_table { Table, rule_position }
-import ./tie { Tie, are_kept, find_input }
+import ./tie { Tie, find_input }
 
 pub type View {
   pub readonly axes: List<Axis>,        // One for each link.

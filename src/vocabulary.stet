@@ -2,7 +2,7 @@
 // is a category's position in its field or a number's count of steps from zero.
 
 import ./int_set { IntSet }
-import ./number { Millionths, Number, number_text }
+import ./number { Number, number_text }
 import ./problem { Problem }
 import ./region { Region }
 

@@ -1,6 +1,5 @@
 // Reads the wording of one of a table's fields, and writes a wording back into its rules.
 
-import ../condition { all_fit, are_met_at }
 import ../int_set { IntSet }
 import ../region { Region }
 import ../remainder { Remainder }
