@@ -1,11 +1,10 @@
 // Drops and merges the zones of price lists in which each zone has its own weight limits. A list
 // that's kept zone by zone has to be about as quick as the same rules sorted by limit.
 
-import carryover {
-  Case, Change, Condition, Fact, Field, Formula, Migration, Number, Rule, Table, Verdict,
-}
+import carryover { Case, Change, Condition, Fact, Field, Formula, Migration, Number, Rule, Table }
 import random
 import tasks
+import ../tests/helpers/verdicts { possible_outcomes }
 
 const zone_count = 50
 const zones = List.filled_by(zone_count, n => "z{n}")
@@ -93,13 +92,6 @@ fn check_finer_unit() {
   if migrated("merged, in grams", Table(fields, rules, "none"), [merge, to_grams]).rows.size
       != 4001 {
     panic("merging the zones in grams gave the wrong answer")
-  }
-}
-
-fn possible_outcomes(verdict: Verdict) -> Set<Text> {
-  match verdict {
-    :decided(outcome) => Set.of([outcome])
-    :ambiguous(outcomes) => Set.of(outcomes)
   }
 }
 

@@ -2,6 +2,7 @@
 
 import carryover { Change, Condition, Fact, Field, Formula, Migration, Number, Rule, Ruling, Table }
 import random { Rng }
+import ../tests/helpers/verdicts { possible_outcomes }
 
 data Job { fields: List<Field>, rules: List<Rule>, changes: List<Change> }
 
@@ -97,13 +98,11 @@ fn run(title: Str, job: Job) {
   for _ in 0..300 {
     input = random_input(edit rng, job.fields)
     converted = migration.convert(input)
-    is_right = match migration.decide(converted) {
-      :decided(outcome) => outcome == table.decide(input) and resolved.decide(converted) == outcome
-      :ambiguous(outcomes) =>
-        outcomes.has(table.decide(input)) and resolved.decide(converted) == "review"
+    (outcome, possible) = (table.decide(input), possible_outcomes(migration.decide(converted)))
+    settled = if possible.size == 1 { outcome[..] } else { "review" }
+    if not possible.has(outcome) or resolved.decide(converted) != settled {
+      panic("{title} changed the outcome of {input}")
     }
-
-    if not is_right { panic("{title} changed the outcome of {input}") }
   }
 
   for report in migration.ambiguities.first_items(300) {

@@ -2,11 +2,10 @@
 // time and memory. There are too many old inputs to list, so each verdict is worked out from the
 // flags that its new input leaves open.
 
-import carryover {
-  Case, Change, Condition, Fact, Field, Migration, Number, Rule, Ruling, Table, Verdict,
-}
+import carryover { Case, Change, Condition, Fact, Field, Migration, Number, Rule, Ruling, Table }
 import random { Rng }
 import tasks
+import ../tests/helpers/verdicts { possible_outcomes }
 
 const flag_count = 50
 const limits = tasks.Limits { cpu: :total(10s), memory: 500_000_000 }
@@ -85,7 +84,7 @@ fn table_of(drafts: [Draft]) -> Table {
 }
 
 // A rule on an open flag may win or not, since no other rule is on the same one.
-fn possible_outcomes(drafts: [Draft], flags: [Bool?], age: Int) -> List<Text> {
+fn outcomes_behind(drafts: [Draft], flags: [Bool?], age: Int) -> List<Text> {
   var outcomes = List<Text>()
   for draft in drafts {
     if not (draft.youngest <= age <= draft.oldest) or flags[draft.flag] == not draft.is_set {
@@ -110,14 +109,11 @@ fn check(edit rng: Rng, drafts: [Draft], merge: Merge, migration: Migration, res
       )
     }) + [Fact.number("age", Number(age))]
 
-    expected = Set.of(merge.ways(reasons).flat_map(flags => possible_outcomes(drafts, flags, age)))
-    is_right = match migration.decide(input) {
-      :decided(outcome) => expected.keys() == [outcome] and resolved.decide(input) == outcome
-      :ambiguous(outcomes) =>
-        expected == Set.of(outcomes) and expected.size > 1 and resolved.decide(input) == "review"
+    expected = Set.of(merge.ways(reasons).flat_map(flags => outcomes_behind(drafts, flags, age)))
+    settled = if expected.keys() is [only] { only } else { Text("review") }
+    if possible_outcomes(migration.decide(input)) != expected or resolved.decide(input) != settled {
+      panic("{input} should get {expected.keys()}")
     }
-
-    if not is_right { panic("{input} should get {expected.keys()}") }
   }
 
   table = table_of(drafts)

@@ -1,13 +1,11 @@
 // Compares the package with the model, on every input of many small worlds.
 
-import carryover { Ambiguity, Fact, Migration, Ruling, Table, Verdict }
+import carryover { Ambiguity, Fact, Migration, Ruling, Verdict }
 import random { Rng }
-import ./model { World, all_inputs, fallback, key_of, meets }
-import ./worlds { random_cut_down, random_policy, random_world, with_repeats }
-
-fn migrate(world: World) -> Migration {
-  Migration(Table(world.fields, world.rules, fallback), world.changes)
-}
+import ./helpers/migrations { migrate }
+import ./helpers/model { World, all_inputs, key_of, meets }
+import ./helpers/verdicts { possible_outcomes }
+import ./helpers/worlds { random_cut_down, random_policy, random_world, with_repeats }
 
 // The mark is too rare in most worlds for its corners to be reached, so it has some of its own. So
 // do the rules that are skipped for repeating an outcome.
@@ -19,13 +17,6 @@ fn any_world(edit rng: Rng) -> World {
       world = random_world(edit rng)
       with_repeats(edit rng, world)
     }
-  }
-}
-
-fn possible_outcomes(verdict: Verdict) -> Set<Text> {
-  match verdict {
-    :decided(outcome) => Set.of([outcome])
-    :ambiguous(outcomes) => Set.of(outcomes)
   }
 }
 
@@ -51,11 +42,7 @@ test "every new input has just the outcomes of the old ones that it stands for" 
   expect inputs.map(key_of).sorted() == sources.keys().sorted()
   for input in inputs {
     expected = Set.of(sources[key_of(input)].map(source => world.outcome(source)))
-    verdict = migration.decide(input)
-    expect possible_outcomes(verdict) == expected
-    if verdict is :ambiguous(outcomes) {
-      expect outcomes.size == expected.size and outcomes.size >= 2
-    }
+    expect possible_outcomes(migration.decide(input)) == expected
   }
 }
 

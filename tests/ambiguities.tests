@@ -1,5 +1,5 @@
 import carryover { Case, Change, Fact, Field, Formula, Migration, Number, Rule, Table }
-import ./model { meets }
+import ./helpers/model { meets }
 
 const age = Field.numbers("age", 0, 120)
 const plan = Field.categories("plan", ["free", "silver", "gold"])

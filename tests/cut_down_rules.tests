@@ -2,13 +2,9 @@
 
 import carryover { Condition, Field, Formula, Migration, Number, Rule, Table }
 import random { Rng }
-import ./jobs { full_policy }
-import ./model { World, all_inputs, fallback }
-import ./worlds { pick, random_conditions, random_cut_down }
-
-fn migrate(world: World) -> Migration {
-  Migration(Table(world.fields, world.rules, fallback), world.changes)
-}
+import ./helpers/migrations { full_policy, migrate }
+import ./helpers/model { all_inputs, fallback }
+import ./helpers/worlds { pick, random_conditions, random_cut_down }
 
 // Returns a condition's limits in other words, which the same values of its field meet.
 fn reworded(edit rng: Rng, condition: Condition, field: Field) -> List<Condition> {

@@ -2,9 +2,9 @@
 
 import carryover {
   Case, Change, Condition, Fact, Field, LostRule, Migration, Number, Rule, Ruling, Table, Trail,
-  Verdict,
 }
 import tasks
+import ./helpers/verdicts { possible_outcomes }
 
 const numbers = List.filled_by(50, at => at + 1)
 const flags = numbers.map(n => Field.categories("f{n}", ["no", "yes"]))
@@ -26,10 +26,6 @@ fn migrated(rules: [Rule], kept: [Field] = []) -> (Migration, Table) {
 }
 
 fn reason(name: Str) -> List<Fact> { [:category("reason", name)] }
-
-fn competing(verdict: Verdict) -> List<Text> {
-  if verdict is :ambiguous(outcomes) { outcomes.sorted() } else { [] }
-}
 
 test "a rule on the last flag is lost behind each of the others" {
   (migration, resolved) = migrated([Rule([is_set(50)], "deny")])
@@ -60,8 +56,8 @@ test "rules in the order of the cases lose nothing" {
 test "rules in the opposite order compete with each one after their own flag" {
   (migration, _) = migrated(numbers.reversed().map(n => Rule([is_set(n)], "o{n}")))
   expect migration.decide(reason("f50")) == :decided("o50")
-  expect competing(migration.decide(reason("f48"))) == ["o48", "o49", "o50"]
-  expect competing(migration.decide(reason("f1"))) == numbers.map(n => "o{n}").sorted()
+  expect possible_outcomes(migration.decide(reason("f48"))) == Set.of([48, 49, 50].map(n => "o{n}"))
+  expect possible_outcomes(migration.decide(reason("f1"))) == Set.of(numbers.map(n => "o{n}"))
   expect migration.decide(reason("none")) == :decided("accept")
 }
 

@@ -3,8 +3,9 @@
 import carryover { Change, Condition, Fact, Field, Formula, Migration, Number, Rule, Table }
 import random { Rng }
 import tasks
-import ./model { values_of }
-import ./worlds { pick }
+import ./helpers/model { values_of }
+import ./helpers/verdicts { possible_outcomes }
+import ./helpers/worlds { pick }
 
 const numbers = List.filled_by(40, n => n)
 const flags = numbers.map(n => Field.categories("f{n}", ["no", "yes"]))
@@ -159,10 +160,7 @@ test "such rules are instant and give the right verdicts, whatever is lost" (see
     }
 
     for input, outcomes in behind {
-      match migration.decide(input) {
-        :decided(outcome) => expect outcomes.keys() == [outcome]
-        :ambiguous(competing) => expect Set.of(competing) == outcomes
-      }
+      expect possible_outcomes(migration.decide(input)) == outcomes
     }
   }
 }

@@ -1,15 +1,10 @@
 // Plants one mistake somewhere in a drawn world, and expects it to be refused by name.
 
-import carryover {
-  Case, Change, Condition, Fact, Field, Kind, Migration, Problem, Rule, Ruling, Table,
-}
+import carryover { Case, Change, Condition, Fact, Field, Kind, Problem, Rule, Ruling }
 import random { Rng }
-import ./model { World, all_inputs, fallback, key_of, meets }
-import ./worlds { pick, random_policy, random_world }
-
-fn table_of(world: World) -> Table { Table(world.fields, world.rules, fallback) }
-
-fn migrate(world: World) -> Migration { Migration(table_of(world), world.changes) }
+import ./helpers/migrations { migrate, table_of }
+import ./helpers/model { all_inputs, key_of, meets }
+import ./helpers/worlds { pick, random_policy, random_world }
 
 fn plant<T: Copy + Owned>(edit rng: Rng, edit items: List<T>, take item: T) {
   items.insert(rng.below(items.size + 1), item)

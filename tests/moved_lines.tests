@@ -2,8 +2,9 @@
 
 import carryover { Change, Field, Formula, Migration, Number, Rule, Ruling, Table, Verdict }
 import random { Rng }
-import ./model { World, all_inputs, by_formula, fallback, is_exact, number_in }
-import ./worlds { random_conditions, random_formula }
+import ./helpers/migrations { migrate }
+import ./helpers/model { World, all_inputs, by_formula, fallback, is_exact, number_in }
+import ./helpers/worlds { random_conditions, random_formula }
 
 const grams = Field.numbers("g", 0, 10_000)
 const to_kg = Change.rescale("g", "kg", Formula { over: 1000, rounding: :floor })
@@ -150,7 +151,7 @@ fn check_lines(edit rng: Rng) {
   )
   formula = Formula { ..random_formula(edit rng), was_cut_down: false }
   world = World { fields: copy fields, rules, changes: [:rescale("x", "y", formula)] }
-  first = Migration(Table(fields, world.rules, fallback), world.changes)
+  first = migrate(world)
   var ranking = world.rules.map(rule => rule.outcome) + [Text(fallback)]
   rng.shuffle(edit ranking)
   resolved = first.resolve([Ruling { when: [], choice: :prefer(ranking) }])

@@ -1,5 +1,5 @@
 import carryover { Change, Condition, Field, Formula, Migration, Rule, Ruling, Table }
-import ./model { all_inputs }
+import ./helpers/model { all_inputs }
 
 fn fares(extra_changes: [Change] = []) -> Migration {
   rules = [Rule([:below("age", 18)], "half"), Rule([:at_least("age", 65)], "free")]

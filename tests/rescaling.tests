@@ -1,5 +1,5 @@
 import carryover { Condition, Field, Formula, Migration, Number, Rule, Ruling, Table }
-import ./model { meets }
+import ./helpers/model { meets }
 
 const largest: Number = 9_000_000_000_000
 

@@ -2,9 +2,10 @@
 
 import carryover { Change, Condition, Field, Formula, Migration, Rule, Ruling, Table }
 import random { Rng }
-import ./jobs { random_job }
-import ./model { World, all_inputs, fallback, meets, number_in, values_of }
-import ./worlds {
+import ./helpers/migrations { migrate, random_job, ranked }
+import ./helpers/model { World, all_inputs, fallback, meets, number_in, values_of }
+import ./helpers/verdicts { possible_outcomes }
+import ./helpers/worlds {
   pick, random_change, random_conditions, random_formula, random_policy, random_world,
 }
 
@@ -14,12 +15,9 @@ fn outcomes(fields: [Field], rules: [Rule]) -> List<Text> {
 }
 
 // The possible outcomes of every input, in a later migration.
-fn verdicts(table: Table, changes: [Change]) -> List<List<Text>> {
+fn verdicts(table: Table, changes: [Change]) -> List<Set<Text>> {
   migration = Migration(table, changes)
-  all_inputs(migration.fields()).map(input => match migration.decide(input) {
-    :decided(outcome) => [outcome]
-    :ambiguous(outcomes) => outcomes.sorted()
-  })
+  all_inputs(migration.fields()).map(input => possible_outcomes(migration.decide(input)))
 }
 
 // Each of these puts a new value between every two of one field's numbers.
@@ -114,12 +112,6 @@ test "a later change of any kind gives the same verdicts from either table" (see
   expect verdicts(short, changes) == verdicts(resolved, changes)
 }
 
-// Settles every ambiguous input by a ranking, which draws no line of its own.
-fn ranked(table: Table, change: Change, ranking: [Text]) -> Table {
-  known = ranking.filter(each => each == fallback or table.rules.any(rule => rule.outcome == each))
-  Migration(table, [change]).resolve([Ruling { when: [], choice: :prefer(known) }])
-}
-
 // Changes two tables alike in three stages, which mostly rescale. The second may be shortened
 // again.
 fn expect_alike_in_stages(edit rng: Rng, take resolved: Table, take short: Table) {
@@ -135,8 +127,8 @@ fn expect_alike_in_stages(edit rng: Rng, take resolved: Table, take short: Table
     }
 
     rng.shuffle(edit ranking)
-    a = ranked(a, change, ranking)
-    b = ranked(b, change, ranking)
+    a = ranked(a, [change], ranking)
+    b = ranked(b, [change], ranking)
     if rng.below(2) == 0 { b = Migration(b, []).shorten([]).table }
     expect verdicts(b, finer_units(b.fields())) == verdicts(a, finer_units(a.fields()))
   }
@@ -193,7 +185,7 @@ test "a resolved table that has nothing needless is the answer, unchanged" (seed
 test "shortening refuses just what resolving does, with the same failure" (seed: u64) {
   var rng = random.new(seed)
   world = random_world(edit rng)
-  migration = Migration(Table(world.fields, world.rules, fallback), world.changes)
+  migration = migrate(world)
   policy = random_policy(edit rng, world, migration.fields())
   _ = migration.resolve(policy) catch refusal {
     expect migration.shorten(policy) fails same and same == refusal

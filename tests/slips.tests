@@ -1,7 +1,7 @@
 // A condition that no value could meet, whatever its field's range, is a slip and is refused.
 
 import carryover { Case, Condition, Field, Formula, Migration, Number, Rule, Ruling, Table }
-import ./model { is_slip }
+import ./helpers/model { is_slip }
 
 const age = Field.numbers("age", 0, 120)
 const card = Field.categories("card", ["none", "staff"])

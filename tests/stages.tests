@@ -2,8 +2,9 @@
 
 import carryover { Case, Change, Condition, Field, Formula, Migration, Number, Rule, Ruling, Table }
 import random
-import ./model { all_inputs, fallback }
-import ./worlds { pick, random_conditions, random_world }
+import ./helpers/migrations { ranked }
+import ./helpers/model { all_inputs, fallback }
+import ./helpers/worlds { pick, random_conditions, random_world }
 
 const kg = Field.numbers("kg", 0, 8)
 const plan = Field.categories("plan", ["free", "gold"])
@@ -43,13 +44,7 @@ test "a line that a recode's cases draw is kept as they wrote it" {
   expect in_stages(table, weigh).decide([:number("g", 5500)]) == :decided("cheap")
 }
 
-// Settles every ambiguous input by one ranking, which makes the order of the stages irrelevant.
-fn ranked(table: Table, changes: [Change], ranking: [Text]) -> Table {
-  known = table.rules.map(rule => rule.outcome) + [table.otherwise]
-  ruling = Ruling { when: [], choice: :prefer(ranking.filter(outcome => known.has(outcome))) }
-  Migration(table, changes).resolve([ruling])
-}
-
+// One ranking settles every stage, which makes their order irrelevant.
 test "changes give the same outcomes whether a finer unit comes with them or later" (seed: u64) {
   var rng = random.new(seed), world = random_world(edit rng)
   weight = Field.numbers("kg", 0, 3)

@@ -1,10 +1,10 @@
 // Compares the trails of many small worlds with what the model finds by trying every input.
 
-import carryover { Fact, LostRule, Migration, Rule, Table, Ruling, Verdict }
+import carryover { Fact, LostRule, Rule, Ruling, Verdict }
 import random
-import ./jobs { Job, full_policy, random_job }
-import ./model { all_inputs, fallback, meets }
-import ./worlds { random_merge, widened }
+import ./helpers/migrations { Job, full_policy, migrate, random_job }
+import ./helpers/model { all_inputs, fallback, meets }
+import ./helpers/worlds { random_merge, widened }
 
 // The position of the rule that decides an input, where `otherwise` comes after the others.
 fn decider(rules: [Rule], input: [Fact]) -> Size {
@@ -69,7 +69,6 @@ test "a rule carries on the old rules behind it, and the others are lost" (seed:
 test "old rules are traced through a merge of dozens of fields" (seed: u64) {
   var rng = random.new(seed)
   world = random_merge(edit rng)
-  wide = widened(world)
-  migration = Migration(Table(wide.fields, wide.rules, fallback), wide.changes)
+  migration = migrate(widened(world))
   expect_old_rules_traced(Job { world, migration, policy: full_policy(edit rng, world, migration) })
 }

@@ -4,8 +4,9 @@
 import carryover { Migration, Table }
 import random
 import tasks
-import ./model { World, all_inputs, fallback, key_of, meets }
-import ./worlds { random_merge, widened, with_repeats }
+import ./helpers/model { World, all_inputs, fallback, key_of, meets }
+import ./helpers/verdicts { possible_outcomes }
+import ./helpers/worlds { random_merge, widened, with_repeats }
 
 fn migrate(world: World) -> Migration {
   tasks.isolated(tasks.Limits { memory: 100 << 20 }, () => {
@@ -21,11 +22,8 @@ test "every new input has just the outcomes of the old ones that it stands for" 
   sources = world.sources_by_key()
   for input in all_inputs(migration.fields()) {
     behind = sources[key_of(input)]
-    expected = Set.of(behind.map(source => world.outcome(source))).keys().sorted()
-    match migration.decide(input) {
-      :decided(outcome) => expect expected == [outcome]
-      :ambiguous(outcomes) => expect outcomes.sorted() == expected and outcomes.size >= 2
-    }
+    expect possible_outcomes(migration.decide(input))
+      == Set.of(behind.map(source => world.outcome(source)))
 
     at = try migration.rows.find_where(row => meets(input, row.when))
     expect migration.rows[at].origin

@@ -1,7 +1,7 @@
 // A slow model of tables and changes, which lists every input. It uses only the package's data
 // types, and none of its code.
 
-import carryover { Case, Change, Condition, Fact, Field, Formula, Number, Rule }
+import carryover { Change, Condition, Fact, Field, Formula, Number, Rule }
 
 // An input, with its facts in no particular order.
 pub type Input = List<Fact>
