@@ -1,13 +1,15 @@
 // Drops and merges the zones of price lists in which each zone has its own weight limits. A list
 // that's kept zone by zone has to be about as quick as the same rules sorted by limit.
 
-import carryover { Case, Change, Condition, Fact, Field, Formula, Migration, Number, Rule, Table }
+import carryover { Case, Change, Condition, Fact, Field, Formula, Number, Rule, Table }
 import random
 import tasks
+import ../tests/helpers/budgets { migrate_within, timed }
+import ../tests/helpers/samples { names }
 import ../tests/helpers/verdicts { possible_outcomes }
 
 const zone_count = 50
-const zones = List.filled_by(zone_count, n => "z{n}")
+const zones = names("z", zone_count)
 
 const merge =
   Change.regroup("zone", "zone", List.filled_by(zone_count, n => ("z{n}", "group{n / 10}")))
@@ -49,16 +51,8 @@ fn price_list(brackets: Size, limits: Limits, is_sorted: Bool = false) -> Table 
   )
 }
 
-// The owner allows 10 seconds.
-fn migrated(title: Str, table: Table, changes: [Change], limit: Duration = 10s) -> Migration {
-  start = Clock.monotonic()
-  migration = tasks.isolated(tasks.Limits { cpu: :total(limit) }, () => Migration(table, changes))
-  Console.print("{title}: {migration.rows.size} rows, {Clock.monotonic() - start}")
-  migration
-}
-
 fn check_owners_cases() {
-  dropped = migrated("dropped", price_list(40, :rising), [:drop("zone")])
+  dropped = timed("dropped", () => migrate_within(price_list(40, :rising), [:drop("zone")]))
   if dropped.rows.size != 2001
       or dropped.ambiguities.size != 2000
       or dropped.decide([Fact.number("kg", 1999)]) != :ambiguous(["z49 price39", "none"])
@@ -66,7 +60,7 @@ fn check_owners_cases() {
     panic("dropping the zones gave the wrong answer")
   }
 
-  merged = migrated("merged", price_list(100, :rising), [merge])
+  merged = timed("merged", () => migrate_within(price_list(100, :rising), [merge]))
   if merged.rows.size != 5001 or merged.ambiguities.size != 5000 {
     panic("merging the zones gave the wrong answer")
   }
@@ -74,7 +68,7 @@ fn check_owners_cases() {
 
 // Each product has a limit of its own in one zone, so grams leave a gap beside every one of those.
 fn check_finer_unit() {
-  products = List.filled_by(4000, n => "p{n}")
+  products = names("p", 4000)
   rules = List.filled_by(products.size, n => {
     Rule(
       [:one_of("product", [products[n]]), :one_of("zone", ["z0"]), :at_most("kg", Number(3 * n))],
@@ -89,8 +83,8 @@ fn check_finer_unit() {
   ]
 
   to_grams = Change.rescale("kg", "g", Formula { times: 1000 })
-  if migrated("merged, in grams", Table(fields, rules, "none"), [merge, to_grams]).rows.size
-      != 4001 {
+  table = Table(fields, rules, "none")
+  if timed("merged, in grams", () => migrate_within(table, [merge, to_grams])).rows.size != 4001 {
     panic("merging the zones in grams gave the wrong answer")
   }
 }
@@ -98,9 +92,15 @@ fn check_finer_unit() {
 // The limit leaves room for a busy machine, but not for time that grows with the cube of the rules.
 fn compare_orders(title: Str, limits: Limits, change: Change, zone: [Fact]) {
   start = Clock.monotonic()
-  sorted = migrated("{title}, sorted", price_list(40, limits, is_sorted: true), [change], 1m)
-  limit = (Clock.monotonic() - start) * 5 + 1s
-  by_zone = migrated("{title}, by zone", price_list(40, limits), [change], limit)
+  sorted = timed("{title}, sorted", () => {
+    migrate_within(price_list(40, limits, is_sorted: true), [change], tasks.Limits {
+      cpu: :total(1m),
+    })
+  })
+
+  budget = tasks.Limits { cpu: :total((Clock.monotonic() - start) * 5 + 1s) }
+  by_zone =
+    timed("{title}, by zone", () => migrate_within(price_list(40, limits), [change], budget))
   for kg in 0..=2000 {
     input = zone + [Fact.number("kg", Number(kg))]
     if possible_outcomes(by_zone.decide(input)) != possible_outcomes(sorted.decide(input)) {

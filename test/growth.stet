@@ -6,29 +6,13 @@
 import carryover { Case, Change, Condition, Field, Formula, Migration, Number, Rule, Ruling, Table }
 import random
 import tasks
+import ../tests/helpers/budgets { migrate_and_finish, timed }
+import ../tests/helpers/samples { categories, names }
 
-fn names(prefix: Str, size: Int) -> List<Text> { List.filled_by(size, n => "{prefix}{n}") }
-
-fn categories(name: Str, size: Int) -> Field {
-  Field { name, kind: :categories(names(name, size)) }
-}
-
-// Returns whether a table could be migrated, and then resolved with a ruling for each report, and
-// as many again that overlap them all.
-fn is_within_limits(title: Str, table: Table, change: Change, limits: tasks.Limits) -> Bool {
-  start = Clock.monotonic()
-  ambiguities = tasks.isolated(limits, () => {
-    migration = Migration(table, [change])
-    policy = migration.ambiguities.map(each => Ruling.assign(each.outcomes[0], when: each.when))
-    _ = migration.resolve(policy + List.filled(policy.size, Ruling.assign("review")))
-    policy.size
-  }) catch tasks.StopReport(report) {
-    Console.print("{title}: FAILED, {report}")
-    return false
-  }
-
-  Console.print("{title}: {ambiguities} ambiguities, {Clock.monotonic() - start}")
-  true
+// Resolves a migration with a ruling for each report, and as many again that overlap them all.
+fn resolve_each(migration: Migration) -> Table {
+  policy = migration.ambiguities.map(each => Ruling.assign(each.outcomes[0], when: each.when))
+  migration.resolve(policy + List.filled(policy.size, Ruling.assign("review")))
 }
 
 // A rule for each key in each region. The keys are products in no order, or rising brackets.
@@ -99,16 +83,14 @@ fn yardstick() -> Duration {
   Clock.monotonic() - start
 }
 
-fn main() -> u8 {
-  limits = tasks.Limits { cpu: :total(yardstick() * 10), memory: 100 << 20 }
-  var status: u8 = 0
+fn main() {
+  budget = tasks.Limits { cpu: :total(yardstick() * 10), memory: 100 << 20 }
   for shape in shapes {
     table = shape.table()
     for fate in Fate.all {
       title = "{shape.keys} {shape.key.name} by {shape.regions}, {fate.name}"
-      if not is_within_limits(title, table, shape.change(fate), limits) { status = 1 }
+      change = shape.change(fate)
+      _ = timed(title, () => migrate_and_finish(table, [change], budget, resolve_each))
     }
   }
-
-  status
 }

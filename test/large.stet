@@ -1,16 +1,11 @@
 // Migrates large made-up tables, times that, and tries the results on a sample of old inputs.
 
-import carryover { Change, Condition, Fact, Field, Formula, Migration, Number, Rule, Ruling, Table }
+import carryover { Change, Condition, Field, Formula, Migration, Number, Rule, Ruling, Table }
 import random { Rng }
+import ../tests/helpers/samples { categories, names, random_input }
 import ../tests/helpers/verdicts { possible_outcomes }
 
 data Job { fields: List<Field>, rules: List<Rule>, changes: List<Change> }
-
-fn names(prefix: Str, count: Int) -> List<Text> { List.filled_by(count, n => "{prefix}{n}") }
-
-fn categories(name: Str, count: Int) -> Field {
-  Field { name, kind: :categories(names(name, count)) }
-}
 
 // Merges a field's categories in groups.
 fn merged(name: Str, count: Int, group_size: Int) -> Change {
@@ -77,13 +72,6 @@ fn scattered(edit rng: Rng, count: Int, changes: [Change]) -> Job {
   })
 
   Job { fields: others + [Field.numbers("age", 0, 120)], rules, changes: copy changes }
-}
-
-fn random_input(edit rng: Rng, fields: [Field]) -> List<Fact> {
-  fields.map(field => match field.kind {
-    :categories(all) => Fact.category(field.name, all[rng.below(all.size)])
-    :numbers(_, max, _) => Fact.number(field.name, Number(rng.below(max.to_int(:floor) + 1)))
-  })
 }
 
 fn run(title: Str, job: Job) {

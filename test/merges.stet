@@ -4,11 +4,10 @@
 
 import carryover { Case, Change, Condition, Fact, Field, Migration, Number, Rule, Ruling, Table }
 import random { Rng }
-import tasks
+import ../tests/helpers/budgets { migrate_and_finish, timed, usual_budget }
 import ../tests/helpers/verdicts { possible_outcomes }
 
 const flag_count = 50
-const limits = tasks.Limits { cpu: :total(10s), memory: 500_000_000 }
 
 // A recode replaces each run of `width` flags by a reason, which goes by the first that's yes. The
 // flags of a run take turns among `reasons` of those.
@@ -126,36 +125,25 @@ fn check(edit rng: Rng, drafts: [Draft], merge: Merge, migration: Migration, res
   }
 }
 
-fn is_within_limits(edit rng: Rng, merge: Merge, order: Order, ages: Ages) -> Bool {
+fn run(edit rng: Rng, merge: Merge, order: Order, ages: Ages) {
   title = "{merge.width} flags to {merge.reasons} reasons, {order.name}, {ages.name}"
   rules = drafts(edit rng, order, ages)
-  start = Clock.monotonic()
-  (migration, resolved) = tasks.isolated(limits, () => {
-    made = Migration(table_of(rules), merge.changes())
-    (made, made.resolve([Ruling.assign("review")]))
-  }) catch tasks.StopReport(report) {
-    Console.print("{title}: FAILED, {report}")
-    return false
-  }
+  (migration, resolved) = timed(title, () => {
+    migrate_and_finish(table_of(rules), merge.changes(), usual_budget, made => {
+      made.resolve([Ruling.assign("review")])
+    })
+  })
 
-  Console.print("{title}: {migration.ambiguities.size} ambiguities, {Clock.monotonic() - start}")
   check(edit rng, rules, merge, migration, resolved)
-  true
 }
 
-fn main() -> u8 {
-  var rng = random.new(1), status: u8 = 0
+fn main() {
+  var rng = random.new(1)
   for order in Order.all {
     for ages in Ages.all {
-      for reasons in [50, 3] {
-        if not is_within_limits(edit rng, Merge { width: 50, reasons }, order, ages) { status = 1 }
-      }
+      for reasons in [50, 3] { run(edit rng, Merge { width: 50, reasons }, order, ages) }
     }
 
-    if not is_within_limits(edit rng, Merge { width: 25, reasons: 25 }, order, :all_ages) {
-      status = 1
-    }
+    run(edit rng, Merge { width: 25, reasons: 25 }, order, :all_ages)
   }
-
-  status
 }

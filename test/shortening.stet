@@ -5,17 +5,10 @@ import carryover {
   Case, Change, Condition, Fact, Field, Formula, Migration, Number, Rule, Ruling, Shortened, Table,
 }
 import random { Rng }
-import tasks
-
-const limits = tasks.Limits { cpu: :total(10s), memory: 500_000_000 }
+import ../tests/helpers/budgets { migrate_and_finish, timed, usual_budget }
+import ../tests/helpers/samples { categories, names, random_input }
 
 data Job { title: Text, fields: List<Field>, rules: List<Rule>, changes: List<Change> }
-
-fn names(prefix: Str, count: Int) -> List<Text> { List.filled_by(count, n => "{prefix}{n}") }
-
-fn categories(name: Str, count: Int) -> Field {
-  Field { name, kind: :categories(names(name, count)) }
-}
 
 // Fifty rules, each on two to four of seven fields. Four of those lose something, so the rules
 // resolve to over 1,000.
@@ -127,15 +120,6 @@ fn merge(outcomes: Size, tests_age: Bool) -> Job {
   Job { title, fields, rules, changes: [change] }
 }
 
-fn random_input(edit rng: Rng, fields: [Field]) -> List<Fact> {
-  fields.map(field => match field.kind {
-    :categories(["no", _]) =>
-      Fact.category(field.name, if rng.below(20) == 0 { "yes" } else { "no" })
-    :categories(all) => Fact.category(field.name, all[rng.below(all.size)])
-    :numbers(_, max, step) => Fact.number(field.name, step * rng.below(max.units / step.units + 1))
-  })
-}
-
 // Returns the position of the rule that decides an input, in a table from `numbered`.
 fn decider(table: Table, input: [Fact]) -> Size? {
   table.decide(input).to_int().map(at => Size(at))
@@ -167,7 +151,7 @@ fn check(table: Table, migration: Migration, resolved: Table, short: Shortened) 
 }
 
 // The policy either sends every ambiguous input for review, or ranks the outcomes.
-fn is_within_limits(job: Job, is_ranked: Bool) -> Bool {
+fn run(job: Job, is_ranked: Bool) {
   title = "{job.title}, {if is_ranked { "ranked" } else { "reviewed" }}"
   ranking = Set.of(job.rules.map(rule => rule.outcome)).keys().sorted()
   ruling = if is_ranked {
@@ -176,21 +160,12 @@ fn is_within_limits(job: Job, is_ranked: Bool) -> Bool {
     Ruling.assign("review")
   }
 
-  start = Clock.monotonic()
-  (table, migration, short) = tasks.isolated(limits, () => {
-    original = Table(job.fields, job.rules, "none")
-    made = Migration(original, job.changes)
-    (original, made, made.shorten([ruling]))
-  }) catch tasks.StopReport(report) {
-    Console.print("{title}: FAILED, {report}")
-    return false
-  }
+  table = Table(job.fields, job.rules, "none")
+  (migration, short) = timed(title, () => {
+    migrate_and_finish(table, job.changes, usual_budget, made => made.shorten([ruling]))
+  })
 
-  time = Clock.monotonic() - start
-  resolved = migration.resolve([ruling])
-  Console.print("{title}: {resolved.rules.size} rules to {short.table.rules.size}, {time}")
-  check(table, migration, resolved, short)
-  true
+  check(table, migration, migration.resolve([ruling]), short)
 }
 
 const tariffs = [
@@ -203,14 +178,9 @@ const tariffs = [
   Tariff { zones: 20, weights: :ranges, order: :by_zone, prices: :shared, unit: :ounces },
 ]
 
-fn main() -> u8 {
+fn main() {
   merges = [merge(50, false), merge(4, false), merge(50, true), merge(4, true)]
-  var status: u8 = 0
   for job in [overlapping(1), overlapping(5), overlapping(7)] + tariffs.map(price_list) + merges {
-    for is_ranked in [false, true] {
-      if not is_within_limits(job, is_ranked) { status = 1 }
-    }
+    for is_ranked in [false, true] { run(job, is_ranked) }
   }
-
-  status
 }

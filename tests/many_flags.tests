@@ -1,15 +1,17 @@
 // Small tables on forty yes-or-no fields, whose simple answers mustn't take a search of them all.
 
-import carryover { Change, Condition, Fact, Field, Formula, Migration, Number, Rule, Table }
+import carryover { Change, Condition, Fact, Field, Formula, Number, Rule, Table }
 import random { Rng }
 import tasks
+import ./helpers/budgets { migrate_within }
 import ./helpers/model { values_of }
+import ./helpers/samples { categories, random_input }
 import ./helpers/verdicts { possible_outcomes }
 import ./helpers/worlds { pick }
 
 const numbers = List.filled_by(40, n => n)
 const flags = numbers.map(n => Field.categories("f{n}", ["no", "yes"]))
-const region = Field { name: "r", kind: :categories(List.filled_by(50, n => "r{n}")) }
+const region = categories("r", 50)
 const age = Field.numbers("age", 0, 120)
 const extras = [Field.categories("p", ["p0", "p1"]), Field.categories("q", ["q0", "q1"])]
 
@@ -19,32 +21,16 @@ fn only(set: [Int]) -> List<Fact> {
   numbers.map(n => Fact.category("f{n}", if set.has(n) { "yes" } else { "no" }))
 }
 
-// The owner allows 10 seconds.
-fn migrated(fields: [Field], rules: [Rule], changes: [Change], limit: Duration = 10s) -> Migration {
-  tasks.isolated(
-    tasks.Limits { cpu: :total(limit) },
-    () => Migration(Table(fields, rules, "none"), changes),
-  )
-}
-
 const prices =
   List.filled_by(4, n => Rule([:one_of("p", ["p{n / 2}"]), :one_of("q", ["q{n % 2}"])], "price{n}"))
 
 test "refusals may come before prices that leave nothing for otherwise" {
   refusals = numbers.map(n => Rule([is_set(n), :one_of("r", ["r{n}"])], "deny"))
-  migration = migrated(flags + [region] + extras, refusals + prices, [])
+  migration = migrate_within(Table(flags + [region] + extras, refusals + prices, "none"), [])
   expect migration.rows.size == 44 and migration.ambiguities.is_empty()
   input = only([39]) + [Fact.category("p", "p1"), Fact.category("q", "q0")]
   expect migration.decide(input + [Fact.category("r", "r39")]) == :decided("deny")
   expect migration.decide(input + [Fact.category("r", "r0")]) == :decided("price2")
-}
-
-fn random_input(edit rng: Rng, fields: [Field]) -> List<Fact> {
-  fields.map(field => match field.kind {
-    :categories(["no", ..]) if rng.below(20) > 0 => Fact.category(field.name, "no")
-    :categories(all) => Fact.category(field.name, pick(edit rng, all))
-    :numbers(_, _, _) => Fact.number(field.name, Number(rng.below(121)))
-  })
 }
 
 // What a refusal tests, beside a flag of its own.
@@ -80,10 +66,11 @@ test "such a table is instant, whatever its refusals test and in any order" (see
   if rng.below(2) == 0 { rng.shuffle(edit rules) }
   rules.append(random_prices(edit rng))
 
-  (table, migration) = (Table(fields, rules, "none"), migrated(fields, rules, [], limit: 1s))
+  table = Table(fields, rules, "none")
+  migration = migrate_within(table, [], tasks.Limits { cpu: :total(1s) })
   expect migration.ambiguities.is_empty() and migration.rows.all(row => row.origin is not none)
   for _ in 0..10 {
-    input = random_input(edit rng, fields)
+    input = random_input(edit rng, fields, odds: 40)
     expect migration.decide(input) == :decided(table.decide(input))
   }
 }
@@ -92,7 +79,7 @@ const bands = Change.band("age", "band", [("child", 0), ("adult", 18), ("senior"
 
 test "rules with one outcome may each test a flag, and an age that's banded" {
   rules = numbers.map(n => Rule([is_set(n), :at_least("age", Number(64 - n))], "refer"))
-  migration = migrated(flags + [age], rules, [bands])
+  migration = migrate_within(Table(flags + [age], rules, "none"), [bands])
   expect migration.rows.size == 81
   for set in numbers.map(n => List.filled(1, n)) + [numbers] {
     expect migration.decide(only(set) + [Fact.category("band", "child")]) == :decided("none")
@@ -109,7 +96,8 @@ test "rules with one outcome may each test a flag, and an age that's banded" {
 test "or each test a flag that unknown is merged into" {
   fields = numbers.map(n => Field.categories("f{n}", ["no", "yes", "unknown"]))
   merges = numbers.map(n => Change.regroup("f{n}", "f{n}", [("unknown", "yes")]))
-  migration = migrated(fields, numbers.map(n => Rule([is_set(n)], "refer")), merges)
+  rules = numbers.map(n => Rule([is_set(n)], "refer"))
+  migration = migrate_within(Table(fields, rules, "none"), merges)
   expect migration.rows.size == 41
   for set in numbers.map(n => List.filled(1, n)) + [numbers] {
     expect migration.decide(only(set)) == :ambiguous(["refer", "none"])
@@ -123,7 +111,7 @@ fn random_loss(edit rng: Rng) -> (Field, Change, List<Condition>) {
   if rng.below(3) == 0 {
     halves = Change.regroup("r", "r", List.filled_by(50, n => ("r{n}", "half{n % 2}")))
     count = pick(edit rng, [40, 50])  // With 40, the flags together take every region.
-    field = Field { name: "r", kind: :categories(List.filled_by(count, n => "r{n}")) }
+    field = categories("r", count)
     change = if count == 50 and rng.below(2) == 0 { halves } else { Change.drop("r") }
     return (field, change, numbers.map(n => Condition.one_of("r", ["r{n}"])))
   }
@@ -150,7 +138,7 @@ test "such rules are instant and give the right verdicts, whatever is lost" (see
   }
 
   table = Table(flags + [field], rules, "none")
-  migration = migrated(table.fields(), rules, [change], limit: 2s)
+  migration = migrate_within(table, [change], tasks.Limits { cpu: :total(2s) })
   for odds in [1, 2, 10, 40] {
     kept = only(numbers.filter(_ => rng.below(odds) == 0))
     var behind = Map<List<Fact>, Set<Text>>()

@@ -1,24 +1,25 @@
 // Compares recodes of dozens of fields with the model. Each recode of a small world is given more
 // flags to merge, in cases that come after one for anything, so the model's answers still hold.
 
-import carryover { Migration, Table }
+import carryover { Migration }
 import random
 import tasks
-import ./helpers/model { World, all_inputs, fallback, key_of, meets }
+import ./helpers/budgets { migrate_within }
+import ./helpers/migrations { table_of }
+import ./helpers/model { World, all_inputs, key_of, meets }
 import ./helpers/verdicts { possible_outcomes }
 import ./helpers/worlds { random_merge, widened, with_repeats }
 
-fn migrate(world: World) -> Migration {
-  tasks.isolated(tasks.Limits { memory: 100 << 20 }, () => {
-    Migration(Table(world.fields, world.rules, fallback), world.changes)
-  })
+fn migrate_widened(world: World) -> Migration {
+  wide = widened(world)
+  migrate_within(table_of(wide), wide.changes, tasks.Limits { memory: 100 << 20 })
 }
 
 test "every new input has just the outcomes of the old ones that it stands for" (seed: u64) {
   var rng = random.new(seed), used = Set<Size>()
   var world = random_merge(edit rng)
   if each(false, true) { world = with_repeats(edit rng, world) }
-  migration = migrate(widened(world))
+  migration = migrate_widened(world)
   sources = world.sources_by_key()
   for input in all_inputs(migration.fields()) {
     behind = sources[key_of(input)]
@@ -37,7 +38,7 @@ test "every new input has just the outcomes of the old ones that it stands for" 
 test "a report's two old inputs get different outcomes, and become its example" (seed: u64) {
   var rng = random.new(seed)
   world = random_merge(edit rng)
-  migration = migrate(widened(world))
+  migration = migrate_widened(world)
   converted = world.outcomes_by_key()
   sources = world.sources_by_key()
   for report in migration.ambiguities {
