@@ -1,3 +1,5 @@
+// What's reported as ambiguous, and how a report reads.
+
 import carryover { Case, Change, Fact, Field, Formula, Migration, Number, Rule, Table }
 import ./helpers/model { meets }
 

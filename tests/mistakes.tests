@@ -1,6 +1,8 @@
-// Plants one mistake somewhere in a drawn world, and expects it to be refused by name.
+// Mistakes are refused by name. Most of these tests plant one somewhere in a random world.
 
-import carryover { Case, Change, Condition, Fact, Field, Kind, Problem, Rule, Ruling }
+import carryover {
+  Case, Change, Condition, Fact, Field, Formula, Kind, Migration, Problem, Rule, Ruling, Table,
+}
 import random { Rng }
 import ./helpers/migrations { migrate, table_of }
 import ./helpers/model { all_inputs, key_of, meets }
@@ -238,4 +240,18 @@ test "an input is converted just when its details leave one way to" (seed: u64) 
     [only] => expect key_of(migration.convert(input, details)) == only
     else => expect migration.convert(input, details) fails :missing_field(_)
   }
+}
+
+test "a problem's message says what to mend" {
+  table = Table([Field.numbers("age", 0, 120)], [Rule([:below("age", 18)], "half")], "full")
+  expect (table.decide([:number("age", 17.5)]) catch e { "{e}" })
+    == "17.5 isn't a multiple of age's step"
+  expect ("{Migration(table, [:band("age", "group", [("adult", 18)])])}" catch e { "{e}" })
+    == "no band or case covers age = 0"
+  flat = Formula { times: 0, was_cut_down: true }
+  expect ("{Migration(table, [:rescale("age", "months", flat)])}" catch e { "{e}" })
+    == "the formula for months multiplies by 0, so it can't be worked backwards"
+  migration = Migration(table, [:band("age", "group", [("young", 0), ("older", 16)])])
+  expect ("{migration.resolve([])}" catch e { "{e}" })
+    == "row 2 is ambiguous, and no ruling applies to group = older"
 }

@@ -1,3 +1,5 @@
+// How a policy settles the ambiguous inputs.
+
 import carryover { Change, Condition, Field, Formula, Migration, Rule, Ruling, Table }
 import ./helpers/model { all_inputs }
 

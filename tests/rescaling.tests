@@ -1,3 +1,5 @@
+// One change of unit keeps every value on its side of each line, even at the extremes.
+
 import carryover { Condition, Field, Formula, Migration, Number, Rule, Ruling, Table }
 import ./helpers/model { meets }
 

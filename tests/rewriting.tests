@@ -1,3 +1,5 @@
+// The rows that each kind of change gives.
+
 import carryover { Case, Change, Field, Formula, Migration, Rule, Table }
 
 const age = Field.numbers("age", 0, 120)

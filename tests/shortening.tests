@@ -1,24 +1,19 @@
-// The owner's cases of short tables and their trails.
+// The table that `shorten` gives has the same outcomes as the resolved one, and nothing needless.
 
 import carryover {
-  Case, Change, Condition, Field, Formula, LostRule, Migration, Number, Rule, Ruling, Shortened,
-  Table, Trail, Verdict,
+  Change, Condition, Field, Formula, LostRule, Migration, Number, Rule, Ruling, Shortened, Table,
+  Verdict,
 }
+import random
+import ./helpers/migrations { migrate, random_job }
+import ./helpers/model { World, all_inputs, fallback, meets, number_in, values_of }
+import ./helpers/short_tables { fares, finer_units, trail, trail_of, verdicts }
+import ./helpers/worlds { random_policy, random_world }
 
 const kg = Field.numbers("kg", 0, 30)
 const to_grams = Change.rescale("kg", "g", Formula { times: 1000 })
 
 fn tidied(table: Table) -> Shortened { Migration(table, []).shorten([]) }
-
-fn trail(carries_on: [Size?], rests_on: [Size] = []) -> Trail {
-  Trail { carries_on: copy carries_on, rests_on: copy rests_on }
-}
-
-fn trail_of(short: Shortened, outcome: Str) -> Trail {
-  short.trails[
-    short.table.rules.find_where(rule => rule.outcome == outcome) else panic("it has one")
-  ]
-}
 
 fn verdict_in_grams(table: Table, grams: Number) -> Verdict {
   Migration(table, [to_grams]).decide([:number("g", grams)])
@@ -153,110 +148,119 @@ test "six underwriting rules resolve to 16, and shorten to six" {
   expect short.lost.is_empty() and short.idle.is_empty()
 }
 
-fn fares() -> Migration {
-  rules = [
-    Rule([:equals("age", 16)], "trial"),
-    Rule([:below("age", 18)], "half"),
-    Rule([:below("age", 10)], "free"),
-  ]
-
-  bands = Change.band("age", "group", [("child", 0), ("teen", 13), ("adult", 20)])
-  Migration(Table([Field.numbers("age", 0, 120)], rules, "full"), [bands])
-}
-
-const lost_fares = [LostRule { rule: 0, loss: :overruled }, LostRule { rule: 2, loss: :never_used }]
-
-test "a preference overrules an old rule, and leaves a later ruling idle" {
-  short = fares().shorten([Ruling.prefer(["half"]), Ruling.assign("review")])
-  expect short.table.rules == [Rule([:one_of("group", ["child", "teen"])], "half")]
-  expect short.trails == [trail([1], [0]), trail([none])]
-  expect short.lost == lost_fares and short.idle == [1]
-  expect "{short}" == """
-    1. group in (child, teen) -> half
-      carries on old rule 2; rests on ruling 1
-    2. otherwise -> full
-      carries on the old otherwise; rests on no ruling
-
-    lost rules:
-      old rule 1: overruled
-      old rule 3: never used
-
-    idle rulings: ruling 2
-    """
-}
-
-test "a rule for an assigned outcome carries on nothing" {
-  short = fares().shorten([Ruling.assign("review")])
-  expect short.table.rules.size == 2
-  expect trail_of(short, "half") == trail([1]) and trail_of(short, "review") == trail([], [0])
-  expect short.lost == lost_fares
-}
-
 test "a policy that's incomplete or misspelled is refused" {
   expect fares().shorten([]) fails :unresolved(0, "group = teen")
   expect fares().shorten([Ruling.prefer(["hlaf"])]) fails :unknown_outcome("hlaf")
 }
 
-fn sizes_in_grams(policy: [Ruling]) -> Shortened {
-  rules = [Rule([:between("kg", 0, 5)], "S"), Rule([:between("kg", 6, 10)], "M")]
-  Migration(Table([kg], rules, "L"), [to_grams]).shorten(policy)
+fn outcomes(fields: [Field], rules: [Rule]) -> List<Text> {
+  world = World { fields: copy fields, rules: copy rules, changes: [] }
+  all_inputs(fields).map(input => world.outcome(input))
 }
 
-fn grams_that_get(short: Shortened, outcome: Str) -> List<Int> {
-  all = List.filled_by(30_001, grams => grams)
-  all.filter(grams => short.table.decide([:number("g", Number(grams))]) == outcome)
+fn without<T: Copy + Owned>(items: [T], at: Size) -> List<T> { items[..at] + items[at + 1..] }
+
+fn has_needless_rule(table: Table) -> Bool {
+  expected = outcomes(table.fields(), table.rules)
+  any at in 0..table.rules.size {
+    outcomes(table.fields(), without(table.rules, at)) == expected
+  }
 }
 
-test "a rule for the values between two old ones only rests on its ruling" {
-  short = sizes_in_grams([Ruling.assign("weigh")])
-  expect short.table.rules.size == 3
-  expect grams_that_get(short, "weigh") == List.filled_by(999, n => 5001 + n)
-  expect trail_of(short, "weigh") == trail([], [0])
-  expect short.lost.is_empty() and short.idle.is_empty()
+// Returns the narrowest conditions that are met wherever either rule's are.
+fn joined(fields: [Field], a: Rule, b: Rule) -> List<Condition> {
+  fields.map(field => {
+    (name, all) = (field.name[..], values_of(field))
+    values = all.filter(fact => [a, b].any(rule => {
+      meets([fact], rule.when.filter(condition => condition.field() == name))
+    }))
+
+    if field.kind is :categories(categories) {
+      Condition.one_of(name, categories.filter(each => values.has(:category(name, each))))
+    } else {
+      Condition.between(name, number_in(values, name), number_in(values.reversed(), name))
+    }
+  })
 }
 
-test "the values between two old ones join the neighbor that's preferred" {
-  short = sizes_in_grams([Ruling.prefer(["M"])])
-  expect grams_that_get(short, "M") == List.filled_by(5000, n => 5001 + n)
-  expect "{short}" == """
-    1. g <= 5000 -> S
-      carries on old rule 1; rests on no ruling
-    2. g <= 10000 -> M
-      carries on old rule 2; rests on ruling 1
-    3. otherwise -> L
-      carries on the old otherwise; rests on no ruling
-    """
+fn has_rules_to_join(table: Table) -> Bool {
+  expected = outcomes(table.fields(), table.rules)
+  for place, rule in table.rules {
+    for at, other in table.rules {
+      if at == place or other.outcome != rule.outcome { continue }
+      var rules = copy table.rules
+      rules[place].when = joined(table.fields(), rule, other)
+      if outcomes(table.fields(), without(rules, at)) == expected { return true }
+    }
+  }
+
+  false
 }
 
-test "a ruling that only gives a rule's outcome between two old values doesn't save that rule" {
-  plan = Field.categories("plan", ["free", "gold"])
-  table = Table([kg, plan], [Rule([:one_of("plan", ["gold"])], "cheap")], "dear")
-  policy = [Ruling.prefer(["cheap"], when: [:between("g", 5001, 5999)]), Ruling.prefer(["dear"])]
-  short = Migration(table, [to_grams, :drop("plan")]).shorten(policy)
-  expect short.trails == [trail([], [0]), trail([none], [1])]
-  expect short.lost == [LostRule { rule: 0, loss: :overruled }]
+fn has_needless_condition(table: Table) -> Bool {
+  (expected, changes) = (outcomes(table.fields(), table.rules), finer_units(table.fields()))
+  for place, rule in table.rules {
+    for at in 0..rule.when.size {
+      var rules = copy table.rules
+      rules[place].when = without(rule.when, at)
+      if outcomes(table.fields(), rules) == expected
+          and verdicts(Table(table.fields(), rules, fallback), changes)
+            == verdicts(table, changes) {
+        return true
+      }
+    }
+  }
+
+  false
 }
 
-test "a rule is overruled if rulings take each part of its split category" {
-  plan = Field.categories("plan", ["free", "gold"])
-  tier = Field.categories("tier", ["basic", "plus", "max", "unheard of"])
-  split = Change.recode(
-    ["plan", "kg"],
-    [tier],
-    [
-      Case([:one_of("plan", ["gold"])], [:one_of("tier", ["plus", "max"])]),
-      Case([], [:one_of("tier", ["basic"])]),
-    ],
-  )
+test "the short table has the resolved one's outcomes, and no more rules" (seed: u64) {
+  job = random_job(seed)
+  (resolved, short) = (job.migration.resolve(job.policy), job.migration.shorten(job.policy).table)
+  expect short.fields() == resolved.fields() and short.otherwise == resolved.otherwise
+  expect short.rules.size <= resolved.rules.size
+  expected = outcomes(resolved.fields(), resolved.rules)
+  expect outcomes(short.fields(), short.rules) == expected
+  expect all_inputs(short.fields()).map(input => short.decide(input)) == expected
+}
 
-  gold = Condition.one_of("plan", ["gold"])
-  table = Table([plan, kg], [Rule([gold, :at_most("kg", 5)], "S"), Rule([gold], "L")], "L")
-  short = Migration(table, [split]).shorten([
-    Ruling.prefer(["S"], when: [:one_of("tier", ["plus"])]),
-    Ruling.assign("review", when: [:one_of("tier", ["max"])]),
-    Ruling.prefer(["L"]),
-  ])
+test "deleting any rule would change an outcome" (seed: u64) {
+  job = random_job(seed)
+  expect not has_needless_rule(job.migration.shorten(job.policy).table)
+}
 
-  expect short.trails == [trail([0], [0]), trail([], [1]), trail([none], [2])]
-  expect short.lost == [LostRule { rule: 1, loss: :overruled }]
+test "joining any two rules, at the place of either, would change an outcome" (seed: u64) {
+  job = random_job(seed)
+  expect not has_rules_to_join(job.migration.shorten(job.policy).table)
+}
+
+test "deleting any condition would change an outcome, now or in a finer unit" (seed: u64) {
+  job = random_job(seed)
+  expect not has_needless_condition(job.migration.shorten(job.policy).table)
+}
+
+test "a resolved table that has nothing needless is the answer, unchanged" (seed: u64) {
+  job = random_job(seed)
+
+  // A table that has been shortened once is likelier to resolve to such a table.
+  again = Migration(job.migration.shorten(job.policy).table, [])
+  for (migration, policy) in [(job.migration, job.policy), (again, List<Ruling>())] {
+    resolved = migration.resolve(policy)
+    is_needless =
+      has_needless_rule(resolved) or has_rules_to_join(resolved) or has_needless_condition(resolved)
+    expect (migration.shorten(policy).table.rules == resolved.rules) == not is_needless
+  }
+}
+
+test "shortening refuses just what resolving does, with the same failure" (seed: u64) {
+  var rng = random.new(seed)
+  world = random_world(edit rng)
+  migration = migrate(world)
+  policy = random_policy(edit rng, world, migration.fields())
+  _ = migration.resolve(policy) catch refusal {
+    expect migration.shorten(policy) fails same and same == refusal
+    return
+  }
+
+  _ = migration.shorten(policy)
 }

@@ -1,3 +1,5 @@
+// A table by itself, with no migration.
+
 import carryover { Condition, Field, Number, Rule, Table }
 
 fn table_of(rules: [Rule]) -> Table {
