@@ -1,6 +1,6 @@
 #!/bin/sh
 # Runs bench/zones.stet as a user's program would be built. A .stet script isn't optimized, and the
-# owner's limit on time is for code that is.
+# ten seconds that it allows are for code that is.
 set -eu
 scratch=$(mktemp -d)
 trap 'rm -rf "$scratch"' EXIT
