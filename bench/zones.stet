@@ -51,7 +51,8 @@ fn price_list(brackets: Size, limits: Limits, is_sorted: Bool = false) -> Table 
   )
 }
 
-fn check_owners_cases() {
+// Drops the zones of 2,000 rules, and merges those of 5,000.
+fn check_large_lists() {
   dropped = timed("dropped", () => migrate_within(price_list(40, :rising), [:drop("zone")]))
   if dropped.rows.size != 2001
       or dropped.ambiguities.size != 2000
@@ -116,6 +117,6 @@ fn main() {
     compare_orders("{limits.name}, added to", limits, addition, [:category("zone", "new")])
   }
 
-  check_owners_cases()
+  check_large_lists()
   check_finer_unit()
 }

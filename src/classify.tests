@@ -15,7 +15,7 @@ test "values that no test tells apart stay together" {
   expect classify(space(), [space()])?.size == 1
 }
 
-test "it only gives up on too many classes if there's a field to go" {
+test "classifying only gives up on too many classes if there's a field to go" {
   tests = List.filled_by(3, at => space().narrowed(at, IntSet.only(0)))
   expect classify(space(), tests, most: 4)?.size == 8
   expect classify(space(), tests, most: 3) is none

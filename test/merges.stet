@@ -1,4 +1,4 @@
-// Merges 50 yes-or-no fields under tables that have a rule for each, within the owner's limits on
+// Merges 50 yes-or-no fields under tables that have a rule for each, within the usual budget of
 // time and memory. There are too many old inputs to list, so each verdict is worked out from the
 // flags that its new input leaves open.
 

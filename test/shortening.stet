@@ -1,5 +1,5 @@
-// Migrates and shortens the owner's three kinds of large table, within the owner's limits on time
-// and memory, and tries each result on a sample of old inputs.
+// Migrates and shortens overlapping rules, price lists and merges of many flags, within the usual
+// budget of time and memory, and tries each result on a sample of old inputs.
 
 import carryover {
   Case, Change, Condition, Fact, Field, Formula, Migration, Number, Rule, Ruling, Shortened, Table,

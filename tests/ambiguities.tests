@@ -46,13 +46,13 @@ test "an earlier row isn't an exception if its conditions have been trimmed clea
   ]
 }
 
-test "every outcome that competes is listed" {
+test "a report lists every outcome that competes" {
   rules = [Rule([:below("age", 14)], "free"), Rule([:below("age", 18)], "half")]
   [only] = Migration(Table([age], rules, "full"), [bands]).ambiguities else panic("there's one")
   expect only.outcomes == ["free", "half", "full"]
 }
 
-test "the two old inputs differ no more than they have to" {
+test "a report's two old inputs differ no more than they have to" {
   rules = [Rule([:below("age", 18), :one_of("plan", ["gold"])], "half")]
   expect report([age, plan], rules, [:drop("age"), :drop("plan")]).lines()[3..] == [
     "    age = 0, plan = gold -> half (rule 1)",

@@ -28,7 +28,7 @@ fn ages() -> Table {
   )
 }
 
-test "a completed year stands for all of its months" {
+test "with the mark, a completed year stands for all of its months" {
   migration = Migration(ages(), [to_months])
   expect migration.ambiguities.is_empty()
   expect outcomes(migration, [215, 216, 779, 780, 791, 792, 1451])
@@ -50,7 +50,7 @@ test "without the mark, a year is exact" {
   expect migration.decide([:number("months", 1441)]) fails :out_of_range("months", 1441)
 }
 
-test "a finer unit finds the lines in the same places later, without the mark" {
+test "after a marked rescaling, a finer unit finds the lines in place without the mark" {
   first = Migration(ages(), [to_months])
   table = each(first.resolve([]), first.shorten([]).table)
   migration = Migration(table, [:rescale("months", "halves", Formula { times: 2 })])
@@ -59,13 +59,13 @@ test "a finer unit finds the lines in the same places later, without the mark" {
     == ["minor", "adult", "adult", "letter", "letter", "adult"]
 }
 
-test "a line on a new step is worded in one way, however I wrote it" {
+test "with the mark, a line on a new step is worded in one way, however it was written" {
   limit = each(Condition.at_most("age", 17), Condition.below("age", each(17.5, 18)))
   expect Migration(Table([age], [Rule([limit], "minor")], "adult"), [to_months]).resolve([]).rules
     == [Rule([:below("months", 216)], "minor")]
 }
 
-test "ranges of whole kilograms leave no grams in doubt" {
+test "with the mark, ranges of whole kilograms leave no grams in doubt" {
   small = each(Condition.between("kg", 0, 5), Condition.at_most("kg", 5.5))
   rules = [Rule([small], "S"), Rule([:between("kg", 6, 10)], "M")]
   to_grams = Change.rescale("kg", "g", Formula { times: 1000, was_cut_down: true })
@@ -75,7 +75,7 @@ test "ranges of whole kilograms leave no grams in doubt" {
   expect migration.resolve([]).decide([:number("g", 5999)]) == "S"
 }
 
-test "a negative value is cut down too, and not toward 0" {
+test "the mark takes a negative value to be cut downward, and not toward 0" {
   table = Table([Field.numbers("c", -10, 10)], [Rule([:at_most("c", -1)], "ice")], "clear")
   formula = Formula { times: 1.8, plus: 32, step: 0.1, was_cut_down: true }
   migration = Migration(table, [:rescale("c", "f", formula)])
@@ -89,7 +89,7 @@ fn heights(formula: Formula) -> Migration {
   Migration(table, [:rescale("depth", "height", formula)])
 }
 
-test "a negative factor widens the range at its low end" {
+test "with the mark, a negative factor widens the range at its low end" {
   migration = heights(Formula { times: -100, was_cut_down: true })
   expect migration.fields() == [Field.numbers("height", -1049, 0)]
   expect outcomes(migration, [-249, -250]) == ["shallow", "deep"]
@@ -107,7 +107,7 @@ fn kilograms(rounding: Round, was_cut_down: Bool = true) -> Migration {
   Migration(table, [:rescale("lb", "kg", formula)])
 }
 
-test "a formula that's rounded is worked backwards exactly" {
+test "with the mark, a formula that's rounded is worked backwards exactly" {
   migration = kilograms(:ceiling)
   expect migration.ambiguities.is_empty()
   expect migration.fields() == [Field.numbers("kg", 0, 68.4, step: 0.1)]
@@ -134,7 +134,7 @@ test "a value that an old one is rounded back onto, from across a line, is repor
   expect migration.resolve([]) fails :unresolved(1, "kg = 23.1")
 }
 
-test "a coarser unit still reports the old values that it joins" {
+test "with the mark, a coarser unit reports the old values that it joins" {
   table = Table([Field.numbers("months", 0, 59)], [Rule([:below("months", 18)], "baby")], "child")
   to_years = Formula { over: 12, rounding: :floor, was_cut_down: true }
   [report] =
@@ -160,7 +160,7 @@ test "a line between two new steps stays in doubt for a finer unit" {
     == :ambiguous(["freight", "parcel"])
 }
 
-test "so does one that a negative factor puts there" {
+test "a line that a negative factor puts between two new steps is drawn both ways" {
   migration = heights(Formula { times: -45, rounding: :floor, was_cut_down: true })
   expect migration.resolve([]).rules
     == [Rule([:at_least("height", -112), :above("height", -113)], "shallow")]

@@ -31,7 +31,7 @@ test "a line stays in doubt when the rule that put it in doubt is deleted" {
   expect verdict_in_grams(short, 6000) == :decided("L")
 }
 
-test "a line that's only drawn one way isn't repeated" {
+test "a short table doesn't repeat a line that's only drawn one way" {
   short = small_or_large([:above("kg", 5), :at_most("kg", 10)])
   expect short.rules == [Rule([:at_most("kg", 5)], "S")]
   expect verdict_in_grams(short, 5500) == :decided("L")
@@ -103,7 +103,7 @@ test "one of the conditions that put a line in doubt is kept, though no outcome 
     """
 }
 
-test "a line is forgotten if no outcome changes across it" {
+test "a short table forgets a line if no outcome changes across it" {
   rules = [
     Rule([:above("kg", 4), :at_most("kg", 5)], "L"),
     Rule([:above("kg", 1), :below("kg", 6)], "S"),
@@ -148,7 +148,7 @@ test "six underwriting rules resolve to 16, and shorten to six" {
   expect short.lost.is_empty() and short.idle.is_empty()
 }
 
-test "a policy that's incomplete or misspelled is refused" {
+test "shortening refuses a policy that's incomplete or misspelled" {
   expect fares().shorten([]) fails :unresolved(0, "group = teen")
   expect fares().shorten([Ruling.prefer(["hlaf"])]) fails :unknown_outcome("hlaf")
 }
@@ -224,22 +224,24 @@ test "the short table has the resolved one's outcomes, and no more rules" (seed:
   expect all_inputs(short.fields()).map(input => short.decide(input)) == expected
 }
 
-test "deleting any rule would change an outcome" (seed: u64) {
+test "deleting any rule of a short table would change an outcome" (seed: u64) {
   job = random_job(seed)
   expect not has_needless_rule(job.migration.shorten(job.policy).table)
 }
 
-test "joining any two rules, at the place of either, would change an outcome" (seed: u64) {
+test "joining any two short rules, at the place of either, would change an outcome" (seed: u64) {
   job = random_job(seed)
   expect not has_rules_to_join(job.migration.shorten(job.policy).table)
 }
 
-test "deleting any condition would change an outcome, now or in a finer unit" (seed: u64) {
+test "deleting a short table's condition would change an outcome, now or in a finer unit" (
+  seed: u64,
+) {
   job = random_job(seed)
   expect not has_needless_condition(job.migration.shorten(job.policy).table)
 }
 
-test "a resolved table that has nothing needless is the answer, unchanged" (seed: u64) {
+test "shortening leaves a resolved table alone if it has nothing needless" (seed: u64) {
   job = random_job(seed)
 
   // A table that has been shortened once is likelier to resolve to such a table.

@@ -52,7 +52,7 @@ test "a number or a range that misses every step is refused wherever it's given"
   expect answer_to(:equals("kg", 40.5), kg, place) == "40.5 isn't a multiple of kg's step"
 }
 
-test "a finer step makes the same conditions right" {
+test "a condition that misses every whole number is accepted if the step is finer" {
   condition: Condition = each(:between("kg", 5.2, 5.8), :equals("kg", 2.5), :equals("kg", 40.5))
   expect answer_to(condition, Field.numbers("kg", 0, 30, step: 0.1), :rule) == "accepted"
 }
@@ -63,7 +63,7 @@ test "a range needs only one step in it, and a one-sided limit needs none" {
   expect matching(:below("kg", 5.5), kg) == [0, 1, 2, 3, 4, 5]
 }
 
-test "any other rule that never matches is accepted, and gets no row" {
+test "a rule that never matches is accepted if it has no slip, and gets no row" {
   rules = [
     Rule([:equals("kg", 40)], "a"),
     Rule([:below("kg", 0)], "b"),

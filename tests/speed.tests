@@ -24,7 +24,7 @@ fn only(set: [Int]) -> List<Fact> {
 const prices =
   List.filled_by(4, n => Rule([:one_of("p", ["p{n / 2}"]), :one_of("q", ["q{n % 2}"])], "price{n}"))
 
-test "refusals may come before prices that leave nothing for otherwise" {
+test "forty refusals migrate at once, before prices that leave nothing for otherwise" {
   refusals = numbers.map(n => Rule([is_set(n), :one_of("r", ["r{n}"])], "deny"))
   migration = migrate_within(Table(flags + [region] + extras, refusals + prices, "none"), [])
   expect migration.rows.size == 44 and migration.ambiguities.is_empty()
@@ -58,7 +58,7 @@ fn random_prices(edit rng: Rng) -> List<Rule> {
   parts.flat_map(part => prices.map(price => Rule(part + price.when, price.outcome)))
 }
 
-test "such a table is instant, whatever its refusals test and in any order" (seed: u64) {
+test "refusals before prices migrate at once, whatever they test and in any order" (seed: u64) {
   var rng = random.new(seed), fields = flags + [region, age] + extras
   if rng.below(2) == 0 { rng.shuffle(edit fields) }
   partner = pick(edit rng, Partner.all)
@@ -77,7 +77,7 @@ test "such a table is instant, whatever its refusals test and in any order" (see
 
 const bands = Change.band("age", "band", [("child", 0), ("adult", 18), ("senior", 65)])
 
-test "rules with one outcome may each test a flag, and an age that's banded" {
+test "rules with one outcome migrate at once if each tests a flag and an age that's banded" {
   rules = numbers.map(n => Rule([is_set(n), :at_least("age", Number(64 - n))], "refer"))
   migration = migrate_within(Table(flags + [age], rules, "none"), [bands])
   expect migration.rows.size == 81
@@ -93,7 +93,7 @@ test "rules with one outcome may each test a flag, and an age that's banded" {
   }
 }
 
-test "or each test a flag that unknown is merged into" {
+test "rules with one outcome migrate at once if each tests a flag that unknown is merged into" {
   fields = numbers.map(n => Field.categories("f{n}", ["no", "yes", "unknown"]))
   merges = numbers.map(n => Change.regroup("f{n}", "f{n}", [("unknown", "yes")]))
   rules = numbers.map(n => Rule([is_set(n)], "refer"))
@@ -127,7 +127,7 @@ fn random_loss(edit rng: Rng) -> (Field, Change, List<Condition>) {
   (age, pick(edit rng, [bands, rounded, Change.drop("age")]), conditions)
 }
 
-test "such rules are instant and give the right verdicts, whatever is lost" (seed: u64) {
+test "rules with one outcome get the right verdicts at once, whatever is lost" (seed: u64) {
   var rng = random.new(seed)
   (field, change, conditions) = random_loss(edit rng)
   var rules = numbers.map(n => Rule([is_set(n), conditions[n]], "refer"))

@@ -279,14 +279,16 @@ test "a ruling that draws its own line can part the short table from the resolve
   expect lasts.map(last => verdict_at(last, 6000)) == [:decided("B"), :decided("B")]
 }
 
-test "a finer unit gives the same verdicts from either table" (seed: u64) {
+test "a finer unit gives the same verdicts from the short table as from the resolved one" (
+  seed: u64,
+) {
   job = random_job(seed)
   (resolved, short) = (job.migration.resolve(job.policy), job.migration.shorten(job.policy).table)
   changes = finer_units(resolved.fields())
   expect verdicts(short, changes) == verdicts(resolved, changes)
 }
 
-test "a later change of any kind gives the same verdicts from either table" (seed: u64) {
+test "any later change gives the same verdicts from the short and resolved tables" (seed: u64) {
   var rng = random.new(seed)
   job = random_job(seed)
   (resolved, short) = (job.migration.resolve(job.policy), job.migration.shorten(job.policy).table)
@@ -319,14 +321,18 @@ fn expect_alike_in_stages(edit rng: Rng, take resolved: Table, take short: Table
   }
 }
 
-test "either table gives the same verdicts, however many migrations follow" (seed: u64) {
+test "short and resolved tables give the same verdicts, however many migrations follow" (
+  seed: u64,
+) {
   var rng = random.new(seed)
   job = random_job(seed)
   (resolved, short) = (job.migration.resolve(job.policy), job.migration.shorten(job.policy).table)
   expect_alike_in_stages(edit rng, resolved, short)
 }
 
-test "so it does if many limits are crowded on one number" (seed: u64) {
+test "short and resolved tables stay alike in later stages with many limits on one number" (
+  seed: u64,
+) {
   var rng = random.new(seed)
   fields = [Field.numbers("x", -6, 6), Field.categories("kind", ["a", "b"])]
   for _ in 0..5 {

@@ -26,7 +26,7 @@ test "the first rule that matches decides" {
     """
 }
 
-fn meets(kg: Number, condition: Condition) -> Bool {
+fn matches(kg: Number, condition: Condition) -> Bool {
   table_of([Rule([condition], "yes")]).decide([:number("kg", kg), :category("zone", "far")])
     == "yes"
 }
@@ -34,20 +34,20 @@ fn meets(kg: Number, condition: Condition) -> Bool {
 test "a limit can be any number, even between steps or out of range, unless that's a slip" {
   limit: Number = each(-9_000_000_000_000, -2, -0.75, 0, 0.000001, 1.5, 2.25, 9_000_000_000_000)
   kg: Number = each(-2, -1, -0.5, 0, 0.5, 1.5, 2)
-  expect meets(kg, :below("kg", limit)) == (kg < limit)
-  expect meets(kg, :at_most("kg", limit)) == (kg <= limit)
-  expect meets(kg, :at_least("kg", limit)) == (kg >= limit)
-  expect meets(kg, :above("kg", limit)) == (kg > limit)
+  expect matches(kg, :below("kg", limit)) == (kg < limit)
+  expect matches(kg, :at_most("kg", limit)) == (kg <= limit)
+  expect matches(kg, :at_least("kg", limit)) == (kg >= limit)
+  expect matches(kg, :above("kg", limit)) == (kg > limit)
   if limit % 0.5 == 0 {
-    expect meets(kg, :equals("kg", limit)) == (kg == limit)
+    expect matches(kg, :equals("kg", limit)) == (kg == limit)
   } else {
-    expect meets(kg, :equals("kg", limit)) fails :between_steps("kg", _)
+    expect matches(kg, :equals("kg", limit)) fails :between_steps("kg", _)
   }
 
   if limit >= -0.5 {
-    expect meets(kg, :between("kg", -0.5, limit)) == (-0.5 <= kg <= limit)
+    expect matches(kg, :between("kg", -0.5, limit)) == (-0.5 <= kg <= limit)
   } else {
-    expect meets(kg, :between("kg", -0.5, limit)) fails :backwards("kg", _, _)
+    expect matches(kg, :between("kg", -0.5, limit)) fails :backwards("kg", _, _)
   }
 }
 

@@ -32,7 +32,7 @@ fn merged(rules: [Rule], kept: [Field] = []) -> (Migration, Table) {
 
 fn reason(name: Str) -> List<Fact> { [:category("reason", name)] }
 
-test "a rule on the last flag is lost behind each of the others" {
+test "a rule on the last of fifty merged flags is lost behind each of the others" {
   (migration, resolved) = merged([Rule([is_set(50)], "deny")])
   expect migration.rows.size == 3
   expect migration.decide(reason("f50")) == :decided("deny")
@@ -50,7 +50,7 @@ test "a rule on the last flag is lost behind each of the others" {
   expect resolved.decide(reason("f7")) == "review"
 }
 
-test "rules in the order of the cases lose nothing" {
+test "rules on merged flags lose nothing if they're in the order of the cases" {
   (migration, _) = merged(numbers.map(n => Rule([is_set(n)], "o{n}")))
   expect migration.ambiguities.is_empty()
   expect migration.decide(reason("f17")) == :decided("o17")
@@ -58,7 +58,7 @@ test "rules in the order of the cases lose nothing" {
   expect migration.convert(input) == reason("f17")
 }
 
-test "rules in the opposite order compete with each one after their own flag" {
+test "rules in the opposite order to a merge's cases compete with each on a later flag" {
   (migration, _) = merged(numbers.reversed().map(n => Rule([is_set(n)], "o{n}")))
   expect migration.decide(reason("f50")) == :decided("o50")
   expect possible_outcomes(migration.decide(reason("f48"))) == Set.of([48, 49, 50].map(n => "o{n}"))
@@ -66,7 +66,7 @@ test "rules in the opposite order compete with each one after their own flag" {
   expect migration.decide(reason("none")) == :decided("accept")
 }
 
-test "rules may also test a field that's kept" {
+test "rules on merged flags may also test a field that's kept" {
   rules = numbers.map(n => Rule([is_set(n), :at_least("age", Number(n))], "o{n}"))
   (migration, _) = merged(rules, [Field.numbers("age", 0, 120)])
   expect migration.ambiguities.is_empty()
@@ -74,7 +74,7 @@ test "rules may also test a field that's kept" {
   expect migration.decide(reason("f30") + [Fact.number("age", 29)]) == :decided("accept")
 }
 
-test "preferring the first of the opposite rules overrules all the others" {
+test "preferring the rule on the last merged flag overrules those on all the others" {
   (migration, _) = merged(numbers.reversed().map(n => Rule([is_set(n)], "o{n}")))
   short = migration.shorten([Ruling.prefer(["o50"])])
   expect short.table.rules == [Rule([:none_of("reason", ["none"])], "o50")]
@@ -89,7 +89,7 @@ fn migrate_widened(world: World) -> Migration {
   migrate_within(table_of(wide), wide.changes, tasks.Limits { memory: 100 << 20 })
 }
 
-test "every new input has just the outcomes of the old ones that it stands for" (seed: u64) {
+test "a wide merge gives each new input just the outcomes of the old ones behind it" (seed: u64) {
   var rng = random.new(seed), used = Set<Size>()
   var world = random_merge(edit rng)
   if each(false, true) { world = with_repeats(edit rng, world) }
@@ -109,7 +109,7 @@ test "every new input has just the outcomes of the old ones that it stands for" 
   expect used.size == migration.rows.size
 }
 
-test "a report's two old inputs get different outcomes, and become its example" (seed: u64) {
+test "a wide merge's reports show old inputs that disagree, and become the example" (seed: u64) {
   var rng = random.new(seed)
   world = random_merge(edit rng)
   migration = migrate_widened(world)
