@@ -56,6 +56,9 @@ data Area { new: Region, old: Region, winners: List<Size>, next_rule: Size }
 
 // Adds rows until they cover an area. Each later rule gets the parts in which it wins something,
 // and the area's winners get the rest.
+//
+// The search only adds the shortcuts. Without them it would give each `part_won` that still lacks
+// some rows, keep the same area, and never be over early. rewrite.tests has that version.
 fn Rewriter.cover(self, edit rows: Rows, area: Area) {
   proved require every winner in area.winners { winner < area.next_rule }
   claim fills_only(area.new, old rows, rows)
@@ -75,14 +78,18 @@ fn Rewriter.cover(self, edit rows: Rows, area: Area) {
   spec task = Task { rows, rules: @rules, ties: @ties, area }
   var search = Search(area, rows)
   for rule in area.next_rule..@rules.size {
+    // Each input has a row that keeps its outcome, or can still get one.
     invariant is_in_step(task, rows, search) and is_on_track(task, rows, search, rule, 0)
+
+    // An input that a winner matches can't get its outcome from this rule.
     invariant every winner in search.area.winners { winner < rule }
 
     for tried, piece in @rules[rule].pieces {
       invariant is_in_step(task, rows, search) and is_on_track(task, rows, search, rule, tried)
+
+      // The rule itself is among the winners once it has won in the whole area.
       invariant every winner in search.area.winners { winner <= rule }
 
-      // Without its shortcuts, this is `part_won`, if some of that part has no row yet.
       part = search.part_to_cover(self, rows, rule, piece) else continue
 
       // allow(may-not-terminate): each call starts at a later rule.

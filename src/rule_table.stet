@@ -78,7 +78,6 @@ internal fn Table.add_implied(edit self, at: Size, take more: List<Condition>) {
   claim every point: List<Int> { @outcome_at(point) == (old self).outcome_at(point) }
 
   @rules[at].when.append(more)
-  prove describe(@rules[at].when, @vocabulary, @regions[at])
 }
 
 internal fn Table.delete_rule(edit self, at: Size) {

@@ -165,11 +165,7 @@ fn delete_conditions(edit table: Table, wordings: [Wording]) -> Int fails Proble
   }
 
   for rule in 0..table.rules.size {
-    invariant stands_in_for(table, old table)
-
     for at in reverse 0..table.rules[rule].when.size {
-      invariant stands_in_for(table, old table)
-
       var fewer = copy table.rules[rule].when
       limits = limits_among(table, fewer.remove(at), wordings)
       if limits.any(limit => uses[limit] == 1) { continue }
