@@ -1,4 +1,5 @@
 // Splits one field of categories into a yes-or-no field for each, and checks the answers.
+// test/split_work.sh limits the work that the same tables take.
 
 import carryover { Case, Change, Condition, Fact, Field, Migration, Number, Rule, Table, Verdict }
 import ../tests/helpers/budgets { timed }
