@@ -26,7 +26,10 @@ fn Search.part_to_cover(
   rule: Size,
   piece: Piece,
 ) -> Area? {
-  proved require rule < rewriter.rules.size and every winner in @area.winners { winner <= rule }
+  proved require rule < rewriter.rules.size
+
+  // No time goes on a piece that can't add anything, since the search is over or its rule has won.
+  proved require not @is_over() and every winner in @area.winners { winner < rule }
   claim every winner in @area.winners { winner <= rule }
   claim every to: List<Int> {
     @area.new.has(to) == (old self).area.new.has(to)
