@@ -81,20 +81,20 @@ fn Rewriter.cover(self, edit rows: Rows, area: Area) {
     // Each input has a row that keeps its outcome, or can still get one.
     invariant is_in_step(task, rows, search) and is_on_track(task, rows, search, rule, 0)
 
-    // An input that a winner matches can't get its outcome from this rule.
-    invariant every winner in search.area.winners { winner < rule }
+    // The rule is worth trying, and an input that a winner matches can't get its outcome from it.
+    invariant not search.is_over() and every winner in search.area.winners { winner < rule }
 
     for tried, piece in @rules[rule].pieces {
       invariant is_in_step(task, rows, search) and is_on_track(task, rows, search, rule, tried)
+      invariant not search.is_over() and every winner in search.area.winners { winner < rule }
 
-      // The rule itself is among the winners once it has won in the whole area.
-      invariant every winner in search.area.winners { winner <= rule }
+      if search.part_to_cover(self, rows, rule, piece) is some(part) {
+        // allow(may-not-terminate): each call starts at a later rule.
+        if @is_contested(part) { @cover(edit rows, part) } else { rows.add(@row_for(part)) }
+        search.note_covered(part)
+      }
 
-      part = search.part_to_cover(self, rows, rule, piece) else continue
-
-      // allow(may-not-terminate): each call starts at a later rule.
-      if @is_contested(part) { @cover(edit rows, part) } else { rows.add(@row_for(part)) }
-      search.note_covered(part)
+      if search.is_done_with(rule) { break }
     }
 
     if search.is_over() { break }

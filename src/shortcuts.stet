@@ -30,20 +30,20 @@ fn Search.part_to_cover(
 
   // No time goes on a piece that can't add anything, since the search is over or its rule has won.
   proved require not @is_over() and every winner in @area.winners { winner < rule }
-  claim every winner in @area.winners { winner <= rule }
+  claim @area.winners == old @area.winners or @area.winners == old @area.winners + [rule]
   claim every to: List<Int> {
     @area.new.has(to) == (old self).area.new.has(to)
       and (rows.outcomes_at(to) is not none or @may_need(to) == (old self).may_need(to))
   }
 
   claim if result is some(part) {
-    identical(self, old self) and not @is_over() and is_part(part, @area, rule, piece)
+    identical(self, old self) and is_part(part, @area, rule, piece)
   } else {
     gets_past(old self, self, rewriter, rows, rule, piece)
   }
 
   // 1. Most of an area may have rows already, and a search of them for each rule would be slow.
-  if @is_over() or not piece.new.overlaps(@open) { return none }
+  if not piece.new.overlaps(@open) { return none }
   part = try rewriter.part_won(@area, rule, piece)
 
   // 2. Thousands of rules may each win in the whole area. Covering that part would finish this
@@ -74,6 +74,11 @@ fn Search.note_covered(edit self, part: Area) {
 }
 
 fn Search.is_over(self) -> Bool { @progress is not :looking }
+
+// Whether the rest of a rule's pieces can add nothing, as when the second shortcut has made it a
+// winner. This is only for speed. A split into dozens of fields gives each rule hundreds of pieces,
+// and takes up to twice as long if they're all tried.
+fn Search.is_done_with(self, rule: Size) -> Bool { @is_over() or @area.winners.last() == rule }
 
 // Whether some of the area has no row yet.
 fn Search.is_open(self, rows: Rows) -> Bool { @progress is not :full and rows.is_open(@area.new) }
