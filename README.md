@@ -149,7 +149,7 @@ The proofs stop there. Most of the tests compare the package with a model that l
 - **That nothing in a short table is needless,** and that a resolved table with nothing needless is left alone. The tests try every deletion and every join.
 - **What's in the trail:** which rules carry on which, whether a lost rule was ever used, which rulings a rule rests on, and which are idle.
 - **Which changes are accepted,** and that `convert` asks for a detail just when it needs one. It's only proved to succeed when the details are a whole new input that the changes allow.
-- **Time and memory.** The scripts in test/ hold large tables, wide merges, zoned price lists and shortening to limits, and tests/speed.tests does that for small tables on many fields.
+- **Time and memory.** The scripts in test/ hold large tables, wide merges, zoned price lists and shortening to limits, and tests/speed.tests does that for small tables on many fields. Splitting a field into many is held to a count of its work, and not to a time.
 - **Which `Problem` a mistake gets.** The tests plant mistakes at random places in tables, changes, policies and inputs.
 - **How the results are presented:** the new fields' order and ranges, each row's `origin`, and all printed text.
 
@@ -204,7 +204,7 @@ These stay slow:
 One `:recode` can merge dozens of fields. Replacing 50 yes-or-no fields by the first that's yes takes under a tenth of a second with a rule for each, in any order, and about a second and 50 MB if those rules also test an age that's kept. The time still grows with the rows, so rules that test a kept field of 200 categories, or ten different kept fields, give nearly 6,000 rows in 5 to 15 seconds. Rules that each test several of the merged fields are usually quick too, but even a few dozen can be arranged to take exponential time.
 
 Two other kinds of `:recode` can be slow even if they lose nothing:
-- **Splitting a field into many** reports the combinations that nothing becomes. 50 yes-or-no fields give 1,200 reports, in 25 seconds.
+- **Splitting a field into many** reports the combinations that nothing becomes. 50 yes-or-no fields give 1,200 reports, in 10 to 15 seconds with a rule for each category.
 - **Thousands of cases that overlap,** such as 3,000 rising limits in each of two regions, take minutes.
 
 Shortening adds to those times. Together with the migration, it takes under a second for fifty overlapping rules on seven fields that resolve to 500, or for a merge of 50 flags. A price list of 2,000 rules usually takes about a second, and up to 6 if its rules are for overlapping sets of zones. 300 random overlapping rules, which resolve to 7,000, take 45 seconds, and the 204 refusals and prices above take 40.

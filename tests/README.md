@@ -4,7 +4,7 @@
 | src/, as NAME.tests beside NAME.stet | Tests of one module's insides | `stet test` |
 | tests/ | Tests of what a caller sees, filed by subject | `stet test` |
 | tests/helpers/ | What those tests and the programs below share. It holds no tests | |
-| test/ | Scripts, for tables that are too large for a test, and for README.md's examples | `stet test --scripts` |
+| test/ | Scripts, for tables that are too large for a test, for limits on counted work, and for README.md's examples | `stet test --scripts` |
 | bench/ | Programs that have to be timed in an optimized build | A script of the same name in test/ builds and runs each |
 
 ## In tests/
